@@ -1,0 +1,18 @@
+# Notes
+
+## Open questions about the spec
+- **Should a face that's only partly blocked count whole?** The spec gives each face one class, so
+  it does: the face is trapped, and all of its area counts in the ranking. A finer mesh gives a
+  closer figure.
+- **Which half gets a wall that's parallel to the pull?** The half that it can slide out of. It's
+  trapped if it's blocked both ways, even at different ends, where a mold could split it.
+- **Which class has a face that's both trapped and short of draft?** Trapped.
+
+## Rules that must always hold
+1. Every face gets exactly one class and one half for each direction.
+2. Reversing the direction swaps the two halves, and changes no face's class.
+3. A face that's marked as trapped names another face, which really is in its way.
+4. A direction passes only when no face is trapped or short of the required draft. A part that
+   would stick in its mold never passes.
+5. The ranking has each candidate once, and never puts more trapped area ahead of less.
+6. The parting edges are exactly the edges where the halves meet, and they join into closed loops.
