@@ -1,0 +1,111 @@
+// A closed triangle mesh, checked once so that any number of directions can be tried on it.
+
+import arrays
+import extra/space
+import ./edges { Face }
+import ./triangle { Triangle, Vector }
+
+// An area is worked out from fourth powers of lengths, which have to fit in an F64.
+const max_coordinate = 1e75
+
+pub type MeshError =
+  | bad_vertex(Size)
+  | missing_vertex(Size)
+  | open_edge(Int, Int)
+  | mixed_winding(Int, Int)
+  | no_volume
+
+pub MeshError is Shown {
+  fn text(self) -> Text {
+    match self {
+      :bad_vertex(vertex) => "vertex {vertex} isn't a point within {max_coordinate} of the origin"
+      :missing_vertex(face) => "face {face} names a vertex that doesn't exist"
+      :open_edge(from, to) => "the mesh is open between vertices {from} and {to}"
+      :mixed_winding(from, to) =>
+        "the faces between vertices {from} and {to} disagree about which side is outside"
+      :no_volume => "the mesh encloses no volume"
+    }
+  }
+}
+
+pub type Mesh {
+  pub readonly vertices: List<Vector>,
+  // Each face runs counterclockwise as seen from outside.
+  pub readonly faces: List<Face>,
+  // The faces' shapes, centered on the origin so that a faraway part loses no precision.
+  internal readonly triangles: List<Triangle>,
+  internal readonly neighbors: List<[Size; 3]>,
+} where triangles.size == faces.size and neighbors.size == faces.size
+
+// Checks that the faces close around a solid. They may all run counterclockwise, or all clockwise.
+pub fn Mesh.new(vertices: [Vector], faces: [Face]) -> Mesh fails MeshError {
+  claim if succeeds { result.faces.size == faces.size }
+
+  if vertices.find_where(point => not is_in_range(point)) is some(at) { fail :bad_vertex(at) }
+  for at, face in faces {
+    if not face.all(vertex => 0 <= vertex < vertices.size) { fail :missing_vertex(at) }
+  }
+
+  bounds = bounds_of(vertices, faces)
+  centered = vertices.map(point => point - bounds.center())
+  volume = signed_volume(centered, faces)
+  outward = faces.map(face => if volume < 0.0 { [face[0], face[2], face[1]] } else { face })
+  neighbors = edges.neighbors(outward, vertices.size) catch edge {
+    if edge.face_count % 2 == 1 { fail :open_edge(edge.from, edge.to) }
+    fail :mixed_winding(edge.from, edge.to)
+  }
+
+  triangles = outward.map(face => Triangle(arrays.map(face, vertex => centered[vertex])))
+  rounding = bounds.size().length() * triangle.relative_rounding
+  if faces.is_empty() or volume.abs() <= total_area(triangles) * rounding { fail :no_volume }
+
+  Mesh { vertices, faces: outward, triangles, neighbors }
+}
+
+// Makes a mesh from separate triangles, as an STL file has, by joining corners that are equal.
+// Vertices are numbered in the order that they first appear.
+pub fn Mesh.from_triangles(triangles: [[Vector; 3]]) -> Mesh fails MeshError {
+  claim if succeeds { result.faces.size == triangles.size }
+
+  var vertices = List<Vector>(), faces = List<Face>(), numbers = Map<[u64; 3], Int>()
+  for corners in triangles {
+    var face = [0; 3]
+    for corner, point in corners {
+      // Adding 0 turns -0 into 0, which is the same place with other bits.
+      key = arrays.map([point.x, point.y, point.z], value => (value + 0.0).bits())
+      face[corner] = numbers.get_or_insert(key, vertices.size)
+      if face[corner] == vertices.size { vertices.push(point) }
+    }
+
+    faces.push(face)
+  }
+
+  Mesh.new(vertices, faces)
+}
+
+fn is_in_range(point: Vector) -> Bool {
+  point.is_finite() and point.max_abs_component() <= max_coordinate
+}
+
+// Vertices that no face uses aren't part of the solid, and are left out.
+fn bounds_of(vertices: [Vector], faces: [Face]) -> space.Bounds<F64> {
+  var bounds = space.Bounds<F64>.empty()
+  for face in faces {
+    for vertex in face { bounds = bounds.expand_to_point(vertices[vertex]) }
+  }
+
+  bounds
+}
+
+// This is negative if the faces run clockwise.
+fn signed_volume(vertices: [Vector], faces: [Face]) -> F64 {
+  var total = 0.0
+  for [a, b, c] in faces { total += vertices[a].dot(vertices[b].cross(vertices[c])) }
+  total / 6.0
+}
+
+fn total_area(triangles: [Triangle]) -> F64 {
+  var total = 0.0
+  for each in triangles { total += each.area }
+  total
+}

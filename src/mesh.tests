@@ -1,0 +1,56 @@
+import vectors { vec3 }
+
+const points: List<Vector> = [
+  vec3(0.0, 0.0, 0.0),
+  vec3(1.0, 0.0, 0.0),
+  vec3(0.0, 1.0, 0.0),
+  vec3(0.0, 0.0, 1.0),
+]
+
+const tetrahedron: List<Face> = [[0, 2, 1], [0, 1, 3], [1, 2, 3], [2, 0, 3]]
+
+test "each face knows its shape and its neighbors" {
+  mesh = Mesh(points, tetrahedron)
+  expect mesh.neighbors == [[3, 2, 1], [0, 2, 3], [0, 3, 1], [0, 1, 2]]
+  expect mesh.triangles[0].normal == vec3(0.0, 0.0, -1.0) and mesh.triangles[0].area == 0.5
+}
+
+test "a mesh that's wound clockwise is turned right side out" {
+  expect Mesh(points, tetrahedron.map(face => [face[0], face[2], face[1]])).faces == tetrahedron
+}
+
+test "a hole or a flipped face is refused, and one of its edges is named" {
+  expect Mesh(points, tetrahedron[..3]) fails :open_edge(0, 2)
+  expect Mesh(points, tetrahedron + [[1, 2, 3]]) fails :open_edge(1, 2)
+  expect Mesh(points, [[0, 2, 1], [0, 1, 3], [1, 3, 2], [2, 0, 3]]) fails :mixed_winding(1, 2)
+}
+
+test "a face can only name vertices that exist" {
+  expect Mesh(points, [[0, 1, 2], [0, 1, each(-1, 4, Int.max_value())]]) fails :missing_vertex(1)
+}
+
+test "a coordinate has to be a number that can be worked with" {
+  var damaged = copy points
+  damaged[2].y = each(F64.nan(), F64.infinity(), -1e76)
+  expect Mesh(damaged, tetrahedron) fails :bad_vertex(2)
+}
+
+test "an empty mesh or a sheet isn't a solid" {
+  expect Mesh([], []) fails :no_volume
+  expect Mesh(points, [[1, 2, 3], [3, 2, 1]]) fails :no_volume
+  expect Mesh(points, [[1, 1, 1]]) fails :no_volume
+}
+
+test "separate triangles are joined at equal corners" {
+  var loose = tetrahedron.map(face => arrays.map(face, vertex => points[vertex]))
+  loose[1][0].x = -0.0
+  mesh = Mesh.from_triangles(loose)
+  expect mesh.vertices == [points[0], points[2], points[1], points[3]]
+  expect mesh.faces == [[0, 1, 2], [0, 2, 3], [2, 1, 3], [1, 0, 3]]
+}
+
+test "two solids may share an edge" {
+  more_points = points + [vec3(-1.0, 0.0, 0.0), vec3(0.0, -1.0, 0.0)]
+  mesh = Mesh(more_points, tetrahedron + [[0, 5, 4], [0, 4, 3], [4, 5, 3], [5, 0, 3]])
+  expect mesh.neighbors[1] == [0, 2, 3] and mesh.neighbors[5] == [4, 6, 7]
+}

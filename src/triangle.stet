@@ -1,0 +1,24 @@
+// Points and triangles in space.
+
+import vectors
+
+pub type Vector = vectors.Vec3<F64>
+
+// The normal has a length of 1, and points to the side from which the corners run
+// counterclockwise. It's zero if the triangle has no area.
+pub data Triangle { corners: [Vector; 3], normal: Vector, area: F64 }
+
+pub type Corner = Int where 0 <= it < 3
+
+pub fn Triangle.new(corners: [Vector; 3]) -> Triangle {
+  cross = (corners[1] - corners[0]).cross(corners[2] - corners[0])
+  Triangle { corners, normal: cross.normalize_or_zero(), area: cross.length() / 2.0 }
+}
+
+// Returns the edge that runs from a corner to the next one.
+pub fn Triangle.edge(self, corner: Corner) -> Vector {
+  @corners[(corner + 1) % 3] - @corners[corner]
+}
+
+// A generous bound on this package's own rounding errors, as a share of the part's size.
+pub const relative_rounding = 1e-12
