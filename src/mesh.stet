@@ -3,10 +3,14 @@
 import arrays
 import extra/space
 import ./edges { Face }
+import ./slivers
 import ./triangle { Triangle, Vector }
 
 // An area is worked out from fourth powers of lengths, which have to fit in an F64.
 const max_coordinate = 1e75
+
+// As a share of the part's size. It covers coordinates that were stored as 32-bit floats.
+const default_tolerance = 1e-6
 
 pub type MeshError =
   | bad_vertex(Size)
@@ -14,6 +18,7 @@ pub type MeshError =
   | open_edge(Int, Int)
   | mixed_winding(Int, Int)
   | no_volume
+  | bad_tolerance(F64, F64)
 
 pub MeshError is Shown {
   fn text(self) -> Text {
@@ -24,6 +29,7 @@ pub MeshError is Shown {
       :mixed_winding(from, to) =>
         "the faces between vertices {from} and {to} disagree about which side is outside"
       :no_volume => "the mesh encloses no volume"
+      :bad_tolerance(low, high) => "the tolerance has to be from {low} to {high} for this mesh"
     }
   }
 }
@@ -32,13 +38,18 @@ pub type Mesh {
   pub readonly vertices: List<Vector>,
   // Each face runs counterclockwise as seen from outside.
   pub readonly faces: List<Face>,
+  // Gaps, overlaps and faces that are narrower than this length are put down to rounding.
+  pub readonly tolerance: F64,
   // The faces' shapes, centered on the origin so that a faraway part loses no precision.
   internal readonly triangles: List<Triangle>,
   internal readonly neighbors: List<[Size; 3]>,
-} where triangles.size == faces.size and neighbors.size == faces.size
+  // For each sliver, the face that it goes with.
+  internal readonly hosts: List<Size?>,
+} where triangles.size == faces.size and neighbors.size == faces.size and hosts.size == faces.size
 
 // Checks that the faces close around a solid. They may all run counterclockwise, or all clockwise.
-pub fn Mesh.new(vertices: [Vector], faces: [Face]) -> Mesh fails MeshError {
+// The tolerance is a length, and is a millionth of the part's diagonal if it's left out.
+pub fn Mesh.new(vertices: [Vector], faces: [Face], tolerance: F64? = none) -> Mesh fails MeshError {
   claim if succeeds { result.faces.size == faces.size }
 
   if vertices.find_where(point => not is_in_range(point)) is some(at) { fail :bad_vertex(at) }
@@ -56,15 +67,21 @@ pub fn Mesh.new(vertices: [Vector], faces: [Face]) -> Mesh fails MeshError {
   }
 
   triangles = outward.map(face => Triangle(arrays.map(face, vertex => centered[vertex])))
-  rounding = bounds.size().length() * triangle.relative_rounding
+  size = bounds.size().length()
+  rounding = size * triangle.relative_rounding
   if faces.is_empty() or volume.abs() <= total_area(triangles) * rounding { fail :no_volume }
 
-  Mesh { vertices, faces: outward, triangles, neighbors }
+  margin = tolerance else (size * default_tolerance)
+  if not (rounding <= margin <= size) { fail :bad_tolerance(rounding, size) }
+
+  hosts = slivers.find_hosts(triangles, neighbors, margin)
+  Mesh { vertices, faces: outward, tolerance: margin, triangles, neighbors, hosts }
 }
 
 // Makes a mesh from separate triangles, as an STL file has, by joining corners that are equal.
 // Vertices are numbered in the order that they first appear.
-pub fn Mesh.from_triangles(triangles: [[Vector; 3]]) -> Mesh fails MeshError {
+pub fn Mesh.from_triangles(triangles: [[Vector; 3]], tolerance: F64? = none) -> Mesh
+    fails MeshError {
   claim if succeeds { result.faces.size == triangles.size }
 
   var vertices = List<Vector>(), faces = List<Face>(), numbers = Map<[u64; 3], Int>()
@@ -80,7 +97,7 @@ pub fn Mesh.from_triangles(triangles: [[Vector; 3]]) -> Mesh fails MeshError {
     faces.push(face)
   }
 
-  Mesh.new(vertices, faces)
+  Mesh.new(vertices, faces, tolerance)
 }
 
 fn is_in_range(point: Vector) -> Bool {

@@ -54,3 +54,37 @@ test "two solids may share an edge" {
   mesh = Mesh(more_points, tetrahedron + [[0, 5, 4], [0, 4, 3], [4, 5, 3], [5, 0, 3]])
   expect mesh.neighbors[1] == [0, 2, 3] and mesh.neighbors[5] == [4, 6, 7]
 }
+
+test "the tolerance follows the part's size, unless it's given" {
+  expect Mesh(points + [vec3(1e9, 0.0, 0.0)], tetrahedron).tolerance == F64(3).sqrt() * 1e-6
+  expect Mesh(points, tetrahedron, 0.01).tolerance == 0.01
+  expect Mesh(points, tetrahedron, each(0.0, -1.0, 2.0, F64.nan())) fails :bad_tolerance(_, _)
+}
+
+// The tetrahedron, with a stack of thin faces in its base, beside the edge from vertex 0 to 1.
+fn with_thin_faces(count: Size, width: F64) -> Mesh {
+  var vertices = points + [vec3(0.5, width, 0.0)], faces = tetrahedron[1..] + [[0, 4, 1]]
+  for step in 2..=count {
+    apex = vertices.size
+    vertices.push(vec3(0.5, F64(step) * width, 0.0))
+    faces += [[0, apex, apex - 1], [apex - 1, apex, 1]]
+  }
+
+  last = vertices.size - 1
+  Mesh(vertices, faces + [[0, 2, last], [last, 2, 1]], 0.001)
+}
+
+test "a sliver goes with the face along its length" {
+  hosts = with_thin_faces(1, each(0.0, 0.0009)).hosts
+  expect hosts == [none, none, none, 0, none, none]
+}
+
+test "thin faces that add up to more than the tolerance are judged for themselves" {
+  hosts = with_thin_faces(20, 0.0004).hosts
+  expect hosts[3] == 0 and hosts[10..30].all(host => host is none)
+}
+
+test "a face that has collapsed to a line or a point is a sliver" {
+  mesh = Mesh(points, [[0, 1, 1]] + tetrahedron + [[2, 2, 2]])
+  expect mesh.hosts.map(host => host is not none) == [true, false, false, false, false, true]
+}

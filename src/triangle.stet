@@ -20,5 +20,13 @@ pub fn Triangle.edge(self, corner: Corner) -> Vector {
   @corners[(corner + 1) % 3] - @corners[corner]
 }
 
+// Returns how far the third corner is from the line of an edge.
+pub fn Triangle.height_over(self, corner: Corner) -> F64 {
+  if @area == 0.0 { 0.0 } else { 2.0 * @area / @edge(corner).length() }
+}
+
+// Returns the distance across the triangle where it's narrowest.
+pub fn Triangle.width(self) -> F64 { min(@height_over(0), min(@height_over(1), @height_over(2))) }
+
 // A generous bound on this package's own rounding errors, as a share of the part's size.
 pub const relative_rounding = 1e-12
