@@ -15,14 +15,21 @@ pub fn Triangle.new(corners: [Vector; 3]) -> Triangle {
   Triangle { corners, normal: cross.normalize_or_zero(), area: cross.length() / 2.0 }
 }
 
-// Returns the edge that runs from a corner to the next one.
-pub fn Triangle.edge(self, corner: Corner) -> Vector {
-  @corners[(corner + 1) % 3] - @corners[corner]
+// Returns the edge that runs from each corner to the next one.
+pub fn Triangle.edges(self) -> [Vector; 3] {
+  [a, b, c] = @corners
+  [b - a, c - b, a - c]
+}
+
+// Returns the lowest and the highest position of a corner along an axis.
+pub fn Triangle.extent(self, axis: Vector) -> (F64, F64) {
+  (a, b, c) = (@corners[0].dot(axis), @corners[1].dot(axis), @corners[2].dot(axis))
+  (min(a, min(b, c)), max(a, max(b, c)))
 }
 
 // Returns how far the third corner is from the line of an edge.
 pub fn Triangle.height_over(self, corner: Corner) -> F64 {
-  if @area == 0.0 { 0.0 } else { 2.0 * @area / @edge(corner).length() }
+  if @area == 0.0 { 0.0 } else { 2.0 * @area / @edges()[corner].length() }
 }
 
 // Returns the distance across the triangle where it's narrowest.

@@ -1,0 +1,36 @@
+// A convex region of space, which is what lies on the inner side of six planes.
+
+import ./triangle { Triangle, Vector }
+
+// The normal points inward, and has a length of 1, or of 0 in a plane that excludes nothing.
+pub data Plane { normal: Vector, offset: F64 }
+
+pub data Region { planes: [Plane; 6] }
+
+pub fn Plane.excluding_nothing() -> Plane { Plane { normal: Vector.zero(), offset: 0.0 } }
+
+// Returns how far a point is inside the plane, which is negative if it's outside.
+pub fn Plane.depth(self, point: Vector) -> F64 { @normal.dot(point) - @offset }
+
+// Whether any of the triangle is in the region.
+pub fn Region.touches(self, shape: Triangle) -> Bool {
+  // This settles most triangles without the cost of clipping them.
+  if @planes.any(plane => shape.corners.all(corner => plane.depth(corner) < 0.0)) { return false }
+
+  var polygon: List<Vector> = copy shape.corners[..]
+  for plane in @planes { polygon = plane.clip(polygon) }
+  not polygon.is_empty()
+}
+
+// Returns the part of a convex polygon that's inside the plane.
+fn Plane.clip(self, polygon: [Vector]) -> List<Vector> {
+  var kept = List<Vector>()
+  for at, from in polygon {
+    to = polygon[(at + 1) % polygon.size]
+    (start, end) = (@depth(from), @depth(to))
+    if start >= 0.0 { kept.push(from) }
+    if (start >= 0.0) != (end >= 0.0) { kept.push(from.mix(to, start / (start - end))) }
+  }
+
+  kept
+}

@@ -1,0 +1,35 @@
+// A triangle as it's seen along the pull.
+
+import arrays
+import ./triangle { Triangle, Vector }
+
+// The cosine of 5 degrees. Rounding can't turn a face further than that unless it's a sliver, so a
+// face that's further from upright is a small slope, however narrow its shadow is.
+const min_wall_alignment = 0.996
+
+pub data Shadow {
+  // For each edge, a vector that points into the shadow and is as long as the edge's own shadow.
+  inward: [Vector; 3],
+  // Unit vectors along and across the longest edge. `across` points out of the solid.
+  along: Vector,
+  across: Vector,
+  area: F64,
+  // Whether the triangle is parallel to the pull, so that its shadow is only a line.
+  is_wall: Bool,
+}
+
+// The pull has a length of 1. `inward` points outward if the triangle faces away from it.
+pub fn Shadow.new(shape: Triangle, pull: Vector, tolerance: F64) -> Shadow {
+  inward = arrays.map(shape.edges(), edge => pull.cross(edge))
+  longest = longer(inward[0], longer(inward[1], inward[2]))
+  sideways = longest.normalize_or_zero()
+  across = if sideways.dot(shape.normal) < 0.0 { -sideways } else { sideways }
+  area = shape.area * shape.normal.dot(pull).abs()
+  is_line = 2.0 * area <= tolerance * longest.length()
+  is_wall = is_line and across.dot(shape.normal) >= min_wall_alignment
+  Shadow { inward, along: pull.cross(across), across, area, is_wall }
+}
+
+fn longer(a: Vector, b: Vector) -> Vector {
+  if a.length_squared() >= b.length_squared() { a } else { b }
+}

@@ -1,0 +1,109 @@
+// Decides whether one face blocks another.
+//
+// The mold that touches a face passes through a prism as it's pulled away, and whatever reaches
+// into that prism is in its way. The prism is made smaller by the tolerance, so that a neighbor
+// that only touches it doesn't count. It never shrinks to nothing, however small the face is.
+
+import ./region { Plane, Region }
+import ./shadow { Shadow }
+import ./triangle { Triangle, Vector }
+
+// A wall's prism stands off from the wall, so in a sharp inside corner it would cut into the next
+// wall. Stopping this many tolerances short of each end clears a corner as sharp as 1.2 degrees.
+const wall_end_clearance = 100.0
+
+pub type Sweep {
+  pub readonly region: Region,
+  pull: Vector,
+  tolerance: F64,
+  // The way that the swept face looks, if it's a wall.
+  wall_normal: Vector?,
+}
+
+// The pull has a length of 1, and the face either looks toward it or is a wall.
+pub fn Sweep.new(face: Triangle, pull: Vector, tolerance: F64) -> Sweep {
+  outline = Shadow(face, pull, tolerance)
+  if outline.is_wall {
+    Sweep {
+      region: beside_wall(face, outline, pull, tolerance),
+      pull,
+      tolerance,
+      wall_normal: face.normal,
+    }
+  } else {
+    Sweep {
+      region: above_slope(face, outline, pull, tolerance),
+      pull,
+      tolerance,
+      wall_normal: none,
+    }
+  }
+}
+
+pub fn Sweep.is_blocked_by(self, other: Triangle) -> Bool {
+  // The mold can only run into the solid through a face that looks back at it.
+  other.normal.dot(@pull) < 0.0 and @region.touches(other) and not @is_opposite_wall(other)
+}
+
+// Two walls that face each other don't block each other, however close they come. Walls that look
+// the same way can, since many short ones can add up to a lean.
+fn Sweep.is_opposite_wall(self, other: Triangle) -> Bool {
+  normal = @wall_normal else return false
+  normal.dot(other.normal) <= 0.0 and Shadow(other, @pull, @tolerance).is_wall
+}
+
+fn above_slope(face: Triangle, outline: Shadow, pull: Vector, tolerance: F64) -> Region {
+  margin = inset(outline.area, outline.inward, tolerance)
+
+  // The ends exclude nothing that the sides don't, but rule out sooner what lies past a sharp tip.
+  (low, high) = face.extent(outline.along)
+  Region {
+    planes: [
+      plane_past(face.corners[0], face.normal, tolerance * face.normal.dot(pull)),
+      plane_past(face.corners[0], outline.inward[0], margin),
+      plane_past(face.corners[1], outline.inward[1], margin),
+      plane_past(face.corners[2], outline.inward[2], margin),
+      Plane { normal: outline.along, offset: low },
+      Plane { normal: -outline.along, offset: -high },
+    ],
+  }
+}
+
+// A wall's own prism has no thickness, so this is the prism of a thin layer of mold beside it.
+fn beside_wall(face: Triangle, outline: Shadow, pull: Vector, tolerance: F64) -> Region {
+  (_, surface) = face.extent(outline.across)
+  (low, high) = face.extent(outline.along)
+  clearance = min(wall_end_clearance * tolerance, (high - low) / 4.0)
+  margin = inset(face.area, face.edges(), tolerance)
+
+  // The prism starts at the one or two edges that trail as the face moves along the pull.
+  var trailing = [Plane.excluding_nothing(); 2]
+  for corner, edge in face.edges() {
+    inward = outline.across.cross(edge)
+    if inward.dot(pull) > 0.0 {
+      trailing = [plane_past(face.corners[corner], inward, margin), trailing[0]]
+    }
+  }
+
+  Region {
+    planes: [
+      Plane { normal: outline.across, offset: surface + tolerance },
+      Plane { normal: -outline.across, offset: -(surface + 2.0 * tolerance) },
+      Plane { normal: outline.along, offset: low + clearance },
+      Plane { normal: -outline.along, offset: -(high - clearance) },
+      trailing[0],
+      trailing[1],
+    ],
+  }
+}
+
+// Returns how far to move a triangle's edges in, which leaves it at least half of its width.
+fn inset(area: F64, edges: [Vector; 3], tolerance: F64) -> F64 {
+  min(tolerance, area / (edges[0].length() + edges[1].length() + edges[2].length()))
+}
+
+// Returns the plane that's some distance inward of a point.
+fn plane_past(point: Vector, inward: Vector, distance: F64) -> Plane {
+  normal = inward.normalize_or_zero()
+  Plane { normal, offset: normal.dot(point) + distance }
+}

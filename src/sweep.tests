@@ -1,0 +1,63 @@
+import arrays
+import vectors { vec3 }
+
+const up: Vector = vec3(0.0, 0.0, 1.0)
+
+fn shape(a: [F64; 3], b: [F64; 3], c: [F64; 3]) -> Triangle {
+  Triangle(arrays.map([a, b, c], point => vec3(point[0], point[1], point[2])))
+}
+
+// A right triangle that looks down, with its square corner at the given place.
+fn ceiling(x: F64, y: F64, z: F64, side: F64) -> Triangle {
+  shape([x, y, z], [x, y + side, z], [x + side, y, z])
+}
+
+fn floor(side: F64) -> Triangle { shape([0.0, 0.0, 0.0], [side, 0.0, 0.0], [0.0, side, 0.0]) }
+
+// It stands on the y axis, and looks toward +x.
+fn wall() -> Triangle { shape([0.0, 0.0, 0.0], [0.0, 4.0, 0.0], [0.0, 0.0, 4.0]) }
+
+fn lifted(face: Triangle) -> Sweep { Sweep(face, up, 0.001) }
+
+test "a floor is blocked by a ceiling that overlaps it, holds it or is inside it" {
+  expect lifted(floor(4.0)).is_blocked_by(ceiling(1.0, 1.0, 5.0, 4.0))
+  expect lifted(floor(4.0)).is_blocked_by(ceiling(-9.0, -9.0, 5.0, 99.0))
+  expect lifted(floor(4.0)).is_blocked_by(ceiling(1.0, 1.0, 5.0, 0.00001))
+}
+
+test "shadows can cross with no corner of one inside the other" {
+  bar = shape([-5.0, 1.0, 1.0], [9.0, 1.1, 1.0], [9.0, 1.0, 1.0])
+  expect lifted(floor(4.0)).is_blocked_by(bar)
+}
+
+test "what's behind a face, or only touches its shadow, doesn't block it" {
+  expect not lifted(floor(4.0)).is_blocked_by(ceiling(0.0, 0.0, -1.0, 4.0))
+  expect not lifted(floor(4.0)).is_blocked_by(ceiling(each(2.0, 1.999), 2.0, 5.0, 4.0))
+  expect lifted(floor(4.0)).is_blocked_by(ceiling(1.998, 2.0, 5.0, 4.0))
+}
+
+test "what counts is which face is ahead where their shadows overlap" {
+  ramp = shape([0.0, 0.0, -5.0], [0.0, 4.0, -5.0], [20.0, 0.0, 5.0])
+  expect not lifted(floor(4.0)).is_blocked_by(ramp)
+}
+
+test "a face that's smaller than the tolerance can still be blocked" {
+  expect lifted(floor(0.0001)).is_blocked_by(ceiling(-1.0, -1.0, 5.0, 4.0))
+}
+
+test "a wall is blocked by a ledge that sticks out, and not by one that's flush" {
+  expect lifted(wall()).is_blocked_by(ceiling(-0.9, 1.0, 5.0, 1.0))
+  expect not lifted(wall()).is_blocked_by(ceiling(each(-1.0, -0.9995), 1.0, 5.0, 1.0))
+  expect not lifted(wall()).is_blocked_by(ceiling(0.1, 1.0, 5.0, 1.0))
+}
+
+test "a wall is only blocked in the direction of the ledge" {
+  expect not lifted(wall()).is_blocked_by(ceiling(-0.9, 1.0, -1.0, 1.0))
+  expect Sweep(wall(), -up, 0.001).is_blocked_by(floor(4.0))
+}
+
+test "the walls of a narrow notch don't block each other" {
+  opposite = shape([0.0, 0.0, 0.0], [-0.00001, 0.0, 4.0], [0.01, 4.0, 0.0])
+  expect lifted(wall()).region.touches(opposite) and opposite.normal.z < 0.0
+  expect not lifted(wall()).is_blocked_by(opposite)
+}
