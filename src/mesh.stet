@@ -2,6 +2,7 @@
 
 import arrays
 import extra/space
+import ./box_tree { BoxTree }
 import ./edges { Face }
 import ./slivers
 import ./triangle { Triangle, Vector }
@@ -11,6 +12,9 @@ const max_coordinate = 1e75
 
 // As a share of the part's size. It covers coordinates that were stored as 32-bit floats.
 const default_tolerance = 1e-6
+
+// A generous bound on this package's own rounding errors, as a share of the part's size.
+const relative_rounding = 1e-12
 
 pub type MeshError =
   | bad_vertex(Size)
@@ -45,6 +49,7 @@ pub type Mesh {
   internal readonly neighbors: List<[Size; 3]>,
   // For each sliver, the face that it goes with.
   internal readonly hosts: List<Size?>,
+  internal readonly tree: BoxTree,
 } where triangles.size == faces.size and neighbors.size == faces.size and hosts.size == faces.size
 
 // Checks that the faces close around a solid. They may all run counterclockwise, or all clockwise.
@@ -68,14 +73,15 @@ pub fn Mesh.new(vertices: [Vector], faces: [Face], tolerance: F64? = none) -> Me
 
   triangles = outward.map(face => Triangle(arrays.map(face, vertex => centered[vertex])))
   size = bounds.size().length()
-  rounding = size * triangle.relative_rounding
+  rounding = size * relative_rounding
   if faces.is_empty() or volume.abs() <= total_area(triangles) * rounding { fail :no_volume }
 
   margin = tolerance else (size * default_tolerance)
   if not (rounding <= margin <= size) { fail :bad_tolerance(rounding, size) }
 
   hosts = slivers.find_hosts(triangles, neighbors, margin)
-  Mesh { vertices, faces: outward, tolerance: margin, triangles, neighbors, hosts }
+  tree = BoxTree(triangles, rounding)
+  Mesh { vertices, faces: outward, tolerance: margin, triangles, neighbors, hosts, tree }
 }
 
 // Makes a mesh from separate triangles, as an STL file has, by joining corners that are equal.

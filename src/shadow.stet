@@ -21,15 +21,11 @@ pub data Shadow {
 // The pull has a length of 1. `inward` points outward if the triangle faces away from it.
 pub fn Shadow.new(shape: Triangle, pull: Vector, tolerance: F64) -> Shadow {
   inward = arrays.map(shape.edges(), edge => pull.cross(edge))
-  longest = longer(inward[0], longer(inward[1], inward[2]))
+  longest = triangle.longest(inward)
   sideways = longest.normalize_or_zero()
   across = if sideways.dot(shape.normal) < 0.0 { -sideways } else { sideways }
   area = shape.area * shape.normal.dot(pull).abs()
   is_line = 2.0 * area <= tolerance * longest.length()
   is_wall = is_line and across.dot(shape.normal) >= min_wall_alignment
   Shadow { inward, along: pull.cross(across), across, area, is_wall }
-}
-
-fn longer(a: Vector, b: Vector) -> Vector {
-  if a.length_squared() >= b.length_squared() { a } else { b }
 }

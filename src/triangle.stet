@@ -15,6 +15,8 @@ pub fn Triangle.new(corners: [Vector; 3]) -> Triangle {
   Triangle { corners, normal: cross.normalize_or_zero(), area: cross.length() / 2.0 }
 }
 
+pub fn Triangle.center(self) -> Vector { (@corners[0] + @corners[1] + @corners[2]) / 3.0 }
+
 // Returns the edge that runs from each corner to the next one.
 pub fn Triangle.edges(self) -> [Vector; 3] {
   [a, b, c] = @corners
@@ -35,5 +37,8 @@ pub fn Triangle.height_over(self, corner: Corner) -> F64 {
 // Returns the distance across the triangle where it's narrowest.
 pub fn Triangle.width(self) -> F64 { min(@height_over(0), min(@height_over(1), @height_over(2))) }
 
-// A generous bound on this package's own rounding errors, as a share of the part's size.
-pub const relative_rounding = 1e-12
+pub fn longest(edges: [Vector; 3]) -> Vector { longer(edges[0], longer(edges[1], edges[2])) }
+
+fn longer(a: Vector, b: Vector) -> Vector {
+  if a.length_squared() >= b.length_squared() { a } else { b }
+}

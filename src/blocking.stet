@@ -1,0 +1,26 @@
+// Finds what's in the way of a face.
+
+import ./mesh { Mesh }
+import ./sweep { Sweep }
+import ./triangle { Vector }
+
+// Returns another face that's in the way of the mold as it's pulled off this one. The pull has a
+// length of 1, and the face either looks toward it or is a wall.
+pub fn find_blocker(solid: Mesh, face: Size, pull: Vector) -> Size? {
+  require face < solid.faces.size
+
+  claim if result is some(other) { blocks(solid, other, face, pull) }
+
+  path = Sweep(solid.triangles[face], pull, solid.tolerance)
+  solid.tree.find(
+    path.region,
+    other => other != face and path.is_blocked_by(solid.triangles[other]),
+  )
+}
+
+pub spec fn blocks(solid: Mesh, other: Int, face: Int, pull: Vector) -> Bool {
+  0 <= face < solid.triangles.size
+    and 0 <= other < solid.triangles.size
+    and other != face
+    and Sweep(solid.triangles[face], pull, solid.tolerance).is_blocked_by(solid.triangles[other])
+}

@@ -1,0 +1,32 @@
+import random
+import ../tests/samples
+
+test "the tree finds a blocker exactly when trying every face does" (seed: u32) {
+  var rng = random.new(seed)
+  solid = samples.lump(edit rng, 6)
+  axis = samples.any_direction(edit rng)
+  for face, shape in solid.triangles {
+    pull = if shape.normal.dot(axis) > 0.0 { axis } else { -axis }
+    path = Sweep(shape, pull, solid.tolerance)
+    is_blocked = solid.triangles.any(other => path.is_blocked_by(other))
+    expect (find_blocker(solid, face, pull) is not none) == is_blocked
+  }
+}
+
+test "the tree offers every face that touches a region, and few of the others" {
+  var rng = random.new(1), offers = 0
+  solid = samples.lump(edit rng, 24)
+  for shape in solid.triangles {
+    space = Sweep(shape, shape.normal, solid.tolerance).region
+    var offered = Set<Size>()
+    _ = solid.tree.find(space, face => {
+      offered.add(face)
+      false
+    })
+
+    for face, other in solid.triangles { expect offered.has(face) or not space.touches(other) }
+    offers += offered.size
+  }
+
+  expect offers < solid.faces.size * solid.faces.size / 4
+}
