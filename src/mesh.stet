@@ -106,6 +106,9 @@ pub fn Mesh.from_triangles(triangles: [[Vector; 3]], tolerance: F64? = none) -> 
   Mesh.new(vertices, faces, tolerance)
 }
 
+// Returns the face that decides this one's half, which is itself unless it's a sliver.
+internal fn Mesh.host(self, face: Size) -> Size { @hosts[face] else face }
+
 fn is_in_range(point: Vector) -> Bool {
   point.is_finite() and point.max_abs_component() <= max_coordinate
 }

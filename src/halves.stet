@@ -1,0 +1,71 @@
+// Assigns each face to a half of the mold.
+
+import graph { UnionFind }
+import parallel
+import ./blocking
+import ./mesh { Mesh }
+import ./shadow { Shadow }
+import ./triangle { Vector }
+
+// The forward half is pulled along the direction, and the backward half against it.
+pub type Half = forward | backward
+
+pub fn Half.opposite(self) -> Half {
+  if self is :forward { :backward } else { :forward }
+}
+
+// Returns the way that this half moves.
+pub fn Half.pull(self, axis: Vector) -> Vector {
+  if self is :forward { axis } else { -axis }
+}
+
+// Returns each face's half. The axis has a length of 1.
+pub fn assign(solid: Mesh, axis: Vector) -> List<Half> {
+  claim result.size == solid.faces.size
+
+  required =
+    parallel.filled_by(solid.faces.size, face => required_half(solid, solid.host(face), axis))
+  settle_walls(solid, required)
+}
+
+// Returns none for a wall that's as well off in one half as in the other.
+fn required_half(solid: Mesh, face: Size, axis: Vector) -> Half? {
+  shape = solid.triangles[face]
+  if not Shadow(shape, axis, solid.tolerance).is_wall {
+    return if shape.normal.dot(axis) > 0.0 { Half.forward } else { Half.backward }
+  }
+
+  is_free_forward = blocking.find_blocker(solid, face, axis) is none
+  is_free_backward = blocking.find_blocker(solid, face, -axis) is none
+  if is_free_forward == is_free_backward { return none }
+  if is_free_forward { Half.forward } else { Half.backward }
+}
+
+// Gives each connected patch of undecided walls to the half that it shares more of its border with,
+// which keeps the parting line short.
+fn settle_walls(solid: Mesh, required: [Half?]) -> List<Half> {
+  claim result.size == required.size
+
+  var joined = UnionFind()
+  for face, half in required {
+    if half is not none { continue }
+    for neighbor in solid.neighbors[face] {
+      if required[neighbor] is none { _ = joined.union(face, neighbor) }
+    }
+  }
+
+  patches = joined.labels(required.size)
+  var forward_lead = List.filled(required.size, 0.0)
+  for face, half in required {
+    if half is not none { continue }
+    for corner, edge in solid.triangles[face].edges() {
+      beside = required[solid.neighbors[face][corner]] else continue
+      forward_lead[patches[face]] += if beside is :forward { edge.length() } else { -edge.length() }
+    }
+  }
+
+  List.filled_by(required.size, face => {
+    required[face]
+      else if forward_lead[patches[face]] >= 0.0 { Half.forward } else { Half.backward }
+  })
+}
