@@ -1,8 +1,24 @@
 // Sample solids, which the demo and the tests share.
 
 import demold { Face, Mesh, Vector }
-import math { tau }
+import math { pi, tau }
 import vectors { vec3 }
+
+// A cup that opens toward +z, with walls that lean out by some degrees.
+pub fn cup(draft_degrees: F64, segments: Size) -> Mesh {
+  // The corners lean more than the flat sides between them.
+  lean = draft_degrees.to_radians().tan() / (pi / F64(segments)).cos()
+  outside = [(0.0, 0.0), (30.0, 0.0), (30.0 + 80.0 * lean, 80.0)]
+  inside = [(27.0 + 80.0 * lean, 80.0), (27.0 + 4.0 * lean, 4.0), (0.0, 4.0)]
+  turned(outside[..] + inside, segments)
+}
+
+// Two flanges that are joined by a waist along z.
+pub fn spool(segments: Size) -> Mesh {
+  lower = [(0.0, 0.0), (20.0, 0.0), (20.0, 5.0), (8.0, 5.0)]
+  upper = [(8.0, 35.0), (20.0, 35.0), (20.0, 40.0), (0.0, 40.0)]
+  turned(lower[..] + upper, segments)
+}
 
 // Turns a closed outline about the z axis, as on a lathe. Each point is a radius and a height.
 pub fn turned(outline: [(F64, F64)], segments: Size) -> Mesh {

@@ -4,6 +4,7 @@ import demold { Mesh, Vector }
 import math { pi }
 import random { Rng }
 import vectors { vec3 }
+import extra/space { Quat }
 import ../demo/shapes
 
 pub fn any_direction(edit rng: Rng) -> Vector {
@@ -19,4 +20,13 @@ pub fn lump(edit rng: Rng, rows: Size) -> Mesh {
 
   ball = shapes.turned(outline, rows + 2)
   Mesh.new(ball.vertices.map(point => point * (0.3 + rng.float())), ball.faces)
+}
+
+pub fn any_turn(edit rng: Rng) -> Quat<F64> {
+  Quat.from_rotation_vector(any_direction(edit rng) * (pi * rng.float()))
+}
+
+// Turns a part and rounds it to 32-bit floats, as saving it to an STL file would.
+pub fn exported(mesh: Mesh, turn: Quat<F64>) -> Mesh {
+  Mesh.new(mesh.vertices.map(point => turn.rotate(point).to_f32().to_f64()), mesh.faces)
 }

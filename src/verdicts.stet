@@ -1,0 +1,86 @@
+// Gives each face its class.
+
+import parallel
+import ./blocking
+import ./halves { Half }
+import ./mesh { Mesh }
+import ./triangle { Vector }
+
+pub type Class =
+  | releases
+  // Nothing is in the face's way, but it has too little taper.
+  | short_of_draft
+  // It holds the number of a face that's in the way.
+  | trapped(Size)
+  // The face is within the tolerance of another, and is too thin to judge for itself.
+  | sliver
+
+pub fn Class.is_problem(self) -> Bool {
+  match self {
+    :trapped(_) | :short_of_draft => true
+    :releases | :sliver => false
+  }
+}
+
+// The draft is in degrees, from 0 for a wall to 90 for a face that's square to the pull.
+pub data Verdict { half: Half, class: Class, draft: F64 }
+
+// Returns each face's verdict. The axis has a length of 1.
+pub fn judge_all(solid: Mesh, axis: Vector, min_draft: F64) -> List<Verdict> {
+  claim result.size == solid.faces.size
+  claim every face, verdict in result {
+    is_justified(solid, face, verdict.class, verdict.draft, verdict.half.pull(axis), min_draft)
+  }
+
+  assigned = halves.assign(solid, axis)
+  parallel.filled_by(assigned.size, face => judge(solid, face, assigned[face], axis, min_draft))
+}
+
+pub fn swap_halves(faces: [Verdict]) -> List<Verdict> {
+  faces.map(verdict => Verdict { ..verdict, half: verdict.half.opposite() })
+}
+
+fn judge(solid: Mesh, face: Size, half: Half, axis: Vector, min_draft: F64) -> Verdict {
+  claim result.half == half
+  claim is_justified(solid, face, result.class, result.draft, half.pull(axis), min_draft)
+
+  pull = half.pull(axis)
+  draft = draft_of(solid.triangles[solid.host(face)].normal, pull)
+  class: Class = if solid.hosts[face] is not none {
+    :sliver
+  } else if blocking.find_blocker(solid, face, pull) is some(blocker) {
+    :trapped(blocker)
+  } else if draft >= least_accepted(min_draft) {
+    :releases
+  } else {
+    :short_of_draft
+  }
+
+  Verdict { half, class, draft }
+}
+
+// A wall may lean a hair away from its half, and has no draft then.
+fn draft_of(normal: Vector, pull: Vector) -> F64 {
+  max(normal.dot(pull).atan2(normal.cross(pull).length()).to_degrees(), 0.0)
+}
+
+// A wall that was drawn with exactly the minimum draft has to pass, though rounding has moved its
+// corners. The allowance shrinks with a small minimum, so that an upright wall never meets one.
+fn least_accepted(min_draft: F64) -> F64 { min_draft - min(min_draft, 1.0) / 1000.0 }
+
+// What each class says about a face.
+pub spec fn is_justified(
+  solid: Mesh,
+  face: Int,
+  class: Class,
+  draft: F64,
+  pull: Vector,
+  min_draft: F64,
+) -> Bool {
+  match class {
+    :releases => draft >= min_draft - min(min_draft, 1.0) / 1000.0
+    :short_of_draft => not (draft >= min_draft - min(min_draft, 1.0) / 1000.0)
+    :trapped(blocker) => blocking.blocks(solid, blocker, face, pull)
+    :sliver => 0 <= face < solid.hosts.size and solid.hosts[face] is not none
+  }
+}
