@@ -1,0 +1,79 @@
+// Compares the package with a model for solids that are made of cubes, where a face is blocked if
+// the empty cell beside it has a cube further along its column. Every wall of such a solid is
+// parallel to the pull and flush with others, which is the hardest case for rounding.
+
+import demold { Half, Mesh, Vector }
+import random
+import vectors { vec3 }
+import ./samples
+
+const side = 3
+
+type Cell = [Int; 3]
+
+// Where a face is: the empty cell that it looks into, and whether it looks up (1) or down (-1).
+data Place { gap: Cell, rise: Int }
+
+fn moved(cell: Cell, axis: Int, steps: Int) -> Cell {
+  var next = cell
+  next[axis % 3] += steps
+  next
+}
+
+fn point(cell: Cell) -> Vector { vec3(F64(cell[0]), F64(cell[1]), F64(cell[2])) }
+
+fn surface(cubes: Set<Cell>) -> (Mesh, List<Place>) {
+  var triangles = List<[Vector; 3]>(), places = List<Place>()
+  for cube in cubes {
+    for axis in 0..3 {
+      for step in [-1, 1] {
+        gap = moved(cube, axis, step)
+        if cubes.has(gap) { continue }
+
+        a = if step == 1 { gap } else { cube }
+        (b, d) = (moved(a, axis + 3 + step, 1), moved(a, axis + 3 - step, 1))
+        c = moved(b, axis + 3 - step, 1)
+        triangles += [[point(a), point(b), point(c)], [point(a), point(c), point(d)]]
+        places.grow_by(2, Place { gap, rise: gap[2] - cube[2] })
+      }
+    }
+  }
+
+  (Mesh.from_triangles(triangles), places)
+}
+
+fn rise_of(half: Half) -> Int {
+  if half is :forward { 1 } else { -1 }
+}
+
+fn is_ahead(cell: Cell, start: Cell, half: Half) -> Bool {
+  cell[0] == start[0] and cell[1] == start[1] and (cell[2] - start[2]) * rise_of(half) >= 0
+}
+
+test "each face of a solid made of cubes gets the class that its column gives it" (seed: u32) {
+  var rng = random.new(seed), cubes = Set<Cell>()
+  for _ in 0..=rng.below(30) {
+    cubes.add([rng.below(side), rng.below(side), rng.below(side + 1)])
+  }
+
+  (mesh, places) = surface(cubes)
+  turn = samples.any_turn(edit rng)
+  report = if rng.chance(0.25) {
+    demold.analyze(mesh, point([0, 0, 1]), 1.0)
+  } else {
+    demold.analyze(samples.exported(mesh, turn), turn.rotate(point([0, 0, 1])), 1.0)
+  }
+
+  for face, verdict in report.faces {
+    place = places[face]
+    ways_out = Half.all.filter(half => not cubes.any(cube => is_ahead(cube, place.gap, half)))
+    if verdict.class is :trapped(blocker) {
+      expect ways_out.is_empty() and place.rise != -rise_of(verdict.half)
+      expect is_ahead(places[blocker].gap, place.gap, verdict.half)
+      expect places[blocker].rise == -rise_of(verdict.half)
+    } else {
+      expect ways_out.has(verdict.half)
+      expect verdict.class == if place.rise == 0 { :short_of_draft } else { :releases }
+    }
+  }
+}

@@ -1,0 +1,84 @@
+// Compares the package with a plain model, on lumpy solids whose faces lie at all angles. The model
+// turns the part until the pull is along z, and compares every two faces in the xy plane.
+
+import demold { Vector }
+import random
+import vectors { vec3 }
+import ./samples
+
+// Overlaps this deep have to be found. It's a few times the tolerance of a lump.
+const plain_depth = 1e-5
+
+type Spot = vectors.Vec2<F64>
+
+// Returns the share that each corner has in a spot, all of which are positive inside the shadow.
+fn weights(face: [Vector], spot: Spot) -> [F64; 3] {
+  (a, b, c) = (face[0].xy() - spot, face[1].xy() - spot, face[2].xy() - spot)
+  whole = (b - a).cross(c - a)
+  [b.cross(c) / whole, c.cross(a) / whole, a.cross(b) / whole]
+}
+
+fn height(face: [Vector], spot: Spot) -> F64 {
+  [a, b, c] = weights(face, spot)
+  a * face[0].z + b * face[1].z + c * face[2].z
+}
+
+// Returns how far a spot is inside a face's shadow.
+fn depth(face: [Vector], spot: Spot) -> F64 {
+  (a, b, c) = (face[0].xy(), face[1].xy(), face[2].xy())
+  [u, v, w] = weights(face, spot)
+  (b - a).cross(c - a).abs()
+    * min(u / (c - b).length(), min(v / (a - c).length(), w / (b - a).length()))
+}
+
+// Returns the middle of where two shadows overlap. The overlap's corners are among the shadows' own
+// corners and the crossings of their edges.
+fn overlap(one: [Vector], other: [Vector]) -> Spot? {
+  var spots = (one + other).map(corner => corner.xy())
+  for i in 0..3 {
+    for j in 0..3 {
+      (along, across) = ((one[(i + 1) % 3] - one[i]).xy(), (other[(j + 1) % 3] - other[j]).xy())
+      share = (other[j] - one[i]).xy().cross(across) / along.cross(across)
+      if 0.0 <= share <= 1.0 { spots.push(one[i].xy() + along * share) }
+    }
+  }
+
+  spots.retain(spot => depth(one, spot) > -1e-12 and depth(other, spot) > -1e-12)
+  if spots.is_empty() { return none }
+
+  var total = Spot.zero()
+  for spot in spots { total += spot }
+  total / F64(spots.size)
+}
+
+fn blocks(other: [Vector], face: [Vector], rise: F64, margin: F64) -> Bool {
+  spot = overlap(face, other) else return false
+  depth(face, spot) > margin and (height(other, spot) - height(face, spot)) * rise > margin
+}
+
+test "a face is trapped when another lies over it, and the one that it names does" (seed: u32) {
+  var rng = random.new(seed)
+  mesh = samples.lump(edit rng, 4)
+  turn = samples.any_turn(edit rng)
+  report = demold.analyze(mesh, turn.inverse().rotate(vec3(0.0, 0.0, 1.0)), 10.0)
+
+  faces = mesh.faces.map(face => face.map(vertex => turn.rotate(mesh.vertices[vertex])))
+  var trapped_area = 0.0
+  for at, face in faces {
+    verdict = report.faces[at]
+    normal = (face[1] - face[0]).cross(face[2] - face[0])
+    draft = (normal.z.abs() / normal.length()).asin().to_degrees()
+    expect (verdict.half is :forward) == (normal.z > 0.0)
+    expect verdict.draft.is_near(draft, 1e-6)
+
+    if verdict.class is :trapped(blocker) {
+      expect blocks(faces[blocker], face, normal.z.sign(), 1e-9)
+      trapped_area += normal.length() / 2.0
+    } else {
+      expect not faces.any(other => blocks(other, face, normal.z.sign(), plain_depth))
+      expect verdict.class == if draft < 9.999 { :short_of_draft } else { :releases }
+    }
+  }
+
+  expect report.trapped_area.is_near(trapped_area, 1e-9)
+}
