@@ -6,6 +6,7 @@ import ./src/axis
 import ./src/edges
 import ./src/halves
 import ./src/mesh as meshes
+import ./src/parting
 import ./src/report as reports
 import ./src/triangle
 import ./src/verdicts
@@ -18,6 +19,7 @@ pub type MeshError = meshes.MeshError
 pub type Half = halves.Half
 pub type Class = verdicts.Class
 pub type Verdict = verdicts.Verdict
+pub type PartingEdge = parting.PartingEdge
 pub type Report = reports.Report
 
 pub type PullError = bad_direction(Vector) | bad_draft(F64)
@@ -36,6 +38,11 @@ pub fn analyze(mesh: Mesh, direction: Vector, min_draft_degrees: F64) -> Report 
   claim succeeds == (0.0 <= min_draft_degrees <= 90.0 and axis.of(direction) is not none)
   claim if succeeds {
     result.faces.size == mesh.faces.size and identical(result.direction, direction)
+  }
+
+  claim if succeeds {
+    parting.separate_halves(result.parting_edges, result.faces)
+      and parting.cover_border(result.parting_edges, mesh, result.faces, mesh.faces.size)
   }
 
   if not (0.0 <= min_draft_degrees <= 90.0) { fail :bad_draft(min_draft_degrees) }

@@ -1,6 +1,7 @@
 // What happens to a part when its mold opens along one direction.
 
 import ./mesh { Mesh }
+import ./parting { PartingEdge }
 import ./triangle { Vector }
 import ./verdicts { Class, Verdict }
 
@@ -11,6 +12,7 @@ pub type Report {
   pub readonly faces: List<Verdict>,
   pub readonly trapped_area: F64,
   pub readonly short_of_draft_area: F64,
+  pub readonly parting_edges: List<PartingEdge>,
 }
 
 pub fn summarize(solid: Mesh, direction: Vector, take faces: List<Verdict>) -> Report {
@@ -20,7 +22,8 @@ pub fn summarize(solid: Mesh, direction: Vector, take faces: List<Verdict>) -> R
 
   trapped_area = area_where(solid, faces, class => class is :trapped(_))
   short_of_draft_area = area_where(solid, faces, class => class is :short_of_draft)
-  Report { direction, faces, trapped_area, short_of_draft_area }
+  parting_edges = parting.find_edges(solid, faces)
+  Report { direction, faces, trapped_area, short_of_draft_area, parting_edges }
 }
 
 pub fn Report.passes(self) -> Bool {
@@ -44,6 +47,9 @@ pub fn Report.problem_faces(self) -> List<Size> {
 
   found
 }
+
+// Returns the parting line as closed loops of vertices. A loop doesn't repeat its first vertex.
+pub fn Report.parting_loops(self) -> List<List<Int>> { parting.trace_loops(@parting_edges) }
 
 fn area_where(solid: Mesh, faces: [Verdict], counts: fn(Class) -> Bool) -> F64 {
   var total = 0.0
