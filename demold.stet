@@ -45,10 +45,38 @@ pub fn analyze(mesh: Mesh, direction: Vector, min_draft_degrees: F64) -> Report 
       and parting.cover_border(result.parting_edges, mesh, result.faces, mesh.faces.size)
   }
 
-  if not (0.0 <= min_draft_degrees <= 90.0) { fail :bad_draft(min_draft_degrees) }
+  check_draft(min_draft_degrees)
   line = axis.of(direction) else fail :bad_direction(direction)
 
   along_axis = verdicts.judge_all(mesh, line, min_draft_degrees)
   faces = if axis.is_reversed(direction) { verdicts.swap_halves(along_axis) } else { along_axis }
   reports.summarize(mesh, direction, faces)
+}
+
+// Returns a report for each direction, with the least trapped area first. A tie goes to the one
+// with less area that's short of draft, and then to the one that was given first.
+pub fn rank(mesh: Mesh, directions: [Vector], min_draft_degrees: F64) -> List<Report>
+    fails PullError {
+  claim if succeeds {
+    is_permutation(result.map(report => report.direction), directions)
+  }
+
+  claim if succeeds {
+    every later, report in result {
+      every earlier in 0..later { not (result[earlier].trapped_area > report.trapped_area) }
+    }
+  }
+
+  check_draft(min_draft_degrees)
+  var ranked = List<Report>()
+  for direction in directions { ranked.push(analyze(mesh, direction, min_draft_degrees)) }
+
+  // The sorts are stable, so the first one settles the ties of the second.
+  ranked.sort_by(report => report.short_of_draft_area)
+  ranked.sort_by(report => report.trapped_area)
+  ranked
+}
+
+fn check_draft(degrees: F64) fails PullError {
+  if not (0.0 <= degrees <= 90.0) { fail :bad_draft(degrees) }
 }

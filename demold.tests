@@ -105,3 +105,25 @@ test "a direction or a draft that means nothing is refused" {
   expect analyze(cup, vec3(1.0, each(F64.nan(), F64.infinity()), 0.0), 1.0) fails :bad_direction(_)
   expect analyze(cup, up, each(-0.1, 90.1, F64.nan())) fails :bad_draft(_)
 }
+
+test "directions are ranked by trapped area, and a tie keeps its order" {
+  tilted = vec3(1.0, 0.0, 0.5)
+  ranked = rank(shapes.cup(2.0, 8), [sideways, -up, tilted, up], 1.0)
+  expect ranked.map(report => report.direction) == [-up, up, tilted, sideways]
+  expect ranked.map(report => report.passes()) == [true, true, false, false]
+}
+
+test "where nothing is trapped, less area that's short of draft comes first" {
+  rod = shapes.turned([(0.0, 0.0), (1.0, 0.0), (1.0, 9.0), (0.0, 9.0)], 8)
+  tilted = vec3(1.0, 0.0, 1.0)
+  ranked = rank(rod, [up, sideways, tilted], 1.0)
+  expect ranked.map(report => report.direction) == [tilted, sideways, up]
+  expect ranked.map(report => report.passes()) == [true, false, false]
+}
+
+test "a ranking can be empty, but one bad direction or draft refuses all of it" {
+  cup = shapes.cup(2.0, 4)
+  expect rank(cup, [], 1.0).is_empty()
+  expect rank(cup, [], -1.0) fails :bad_draft(_)
+  expect rank(cup, [up, Vector.zero()], 1.0) fails :bad_direction(_)
+}
