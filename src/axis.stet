@@ -14,7 +14,19 @@ pub fn is_reversed(direction: Vector) -> Bool {
 }
 
 // Returns a vector of length 1, or none if the direction is zero or isn't finite.
-pub fn of(direction: Vector) -> Vector? { unit(aligned(direction)) }
+pub fn of(direction: Vector) -> Vector? {
+  if direction == Vector.zero() or not direction.is_finite() { return none }
+  unit(aligned(direction))
+}
+
+pub proof fn is_shared_with_reverse(there: Vector, back: Vector) {
+  require back.x == -there.x, back.y == -there.y, back.z == -there.z
+
+  claim identical(of(there), of(back))
+  claim if of(there) is not none { is_reversed(there) != is_reversed(back) }
+
+  prove identical(aligned(there), aligned(back))
+}
 
 fn aligned(direction: Vector) -> Vector {
   turned = if is_reversed(direction) { -direction } else { direction }
