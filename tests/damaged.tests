@@ -1,0 +1,20 @@
+// A mesh can be closed and still be a mess. Its answers mean little, but it still has to get them.
+
+import demold { Mesh }
+import random
+import ./samples
+
+test "a mesh with merged vertices and flat faces gets a whole report" (seed: u32) {
+  var rng = random.new(seed)
+  lump = samples.lump(edit rng, 5)
+  grid = F64(rng.between(1, 4))
+  points = lump.vertices.map(point => (point * grid).map(F64.round))
+  triangles = lump.faces.map(face => [points[face[0]], points[face[1]], points[face[2]]])
+  mesh = Mesh.from_triangles(triangles, rng.choice([1e-10, 1e-6, 0.5])) catch :no_volume { return }
+
+  report = demold.analyze(mesh, (samples.any_direction(edit rng) * grid).map(F64.round), 1.0)
+  expect report.faces.size == triangles.size
+  expect report.faces.all(verdict => 0.0 <= verdict.draft <= 90.0)
+  expect report.passes() == (report.trapped_area + report.short_of_draft_area == 0.0)
+  expect report.parting_loops().sum(vertices => vertices.size) == report.parting_edges.size
+}
