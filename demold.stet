@@ -1,4 +1,8 @@
 // Tests whether a solid can be pulled from a two-part mold along a direction.
+//
+//     mesh = demold.Mesh.new(vertices, faces)
+//     ranked = demold.rank(mesh, directions, min_draft_degrees: 1.0)
+//     if ranked[0].passes() { draw(ranked[0].parting_loops()) }
 
 pub module
 

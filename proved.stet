@@ -1,4 +1,4 @@
-// The rules of SPEC.md that span several calls, stated about what a user of the package gets back.
+// Rules from SPEC.md, stated about what a user of the package gets back.
 // This file is only here for its proofs.
 
 import ./demold { Mesh, Vector }

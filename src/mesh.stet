@@ -1,6 +1,5 @@
 // A closed triangle mesh, checked once so that any number of directions can be tried on it.
 
-import arrays
 import extra/space
 import ./box_tree { BoxTree }
 import ./edges { Face }
@@ -53,7 +52,7 @@ pub type Mesh {
 } where triangles.size == faces.size and neighbors.size == faces.size and hosts.size == faces.size
 
 // Checks that the faces close around a solid. They may all run counterclockwise, or all clockwise.
-// The tolerance is a length, and is a millionth of the part's diagonal if it's left out.
+// The tolerance is a length, and is a millionth of the bounding box's diagonal if it's left out.
 pub fn Mesh.new(vertices: [Vector], faces: [Face], tolerance: F64? = none) -> Mesh fails MeshError {
   claim if succeeds { result.faces.size == faces.size }
 
@@ -71,7 +70,7 @@ pub fn Mesh.new(vertices: [Vector], faces: [Face], tolerance: F64? = none) -> Me
     fail :mixed_winding(edge.from, edge.to)
   }
 
-  triangles = outward.map(face => Triangle(arrays.map(face, vertex => centered[vertex])))
+  triangles = outward.map(face => Triangle(corners_of(face, centered)))
   size = bounds.size().length()
   rounding = size * relative_rounding
   if faces.is_empty() or volume.abs() <= total_area(triangles) * rounding { fail :no_volume }
@@ -95,7 +94,7 @@ pub fn Mesh.from_triangles(triangles: [[Vector; 3]], tolerance: F64? = none) -> 
     var face = [0; 3]
     for corner, point in corners {
       // Adding 0 turns -0 into 0, which is the same place with other bits.
-      key = arrays.map([point.x, point.y, point.z], value => (value + 0.0).bits())
+      key = [(point.x + 0.0).bits(), (point.y + 0.0).bits(), (point.z + 0.0).bits()]
       face[corner] = numbers.get_or_insert(key, vertices.size)
       if face[corner] == vertices.size { vertices.push(point) }
     }
@@ -108,6 +107,10 @@ pub fn Mesh.from_triangles(triangles: [[Vector; 3]], tolerance: F64? = none) -> 
 
 // Returns the face that decides this one's half, which is itself unless it's a sliver.
 internal fn Mesh.host(self, face: Size) -> Size { @hosts[face] else face }
+
+fn corners_of(face: Face, vertices: [Vector]) -> [Vector; 3] {
+  [vertices[face[0]], vertices[face[1]], vertices[face[2]]]
+}
 
 fn is_in_range(point: Vector) -> Bool {
   point.is_finite() and point.max_abs_component() <= max_coordinate

@@ -42,7 +42,7 @@ test "an empty mesh or a sheet isn't a solid" {
 }
 
 test "separate triangles are joined at equal corners" {
-  var loose = tetrahedron.map(face => arrays.map(face, vertex => points[vertex]))
+  var loose = tetrahedron.map(face => corners_of(face, points))
   loose[1][0].x = -0.0
   mesh = Mesh.from_triangles(loose)
   expect mesh.vertices == [points[0], points[2], points[1], points[3]]

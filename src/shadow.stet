@@ -1,6 +1,5 @@
 // A triangle as it's seen along the pull.
 
-import arrays
 import ./triangle { Triangle, Vector }
 
 // The cosine of 5 degrees. Rounding can't turn a face further than that unless it's a sliver, so a
@@ -20,7 +19,8 @@ pub data Shadow {
 
 // The pull has a length of 1. `inward` points outward if the triangle faces away from it.
 pub fn Shadow.new(shape: Triangle, pull: Vector, tolerance: F64) -> Shadow {
-  inward = arrays.map(shape.edges(), edge => pull.cross(edge))
+  [a, b, c] = shape.edges()
+  inward = [pull.cross(a), pull.cross(b), pull.cross(c)]
   longest = triangle.longest(inward)
   sideways = longest.normalize_or_zero()
   across = if sideways.dot(shape.normal) < 0.0 { -sideways } else { sideways }

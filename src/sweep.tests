@@ -1,10 +1,9 @@
-import arrays
 import vectors { vec3 }
 
 const up: Vector = vec3(0.0, 0.0, 1.0)
 
 fn shape(a: [F64; 3], b: [F64; 3], c: [F64; 3]) -> Triangle {
-  Triangle(arrays.map([a, b, c], point => vec3(point[0], point[1], point[2])))
+  Triangle([vec3(a[0], a[1], a[2]), vec3(b[0], b[1], b[2]), vec3(c[0], c[1], c[2])])
 }
 
 // A right triangle that looks down, with its square corner at the given place.
