@@ -16,3 +16,14 @@
    would stick in its mold never passes.
 5. The ranking has each candidate once, and never puts more trapped area ahead of less.
 6. The parting edges are exactly the edges where the halves meet, and they join into closed loops.
+
+## Other rules
+- A face that isn't a wall goes to the half that it looks toward, even if it's trapped. So a
+  direction that fails can have extra parting loops around its undercuts.
+- Connected walls that could go in either half stay together, in the half that they share more of
+  their border with.
+- The blocker that's named is any face in the way, and needn't be the nearest.
+- A mesh that's wound clockwise throughout is turned right side out. Its faces keep their numbers.
+- Several shells, sealed hollows, and edges that four or more faces share are all accepted.
+- A coordinate beyond 1e75 is refused, since an area would overflow.
+- One bad direction fails the whole ranking. With no directions, the ranking is empty.

@@ -1,2 +1,86 @@
 # demold
-A Stet package that tests whether a solid can be pulled from a two-part mold along a direction.
+A Stet package that tests whether a solid can be pulled from a two-part mold. Give it a closed
+triangle mesh, some directions and a minimum draft. It ranks the directions by trapped area, and
+returns each one's problem faces and parting line.
+
+Add it to a program with `stet add PATH/TO/THIS/FOLDER shop/demold`.
+
+```stet
+import shop/demold { Mesh }
+import vectors { vec3 }
+
+fn main() {
+  // A tetrahedron with a square corner at the origin.
+  points = [vec3(0.0, 0.0, 0.0), vec3(9.0, 0.0, 0.0), vec3(0.0, 9.0, 0.0), vec3(0.0, 0.0, 9.0)]
+  mesh = Mesh.new(points, [[0, 2, 1], [0, 1, 3], [1, 2, 3], [2, 0, 3]])
+
+  directions = [vec3(0.0, 0.0, 1.0), vec3(1.0, 1.0, 1.0)]
+  for report in demold.rank(mesh, directions, min_draft_degrees: 2.0) {
+    Console.print("{report.direction} passes: {report.passes()}")
+    Console.print("  parting line: {report.parting_loops()}")
+    for face in report.problem_faces() { Console.print("  face {face}: {report.faces[face].class}") }
+  }
+}
+```
+```text
+Vec3 { x: 1, y: 1, z: 1 } passes: true
+  parting line: [[1, 2, 3]]
+Vec3 { x: 0, y: 0, z: 1 } passes: false
+  parting line: [[0, 1, 2]]
+  face 1: short_of_draft
+  face 3: short_of_draft
+```
+
+[demo/main.stet](demo/main.stet) does the same for a cup and a spool. Build it with
+`stet build demo/main.stet -o tmp/demo`, and run `tmp/demo`.
+
+## Calls
+| Call | What it does |
+|-|-|
+| `Mesh.new(vertices, faces)` | Checks that the faces close around a solid, or fails with a `MeshError` that says where they don't. |
+| `Mesh.from_triangles(triangles)` | The same for separate triangles, as an STL file has. It joins corners that are equal. |
+| `analyze(mesh, direction, min_draft_degrees)` | Returns a `Report`. It fails with a `PullError` if the direction is zero or not finite, or the draft is outside 0 to 90. |
+| `rank(mesh, directions, min_draft_degrees)` | Returns a `Report` for each direction, with the least trapped area first. Ties go to less area that's short of draft, and then to the order given. |
+
+A `Report` has `direction`, `passes()`, `trapped_area`, `short_of_draft_area`, `problem_faces()`,
+`parting_edges`, `parting_loops()`, and a `Verdict` for each face in `faces`. That holds the face's
+`draft` in degrees, its `half` (`:forward` is pulled along the direction, and `:backward` against
+it) and its `class`:
+
+| Class | Meaning |
+|-|-|
+| `:releases` | Nothing is in its way, and it has the draft. |
+| `:short_of_draft` | Nothing is in its way, but it has too little taper. |
+| `:trapped(blocker)` | The face with that number is in the way of some or all of it. |
+| `:sliver` | It's thinner than the tolerance, and goes with the face beside it. It fails nothing. |
+
+## Precision and limits
+- **Rounding is forgiven.** Gaps and overlaps that are narrower than the mesh's tolerance don't
+  count, nor does one that stays that close to a face's edges, as at the tip of a needle. The
+  tolerance is a millionth of the bounding box's diagonal, which suits 32-bit coordinates near the
+  origin. For coarser or finer data, pass a length as `tolerance` when you make the mesh.
+- A draft may fall short by a thousandth of the minimum, up to 0.001°, so that a wall that was drawn
+  at exactly the minimum passes. An upright wall passes only a minimum of 0.
+- **Faces aren't split.** The parting line follows the mesh's edges, and a face that's partly
+  blocked counts whole.
+- **The surface mustn't pass through itself.** That isn't checked.
+- On four cores, a million small faces take under a second to prepare, and about as long for each
+  direction. Long, thin faces cost more: 240,000 on a part with 20,000 sides took up to 6 s.
+
+## What's proved
+- Each face gets one verdict, for every direction and draft that's accepted.
+- Reversing a direction swaps each face's half, and leaves its class, blocker and draft as they were.
+- A trapped face names a different face of the mesh, which the package's overlap test says is in the
+  way of its half.
+- A direction passes exactly when no face is marked as trapped or short of draft, and those are the
+  faces that `problem_faces()` lists. If it passes, the draft that's reported for each face but a
+  sliver meets the minimum, less the allowance above.
+- The ranking has each direction once, and never puts more reported trapped area ahead of less.
+- Each edge between neighbors in different halves is a parting edge, and each parting edge names a
+  face of each half.
+
+## What's only tested
+The geometry is only tested: the overlap test itself, that no blocker is missed, the choice of half,
+the drafts and areas, checking the mesh and finding its neighbors and slivers, and joining the
+parting edges into loops. Two independent models check the classes, one on random solids made of
+cubes, turned and rounded as an export would, and one on random lumps.
