@@ -36,6 +36,7 @@ pub fn Report.passes(self) -> Bool {
 
 // Returns the numbers of the faces that are trapped or short of draft, in order.
 pub fn Report.problem_faces(self) -> List<Size> {
+  claim every face in result { face < @faces.size }
   claim every face, verdict in @faces {
     result.has(face) == (verdict.class is :trapped(_) | :short_of_draft)
   }
