@@ -46,7 +46,7 @@ pub fn analyze(mesh: Mesh, direction: Vector, min_draft_degrees: F64) -> Report 
 
   claim if succeeds {
     parting.separate_halves(result.parting_edges, result.faces)
-      and parting.cover_border(result.parting_edges, mesh, result.faces, mesh.faces.size)
+      and parting.cover_border(result.parting_edges, mesh, result.faces)
   }
 
   check_draft(min_draft_degrees)

@@ -10,13 +10,10 @@ pub fn find_edges(solid: Mesh, faces: [Verdict]) -> List<PartingEdge> {
   require faces.size == solid.faces.size
 
   claim separate_halves(result, faces)
-  claim cover_border(result, solid, faces, faces.size)
+  claim cover_border(result, solid, faces)
 
   var found = List<PartingEdge>()
   for face, verdict in faces {
-    invariant separate_halves(found, faces)
-    invariant cover_border(found, solid, faces, face)
-
     for corner in 0..3 {
       edge = edge_of(solid, face, corner)
       if verdict.half is :forward and faces[edge.backward_face].half is :backward {
@@ -71,9 +68,9 @@ pub spec fn separate_halves(edges: [PartingEdge], faces: [Verdict]) -> Bool {
   }
 }
 
-// Whether the edges include all that lead to the backward half from the first `count` faces.
-pub spec fn cover_border(edges: [PartingEdge], solid: Mesh, faces: [Verdict], count: Int) -> Bool {
-  count <= faces.size and count <= solid.faces.size and every face in 0..count {
+// Whether the edges include all that lead from the forward half to the backward one.
+pub spec fn cover_border(edges: [PartingEdge], solid: Mesh, faces: [Verdict]) -> Bool {
+  faces.size == solid.faces.size and every face in 0..faces.size {
     every corner in 0..3 {
       if faces[face].half is :forward
           and faces.get(solid.neighbors[face][corner])?.half == :backward {
