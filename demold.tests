@@ -88,6 +88,20 @@ test "the units, the part's place and the direction's length don't matter" {
   expect found == analyze(spool, up, 1.0).faces.map(verdict => verdict.class is :trapped(_))
 }
 
+test "a part that sticks is judged the same at every scale, or is refused as too small" {
+  spool = shapes.spool(4)
+  expected = analyze(spool, up, 1.0).faces.map(verdict => verdict.class is :trapped(_))
+  for exponent in -120..=73 {
+    points = spool.vertices.map(point => point * F64(10).powi(exponent))
+    if exponent < -65 {
+      expect Mesh.new(points, spool.faces) fails :no_volume
+    } else {
+      report = analyze(Mesh.new(points, spool.faces), up, 1.0)
+      expect report.faces.map(verdict => verdict.class is :trapped(_)) == expected
+    }
+  }
+}
+
 test "reversing a direction swaps the halves, even of walls that could go in either" {
   direction = vec3(each(-1.0, 0.0, 1.0), each(-1.0, 0.0, 1.0), each(0.0, 1.0))
   if direction == Vector.zero() { return }

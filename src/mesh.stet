@@ -9,6 +9,10 @@ import ./triangle { Triangle, Vector }
 // An area is worked out from fourth powers of lengths, which have to fit in an F64.
 const max_coordinate = 1e75
 
+// In a smaller part, the area of a face as wide as the least tolerance could round to 0. The face
+// would be taken for a sliver, and would fail nothing.
+const min_size = 1e-64
+
 // As a share of the part's size. It covers coordinates that were stored as 32-bit floats.
 const default_tolerance = 1e-6
 
@@ -73,7 +77,8 @@ pub fn Mesh.new(vertices: [Vector], faces: [Face], tolerance: F64? = none) -> Me
   triangles = outward.map(face => Triangle(corners_of(face, centered)))
   size = bounds.size().length()
   rounding = size * relative_rounding
-  if faces.is_empty() or volume.abs() <= total_area(triangles) * rounding { fail :no_volume }
+  if faces.is_empty() or size < min_size { fail :no_volume }
+  if volume.abs() <= total_area(triangles) * rounding { fail :no_volume }
 
   margin = tolerance else (size * default_tolerance)
   if not (rounding <= margin <= size) { fail :bad_tolerance(rounding, size) }
