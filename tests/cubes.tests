@@ -2,12 +2,13 @@
 // the empty cell beside it has a cube further along its column. Every wall of such a solid is
 // parallel to the pull and flush with others, which is the hardest case for rounding.
 
-import demold { Half, Mesh, Vector }
-import random
+import demold { Half, Mesh, Report, Vector }
+import random { Rng }
 import vectors { vec3 }
 import ./samples
 
 const side = 3
+const up: Vector = vec3(0.0, 0.0, 1.0)
 
 type Cell = [Int; 3]
 
@@ -50,30 +51,52 @@ fn is_ahead(cell: Cell, start: Cell, half: Half) -> Bool {
   cell[0] == start[0] and cell[1] == start[1] and (cell[2] - start[2]) * rise_of(half) >= 0
 }
 
-test "each face of a solid made of cubes gets the class that its column gives it" (seed: u32) {
-  var rng = random.new(seed), cubes = Set<Cell>()
+fn any_cubes(edit rng: Rng) -> Set<Cell> {
+  var cubes = Set<Cell>()
   for _ in 0..=rng.below(30) {
     cubes.add([rng.below(side), rng.below(side), rng.below(side + 1)])
   }
 
-  (mesh, places) = surface(cubes)
-  turn = samples.any_turn(edit rng)
-  report = if rng.chance(0.25) {
-    demold.analyze(mesh, point([0, 0, 1]), 1.0)
-  } else {
-    demold.analyze(samples.exported(mesh, turn), turn.rotate(point([0, 0, 1])), 1.0)
-  }
+  cubes
+}
 
+fn ways_out(cubes: Set<Cell>, place: Place) -> List<Half> {
+  Half.all.filter(half => not cubes.any(cube => is_ahead(cube, place.gap, half)))
+}
+
+// The report is for a minimum draft of 1 degree.
+fn expect_classes_of_columns(report: Report, cubes: Set<Cell>, places: [Place]) {
   for face, verdict in report.faces {
     place = places[face]
-    ways_out = Half.all.filter(half => not cubes.any(cube => is_ahead(cube, place.gap, half)))
     if verdict.class is :trapped(blocker) {
-      expect ways_out.is_empty() and place.rise != -rise_of(verdict.half)
+      expect ways_out(cubes, place).is_empty() and place.rise != -rise_of(verdict.half)
       expect is_ahead(places[blocker].gap, place.gap, verdict.half)
       expect places[blocker].rise == -rise_of(verdict.half)
     } else {
-      expect ways_out.has(verdict.half)
+      expect ways_out(cubes, place).has(verdict.half)
       expect verdict.class == if place.rise == 0 { :short_of_draft } else { :releases }
     }
   }
+}
+
+test "each face of a solid made of cubes gets the class that its column gives it" (seed: u32) {
+  var rng = random.new(seed)
+  cubes = any_cubes(edit rng)
+  (mesh, places) = surface(cubes)
+  turn = samples.any_turn(edit rng)
+  report = if rng.chance(0.25) {
+    demold.analyze(mesh, up, 1.0)
+  } else {
+    demold.analyze(samples.exported(mesh, turn), turn.rotate(up), 1.0)
+  }
+
+  expect_classes_of_columns(report, cubes, places)
+}
+
+test "the same goes for any place, size and tolerance" (seed: u32) {
+  var rng = random.new(seed)
+  cubes = any_cubes(edit rng)
+  (mesh, places) = surface(cubes)
+  part = samples.placed_anywhere(edit rng, mesh, 0.03)
+  expect_classes_of_columns(demold.analyze(part.mesh, part.turn.rotate(up), 1.0), cubes, places)
 }

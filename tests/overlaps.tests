@@ -82,3 +82,48 @@ test "a face is trapped when another lies over it, and the one that it names doe
 
   expect report.trapped_area.is_near(trapped_area, 1e-9)
 }
+
+// Returns the distance across a triangle where it's narrowest.
+fn width(corners: [Vector]) -> F64 {
+  (a, b, c) = (corners[1] - corners[0], corners[2] - corners[1], corners[0] - corners[2])
+  a.cross(b).length() / max(a.length(), max(b.length(), c.length()))
+}
+
+test "the same goes for any place, size and tolerance" (seed: u32) {
+  var rng = random.new(seed)
+  lump = samples.lump(edit rng, 4)
+  tilt = samples.any_turn(edit rng)
+  tilted = demold.Mesh.new(lump.vertices.map(point => tilt.rotate(point)), lump.faces)
+  part = samples.placed_anywhere(edit rng, tilted, 0.01)
+  report = demold.analyze(part.mesh, part.turn.rotate(vec3(0.0, 0.0, 1.0)), 10.0)
+
+  tolerance = part.mesh.tolerance / part.scale
+  vertices = part.restored_vertices()
+  faces = part.mesh.faces.map(face => face.map(vertex => vertices[vertex]))
+  var trapped_area = 0.0, short_area = 0.0
+  for at, face in faces {
+    verdict = report.faces[at]
+    normal = (face[1] - face[0]).cross(face[2] - face[0])
+    if verdict.class is :trapped(_) { trapped_area += normal.length() / 2.0 }
+    if verdict.class is :short_of_draft { short_area += normal.length() / 2.0 }
+
+    // This model doesn't cover walls, whose shadows have no inside. The cubes do.
+    draft = (normal.z.abs() / normal.length()).asin().to_degrees()
+    if draft < 5.2 and width(face.map(point => vec3(point.x, point.y, 0.0))) <= tolerance {
+      expect verdict.class.is_problem()
+      continue
+    }
+
+    expect (verdict.half is :forward) == (normal.z > 0.0)
+    expect verdict.draft.is_near(draft, 1e-6)
+    if verdict.class is :trapped(blocker) {
+      expect blocks(faces[blocker], face, normal.z.sign(), 0.0)
+    } else {
+      expect not faces.any(other => blocks(other, face, normal.z.sign(), 1.01 * tolerance))
+      expect verdict.class == if draft < 9.999 { :short_of_draft } else { :releases }
+    }
+  }
+
+  expect (report.trapped_area / part.scale / part.scale).is_near(trapped_area, 1e-9)
+  expect (report.short_of_draft_area / part.scale / part.scale).is_near(short_area, 1e-9)
+}

@@ -30,3 +30,35 @@ pub fn any_turn(edit rng: Rng) -> Quat<F64> {
 pub fn exported(mesh: Mesh, turn: Quat<F64>) -> Mesh {
   Mesh.new(mesh.vertices.map(point => turn.rotate(point).to_f32().to_f64()), mesh.faces)
 }
+
+// Returns a number between two others, with each power of ten as likely as the next.
+pub fn any_magnitude(edit rng: Rng, low: F64, high: F64) -> F64 {
+  low * (high / low).pow(rng.float())
+}
+
+// A part that has been turned, shifted and then scaled.
+pub data Placed { mesh: Mesh, turn: Quat<F64>, scale: F64 }
+
+// Moves a part that's a few units across to any place and size, and gives it any tolerance up to a
+// limit in those units. It may go so far that rounding moves a corner by an eighth of the
+// tolerance.
+pub fn placed_anywhere(edit rng: Rng, mesh: Mesh, max_tolerance: F64) -> Placed {
+  tolerance = any_magnitude(edit rng, 1e-11, max_tolerance)
+  is_32_bit = tolerance > 1e-5 and rng.chance(0.5)
+  farthest = tolerance / 8.0 / if is_32_bit { 6e-8 } else { 2.3e-16 }
+  shift = any_direction(edit rng) * (farthest * (rng.choice([0.0, 0.01, 1.0]) else 0.0))
+  turn = if rng.chance(0.25) { Quat<F64>.identity() } else { any_turn(edit rng) }
+  scale = any_magnitude(edit rng, 1e-20, 1e20)
+
+  vertices = mesh.vertices.map(point => {
+    moved = (turn.rotate(point) + shift) * scale
+    if is_32_bit { moved.to_f32().to_f64() } else { moved }
+  })
+
+  Placed { mesh: Mesh.new(vertices, mesh.faces, tolerance * scale), turn, scale }
+}
+
+// Returns the part's vertices in its first units and attitude, with the rounding that they've had.
+pub fn Placed.restored_vertices(self) -> List<Vector> {
+  @mesh.vertices.map(point => @turn.inverse().rotate((point - @mesh.vertices[0]) / @scale))
+}
