@@ -20,7 +20,7 @@ pub data Shadow {
 // The pull has a length of 1. `inward` points outward if the triangle faces away from it.
 pub fn Shadow.new(shape: Triangle, pull: Vector, tolerance: F64) -> Shadow {
   [a, b, c] = shape.edges()
-  inward = [pull.cross(a), pull.cross(b), pull.cross(c)]
+  inward = [inward_of(a, pull), inward_of(b, pull), inward_of(c, pull)]
   longest = triangle.longest(inward)
   sideways = longest.normalize_or_zero()
   across = if sideways.dot(shape.normal) < 0.0 { -sideways } else { sideways }
@@ -29,3 +29,5 @@ pub fn Shadow.new(shape: Triangle, pull: Vector, tolerance: F64) -> Shadow {
   is_wall = is_line and across.dot(shape.normal) >= min_wall_alignment
   Shadow { inward, along: pull.cross(across), across, area, is_wall }
 }
+
+fn inward_of(edge: Vector, pull: Vector) -> Vector { triangle.square_to(pull, pull.cross(edge)) }

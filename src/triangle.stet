@@ -11,7 +11,9 @@ pub data Triangle { corners: [Vector; 3], normal: Vector, area: F64 }
 pub type Corner = Int where 0 <= it < 3
 
 pub fn Triangle.new(corners: [Vector; 3]) -> Triangle {
-  cross = (corners[1] - corners[0]).cross(corners[2] - corners[0])
+  [a, b, c] = corners
+  along = longest([b - a, c - b, a - c]).normalize_or_zero()
+  cross = square_to(along, (b - a).cross(c - a))
   Triangle { corners, normal: cross.normalize_or_zero(), area: cross.length() / 2.0 }
 }
 
@@ -36,6 +38,11 @@ pub fn Triangle.height_over(self, corner: Corner) -> F64 {
 
 // Returns the distance across the triangle where it's narrowest.
 pub fn Triangle.width(self) -> F64 { min(@height_over(0), min(@height_over(1), @height_over(2))) }
+
+// Removes the part of a vector that runs along a unit vector. Rounding tips the cross product of
+// two vectors that are nearly parallel, and a plane that's built on it would then stray, over the
+// length of a needle, by more than a fine tolerance.
+pub fn square_to(unit: Vector, tipped: Vector) -> Vector { tipped - unit * tipped.dot(unit) }
 
 pub fn longest(edges: [Vector; 3]) -> Vector { longer(edges[0], longer(edges[1], edges[2])) }
 

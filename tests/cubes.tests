@@ -100,3 +100,37 @@ test "the same goes for any place, size and tolerance" (seed: u32) {
   part = samples.placed_anywhere(edit rng, mesh, 0.03)
   expect_classes_of_columns(demold.analyze(part.mesh, part.turn.rotate(up), 1.0), cubes, places)
 }
+
+test "cutting the faces into needles and slivers changes no wider face's class" (seed: u32) {
+  expect_same_classes_when_cut(seed)
+}
+
+test "the same goes for the cuts whose needles once had rough planes" {
+  expect_same_classes_when_cut(each(17, 102, 376, 925, 1837, 5003))
+}
+
+fn expect_same_classes_when_cut(seed: u32) {
+  var rng = random.new(seed)
+  cubes = any_cubes(edit rng)
+  (whole, places) = surface(cubes)
+  cut = samples.splintered(edit rng, whole, 40)
+  part = samples.placed_anywhere(edit rng, cut.mesh, 0.001)
+  report = demold.analyze(part.mesh, part.turn.rotate(up), 0.0)
+
+  tolerance = part.mesh.tolerance / part.scale
+  vertices = part.restored_vertices()
+  for face, verdict in report.faces {
+    width = samples.width(part.mesh.faces[face].map(vertex => vertices[vertex]))
+    if verdict.class is :sliver { expect width <= 1.001 * tolerance }
+
+    // Rounding can tip a narrower piece of a wall past 5 degrees, and then it really is a slope.
+    if width < 3.0 * tolerance { continue }
+    exits = ways_out(cubes, places[cut.sources[face]])
+    expect (verdict.class is :trapped(_)) == exits.is_empty()
+    expect exits.is_empty() or (verdict.class is :releases and exits.has(verdict.half))
+  }
+
+  stuck_area = F64(places.count(place => ways_out(cubes, place).is_empty())) / 2.0
+  expect (report.trapped_area / part.scale / part.scale).is_near(stuck_area, 100.0 * tolerance)
+  expect stuck_area == 0.0 or not report.passes()
+}

@@ -83,12 +83,6 @@ test "a face is trapped when another lies over it, and the one that it names doe
   expect report.trapped_area.is_near(trapped_area, 1e-9)
 }
 
-// Returns the distance across a triangle where it's narrowest.
-fn width(corners: [Vector]) -> F64 {
-  (a, b, c) = (corners[1] - corners[0], corners[2] - corners[1], corners[0] - corners[2])
-  a.cross(b).length() / max(a.length(), max(b.length(), c.length()))
-}
-
 test "the same goes for any place, size and tolerance" (seed: u32) {
   var rng = random.new(seed)
   lump = samples.lump(edit rng, 4)
@@ -109,7 +103,8 @@ test "the same goes for any place, size and tolerance" (seed: u32) {
 
     // This model doesn't cover walls, whose shadows have no inside. The cubes do.
     draft = (normal.z.abs() / normal.length()).asin().to_degrees()
-    if draft < 5.2 and width(face.map(point => vec3(point.x, point.y, 0.0))) <= tolerance {
+    shadow = face.map(point => vec3(point.x, point.y, 0.0))
+    if draft < 5.2 and samples.width(shadow) <= tolerance {
       expect verdict.class.is_problem()
       continue
     }

@@ -1,6 +1,6 @@
 // Random solids and directions, which several files of tests share.
 
-import demold { Mesh, Vector }
+import demold { Face, Mesh, Vector }
 import math { pi }
 import random { Rng }
 import vectors { vec3 }
@@ -61,4 +61,45 @@ pub fn placed_anywhere(edit rng: Rng, mesh: Mesh, max_tolerance: F64) -> Placed 
 // Returns the part's vertices in its first units and attitude, with the rounding that they've had.
 pub fn Placed.restored_vertices(self) -> List<Vector> {
   @mesh.vertices.map(point => @turn.inverse().rotate((point - @mesh.vertices[0]) / @scale))
+}
+
+// The same solid in more faces, and for each the face that it was cut from.
+pub data Splintered { mesh: Mesh, sources: List<Size> }
+
+// Cuts edges in two, often very near one end, which makes needles and slivers. A cut often falls on
+// the last one's pieces, which puts many thin faces side by side.
+pub fn splintered(edit rng: Rng, mesh: Mesh, cuts: Size) -> Splintered {
+  var vertices = copy mesh.vertices, faces = copy mesh.faces
+  var sources: List<Size> = List.filled_by(faces.size, face => Size(face))
+  for _ in 0..cuts {
+    chosen = faces[if rng.chance(0.5) { faces.size - 1 } else { rng.below(faces.size) }]
+    first = rng.below(3)
+    (from, to) = (chosen[first], chosen[(first + 1) % 3])
+    middle = vertices.size
+    vertices.push(vertices[from].mix(vertices[to], any_magnitude(edit rng, 1e-9, 0.5)))
+    for at, face in copy faces {
+      if not face.has(from) or not face.has(to) { continue }
+      faces[at] = with_vertex_replaced(face, from, middle)
+      faces.push(with_vertex_replaced(face, to, middle))
+      sources.push(sources[at])
+    }
+  }
+
+  Splintered { mesh: Mesh.new(vertices, faces), sources }
+}
+
+fn with_vertex_replaced(face: Face, removed: Int, added: Int) -> Face {
+  var changed = face
+  for edit vertex in changed {
+    if vertex == removed { vertex = added }
+  }
+
+  changed
+}
+
+// Returns the distance across a triangle where it's narrowest.
+pub fn width(corners: [Vector]) -> F64 {
+  (a, b, c) = (corners[1] - corners[0], corners[2] - corners[1], corners[0] - corners[2])
+  length = max(a.length(), max(b.length(), c.length()))
+  if length == 0.0 { 0.0 } else { a.cross(b).length() / length }
 }
