@@ -1,4 +1,5 @@
 import random
+import ./shadow { Shadow }
 import ../tests/samples
 
 test "the tree finds a blocker exactly when trying every face does" (seed: u32) {
@@ -10,6 +11,30 @@ test "the tree finds a blocker exactly when trying every face does" (seed: u32) 
     path = Sweep(shape, pull, solid.tolerance)
     is_blocked = solid.triangles.any(other => path.is_blocked_by(other))
     expect (find_blocker(solid, face, pull) is not none) == is_blocked
+  }
+}
+
+test "the same goes for walls, needles and slivers, at any place, size and tolerance" (seed: u32) {
+  var rng = random.new(seed)
+  (solid, direction) = samples.any_awkward_job(edit rng)
+  for face, shape in solid.triangles {
+    if solid.hosts[face] is not none { continue }
+    for pull in [direction, -direction] {
+      if shape.normal.dot(pull) <= 0.0 and not Shadow(shape, pull, solid.tolerance).is_wall {
+        continue
+      }
+
+      path = Sweep(shape, pull, solid.tolerance)
+      blockers = List
+        .filled_by(solid.faces.size, other => other)
+        .filter(other => other != face and path.is_blocked_by(solid.triangles[other]))
+      expect (find_blocker(solid, face, pull) is none) == blockers.is_empty()
+
+      // A face often has several blockers, which would hide the loss of one.
+      for other in blockers {
+        expect solid.tree.find(path.region, each => each == other) == other
+      }
+    }
   }
 }
 

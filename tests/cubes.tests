@@ -2,46 +2,13 @@
 // the empty cell beside it has a cube further along its column. Every wall of such a solid is
 // parallel to the pull and flush with others, which is the hardest case for rounding.
 
-import demold { Half, Mesh, Report, Vector }
-import random { Rng }
+import demold { Half, Report, Vector }
+import random
 import vectors { vec3 }
+import ./cube_solids { Cell, Place, any_cubes, surface }
 import ./samples
 
-const side = 3
 const up: Vector = vec3(0.0, 0.0, 1.0)
-
-type Cell = [Int; 3]
-
-// Where a face is: the empty cell that it looks into, and whether it looks up (1) or down (-1).
-data Place { gap: Cell, rise: Int }
-
-fn moved(cell: Cell, axis: Int, steps: Int) -> Cell {
-  var next = cell
-  next[axis % 3] += steps
-  next
-}
-
-fn point(cell: Cell) -> Vector { vec3(F64(cell[0]), F64(cell[1]), F64(cell[2])) }
-
-fn surface(cubes: Set<Cell>) -> (Mesh, List<Place>) {
-  var triangles = List<[Vector; 3]>(), places = List<Place>()
-  for cube in cubes {
-    for axis in 0..3 {
-      for step in [-1, 1] {
-        gap = moved(cube, axis, step)
-        if cubes.has(gap) { continue }
-
-        a = if step == 1 { gap } else { cube }
-        (b, d) = (moved(a, axis + 3 + step, 1), moved(a, axis + 3 - step, 1))
-        c = moved(b, axis + 3 - step, 1)
-        triangles += [[point(a), point(b), point(c)], [point(a), point(c), point(d)]]
-        places.grow_by(2, Place { gap, rise: gap[2] - cube[2] })
-      }
-    }
-  }
-
-  (Mesh.from_triangles(triangles), places)
-}
 
 fn rise_of(half: Half) -> Int {
   if half is :forward { 1 } else { -1 }
@@ -49,15 +16,6 @@ fn rise_of(half: Half) -> Int {
 
 fn is_ahead(cell: Cell, start: Cell, half: Half) -> Bool {
   cell[0] == start[0] and cell[1] == start[1] and (cell[2] - start[2]) * rise_of(half) >= 0
-}
-
-fn any_cubes(edit rng: Rng) -> Set<Cell> {
-  var cubes = Set<Cell>()
-  for _ in 0..=rng.below(30) {
-    cubes.add([rng.below(side), rng.below(side), rng.below(side + 1)])
-  }
-
-  cubes
 }
 
 fn ways_out(cubes: Set<Cell>, place: Place) -> List<Half> {

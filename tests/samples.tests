@@ -6,6 +6,7 @@ import random { Rng }
 import vectors { vec3 }
 import extra/space { Quat }
 import ../demo/shapes
+import ./cube_solids
 
 pub fn any_direction(edit rng: Rng) -> Vector {
   vec3(rng.normal(), rng.normal(), rng.normal()).normalize() else panic("three draws were all 0")
@@ -102,4 +103,28 @@ pub fn width(corners: [Vector]) -> F64 {
   (a, b, c) = (corners[1] - corners[0], corners[2] - corners[1], corners[0] - corners[2])
   length = max(a.length(), max(b.length(), c.length()))
   if length == 0.0 { 0.0 } else { a.cross(b).length() / length }
+}
+
+// A part with needles and slivers, placed anywhere, and a direction that often makes walls of them.
+pub fn any_awkward_job(edit rng: Rng) -> (Mesh, Vector) {
+  whole = match rng.below(4) {
+    0 => lump(edit rng, 4)
+    1 => shrunk(shapes.cup(F64(rng.below(2)), rng.between(3, 20)))
+    2 => shrunk(shapes.spool(rng.between(3, 12)))
+    else => cube_solids.surface(cube_solids.any_cubes(edit rng)).0
+  }
+
+  part = placed_anywhere(edit rng, splintered(edit rng, whole, 20).mesh, 0.01)
+  direction = match rng.below(4) {
+    0 => any_direction(edit rng)
+    1 => vec3(1.0, 0.0, 0.0)
+    else => vec3(0.0, 0.0, 1.0)
+  }
+
+  (part.mesh, part.turn.rotate(direction))
+}
+
+// Brings one of the demo's parts down to a few units across.
+fn shrunk(mesh: Mesh) -> Mesh {
+  Mesh.new(mesh.vertices.map(point => point / 30.0), mesh.faces)
 }
