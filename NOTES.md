@@ -7,6 +7,9 @@
 - **Which half gets a wall that's parallel to the pull?** The half that it can slide out of. It's
   trapped if it's blocked both ways, even at different ends, where a mold could split it.
 - **Which class has a face that's both trapped and short of draft?** Trapped.
+- **Which faces meet at an edge that four or more share?** Those that run along it one way are
+  paired with those that run the other way, in the order given. So reordering the faces can change
+  whether the parting line runs along that edge. It closes either way.
 
 ## Rules that must always hold
 1. Every face gets exactly one class and one half for each direction.

@@ -64,18 +64,11 @@ test "a slight undercut is found, though each of its faces leans by less than th
 
 test "a sliver doesn't fail a part, whichever way rounding has turned it" (seed: u32) {
   var rng = random.new(seed)
-  cup = shapes.cup(2.0, 5)
-  split = rng.below(cup.faces.size)
-  [a, b, c] = cup.faces[split]
-  middle = cup.vertices.size
-  var faces = cup.faces + [[middle, b, c], [a, b, middle]]
-  faces[split] = [a, middle, c]
-  stitched = Mesh.new(cup.vertices + [cup.vertices[a].mix(cup.vertices[b], 0.5)], faces)
-
+  stitched = samples.stitched(edit rng, shapes.cup(2.0, 5))
   turn = samples.any_turn(edit rng)
   report = analyze(samples.exported(stitched, turn), turn.rotate(up), 2.0)
   expect report.passes()
-  expect report.faces.find_where(verdict => verdict.class is :sliver) == faces.size - 1
+  expect report.faces.find_where(verdict => verdict.class is :sliver) == stitched.faces.size - 1
 }
 
 test "the units, the part's place and the direction's length don't matter" {

@@ -2,6 +2,7 @@ import demold { Mesh, Vector }
 import random
 import vectors { vec3 }
 import ../demo/shapes
+import ./cube_solids
 import ./samples
 
 const up: Vector = vec3(0.0, 0.0, 1.0)
@@ -28,23 +29,67 @@ test "the same goes for parts with walls" {
   expect_sound_parting(shapes.spool(6), each(up, vec3(1.0, 0.0, 0.0), vec3(0.0, -1.0, 0.0)))
 }
 
+test "the same goes for needles, slivers and edges that four faces share" (seed: u32) {
+  var rng = random.new(seed)
+  (mesh, direction) = samples.any_awkward_job(edit rng)
+  var faces = copy mesh.faces
+  rng.shuffle(edit faces)
+  expect_sound_parting(Mesh.new(mesh.vertices, faces, mesh.tolerance), direction)
+}
+
+test "the same goes for a mesh whose vertices have been merged" (seed: u32) {
+  var rng = random.new(seed)
+  lump = samples.lump(edit rng, 5)
+  points = lump.vertices.map(point => (point * 2.0).map(F64.round))
+  triangles = lump.faces.map(face => [points[face[0]], points[face[1]], points[face[2]]])
+  mesh = Mesh.from_triangles(triangles) catch :no_volume { return }
+  expect_sound_parting(mesh, samples.any_direction(edit rng))
+}
+
+test "two cubes that share an edge, and are given one after the other, each get a parting line" {
+  (mesh, _) = cube_solids.surface(Set.of([[0, 0, 0], [1, 1, 0]]))
+
+  // Each cube has a face of each half at the shared edge, and six edges on its outline.
+  report = demold.analyze(mesh, vec3(1.0, -1.0, 1.0), 1.0)
+  expect report.passes() and report.parting_edges.size == 12
+}
+
+test "a sliver adds no loop to a cup's parting line, whichever way it faces" (seed: u32) {
+  var rng = random.new(seed)
+  stitched = samples.stitched(edit rng, shapes.cup(2.0, 5))
+  turn = samples.any_turn(edit rng)
+  loops = demold.analyze(samples.exported(stitched, turn), turn.rotate(up), 1.0).parting_loops()
+  expect loops.size == 1
+  expect loops[0].filter(vertex => vertex != stitched.vertices.size - 1).sorted()
+    == [6, 7, 8, 9, 10]
+}
+
 fn steps(vertices: [Int]) -> List<(Int, Int)> {
   List.filled_by(vertices.size, at => (vertices[at], vertices[(at + 1) % vertices.size]))
 }
 
-fn expect_sound_parting(mesh: Mesh, direction: Vector) {
-  report = demold.analyze(mesh, direction, 0.0)
-  var owners = Map<(Int, Int), Size>()
+// Returns the faces that run along each edge, in the order that they were given.
+fn owners_of_edges(mesh: Mesh) -> Map<(Int, Int), List<Size>> {
+  var owners = Map<(Int, Int), List<Size>>()
   for at, face in mesh.faces {
-    for step in steps(face) { owners[step] = at }
+    for step in steps(face) { owners.get_or_insert(step, []).push(at) }
   }
 
+  owners
+}
+
+fn expect_sound_parting(mesh: Mesh, direction: Vector) {
+  report = demold.analyze(mesh, direction, 0.0)
+  owners = owners_of_edges(mesh)
   var expected = List<demold.PartingEdge>()
-  for (from, to), forward_face in owners {
-    backward_face = owners.get((to, from)) else panic("the mesh is closed")
-    if report.faces[forward_face].half is :forward
-        and report.faces[backward_face].half is :backward {
-      expected.push(demold.PartingEdge { from, to, forward_face, backward_face })
+  for forward_face, face in mesh.faces {
+    for (from, to) in steps(face) {
+      turn = owners[(from, to)].find(forward_face) else panic("a face owns its edges")
+      backward_face = owners[(to, from)][turn]
+      if report.faces[forward_face].half is :forward
+          and report.faces[backward_face].half is :backward {
+        expected.push(demold.PartingEdge { from, to, forward_face, backward_face })
+      }
     }
   }
 

@@ -64,6 +64,16 @@ pub fn Placed.restored_vertices(self) -> List<Vector> {
   @mesh.vertices.map(point => @turn.inverse().rotate((point - @mesh.vertices[0]) / @scale))
 }
 
+// Cuts a face in two at a new last vertex, and closes the seam with a last face that has no width.
+pub fn stitched(edit rng: Rng, mesh: Mesh) -> Mesh {
+  split = rng.below(mesh.faces.size)
+  [a, b, c] = mesh.faces[split]
+  middle = mesh.vertices.size
+  var faces = mesh.faces + [[middle, b, c], [a, b, middle]]
+  faces[split] = [a, middle, c]
+  Mesh.new(mesh.vertices + [mesh.vertices[a].mix(mesh.vertices[b], 0.5)], faces)
+}
+
 // The same solid in more faces, and for each the face that it was cut from.
 pub data Splintered { mesh: Mesh, sources: List<Size> }
 
