@@ -4,6 +4,7 @@
 import ./demold { Mesh, Vector }
 import ./src/axis
 import ./src/blocking
+import ./src/mesh as meshes
 
 // Comparing with == covers a reverse that was typed by hand, which has 0 where negating gives -0.
 pub proof fn reversing_swaps_the_halves(mesh: Mesh, there: Vector, back: Vector, min_draft: F64) {
@@ -40,6 +41,15 @@ pub proof fn a_part_that_passes_has_its_draft(mesh: Mesh, direction: Vector, min
       every verdict in report.faces {
         verdict.class is :sliver or verdict.draft >= min_draft - 0.001_001
       }
+    }
+  }
+}
+
+// A sliver fails nothing, so a face that could hold a mold mustn't be called one.
+pub proof fn a_sliver_is_thin(mesh: Mesh, direction: Vector, min_draft: F64) {
+  claim if demold.analyze(mesh, direction, min_draft) returns report {
+    every face, verdict in report.faces {
+      if verdict.class is :sliver { meshes.is_thin(mesh, face) }
     }
   }
 }

@@ -54,6 +54,7 @@ pub type Mesh {
   internal readonly hosts: List<Size?>,
   internal readonly tree: BoxTree,
 } where triangles.size == faces.size and neighbors.size == faces.size and hosts.size == faces.size
+  claim slivers.are_hosts(@hosts, @triangles, @tolerance)
 
 // Checks that the faces close around a solid. They may all run counterclockwise, or all clockwise.
 // The tolerance is a length, and is a millionth of the bounding box's diagonal if it's left out.
@@ -142,4 +143,8 @@ fn total_area(triangles: [Triangle]) -> F64 {
   var total = 0.0
   for each in triangles { total += each.area }
   total
+}
+
+pub spec fn is_thin(solid: Mesh, face: Int) -> Bool {
+  0 <= face < solid.triangles.size and not (solid.triangles[face].width() > solid.tolerance)
 }

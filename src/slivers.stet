@@ -15,36 +15,94 @@ data Link { host: Size, distance: F64 }
 pub fn find_hosts(triangles: [Triangle], neighbors: [[Size; 3]], tolerance: F64) -> List<Size?> {
   require neighbors.size == triangles.size
 
-  claim result.size == triangles.size
+  claim are_hosts(result, triangles, tolerance)
 
   var links: List<Link?> = List.filled(triangles.size, none)
-  for min_width in [tolerance, 0.0] {
-    var waiting = Deque<Size>()
-    for face, shape in triangles {
-      if links[face] is none and shape.width() > min_width {
-        links[face] = Link { host: face, distance: 0.0 }
-        waiting.push_back(face)
+  link_from_faces_wider_than(tolerance, edit links, triangles, neighbors, tolerance)
+  link_from_faces_wider_than(0.0, edit links, triangles, neighbors, tolerance)
+  List.filled_by(triangles.size, face => host_of(face, links[face]))
+}
+
+// Makes a host of each face that's wide enough and has none, and links the thin faces around it.
+fn link_from_faces_wider_than(
+  min_width: F64,
+  edit links: [Link?],
+  triangles: [Triangle],
+  neighbors: [[Size; 3]],
+  tolerance: F64,
+) {
+  require links.size == triangles.size
+  proved require lead_to_hosts(links)
+
+  claim lead_to_hosts(links)
+  claim keep_links(links, old links)
+  claim every face, shape in triangles {
+    if (old links)[face] is none and shape.width() > min_width { links[face]?.host == face }
+  }
+
+  var waiting = Deque<Size>()
+  for face, shape in triangles {
+    invariant lead_to_hosts(links) and keep_links(links, old links)
+    invariant every later in face..links.size { identical(links[later], (old links)[later]) }
+    invariant every done in 0..face {
+      if (old links)[done] is none and triangles[done].width() > min_width {
+        links[done]?.host == done
       }
     }
 
-    while waiting.pop_front() is some(face) {
-      link = links[face] else panic("a face is linked before it's queued")
-      for next in neighbors[face] {
-        if links[next] is not none { continue }
-        corner = neighbors[next].find(face) else panic("neighbors name each other")
-        distance = link.distance + triangles[next].height_over(corner)
-        if distance <= tolerance {
-          links[next] = Link { host: link.host, distance }
-          waiting.push_back(next)
-        }
-      }
+    if links[face] is none and shape.width() > min_width {
+      links[face] = Link { host: face, distance: 0.0 }
+      waiting.push_back(face)
     }
   }
 
-  List.filled_by(triangles.size, face => host_of(face, links[face]))
+  spec hosts = links
+  while waiting.pop_front() is some(face) {
+    invariant lead_to_hosts(links) and keep_links(links, hosts)
+
+    link = links[face] else panic("a face is linked before it's queued")
+    for next in neighbors[face] {
+      invariant lead_to_hosts(links) and keep_links(links, hosts)
+      invariant identical(links[face], some(link))
+
+      if links[next] is not none { continue }
+      corner = neighbors[next].find(face) else panic("neighbors name each other")
+      distance = link.distance + triangles[next].height_over(corner)
+      if distance <= tolerance {
+        links[next] = Link { host: link.host, distance }
+        waiting.push_back(next)
+      }
+    }
+  }
 }
 
 fn host_of(face: Size, link: Link?) -> Size? {
   found = link else return face
   if found.host == face { none } else { found.host }
+}
+
+// Whether each sliver is thin, and goes with a face that's judged for itself unless it has no
+// width.
+pub spec fn are_hosts(hosts: [Size?], triangles: [Triangle], tolerance: F64) -> Bool {
+  hosts.size == triangles.size and every face in 0..hosts.size {
+    if hosts[face] is some(host) {
+      not (triangles[face].width() > tolerance)
+        and host < hosts.size
+        and (hosts[host] is none or (host == face and not (triangles[face].width() > 0.0)))
+    }
+  }
+}
+
+spec fn lead_to_hosts(links: [Link?]) -> Bool {
+  every face in 0..links.size {
+    if links[face] is some(link) {
+      link.host < links.size and links[link.host]?.host == link.host
+    }
+  }
+}
+
+spec fn keep_links(links: [Link?], earlier: [Link?]) -> Bool {
+  links.size == earlier.size and every face in 0..links.size {
+    earlier[face] is none or identical(links[face], earlier[face])
+  }
 }
