@@ -1,10 +1,11 @@
 // Rules from SPEC.md, stated about what a user of the package gets back.
 // This file is only here for its proofs.
 
-import ./demold { Mesh, Vector }
+import ./demold { Half, Mesh, Vector }
 import ./src/axis
 import ./src/blocking
 import ./src/mesh as meshes
+import ./src/shadow { Shadow }
 
 // Comparing with == covers a reverse that was typed by hand, which has 0 where negating gives -0.
 pub proof fn reversing_swaps_the_halves(mesh: Mesh, there: Vector, back: Vector, min_draft: F64) {
@@ -27,8 +28,8 @@ pub proof fn a_trapped_face_names_its_blocker(mesh: Mesh, direction: Vector, min
   claim if demold.analyze(mesh, direction, min_draft) returns report {
     axis.of(direction) is some(line) and every face, verdict in report.faces {
       if verdict.class is :trapped(blocker) {
-        follows_line = (verdict.half is :forward) != axis.is_reversed(direction)
-        blocking.blocks(mesh, blocker, face, if follows_line { line } else { -line })
+        pull = if follows_line(verdict.half, direction) { line } else { -line }
+        blocking.blocks(mesh, blocker, face, pull)
       }
     }
   }
@@ -49,7 +50,40 @@ pub proof fn a_part_that_passes_has_its_draft(mesh: Mesh, direction: Vector, min
 pub proof fn a_sliver_is_thin(mesh: Mesh, direction: Vector, min_draft: F64) {
   claim if demold.analyze(mesh, direction, min_draft) returns report {
     every face, verdict in report.faces {
-      if verdict.class is :sliver { meshes.is_thin(mesh, face) }
+      if verdict.class is :sliver { not (meshes.shape_of(mesh, face).width() > mesh.tolerance) }
     }
   }
+}
+
+pub proof fn a_slope_goes_to_the_half_that_it_looks_toward(
+  mesh: Mesh,
+  direction: Vector,
+  min_draft: F64,
+) {
+  claim if demold.analyze(mesh, direction, min_draft) returns report {
+    axis.of(direction) is some(line) and every face, verdict in report.faces {
+      shape = meshes.shape_of(mesh, face)
+      if verdict.class is not :sliver and not Shadow(shape, line, mesh.tolerance).is_wall {
+        follows_line(verdict.half, direction) == (shape.normal.dot(line) > 0.0)
+      }
+    }
+  }
+}
+
+// The harm to rule out is that a good part is redesigned for a wall that was put in the wrong half.
+pub proof fn a_trapped_wall_is_blocked_both_ways(mesh: Mesh, direction: Vector, min_draft: F64) {
+  claim if demold.analyze(mesh, direction, min_draft) returns report {
+    axis.of(direction) is some(line) and every face, verdict in report.faces {
+      if verdict.class is :trapped(_)
+          and Shadow(meshes.shape_of(mesh, face), line, mesh.tolerance).is_wall {
+        (any other in 0..mesh.faces.size { blocking.blocks(mesh, other, face, line) })
+          and any other in 0..mesh.faces.size { blocking.blocks(mesh, other, face, -line) }
+      }
+    }
+  }
+}
+
+// Whether a half moves along the direction's axis, and not against it.
+spec fn follows_line(half: Half, direction: Vector) -> Bool {
+  (half is :forward) != axis.is_reversed(direction)
 }

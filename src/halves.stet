@@ -22,6 +22,7 @@ pub fn Half.pull(self, axis: Vector) -> Vector {
 // Returns each face's half. The axis has a length of 1.
 pub fn assign(solid: Mesh, axis: Vector) -> List<Half> {
   claim result.size == solid.faces.size
+  claim every face, half in result { suits(half, solid, solid.host(face), axis) }
 
   required =
     parallel.filled_by(solid.faces.size, face => required_half(solid, solid.host(face), axis))
@@ -30,6 +31,10 @@ pub fn assign(solid: Mesh, axis: Vector) -> List<Half> {
 
 // Returns none for a wall that's as well off in one half as in the other.
 fn required_half(solid: Mesh, face: Size, axis: Vector) -> Half? {
+  claim every half: Half {
+    if result is none or result == half { suits(half, solid, face, axis) }
+  }
+
   shape = solid.triangles[face]
   if not Shadow(shape, axis, solid.tolerance).is_wall {
     return if shape.normal.dot(axis) > 0.0 { Half.forward } else { Half.backward }
@@ -45,6 +50,7 @@ fn required_half(solid: Mesh, face: Size, axis: Vector) -> Half? {
 // which keeps the parting line short.
 fn settle_walls(solid: Mesh, required: [Half?]) -> List<Half> {
   claim result.size == required.size
+  claim every face, half in required { half is none or half == result[face] }
 
   var joined = UnionFind()
   for face, half in required {
@@ -68,4 +74,18 @@ fn settle_walls(solid: Mesh, required: [Half?]) -> List<Half> {
     required[face]
       else if forward_lead[patches[face]] >= 0.0 { Half.forward } else { Half.backward }
   })
+}
+
+// A slope has to go to the half that it looks toward. A wall may only go to a half in which the
+// search finds a blocker if there's one in the other half too.
+pub spec fn suits(half: Half, solid: Mesh, face: Int, axis: Vector) -> Bool {
+  if not (0 <= face < solid.faces.size) { return false }
+
+  shape = solid.triangles[face]
+  if Shadow(shape, axis, solid.tolerance).is_wall {
+    blocking.find_blocker(solid, face, half.pull(axis)) is none
+      or blocking.find_blocker(solid, face, half.opposite().pull(axis)) is not none
+  } else {
+    (half is :forward) == (shape.normal.dot(axis) > 0.0)
+  }
 }

@@ -145,6 +145,9 @@ fn total_area(triangles: [Triangle]) -> F64 {
   total
 }
 
-pub spec fn is_thin(solid: Mesh, face: Int) -> Bool {
-  0 <= face < solid.triangles.size and not (solid.triangles[face].width() > solid.tolerance)
+// For claims that are made outside this folder.
+pub spec fn shape_of(solid: Mesh, face: Int) -> Triangle {
+  require 0 <= face < solid.faces.size
+
+  solid.triangles[face]
 }

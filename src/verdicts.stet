@@ -32,6 +32,8 @@ pub fn judge_all(solid: Mesh, axis: Vector, min_draft: F64) -> List<Verdict> {
     is_justified(solid, face, verdict.class, verdict.draft, verdict.half.pull(axis), min_draft)
   }
 
+  claim every face, verdict in result { halves.suits(verdict.half, solid, solid.host(face), axis) }
+
   assigned = halves.assign(solid, axis)
   parallel.filled_by(assigned.size, face => judge(solid, face, assigned[face], axis, min_draft))
 }
@@ -77,10 +79,11 @@ pub spec fn is_justified(
   pull: Vector,
   min_draft: F64,
 ) -> Bool {
-  match class {
+  (class is :sliver) == (solid.hosts.get(face) is some(some(_))) and match class {
     :releases => draft >= min_draft - min(min_draft, 1.0) / 1000.0
     :short_of_draft => not (draft >= min_draft - min(min_draft, 1.0) / 1000.0)
     :trapped(blocker) => blocking.blocks(solid, blocker, face, pull)
+      and blocking.find_blocker(solid, face, pull) == blocker
     :sliver => 0 <= face < solid.hosts.size and solid.hosts[face] is not none
   }
 }
