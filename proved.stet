@@ -28,8 +28,23 @@ pub proof fn a_trapped_face_names_its_blocker(mesh: Mesh, direction: Vector, min
   claim if demold.analyze(mesh, direction, min_draft) returns report {
     axis.of(direction) is some(line) and every face, verdict in report.faces {
       if verdict.class is :trapped(blocker) {
-        pull = if follows_line(verdict.half, direction) { line } else { -line }
-        blocking.blocks(mesh, blocker, face, pull)
+        blocking.blocks(mesh, blocker, face, pull_of(verdict.half, direction, line))
+      }
+    }
+  }
+}
+
+// The harm to rule out is that someone cuts a mold that the part is locked into.
+pub proof fn a_part_that_passes_has_nothing_in_its_way(
+  mesh: Mesh,
+  direction: Vector,
+  min_draft: F64,
+) {
+  claim if demold.analyze(mesh, direction, min_draft) returns report {
+    axis.of(direction) is some(line) and every face, verdict in report.faces {
+      is_called_free = report.passes() or verdict.class is not :trapped(_)
+      if is_called_free and verdict.class is not :sliver {
+        blocking.is_clear(mesh, face, pull_of(verdict.half, direction, line))
       }
     }
   }
@@ -86,4 +101,8 @@ pub proof fn a_trapped_wall_is_blocked_both_ways(mesh: Mesh, direction: Vector, 
 // Whether a half moves along the direction's axis, and not against it.
 spec fn follows_line(half: Half, direction: Vector) -> Bool {
   (half is :forward) != axis.is_reversed(direction)
+}
+
+spec fn pull_of(half: Half, direction: Vector, line: Vector) -> Vector {
+  if follows_line(half, direction) { line } else { -line }
 }

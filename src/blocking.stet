@@ -10,8 +10,10 @@ pub fn find_blocker(solid: Mesh, face: Size, pull: Vector) -> Size? {
   require face < solid.faces.size
 
   claim if result is some(other) { blocks(solid, other, face, pull) }
+  claim if result is none { is_clear(solid, face, pull) }
 
   path = Sweep(solid.triangles[face], pull, solid.tolerance)
+  proof solid.tree.rules_out_what_it_skips(solid.triangles, path.region)
   solid.tree.find(
     path.region,
     other => other != face and path.is_blocked_by(solid.triangles[other]),
@@ -23,4 +25,15 @@ pub spec fn blocks(solid: Mesh, other: Int, face: Int, pull: Vector) -> Bool {
     and 0 <= other < solid.triangles.size
     and other != face
     and Sweep(solid.triangles[face], pull, solid.tolerance).is_blocked_by(solid.triangles[other])
+}
+
+// Whether each face either fails the overlap test, or is in a box that's outside the mold's path.
+pub spec fn is_clear(solid: Mesh, face: Int, pull: Vector) -> Bool {
+  if not (0 <= face < solid.triangles.size) { return false }
+
+  path = Sweep(solid.triangles[face], pull, solid.tolerance)
+  every other in 0..solid.triangles.size {
+    not blocks(solid, other, face, pull)
+      or solid.tree.rules_out(solid.triangles, other, path.region)
+  }
 }

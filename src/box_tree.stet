@@ -4,6 +4,8 @@
 // find. Machined parts are full of long, thin, slanting triangles, whose square boxes nearly all
 // overlap. So the boxes here turn to fit, and are tested against the region's own planes.
 
+part box_tree_rules
+
 import sorted
 import vectors { vec3 }
 import ./region { Region }
@@ -14,16 +16,23 @@ const leaf_size = 8
 // Each arm reaches from the center to the middle of a side.
 data TurnedBox { center: Vector, arms: [Vector; 3] }
 
+// The lowest and the highest position along each of three axes.
+type Spans = [(F64, F64); 3]
+
 // A node covers `order[start..end]`. Its descendants follow it, up to the node at `next`.
 data Node { box: TurnedBox, start: Size, end: Size, next: Size }
 
 pub type BoxTree { nodes: List<Node>, order: List<Size> }
+  claim is_subtree(@nodes, 0, 0, @order.size)
 
-// A triangle, and where it lies along the axis that its node is being split on.
-data Item { face: Size, position: F64 = 0.0 }
+// A triangle, and where it lies along the axis that its node is being split on. That's kept as a
+// float's `ordered_bits`, since `select_nth` isn't known to keep every item if they hold floats.
+data Item { face: Size, position: u64 = 0 }
 
 // Each box is padded, so that rounding can't leave a corner outside it.
 pub fn BoxTree.new(triangles: [Triangle], padding: F64) -> BoxTree {
+  claim if padding >= 0.0 { result.holds(triangles) }
+
   var items = List.filled_by(triangles.size, face => Item { face }), nodes = List<Node>()
   add_nodes(edit nodes, edit items, 0, triangles, padding)
   BoxTree { nodes, order: items.map(item => item.face) }
@@ -31,10 +40,18 @@ pub fn BoxTree.new(triangles: [Triangle], padding: F64) -> BoxTree {
 
 // Returns a triangle that passes the test. Only those that may touch the region are tried.
 pub fn BoxTree.find(self, space: Region, matches: fn(Size) -> Bool) -> Size? {
-  claim if result is some(face) { matches(face) }
+  claim if result is some(face) { matches(face) and @order.has(face) }
+  claim if result is none {
+    every slot, face in @order { not matches(face) or @skips_slot(slot, space) }
+  }
 
   var at = 0
   while at < @nodes.size {
+    invariant 0 <= at <= @nodes.size
+    invariant every slot in 0..start_of(@nodes, at, @order.size) {
+      not matches(@order[slot]) or @skips_slot(slot, space)
+    }
+
     node = @nodes[at]
     if node.box.is_outside(space) {
       at = node.next
@@ -62,20 +79,72 @@ fn add_nodes(
 ) {
   decreases items.size
 
+  claim nodes.size >= (old nodes).size
+  claim every at in 0..(old nodes).size { identical(nodes[at], (old nodes)[at]) }
+  claim is_permutation(faces_of(items), faces_of(old items))
+  claim is_subtree(nodes, (old nodes).size, start, start + items.size)
+  claim if padding >= 0.0 {
+    every at in (old nodes).size..nodes.size {
+      encloses_its_faces(nodes[at], faces_of(items), start, triangles)
+    }
+  }
+
   largest = items.find_max_by(item => triangles[item.face].area) else return
   axes = axes_of(triangles[items[largest].face])
   box = box_around(items, triangles, axes, padding)
+  spec faces = faces_of(items)
+  prove if padding >= 0.0 {
+    every face in faces { encloses(box, triangles, face) }
+  }
+
   at = nodes.size
   nodes.push(Node { box, start, end: start + items.size, next: at + 1 })
   if items.size <= leaf_size { return }
 
-  axis = widest_axis(items, triangles, axes)
-  for edit item in items { item.position = triangles[item.face].center().dot(axis) }
   middle = items.size / 2
-  sorted.select_nth(edit items, middle, (a, b) => a.position < b.position)
+  split_at(middle, edit items, triangles, axes)
+  spec split_faces = faces_of(items)
   add_nodes(edit nodes, edit items[..middle], start, triangles, padding)
+  spec after_left = nodes
+  spec left_faces = faces_of(items[..middle])
+  prove faces_of(items[middle..]) == split_faces[middle..]
   add_nodes(edit nodes, edit items[middle..], start + middle, triangles, padding)
+  spec after_right = nodes
+  spec right_faces = faces_of(items[middle..])
   nodes[at].next = nodes.size
+
+  prove faces_of(items) == left_faces + right_faces
+  prove is_permutation(left_faces, split_faces[..middle])
+  proof halves_keep_faces(left_faces, right_faces, split_faces, faces)
+  proof subtrees_join(nodes, after_left, after_right, at, start, start + middle, start + items.size)
+  prove if padding >= 0.0 {
+    encloses_its_faces(nodes[at], faces_of(items), start, triangles)
+  }
+
+  prove if padding >= 0.0 {
+    every left in at + 1..after_left.size {
+      encloses_its_faces(nodes[left], faces_of(items), start, triangles)
+    }
+  }
+}
+
+// Reorders the items so that those before the middle lie to one side of the rest.
+fn split_at(middle: Size, edit items: [Item], triangles: [Triangle], axes: [Vector; 3]) {
+  require middle < items.size
+
+  claim is_permutation(faces_of(items), faces_of(old items))
+
+  axis = widest_axis(items, triangles, axes)
+  for edit item in items {
+    item.position = triangles[item.face].center().dot(axis).ordered_bits()
+  }
+
+  prove faces_of(items) == faces_of(old items)
+  spec unsplit = items
+  sorted.select_nth(edit items, middle, (a, b) => a.position < b.position)
+  prove is_permutation(items, unsplit)
+  proof permutation_map(items, unsplit, item => item.face)
+  prove is_permutation(faces_of(items), faces_of(unsplit))
 }
 
 // Returns three unit vectors at right angles, which follow a triangle's length and its plane.
@@ -92,7 +161,22 @@ fn axes_of(shape: Triangle) -> [Vector; 3] {
 }
 
 fn box_around(items: [Item], triangles: [Triangle], axes: [Vector; 3], padding: F64) -> TurnedBox {
+  claim if padding >= 0.0 and (any model in triangles { identical(axes, axes_of(model)) }) {
+    every item in items { encloses(result, triangles, item.face) }
+  }
+
   spans = spans_along(axes, items, (face, axis) => triangles[face].extent(axis))
+  box = box_of(axes, spans, padding)
+  prove if padding >= 0.0 and (any model in triangles { identical(axes, axes_of(model)) }) {
+    every item in items {
+      Frame { axes, spans, padding }.shows_enclosed(box, triangles, item.face)
+    }
+  }
+
+  box
+}
+
+fn box_of(axes: [Vector; 3], spans: Spans, padding: F64) -> TurnedBox {
   var box = TurnedBox { center: Vector.zero(), arms: axes }
   for at, (low, high) in spans {
     box.center += axes[at] * ((low + high) / 2.0)
@@ -113,14 +197,28 @@ fn widest_axis(items: [Item], triangles: [Triangle], axes: [Vector; 3]) -> Vecto
 }
 
 // Returns, for each axis, the smallest range that covers the range of every item.
-fn spans_along(
-  axes: [Vector; 3],
-  items: [Item],
-  span_of: fn(Size, Vector) -> (F64, F64),
-) -> [(F64, F64); 3] {
+fn spans_along(axes: [Vector; 3], items: [Item], span_of: fn(Size, Vector) -> (F64, F64)) -> Spans {
+  claim every item in items {
+    every at in 0..3 { is_within(span_of(item.face, axes[at]), result[at]) }
+  }
+
   var spans = [(F64.infinity(), -F64.infinity()); 3]
-  for item in items {
+  for done, item in items {
+    invariant every earlier in 0..done {
+      every at in 0..3 { is_within(span_of(items[earlier].face, axes[at]), spans[at]) }
+    }
+
     for at, axis in axes {
+      invariant every earlier in 0..done {
+        every any_at in 0..3 {
+          is_within(span_of(items[earlier].face, axes[any_at]), spans[any_at])
+        }
+      }
+
+      invariant every earlier_at in 0..at {
+        is_within(span_of(item.face, axes[earlier_at]), spans[earlier_at])
+      }
+
       (low, high) = span_of(item.face, axis)
       spans[at] = (min(spans[at].0, low), max(spans[at].1, high))
     }
@@ -130,6 +228,10 @@ fn spans_along(
 }
 
 fn TurnedBox.is_outside(self, space: Region) -> Bool {
+  claim if result {
+    any plane in space.planes { plane.depth(@center) < 0.0 }
+  }
+
   [a, b, c] = @arms
   space.planes.any(plane => {
     reach = plane.normal.dot(a).abs() + plane.normal.dot(b).abs() + plane.normal.dot(c).abs()

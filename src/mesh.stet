@@ -55,6 +55,7 @@ pub type Mesh {
   internal readonly tree: BoxTree,
 } where triangles.size == faces.size and neighbors.size == faces.size and hosts.size == faces.size
   claim slivers.are_hosts(@hosts, @triangles, @tolerance)
+  claim @tree.holds(@triangles)
 
 // Checks that the faces close around a solid. They may all run counterclockwise, or all clockwise.
 // The tolerance is a length, and is a millionth of the bounding box's diagonal if it's left out.

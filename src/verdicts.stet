@@ -28,10 +28,7 @@ pub data Verdict { half: Half, class: Class, draft: F64 }
 // Returns each face's verdict. The axis has a length of 1.
 pub fn judge_all(solid: Mesh, axis: Vector, min_draft: F64) -> List<Verdict> {
   claim result.size == solid.faces.size
-  claim every face, verdict in result {
-    is_justified(solid, face, verdict.class, verdict.draft, verdict.half.pull(axis), min_draft)
-  }
-
+  claim every face, verdict in result { is_justified(solid, face, verdict, axis, min_draft) }
   claim every face, verdict in result { halves.suits(verdict.half, solid, solid.host(face), axis) }
 
   assigned = halves.assign(solid, axis)
@@ -44,7 +41,7 @@ pub fn swap_halves(faces: [Verdict]) -> List<Verdict> {
 
 fn judge(solid: Mesh, face: Size, half: Half, axis: Vector, min_draft: F64) -> Verdict {
   claim result.half == half
-  claim is_justified(solid, face, result.class, result.draft, half.pull(axis), min_draft)
+  claim is_justified(solid, face, result, axis, min_draft)
 
   pull = half.pull(axis)
   draft = draft_of(solid.triangles[solid.host(face)].normal, pull)
@@ -70,20 +67,24 @@ fn draft_of(normal: Vector, pull: Vector) -> F64 {
 // corners. The allowance shrinks with a small minimum, so that an upright wall never meets one.
 fn least_accepted(min_draft: F64) -> F64 { min_draft - min(min_draft, 1.0) / 1000.0 }
 
-// What each class says about a face.
+// What a verdict says about a face.
 pub spec fn is_justified(
   solid: Mesh,
   face: Int,
-  class: Class,
-  draft: F64,
-  pull: Vector,
+  verdict: Verdict,
+  axis: Vector,
   min_draft: F64,
 ) -> Bool {
-  (class is :sliver) == (solid.hosts.get(face) is some(some(_))) and match class {
-    :releases => draft >= min_draft - min(min_draft, 1.0) / 1000.0
-    :short_of_draft => not (draft >= min_draft - min(min_draft, 1.0) / 1000.0)
+  if not (0 <= face < solid.faces.size) { return false }
+  if solid.hosts[face] is not none { return verdict.class is :sliver }
+
+  pull = verdict.half.pull(axis)
+  has_draft = verdict.draft >= min_draft - min(min_draft, 1.0) / 1000.0
+  identical(verdict.draft, draft_of(solid.triangles[face].normal, pull)) and match verdict.class {
+    :releases => blocking.is_clear(solid, face, pull) and has_draft
+    :short_of_draft => blocking.is_clear(solid, face, pull) and not has_draft
     :trapped(blocker) => blocking.blocks(solid, blocker, face, pull)
       and blocking.find_blocker(solid, face, pull) == blocker
-    :sliver => 0 <= face < solid.hosts.size and solid.hosts[face] is not none
+    :sliver => false
   }
 }
