@@ -44,6 +44,8 @@ pub fn analyze(mesh: Mesh, direction: Vector, min_draft_degrees: F64) -> Report 
     result.faces.size == mesh.faces.size and identical(result.direction, direction)
   }
 
+  claim if succeeds { reports.adds_up(result, mesh) }
+
   claim if succeeds {
     parting.separate_halves(result.parting_edges, result.faces)
       and parting.cover_border(result.parting_edges, mesh, result.faces)
@@ -61,6 +63,15 @@ pub fn analyze(mesh: Mesh, direction: Vector, min_draft_degrees: F64) -> Report 
 // with less area that's short of draft, and then to the one that was given first.
 pub fn rank(mesh: Mesh, directions: [Vector], min_draft_degrees: F64) -> List<Report>
     fails PullError {
+  claim succeeds
+    == (0.0 <= min_draft_degrees <= 90.0
+      and every direction in directions { axis.of(direction) is not none })
+  claim if succeeds {
+    every report in result {
+      identical(report, analyze(mesh, report.direction, min_draft_degrees))
+    }
+  }
+
   claim if succeeds {
     is_permutation(result.map(report => report.direction), directions)
   }
@@ -71,16 +82,57 @@ pub fn rank(mesh: Mesh, directions: [Vector], min_draft_degrees: F64) -> List<Re
     }
   }
 
+  claim if succeeds {
+    every later, report in result {
+      every earlier in 0..later {
+        if result[earlier].trapped_area == report.trapped_area {
+          is_ahead_on_a_tie(result[earlier], report, directions)
+        }
+      }
+    }
+  }
+
   check_draft(min_draft_degrees)
   var ranked = List<Report>()
   for direction in directions { ranked.push(analyze(mesh, direction, min_draft_degrees)) }
 
   // The sorts are stable, so the first one settles the ties of the second.
+  spec given = ranked
+  prove given.size == directions.size
+    and every at, report in given { identical(report.direction, directions[at]) }
   ranked.sort_by(report => report.short_of_draft_area)
+  spec by_draft = ranked
+  prove every later, report in by_draft {
+    every earlier in 0..later {
+      if by_draft[earlier].short_of_draft_area == report.short_of_draft_area {
+        appears_before(given, by_draft[earlier], report)
+      }
+    }
+  }
+
+  prove every later, report in by_draft {
+    every earlier in 0..later { is_ahead_on_a_tie(by_draft[earlier], report, directions) }
+  }
+
   ranked.sort_by(report => report.trapped_area)
+  prove every later, report in ranked {
+    every earlier in 0..later {
+      if ranked[earlier].trapped_area == report.trapped_area {
+        appears_before(by_draft, ranked[earlier], report)
+      }
+    }
+  }
+
   ranked
 }
 
 fn check_draft(degrees: F64) fails PullError {
   if not (0.0 <= degrees <= 90.0) { fail :bad_draft(degrees) }
+}
+
+spec fn is_ahead_on_a_tie(ahead: Report, behind: Report, directions: [Vector]) -> Bool {
+  not (ahead.short_of_draft_area > behind.short_of_draft_area)
+    and if ahead.short_of_draft_area == behind.short_of_draft_area {
+      appears_before(directions, ahead.direction, behind.direction)
+    }
 }

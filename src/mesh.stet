@@ -61,6 +61,8 @@ pub type Mesh {
 // The tolerance is a length, and is a millionth of the bounding box's diagonal if it's left out.
 pub fn Mesh.new(vertices: [Vector], faces: [Face], tolerance: F64? = none) -> Mesh fails MeshError {
   claim if succeeds { result.faces.size == faces.size }
+  claim if succeeds { result.is_made_of(vertices, faces) }
+  claim if succeeds and tolerance is some(length) { identical(result.tolerance, length) }
 
   if vertices.find_where(point => not is_in_range(point)) is some(at) { fail :bad_vertex(at) }
   for at, face in faces {
@@ -144,6 +146,22 @@ fn total_area(triangles: [Triangle]) -> F64 {
   var total = 0.0
   for each in triangles { total += each.area }
   total
+}
+
+// Whether the mesh has the given faces, all as they were or all turned over, and each face's shape
+// is that of its own corners.
+spec fn Mesh.is_made_of(self, vertices: [Vector], faces: [Face]) -> Bool {
+  center = bounds_of(vertices, faces).center()
+  identical(@vertices, vertices)
+    and (@faces == faces or @faces == faces.map(face => [face[0], face[2], face[1]]))
+    and every at, face in @faces {
+      (every vertex in face { 0 <= vertex < vertices.size })
+        and identical(@triangles[at], Triangle([
+          vertices[face[0]] - center,
+          vertices[face[1]] - center,
+          vertices[face[2]] - center,
+        ]))
+    }
 }
 
 // For claims that are made outside this folder.

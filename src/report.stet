@@ -19,9 +19,9 @@ pub fn summarize(solid: Mesh, direction: Vector, take faces: List<Verdict>) -> R
   require faces.size == solid.faces.size
 
   claim identical(result.direction, direction) and identical(result.faces, old faces)
+  claim adds_up(result, solid)
 
-  trapped_area = area_where(solid, faces, class => class is :trapped(_))
-  short_of_draft_area = area_where(solid, faces, class => class is :short_of_draft)
+  (trapped_area, short_of_draft_area) = problem_areas(solid, faces)
   parting_edges = parting.find_edges(solid, faces)
   Report { direction, faces, trapped_area, short_of_draft_area, parting_edges }
 }
@@ -52,11 +52,48 @@ pub fn Report.problem_faces(self) -> List<Size> {
 // Returns the parting line as closed loops of vertices. A loop doesn't repeat its first vertex.
 pub fn Report.parting_loops(self) -> List<List<Int>> { parting.trace_loops(@parting_edges) }
 
-fn area_where(solid: Mesh, faces: [Verdict], counts: fn(Class) -> Bool) -> F64 {
-  var total = 0.0
+// Returns the area that's trapped, and the area that's short of draft.
+fn problem_areas(solid: Mesh, faces: [Verdict]) -> (F64, F64) {
+  require faces.size == solid.faces.size
+
+  claim identical(result.0, trapped_area_of(solid, faces, faces.size))
+  claim identical(result.1, short_area_of(solid, faces, faces.size))
+
+  var trapped = 0.0, short = 0.0
   for face, verdict in faces {
-    if counts(verdict.class) { total += solid.triangles[face].area }
+    invariant identical(trapped, trapped_area_of(solid, faces, face))
+    invariant identical(short, short_area_of(solid, faces, face))
+
+    match verdict.class {
+      :trapped(_) => trapped += solid.triangles[face].area
+      :short_of_draft => short += solid.triangles[face].area
+      :releases | :sliver => {}
+    }
   }
 
-  total
+  (trapped, short)
+}
+
+// Whether each of a report's areas is the sum over the faces of that class.
+pub spec fn adds_up(report: Report, solid: Mesh) -> Bool {
+  report.faces.size == solid.faces.size
+    and identical(report.trapped_area, trapped_area_of(solid, report.faces, report.faces.size))
+    and identical(report.short_of_draft_area, short_area_of(solid, report.faces, report.faces.size))
+}
+
+// These two add up the first few faces, in order, since a sum of floats depends on the order.
+spec fn trapped_area_of(solid: Mesh, faces: [Verdict], count: Int) -> F64 {
+  if not (0 < count <= min(faces.size, solid.faces.size)) { return 0.0 }
+  rest = trapped_area_of(solid, faces, count - 1)
+  if faces[count - 1].class is :trapped(_) { rest + solid.triangles[count - 1].area } else { rest }
+}
+
+spec fn short_area_of(solid: Mesh, faces: [Verdict], count: Int) -> F64 {
+  if not (0 < count <= min(faces.size, solid.faces.size)) { return 0.0 }
+  rest = short_area_of(solid, faces, count - 1)
+  if faces[count - 1].class is :short_of_draft {
+    rest + solid.triangles[count - 1].area
+  } else {
+    rest
+  }
 }
