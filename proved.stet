@@ -98,6 +98,15 @@ pub proof fn a_trapped_wall_is_blocked_both_ways(mesh: Mesh, direction: Vector, 
   }
 }
 
+// The harm to rule out is that someone looks only at the first report, and gives up on a good part.
+pub proof fn directions_that_pass_come_first(mesh: Mesh, directions: [Vector], min_draft: F64) {
+  claim if demold.rank(mesh, directions, min_draft) returns ranked {
+    every later, report in ranked {
+      every earlier in 0..later { ranked[earlier].passes() or not report.passes() }
+    }
+  }
+}
+
 // Whether a half moves along the direction's axis, and not against it.
 spec fn follows_line(half: Half, direction: Vector) -> Bool {
   (half is :forward) != axis.is_reversed(direction)

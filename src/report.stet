@@ -14,14 +14,22 @@ pub type Report {
   pub readonly short_of_draft_area: F64,
   pub readonly parting_edges: List<PartingEdge>,
 }
+  claim @trapped_area >= 0.0 and @short_of_draft_area >= 0.0
+  claim (@trapped_area == 0.0) == every verdict in @faces { verdict.class is not :trapped(_) }
+  claim (@short_of_draft_area == 0.0)
+    == every verdict in @faces { verdict.class is not :short_of_draft }
 
 pub fn summarize(solid: Mesh, direction: Vector, take faces: List<Verdict>) -> Report {
   require faces.size == solid.faces.size
+  proved require every face, verdict in faces {
+    verdict.class is :sliver or solid.hosts[face] is none
+  }
 
   claim identical(result.direction, direction) and identical(result.faces, old faces)
   claim adds_up(result, solid)
 
   (trapped_area, short_of_draft_area) = problem_areas(solid, faces)
+  proof areas_show_problems(solid, faces, faces.size)
   parting_edges = parting.find_edges(solid, faces)
   Report { direction, faces, trapped_area, short_of_draft_area, parting_edges }
 }
@@ -79,6 +87,19 @@ pub spec fn adds_up(report: Report, solid: Mesh) -> Bool {
   report.faces.size == solid.faces.size
     and identical(report.trapped_area, trapped_area_of(solid, report.faces, report.faces.size))
     and identical(report.short_of_draft_area, short_area_of(solid, report.faces, report.faces.size))
+}
+
+proof fn areas_show_problems(solid: Mesh, faces: [Verdict], count: Int) {
+  require 0 <= count <= faces.size, faces.size == solid.faces.size
+  require every face, verdict in faces { verdict.class is :sliver or solid.hosts[face] is none }
+
+  spec trapped = trapped_area_of(solid, faces, count)
+  spec short = short_area_of(solid, faces, count)
+  claim trapped >= 0.0 and short >= 0.0
+  claim (trapped == 0.0) == every face in 0..count { faces[face].class is not :trapped(_) }
+  claim (short == 0.0) == every face in 0..count { faces[face].class is not :short_of_draft }
+
+  if count > 0 { areas_show_problems(solid, faces, count - 1) }
 }
 
 // These two add up the first few faces, in order, since a sum of floats depends on the order.

@@ -13,7 +13,7 @@ data Link { host: Size, distance: F64 }
 // Returns each sliver's host, and none for the other faces. A face with no area that's joined to
 // nothing with any area is a sliver whose host is itself.
 pub fn find_hosts(triangles: [Triangle], neighbors: [[Size; 3]], tolerance: F64) -> List<Size?> {
-  require neighbors.size == triangles.size
+  require neighbors.size == triangles.size, tolerance >= 0.0
 
   claim are_hosts(result, triangles, tolerance)
 
@@ -31,10 +31,10 @@ fn link_from_faces_wider_than(
   neighbors: [[Size; 3]],
   tolerance: F64,
 ) {
-  require links.size == triangles.size
-  proved require lead_to_hosts(links)
+  require links.size == triangles.size, min_width >= 0.0
+  proved require lead_to_hosts(links, triangles)
 
-  claim lead_to_hosts(links)
+  claim lead_to_hosts(links, triangles)
   claim keep_links(links, old links)
   claim every face, shape in triangles {
     if (old links)[face] is none and shape.width() > min_width { links[face]?.host == face }
@@ -42,7 +42,7 @@ fn link_from_faces_wider_than(
 
   var waiting = Deque<Size>()
   for face, shape in triangles {
-    invariant lead_to_hosts(links) and keep_links(links, old links)
+    invariant lead_to_hosts(links, triangles) and keep_links(links, old links)
     invariant every later in face..links.size { identical(links[later], (old links)[later]) }
     invariant every done in 0..face {
       if (old links)[done] is none and triangles[done].width() > min_width {
@@ -58,11 +58,11 @@ fn link_from_faces_wider_than(
 
   spec hosts = links
   while waiting.pop_front() is some(face) {
-    invariant lead_to_hosts(links) and keep_links(links, hosts)
+    invariant lead_to_hosts(links, triangles) and keep_links(links, hosts)
 
     link = links[face] else panic("a face is linked before it's queued")
     for next in neighbors[face] {
-      invariant lead_to_hosts(links) and keep_links(links, hosts)
+      invariant lead_to_hosts(links, triangles) and keep_links(links, hosts)
       invariant identical(links[face], some(link))
 
       if links[next] is not none { continue }
@@ -82,21 +82,25 @@ fn host_of(face: Size, link: Link?) -> Size? {
 }
 
 // Whether each sliver is thin, and goes with a face that's judged for itself unless it has no
-// width.
+// width. Every other face has some area.
 pub spec fn are_hosts(hosts: [Size?], triangles: [Triangle], tolerance: F64) -> Bool {
   hosts.size == triangles.size and every face in 0..hosts.size {
     if hosts[face] is some(host) {
       not (triangles[face].width() > tolerance)
         and host < hosts.size
         and (hosts[host] is none or (host == face and not (triangles[face].width() > 0.0)))
+    } else {
+      triangles[face].area > 0.0
     }
   }
 }
 
-spec fn lead_to_hosts(links: [Link?]) -> Bool {
-  every face in 0..links.size {
+spec fn lead_to_hosts(links: [Link?], triangles: [Triangle]) -> Bool {
+  links.size == triangles.size and every face in 0..links.size {
     if links[face] is some(link) {
-      link.host < links.size and links[link.host]?.host == link.host
+      link.host < links.size
+        and links[link.host]?.host == link.host
+        and triangles[link.host].area > 0.0
     }
   }
 }

@@ -33,11 +33,15 @@ pub fn Triangle.extent(self, axis: Vector) -> (F64, F64) {
 
 // Returns how far the third corner is from the line of an edge.
 pub fn Triangle.height_over(self, corner: Corner) -> F64 {
-  if @area == 0.0 { 0.0 } else { 2.0 * @area / @edges()[corner].length() }
+  if @area <= 0.0 { 0.0 } else { 2.0 * @area / @edges()[corner].length() }
 }
 
 // Returns the distance across the triangle where it's narrowest.
-pub fn Triangle.width(self) -> F64 { min(@height_over(0), min(@height_over(1), @height_over(2))) }
+pub fn Triangle.width(self) -> F64 {
+  claim if result > 0.0 { @area > 0.0 }
+
+  min(@height_over(0), min(@height_over(1), @height_over(2)))
+}
 
 // Removes the part of a vector that runs along a unit vector. Rounding tips the cross product of
 // two vectors that are nearly parallel, and a plane that's built on it would then stray, over the
