@@ -54,6 +54,7 @@ pub type Mesh {
   internal readonly hosts: List<Size?>,
   internal readonly tree: BoxTree,
 } where triangles.size == faces.size and neighbors.size == faces.size and hosts.size == faces.size
+  claim edges.pair_up(@neighbors, @faces)
   claim slivers.are_hosts(@hosts, @triangles, @tolerance)
   claim @tree.holds(@triangles)
 
