@@ -49,6 +49,8 @@ pub fn analyze(mesh: Mesh, direction: Vector, min_draft_degrees: F64) -> Report 
   claim if succeeds {
     parting.separate_halves(result.parting_edges, result.faces)
       and parting.cover_border(result.parting_edges, mesh, result.faces)
+      and parting.lie_between_their_faces(result.parting_edges, mesh)
+      and parting.have_no_repeats(result.parting_edges)
   }
 
   check_draft(min_draft_degrees)

@@ -5,6 +5,7 @@ import ./demold { Half, Mesh, Vector }
 import ./src/axis
 import ./src/blocking
 import ./src/mesh as meshes
+import ./src/parting
 import ./src/shadow { Shadow }
 
 // Comparing with == covers a reverse that was typed by hand, which has 0 where negating gives -0.
@@ -93,6 +94,30 @@ pub proof fn a_trapped_wall_is_blocked_both_ways(mesh: Mesh, direction: Vector, 
           and Shadow(meshes.shape_of(mesh, face), line, mesh.tolerance).is_wall {
         (any other in 0..mesh.faces.size { blocking.blocks(mesh, other, face, line) })
           and any other in 0..mesh.faces.size { blocking.blocks(mesh, other, face, -line) }
+      }
+    }
+  }
+}
+
+// This one reads only the mesh's faces, so it doesn't trust the package's list of neighbors.
+pub proof fn the_parting_line_has_no_gap(
+  mesh: Mesh,
+  direction: Vector,
+  min_draft: F64,
+  face: Size,
+  from: Int,
+  to: Int,
+) {
+  require from != to, parting.runs_along(mesh, face, from, to)
+
+  claim if demold.analyze(mesh, direction, min_draft) returns report {
+    is_only_backward_across = every other, verdict in report.faces {
+      if parting.runs_along(mesh, other, to, from) { verdict.half is :backward }
+    }
+
+    if report.faces[face].half is :forward and is_only_backward_across {
+      any edge in report.parting_edges {
+        edge.forward_face == face and edge.from == from and edge.to == to
       }
     }
   }

@@ -1,5 +1,8 @@
 // Traces the line where the halves of the mold meet.
 
+part parting_proofs
+
+import ./edges as sides
 import ./mesh { Mesh }
 import ./verdicts { Verdict }
 
@@ -11,15 +14,45 @@ pub fn find_edges(solid: Mesh, faces: [Verdict]) -> List<PartingEdge> {
 
   claim separate_halves(result, faces)
   claim cover_border(result, solid, faces)
+  claim lie_between_their_faces(result, solid)
+  claim have_no_repeats(result)
 
   var found = List<PartingEdge>()
   for face, verdict in faces {
+    invariant every earlier in found {
+      earlier.forward_face < face and is_edge_of(solid, earlier, 3)
+    }
+
+    invariant found.all_distinct(earlier => (earlier.forward_face, earlier.from, earlier.to))
+
     for corner in 0..3 {
+      invariant every earlier in found {
+        earlier.forward_face <= face
+          and is_edge_of(solid, earlier, if earlier.forward_face == face { corner } else { 3 })
+      }
+
+      invariant found.all_distinct(earlier => (earlier.forward_face, earlier.from, earlier.to))
+
       edge = edge_of(solid, face, corner)
+      prove sides.is_paired(solid.neighbors, solid.faces, face, corner)
       if verdict.half is :forward and faces[edge.backward_face].half is :backward {
         found.push(edge)
       }
     }
+  }
+
+  prove every edge in found { lies_between_its_faces(edge, solid) } by { is_shared(solid, edge) }
+  prove every later, edge in found {
+    every earlier in 0..later {
+      if found[earlier].backward_face == edge.backward_face
+          and found[earlier].from == edge.from
+          and found[earlier].to == edge.to {
+        found[earlier].forward_face == edge.forward_face
+      }
+    }
+  } by {
+    is_shared(solid, edge)
+    is_shared(solid, found[earlier])
   }
 
   found
@@ -78,4 +111,28 @@ pub spec fn cover_border(edges: [PartingEdge], solid: Mesh, faces: [Verdict]) ->
       }
     }
   }
+}
+
+// Whether each edge is one that its forward face runs along, and its backward face runs back along.
+pub spec fn lie_between_their_faces(edges: [PartingEdge], solid: Mesh) -> Bool {
+  every edge in edges { lies_between_its_faces(edge, solid) }
+}
+
+spec fn lies_between_its_faces(edge: PartingEdge, solid: Mesh) -> Bool {
+  edge.from != edge.to
+    and runs_along(solid, edge.forward_face, edge.from, edge.to)
+    and runs_along(solid, edge.backward_face, edge.to, edge.from)
+}
+
+pub spec fn runs_along(solid: Mesh, face: Int, from: Int, to: Int) -> Bool {
+  0 <= face < solid.faces.size and any corner in 0..3 {
+    sides.start_of(solid.faces[face], corner) == from
+      and sides.end_of(solid.faces[face], corner) == to
+  }
+}
+
+// Whether no face's side is listed twice. Two vertices can be, where four faces share their edge.
+pub spec fn have_no_repeats(edges: [PartingEdge]) -> Bool {
+  edges.all_distinct(edge => (edge.forward_face, edge.from, edge.to))
+    and edges.all_distinct(edge => (edge.backward_face, edge.from, edge.to))
 }
