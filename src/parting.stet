@@ -2,7 +2,8 @@
 
 part parting_proofs
 
-import ./edges as sides
+import ./edges as sides { Face }
+import ./halves { Half }
 import ./mesh { Mesh }
 import ./verdicts { Verdict }
 
@@ -16,6 +17,7 @@ pub fn find_edges(solid: Mesh, faces: [Verdict]) -> List<PartingEdge> {
   claim cover_border(result, solid, faces)
   claim lie_between_their_faces(result, solid)
   claim have_no_repeats(result)
+  claim is_closed(steps_of(result))
 
   var found = List<PartingEdge>()
   for face, verdict in faces {
@@ -24,6 +26,10 @@ pub fn find_edges(solid: Mesh, faces: [Verdict]) -> List<PartingEdge> {
     }
 
     invariant found.all_distinct(earlier => (earlier.forward_face, earlier.from, earlier.to))
+    invariant every vertex: Int {
+      surplus(steps_of(found), vertex)
+        == range_list(0, face).sum(done => border_flow(solid, faces, done, 3, vertex))
+    }
 
     for corner in 0..3 {
       invariant every earlier in found {
@@ -32,6 +38,11 @@ pub fn find_edges(solid: Mesh, faces: [Verdict]) -> List<PartingEdge> {
       }
 
       invariant found.all_distinct(earlier => (earlier.forward_face, earlier.from, earlier.to))
+      invariant every vertex: Int {
+        surplus(steps_of(found), vertex)
+          == range_list(0, face).sum(done => border_flow(solid, faces, done, 3, vertex))
+            + border_flow(solid, faces, face, corner, vertex)
+      }
 
       edge = edge_of(solid, face, corner)
       prove sides.is_paired(solid.neighbors, solid.faces, face, corner)
@@ -53,6 +64,10 @@ pub fn find_edges(solid: Mesh, faces: [Verdict]) -> List<PartingEdge> {
   } by {
     is_shared(solid, edge)
     is_shared(solid, found[earlier])
+  }
+
+  prove every vertex: Int { surplus(steps_of(found), vertex) == 0 } by {
+    border_closes(solid, faces, vertex)
   }
 
   found
@@ -135,4 +150,18 @@ pub spec fn runs_along(solid: Mesh, face: Int, from: Int, to: Int) -> Bool {
 pub spec fn have_no_repeats(edges: [PartingEdge]) -> Bool {
   edges.all_distinct(edge => (edge.forward_face, edge.from, edge.to))
     and edges.all_distinct(edge => (edge.backward_face, edge.from, edge.to))
+}
+
+// Each edge as the vertex that it leaves and the one that it reaches.
+pub spec fn steps_of(edges: [PartingEdge]) -> [(Int, Int)] {
+  edges.map(edge => (edge.from, edge.to))
+}
+
+// Whether each vertex is left as often as it's reached.
+pub spec fn is_closed(steps: [(Int, Int)]) -> Bool {
+  every vertex: Int { surplus(steps, vertex) == 0 }
+}
+
+spec fn surplus(steps: [(Int, Int)], vertex: Int) -> Int {
+  steps.count(step => step.0 == vertex) - steps.count(step => step.1 == vertex)
 }

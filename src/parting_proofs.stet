@@ -1,4 +1,4 @@
-// Why the parting edges are the mesh's own.
+// Why the parting edges are the mesh's own, and why they close.
 
 part of parting
 
@@ -27,4 +27,143 @@ proof fn is_shared(solid: Mesh, edge: PartingEdge) {
   prove every corner in 0..3 {
     sides.is_paired(solid.neighbors, solid.faces, edge.forward_face, corner)
   }
+}
+
+// A side's flow is 1 if it leaves the vertex, and -1 if it reaches it. A face's sides cancel, and
+// so do those that two forward faces share. The sides on the border are the rest, so they cancel
+// too.
+proof fn border_closes(solid: Mesh, faces: [Verdict], vertex: Int) {
+  require faces.size == solid.faces.size
+
+  spec all = range_list(0, faces.size)
+  claim all.sum(face => border_flow(solid, faces, face, 3, vertex)) == 0
+
+  prove every face in all {
+    -border_flow(solid, faces, face, 3, vertex)
+      == all.sum(other => shared_flow(solid, faces, face, other, vertex))
+  } by {
+    face_balances(solid, faces, face, vertex)
+  }
+
+  prove every other in all {
+    border_flow(solid, faces, other, 3, vertex)
+      == all.sum(face => shared_flow(solid, faces, face, other, vertex))
+  } by {
+    face_balances(solid, faces, other, vertex)
+    prove every face in all {
+      shared_flow(solid, faces, face, other, vertex)
+        == -1 * shared_flow(solid, faces, other, face, vertex)
+    } by {
+      shared_sides_cancel(solid, faces, face, other, vertex)
+    }
+
+    sum_scaled(
+      all,
+      -1,
+      face => shared_flow(solid, faces, other, face, vertex),
+      face => shared_flow(solid, faces, face, other, vertex),
+    )
+  }
+
+  sum_by_rows_or_columns(
+    all,
+    all,
+    (face, other) => shared_flow(solid, faces, face, other, vertex),
+    face => -border_flow(solid, faces, face, 3, vertex),
+    face => border_flow(solid, faces, face, 3, vertex),
+  )
+  sum_scaled(
+    all,
+    -1,
+    face => border_flow(solid, faces, face, 3, vertex),
+    face => -border_flow(solid, faces, face, 3, vertex),
+  )
+}
+
+spec fn flow(face: Face, corner: Int, vertex: Int) -> Int {
+  Int(sides.start_of(face, corner) == vertex) - Int(sides.end_of(face, corner) == vertex)
+}
+
+spec fn is_in(half: Half, faces: [Verdict], face: Int) -> Bool {
+  0 <= face < faces.size and faces[face].half == half
+}
+
+// The flow along those of a forward face's first few sides that have a backward face across them.
+spec fn border_flow(solid: Mesh, faces: [Verdict], face: Int, corners: Int, vertex: Int) -> Int {
+  if faces.size != solid.faces.size or not is_in(:forward, faces, face) { return 0 }
+
+  (own, [a, b, c]) = (solid.faces[face], solid.neighbors[face])
+  (if corners > 0 and is_in(:backward, faces, a) { flow(own, 0, vertex) } else { 0 })
+    + (if corners > 1 and is_in(:backward, faces, b) { flow(own, 1, vertex) } else { 0 })
+    + (if corners > 2 and is_in(:backward, faces, c) { flow(own, 2, vertex) } else { 0 })
+}
+
+// The flow along those of a face's sides that have the other across them, if both are forward.
+spec fn shared_flow(solid: Mesh, faces: [Verdict], face: Int, other: Int, vertex: Int) -> Int {
+  if faces.size != solid.faces.size
+      or not is_in(:forward, faces, face)
+      or not is_in(:forward, faces, other) {
+    return 0
+  }
+
+  (own, [a, b, c]) = (solid.faces[face], solid.neighbors[face])
+  (if a == other { flow(own, 0, vertex) } else { 0 })
+    + (if b == other { flow(own, 1, vertex) } else { 0 })
+    + (if c == other { flow(own, 2, vertex) } else { 0 })
+}
+
+proof fn shared_sides_cancel(solid: Mesh, faces: [Verdict], face: Int, other: Int, vertex: Int) {
+  require faces.size == solid.faces.size, 0 <= face < faces.size, 0 <= other < faces.size
+
+  claim shared_flow(solid, faces, face, other, vertex)
+    == -shared_flow(solid, faces, other, face, vertex)
+
+  prove sides.is_paired(solid.neighbors, solid.faces, face, 0)
+  prove sides.is_paired(solid.neighbors, solid.faces, face, 1)
+  prove sides.is_paired(solid.neighbors, solid.faces, face, 2)
+  prove sides.is_paired(solid.neighbors, solid.faces, other, 0)
+  prove sides.is_paired(solid.neighbors, solid.faces, other, 1)
+  prove sides.is_paired(solid.neighbors, solid.faces, other, 2)
+}
+
+proof fn face_balances(solid: Mesh, faces: [Verdict], face: Int, vertex: Int) {
+  require faces.size == solid.faces.size, 0 <= face < faces.size
+
+  claim range_list(0, faces.size).sum(other => shared_flow(solid, faces, face, other, vertex))
+    == -border_flow(solid, faces, face, 3, vertex)
+
+  prove sides.is_paired(solid.neighbors, solid.faces, face, 0)
+  prove sides.is_paired(solid.neighbors, solid.faces, face, 1)
+  prove sides.is_paired(solid.neighbors, solid.faces, face, 2)
+
+  only_neighbors_share(solid, faces, face, faces.size, vertex)
+}
+
+proof fn only_neighbors_share(solid: Mesh, faces: [Verdict], face: Int, count: Int, vertex: Int) {
+  require faces.size == solid.faces.size, 0 <= face < faces.size, 0 <= count
+
+  spec own = solid.faces[face]
+  spec across = solid.neighbors[face]
+  claim range_list(0, count).sum(other => shared_flow(solid, faces, face, other, vertex))
+    == if not is_in(:forward, faces, face) {
+      0
+    } else {
+      (if across[0] < count and is_in(:forward, faces, across[0]) {
+        flow(own, 0, vertex)
+      } else {
+        0
+      })
+        + (if across[1] < count and is_in(:forward, faces, across[1]) {
+          flow(own, 1, vertex)
+        } else {
+          0
+        })
+        + (if across[2] < count and is_in(:forward, faces, across[2]) {
+          flow(own, 2, vertex)
+        } else {
+          0
+        })
+    }
+
+  if count > 0 { only_neighbors_share(solid, faces, face, count - 1, vertex) }
 }

@@ -14,6 +14,7 @@ pub type Report {
   pub readonly short_of_draft_area: F64,
   pub readonly parting_edges: List<PartingEdge>,
 }
+  claim parting.is_closed(parting.steps_of(@parting_edges))
   claim @trapped_area >= 0.0 and @short_of_draft_area >= 0.0
   claim (@trapped_area == 0.0) == every verdict in @faces { verdict.class is not :trapped(_) }
   claim (@short_of_draft_area == 0.0)
