@@ -4,6 +4,7 @@ part parting_proofs
 
 import ./edges as sides { Face }
 import ./halves { Half }
+import ./loops { Step, is_closed, surplus }
 import ./mesh { Mesh }
 import ./verdicts { Verdict }
 
@@ -82,32 +83,6 @@ fn edge_of(solid: Mesh, face: Size, corner: Size) -> PartingEdge {
   }
 }
 
-// Joins edges end to end, and returns each loop's vertices without repeating the first.
-pub fn trace_loops(edges: [PartingEdge]) -> List<List<Int>> {
-  var unused = Map<Int, List<Int>>()
-  for edge in edges { unused.get_or_insert(edge.from, []).push(edge.to) }
-
-  var loops = List<List<Int>>()
-  for edge in edges {
-    var next = follow(edit unused, edge.from) else continue
-    var vertices: List<Int> = [edge.from]
-    while next != edge.from {
-      vertices.push(next)
-      next = follow(edit unused, next) else panic("a border leaves each vertex that it reaches")
-    }
-
-    loops.push(vertices)
-  }
-
-  loops
-}
-
-// Uses up an edge that leaves a vertex, and returns where it leads.
-fn follow(edit unused: Map<Int, List<Int>>, from: Int) -> Int? {
-  edit ends = try unused.get(from)
-  ends.pop()
-}
-
 // Whether each edge has a face of each half beside it.
 pub spec fn separate_halves(edges: [PartingEdge], faces: [Verdict]) -> Bool {
   every edge in edges {
@@ -153,15 +128,4 @@ pub spec fn have_no_repeats(edges: [PartingEdge]) -> Bool {
 }
 
 // Each edge as the vertex that it leaves and the one that it reaches.
-pub spec fn steps_of(edges: [PartingEdge]) -> [(Int, Int)] {
-  edges.map(edge => (edge.from, edge.to))
-}
-
-// Whether each vertex is left as often as it's reached.
-pub spec fn is_closed(steps: [(Int, Int)]) -> Bool {
-  every vertex: Int { surplus(steps, vertex) == 0 }
-}
-
-spec fn surplus(steps: [(Int, Int)], vertex: Int) -> Int {
-  steps.count(step => step.0 == vertex) - steps.count(step => step.1 == vertex)
-}
+pub spec fn steps_of(edges: [PartingEdge]) -> [Step] { edges.map(edge => (edge.from, edge.to)) }

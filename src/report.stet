@@ -1,5 +1,6 @@
 // What happens to a part when its mold opens along one direction.
 
+import ./loops
 import ./mesh { Mesh }
 import ./parting { PartingEdge }
 import ./triangle { Vector }
@@ -14,7 +15,7 @@ pub type Report {
   pub readonly short_of_draft_area: F64,
   pub readonly parting_edges: List<PartingEdge>,
 }
-  claim parting.is_closed(parting.steps_of(@parting_edges))
+  claim loops.is_closed(parting.steps_of(@parting_edges))
   claim @trapped_area >= 0.0 and @short_of_draft_area >= 0.0
   claim (@trapped_area == 0.0) == every verdict in @faces { verdict.class is not :trapped(_) }
   claim (@short_of_draft_area == 0.0)
@@ -59,7 +60,16 @@ pub fn Report.problem_faces(self) -> List<Size> {
 }
 
 // Returns the parting line as closed loops of vertices. A loop doesn't repeat its first vertex.
-pub fn Report.parting_loops(self) -> List<List<Int>> { parting.trace_loops(@parting_edges) }
+pub fn Report.parting_loops(self) -> List<List<Int>> {
+  claim never panics
+  claim terminates
+  claim is_permutation(
+    result.flat_map(vertices => loops.steps_around(vertices)),
+    parting.steps_of(@parting_edges),
+  )
+
+  loops.trace(@parting_edges.map(edge => (edge.from, edge.to)))
+}
 
 // Returns the area that's trapped, and the area that's short of draft.
 fn problem_areas(solid: Mesh, faces: [Verdict]) -> (F64, F64) {
