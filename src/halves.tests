@@ -1,5 +1,7 @@
+import random
 import vectors { vec3 }
 import ../demo/shapes
+import ../tests/samples
 
 const up: Vector = vec3(0.0, 0.0, 1.0)
 
@@ -34,4 +36,11 @@ test "walls that are free both ways stay together, on the side of their longer b
   (slanted_end, half) = each((0.0, Half.backward), (9.0, Half.forward))
   cut = rod.vertices.map(point => if point.z == slanted_end { point + up * point.x } else { point })
   expect halves_between(Mesh(cut, rod.faces), 4.0, 5.0) == [half]
+}
+
+test "a sliver is in the same half as its host, even if that's a wall" (seed: u32) {
+  var rng = random.new(seed)
+  (solid, direction) = samples.any_awkward_job(edit rng)
+  assigned = assign(solid, direction)
+  for face, half in assigned { expect half == assigned[solid.host(face)] }
 }

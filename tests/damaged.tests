@@ -1,6 +1,6 @@
 // A mesh can be closed and still be a mess. Its answers mean little, but it still has to get them.
 
-import demold { Mesh }
+import demold { Mesh, MeshError }
 import random
 import ./samples
 
@@ -17,4 +17,24 @@ test "a mesh with merged vertices and flat faces gets a whole report" (seed: u32
   expect report.faces.all(verdict => 0.0 <= verdict.draft <= 90.0)
   expect report.passes() == (report.trapped_area + report.short_of_draft_area == 0.0)
   expect report.parting_loops().sum(vertices => vertices.size) == report.parting_edges.size
+}
+
+test "a mesh with any one face missing or turned over is refused, at an edge of that face" (
+  seed: u32,
+) {
+  var rng = random.new(seed)
+  (mesh, _) = samples.any_awkward_job(edit rng)
+  var faces = copy mesh.faces
+  [a, b, c] = faces.swap_remove(rng.below(faces.size))
+  is_turned = rng.chance(0.5)
+  if is_turned { faces.push([a, c, b]) }
+
+  [low, next, _] = [a, b, c].sorted() else panic("a face has three corners")
+  expected: MeshError = if is_turned { :mixed_winding(low, next) } else { :open_edge(low, next) }
+  _ = Mesh.new(mesh.vertices, faces) catch error {
+    expect error == expected
+    return
+  }
+
+  panic("the damaged mesh was accepted")
 }

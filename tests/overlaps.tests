@@ -122,3 +122,34 @@ test "the same goes for any place, size and tolerance" (seed: u32) {
   expect (report.trapped_area / part.scale / part.scale).is_near(trapped_area, 1e-9)
   expect (report.short_of_draft_area / part.scale / part.scale).is_near(short_area, 1e-9)
 }
+
+test "cutting the slopes into needles and slivers hides no blocker, and adds none" (seed: u32) {
+  var rng = random.new(seed)
+  lump = samples.lump(edit rng, 4)
+  tilt = samples.any_turn(edit rng)
+  whole = demold.Mesh.new(lump.vertices.map(point => tilt.rotate(point)), lump.faces)
+  cut = samples.splintered(edit rng, whole, 40)
+  part = samples.placed_anywhere(edit rng, cut.mesh, 0.0001)
+  report = demold.analyze(part.mesh, part.turn.rotate(vec3(0.0, 0.0, 1.0)), 0.0)
+
+  tolerance = part.mesh.tolerance / part.scale
+  faces = whole.faces.map(face => face.map(vertex => whole.vertices[vertex]))
+  var has_trapped_piece = List.filled(faces.size, false)
+  for piece, verdict in report.faces {
+    :trapped(blocker) = verdict.class else continue
+    source = cut.sources[piece]
+    has_trapped_piece[source] = true
+
+    // Rounding can turn a narrower piece far enough to make a real undercut of it.
+    shadow = cut.mesh.faces[piece].map(vertex => cut.mesh.vertices[vertex] * vec3(1.0, 1.0, 0.0))
+    if samples.width(shadow) < 3.0 * tolerance { continue }
+    expect blocks(faces[cut.sources[blocker]], faces[source], rise_of(faces[source]), 0.0)
+  }
+
+  for at, face in faces {
+    is_stuck = faces.any(other => blocks(other, face, rise_of(face), 10.0 * tolerance))
+    expect has_trapped_piece[at] or not is_stuck
+  }
+}
+
+fn rise_of(face: [Vector]) -> F64 { (face[1] - face[0]).cross(face[2] - face[0]).z.sign() }
