@@ -60,3 +60,26 @@ test "the walls of a narrow notch don't block each other" {
   expect lifted(wall()).region.touches(opposite) and opposite.normal.z < 0.0
   expect not lifted(wall()).is_blocked_by(opposite)
 }
+
+test "a wall is blocked by one that looks the same way, and leans out past the tolerance" {
+  leaning = shape([0.0012, 0.0, 5.0], [0.0012, 4.0, 5.0], [0.0018, 0.0, 9.0])
+  expect Shadow(leaning, up, 0.001).is_wall and lifted(wall()).is_blocked_by(leaning)
+}
+
+test "a blocker counts once it's more than the tolerance ahead, or out from a wall" {
+  (distance, counts) = each((0.0009, false), (0.0011, true))
+  expect lifted(floor(4.0)).is_blocked_by(ceiling(1.0, 1.0, distance, 1.0)) == counts
+  expect lifted(wall()).is_blocked_by(ceiling(-0.5, 1.0, distance, 1.0)) == counts
+  expect lifted(wall()).is_blocked_by(ceiling(distance - 1.0, 1.0, 5.0, 1.0)) == counts
+}
+
+test "a ledge counts once it's more than 100 tolerances in from the end of a wall" {
+  expect not lifted(wall()).is_blocked_by(ceiling(0.0, -0.91, 5.0, 1.0))
+  expect lifted(wall()).is_blocked_by(ceiling(0.0, -0.89, 5.0, 1.0))
+}
+
+test "a face with a narrow shadow is only a wall if it's within about 5 degrees of upright" {
+  (degrees, is_wall) = each((5.0, true), (5.3, false))
+  low = shape([0.0, 0.0, 0.0], [0.0, 4.0, 0.0], [-0.002 * degrees.to_radians().tan(), 0.0, 0.002])
+  expect Shadow(low, up, 0.001).is_wall == is_wall
+}

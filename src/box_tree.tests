@@ -1,0 +1,21 @@
+import random
+import ./region { Plane }
+import ../tests/samples
+
+// The boxes' geometry is the step that the proof of the search leaves out.
+test "a triangle is found in a region that only its farthest corner touches" (seed: u32) {
+  var rng = random.new(seed)
+  triangles = List.filled_by(rng.between(1, 40), _ => {
+    corner = samples.any_direction(edit rng)
+    length = samples.any_direction(edit rng) * samples.any_magnitude(edit rng, 1e-9, 1.0)
+    width = samples.any_direction(edit rng) * samples.any_magnitude(edit rng, 1e-18, 1.0)
+    Triangle([corner, corner + length, if seed % 4 == 0 { corner } else { corner + width }])
+  })
+
+  tree = BoxTree(triangles, 1e-12)
+  for face, shape in triangles {
+    normal = if rng.chance(0.5) { shape.normal } else { samples.any_direction(edit rng) }
+    space = Region { planes: [Plane { normal, offset: shape.extent(normal).1 }; 6] }
+    expect tree.find(space, other => other == face) == face
+  }
+}
