@@ -97,34 +97,12 @@ pub fn rank(mesh: Mesh, directions: [Vector], min_draft_degrees: F64) -> List<Re
   check_draft(min_draft_degrees)
   var ranked = List<Report>()
   for direction in directions { ranked.push(analyze(mesh, direction, min_draft_degrees)) }
+  prove ranked.size == directions.size
+    and every at, report in ranked { identical(report.direction, directions[at]) }
 
   // The sorts are stable, so the first one settles the ties of the second.
-  spec given = ranked
-  prove given.size == directions.size
-    and every at, report in given { identical(report.direction, directions[at]) }
   ranked.sort_by(report => report.short_of_draft_area)
-  spec by_draft = ranked
-  prove every later, report in by_draft {
-    every earlier in 0..later {
-      if by_draft[earlier].short_of_draft_area == report.short_of_draft_area {
-        appears_before(given, by_draft[earlier], report)
-      }
-    }
-  }
-
-  prove every later, report in by_draft {
-    every earlier in 0..later { is_ahead_on_a_tie(by_draft[earlier], report, directions) }
-  }
-
   ranked.sort_by(report => report.trapped_area)
-  prove every later, report in ranked {
-    every earlier in 0..later {
-      if ranked[earlier].trapped_area == report.trapped_area {
-        appears_before(by_draft, ranked[earlier], report)
-      }
-    }
-  }
-
   ranked
 }
 

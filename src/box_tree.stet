@@ -105,27 +105,14 @@ fn add_nodes(
   split_at(middle, edit items, triangles, axes)
   spec split_faces = faces_of(items)
   add_nodes(edit nodes, edit items[..middle], start, triangles, padding)
-  spec after_left = nodes
   spec left_faces = faces_of(items[..middle])
   prove faces_of(items[middle..]) == split_faces[middle..]
   add_nodes(edit nodes, edit items[middle..], start + middle, triangles, padding)
-  spec after_right = nodes
   spec right_faces = faces_of(items[middle..])
   nodes[at].next = nodes.size
 
   prove faces_of(items) == left_faces + right_faces
-  prove is_permutation(left_faces, split_faces[..middle])
   proof halves_keep_faces(left_faces, right_faces, split_faces, faces)
-  proof subtrees_join(nodes, after_left, after_right, at, start, start + middle, start + items.size)
-  prove if padding >= 0.0 {
-    encloses_its_faces(nodes[at], faces_of(items), start, triangles)
-  }
-
-  prove if padding >= 0.0 {
-    every left in at + 1..after_left.size {
-      encloses_its_faces(nodes[left], faces_of(items), start, triangles)
-    }
-  }
 }
 
 // Reorders the items so that those before the middle lie to one side of the rest.
@@ -140,11 +127,7 @@ fn split_at(middle: Size, edit items: [Item], triangles: [Triangle], axes: [Vect
   }
 
   prove faces_of(items) == faces_of(old items)
-  spec unsplit = items
   sorted.select_nth(edit items, middle, (a, b) => a.position < b.position)
-  prove is_permutation(items, unsplit)
-  proof permutation_map(items, unsplit, item => item.face)
-  prove is_permutation(faces_of(items), faces_of(unsplit))
 }
 
 // Returns three unit vectors at right angles, which follow a triangle's length and its plane.

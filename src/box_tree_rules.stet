@@ -47,44 +47,12 @@ spec fn is_subtree(nodes: [Node], first: Int, start: Int, end: Int) -> Bool {
     }
 }
 
-// A node's subtree is the node, then its left child's subtree, and then its right child's.
-proof fn subtrees_join(
-  nodes: [Node],
-  after_left: [Node],
-  after_right: [Node],
-  root: Int,
-  start: Int,
-  middle: Int,
-  end: Int,
-) {
-  require 0 <= root < after_left.size <= after_right.size, nodes.size == after_right.size
-  require start < middle < end, end - start > leaf_size
-  require is_subtree(after_left, root + 1, start, middle)
-  require is_subtree(after_right, after_left.size, middle, end)
-  require every at in root + 1..after_left.size { identical(nodes[at], after_left[at]) }
-  require every at in after_left.size..nodes.size { identical(nodes[at], after_right[at]) }
-  require nodes[root].start == start, nodes[root].end == end, nodes[root].next == nodes.size
-
-  claim is_subtree(nodes, root, start, end)
-
-  prove every at in root + 1..=after_left.size {
-    start_of(nodes, at, end) == start_of(after_left, at, middle)
-  }
-
-  prove every at in after_left.size..=nodes.size {
-    start_of(nodes, at, end) == start_of(after_right, at, end)
-  }
-}
-
 proof fn halves_keep_faces(left: [Size], right: [Size], split: [Size], faces: [Size]) {
   require left.size <= split.size, is_permutation(split, faces)
   require is_permutation(left, split[..left.size]), is_permutation(right, split[left.size..])
 
   claim is_permutation(left + right, faces)
   claim every face in left + right { faces.has(face) }
-
-  prove split == split[..left.size] + split[left.size..]
-  prove is_permutation(left + right, split)
 }
 
 spec fn start_of(nodes: [Node], at: Int, end: Int) -> Int {

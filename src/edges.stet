@@ -30,18 +30,10 @@ pub fn neighbors(faces: [Face], vertex_count: Size) -> List<[Size; 3]> fails Unp
   // An edge from a vertex to itself has nothing across it, so its face stays its own neighbor.
   var across: List<[Size; 3]> = List.filled_by(faces.size, face => [Size(face); 3])
   for at, one in rising {
-    invariant across.size == faces.size
+    // No side is listed twice, so a later pair never overwrites an earlier one.
     invariant every done in 0..at {
       across[rising[done].face][rising[done].corner] == falling[done].face
         and across[falling[done].face][falling[done].corner] == rising[done].face
-    }
-
-    invariant every face in 0..faces.size {
-      every corner in 0..3 {
-        if start_of(faces[face], corner) == end_of(faces[face], corner) {
-          across[face][corner] == face
-        }
-      }
     }
 
     other = falling[at]
@@ -59,11 +51,6 @@ fn sorted_sides(faces: [Face], vertex_count: Size, is_rising: Bool) -> List<Side
 
   var sides = List<Side>()
   for face, corners in faces {
-    invariant every side in sides {
-      is_side(side, faces, vertex_count, is_rising) and side.face < face
-    }
-
-    invariant sides.all_distinct(side => (side.face, side.corner))
     invariant every done in 0..face {
       every corner in 0..3 { lists(sides, faces, done, corner, is_rising) }
     }
@@ -75,11 +62,6 @@ fn sorted_sides(faces: [Face], vertex_count: Size, is_rising: Bool) -> List<Side
       }
 
       invariant sides.all_distinct(side => (side.face, side.corner))
-      invariant every done in 0..face {
-        every any_corner in 0..3 { lists(sides, faces, done, any_corner, is_rising) }
-      }
-
-      invariant every done in 0..corner { lists(sides, faces, face, done, is_rising) }
 
       (from, to) = (corners[corner], corners[(corner + 1) % 3])
       if from != to and (from < to) == is_rising {

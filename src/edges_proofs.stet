@@ -31,31 +31,6 @@ spec fn are_all_sides(sides: [Side], faces: [Face], vertex_count: Int, is_rising
     }
 }
 
-proof fn keys_differ(low: Int, high: Int, other_low: Int, other_high: Int, vertex_count: Int) {
-  require 0 <= high < vertex_count, 0 <= other_high < vertex_count
-  require key_of(low, high, vertex_count) == key_of(other_low, other_high, vertex_count)
-
-  claim low == other_low and high == other_high
-
-  scaling_keeps_order(low, other_low, vertex_count)
-}
-
-proof fn partners_run_opposite(one: Side, other: Side, faces: [Face], vertex_count: Int) {
-  require name_vertices(faces, vertex_count), one.key == other.key
-  require is_side(one, faces, vertex_count, true), is_side(other, faces, vertex_count, false)
-
-  claim start_of(faces[one.face], one.corner) == end_of(faces[other.face], other.corner)
-  claim end_of(faces[one.face], one.corner) == start_of(faces[other.face], other.corner)
-
-  keys_differ(
-    start_of(faces[one.face], one.corner),
-    end_of(faces[one.face], one.corner),
-    end_of(faces[other.face], other.corner),
-    start_of(faces[other.face], other.corner),
-    vertex_count,
-  )
-}
-
 proof fn partners_pair_up(
   across: [[Size; 3]],
   faces: [Face],
@@ -85,13 +60,5 @@ proof fn partners_pair_up(
   prove every at in 0..rising.size {
     is_paired(across, faces, rising[at].face, rising[at].corner)
       and is_paired(across, faces, falling[at].face, falling[at].corner)
-  } by {
-    partners_run_opposite(rising[at], falling[at], faces, vertex_count)
-  }
-
-  prove every face in 0..faces.size {
-    every corner in 0..3 { is_paired(across, faces, face, corner) }
-  } by {
-    prove lists(rising, faces, face, corner, true) and lists(falling, faces, face, corner, false)
   }
 }

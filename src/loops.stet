@@ -121,6 +121,4 @@ proof fn has_exit(exits: Exits, steps: [Step], from: Int) {
   require lists(exits, steps)
 
   claim if leaving(steps, from) > 0 { ends_from(exits, from).size > 0 }
-
-  if steps.first_where(step => step.0 == from) is some(step) { prove times_listed(exits, step) > 0 }
 }

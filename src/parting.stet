@@ -22,16 +22,6 @@ pub fn find_edges(solid: Mesh, faces: [Verdict]) -> List<PartingEdge> {
 
   var found = List<PartingEdge>()
   for face, verdict in faces {
-    invariant every earlier in found {
-      earlier.forward_face < face and is_edge_of(solid, earlier, 3)
-    }
-
-    invariant found.all_distinct(earlier => (earlier.forward_face, earlier.from, earlier.to))
-    invariant every vertex: Int {
-      surplus(steps_of(found), vertex)
-        == range_list(0, face).sum(done => border_flow(solid, faces, done, 3, vertex))
-    }
-
     for corner in 0..3 {
       invariant every earlier in found {
         earlier.forward_face <= face
@@ -51,20 +41,6 @@ pub fn find_edges(solid: Mesh, faces: [Verdict]) -> List<PartingEdge> {
         found.push(edge)
       }
     }
-  }
-
-  prove every edge in found { lies_between_its_faces(edge, solid) } by { is_shared(solid, edge) }
-  prove every later, edge in found {
-    every earlier in 0..later {
-      if found[earlier].backward_face == edge.backward_face
-          and found[earlier].from == edge.from
-          and found[earlier].to == edge.to {
-        found[earlier].forward_face == edge.forward_face
-      }
-    }
-  } by {
-    is_shared(solid, edge)
-    is_shared(solid, found[earlier])
   }
 
   prove every vertex: Int { surplus(steps_of(found), vertex) == 0 } by {

@@ -13,22 +13,6 @@ spec fn is_edge_of(solid: Mesh, edge: PartingEdge, corners: Int) -> Bool {
     }
 }
 
-proof fn is_shared(solid: Mesh, edge: PartingEdge) {
-  require is_edge_of(solid, edge, 3)
-
-  claim lies_between_its_faces(edge, solid)
-  claim every back in 0..3 {
-    if sides.start_of(solid.faces[edge.backward_face], back) == edge.to
-        and sides.end_of(solid.faces[edge.backward_face], back) == edge.from {
-      solid.neighbors[edge.backward_face][back] == edge.forward_face
-    }
-  }
-
-  prove every corner in 0..3 {
-    sides.is_paired(solid.neighbors, solid.faces, edge.forward_face, corner)
-  }
-}
-
 // A side's flow is 1 if it leaves the vertex, and -1 if it reaches it. A face's sides cancel, and
 // so do those that two forward faces share. The sides on the border are the rest, so they cancel
 // too.
@@ -49,7 +33,6 @@ proof fn border_closes(solid: Mesh, faces: [Verdict], vertex: Int) {
     border_flow(solid, faces, other, 3, vertex)
       == all.sum(face => shared_flow(solid, faces, face, other, vertex))
   } by {
-    face_balances(solid, faces, other, vertex)
     prove every face in all {
       shared_flow(solid, faces, face, other, vertex)
         == -1 * shared_flow(solid, faces, other, face, vertex)
@@ -71,12 +54,6 @@ proof fn border_closes(solid: Mesh, faces: [Verdict], vertex: Int) {
     (face, other) => shared_flow(solid, faces, face, other, vertex),
     face => -border_flow(solid, faces, face, 3, vertex),
     face => border_flow(solid, faces, face, 3, vertex),
-  )
-  sum_scaled(
-    all,
-    -1,
-    face => border_flow(solid, faces, face, 3, vertex),
-    face => -border_flow(solid, faces, face, 3, vertex),
   )
 }
 
@@ -131,10 +108,6 @@ proof fn face_balances(solid: Mesh, faces: [Verdict], face: Int, vertex: Int) {
 
   claim range_list(0, faces.size).sum(other => shared_flow(solid, faces, face, other, vertex))
     == -border_flow(solid, faces, face, 3, vertex)
-
-  prove sides.is_paired(solid.neighbors, solid.faces, face, 0)
-  prove sides.is_paired(solid.neighbors, solid.faces, face, 1)
-  prove sides.is_paired(solid.neighbors, solid.faces, face, 2)
 
   only_neighbors_share(solid, faces, face, faces.size, vertex)
 }

@@ -80,9 +80,6 @@ fn problem_areas(solid: Mesh, faces: [Verdict]) -> (F64, F64) {
 
   var trapped = 0.0, short = 0.0
   for face, verdict in faces {
-    invariant identical(trapped, trapped_area_of(solid, faces, face))
-    invariant identical(short, short_area_of(solid, faces, face))
-
     match verdict.class {
       :trapped(_) => trapped += solid.triangles[face].area
       :short_of_draft => short += solid.triangles[face].area

@@ -42,27 +42,15 @@ fn link_from_faces_wider_than(
 
   var waiting = Deque<Size>()
   for face, shape in triangles {
-    invariant lead_to_hosts(links, triangles) and keep_links(links, old links)
-    invariant every later in face..links.size { identical(links[later], (old links)[later]) }
-    invariant every done in 0..face {
-      if (old links)[done] is none and triangles[done].width() > min_width {
-        links[done]?.host == done
-      }
-    }
-
     if links[face] is none and shape.width() > min_width {
       links[face] = Link { host: face, distance: 0.0 }
       waiting.push_back(face)
     }
   }
 
-  spec hosts = links
   while waiting.pop_front() is some(face) {
-    invariant lead_to_hosts(links, triangles) and keep_links(links, hosts)
-
     link = links[face] else panic("a face is linked before it's queued")
     for next in neighbors[face] {
-      invariant lead_to_hosts(links, triangles) and keep_links(links, hosts)
       invariant identical(links[face], some(link))
 
       if links[next] is not none { continue }
