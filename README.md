@@ -59,6 +59,12 @@ it) and its `class`:
   count, nor does one that stays that close to a face's edges, as at the tip of a needle. The
   tolerance is a millionth of the bounding box's diagonal, which suits 32-bit coordinates near the
   origin. For coarser or finer data, pass a length as `tolerance` when you make the mesh.
+  Make it some 30 times the coordinates' rounding, or a very narrow face may be tipped far enough to
+  fail a good part.
+- A ledge over a wall doesn't count if it stays within 100 tolerances of the wall's end, or within a
+  quarter of the face's length if that's less. This keeps the walls of a sharp inside corner from
+  blocking each other. A wall is a face that's within about 5° of the pull, and whose shadow is no
+  wider than the tolerance.
 - A draft may fall short by a thousandth of the minimum, up to 0.001°, so that a wall that was drawn
   at exactly the minimum passes. An upright wall passes only a minimum of 0.
 - **Faces aren't split.** The parting line follows the mesh's edges, and a face that's partly
@@ -68,19 +74,54 @@ it) and its `class`:
   direction. Long, thin faces cost more: 240,000 on a part with 20,000 sides took up to 6 s.
 
 ## What's proved
+These hold for every call that returns. The proofs stop at the floating-point geometry, which the
+next section lists.
+
+**Classes and halves**
 - Each face gets one verdict, for every direction and draft that's accepted.
 - Reversing a direction swaps each face's half, and leaves its class, blocker and draft as they were.
 - A trapped face names a different face of the mesh, which the package's overlap test says is in the
   way of its half.
+- If a face releases or is only short of draft, every other face either fails that overlap test, or
+  is in a box that was built around it and that the box test puts outside the mold's path. So the
+  search loses no face in any other way.
+- A face that's called a sliver isn't wider than the tolerance, as the package measures it.
+- Slivers aside, a face that isn't a wall goes to the half that its normal looks toward. A wall is
+  only trapped if the overlap test finds it blocked both ways.
 - A direction passes exactly when no face is marked as trapped or short of draft, and those are the
   faces that `problem_faces()` lists. If it passes, the draft that's reported for each face but a
   sliver meets the minimum, less the allowance above.
-- The ranking has each direction once, and never puts more reported trapped area ahead of less.
-- Each edge between neighbors in different halves is a parting edge, and each parting edge names a
-  face of each half.
+
+**Areas and ranking**
+- `Mesh.new` keeps the vertices, faces and tolerance that it's given, though it may turn all the faces
+  over, and it works out each face's shape from that face's own corners.
+- A report's two areas are the sums of the areas of its faces in those classes. Each is 0 only if
+  there's no such face.
+- The ranking has each direction once, with the report that `analyze` gives it. It fails only if
+  the draft or a direction is refused.
+- It never puts more trapped area ahead of less. Ties go to less area that's short of draft, and then
+  to the order given. A direction that passes is never behind one that fails.
+
+**The parting line**
+- Each parting edge is a side of a forward face, and a backward face runs back along it. No face's
+  side is listed twice.
+- Each side of a forward face that has only backward faces across it is a parting edge. Where four or
+  more faces share an edge, each is paired with one that runs the other way, and each pair that's in
+  different halves gives a parting edge.
+- `parting_loops()` always ends and never panics, and its closed loops use each parting edge once.
 
 ## What's only tested
-The geometry is only tested: the overlap test itself, that no blocker is missed, the choice of half,
-the drafts and areas, checking the mesh and finding its neighbors and slivers, and joining the
-parting edges into loops. Two independent models check the classes, one on random solids made of
-cubes, turned and rounded as an export would, and one on random lumps.
+So "a part that would stick never passes" is proved only in part. These are only tested:
+- That the overlap test is right, and that a face in a box that tests as outside really is outside.
+- The formulas for a face's normal, area, width and draft, and for whether it's a wall.
+- That a good mesh is accepted, and is turned right side out. Also the errors, the default tolerance,
+  and how `Mesh.from_triangles` joins corners.
+- That thin faces which add up to more than the tolerance are judged for themselves, that a sliver is
+  in its host's half, and which half gets a wall that could go in either.
+- That no other call panics. Indexes and sums are checked as the code runs.
+
+Two independent models check the classes, one on random solids made of cubes and one on random
+lumps. Both also run on parts that are cut into needles and slivers, turned, scaled by 1e-20 to 1e20,
+moved far from the origin and rounded, at tolerances from about 1e-11 to 1e-2 of the part's size
+(less for the cut parts). The search is compared with trying every face, and the parting line with a
+plain model, on such parts too.
