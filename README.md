@@ -93,8 +93,8 @@ next section lists.
   sliver meets the minimum, less the allowance above.
 
 **Areas and ranking**
-- `Mesh.new` keeps the vertices, faces and tolerance that it's given, though it may turn all the faces
-  over, and it works out each face's shape from that face's own corners.
+- `Mesh.new` keeps the vertices, faces and tolerance that it's given, though it may turn all the
+  faces over, and it works out each face's shape from that face's own corners.
 - A report's two areas are the sums of the areas of its faces in those classes. Each is 0 only if
   there's no such face.
 - The ranking has each direction once, with the report that `analyze` gives it. It fails only if

@@ -40,6 +40,11 @@ pub fn Triangle.height_over(self, corner: Corner) -> F64 {
 pub fn Triangle.width(self) -> F64 {
   claim if result > 0.0 { @area > 0.0 }
 
+  // It's never less than all three heights, which would make a sliver of a face that isn't one.
+  claim if @area > 0.0 {
+    any edge in @edges() { not (2.0 * @area / edge.length() > result) }
+  }
+
   min(@height_over(0), min(@height_over(1), @height_over(2)))
 }
 
