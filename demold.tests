@@ -62,6 +62,14 @@ test "a slight undercut is found, though each of its faces leans by less than th
   expect not analyze(Mesh.new(jar.vertices, jar.faces, 0.01), up, 0.0).passes()
 }
 
+test "a slanted hole is trapped, though each of its faces leans by less than the tolerance" {
+  // The hole is under 1 across, and its top is 2.5 to the side of its bottom.
+  hole = List.filled_by(301, row => (0.5, 50.0 - F64(row) / 6.0))
+  block = shapes.turned([(20.0, 0.0), (10.0, 50.0)][..] + hole, 3)
+  slanted = block.vertices.map(point => point + sideways * (0.05 * point.z))
+  expect not analyze(Mesh.new(slanted, block.faces, 0.01), up, 0.0).passes()
+}
+
 test "a sliver doesn't fail a part, whichever way rounding has turned it" (seed: u32) {
   var rng = random.new(seed)
   stitched = samples.stitched(edit rng, shapes.cup(2.0, 5))
