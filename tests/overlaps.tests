@@ -4,6 +4,7 @@
 import demold { Vector }
 import random
 import vectors { vec3 }
+import ../demo/shapes
 import ./samples
 
 // Overlaps this deep have to be found. It's a few times the tolerance of a lump.
@@ -149,6 +150,47 @@ test "cutting the slopes into needles and slivers hides no blocker, and adds non
   for at, face in faces {
     is_stuck = faces.any(other => blocks(other, face, rise_of(face), 10.0 * tolerance))
     expect has_trapped_piece[at] or not is_stuck
+  }
+}
+
+// A block with a hole through it, whose width varies and which leans by a few degrees. The hole's
+// sides are flat, so the solid is the same however many rows they're cut into.
+fn bored(radii: [F64], lean: Vector, sides: Size, rows: Size) -> demold.Mesh {
+  hole = List.filled_by((radii.size - 1) * rows + 1, row => {
+    (upper, lower) = (radii[row / rows], radii[row.ceil_div(rows)])
+    radius = upper + (lower - upper) * F64(row % rows) / F64(rows)
+    (radius, F64(radii.size - 1) - F64(row) / F64(rows))
+  })
+
+  block = shapes.turned([(2.0, 0.0), (1.0, F64(radii.size - 1))][..] + hole, sides)
+  demold.Mesh.new(block.vertices.map(point => point + lean * point.z), block.faces)
+}
+
+test "cutting steep faces into rows so short that they're walls hides no blocker" (seed: u32) {
+  var rng = random.new(seed)
+  radii = List.filled_by(4, _ => 0.03 + 0.03 * rng.float())
+  lean = samples.any_direction(edit rng) * vec3(0.06, 0.06, 0.0)
+  sides = rng.between(3, 8)
+  whole = bored(radii, lean, sides, 1)
+  cut = bored(radii, lean, sides, rng.between(20, 50))
+  tolerance = samples.any_magnitude(edit rng, 0.001, 0.005)
+  turn = samples.any_turn(edit rng)
+  mesh = demold.Mesh.new(cut.vertices.map(point => turn.rotate(point)), cut.faces, tolerance)
+  report = demold.analyze(mesh, turn.rotate(vec3(0.0, 0.0, 1.0)), 0.0)
+
+  faces = whole.faces.map(face => face.map(vertex => whole.vertices[vertex]))
+  for piece, verdict in report.faces {
+    if verdict.class is :trapped(_) { continue }
+
+    [a, b, c] = cut.faces[piece].map(vertex => cut.vertices[vertex]) else panic("three corners")
+    center = (a + b + c) / 3.0
+    rise = if verdict.half is :forward { 1.0 } else { -1.0 }
+
+    // The mold beside a wall is up to 3 tolerances from the wall's center.
+    expect not faces.any(other => {
+      depth(other, center.xy()) > 4.0 * tolerance
+        and (height(other, center.xy()) - center.z) * rise > tolerance
+    })
   }
 }
 
