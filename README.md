@@ -65,6 +65,8 @@ it) and its `class`:
   quarter of the face's length if that's less. This keeps the walls of a sharp inside corner from
   blocking each other. A wall is a face that's within about 5° of the pull, and whose shadow is no
   wider than the tolerance.
+- A wall that has another facing it within 3 tolerances is in a crack, and the walls that face it
+  don't block it.
 - A draft may fall short by a thousandth of the minimum, up to 0.001°, so that a wall that was drawn
   at exactly the minimum passes. An upright wall passes only a minimum of 0.
 - **Faces aren't split.** The parting line follows the mesh's edges, and a face that's partly

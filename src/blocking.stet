@@ -14,17 +14,33 @@ pub fn find_blocker(solid: Mesh, face: Size, pull: Vector) -> Size? {
 
   path = Sweep(solid.triangles[face], pull, solid.tolerance)
   proof solid.tree.rules_out_what_it_skips(solid.triangles, path.region)
-  solid.tree.find(
-    path.region,
-    other => other != face and path.is_blocked_by(solid.triangles[other]),
-  )
+  solid.tree.find(path.region, other => is_in_the_way(solid, other, face, path))
+}
+
+// The path is the face's own.
+fn is_in_the_way(solid: Mesh, other: Size, face: Size, path: Sweep) -> Bool {
+  shape = solid.triangles[other]
+  other != face
+    and path.is_blocked_by(shape)
+    and not (path.is_opposite_wall(shape) and is_in_crack(solid, face, path))
+}
+
+// A wall's prism stands off from it, so in a crack it cuts into the other side, which isn't in the
+// way. An opposite wall that's only this close further along the pull has leaned over, and is.
+fn is_in_crack(solid: Mesh, wall: Size, path: Sweep) -> Bool {
+  gap = path.gap_beside(solid.triangles[wall])
+  found = solid.tree.find(gap, other => {
+    gap.touches(solid.triangles[other]) and path.is_opposite_wall(solid.triangles[other])
+  })
+
+  found is not none
 }
 
 pub spec fn blocks(solid: Mesh, other: Int, face: Int, pull: Vector) -> Bool {
   0 <= face < solid.triangles.size
     and 0 <= other < solid.triangles.size
     and other != face
-    and Sweep(solid.triangles[face], pull, solid.tolerance).is_blocked_by(solid.triangles[other])
+    and is_in_the_way(solid, other, face, Sweep(solid.triangles[face], pull, solid.tolerance))
 }
 
 // Whether each face either fails the overlap test, or is in a box that's outside the mold's path.

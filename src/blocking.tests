@@ -27,7 +27,7 @@ test "the same goes for walls, needles and slivers, at any place, size and toler
       path = Sweep(shape, pull, solid.tolerance)
       blockers = List
         .filled_by(solid.faces.size, other => other)
-        .filter(other => other != face and path.is_blocked_by(solid.triangles[other]))
+        .filter(other => is_in_the_way(solid, other, face, path))
       expect (find_blocker(solid, face, pull) is none) == blockers.is_empty()
 
       // A face often has several blockers, which would hide the loss of one.

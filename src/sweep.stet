@@ -42,14 +42,30 @@ pub fn Sweep.new(face: Triangle, pull: Vector, tolerance: F64) -> Sweep {
 
 pub fn Sweep.is_blocked_by(self, other: Triangle) -> Bool {
   // The mold can only run into the solid through a face that looks back at it.
-  other.normal.dot(@pull) < 0.0 and @region.touches(other) and not @is_opposite_wall(other)
+  other.normal.dot(@pull) < 0.0 and @region.touches(other)
 }
 
-// Two walls that face each other don't block each other, however close they come. Walls that look
-// the same way can, since many short ones can add up to a lean.
-fn Sweep.is_opposite_wall(self, other: Triangle) -> Bool {
+// Whether the swept face and another are both walls, and look opposite ways.
+pub fn Sweep.is_opposite_wall(self, other: Triangle) -> Bool {
   normal = @wall_normal else return false
   normal.dot(other.normal) <= 0.0 and Shadow(other, @pull, @tolerance).is_wall
+}
+
+// Returns the space that's level with a wall, and just in front of it. It's thicker than the wall's
+// prism, so an opposite wall that's upright can't be in the prism and miss this.
+pub fn Sweep.gap_beside(self, wall: Triangle) -> Region {
+  [near, far, one_end, other_end, _, _] = @region.planes
+  (low, high) = wall.extent(@pull)
+  Region {
+    planes: [
+      Plane { ..near, offset: near.offset - @tolerance / 2.0 },
+      Plane { ..far, offset: far.offset - @tolerance },
+      one_end,
+      other_end,
+      Plane { normal: @pull, offset: low },
+      Plane { normal: -@pull, offset: -high },
+    ],
+  }
 }
 
 fn above_slope(face: Triangle, outline: Shadow, pull: Vector, tolerance: F64) -> Region {

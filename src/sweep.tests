@@ -55,10 +55,17 @@ test "a wall is only blocked in the direction of the ledge" {
   expect Sweep(wall(), -up, 0.001).is_blocked_by(floor(4.0))
 }
 
-test "the walls of a narrow notch don't block each other" {
+test "the other side of a narrow notch is in a wall's prism, but is also level with the wall" {
   opposite = shape([0.0, 0.0, 0.0], [-0.00001, 0.0, 4.0], [0.01, 4.0, 0.0])
   expect lifted(wall()).region.touches(opposite) and opposite.normal.z < 0.0
-  expect not lifted(wall()).is_blocked_by(opposite)
+  expect lifted(wall()).is_opposite_wall(opposite)
+  expect lifted(wall()).gap_beside(wall()).touches(opposite)
+}
+
+test "the gap beside a wall is 3 tolerances wide, and no higher than the wall" {
+  (x, z, is_beside) = each((0.0029, 0.0, true), (0.0031, 0.0, false), (0.0015, 4.1, false))
+  opposite = shape([x, 0.0, z], [x, 0.0, z + 4.0], [x, 4.0, z])
+  expect lifted(wall()).gap_beside(wall()).touches(opposite) == is_beside
 }
 
 test "a wall is blocked by one that looks the same way, and leans out past the tolerance" {
