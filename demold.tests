@@ -25,6 +25,13 @@ test "a cup passes with exactly the draft that it was drawn with, and no more" (
   }
 }
 
+test "a rim that tapers both ways passes, though it's so low that its faces are walls" {
+  // The rim has 2 degrees of draft on each side of its middle.
+  outline = [(0.0, -0.2), (29.993, -0.2), (30.0, 0.0), (29.993, 0.2), (0.0, 0.2)]
+  coin = shapes.turned(outline, 16)
+  expect analyze(Mesh.new(coin.vertices, coin.faces, 0.01), up, 1.0).passes()
+}
+
 test "upright walls pass only if no draft is asked for" {
   cup = shapes.cup(0.0, 4)
   expect analyze(cup, up, 0.0).passes()
