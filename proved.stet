@@ -4,6 +4,7 @@
 import ./demold { Half, Mesh, Vector }
 import ./src/axis
 import ./src/blocking
+import ./src/drafts
 import ./src/mesh as meshes
 import ./src/parting
 import ./src/shadow { Shadow }
@@ -94,6 +95,26 @@ pub proof fn a_trapped_wall_is_blocked_both_ways(mesh: Mesh, direction: Vector, 
           and Shadow(meshes.shape_of(mesh, face), line, mesh.tolerance).is_wall {
         (any other in 0..mesh.faces.size { blocking.blocks(mesh, other, face, line) })
           and any other in 0..mesh.faces.size { blocking.blocks(mesh, other, face, -line) }
+      }
+    }
+  }
+}
+
+// The same harm, for a wall that has its taper in one half and was put in the other.
+pub proof fn a_wall_is_only_short_of_draft_if_the_other_half_is_no_better(
+  mesh: Mesh,
+  direction: Vector,
+  min_draft: F64,
+) {
+  require min_draft >= 0.001
+
+  claim if demold.analyze(mesh, direction, min_draft) returns report {
+    axis.of(direction) is some(line) and every face, verdict in report.faces {
+      shape = meshes.shape_of(mesh, face)
+      other_way = pull_of(verdict.half.opposite(), direction, line)
+      if verdict.class is :short_of_draft and Shadow(shape, line, mesh.tolerance).is_wall {
+        not drafts.is_enough(drafts.of(shape.normal, other_way), min_draft)
+          or any other in 0..mesh.faces.size { blocking.blocks(mesh, other, face, other_way) }
       }
     }
   }

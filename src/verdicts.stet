@@ -2,6 +2,7 @@
 
 import parallel
 import ./blocking
+import ./drafts
 import ./halves { Half }
 import ./mesh { Mesh }
 import ./triangle { Vector }
@@ -44,12 +45,12 @@ fn judge(solid: Mesh, face: Size, half: Half, axis: Vector, min_draft: F64) -> V
   claim is_justified(solid, face, result, axis, min_draft)
 
   pull = half.pull(axis)
-  draft = draft_of(solid.triangles[solid.host(face)].normal, pull)
+  draft = drafts.of(solid.triangles[solid.host(face)].normal, pull)
   class: Class = if solid.hosts[face] is not none {
     :sliver
   } else if blocking.find_blocker(solid, face, pull) is some(blocker) {
     :trapped(blocker)
-  } else if draft >= least_accepted(min_draft) {
+  } else if drafts.is_enough(draft, min_draft) {
     :releases
   } else {
     :short_of_draft
@@ -57,15 +58,6 @@ fn judge(solid: Mesh, face: Size, half: Half, axis: Vector, min_draft: F64) -> V
 
   Verdict { half, class, draft }
 }
-
-// A wall may lean a hair away from its half, and has no draft then.
-fn draft_of(normal: Vector, pull: Vector) -> F64 {
-  max(normal.dot(pull).atan2(normal.cross(pull).length()).to_degrees(), 0.0)
-}
-
-// A wall that was drawn with exactly the minimum draft has to pass, though rounding has moved its
-// corners. The allowance shrinks with a small minimum, so that an upright wall never meets one.
-fn least_accepted(min_draft: F64) -> F64 { min_draft - min(min_draft, 1.0) / 1000.0 }
 
 // What a verdict says about a face.
 pub spec fn is_justified(
@@ -80,7 +72,7 @@ pub spec fn is_justified(
 
   pull = verdict.half.pull(axis)
   has_draft = verdict.draft >= min_draft - min(min_draft, 1.0) / 1000.0
-  identical(verdict.draft, draft_of(solid.triangles[face].normal, pull)) and match verdict.class {
+  identical(verdict.draft, drafts.of(solid.triangles[face].normal, pull)) and match verdict.class {
     :releases => blocking.is_clear(solid, face, pull) and has_draft
     :short_of_draft => blocking.is_clear(solid, face, pull) and not has_draft
     :trapped(blocker) => blocking.blocks(solid, blocker, face, pull)
