@@ -23,6 +23,8 @@
 ## Other rules
 - A face that isn't a wall goes to the half that it looks toward, even if it's trapped. So a
   direction that fails can have extra parting loops around its undercuts.
+- A wall that's as free in one half as in the other goes to the one in which it has the minimum
+  draft. That doesn't apply to a minimum under 0.001°, which rounding alone could meet.
 - Connected walls that could go in either half stay together, in the half that they share more of
   their border with.
 - The blocker that's named is any face in the way, and needn't be the nearest.

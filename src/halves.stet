@@ -3,9 +3,13 @@
 import graph { UnionFind }
 import parallel
 import ./blocking
+import ./drafts
 import ./mesh { Mesh }
 import ./shadow { Shadow }
 import ./triangle { Vector }
+
+// Rounding can lean an upright wall by this many degrees, so a lower minimum doesn't pick a half.
+const min_deciding_draft = 0.001
 
 // The forward half is pulled along the direction, and the backward half against it.
 pub type Half = forward | backward
@@ -20,30 +24,38 @@ pub fn Half.pull(self, axis: Vector) -> Vector {
 }
 
 // Returns each face's half. The axis has a length of 1.
-pub fn assign(solid: Mesh, axis: Vector) -> List<Half> {
+pub fn assign(solid: Mesh, axis: Vector, min_draft: F64) -> List<Half> {
   claim result.size == solid.faces.size
-  claim every face, half in result { suits(half, solid, solid.host(face), axis) }
+  claim every face, half in result { suits(half, solid, solid.host(face), axis, min_draft) }
 
-  required =
-    parallel.filled_by(solid.faces.size, face => required_half(solid, solid.host(face), axis))
+  required = parallel.filled_by(
+    solid.faces.size,
+    face => required_half(solid, solid.host(face), axis, min_draft),
+  )
   settle_walls(solid, required)
 }
 
 // Returns none for a wall that's as well off in one half as in the other.
-fn required_half(solid: Mesh, face: Size, axis: Vector) -> Half? {
+fn required_half(solid: Mesh, face: Size, axis: Vector, min_draft: F64) -> Half? {
   claim every half: Half {
-    if result is none or result == half { suits(half, solid, face, axis) }
+    if result is none or result == half { suits(half, solid, face, axis, min_draft) }
   }
 
   shape = solid.triangles[face]
   if not Shadow(shape, axis, solid.tolerance).is_wall {
-    return if shape.normal.dot(axis) > 0.0 { Half.forward } else { Half.backward }
+    return forward_if(shape.normal.dot(axis) > 0.0)
   }
 
   is_free_forward = blocking.find_blocker(solid, face, axis) is none
   is_free_backward = blocking.find_blocker(solid, face, -axis) is none
-  if is_free_forward == is_free_backward { return none }
-  if is_free_forward { Half.forward } else { Half.backward }
+  if is_free_forward != is_free_backward { return forward_if(is_free_forward) }
+  if min_draft < min_deciding_draft { return none }
+
+  // A low face is a wall even if it's well tapered, and only has that taper in one half.
+  has_draft_forward = drafts.is_enough(drafts.of(shape.normal, axis), min_draft)
+  has_draft_backward = drafts.is_enough(drafts.of(shape.normal, -axis), min_draft)
+  if has_draft_forward != has_draft_backward { return forward_if(has_draft_forward) }
+  none
 }
 
 // Gives each connected patch of undecided walls to the half that it shares more of its border with,
@@ -71,20 +83,28 @@ fn settle_walls(solid: Mesh, required: [Half?]) -> List<Half> {
   }
 
   List.filled_by(required.size, face => {
-    required[face]
-      else if forward_lead[patches[face]] >= 0.0 { Half.forward } else { Half.backward }
+    required[face] else forward_if(forward_lead[patches[face]] >= 0.0)
   })
 }
 
+fn forward_if(is_forward: Bool) -> Half {
+  if is_forward { :forward } else { :backward }
+}
+
 // A slope has to go to the half that it looks toward. A wall may only go to a half in which the
-// search finds a blocker if there's one in the other half too.
-pub spec fn suits(half: Half, solid: Mesh, face: Int, axis: Vector) -> Bool {
+// search finds a blocker if there's one in the other half too. It may only go to one in which it's
+// short of draft if the other half is no better.
+pub spec fn suits(half: Half, solid: Mesh, face: Int, axis: Vector, min_draft: F64) -> Bool {
   if not (0 <= face < solid.faces.size) { return false }
 
   shape = solid.triangles[face]
   if Shadow(shape, axis, solid.tolerance).is_wall {
-    blocking.find_blocker(solid, face, half.pull(axis)) is none
-      or blocking.find_blocker(solid, face, half.opposite().pull(axis)) is not none
+    (own, other) = (half.pull(axis), half.opposite().pull(axis))
+    blocking.find_blocker(solid, face, other) is not none
+      or (blocking.find_blocker(solid, face, own) is none
+        and (min_draft < min_deciding_draft
+          or drafts.is_enough(drafts.of(shape.normal, own), min_draft)
+          or not drafts.is_enough(drafts.of(shape.normal, other), min_draft)))
   } else {
     (half is :forward) == (shape.normal.dot(axis) > 0.0)
   }

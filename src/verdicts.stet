@@ -30,9 +30,11 @@ pub data Verdict { half: Half, class: Class, draft: F64 }
 pub fn judge_all(solid: Mesh, axis: Vector, min_draft: F64) -> List<Verdict> {
   claim result.size == solid.faces.size
   claim every face, verdict in result { is_justified(solid, face, verdict, axis, min_draft) }
-  claim every face, verdict in result { halves.suits(verdict.half, solid, solid.host(face), axis) }
+  claim every face, verdict in result {
+    halves.suits(verdict.half, solid, solid.host(face), axis, min_draft)
+  }
 
-  assigned = halves.assign(solid, axis)
+  assigned = halves.assign(solid, axis, min_draft)
   parallel.filled_by(assigned.size, face => judge(solid, face, assigned[face], axis, min_draft))
 }
 
