@@ -58,6 +58,12 @@ fn blocks(other: [Vector], face: [Vector], rise: F64, margin: F64) -> Bool {
 }
 
 test "a face is trapped when another lies over it, and the one that it names does" (seed: u32) {
+  expect_same_as_model(seed)
+}
+
+test "the same goes for a lump that happens to have a wall" { expect_same_as_model(3046103846) }
+
+fn expect_same_as_model(seed: u32) {
   var rng = random.new(seed)
   mesh = samples.lump(edit rng, 4)
   turn = samples.any_turn(edit rng)
@@ -69,8 +75,14 @@ test "a face is trapped when another lies over it, and the one that it names doe
     verdict = report.faces[at]
     normal = (face[1] - face[0]).cross(face[2] - face[0])
     draft = (normal.z.abs() / normal.length()).asin().to_degrees()
-    expect (verdict.half is :forward) == (normal.z > 0.0)
-    expect verdict.draft.is_near(draft, 1e-6)
+
+    // A wall may go to the half that it leans away from, and has no draft there.
+    shadow = face.map(point => vec3(point.x, point.y, 0.0))
+    if (verdict.half is :forward) == (normal.z > 0.0) {
+      expect verdict.draft.is_near(draft, 1e-6)
+    } else {
+      expect samples.width(shadow) <= mesh.tolerance and verdict.draft == 0.0
+    }
 
     if verdict.class is :trapped(blocker) {
       expect blocks(faces[blocker], face, normal.z.sign(), 1e-9)
