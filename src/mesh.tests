@@ -25,6 +25,16 @@ test "a hole or a flipped face is refused, and one of its edges is named" {
   expect Mesh(points, [[0, 2, 1], [0, 1, 3], [1, 3, 2], [2, 0, 3]]) fails :mixed_winding(1, 2)
 }
 
+test "a hollow that's wound like a solid is refused, and so is a mirrored copy" {
+  second = tetrahedron.map(face => [face[0] + 4, face[1] + 4, face[2] + 4])
+  added = each(
+    points.map(point => point * 0.5 + vec3(0.1, 0.1, 0.1)),
+    points.map(point => vec3(-1.0 - point.x * 0.5, point.y, point.z)),
+  )
+
+  expect Mesh(points + added, tetrahedron + second) fails _
+}
+
 test "a face can only name vertices that exist" {
   expect Mesh(points, [[0, 1, 2], [0, 1, each(-1, 4, Int.max_value())]]) fails :missing_vertex(1)
 }
