@@ -30,6 +30,9 @@
 - The blocker that's named is any face in the way, and needn't be the nearest.
 - A mesh that's wound clockwise throughout is turned right side out. Its faces keep their numbers.
 - Several shells, sealed hollows, and edges that four or more faces share are all accepted.
+- A shell that's wound against the others is refused as `inside_out`. A hollow's faces have to look
+  into it. A shell isn't checked if it's covered on every side, or has no face that's wider than the
+  tolerance. Shells that share an edge may be checked as one, if their faces are mixed in the list.
 - A coordinate beyond 1e75 is refused, since an area would overflow. A part that's under 1e-64
   across is refused as having no volume, since an area would round to 0.
 - One bad direction fails the whole ranking. With no directions, the ranking is empty.

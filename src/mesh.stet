@@ -3,6 +3,7 @@
 import extra/space
 import ./box_tree { BoxTree }
 import ./edges { Face }
+import ./shells
 import ./slivers
 import ./triangle { Triangle, Vector }
 
@@ -24,6 +25,8 @@ pub type MeshError =
   | missing_vertex(Size)
   | open_edge(Int, Int)
   | mixed_winding(Int, Int)
+  // It holds a face of a shell that's wound the wrong way for where it lies.
+  | inside_out(Size)
   | no_volume
   | bad_tolerance(F64, F64)
 
@@ -35,6 +38,8 @@ pub MeshError is Shown {
       :open_edge(from, to) => "the mesh is open between vertices {from} and {to}"
       :mixed_winding(from, to) =>
         "the faces between vertices {from} and {to} disagree about which side is outside"
+      :inside_out(face) =>
+        "the shell that has face {face} disagrees with the rest about which side is outside"
       :no_volume => "the mesh encloses no volume"
       :bad_tolerance(low, high) => "the tolerance has to be from {low} to {high} for this mesh"
     }
@@ -83,13 +88,16 @@ pub fn Mesh.new(vertices: [Vector], faces: [Face], tolerance: F64? = none) -> Me
   size = bounds.size().length()
   rounding = size * relative_rounding
   if faces.is_empty() or size < min_size { fail :no_volume }
-  if volume.abs() <= total_area(triangles) * rounding { fail :no_volume }
 
   margin = tolerance else (size * default_tolerance)
   if not (rounding <= margin <= size) { fail :bad_tolerance(rounding, size) }
 
-  hosts = slivers.find_hosts(triangles, neighbors, margin)
+  // The shells are checked first, since a part and its mirrored copy add up to no volume.
   tree = BoxTree(triangles, rounding)
+  if shells.find_inside_out(triangles, neighbors, tree, margin) is some(at) { fail :inside_out(at) }
+  if volume.abs() <= total_area(triangles) * rounding { fail :no_volume }
+
+  hosts = slivers.find_hosts(triangles, neighbors, margin)
   Mesh { vertices, faces: outward, tolerance: margin, triangles, neighbors, hosts, tree }
 }
 

@@ -9,6 +9,12 @@ pub data Region { planes: [Plane; 6] }
 
 pub fn Plane.excluding_nothing() -> Plane { Plane { normal: Vector.zero(), offset: 0.0 } }
 
+// Returns the plane that's some distance inward of a point.
+pub fn Plane.past(point: Vector, inward: Vector, distance: F64) -> Plane {
+  normal = inward.normalize_or_zero()
+  Plane { normal, offset: normal.dot(point) + distance }
+}
+
 // Returns how far a point is inside the plane, which is negative if it's outside.
 pub fn Plane.depth(self, point: Vector) -> F64 { @normal.dot(point) - @offset }
 

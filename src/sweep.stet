@@ -75,10 +75,10 @@ fn above_slope(face: Triangle, outline: Shadow, pull: Vector, tolerance: F64) ->
   (low, high) = face.extent(outline.along)
   Region {
     planes: [
-      plane_past(face.corners[0], face.normal, tolerance * face.normal.dot(pull)),
-      plane_past(face.corners[0], outline.inward[0], margin),
-      plane_past(face.corners[1], outline.inward[1], margin),
-      plane_past(face.corners[2], outline.inward[2], margin),
+      Plane.past(face.corners[0], face.normal, tolerance * face.normal.dot(pull)),
+      Plane.past(face.corners[0], outline.inward[0], margin),
+      Plane.past(face.corners[1], outline.inward[1], margin),
+      Plane.past(face.corners[2], outline.inward[2], margin),
       Plane { normal: outline.along, offset: low },
       Plane { normal: -outline.along, offset: -high },
     ],
@@ -97,7 +97,7 @@ fn beside_wall(face: Triangle, outline: Shadow, pull: Vector, tolerance: F64) ->
   for corner, edge in face.edges() {
     inward = outline.across.cross(edge)
     if inward.dot(pull) > 0.0 {
-      trailing = [plane_past(face.corners[corner], inward, margin), trailing[0]]
+      trailing = [Plane.past(face.corners[corner], inward, margin), trailing[0]]
     }
   }
 
@@ -116,10 +116,4 @@ fn beside_wall(face: Triangle, outline: Shadow, pull: Vector, tolerance: F64) ->
 // Returns how far to move a triangle's edges in, which leaves it at least half of its width.
 fn inset(area: F64, edges: [Vector; 3], tolerance: F64) -> F64 {
   min(tolerance, area / (edges[0].length() + edges[1].length() + edges[2].length()))
-}
-
-// Returns the plane that's some distance inward of a point.
-fn plane_past(point: Vector, inward: Vector, distance: F64) -> Plane {
-  normal = inward.normalize_or_zero()
-  Plane { normal, offset: normal.dot(point) + distance }
 }

@@ -5,12 +5,20 @@ import random
 import ./samples
 
 test "a mesh with merged vertices and flat faces gets a whole report" (seed: u32) {
+  expect_whole_report(seed)
+}
+
+test "one with a piece that merging has turned inside out is refused" {
+  expect_whole_report(1337533260)
+}
+
+fn expect_whole_report(seed: u32) {
   var rng = random.new(seed)
   lump = samples.lump(edit rng, 5)
   grid = F64(rng.between(1, 4))
   points = lump.vertices.map(point => (point * grid).map(F64.round))
   triangles = lump.faces.map(face => [points[face[0]], points[face[1]], points[face[2]]])
-  mesh = Mesh.from_triangles(triangles, rng.choice([1e-10, 1e-6, 0.5])) catch :no_volume { return }
+  mesh = samples.merged(triangles, rng.choice([1e-10, 1e-6, 0.5])) else return
 
   report = demold.analyze(mesh, (samples.any_direction(edit rng) * grid).map(F64.round), 1.0)
   expect report.faces.size == triangles.size

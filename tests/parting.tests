@@ -42,7 +42,7 @@ test "the same goes for a mesh whose vertices have been merged" (seed: u32) {
   lump = samples.lump(edit rng, 5)
   points = lump.vertices.map(point => (point * 2.0).map(F64.round))
   triangles = lump.faces.map(face => [points[face[0]], points[face[1]], points[face[2]]])
-  mesh = Mesh.from_triangles(triangles) catch :no_volume { return }
+  mesh = samples.merged(triangles) else return
   expect_sound_parting(mesh, samples.any_direction(edit rng))
 }
 

@@ -138,3 +138,32 @@ pub fn any_awkward_job(edit rng: Rng) -> (Mesh, Vector) {
 fn shrunk(mesh: Mesh) -> Mesh {
   Mesh.new(mesh.vertices.map(point => point / 30.0), mesh.faces)
 }
+
+// Makes a mesh of a lump whose corners were rounded to whole numbers. That can flatten it, or fold
+// a piece of it inside out, and then there's none.
+pub fn merged(triangles: [[Vector; 3]], tolerance: F64? = none) -> Mesh? {
+  Mesh.from_triangles(triangles, tolerance) catch error {
+    if error is :inside_out(face) {
+      expect is_inside_out(triangles, face)
+    } else {
+      expect error == :no_volume
+    }
+
+    return none
+  }
+}
+
+// Whether the solid isn't just behind a face, going by the angles that the faces fill from there.
+fn is_inside_out(triangles: [[Vector; 3]], face: Size) -> Bool {
+  [p, q, r] = triangles[face]
+  eye = (p + q + r) / 3.0 - (q - p).cross(r - p) * 1e-6
+  var turns = 0.0, volume = 0.0
+  for corners in triangles {
+    (a, b, c) = (corners[0] - eye, corners[1] - eye, corners[2] - eye)
+    (u, v, w) = (a / a.length(), b / b.length(), c / c.length())
+    turns += u.dot(v.cross(w)).atan2(1.0 + u.dot(v) + v.dot(w) + w.dot(u)) / (2.0 * pi)
+    volume += corners[0].dot(corners[1].cross(corners[2]))
+  }
+
+  turns.round() != if volume < 0.0 { 0.0 } else { 1.0 }
+}

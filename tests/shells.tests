@@ -32,7 +32,7 @@ fn expect_accepted_only_if_agreed(edit rng: Rng, shells: Assembly) {
       or shells.faces == shells.outward.map(face => turned_if(true, face)) {
     expect Mesh.new(vertices, shells.faces).faces == shells.outward
   } else {
-    expect Mesh.new(vertices, shells.faces) fails _
+    expect Mesh.new(vertices, shells.faces) fails :inside_out(_)
   }
 }
 
