@@ -1,5 +1,7 @@
 import random
+import vectors { vec3 }
 import ./shadow { Shadow }
+import ../demo/shapes
 import ../tests/samples
 
 test "the tree finds a blocker exactly when trying every face does" (seed: u32) {
@@ -54,4 +56,34 @@ test "the tree offers every face that touches a region, and few of the others" {
   }
 
   expect offers < solid.faces.size * solid.faces.size / 4
+}
+
+// A round rod along z, whose side is a grid of small faces, and leans in by some degrees.
+fn gridded_rod(rows: Size, sides: Size, draft_degrees: F64) -> Mesh {
+  side = List.filled_by(rows + 1, row => {
+    z = 100.0 * F64(row) / F64(rows)
+    (30.0 - z * draft_degrees.to_radians().tan(), z)
+  })
+
+  shapes.turned([(0.0, 0.0)][..] + side + [(0.0, 100.0)], sides)
+}
+
+// Returns how many faces the tree offers, on average, in the search from a face of the rod's side.
+fn mean_offers(rod: Mesh, pull: Vector) -> F64 {
+  var offers = 0, searches = 0
+  for face in 0..rod.faces.size by 37 {
+    shape = rod.triangles[face]
+    if shape.normal.dot(pull).abs() > 0.5 { continue }
+    searches += 1
+    _ = rod.tree.find(Sweep(shape, pull, rod.tolerance).region, _ => {
+      offers += 1
+      false
+    })
+  }
+
+  F64(offers) / F64(searches)
+}
+
+test "the search from a wall doesn't try the whole column of faces above it" {
+  expect mean_offers(gridded_rod(100, 200, 0.0), vec3(0.0, 0.0, 1.0)) < 50.0
 }
