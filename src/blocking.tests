@@ -87,3 +87,13 @@ fn mean_offers(rod: Mesh, pull: Vector) -> F64 {
 test "the search from a wall doesn't try the whole column of faces above it" {
   expect mean_offers(gridded_rod(100, 200, 0.0), vec3(0.0, 0.0, 1.0)) < 50.0
 }
+
+test "the same goes for any grid, however it's turned and its faces are ordered" (seed: u32) {
+  var rng = random.new(seed)
+  rod = gridded_rod(rng.between(60, 120), rng.between(12, 50), 0.0)
+  turn = samples.any_turn(edit rng)
+  var faces = copy rod.faces
+  if rng.chance(0.5) { rng.shuffle(edit faces) }
+  mesh = Mesh.new(rod.vertices.map(point => turn.rotate(point).to_f32().to_f64()), faces)
+  expect mean_offers(mesh, turn.rotate(vec3(0.0, 0.0, 1.0))) < 50.0
+}
