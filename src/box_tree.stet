@@ -9,9 +9,15 @@ part box_tree_rules
 import sorted
 import vectors { vec3 }
 import ./region { Region }
-import ./triangle { Triangle, Vector }
+import ./triangle { Corner, Triangle, Vector }
 
 const leaf_size = 8
+
+// How many of a node's triangles are looked at, to choose its axes and how to split it.
+const sample_size = 32
+
+// Triangles whose normals differ by less than this count as flat, and are split by their spread.
+const least_bend = 1e-5
 
 // Each arm reaches from the center to the middle of a side.
 data TurnedBox { center: Vector, arms: [Vector; 3] }
@@ -90,7 +96,9 @@ fn add_nodes(
   }
 
   largest = items.find_max_by(item => triangles[item.face].area) else return
-  axes = axes_of(triangles[items[largest].face])
+  sample = sample_of(items)
+  model = triangles[items[largest].face]
+  axes = axes_of(model, tightest_edge(model, sample, triangles))
   box = box_around(items, triangles, axes, padding)
   spec faces = faces_of(items)
   prove if padding >= 0.0 {
@@ -102,7 +110,7 @@ fn add_nodes(
   if items.size <= leaf_size { return }
 
   middle = items.size / 2
-  split_at(middle, edit items, triangles, axes)
+  split_at(middle, edit items, triangles, split_axis(sample, triangles, axes))
   spec split_faces = faces_of(items)
   add_nodes(edit nodes, edit items[..middle], start, triangles, padding)
   spec left_faces = faces_of(items[..middle])
@@ -116,12 +124,11 @@ fn add_nodes(
 }
 
 // Reorders the items so that those before the middle lie to one side of the rest.
-fn split_at(middle: Size, edit items: [Item], triangles: [Triangle], axes: [Vector; 3]) {
+fn split_at(middle: Size, edit items: [Item], triangles: [Triangle], axis: Vector) {
   require middle < items.size
 
   claim is_permutation(faces_of(items), faces_of(old items))
 
-  axis = widest_axis(items, triangles, axes)
   for edit item in items {
     item.position = triangles[item.face].center().dot(axis).ordered_bits()
   }
@@ -130,9 +137,9 @@ fn split_at(middle: Size, edit items: [Item], triangles: [Triangle], axes: [Vect
   sorted.select_nth(edit items, middle, (a, b) => a.position < b.position)
 }
 
-// Returns three unit vectors at right angles, which follow a triangle's length and its plane.
-fn axes_of(shape: Triangle) -> [Vector; 3] {
-  along = triangle.longest(shape.edges()).normalize_or_zero()
+// Returns three unit vectors at right angles, which follow a triangle's edge and its plane.
+fn axes_of(shape: Triangle, edge: Corner) -> [Vector; 3] {
+  along = shape.edges()[edge].normalize_or_zero()
   sideways = along.cross(shape.normal)
   if sideways.length() < 0.5 {
     // The triangle has no plane, and any axes will do.
@@ -144,13 +151,13 @@ fn axes_of(shape: Triangle) -> [Vector; 3] {
 }
 
 fn box_around(items: [Item], triangles: [Triangle], axes: [Vector; 3], padding: F64) -> TurnedBox {
-  claim if padding >= 0.0 and (any model in triangles { identical(axes, axes_of(model)) }) {
+  claim if padding >= 0.0 and follow_a_triangle(axes, triangles) {
     every item in items { encloses(result, triangles, item.face) }
   }
 
   spans = spans_along(axes, items, (face, axis) => triangles[face].extent(axis))
   box = box_of(axes, spans, padding)
-  prove if padding >= 0.0 and (any model in triangles { identical(axes, axes_of(model)) }) {
+  prove if padding >= 0.0 and follow_a_triangle(axes, triangles) {
     every item in items {
       Frame { axes, spans, padding }.shows_enclosed(box, triangles, item.face)
     }
@@ -169,14 +176,43 @@ fn box_of(axes: [Vector; 3], spans: Spans, padding: F64) -> TurnedBox {
   box
 }
 
-// Returns the axis along which the triangles' centers are spread the most.
-fn widest_axis(items: [Item], triangles: [Triangle], axes: [Vector; 3]) -> Vector {
-  spans = spans_along(axes, items, (face, axis) => {
-    position = triangles[face].center().dot(axis)
-    (position, position)
+// Returns a few items from all through the list.
+fn sample_of(items: [Item]) -> List<Item> {
+  count = min(items.size, sample_size)
+  List.filled_by(count, at => items[at * items.size / count])
+}
+
+// Returns the edge of a triangle that gives the items the smallest box, as seen from in front.
+fn tightest_edge(model: Triangle, items: [Item], triangles: [Triangle]) -> Corner {
+  edges: [Corner; 3] = [0, 1, 2]
+  tightest = edges.min_by(edge => {
+    axes = axes_of(model, edge)
+    [along, across, _] = spans_along(axes, items, (face, axis) => triangles[face].extent(axis))
+    (along.1 - along.0) * (across.1 - across.0)
   })
 
-  axes[spans.find_max_by(((low, high)) => high - low) else panic("there are three axes")]
+  tightest else panic("there are three edges")
+}
+
+// Returns the axis along which the triangles bulge the most. That cuts a round wall into flat
+// strips, whose boxes keep out of the mold that slides along them.
+fn split_axis(items: [Item], triangles: [Triangle], axes: [Vector; 3]) -> Vector {
+  best = axes.max_by(axis => {
+    spread(items, face => triangles[face].center().dot(axis))
+      * (least_bend + spread(items, face => triangles[face].normal.dot(axis)))
+  })
+
+  best else panic("there are three axes")
+}
+
+fn spread(items: [Item], value_of: fn(Size) -> F64) -> F64 {
+  var low = F64.infinity(), high = -F64.infinity()
+  for item in items {
+    value = value_of(item.face)
+    (low, high) = (min(low, value), max(high, value))
+  }
+
+  high - low
 }
 
 // Returns, for each axis, the smallest range that covers the range of every item.

@@ -81,10 +81,16 @@ spec fn Frame.shows_enclosed(self, box: TurnedBox, triangles: [Triangle], face: 
   0 <= face < triangles.size
     and @padding >= 0.0
     and identical(box, box_of(@axes, @spans, @padding))
-    and (any model in triangles { identical(@axes, axes_of(model)) })
+    and follow_a_triangle(@axes, triangles)
     and every at in 0..3 { is_within(triangles[face].extent(@axes[at]), @spans[at]) }
 }
 
 spec fn is_within(inner: (F64, F64), outer: (F64, F64)) -> Bool {
   not (inner.0 < outer.0) and not (inner.1 > outer.1)
+}
+
+spec fn follow_a_triangle(axes: [Vector; 3], triangles: [Triangle]) -> Bool {
+  any model in triangles {
+    any edge in 0..3 { identical(axes, axes_of(model, edge)) }
+  }
 }

@@ -13,7 +13,11 @@ fn main() {
     (30.0 + 10.0 * angle.cos(), 10.0 * angle.sin())
   })
 
+  outside = List.filled_by(251, row => (30.0, F64(row) * 0.4))
+  tube = outside + outside.reversed().map(((_, z)) => (25.0, z))
+
   try_part("a ring of small faces", shapes.turned(circle, 1000), 0.0, 500_000)
+  try_part("a tube of small, upright faces", shapes.turned(tube, 1000), 0.0, 500_000)
   try_part("a cup of long, thin faces", shapes.cup(2.0, 2000), 2.0, 6000)
 }
 
