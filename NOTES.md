@@ -10,6 +10,18 @@
 - **Which faces meet at an edge that four or more share?** Those that run along it one way are
   paired with those that run the other way, in the order given. So reordering the faces can change
   whether the parting line runs along that edge. It closes either way.
+- **Should a direction fail if its halves would lock on an upright wall?** It passes a minimum of 0
+  today, since only faces block faces. Each face of the wall gets its half separately, so a backward
+  face can lie ahead of a forward one, as beside a boss. The part can be molded, but not on that
+  parting line. The alternatives are to split faces, or to fail such a direction.
+- **Should a narrow ledge at the end of a wall's face count?** It doesn't within 100 tolerances,
+  which is 1 mm at a tolerance of 0.01 mm. The wall can then go to the half that the ledge blocks.
+  Counting it would trap the walls of sharp inside corners.
+- **Should a small face get a larger allowance on its draft?** It gets 0.001°, like any other. So a
+  part that's drawn at exactly the minimum and saved as 32-bit floats often fails if it has needles,
+  or faces under about a thousandth of its size. A larger one would let small upright faces pass.
+- **Should shells that overlap be refused, or joined?** They're judged as given. Their buried faces
+  get classes, count in the areas, and add parting loops. So do faces where two shells touch.
 
 ## Rules that must always hold
 1. Every face gets exactly one class and one half for each direction.
@@ -35,4 +47,5 @@
   tolerance. Shells that share an edge may be checked as one, if their faces are mixed in the list.
 - A coordinate beyond 1e75 is refused, since an area would overflow. A part that's under 1e-64
   across is refused as having no volume, since an area would round to 0.
+- Areas tie only if they're exactly equal, so rounding may order the directions of a symmetric part.
 - One bad direction fails the whole ranking. With no directions, the ranking is empty.

@@ -61,19 +61,23 @@ it) and its `class`:
   origin. For coarser or finer data, pass a length as `tolerance` when you make the mesh.
   Make it some 30 times the coordinates' rounding, or a very narrow face may be tipped far enough to
   fail a good part.
-- A ledge over a wall doesn't count if it stays within 100 tolerances of the wall's end, or within a
-  quarter of the face's length if that's less. This keeps the walls of a sharp inside corner from
-  blocking each other. A wall is a face that's within about 5° of the pull, and whose shadow is no
-  wider than the tolerance.
+- A wall is a face that's within about 5° of the pull, and whose shadow is no wider than the
+  tolerance. A ledge over it doesn't count if it stays within 100 tolerances of either end of the
+  face, or within a quarter of the face's length if that's less. This keeps the walls of a sharp
+  inside corner from blocking each other.
 - A wall that has another facing it within 3 tolerances is in a crack, and the walls that face it
   don't block it.
 - A draft may fall short by a thousandth of the minimum, up to 0.001°, so that a wall that was drawn
-  at exactly the minimum passes. An upright wall passes only a minimum of 0.
+  at exactly the minimum passes. Rounding to 32 bits tips a needle or a very small face by more than
+  that, so draw such a part with draft to spare. An upright wall passes only a minimum of 0.
 - **Faces aren't split.** The parting line follows the mesh's edges, and a face that's partly
   blocked counts whole.
+- **Check the parting line on upright walls before you cut a mold.** Beside a boss or a ledge it can
+  double back, so that the halves would lock, though the direction passes a minimum of 0.
 - **The surface mustn't pass through itself.** That isn't checked.
 - On four cores, a million small faces take under a second to prepare, and about as long for each
-  direction. Long, thin faces cost more: 240,000 on a part with 20,000 sides took up to 6 s.
+  direction, or up to 8 s along a round wall. Long, thin faces cost more: a cone with 50,000 sides
+  took 8 s.
 
 ## What's proved
 These hold for every call that returns. The proofs stop at the floating-point geometry, which the
@@ -89,7 +93,8 @@ next section lists.
   search loses no face in any other way.
 - A face that's called a sliver isn't wider than the tolerance, as the package measures it.
 - Slivers aside, a face that isn't a wall goes to the half that its normal looks toward. A wall is
-  only trapped if the overlap test finds it blocked both ways.
+  only trapped if the overlap test finds it blocked both ways. At a minimum of 0.001° or more, it's
+  only short of draft if it's blocked or short of draft in the other half too.
 - A direction passes exactly when no face is marked as trapped or short of draft, and those are the
   faces that `problem_faces()` lists. If it passes, the draft that's reported for each face but a
   sliver meets the minimum, less the allowance above.
@@ -114,10 +119,12 @@ next section lists.
 
 ## What's only tested
 So "a part that would stick never passes" is proved only in part. These are only tested:
-- That the overlap test is right, and that a face in a box that tests as outside really is outside.
+- That the overlap test is right, with its rule for cracks, and that a face in a box that tests as
+  outside really is outside.
 - The formulas for a face's normal, area, width and draft, and for whether it's a wall.
-- That a good mesh is accepted, and is turned right side out. Also the errors, the default tolerance,
-  and how `Mesh.from_triangles` joins corners.
+- That a good mesh is accepted and turned right side out, and that a shell that's wound against the
+  others is refused. Also the other errors, the default tolerance, and how `Mesh.from_triangles`
+  joins corners.
 - That thin faces which add up to more than the tolerance are judged for themselves, that a sliver is
   in its host's half, and which half gets a wall that could go in either.
 - That no other call panics. Indexes and sums are checked as the code runs.
@@ -126,4 +133,5 @@ Two independent models check the classes, one on random solids made of cubes and
 lumps. Both also run on parts that are cut into needles and slivers, turned, scaled by 1e-20 to 1e20,
 moved far from the origin and rounded, at tolerances from about 1e-11 to 1e-2 of the part's size
 (less for the cut parts). The search is compared with trying every face, and the parting line with a
-plain model, on such parts too.
+plain model, on such parts too. Slanted holes and tapered rings are checked with their faces cut so
+low that they're walls.
