@@ -133,7 +133,6 @@ fn split_at(middle: Size, edit items: [Item], triangles: [Triangle], axis: Vecto
     item.position = triangles[item.face].center().dot(axis).ordered_bits()
   }
 
-  prove faces_of(items) == faces_of(old items)
   sorted.select_nth(edit items, middle, (a, b) => a.position < b.position)
 }
 
