@@ -138,7 +138,9 @@ fn split_at(middle: Size, edit items: [Item], triangles: [Triangle], axis: Vecto
 
 // Returns three unit vectors at right angles, which follow a triangle's edge and its plane.
 fn axes_of(shape: Triangle, edge: Corner) -> [Vector; 3] {
-  along = shape.edges()[edge].normalize_or_zero()
+  // Dividing first keeps a tiny edge's length from losing its digits.
+  side = shape.edges()[edge]
+  along = (side / side.max_abs_component()).normalize_or_zero()
   sideways = along.cross(shape.normal)
   if sideways.length() < 0.5 {
     // The triangle has no plane, and any axes will do.

@@ -19,3 +19,8 @@ test "a triangle is found in a region that only its farthest corner touches" (se
     expect tree.find(space, other => other == face) == face
   }
 }
+
+test "a box's axes have a length of 1, even along an edge whose square nearly rounds to 0" {
+  needle = Triangle([Vector.zero(), vec3(each(3e-162, 0.0), 0.0, 0.0), vec3(0.0, 9.0, 0.0)])
+  expect axes_of(needle, 0).all(axis => axis.length() == 1.0)
+}

@@ -101,6 +101,7 @@ fn beside_wall(face: Triangle, outline: Shadow, pull: Vector, tolerance: F64) ->
     }
   }
 
+  // `gap_beside` relies on the order of the first four planes.
   Region {
     planes: [
       Plane { normal: outline.across, offset: surface + tolerance },
