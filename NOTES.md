@@ -1,15 +1,6 @@
 # Notes
 
 ## Open questions about the spec
-- **Should a face that's only partly blocked count whole?** The spec gives each face one class, so
-  it does: the face is trapped, and all of its area counts in the ranking. A finer mesh gives a
-  closer figure.
-- **Which half gets a wall that's parallel to the pull?** The half that it can slide out of. It's
-  trapped if it's blocked both ways, even at different ends, where a mold could split it.
-- **Which class has a face that's both trapped and short of draft?** Trapped.
-- **Which faces meet at an edge that four or more share?** Those that run along it one way are
-  paired with those that run the other way, in the order given. So reordering the faces can change
-  whether the parting line runs along that edge. It closes either way.
 - **Should a direction fail if its halves would lock on an upright wall?** It passes a minimum of 0
   today, since only faces block faces. Each face of the wall gets its half separately, so a backward
   face can lie ahead of a forward one, as beside a boss. The part can be molded, but not on that
@@ -17,11 +8,6 @@
 - **Should a narrow ledge at the end of a wall's face count?** It doesn't within 100 tolerances,
   which is 1 mm at a tolerance of 0.01 mm. The wall can then go to the half that the ledge blocks.
   Counting it would trap the walls of sharp inside corners.
-- **Should a small face get a larger allowance on its draft?** It gets 0.001°, like any other. So a
-  part that's drawn at exactly the minimum and saved as 32-bit floats often fails if it has needles,
-  or faces under about a thousandth of its size. A larger one would let small upright faces pass.
-- **Should shells that overlap be refused, or joined?** They're judged as given. Their buried faces
-  get classes, count in the areas, and add parting loops. So do faces where two shells touch.
 
 ## Rules that must always hold
 1. Every face gets exactly one class and one half for each direction.
@@ -35,6 +21,9 @@
 ## Other rules
 - A face that isn't a wall goes to the half that it looks toward, even if it's trapped. So a
   direction that fails can have extra parting loops around its undercuts.
+- A wall goes to the half that it can slide out of. It's trapped if it's blocked both ways, even at
+  different ends, where a mold could split it.
+- A face that's both trapped and short of draft is trapped.
 - A wall that's as free in one half as in the other goes to the one in which it has the minimum
   draft. That doesn't apply to a minimum under 0.001°, which rounding alone could meet.
 - Connected walls that could go in either half stay together, in the half that they share more of
@@ -42,6 +31,8 @@
 - The blocker that's named is any face in the way, and needn't be the nearest.
 - A mesh that's wound clockwise throughout is turned right side out. Its faces keep their numbers.
 - Several shells, sealed hollows, and edges that four or more faces share are all accepted.
+- At such an edge, the faces that run along it one way are paired with those that run the other way,
+  in the order given. So reordering the faces can change whether the parting line runs along it.
 - A shell that's wound against the others is refused as `inside_out`. A hollow's faces have to look
   into it. A shell isn't checked if it's covered on every side, or has no face that's wider than the
   tolerance. Shells that share an edge may be checked as one, if their faces are mixed in the list.

@@ -69,12 +69,15 @@ it) and its `class`:
   don't block it.
 - A draft may fall short by a thousandth of the minimum, up to 0.001°, so that a wall that was drawn
   at exactly the minimum passes. Rounding to 32 bits tips a needle or a very small face by more than
-  that, so draw such a part with draft to spare. An upright wall passes only a minimum of 0.
+  that, and it gets no larger allowance, so draw such a part with draft to spare. An upright wall
+  passes only a minimum of 0.
 - **Faces aren't split.** The parting line follows the mesh's edges, and a face that's partly
   blocked counts whole.
 - **Check the parting line on upright walls before you cut a mold.** Beside a boss or a ledge it can
   double back, so that the halves would lock, though the direction passes a minimum of 0.
-- **The surface mustn't pass through itself.** That isn't checked.
+- **Shells that overlap or touch are judged as given,** and aren't joined. Their buried faces get
+  classes, count in the areas and add parting loops.
+- **A shell mustn't pass through itself.** That isn't checked.
 - On four cores, a million small faces take under a second to prepare, and about as long for each
   direction, or up to 8 s along a round wall. Long, thin faces cost more: a cone with 50,000 sides
   took 8 s.
