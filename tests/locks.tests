@@ -1,0 +1,83 @@
+// The halves lock where a backward face lies straight ahead of a forward one on the same wall.
+
+import demold { Half, Mesh, Report, Vector }
+import vectors { vec2, vec3 }
+import ./bossed { Boss }
+import ./upright
+
+const up: Vector = vec3(0.0, 0.0, 1.0)
+
+fn halves_of(report: Report) -> List<Half> { report.faces.map(verdict => verdict.half) }
+
+fn trapped_faces(report: Report) -> List<Size> {
+  report.problem_faces().filter(face => report.faces[face].class is :trapped(_))
+}
+
+test "the walls beside a boss get halves that don't lock" {
+  boss: List<(u8, F64, F64)> = [
+    ('P', 15.0, 10.0),
+    ('Q', 25.0, 10.0),
+    ('R', 25.0, 20.0),
+    ('S', 15.0, 20.0),
+  ]
+  rim: List<(u8, F64, F64)> = [
+    ('E', 10.0, 0.0),
+    ('M', 40.0, 20.0),
+    ('F', 30.0, 30.0),
+    ('N', 0.0, 10.0),
+  ]
+  mesh = bossed.block(bossed.named("AEN EBN NBP PBQ CFM FDM MDR RDS BMQ QMR DNS SNP", boss + rim))
+
+  report = demold.analyze(mesh, up, 0.0)
+  expect report.passes()
+  upright.expect_no_lock(mesh, report)
+  expect halves_of(report)[..4].all(half => half is :backward)
+  expect halves_of(report)[4..8].all(half => half is :forward)
+  expect halves_of(demold.analyze(mesh, -up, 0.0)) == halves_of(report).map(half => half.opposite())
+
+  drafted = demold.analyze(mesh, up, 1.0)
+  expect drafted.trapped_area == 0.0 and drafted.short_of_draft_area.is_near(3700.0, 1e-9)
+}
+
+test "a wall whose faces can only be given halves that lock is trapped" {
+  low: List<(u8, F64, F64)> = [
+    ('P', 5.0, 5.0),
+    ('Q', 10.0, 5.0),
+    ('R', 10.0, 10.0),
+    ('S', 5.0, 10.0),
+  ]
+  high: List<(u8, F64, F64)> = [
+    ('T', 30.0, 20.0),
+    ('U', 35.0, 20.0),
+    ('V', 35.0, 25.0),
+    ('W', 30.0, 25.0),
+  ]
+  wall = bossed.named(
+    "SMN UNM SRM QMR QBM ABQ AQP APS ASD MBU UTN WNT WDN CDW CWV CVU CUB NDS",
+    low + high + [('M', 25.0, 14.0), ('N', 15.0, 16.0)],
+  )
+  mesh = bossed.block(wall)
+
+  min_draft = each(0.0, 1.0)
+  report = demold.analyze(mesh, up, min_draft)
+  expect not trapped_faces(report).is_empty()
+  expect trapped_faces(demold.analyze(mesh, -up, min_draft)) == trapped_faces(report)
+  for face, verdict in report.faces {
+    :trapped(blocker) = verdict.class else continue
+    expect face < wall.size and upright.is_in_the_way(mesh, blocker, face, verdict.half)
+  }
+}
+
+test "the same part passes when that wall is cut into rectangles" {
+  bosses = [
+    Boss { low: vec2(5.0, 5.0), high: vec2(10.0, 10.0) },
+    Boss { low: vec2(30.0, 20.0), high: vec2(35.0, 25.0) },
+  ]
+  wall =
+    bossed.gridded([0.0, 5.0, 10.0, 30.0, 35.0, 40.0], [0.0, 5.0, 10.0, 20.0, 25.0, 30.0], bosses)
+  mesh = bossed.block(wall)
+
+  report = demold.analyze(mesh, up, 0.0)
+  expect report.passes()
+  upright.expect_no_lock(mesh, report)
+}
