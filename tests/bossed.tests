@@ -1,6 +1,7 @@
 // A block that's 20 by 40 by 30, with bosses that stand 5 out of its wall at x = 20.
 
 import demold { Mesh, Vector }
+import random { Rng }
 import vectors { vec2, vec3 }
 
 // A point on that wall. Its x and y are the block's y and z.
@@ -10,7 +11,7 @@ pub type Spot = vectors.Vec2<F64>
 pub fn block(wall: [[Spot; 3]], tolerance: F64? = none) -> Mesh {
   var triangles = List<[Vector; 3]>(), sides = List<(Spot, Spot)>()
   for [a, p, q] in wall {
-    (b, c) = if (p - a).cross(q - a) > 0.0 { (p, q) } else { (q, p) }
+    (b, c) = if side(a, p, q) > 0.0 { (p, q) } else { (q, p) }
     triangles.push([at_depth(a, 20.0), at_depth(b, 20.0), at_depth(c, 20.0)])
     sides += [(a, b), (b, c), (c, a)]
   }
@@ -52,6 +53,60 @@ pub fn gridded(columns: [F64], rows: [F64], bosses: [Boss]) -> List<[Spot; 3]> {
 
   wall
 }
+
+// Returns up to three bosses at different heights, whose corners are whole numbers.
+pub fn any_bosses(edit rng: Rng) -> List<Boss> {
+  var bosses = List<Boss>()
+  for band in rng.sample([0, 10, 20], rng.between(1, 3)) {
+    low = vec2(F64(rng.between(1, 33)), F64(band + rng.between(1, 5)))
+    bosses.push(Boss { low, high: low + vec2(F64(rng.between(1, 6)), F64(rng.between(1, 4))) })
+  }
+
+  bosses
+}
+
+// Cuts the wall around some bosses in any way, with a few more corners inside it and on its rim.
+pub fn any_wall(edit rng: Rng, bosses: [Boss]) -> List<[Spot; 3]> {
+  var spots: List<Spot> = [vec2(0.0, 0.0), vec2(40.0, 0.0), vec2(40.0, 30.0), vec2(0.0, 30.0)]
+  var lines = List<(Spot, Spot)>()
+  for Boss { low, high } in bosses {
+    corners = [low, vec2(high.x, low.y), high, vec2(low.x, high.y)]
+    spots.extend(corners)
+    for at, corner in corners { lines.push((corner, corners[(at + 1) % 4])) }
+    lines.push((low, high))
+  }
+
+  for _ in 0..rng.below(12) {
+    spot = vec2(F64(rng.between(-5, 45).clamp(0, 40)), F64(rng.between(-5, 35).clamp(0, 30)))
+    if bosses.all(boss => spot.max(boss.low).min(boss.high) != spot) { _ = spots.push_unique(spot) }
+  }
+
+  triangulated(edit rng, spots, lines)
+    .filter(([a, b, c]) => not bosses.any(boss => boss.covers((a + b + c) / 3.0)))
+}
+
+// Adds lines between the spots in a random order, wherever they fit, and returns their triangles.
+fn triangulated(edit rng: Rng, spots: [Spot], take lines: List<(Spot, Spot)>) -> List<[Spot; 3]> {
+  var pairs = spots.flat_map(a => spots.filter(b => b != a).map(b => (a, b)))
+  rng.shuffle(edit pairs)
+  for (a, b) in pairs {
+    is_cut = spots.any(spot => side(a, b, spot) == 0.0 and (spot - a).dot(spot - b) < 0.0)
+      or lines.any(((c, d)) => side(a, b, c) * side(a, b, d) < 0.0 and side(c, d, a) * side(c, d, b) < 0.0)
+    if not is_cut { _ = lines.push_unique((a, b)) }
+  }
+
+  var triangles = List<[Spot; 3]>()
+  for (a, b) in lines {
+    apexes = spots.filter(c => side(a, b, c) > 0.0 and lines.has((b, c)) and lines.has((c, a)))
+    c = apexes.min_by(apex => side(a, b, apex)) else continue
+    if not triangles.has([b, c, a]) and not triangles.has([c, a, b]) { triangles.push([a, b, c]) }
+  }
+
+  triangles
+}
+
+// This is positive to the left of a line.
+fn side(from: Spot, to: Spot, spot: Spot) -> F64 { (to - from).cross(spot - from) }
 
 fn at_depth(spot: Spot, depth: F64) -> Vector { vec3(depth, spot.x, spot.y) }
 

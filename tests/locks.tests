@@ -1,8 +1,12 @@
 // The halves lock where a backward face lies straight ahead of a forward one on the same wall.
 
 import demold { Half, Mesh, Report, Vector }
+import random { Rng }
 import vectors { vec2, vec3 }
+import ../demo/shapes
 import ./bossed { Boss }
+import ./cube_solids
+import ./samples
 import ./upright
 
 const up: Vector = vec3(0.0, 0.0, 1.0)
@@ -80,4 +84,67 @@ test "the same part passes when that wall is cut into rectangles" {
   report = demold.analyze(mesh, up, 0.0)
   expect report.passes()
   upright.expect_no_lock(mesh, report)
+}
+
+// Judges a block at any place, size and tolerance that leaves all of its features plain to see.
+fn analyze_anywhere(edit rng: Rng, mesh: Mesh, min_draft: F64) -> Report {
+  small = Mesh.new(mesh.vertices.map(point => point / 16.0), mesh.faces)
+  part = samples.placed_anywhere(edit rng, small, 1e-4)
+  demold.analyze(part.mesh, part.turn.rotate(up), min_draft)
+}
+
+test "however a wall is cut, nothing locks, and only a lock that can't be avoided traps it" (
+  seed: u32,
+) {
+  var rng = random.new(seed)
+  wall = bossed.any_wall(edit rng, bossed.any_bosses(edit rng))
+  mesh = bossed.block(wall)
+  report = analyze_anywhere(edit rng, mesh, F64(rng.below(2)))
+  upright.expect_no_lock(mesh, report)
+
+  forward = upright.tied_to(:forward, mesh, wall.size)
+  torn = upright.tied_to(:backward, mesh, wall.size).filter(face => forward.has(face))
+  trapped = trapped_faces(report)
+  expect torn.is_empty() or torn.any(face => trapped.has(face))
+  for face, verdict in report.faces[..wall.size] {
+    expect trapped.has(face) == upright.is_blocked(mesh, face, verdict.half)
+    if verdict.class is :trapped(blocker) {
+      expect upright.is_in_the_way(mesh, blocker, face, verdict.half)
+      expect torn.has(face) or upright.is_blocked(mesh, face, verdict.half.opposite())
+    }
+  }
+}
+
+test "cutting it further, into needles and slivers, makes no lock and traps nothing" (seed: u32) {
+  var rng = random.new(seed)
+  whole = bossed.block(bossed.any_wall(edit rng, bossed.any_bosses(edit rng)))
+  if not demold.analyze(whole, up, 0.0).passes() { return }
+
+  cut = samples.splintered(edit rng, whole, 30).mesh
+  report = demold.analyze(cut, up, 0.0)
+  expect report.passes()
+  upright.expect_no_lock(cut, report, 1.001 * cut.tolerance)
+}
+
+test "nor do two shells lock, where one stands on the other and their walls are flush" (seed: u32) {
+  var rng = random.new(seed)
+  (cube, _) = cube_solids.surface(Set.of([[0, 0, 0]]))
+  faces = cube.faces + cube.faces.map(([a, b, c]) => [a + 8, b + 8, c + 8])
+
+  // Nothing but rounding decides which half each cube's walls share more of their border with.
+  mesh = Mesh.new(cube.vertices + cube.vertices.map(point => point + up), faces)
+  report = analyze_anywhere(edit rng, mesh, 0.0)
+  expect report.passes()
+  upright.expect_no_lock(mesh, report)
+}
+
+test "a shallow groove doesn't pass, though each of its sides has its draft in one half" {
+  // Each side leans by 2 degrees, and is so low that it's a wall.
+  outline = [(0.0, -0.2), (30.0, -0.2), (29.993, 0.0), (30.0, 0.2), (0.0, 0.2)]
+  pulley = shapes.turned(outline, 16)
+  mesh = Mesh.new(pulley.vertices, pulley.faces, 0.01)
+  expect demold.analyze(mesh, up, 0.0).passes()
+
+  report = demold.analyze(mesh, up, 1.0)
+  expect not report.passes() and report.trapped_area == 0.0
 }

@@ -32,7 +32,7 @@ fn section(face: [Vector; 3], axis: Vector, position: F64) -> List<Vector> {
   points
 }
 
-// Whether some points cover more than a width of a wall, as it's seen from above, and are ahead of
+// Whether some points cover at least a width of a wall, as it's seen from above, and are ahead of
 // it there. `height_at` gives their height at a position along the wall.
 fn is_ahead(
   wall: [Vector; 3],
@@ -44,7 +44,7 @@ fn is_ahead(
   along = up.cross(normal_of(wall))
   (own, other) = (range_along(along, wall), range_along(along, points))
   (start, end) = (max(own.0, other.0), min(own.1, other.1))
-  if end - start <= width { return false }
+  if other.1 <= own.0 or own.1 <= other.0 or end - start < width { return false }
 
   middle = (start + end) / 2.0
   (height_at(middle) > middle_height(wall, middle)) == (half is :forward)
@@ -66,17 +66,17 @@ pub fn is_in_line(mesh: Mesh, other: Size, face: Size, half: Half, width: F64 = 
     and is_ahead(wall, next, half, width, position => middle_height(next, position))
 }
 
-// Whether a level face stands out from a wall, in the path of one of the halves.
+// Whether a face stands out from a wall, in the path of one of the halves.
 pub fn is_in_the_way(mesh: Mesh, other: Size, face: Size, half: Half) -> Bool {
   (wall, ledge) = (corners_of(mesh, face), corners_of(mesh, other))
   normal = normal_of(wall)
   points = section(ledge, normal, normal.dot(wall[0]) + 1.5 * mesh.tolerance)
-  normal_of(ledge) == (if half is :forward { -up } else { up })
+  normal_of(ledge) != half.pull(up)
     and not points.is_empty()
-    and is_ahead(wall, points, half, 0.0, _ => ledge[0].z)
+    and is_ahead(wall, points, half, 0.0, _ => points[0].z)
 }
 
-// Faces that are trapped, or are slivers, are left out. So is an overlap up to the given width.
+// Faces that are trapped, or are slivers, are left out. So is an overlap under the given width.
 pub fn expect_no_lock(mesh: Mesh, report: Report, width: F64 = 0.0) {
   for face, behind in report.faces {
     if behind.half is :backward or behind.class is :trapped(_) | :sliver { continue }
@@ -85,4 +85,26 @@ pub fn expect_no_lock(mesh: Mesh, report: Report, width: F64 = 0.0) {
       expect not is_in_line(mesh, other, face, :forward, width)
     }
   }
+}
+
+pub fn is_blocked(mesh: Mesh, face: Size, half: Half) -> Bool {
+  List.filled_by(mesh.faces.size, other => other).any(other => is_in_the_way(mesh, other, face, half))
+}
+
+// Returns the walls that have to be in a half, since only it is free or it slides over them. Those
+// that are blocked both ways are left out.
+pub fn tied_to(half: Half, mesh: Mesh, walls: Size) -> List<Size> {
+  movable = List
+    .filled_by(walls, face => Size(face))
+    .filter(face => not Half.all.all(way => is_blocked(mesh, face, way)))
+  var tied = movable.filter(face => is_blocked(mesh, face, half.opposite())), done = 0
+  while done < tied.size {
+    for other in movable {
+      if is_in_line(mesh, other, tied[done], half) { _ = tied.push_unique(other) }
+    }
+
+    done += 1
+  }
+
+  tied
 }
