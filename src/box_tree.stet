@@ -4,7 +4,7 @@
 // find. Machined parts are full of long, thin, slanting triangles, whose square boxes nearly all
 // overlap. So the boxes here turn to fit, and are tested against the region's own planes.
 
-part box_tree_rules
+part box_tree_pools, box_tree_rules
 
 import sorted
 import vectors { vec3 }

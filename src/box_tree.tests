@@ -24,3 +24,19 @@ test "a box's axes have a length of 1, even along an edge whose square nearly ro
   needle = Triangle([Vector.zero(), vec3(each(3e-162, 0.0), 0.0, 0.0), vec3(0.0, 9.0, 0.0)])
   expect axes_of(needle, 0).all(axis => axis.length() == 1.0)
 }
+
+test "searches of a pool take each member that they match, once" (seed: u32) {
+  var rng = random.new(seed)
+  solid = samples.lump(edit rng, 8)
+  var is_left = solid.faces.map(_ => rng.chance(0.7))
+  var pool = solid.tree.pool_of(face => is_left[face])
+  for _ in 0..10 {
+    space = Region { planes: [Plane { normal: samples.any_direction(edit rng), offset: 0.2 }; 6] }
+    expected = List
+      .filled_by(solid.faces.size, face => Size(face))
+      .filter(face => is_left[face] and space.touches(solid.triangles[face]))
+    taken = solid.tree.take_from(edit pool, space, face => space.touches(solid.triangles[face]))
+    expect taken.sorted() == expected
+    for face in taken { is_left[face] = false }
+  }
+}
