@@ -1,10 +1,6 @@
 # Notes
 
 ## Open questions about the spec
-- **Should a direction fail if its halves would lock on an upright wall?** It passes a minimum of 0
-  today, since only faces block faces. Each face of the wall gets its half separately, so a backward
-  face can lie ahead of a forward one, as beside a boss. The part can be molded, but not on that
-  parting line. The alternatives are to split faces, or to fail such a direction.
 - **Should a narrow ledge at the end of a wall's face count?** It doesn't within 100 tolerances,
   which is 1 mm at a tolerance of 0.01 mm. The wall can then go to the half that the ledge blocks.
   Counting it would trap the walls of sharp inside corners.
@@ -17,6 +13,7 @@
    would stick in its mold never passes.
 5. The ranking has each candidate once, and never puts more trapped area ahead of less.
 6. The parting edges are exactly the edges where the halves meet, and they join into closed loops.
+7. When a direction passes, its two halves can be pulled apart without running into each other.
 
 ## Other rules
 - A face that isn't a wall goes to the half that it looks toward, even if it's trapped. So a
@@ -28,6 +25,9 @@
   draft. That doesn't apply to a minimum under 0.001°, which rounding alone could meet.
 - Connected walls that could go in either half stay together, in the half that they share more of
   their border with.
+- Avoiding a lock outranks both of those, so it can leave a low, tapered wall short of draft.
+- Where a lock can't be avoided, the walls at one end of it are trapped, and those between aren't.
+  A wall that's blocked both ways takes no part in a lock.
 - The blocker that's named is any face in the way, and needn't be the nearest.
 - A mesh that's wound clockwise throughout is turned right side out. Its faces keep their numbers.
 - Several shells, sealed hollows, and edges that four or more faces share are all accepted.

@@ -73,8 +73,12 @@ it) and its `class`:
   passes only a minimum of 0.
 - **Faces aren't split.** The parting line follows the mesh's edges, and a face that's partly
   blocked counts whole.
-- **Check the parting line on upright walls before you cut a mold.** Beside a boss or a ledge it can
-  double back, so that the halves would lock, though the direction passes a minimum of 0.
+- **The halves never lock on a wall.** They would where a backward face lay straight ahead of a
+  forward one on the same wall, over more than the tolerance. Walls are given halves that avoid
+  that. If there are none, a wall is put in the half that it's blocked in, and is trapped. **Such a
+  part may pass with other triangles,** such as ones whose edges run along the pull from each side
+  of a boss. Flush walls count as one, even in different shells, and so do those with a step of up
+  to 2 tolerances between them. Slivers and faces that aren't walls take no part.
 - **Shells that overlap or touch are judged as given,** and aren't joined. Their buried faces get
   classes, count in the areas and add parting loops.
 - **A shell mustn't pass through itself.** That isn't checked.

@@ -4,6 +4,7 @@ import graph { UnionFind }
 import parallel
 import ./blocking
 import ./drafts
+import ./locks { Reason }
 import ./mesh { Mesh }
 import ./shadow { Shadow }
 import ./triangle { Vector }
@@ -23,37 +24,57 @@ pub fn Half.pull(self, axis: Vector) -> Vector {
   if self is :forward { axis } else { -axis }
 }
 
+// The half that a face would go to by itself, which is none for a wall that's as well off in one as
+// in the other. A face has a reason if it's a wall that a lock could move.
+data Choice { half: Half?, reason: Reason? }
+
 // Returns each face's half. The axis has a length of 1.
 pub fn assign(solid: Mesh, axis: Vector, min_draft: F64) -> List<Half> {
   claim result.size == solid.faces.size
   claim every face, half in result { suits(half, solid, solid.host(face), axis, min_draft) }
 
-  required = parallel.filled_by(
-    solid.faces.size,
-    face => required_half(solid, solid.host(face), axis, min_draft),
-  )
-  settle_walls(solid, required)
+  choices =
+    parallel.filled_by(solid.faces.size, face => choose(solid, solid.host(face), axis, min_draft))
+  settled = settle_walls(solid, choices.map(choice => choice.half))
+  reasons = List.filled_by(choices.size, face => if solid.hosts[face] is none {
+    choices[face].reason
+  } else {
+    none
+  })
+
+  unlocked = locks.undo(solid, settled, reasons, axis)
+  List.filled_by(unlocked.size, face => unlocked[solid.host(face)])
 }
 
-// Returns none for a wall that's as well off in one half as in the other.
-fn required_half(solid: Mesh, face: Size, axis: Vector, min_draft: F64) -> Half? {
+fn choose(solid: Mesh, face: Size, axis: Vector, min_draft: F64) -> Choice {
   claim every half: Half {
-    if result is none or result == half { suits(half, solid, face, axis, min_draft) }
+    if result.half is none or result.half == half { suits(half, solid, face, axis, min_draft) }
   }
 
   shape = solid.triangles[face]
   if not Shadow(shape, axis, solid.tolerance).is_wall {
-    return forward_if(shape.normal.dot(axis) > 0.0)
+    return Choice { half: forward_if(shape.normal.dot(axis) > 0.0), reason: none }
   }
 
   is_free_forward = blocking.find_blocker(solid, face, axis) is none
   is_free_backward = blocking.find_blocker(solid, face, -axis) is none
-  if is_free_forward != is_free_backward { return forward_if(is_free_forward) }
+  if is_free_forward != is_free_backward {
+    return Choice { half: forward_if(is_free_forward), reason: :way_out }
+  }
+
+  half = half_with_draft(shape.normal, axis, min_draft)
+
+  // A wall that's trapped either way mustn't drag others with it.
+  if not is_free_forward { return Choice { half, reason: none } }
+  Choice { half, reason: if half is none { :border } else { :draft } }
+}
+
+// A low face is a wall even if it's well tapered, and only has that taper in one half.
+fn half_with_draft(normal: Vector, axis: Vector, min_draft: F64) -> Half? {
   if min_draft < min_deciding_draft { return none }
 
-  // A low face is a wall even if it's well tapered, and only has that taper in one half.
-  has_draft_forward = drafts.is_enough(drafts.of(shape.normal, axis), min_draft)
-  has_draft_backward = drafts.is_enough(drafts.of(shape.normal, -axis), min_draft)
+  has_draft_forward = drafts.is_enough(drafts.of(normal, axis), min_draft)
+  has_draft_backward = drafts.is_enough(drafts.of(normal, -axis), min_draft)
   if has_draft_forward != has_draft_backward { return forward_if(has_draft_forward) }
   none
 }

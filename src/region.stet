@@ -19,13 +19,16 @@ pub fn Plane.past(point: Vector, inward: Vector, distance: F64) -> Plane {
 pub fn Plane.depth(self, point: Vector) -> F64 { @normal.dot(point) - @offset }
 
 // Whether any of the triangle is in the region.
-pub fn Region.touches(self, shape: Triangle) -> Bool {
+pub fn Region.touches(self, shape: Triangle) -> Bool { not @piece_of(shape).is_empty() }
+
+// Returns the corners of the part of a triangle that's in the region.
+pub fn Region.piece_of(self, shape: Triangle) -> List<Vector> {
   // This settles most triangles without the cost of clipping them.
-  if @planes.any(plane => shape.corners.all(corner => plane.depth(corner) < 0.0)) { return false }
+  if @planes.any(plane => shape.corners.all(corner => plane.depth(corner) < 0.0)) { return [] }
 
   var polygon: List<Vector> = copy shape.corners[..]
   for plane in @planes { polygon = plane.clip(polygon) }
-  not polygon.is_empty()
+  polygon
 }
 
 // Returns the part of a convex polygon that's inside the plane.

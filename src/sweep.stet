@@ -25,7 +25,7 @@ pub fn Sweep.new(face: Triangle, pull: Vector, tolerance: F64) -> Sweep {
   outline = Shadow(face, pull, tolerance)
   if outline.is_wall {
     Sweep {
-      region: beside_wall(face, outline, pull, tolerance),
+      region: beside_wall(face, outline, pull, tolerance, wall_end_clearance),
       pull,
       tolerance,
       wall_normal: face.normal,
@@ -86,10 +86,17 @@ fn above_slope(face: Triangle, outline: Shadow, pull: Vector, tolerance: F64) ->
 }
 
 // A wall's own prism has no thickness, so this is the prism of a thin layer of mold beside it.
-fn beside_wall(face: Triangle, outline: Shadow, pull: Vector, tolerance: F64) -> Region {
+// It stops some number of tolerances short of each end.
+pub fn beside_wall(
+  face: Triangle,
+  outline: Shadow,
+  pull: Vector,
+  tolerance: F64,
+  end_clearance: F64,
+) -> Region {
   (_, surface) = face.extent(outline.across)
   (low, high) = face.extent(outline.along)
-  clearance = min(wall_end_clearance * tolerance, (high - low) / 4.0)
+  clearance = min(end_clearance * tolerance, (high - low) / 4.0)
   margin = inset(face.area, face.edges(), tolerance)
 
   // The prism starts at the one or two edges that trail as the face moves along the pull.
@@ -101,7 +108,7 @@ fn beside_wall(face: Triangle, outline: Shadow, pull: Vector, tolerance: F64) ->
     }
   }
 
-  // `gap_beside` relies on the order of the first four planes.
+  // `gap_beside` and `Lane.new` rely on the order of the planes.
   Region {
     planes: [
       Plane { normal: outline.across, offset: surface + tolerance },

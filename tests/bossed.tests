@@ -18,7 +18,12 @@ pub fn block(wall: [[Spot; 3]], tolerance: F64? = none) -> Mesh {
 
   border = sides.filter(((from, to)) => not sides.has((to, from)))
   for (from, to) in border {
-    depth = if from.x == 0.0 or from.x == 40.0 or from.y == 0.0 or from.y == 30.0 { 0.0 } else { 25.0 }
+    depth = if from.x == 0.0 or from.x == 40.0 or from.y == 0.0 or from.y == 30.0 {
+      0.0
+    } else {
+      25.0
+    }
+
     (a, b) = (at_depth(to, 20.0), at_depth(from, 20.0))
     (c, d) = (at_depth(from, depth), at_depth(to, depth))
     triangles += [[a, b, c], [a, c, d], [d, c, at_depth(middle_of_loop(from, border), depth)]]
@@ -29,16 +34,19 @@ pub fn block(wall: [[Spot; 3]], tolerance: F64? = none) -> Mesh {
 
 // Returns the triangles that are named by their corners' letters, as in "ABC BCD".
 pub fn named(triangles: Str, points: [(u8, F64, F64)]) -> List<[Spot; 3]> {
-  corners: List<(u8, F64, F64)> = [('A', 0.0, 0.0), ('B', 40.0, 0.0), ('C', 40.0, 30.0), ('D', 0.0, 30.0)]
+  corners: List<(u8, F64, F64)> = [
+    ('A', 0.0, 0.0),
+    ('B', 40.0, 0.0),
+    ('C', 40.0, 30.0),
+    ('D', 0.0, 30.0),
+  ]
   spots = Map.of(corners + points, ((letter, y, z)) => (letter, vec2(y, z)))
   triangles.words().map(name => [spots[name[0]], spots[name[1]], spots[name[2]]])
 }
 
 pub data Boss { low: Spot, high: Spot }
 
-fn Boss.covers(self, spot: Spot) -> Bool {
-  @low.x < spot.x < @high.x and @low.y < spot.y < @high.y
-}
+fn Boss.covers(self, spot: Spot) -> Bool { @low.x < spot.x < @high.x and @low.y < spot.y < @high.y }
 
 // Cuts the wall into rectangles at some lines, and each that no boss covers into two triangles.
 pub fn gridded(columns: [F64], rows: [F64], bosses: [Boss]) -> List<[Spot; 3]> {
@@ -91,7 +99,9 @@ fn triangulated(edit rng: Rng, spots: [Spot], take lines: List<(Spot, Spot)>) ->
   rng.shuffle(edit pairs)
   for (a, b) in pairs {
     is_cut = spots.any(spot => side(a, b, spot) == 0.0 and (spot - a).dot(spot - b) < 0.0)
-      or lines.any(((c, d)) => side(a, b, c) * side(a, b, d) < 0.0 and side(c, d, a) * side(c, d, b) < 0.0)
+      or lines.any(
+        ((c, d)) => side(a, b, c) * side(a, b, d) < 0.0 and side(c, d, a) * side(c, d, b) < 0.0
+      )
     if not is_cut { _ = lines.push_unique((a, b)) }
   }
 

@@ -148,3 +148,20 @@ test "a shallow groove doesn't pass, though each of its sides has its draft in o
   report = demold.analyze(mesh, up, 1.0)
   expect not report.passes() and report.trapped_area == 0.0
 }
+
+test "faces that are each narrower than the tolerance add up to a lock, and it's undone" (
+  seed: u32,
+) {
+  var rng = random.new(seed)
+  rod = shapes.turned([(0.0, 0.0), (1.0, 0.0), (1.0, 1.0), (0.0, 1.0)], 40)
+  size = rod.vertices.size
+  faces = rod.faces + rod.faces.map(([a, b, c]) => [a + size, b + size, c + size])
+  turn = samples.any_turn(edit rng)
+  vertices = (rod.vertices + rod.vertices.map(point => point + up)).map(point => turn.rotate(point))
+
+  // Each rod's side is faces 40 to 119, which are 0.157 wide.
+  halves = halves_of(demold.analyze(Mesh.new(vertices, faces, 0.16), turn.rotate(up), 0.0))
+  for face in 40..120 {
+    expect halves[face] is :backward or halves[face + rod.faces.size] is :forward
+  }
+}

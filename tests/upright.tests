@@ -88,7 +88,9 @@ pub fn expect_no_lock(mesh: Mesh, report: Report, width: F64 = 0.0) {
 }
 
 pub fn is_blocked(mesh: Mesh, face: Size, half: Half) -> Bool {
-  List.filled_by(mesh.faces.size, other => other).any(other => is_in_the_way(mesh, other, face, half))
+  List
+    .filled_by(mesh.faces.size, other => other)
+    .any(other => is_in_the_way(mesh, other, face, half))
 }
 
 // Returns the walls that have to be in a half, since only it is free or it slides over them. Those

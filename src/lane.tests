@@ -1,0 +1,33 @@
+import vectors { vec3 }
+
+const up: Vector = vec3(0.0, 0.0, 1.0)
+
+// It stands on a line along y that's 4 long, and looks toward +x.
+fn wall(x: F64, y: F64, z: F64) -> Triangle {
+  Triangle([vec3(x, y, z), vec3(x, y + 4.0, z), vec3(x, y, z + 4.0)])
+}
+
+fn lane() -> Lane { Lane(wall(0.0, 0.0, 0.0), up, 0.001) }
+
+test "a lane runs over what's ahead on its wall, and not what's behind or looks the other way" {
+  expect lane().runs_over(wall(0.0, 0.0, each(4.0, 99.0)))
+  expect not lane().runs_over(wall(0.0, 0.0, -4.0))
+
+  [a, b, c] = wall(0.0, 0.0, 4.0).corners
+  expect not lane().runs_over(Triangle([a, c, b]))
+}
+
+test "an overlap counts once it's more than the tolerance" {
+  (overlap, counts) = each((0.0009, false), (0.0011, true))
+  expect lane().runs_over(wall(0.0, each(-1.0, 1.0) * (4.0 - overlap), 5.0)) == counts
+}
+
+test "a wall goes on past a step of up to two tolerances" {
+  (step, counts) = each((0.0019, true), (0.0021, false))
+  expect lane().runs_over(wall(each(-step, step), 0.0, 5.0)) == counts
+}
+
+test "a wall that cuts across the lane is another wall" {
+  crossing = Triangle([vec3(-1.0, 0.0, 5.0), vec3(1.0, 4.0, 5.0), vec3(-1.0, 0.0, 9.0)])
+  expect lane().region.touches(crossing) and not lane().runs_over(crossing)
+}
