@@ -28,10 +28,13 @@ pub fn Half.pull(self, axis: Vector) -> Vector {
 // in the other. A face has a reason if it's a wall that a lock could move.
 data Choice { half: Half?, reason: Reason? }
 
+// Choosing a wall's half takes a search for blockers, which needn't be made again if it found none.
+pub data Assignment { half: Half, is_known_free: Bool }
+
 // Returns each face's half. The axis has a length of 1.
-pub fn assign(solid: Mesh, axis: Vector, min_draft: F64) -> List<Half> {
+pub fn assign(solid: Mesh, axis: Vector, min_draft: F64) -> List<Assignment> {
   claim result.size == solid.faces.size
-  claim every face, half in result { suits(half, solid, solid.host(face), axis, min_draft) }
+  claim every face, given in result { suits(given.half, solid, solid.host(face), axis, min_draft) }
 
   choices =
     parallel.filled_by(solid.faces.size, face => choose(solid, solid.host(face), axis, min_draft))
@@ -43,7 +46,10 @@ pub fn assign(solid: Mesh, axis: Vector, min_draft: F64) -> List<Half> {
   })
 
   unlocked = locks.undo(solid, settled, reasons, axis)
-  List.filled_by(unlocked.size, face => unlocked[solid.host(face)])
+  List.filled_by(unlocked.size, face => {
+    half = unlocked[solid.host(face)]
+    Assignment { half, is_known_free: choices[face].is_known_free_in(half) }
+  })
 }
 
 fn choose(solid: Mesh, face: Size, axis: Vector, min_draft: F64) -> Choice {
@@ -67,6 +73,11 @@ fn choose(solid: Mesh, face: Size, axis: Vector, min_draft: F64) -> Choice {
   // A wall that's trapped either way mustn't drag others with it.
   if not is_free_forward { return Choice { half, reason: none } }
   Choice { half, reason: if half is none { :border } else { :draft } }
+}
+
+fn Choice.is_known_free_in(self, half: Half) -> Bool {
+  reason = @reason else return false
+  reason is not :way_out or @half == half
 }
 
 // A low face is a wall even if it's well tapered, and only has that taper in one half.

@@ -8,9 +8,9 @@ const up: Vector = vec3(0.0, 0.0, 1.0)
 // Returns the halves that the faces between two heights are given to.
 fn halves_between(solid: Mesh, low: F64, high: F64) -> List<Half> {
   var found = List<Half>()
-  for face, half in assign(solid, up, 1.0) {
+  for face, given in assign(solid, up, 1.0) {
     heights = solid.faces[face].map(vertex => solid.vertices[vertex].z)
-    if heights.has(low) and heights.has(high) { _ = found.push_unique(half) }
+    if heights.has(low) and heights.has(high) { _ = found.push_unique(given.half) }
   }
 
   found
@@ -42,5 +42,5 @@ test "a sliver is in the same half as its host, even if that's a wall" (seed: u3
   var rng = random.new(seed)
   (solid, direction) = samples.any_awkward_job(edit rng)
   assigned = assign(solid, direction, each(0.0, 1.0))
-  for face, half in assigned { expect half == assigned[solid.host(face)] }
+  for face, given in assigned { expect given.half == assigned[solid.host(face)].half }
 }

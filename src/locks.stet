@@ -23,6 +23,7 @@ pub fn undo(
   require halves.size == solid.faces.size, reasons.size == solid.faces.size
 
   for reason in Reason.all {
+    if not Half.all.all(half => has_unsettled(half, halves, reasons)) { break }
     for half in Half.all { spread(half, reason, edit halves, edit reasons, solid, axis) }
   }
 
@@ -66,6 +67,15 @@ fn spread(
       reasons[face] = none
     }
   }
+}
+
+// Nothing more can lock unless each half still has such a wall.
+fn has_unsettled(half: Half, halves: [Half], reasons: [Reason?]) -> Bool {
+  for face, reason in reasons {
+    if reason is not none and halves[face] == half { return true }
+  }
+
+  false
 }
 
 fn lane_of(solid: Mesh, wall: Size, pull: Vector) -> Lane {

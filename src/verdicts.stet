@@ -3,7 +3,7 @@
 import parallel
 import ./blocking
 import ./drafts
-import ./halves { Half }
+import ./halves { Assignment, Half }
 import ./mesh { Mesh }
 import ./triangle { Vector }
 
@@ -42,15 +42,15 @@ pub fn swap_halves(faces: [Verdict]) -> List<Verdict> {
   faces.map(verdict => Verdict { ..verdict, half: verdict.half.opposite() })
 }
 
-fn judge(solid: Mesh, face: Size, half: Half, axis: Vector, min_draft: F64) -> Verdict {
-  claim result.half == half
+fn judge(solid: Mesh, face: Size, given: Assignment, axis: Vector, min_draft: F64) -> Verdict {
+  claim result.half == given.half
   claim is_justified(solid, face, result, axis, min_draft)
 
-  pull = half.pull(axis)
+  pull = given.half.pull(axis)
   draft = drafts.of(solid.triangles[solid.host(face)].normal, pull)
   class: Class = if solid.hosts[face] is not none {
     :sliver
-  } else if blocking.find_blocker(solid, face, pull) is some(blocker) {
+  } else if not given.is_known_free and blocking.find_blocker(solid, face, pull) is some(blocker) {
     :trapped(blocker)
   } else if drafts.is_enough(draft, min_draft) {
     :releases
@@ -58,7 +58,7 @@ fn judge(solid: Mesh, face: Size, half: Half, axis: Vector, min_draft: F64) -> V
     :short_of_draft
   }
 
-  Verdict { half, class, draft }
+  Verdict { half: given.half, class, draft }
 }
 
 // What a verdict says about a face.
