@@ -21,6 +21,11 @@ fn Assembly.add(edit self, points: [Vector], faces: [Face], is_hollow: Bool, is_
   }
 }
 
+fn Assembly.add_box(edit self, low: Vector, high: Vector, is_hollow: Bool, is_turned: Bool) {
+  (cube, _) = cube_solids.surface(Set.of([[0, 0, 0]]))
+  @add(cube.vertices.map(point => low + point * (high - low)), cube.faces, is_hollow, is_turned)
+}
+
 fn turned_if(is_turned: Bool, face: Face) -> Face {
   if is_turned { [face[0], face[2], face[1]] } else { face }
 }
@@ -64,4 +69,35 @@ test "the same goes for shells that touch, face to face" (seed: u32) {
   }
 
   expect_accepted_only_if_agreed(edit rng, shells)
+}
+
+// The bar is sunk so deep into both blocks that the middle of each of its faces is buried.
+fn barbell(are_blocks_turned: Bool, is_bar_turned: Bool) -> Assembly {
+  var shells = Assembly {}
+  shells.add_box(vec3(0.0, 0.0, 0.0), vec3(20.0, 20.0, 20.0), false, are_blocks_turned)
+  shells.add_box(vec3(24.0, 0.0, 0.0), vec3(44.0, 20.0, 20.0), false, are_blocks_turned)
+  shells.add_box(vec3(12.0, 8.0, 8.0), vec3(32.0, 12.0, 12.0), false, is_bar_turned)
+  shells
+}
+
+test "two blocks may be joined by a bar that's sunk into both" {
+  is_clockwise = each(false, true)
+  shells = barbell(is_clockwise, is_clockwise)
+  expect demold.analyze(Mesh.new(shells.vertices, shells.faces), vec3(0.0, 0.0, 1.0), 0.0).passes()
+}
+
+test "that bar is refused if it's wound against them" {
+  is_clockwise = each(false, true)
+  shells = barbell(is_clockwise, not is_clockwise)
+  expect Mesh.new(shells.vertices, shells.faces) fails :inside_out(24..=35)
+}
+
+test "a box that's sealed in another has to be wound as a hollow" {
+  var shells = Assembly {}
+  shells.add_box(vec3(0.0, 0.0, 0.0), vec3(20.0, 20.0, 20.0), false, false)
+  shells.add_box(vec3(5.0, 5.0, 5.0), vec3(15.0, 15.0, 15.0), true, true)
+  expect Mesh.new(shells.vertices, shells.faces) fails :inside_out(12..=23)
+
+  hollow = Mesh.new(shells.vertices, shells.outward)
+  expect demold.analyze(hollow, vec3(0.0, 0.0, 1.0), 0.0).trapped_area == 600.0
 }
