@@ -18,7 +18,7 @@ fn moved(cell: Cell, axis: Int, steps: Int) -> Cell {
   next
 }
 
-fn point(cell: Cell) -> Vector { vec3(F64(cell[0]), F64(cell[1]), F64(cell[2])) }
+pub fn point(cell: Cell) -> Vector { vec3(F64(cell[0]), F64(cell[1]), F64(cell[2])) }
 
 pub fn surface(cubes: Set<Cell>) -> (Mesh, List<Place>) {
   var triangles = List<[Vector; 3]>(), places = List<Place>()

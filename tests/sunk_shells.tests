@@ -1,0 +1,142 @@
+// Compares the check of shells with a model, on boxes that are sunk into each other. Their corners
+// are whole numbers, so the model can look at the cells on each side of every square of a surface.
+
+import demold { Face, Mesh, Vector }
+import random { Rng }
+import vectors { vec3 }
+import ./cube_solids { Cell }
+import ./samples
+
+// The sign is 1 for a box that's wound like a solid, and -1 for one that's wound like a hollow.
+data Block { low: Cell, high: Cell, sign: Int }
+
+fn Block.has(self, cell: Cell) -> Bool {
+  [0, 1, 2].all(axis => @low[axis] <= cell[axis] < @high[axis])
+}
+
+fn Block.volume(self) -> Int {
+  @sign * (@high[0] - @low[0]) * (@high[1] - @low[1]) * (@high[2] - @low[2])
+}
+
+// Returns the cell inside each square of the surface, and the one outside it.
+fn Block.squares(self) -> List<(Cell, Cell)> {
+  var squares = List<(Cell, Cell)>()
+  for axis in 0..3 {
+    (next, last) = ((axis + 1) % 3, (axis + 2) % 3)
+    for u in @low[next]..@high[next] {
+      for v in @low[last]..@high[last] {
+        for (layer, step) in [(@low[axis], -1), (@high[axis] - 1, 1)] {
+          var inside = [0; 3]
+          (inside[axis], inside[next], inside[last]) = (layer, u, v)
+          var outside = inside
+          outside[axis] += step
+          squares.push((inside, outside))
+        }
+      }
+    }
+  }
+
+  squares
+}
+
+// Whether a hollow has some surface with no solid on either side.
+fn sticks_out(block: Block, others: [Block]) -> Bool {
+  block.sign < 0 and block.squares().any(((inside, outside)) => {
+    not others.any(other => other.sign > 0 and (other.has(inside) or other.has(outside)))
+  })
+}
+
+// Whether a solid has some surface in the air, or a hollow has some in a solid.
+fn belongs(block: Block, others: [Block]) -> Bool {
+  block.squares().any(((inside, outside)) => {
+    front = if block.sign > 0 { outside } else { inside }
+    (others.filter(other => other.has(front)).sum(other => other.sign) > 0) == (block.sign < 0)
+  })
+}
+
+fn is_touched(block: Block, others: [Block]) -> Bool {
+  others.any(other => {
+    [0, 1, 2].any(
+      axis => [other.low[axis], other.high[axis]].any(
+        at => at == block.low[axis] or at == block.high[axis]
+      )
+    )
+  })
+}
+
+// Returns two blocks with a bar between them, a few more boxes, and sometimes a solid around it
+// all.
+fn any_blocks(edit rng: Rng) -> List<Block> {
+  gap = rng.between(5, 8)
+  var blocks: List<Block> = [
+    Block { low: [0, 0, 0], high: [gap, 8, 8], sign: 1 },
+    Block { low: [gap + rng.below(3), 0, 0], high: [14, 8, 8], sign: 1 },
+    Block { low: [rng.below(4), rng.below(4), 2], high: [rng.between(11, 14), 6, 6], sign: 1 },
+  ]
+  for _ in 0..rng.below(4) {
+    low = [rng.between(-1, 11), rng.between(-1, 6), rng.between(-1, 6)]
+    high = [low[0] + rng.between(1, 5), low[1] + rng.between(1, 5), low[2] + rng.between(1, 5)]
+    blocks.push(Block { low, high, sign: 1 })
+  }
+
+  for edit block in blocks[2..] {
+    if rng.chance(0.3) { block.sign = -1 }
+  }
+
+  if rng.chance(0.3) {
+    blocks = blocks.map(block => Block { ..block, sign: -block.sign })
+    blocks.push(Block { low: [-2, -2, -2], high: [rng.between(13, 17), 12, 12], sign: 1 })
+  }
+
+  rng.shuffle(edit blocks)
+  blocks
+}
+
+test "shells that overlap are judged by all of their surface, however it's cut" (seed: u32) {
+  var rng = random.new(seed)
+  blocks = any_blocks(edit rng)
+  if blocks.sum(block => block.volume()) <= 0 { return }
+
+  (cube, _) = cube_solids.surface(Set.of([[0, 0, 0]]))
+  turn = samples.any_turn(edit rng)
+  is_clockwise = rng.chance(0.5)
+  var vertices = List<Vector>(), faces = List<Face>(), owners = List<Size>()
+  for at, block in blocks {
+    cut = samples.splintered(edit rng, cube, rng.below(2) * 10).mesh
+    (low, high, first) =
+      (cube_solids.point(block.low), cube_solids.point(block.high), vertices.size)
+    vertices += cut.vertices.map(point => low + point * (high - low))
+    for [a, b, c] in cut.faces {
+      is_turned = is_clockwise != (block.sign < 0)
+      faces.push(
+        if is_turned {
+          [first + a, first + c, first + b]
+        } else {
+          [first + a, first + b, first + c]
+        }
+      )
+      owners.push(at)
+    }
+  }
+
+  if rng.chance(0.75) {
+    vertices = vertices.map(point => turn.rotate(point).to_f32().to_f64())
+  }
+
+  tolerance = samples.any_magnitude(edit rng, 2e-5, 0.3)
+  _ = Mesh.new(vertices, faces, tolerance) catch error {
+    :inside_out(face) = error else panic("{error}")
+    (block, others) = (blocks[owners[face]], all_but(blocks, owners[face]))
+    expect sticks_out(block, others) or not belongs(block, others)
+    return
+  }
+
+  // A shell that doesn't belong may still go unchecked, if others lie against it.
+  for at, block in blocks {
+    others = all_but(blocks, at)
+    expect not sticks_out(block, others)
+    expect belongs(block, others) or is_touched(block, others)
+  }
+}
+
+fn all_but(blocks: [Block], at: Size) -> List<Block> { blocks[..at] + blocks[at + 1..] }
