@@ -14,6 +14,7 @@
 5. The ranking has each candidate once, and never puts more trapped area ahead of less.
 6. The parting edges are exactly the edges where the halves meet, and they join into closed loops.
 7. When a direction passes, its two halves can be pulled apart without running into each other.
+8. A part isn't refused just because its shells overlap.
 
 ## Other rules
 - A face that isn't a wall goes to the half that it looks toward, even if it's trapped. So a
@@ -34,8 +35,7 @@
 - At such an edge, the faces that run along it one way are paired with those that run the other way,
   in the order given. So reordering the faces can change whether the parting line runs along it.
 - A shell that's wound against the others is refused as `inside_out`. A hollow's faces have to look
-  into it. A shell isn't checked if it's covered on every side, or has no face that's wider than the
-  tolerance. Shells that share an edge may be checked as one, if their faces are mixed in the list.
+  into it. Hollows may overlap each other, and may be flush with the outside.
 - A coordinate beyond 1e75 is refused, since an area would overflow. A part that's under 1e-64
   across is refused as having no volume, since an area would round to 0.
 - Areas tie only if they're exactly equal, so rounding may order the directions of a symmetric part.

@@ -81,6 +81,12 @@ it) and its `class`:
   to 2 tolerances between them. Slivers and faces that aren't walls take no part.
 - **Shells that overlap or touch are judged as given,** and aren't joined. Their buried faces get
   classes, count in the areas and add parting loops.
+- A solid shell is accepted if any of its surface is in the open, or is flush with what is. A hollow
+  has to be partly in a solid, and nowhere out in the open. A gap or a tip that's within the
+  tolerance may count either way. A solid that's wholly buried is taken for a hollow that's wound
+  the wrong way, and is refused, unless each of its faces is thinner than the tolerance or has
+  another against its middle. The same exception lets in a hollow that's wholly inside another.
+  Shells that share an edge may be checked as one, if their faces are mixed in the list.
 - **A shell mustn't pass through itself.** That isn't checked.
 - On four cores, a million small faces take under a second to prepare, and about as long for each
   direction, or up to 8 s along a round wall. Long, thin faces cost more: a cone with 50,000 sides

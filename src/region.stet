@@ -1,5 +1,7 @@
 // A convex region of space, which is what lies on the inner side of six planes.
 
+import arrays
+import vectors { vec3 }
 import ./triangle { Triangle, Vector }
 
 // The normal points inward, and has a length of 1, or of 0 in a plane that excludes nothing.
@@ -18,6 +20,12 @@ pub fn Plane.past(point: Vector, inward: Vector, distance: F64) -> Plane {
 // Returns how far a point is inside the plane, which is negative if it's outside.
 pub fn Plane.depth(self, point: Vector) -> F64 { @normal.dot(point) - @offset }
 
+// Returns the cube that reaches some distance from a point, along each axis.
+pub fn Region.cube(center: Vector, reach: F64) -> Region {
+  [x, y, z] = [vec3(1.0, 0.0, 0.0), vec3(0.0, 1.0, 0.0), vec3(0.0, 0.0, 1.0)]
+  Region { planes: arrays.map([x, -x, y, -y, z, -z], inward => Plane.past(center, inward, -reach)) }
+}
+
 // Whether any of the triangle is in the region.
 pub fn Region.touches(self, shape: Triangle) -> Bool { not @piece_of(shape).is_empty() }
 
@@ -31,15 +39,28 @@ pub fn Region.piece_of(self, shape: Triangle) -> List<Vector> {
   polygon
 }
 
+// Returns the points at which a triangle's edges pass through the plane, which are two or none.
+pub fn Plane.crossings(self, shape: Triangle) -> List<Vector> {
+  var found = List<Vector>()
+  for at, from in shape.corners {
+    if @crossing(from, shape.corners[(at + 1) % 3]) is some(point) { found.push(point) }
+  }
+
+  found
+}
+
 // Returns the part of a convex polygon that's inside the plane.
 fn Plane.clip(self, polygon: [Vector]) -> List<Vector> {
   var kept = List<Vector>()
   for at, from in polygon {
-    to = polygon[(at + 1) % polygon.size]
-    (start, end) = (@depth(from), @depth(to))
-    if start >= 0.0 { kept.push(from) }
-    if (start >= 0.0) != (end >= 0.0) { kept.push(from.mix(to, start / (start - end))) }
+    if @depth(from) >= 0.0 { kept.push(from) }
+    if @crossing(from, polygon[(at + 1) % polygon.size]) is some(point) { kept.push(point) }
   }
 
   kept
+}
+
+fn Plane.crossing(self, from: Vector, to: Vector) -> Vector? {
+  (start, end) = (@depth(from), @depth(to))
+  if (start >= 0.0) == (end >= 0.0) { none } else { from.mix(to, start / (start - end)) }
 }

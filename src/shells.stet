@@ -2,56 +2,167 @@
 //
 // A shell is a set of faces that are joined by edges. Faces that share an edge are known to agree,
 // but nothing ties one shell to another. So this counts how many layers of solid lie just in front
-// of a shell's face, which has to be none.
+// of a shell's surface. Where shells overlap, that changes from one part of a face to the next.
 
+import arrays
 import graph { UnionFind }
-import vectors { vec3 }
+import parallel
+import vectors { vec2, vec3 }
 import ./box_tree { BoxTree }
+import ./crossings
 import ./region { Plane, Region }
 import ./triangle { Triangle, Vector }
 
 // A ray that's tilted by this doesn't run along the edges, or down the rows, of a regular part.
 const tilt: Vector = vec3(0.141_421_356, 0.271_828_183, 0.314_159_265)
 
-// Returns a face of a shell that's wound the wrong way for where it lies. One good face clears a
-// shell, so that shells may touch or overlap.
+// A hollow is wound so that its faces look into it.
+data Shell { faces: List<Size>, is_hollow: Bool }
+
+data Assembly {
+  triangles: [Triangle],
+  tree: read BoxTree,
+  tolerance: F64,
+  shells: List<Shell>,
+  // For each face, the position of its shell.
+  owners: List<Size>,
+}
+
+// Returns a face of a shell that's wound the wrong way for where it lies. That's a solid that's
+// wholly buried, or a hollow that's nowhere in a solid or that sticks out into the open.
 pub fn find_inside_out(
   triangles: [Triangle],
   neighbors: [[Size; 3]],
   tree: BoxTree,
   tolerance: F64,
 ) -> Size? {
+  (shells, owners) = find_shells(triangles, neighbors)
+  parts = Assembly { triangles, tree, tolerance, shells, owners }
+  for shell in parts.shells {
+    suspect = parts.find_suspect(shell) else continue
+    if parallel.find_where(shell.faces, face => parts.shows_that_it_belongs(face)) is none {
+      return suspect
+    }
+  }
+
+  for shell in parts.shells {
+    if shell.is_hollow and parts.find_in_the_open(shell) is some(face) { return face }
+  }
+
+  none
+}
+
+fn find_shells(triangles: [Triangle], neighbors: [[Size; 3]]) -> (List<Shell>, List<Size>) {
   var joined = UnionFind()
   for face, across in neighbors {
     for neighbor in across { _ = joined.union(face, neighbor) }
   }
 
-  shells = joined.labels(triangles.size)
-  var is_cleared = List.filled(triangles.size, false), suspects = List<Size>()
-  for face, shape in triangles {
-    if is_cleared[shells[face]] or shape.width() <= tolerance { continue }
-    if is_covered(face, triangles, tree, tolerance) { continue }
-    if layers_in_front(face, triangles, tree) == 0 {
-      is_cleared[shells[face]] = true
-    } else {
-      suspects.push(face)
+  labels = joined.labels(triangles.size)
+  var members = Map<Size, List<Size>>()
+  for face, label in labels { members.get_or_insert(label, []).push(face) }
+
+  var owners: List<Size> = List.filled(triangles.size, 0), shells = List<Shell>()
+  for _, faces in members {
+    // Measuring from one of its own corners keeps a small shell's volume from being rounded away.
+    origin = triangles[faces[0]].corners[0]
+    var volume = 0.0
+    for face in faces {
+      [a, b, c] = triangles[face].corners
+      volume += (a - origin).dot((b - origin).cross(c - origin))
+      owners[face] = shells.size
     }
+
+    shells.push(Shell { faces, is_hollow: volume < 0.0 })
   }
 
-  suspects.first_where(face => not is_cleared[shells[face]])
+  (shells, owners)
+}
+
+// Returns a face whose middle has something other than air in front of it, unless another's has
+// air. That settles most shells at their first face.
+fn Assembly.find_suspect(self, shell: Shell) -> Size? {
+  var suspect: Size? = none
+  for face in shell.faces {
+    shape = @triangles[face]
+    if shape.width() <= @tolerance or @is_covered(face) { continue }
+    if @layers_at(shape.center(), shape, other => other != face) == 0 { return none }
+    suspect = suspect else face
+  }
+
+  suspect
+}
+
+// Whether some of a solid's face is outside the other shells, or some of a hollow's is inside them.
+// A point in the crack that rounding leaves between two others shows nothing.
+fn Assembly.shows_that_it_belongs(self, face: Size) -> Bool {
+  shape = @triangles[face]
+  shape.area > 0.0 and (@spots_on(face) + [shape.center()]).any(spot => {
+    start = @in_front(spot, shape)
+    not @has_face_near(start, @tolerance / 16.0, other => @differ_in_shell(face, other))
+      and (@layers_at(start, shape, other => @differ_in_shell(face, other)) > 0) == @is_hollow(face)
+  })
+}
+
+// Returns a face of a hollow that's at least partly outside all of the solids.
+fn Assembly.find_in_the_open(self, hollow: Shell) -> Size? {
+  // If no other shell meets it, any one point speaks for all of it.
+  largest = try hollow.faces.max_by(face => @triangles[face].area)
+  if @is_in_the_open(@triangles[largest].center(), @triangles[largest]) { return largest }
+
+  found = parallel.find_where(hollow.faces, face => {
+    @spots_on(face).any(spot => @is_in_the_open(spot, @triangles[face]))
+  })
+
+  hollow.faces[try found]
+}
+
+// A point that's against a solid isn't in the open. All of the layers are counted last, since
+// shells that share an edge may be taken for one hollow, which then has solid parts.
+fn Assembly.is_in_the_open(self, spot: Vector, shape: Triangle) -> Bool {
+  start = @in_front(spot, shape)
+  not @has_face_near(spot, @tolerance / 4.0, other => not @is_hollow(other))
+    and @layers_at(start, shape, other => not @is_hollow(other)) == 0
+    and @layers_at(start, shape, _ => true) < 0
+}
+
+fn Assembly.has_face_near(self, point: Vector, reach: F64, counts: fn(Size) -> Bool) -> Bool {
+  near = Region.cube(point, reach)
+  @tree.find(near, other => counts(other) and near.touches(@triangles[other])) is not none
+}
+
+fn Assembly.spots_on(self, face: Size) -> List<Vector> {
+  crossings.spots_beside(
+    @triangles[face],
+    @triangles,
+    @tree,
+    @tolerance,
+    other => @differ_in_shell(face, other),
+  )
+}
+
+// This is clear of a face that's flush with the given one, however they were rounded.
+fn Assembly.in_front(self, spot: Vector, shape: Triangle) -> Vector {
+  spot + shape.normal * (@tolerance / 4.0)
+}
+
+fn Assembly.is_hollow(self, face: Size) -> Bool { @shells[@owners[face]].is_hollow }
+
+fn Assembly.differ_in_shell(self, face: Size, other: Size) -> Bool {
+  @owners[face] != @owners[other]
 }
 
 // Whether another face lies against the middle of this one. Rounding then decides which is in
 // front.
-fn is_covered(face: Size, triangles: [Triangle], tree: BoxTree, tolerance: F64) -> Bool {
-  shape = triangles[face]
+fn Assembly.is_covered(self, face: Size) -> Bool {
+  shape = @triangles[face]
   [a, b, c] = shape.corners
   center = shape.center()
   [ab, bc, ca] = shape.edges()
   middle = Region {
     planes: [
-      Plane.past(center, shape.normal, -tolerance),
-      Plane.past(center, -shape.normal, -tolerance),
+      Plane.past(center, shape.normal, -@tolerance),
+      Plane.past(center, -shape.normal, -@tolerance),
       Plane.past(a.mix(center, 0.5), shape.normal.cross(ab), 0.0),
       Plane.past(b.mix(center, 0.5), shape.normal.cross(bc), 0.0),
       Plane.past(c.mix(center, 0.5), shape.normal.cross(ca), 0.0),
@@ -59,40 +170,40 @@ fn is_covered(face: Size, triangles: [Triangle], tree: BoxTree, tolerance: F64) 
     ],
   }
 
-  tree.find(middle, other => other != face and middle.touches(triangles[other])) is not none
+  @tree.find(middle, other => other != face and middle.touches(@triangles[other])) is not none
 }
 
-// Returns how many more times a ray from the face's center leaves the solid than enters it.
-fn layers_in_front(face: Size, triangles: [Triangle], tree: BoxTree) -> Int {
-  start = triangles[face].center()
-  heading = triangles[face].normal + tilt
-  across = heading.cross(triangle.longest(triangles[face].edges()))
+// Returns how many more times a ray leaves the solid than enters it, through the faces that count.
+// The ray runs away from the front of a face.
+fn Assembly.layers_at(self, start: Vector, shape: Triangle, counts: fn(Size) -> Bool) -> Int {
+  heading = shape.normal + tilt
+  across = heading.cross(triangle.longest(shape.edges())).normalize_or_zero()
+  upward = heading.cross(across)
   ray = Region {
     planes: [
       Plane.past(start, heading, 0.0),
       Plane.past(start, across, 0.0),
       Plane.past(start, -across, 0.0),
-      Plane.past(start, heading.cross(across), 0.0),
-      Plane.past(start, across.cross(heading), 0.0),
+      Plane.past(start, upward, 0.0),
+      Plane.past(start, -upward, 0.0),
       Plane.excluding_nothing(),
     ],
   }
 
-  var layers = 0
-  _ = tree.find(ray, other => {
-    if other != face { layers += crossing(triangles[other], start, heading) }
-    false
-  })
-
-  layers
+  @tree.filter(ray, counts).sum(other => crossing(@triangles[other], start, across, upward))
 }
 
-// Returns 1 if a ray leaves the solid through a face, -1 if it enters, and 0 if it misses. The two
-// faces along an edge get the same number for it with opposite signs, so no ray slips between them.
-fn crossing(shape: Triangle, start: Vector, heading: Vector) -> Int {
-  (a, b, c) = (shape.corners[0] - start, shape.corners[1] - start, shape.corners[2] - start)
-  sides = [a.cross(b).dot(heading), b.cross(c).dot(heading), c.cross(a).dot(heading)]
-  if sides.all(side => side > 0.0) and shape.normal.dot(a) > 0.0 { return 1 }
-  if sides.all(side => side < 0.0) and shape.normal.dot(a) < 0.0 { return -1 }
+// Returns 1 if a ray leaves the solid through a face, -1 if it enters, and 0 if it misses. The ray
+// is square to two axes, in whose plane rounding can't put it on the wrong side of an edge. So it
+// neither slips between two faces, nor hits a speck of one that's off to the side.
+fn crossing(shape: Triangle, start: Vector, across: Vector, upward: Vector) -> Int {
+  [a, b, c] = arrays.map(
+    shape.corners,
+    corner => vec2((corner - start).dot(across), (corner - start).dot(upward)),
+  )
+  sides = [a.cross(b), b.cross(c), c.cross(a)]
+  ahead = shape.normal.dot(shape.corners[0] - start)
+  if sides.all(side => side > 0.0) and ahead > 0.0 { return 1 }
+  if sides.all(side => side < 0.0) and ahead < 0.0 { return -1 }
   0
 }

@@ -12,15 +12,19 @@ pub fn any_direction(edit rng: Rng) -> Vector {
   vec3(rng.normal(), rng.normal(), rng.normal()).normalize() else panic("three draws were all 0")
 }
 
-// A ball with each vertex at a random distance from the center, which gives it deep hollows.
-pub fn lump(edit rng: Rng, rows: Size) -> Mesh {
+pub fn ball(rows: Size) -> Mesh {
   outline = List.filled_by(rows + 1, row => {
     angle = pi * F64(row) / F64(rows)
     (if row == rows { 0.0 } else { angle.sin() }, -angle.cos())
   })
 
-  ball = shapes.turned(outline, rows + 2)
-  Mesh.new(ball.vertices.map(point => point * (0.3 + rng.float())), ball.faces)
+  shapes.turned(outline, rows + 2)
+}
+
+// A ball with each vertex at a random distance from the center, which gives it deep hollows.
+pub fn lump(edit rng: Rng, rows: Size) -> Mesh {
+  round = ball(rows)
+  Mesh.new(round.vertices.map(point => point * (0.3 + rng.float())), round.faces)
 }
 
 pub fn any_turn(edit rng: Rng) -> Quat<F64> {

@@ -101,3 +101,33 @@ test "a box that's sealed in another has to be wound as a hollow" {
   hollow = Mesh.new(shells.vertices, shells.outward)
   expect demold.analyze(hollow, vec3(0.0, 0.0, 1.0), 0.0).trapped_area == 600.0
 }
+
+test "a bar is judged by a gap that's any wider than the tolerance, even if it's flush" (
+  seed: u32,
+) {
+  var rng = random.new(seed), shells = Assembly {}
+  gap = 0.01 * samples.any_magnitude(edit rng, 1.05, 100.0)
+  (low, high) = each((8.0, 12.0), (0.0, 20.0))
+  shells.add_box(vec3(0.0, 0.0, 0.0), vec3(20.0, 20.0, 20.0), false, false)
+  shells.add_box(vec3(20.0 + gap, 0.0, 0.0), vec3(44.0, 20.0, 20.0), false, false)
+  shells.add_box(vec3(12.0, low, low), vec3(32.0, high, high), false, true)
+
+  turn = samples.any_turn(edit rng)
+  vertices = shells.vertices.map(point => turn.rotate(point).to_f32().to_f64())
+  expect Mesh.new(vertices, shells.outward, 0.01).faces == shells.outward
+  expect Mesh.new(vertices, shells.faces, 0.01) fails :inside_out(24..=35)
+}
+
+test "a ball that barely shows through a box is judged by that tip" (seed: u32) {
+  var rng = random.new(seed), shells = Assembly {}
+  ball = samples.ball(rng.between(4, 12))
+  turn = samples.any_turn(edit rng)
+
+  // The ball's highest point is 5 tolerances above the top of the box.
+  points = ball.vertices.map(point => turn.rotate(point))
+  top = points.map(point => point.z).max() else panic("a ball has vertices")
+  shells.add_box(vec3(-2.0, -2.0, -2.0), vec3(2.0, 2.0, top - 5e-5), false, false)
+  shells.add(points, ball.faces, false, true)
+  expect Mesh.new(shells.vertices, shells.outward, 1e-5).faces == shells.outward
+  expect Mesh.new(shells.vertices, shells.faces, 1e-5) fails :inside_out(12..=9999)
+}

@@ -1,6 +1,7 @@
 // Compares the check of shells with a model, on boxes that are sunk into each other. Their corners
 // are whole numbers, so the model can look at the cells on each side of every square of a surface.
 
+import arrays
 import demold { Face, Mesh, Vector }
 import random { Rng }
 import vectors { vec3 }
@@ -46,21 +47,38 @@ fn sticks_out(block: Block, others: [Block]) -> Bool {
   })
 }
 
-// Whether a solid has some surface in the air, or a hollow has some in a solid.
-fn belongs(block: Block, others: [Block]) -> Bool {
-  block.squares().any(((inside, outside)) => {
-    front = if block.sign > 0 { outside } else { inside }
-    (others.filter(other => other.has(front)).sum(other => other.sign) > 0) == (block.sign < 0)
-  })
+// A solid belongs in the air, and a hollow in a solid.
+fn Block.suits(self, cell: Cell, others: [Block]) -> Bool {
+  (others.filter(other => other.has(cell)).sum(other => other.sign) > 0) == (@sign < 0)
 }
 
-fn is_touched(block: Block, others: [Block]) -> Bool {
-  others.any(other => {
-    [0, 1, 2].any(
-      axis => [other.low[axis], other.high[axis]].any(
-        at => at == block.low[axis] or at == block.high[axis]
-      )
-    )
+fn belongs(block: Block, others: [Block]) -> Bool {
+  block.squares()
+    .any(((inside, outside)) => block.suits(if block.sign > 0 { outside } else { inside }, others))
+}
+
+// Touching such a cell at all, even at a corner, is within the tolerance of belonging.
+fn may_belong(block: Block, others: [Block]) -> Bool {
+  grown = Block {
+    ..block,
+    low: arrays.map(block.low, at => at - 1),
+    high: arrays.map(block.high, at => at + 1),
+  }
+
+  (block.squares() + grown.squares()).any(((inside, _)) => block.suits(inside, others))
+}
+
+// Whether one of a box's sides meets no other box's surface.
+fn has_bare_side(block: Block, others: [Block]) -> Bool {
+  [0, 1, 2].any(axis => {
+    [block.low[axis], block.high[axis]].any(at => {
+      var side = block
+      (side.low[axis], side.high[axis]) = (at, at)
+      others.all(other => {
+        [0, 1, 2].any(i => side.high[i] < other.low[i] or other.high[i] < side.low[i])
+          or [0, 1, 2].all(i => other.low[i] < side.low[i] and side.high[i] < other.high[i])
+      })
+    })
   })
 }
 
@@ -93,6 +111,20 @@ fn any_blocks(edit rng: Rng) -> List<Block> {
 }
 
 test "shells that overlap are judged by all of their surface, however it's cut" (seed: u32) {
+  expect_same_as_model(seed)
+}
+
+test "the seam between two blocks that touch isn't open air" { expect_same_as_model(2745819776) }
+
+test "a speck of a face isn't hit by a ray that passes far from it" {
+  expect_same_as_model(52700202)
+}
+
+test "a buried shell goes unchecked if others pass through each face" {
+  expect_same_as_model(418169948)
+}
+
+fn expect_same_as_model(seed: u32) {
   var rng = random.new(seed)
   blocks = any_blocks(edit rng)
   if blocks.sum(block => block.volume()) <= 0 { return }
@@ -131,11 +163,12 @@ test "shells that overlap are judged by all of their surface, however it's cut" 
     return
   }
 
-  // A shell that doesn't belong may still go unchecked, if others lie against it.
+  // A shell that doesn't belong may still go unchecked, if each of its faces is met by another or
+  // is thinner than the tolerance. Up to 0.05, some face of each side is wider.
   for at, block in blocks {
     others = all_but(blocks, at)
     expect not sticks_out(block, others)
-    expect belongs(block, others) or is_touched(block, others)
+    expect may_belong(block, others) or not has_bare_side(block, others) or tolerance > 0.05
   }
 }
 
