@@ -131,3 +131,12 @@ test "a ball that barely shows through a box is judged by that tip" (seed: u32) 
   expect Mesh.new(shells.vertices, shells.outward, 1e-5).faces == shells.outward
   expect Mesh.new(shells.vertices, shells.faces, 1e-5) fails :inside_out(12..=9999)
 }
+
+test "hollows may overlap so far that their volumes add up to more than the solid's" {
+  var shells = Assembly {}
+  is_clockwise = each(false, true)
+  shells.add_box(vec3(0.0, 0.0, 0.0), vec3(20.0, 20.0, 20.0), false, is_clockwise)
+  shells.add_box(vec3(1.0, 1.0, 1.0), vec3(18.0, 18.0, 18.0), true, is_clockwise)
+  shells.add_box(vec3(2.0, 2.0, 2.0), vec3(19.0, 19.0, 19.0), true, is_clockwise)
+  expect Mesh.new(shells.vertices, shells.faces).faces == shells.outward
+}
