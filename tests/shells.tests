@@ -140,3 +140,16 @@ test "hollows may overlap so far that their volumes add up to more than the soli
   shells.add_box(vec3(2.0, 2.0, 2.0), vec3(19.0, 19.0, 19.0), true, is_clockwise)
   expect Mesh.new(shells.vertices, shells.faces).faces == shells.outward
 }
+
+test "a solid is accepted with any number of hollows that overlap, of any size" (seed: u32) {
+  var rng = random.new(seed), shells = Assembly {}
+  is_clockwise = rng.chance(0.5)
+  shells.add_box(Vector.zero(), vec3(9.0, 9.0, 9.0), false, is_clockwise)
+  size = vec3(1.0, 1.0, 1.0) * (2.0 + 6.0 * rng.float())
+  for _ in 0..rng.between(1, 6) {
+    low = vec3(rng.float(), rng.float(), rng.float())
+    shells.add_box(low, low + size, true, is_clockwise)
+  }
+
+  expect Mesh.new(shells.vertices, shells.faces).faces == shells.outward
+}
