@@ -70,35 +70,10 @@ pub fn Mesh.new(vertices: [Vector], faces: [Face], tolerance: F64? = none) -> Me
   claim if succeeds { result.is_made_of(vertices, faces) }
   claim if succeeds and tolerance is some(length) { identical(result.tolerance, length) }
 
-  if vertices.find_where(point => not is_in_range(point)) is some(at) { fail :bad_vertex(at) }
-  for at, face in faces {
-    if not face.all(vertex => 0 <= vertex < vertices.size) { fail :missing_vertex(at) }
+  // Where hollows overlap, their volume is subtracted twice, and may outweigh the solid's.
+  build(vertices, faces, tolerance, is_outweighed: false) catch :inside_out(face) {
+    build(vertices, faces, tolerance, is_outweighed: true) catch _ { fail :inside_out(face) }
   }
-
-  bounds = bounds_of(vertices, faces)
-  centered = vertices.map(point => point - bounds.center())
-  volume = signed_volume(centered, faces)
-  outward = faces.map(face => if volume < 0.0 { [face[0], face[2], face[1]] } else { face })
-  neighbors = edges.neighbors(outward, vertices.size) catch edge {
-    if edge.face_count % 2 == 1 { fail :open_edge(edge.from, edge.to) }
-    fail :mixed_winding(edge.from, edge.to)
-  }
-
-  triangles = outward.map(face => Triangle(corners_of(face, centered)))
-  size = bounds.size().length()
-  rounding = size * relative_rounding
-  if faces.is_empty() or size < min_size { fail :no_volume }
-
-  margin = tolerance else (size * default_tolerance)
-  if not (rounding <= margin <= size) { fail :bad_tolerance(rounding, size) }
-
-  // The shells are checked first, since a part and its mirrored copy add up to no volume.
-  tree = BoxTree(triangles, rounding)
-  if shells.find_inside_out(triangles, neighbors, tree, margin) is some(at) { fail :inside_out(at) }
-  if volume.abs() <= total_area(triangles) * rounding { fail :no_volume }
-
-  hosts = slivers.find_hosts(triangles, neighbors, margin)
-  Mesh { vertices, faces: outward, tolerance: margin, triangles, neighbors, hosts, tree }
 }
 
 // Makes a mesh from separate triangles, as an STL file has, by joining corners that are equal.
@@ -125,6 +100,45 @@ pub fn Mesh.from_triangles(triangles: [[Vector; 3]], tolerance: F64? = none) -> 
 
 // Returns the face that decides this one's half, which is itself unless it's a sliver.
 internal fn Mesh.host(self, face: Size) -> Size { @hosts[face] else face }
+
+// The sign of the volume says which way the faces run, and the opposite if it's outweighed.
+fn build(vertices: [Vector], faces: [Face], tolerance: F64?, is_outweighed: Bool) -> Mesh
+    fails MeshError {
+  claim if succeeds { result.faces.size == faces.size }
+  claim if succeeds { result.is_made_of(vertices, faces) }
+  claim if succeeds and tolerance is some(length) { identical(result.tolerance, length) }
+
+  if vertices.find_where(point => not is_in_range(point)) is some(at) { fail :bad_vertex(at) }
+  for at, face in faces {
+    if not face.all(vertex => 0 <= vertex < vertices.size) { fail :missing_vertex(at) }
+  }
+
+  bounds = bounds_of(vertices, faces)
+  centered = vertices.map(point => point - bounds.center())
+  volume = signed_volume(centered, faces)
+  is_clockwise = (volume < 0.0) != is_outweighed
+  outward = faces.map(face => if is_clockwise { [face[0], face[2], face[1]] } else { face })
+  neighbors = edges.neighbors(outward, vertices.size) catch edge {
+    if edge.face_count % 2 == 1 { fail :open_edge(edge.from, edge.to) }
+    fail :mixed_winding(edge.from, edge.to)
+  }
+
+  triangles = outward.map(face => Triangle(corners_of(face, centered)))
+  size = bounds.size().length()
+  rounding = size * relative_rounding
+  if faces.is_empty() or size < min_size { fail :no_volume }
+
+  margin = tolerance else (size * default_tolerance)
+  if not (rounding <= margin <= size) { fail :bad_tolerance(rounding, size) }
+
+  // The shells are checked first, since a part and its mirrored copy add up to no volume.
+  tree = BoxTree(triangles, rounding)
+  if shells.find_inside_out(triangles, neighbors, tree, margin) is some(at) { fail :inside_out(at) }
+  if volume.abs() <= total_area(triangles) * rounding { fail :no_volume }
+
+  hosts = slivers.find_hosts(triangles, neighbors, margin)
+  Mesh { vertices, faces: outward, tolerance: margin, triangles, neighbors, hosts, tree }
+}
 
 fn corners_of(face: Face, vertices: [Vector]) -> [Vector; 3] {
   [vertices[face[0]], vertices[face[1]], vertices[face[2]]]
