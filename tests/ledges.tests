@@ -2,8 +2,11 @@
 // them.
 
 import demold { Mesh, Vector }
-import vectors { vec3 }
-import ./bossed
+import random
+import vectors { vec2, vec3 }
+import ./bossed { Boss }
+import ./cube_solids
+import ./samples
 import ./upright
 
 const up: Vector = vec3(0.0, 0.0, 1.0)
@@ -22,6 +25,33 @@ test "the wall over a narrow boss is forward, and the wall under it is backward"
   expect report.faces[..4].map(verdict => verdict.half)
     == [:forward, :forward, :backward, :backward]
   upright.expect_no_lock(mesh, report)
+}
+
+test "however narrow a boss is, no wall is left in its way that's clear in the other half" (
+  seed: u32,
+) {
+  var rng = random.new(seed)
+
+  // The bosses are from 6 to 200 tolerances wide.
+  bosses = bossed.any_bosses(edit rng).map(boss => {
+    Boss { ..boss, high: vec2(boss.low.x + F64(2).powi(rng.between(-4, 1)), boss.high.y) }
+  })
+
+  wall = bossed.any_wall(edit rng, bosses)
+  mesh = bossed.block(wall, 0.01)
+  turn = samples.any_turn(edit rng)
+  turned = Mesh.new(samples.exported(mesh, turn).vertices, mesh.faces, 0.01)
+  report = demold.analyze(turned, turn.rotate(up), F64(rng.below(2)))
+
+  upright.expect_no_lock(mesh, report, 0.011)
+  for face, verdict in report.faces[..wall.size] {
+    if verdict.class is :trapped(blocker) {
+      expect upright.is_in_the_way(mesh, blocker, face, verdict.half)
+    } else if verdict.class is not :sliver
+        and upright.is_plainly_blocked(mesh, face, verdict.half, 0.025) {
+      expect upright.is_blocked(mesh, face, verdict.half.opposite())
+    }
+  }
 }
 
 // A block that's 30 high, with a notch whose tip is at (5, 10) and whose mouth is at x = 40. The
@@ -55,4 +85,33 @@ test "an inside corner of 3 degrees passes" {
   lying = block.vertices.map(point => vec3(point.x, point.z, point.y))
   mesh = Mesh.new(lying, block.faces, each(block.tolerance, 0.01))
   expect demold.analyze(mesh, vec3(0.0, 1.0, 0.0), 0.0).passes()
+}
+
+test "no inside corner is taken for a ledge, however its ends slant" (seed: u32) {
+  var rng = random.new(seed)
+  block = notched(samples.any_magnitude(edit rng, 1.0, 19.0))
+  slant = vec3(rng.normal(), 3.0 * rng.normal(), 0.0)
+  slanted = Mesh.new(block.vertices.map(point => point + up * slant.dot(point)), block.faces)
+  turn = samples.any_turn(edit rng)
+  report = demold.analyze(
+    samples.exported(samples.stitched(edit rng, slanted), turn),
+    turn.rotate(up),
+    0.0,
+  )
+
+  // A false ledge would take a wall away from the rest.
+  expect report.passes()
+  expect report.faces[..14].all(verdict => verdict.half == report.faces[0].half)
+}
+
+test "a ledge that's really in the tip of a corner counts" {
+  block = notched(each(4.0, 19.0))
+  (cube, _) = cube_solids.surface(Set.of([[0, 0, 0]]))
+
+  // A cube hangs over one end of the corner, and covers its last 50 tolerances.
+  (z, half) = each((31.0, demold.Half.backward), (-2.0, demold.Half.forward))
+  vertices = block.vertices + cube.vertices.map(point => point + vec3(4.5, 9.5, z))
+  faces = block.faces + cube.faces.map(([a, b, c]) => [a + 14, b + 14, c + 14])
+  report = demold.analyze(Mesh.new(vertices, faces, 0.01), up, 0.0)
+  expect report.faces[..4].all(verdict => verdict.half == half and verdict.class is :releases)
 }

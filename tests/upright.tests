@@ -87,6 +87,23 @@ pub fn expect_no_lock(mesh: Mesh, report: Report, width: F64 = 0.0) {
   }
 }
 
+// Whether a level face is in a half's path with a margin to spare, from the wall's ends and edges.
+pub fn is_plainly_blocked(mesh: Mesh, face: Size, half: Half, margin: F64) -> Bool {
+  wall = corners_of(mesh, face)
+  normal = normal_of(wall)
+  along = up.cross(normal)
+  List.filled_by(mesh.faces.size, other => corners_of(mesh, other)).any(ledge => {
+    points = section(ledge, normal, normal.dot(wall[0]) + 1.5 * mesh.tolerance)
+    if normal_of(ledge) != -half.pull(up) or points.is_empty() { return false }
+
+    (own, other) = (range_along(along, wall), range_along(along, points))
+    (start, end) = (max(own.0, other.0), min(own.1, other.1))
+    end - start > 2.0 * margin and [-margin, margin].all(step => {
+      (ledge[0].z - middle_height(wall, (start + end) / 2.0 + step)) * half.pull(up).z > margin
+    })
+  })
+}
+
 pub fn is_blocked(mesh: Mesh, face: Size, half: Half) -> Bool {
   List
     .filled_by(mesh.faces.size, other => other)
