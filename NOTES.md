@@ -1,9 +1,7 @@
 # Notes
 
 ## Open questions about the spec
-- **Should a narrow ledge at the end of a wall's face count?** It doesn't within 100 tolerances,
-  which is 1 mm at a tolerance of 0.01 mm. The wall can then go to the half that the ledge blocks.
-  Counting it would trap the walls of sharp inside corners.
+None.
 
 ## Rules that must always hold
 1. Every face gets exactly one class and one half for each direction.
@@ -27,6 +25,7 @@
 - Connected walls that could go in either half stay together, in the half that they share more of
   their border with.
 - Avoiding a lock outranks both of those, so it can leave a low, tapered wall short of draft.
+- A ledge that picks a wall's half outranks its draft, and ties it to that half as any blocker does.
 - Where a lock can't be avoided, the walls at one end of it are trapped, and those between aren't.
   A wall that's blocked both ways takes no part in a lock.
 - The blocker that's named is any face in the way, and needn't be the nearest.

@@ -62,9 +62,12 @@ it) and its `class`:
   Make it some 30 times the coordinates' rounding, or a very narrow face may be tipped far enough to
   fail a good part.
 - A wall is a face that's within about 5° of the pull, and whose shadow is no wider than the
-  tolerance. A ledge over it doesn't count if it stays within 100 tolerances of either end of the
-  face, or within a quarter of the face's length if that's less. This keeps the walls of a sharp
-  inside corner from blocking each other.
+  tolerance. What's in its way within 100 tolerances of either end of the face, or within a quarter
+  of the face's length if that's less, is only a ledge. This keeps the walls of a sharp inside corner
+  from trapping each other.
+- A ledge sends a wall to the other half if it's clear there. **If it isn't, the ledge is ignored.**
+  So is one that reaches under 2 tolerances in from the face's end, or is in the tip of a corner
+  where the walls are under 3 tolerances apart.
 - A wall that has another facing it within 3 tolerances is in a crack, and the walls that face it
   don't block it.
 - A draft may fall short by a thousandth of the minimum, up to 0.001°, so that a wall that was drawn

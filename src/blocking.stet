@@ -4,17 +4,36 @@ import ./mesh { Mesh }
 import ./sweep { Sweep }
 import ./triangle { Vector }
 
+// A ledge is only in the way near an end of a wall's face.
+type Obstacle = blocker(Size) | ledge(Size)
+
 // Returns another face that's in the way of the mold as it's pulled off this one. The pull has a
-// length of 1, and the face either looks toward it or is a wall.
+// length of 1, and the face either looks toward it or is a wall. A ledge only counts if the wall is
+// clear the other way, so it picks the wall's half, but ledges alone never close both.
 pub fn find_blocker(solid: Mesh, face: Size, pull: Vector) -> Size? {
   require face < solid.faces.size
 
   claim if result is some(other) { blocks(solid, other, face, pull) }
   claim if result is none { is_clear(solid, face, pull) }
 
+  match try find_obstacle(solid, face, pull) {
+    :blocker(other) => other
+    :ledge(other) => if find_obstacle(solid, face, -pull) is none { other } else { none }
+  }
+}
+
+fn find_obstacle(solid: Mesh, face: Size, pull: Vector) -> Obstacle? {
+  require face < solid.faces.size
+
   path = Sweep(solid.triangles[face], pull, solid.tolerance)
   proof solid.tree.rules_out_what_it_skips(solid.triangles, path.region)
-  solid.tree.find(path.region, other => is_in_the_way(solid, other, face, path))
+  first = try solid.tree.find(path.region, other => {
+    is_in_the_way(solid, other, face, path) or is_ledge(solid, other, face, path)
+  })
+
+  if is_in_the_way(solid, first, face, path) { return :blocker(first) }
+  blocker = solid.tree.find(path.region, other => is_in_the_way(solid, other, face, path))
+  :blocker(blocker else return :ledge(first))
 }
 
 // The path is the face's own.
@@ -23,6 +42,23 @@ fn is_in_the_way(solid: Mesh, other: Size, face: Size, path: Sweep) -> Bool {
   other != face
     and path.is_blocked_by(shape)
     and not (path.is_opposite_wall(shape) and is_in_crack(solid, face, path))
+}
+
+fn is_ledge(solid: Mesh, other: Size, face: Size, path: Sweep) -> Bool {
+  shape = solid.triangles[other]
+  other != face
+    and path.contacts_with(shape).any(contact => not is_in_sharp_corner(solid, face, path, contact))
+    and not (path.is_opposite_wall(shape) and is_in_crack(solid, face, path))
+}
+
+// In the tip of a corner, the prism is inside the next wall, where there's no mold to be blocked.
+fn is_in_sharp_corner(solid: Mesh, wall: Size, path: Sweep, contact: Vector) -> Bool {
+  gap = path.gap_up_to(solid.triangles[wall], contact)
+  found = solid.tree.find(gap, other => {
+    path.is_folded_toward(solid.triangles[other]) and gap.touches(solid.triangles[other])
+  })
+
+  found is not none
 }
 
 // A wall's prism stands off from it, so in a crack it cuts into the other side, which isn't in the

@@ -12,8 +12,13 @@ import ./triangle { Triangle, Vector }
 // wall. Stopping this many tolerances short of each end clears a corner as sharp as 1.2 degrees.
 const wall_end_clearance = 100.0
 
+// What's nearer to an end than that is only a ledge. This clears a corner as sharp as 45 degrees.
+const ledge_end_clearance = 2.0
+
 pub type Sweep {
   pub readonly region: Region,
+  // The part of the region in which a face can trap this one, which leaves out a wall's ends.
+  core: Region,
   pull: Vector,
   tolerance: F64,
   // The way that the swept face looks, if it's a wall.
@@ -25,24 +30,42 @@ pub fn Sweep.new(face: Triangle, pull: Vector, tolerance: F64) -> Sweep {
   outline = Shadow(face, pull, tolerance)
   if outline.is_wall {
     Sweep {
-      region: beside_wall(face, outline, pull, tolerance, wall_end_clearance),
+      region: beside_wall(face, outline, pull, tolerance, ledge_end_clearance),
+      core: beside_wall(face, outline, pull, tolerance, wall_end_clearance),
       pull,
       tolerance,
       wall_normal: face.normal,
     }
   } else {
-    Sweep {
-      region: above_slope(face, outline, pull, tolerance),
-      pull,
-      tolerance,
-      wall_normal: none,
-    }
+    region = above_slope(face, outline, pull, tolerance)
+    Sweep { region, core: region, pull, tolerance, wall_normal: none }
   }
 }
 
 pub fn Sweep.is_blocked_by(self, other: Triangle) -> Bool {
-  // The mold can only run into the solid through a face that looks back at it.
-  other.normal.dot(@pull) < 0.0 and @region.touches(other)
+  @is_faced_by(other) and @core.touches(other)
+}
+
+// Returns the corners and the middle of where the mold beside a wall would run into another face,
+// ends included.
+pub fn Sweep.contacts_with(self, other: Triangle) -> List<Vector> {
+  if @wall_normal is none or not @is_faced_by(other) { return [] }
+
+  piece = @region.piece_of(other)
+  if piece.is_empty() { return [] }
+
+  var total = Vector.zero()
+  for point in piece { total += point }
+  piece + [total / F64(piece.size)]
+}
+
+// The mold can only run into the solid through a face that looks back at it.
+fn Sweep.is_faced_by(self, other: Triangle) -> Bool { other.normal.dot(@pull) < 0.0 }
+
+// Whether another face is steep, and turned toward the swept wall as in a corner under 60 degrees.
+pub fn Sweep.is_folded_toward(self, other: Triangle) -> Bool {
+  normal = @wall_normal else return false
+  normal.dot(other.normal) < -0.5 and other.normal.dot(@pull).abs() < 0.5
 }
 
 // Whether the swept face and another are both walls, and look opposite ways.
@@ -54,7 +77,7 @@ pub fn Sweep.is_opposite_wall(self, other: Triangle) -> Bool {
 // Returns the space that's level with a wall, and just in front of it. It's thicker than the wall's
 // prism, so an opposite wall that's upright can't be in the prism and miss this.
 pub fn Sweep.gap_beside(self, wall: Triangle) -> Region {
-  [near, far, one_end, other_end, _, _] = @region.planes
+  [near, far, one_end, other_end, _, _] = @core.planes
   (low, high) = wall.extent(@pull)
   Region {
     planes: [
@@ -64,6 +87,21 @@ pub fn Sweep.gap_beside(self, wall: Triangle) -> Region {
       other_end,
       Plane { normal: @pull, offset: low },
       Plane { normal: -@pull, offset: -high },
+    ],
+  }
+}
+
+// Returns the part of that space that leads to a point in the prism, down to the wall's surface.
+pub fn Sweep.gap_up_to(self, wall: Triangle, point: Vector) -> Region {
+  [near, far, one_end, other_end, bottom, top] = @gap_beside(wall).planes
+  Region {
+    planes: [
+      Plane { ..near, offset: near.offset - @tolerance },
+      far,
+      Plane.past(point, one_end.normal, -@tolerance),
+      Plane.past(point, other_end.normal, -@tolerance),
+      bottom,
+      Plane { ..top, offset: min(top.offset, top.normal.dot(point)) },
     ],
   }
 }

@@ -80,9 +80,14 @@ test "a blocker counts once it's more than the tolerance ahead, or out from a wa
   expect lifted(wall()).is_blocked_by(ceiling(distance - 1.0, 1.0, 5.0, 1.0)) == counts
 }
 
-test "a ledge counts once it's more than 100 tolerances in from the end of a wall" {
+test "a ledge blocks once it's more than 100 tolerances in from the end of a wall" {
   expect not lifted(wall()).is_blocked_by(ceiling(0.0, -0.91, 5.0, 1.0))
   expect lifted(wall()).is_blocked_by(ceiling(0.0, -0.89, 5.0, 1.0))
+}
+
+test "the mold still meets one that's nearer the end, down to 2 tolerances" {
+  (overlap, is_met) = each((0.0019, false), (0.0021, true))
+  expect lifted(wall()).contacts_with(ceiling(0.0, overlap - 0.999, 5.0, 1.0)).is_empty() != is_met
 }
 
 test "a face with a narrow shadow is only a wall if it's within about 5 degrees of upright" {

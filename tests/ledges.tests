@@ -88,6 +88,14 @@ test "an inside corner of 3 degrees passes" {
 }
 
 test "no inside corner is taken for a ledge, however its ends slant" (seed: u32) {
+  expect_no_ledge_in_corner(seed)
+}
+
+test "nor is one whose next wall falls away so steeply that it isn't level with the face" {
+  expect_no_ledge_in_corner(254113331)
+}
+
+fn expect_no_ledge_in_corner(seed: u32) {
   var rng = random.new(seed)
   block = notched(samples.any_magnitude(edit rng, 1.0, 19.0))
   slant = vec3(rng.normal(), 3.0 * rng.normal(), 0.0)
