@@ -103,14 +103,19 @@ next section lists.
 - Each face gets one verdict, for every direction and draft that's accepted.
 - Reversing a direction swaps each face's half, and leaves its class, blocker and draft as they were.
 - A trapped face names a different face of the mesh, which the package's overlap test says is in the
-  way of its half.
+  way of its half, or is a ledge there.
 - If a face releases or is only short of draft, every other face either fails that overlap test, or
   is in a box that was built around it and that the box test puts outside the mold's path. So the
-  search loses no face in any other way.
+  search loses no face in any other way. The same goes for ledges, unless the test finds a blocker
+  or a ledge in the other half too.
+- No two walls that release or are only short of draft lock each other, as the package's test for
+  one face lying ahead of another has it, unless one is in a box that tests as outside the other's
+  path. That holds whether or not the direction passes.
 - A face that's called a sliver isn't wider than the tolerance, as the package measures it.
-- Slivers aside, a face that isn't a wall goes to the half that its normal looks toward. A wall is
-  only trapped if the overlap test finds it blocked both ways. At a minimum of 0.001° or more, it's
-  only short of draft if it's blocked or short of draft in the other half too.
+- Slivers aside, a face that isn't a wall goes to the half that its normal looks toward.
+- A wall is only trapped if the overlap test finds it blocked both ways, ledges aside, or if in the
+  other half it would lock with a wall that isn't trapped. At a minimum of 0.001° or more, it's only
+  short of draft if the other half has a blocker, a ledge, too little draft or such a lock.
 - A direction passes exactly when no face is marked as trapped or short of draft, and those are the
   faces that `problem_faces()` lists. If it passes, the draft that's reported for each face but a
   sliver meets the minimum, less the allowance above.
@@ -134,12 +139,15 @@ next section lists.
 - `parting_loops()` always ends and never panics, and its closed loops use each parting edge once.
 
 ## What's only tested
-So "a part that would stick never passes" is proved only in part. These are only tested:
-- That the overlap test is right, with its rule for cracks, and that a face in a box that tests as
-  outside really is outside.
+So "a part that would stick never passes" and "the halves can be pulled apart" are proved only in
+part. These are only tested:
+- That the overlap test is right, with its rules for cracks, ledges and sharp corners. The same goes
+  for the test of whether one face lies ahead of another on a wall, and for whether a face in a box
+  that tests as outside really is outside.
+- That a lock only traps a wall when no choice of halves avoids it.
 - The formulas for a face's normal, area, width and draft, and for whether it's a wall.
-- That a good mesh is accepted and turned right side out, and that a shell that's wound against the
-  others is refused. Also the other errors, the default tolerance, and how `Mesh.from_triangles`
+- That a good mesh is accepted and turned right side out, even if its shells overlap, and that a
+  shell that's wound against the others is refused. Also the other errors, the default tolerance, and how `Mesh.from_triangles`
   joins corners.
 - That thin faces which add up to more than the tolerance are judged for themselves, that a sliver is
   in its host's half, and which half gets a wall that could go in either.
@@ -150,4 +158,5 @@ lumps. Both also run on parts that are cut into needles and slivers, turned, sca
 moved far from the origin and rounded, at tolerances from about 1e-11 to 1e-2 of the part's size
 (less for the cut parts). The search is compared with trying every face, and the parting line with a
 plain model, on such parts too. Slanted holes and tapered rings are checked with their faces cut so
-low that they're walls.
+low that they're walls. A third model checks locks and ledges, on walls with bosses that are cut into
+random triangles, and a fourth checks shells, on boxes that are sunk into each other.

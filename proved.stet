@@ -1,13 +1,16 @@
 // Rules from SPEC.md, stated about what a user of the package gets back.
 // This file is only here for its proofs.
 
-import ./demold { Half, Mesh, Vector }
+import ./demold { Half, Mesh, Vector, Verdict }
 import ./src/axis
 import ./src/blocking
 import ./src/drafts
+import ./src/halves
+import ./src/locks
 import ./src/mesh as meshes
 import ./src/parting
 import ./src/shadow { Shadow }
+import ./src/verdicts { is_free_wall }
 
 // Comparing with == covers a reverse that was typed by hand, which has 0 where negating gives -0.
 pub proof fn reversing_swaps_the_halves(mesh: Mesh, there: Vector, back: Vector, min_draft: F64) {
@@ -30,7 +33,7 @@ pub proof fn a_trapped_face_names_its_blocker(mesh: Mesh, direction: Vector, min
   claim if demold.analyze(mesh, direction, min_draft) returns report {
     axis.of(direction) is some(line) and every face, verdict in report.faces {
       if verdict.class is :trapped(blocker) {
-        blocking.blocks(mesh, blocker, face, pull_of(verdict.half, direction, line))
+        blocking.obstructs(mesh, blocker, face, pull_of(verdict.half, direction, line))
       }
     }
   }
@@ -47,6 +50,41 @@ pub proof fn a_part_that_passes_has_nothing_in_its_way(
       is_called_free = report.passes() or verdict.class is not :trapped(_)
       if is_called_free and verdict.class is not :sliver {
         blocking.is_clear(mesh, face, pull_of(verdict.half, direction, line))
+      }
+    }
+  }
+}
+
+// The same harm, for a ledge that's too near the end of a wall's face to trap it.
+pub proof fn a_wall_only_meets_a_ledge_if_the_other_half_is_no_better(
+  mesh: Mesh,
+  direction: Vector,
+  min_draft: F64,
+) {
+  claim if demold.analyze(mesh, direction, min_draft) returns report {
+    axis.of(direction) is some(line) and every face, verdict in report.faces {
+      if verdict.class is :releases | :short_of_draft {
+        blocking.avoids_ledges(mesh, face, pull_of(verdict.half, direction, line))
+      }
+    }
+  }
+}
+
+// The harm to rule out is that someone cuts a mold whose halves can't be pulled apart.
+pub proof fn the_halves_never_lock(mesh: Mesh, direction: Vector, min_draft: F64) {
+  claim if demold.analyze(mesh, direction, min_draft) returns report {
+    axis.of(direction) is some(line) and every face, one in report.faces {
+      every other_face, other in report.faces {
+        if is_free_wall(mesh, face, one, line) and is_free_wall(mesh, other_face, other, line) {
+          other.half == one.half
+            or not locks.is_seen_to_slide_over(
+              mesh,
+              face,
+              other_face,
+              along_line(one.half, direction),
+              line,
+            )
+        }
       }
     }
   }
@@ -88,16 +126,22 @@ pub proof fn a_slope_goes_to_the_half_that_it_looks_toward(
 }
 
 // The harm to rule out is that a good part is redesigned for a wall that was put in the wrong half.
-pub proof fn a_trapped_wall_is_blocked_both_ways(mesh: Mesh, direction: Vector, min_draft: F64) {
+pub proof fn a_trapped_wall_is_blocked_both_ways_or_would_lock(
+  mesh: Mesh,
+  direction: Vector,
+  min_draft: F64,
+) {
   claim if demold.analyze(mesh, direction, min_draft) returns report {
     axis.of(direction) is some(line) and every face, verdict in report.faces {
       if verdict.class is :trapped(_)
           and Shadow(meshes.shape_of(mesh, face), line, mesh.tolerance).is_wall {
-        (any other in 0..mesh.faces.size { blocking.blocks(mesh, other, face, line) })
-          and any other in 0..mesh.faces.size { blocking.blocks(mesh, other, face, -line) }
+        is_brought(mesh, report.faces, face, direction, line)
+          or blocking.is_blocked_both_ways(mesh, face, line)
       }
     }
   }
+
+  a_face_suits_its_half_or_is_brought(mesh, direction, min_draft)
 }
 
 // The same harm, for a wall that has its taper in one half and was put in the other.
@@ -114,10 +158,13 @@ pub proof fn a_wall_is_only_short_of_draft_if_the_other_half_is_no_better(
       other_way = pull_of(verdict.half.opposite(), direction, line)
       if verdict.class is :short_of_draft and Shadow(shape, line, mesh.tolerance).is_wall {
         not drafts.is_enough(drafts.of(shape.normal, other_way), min_draft)
-          or any other in 0..mesh.faces.size { blocking.blocks(mesh, other, face, other_way) }
+          or is_brought(mesh, report.faces, face, direction, line)
+          or blocking.is_obstructed(mesh, face, other_way)
       }
     }
   }
+
+  a_face_suits_its_half_or_is_brought(mesh, direction, min_draft)
 }
 
 // This one reads only the mesh's faces, so it doesn't trust the package's list of neighbors.
@@ -153,9 +200,48 @@ pub proof fn directions_that_pass_come_first(mesh: Mesh, directions: [Vector], m
   }
 }
 
+proof fn a_face_suits_its_half_or_is_brought(mesh: Mesh, direction: Vector, min_draft: F64) {
+  claim if demold.analyze(mesh, direction, min_draft) returns report {
+    axis.of(direction) is some(line) and every face, verdict in report.faces {
+      verdict.class is :sliver
+        or halves.suits(along_line(verdict.half, direction), mesh, face, line, min_draft)
+        or is_brought(mesh, report.faces, face, direction, line)
+    }
+  }
+
+  if demold.analyze(mesh, direction, min_draft) returns report
+      and axis.of(direction) is some(line)
+      and verdicts.judge_all(mesh, line, min_draft) returns judged {
+    prove every face, verdict in judged {
+      report.faces[face].class == verdict.class
+        and along_line(report.faces[face].half, direction) == verdict.half
+    }
+  }
+}
+
 // Whether a half moves along the direction's axis, and not against it.
 spec fn follows_line(half: Half, direction: Vector) -> Bool {
   (half is :forward) != axis.is_reversed(direction)
+}
+
+// Returns what a half is called when the direction is its axis.
+spec fn along_line(half: Half, direction: Vector) -> Half {
+  if follows_line(half, direction) { :forward } else { :backward }
+}
+
+// Whether a face would lock with a free wall if it were in the other half.
+spec fn is_brought(
+  mesh: Mesh,
+  faces: [Verdict],
+  face: Int,
+  direction: Vector,
+  line: Vector,
+) -> Bool {
+  0 <= face < faces.size and any leader, verdict in faces {
+    is_free_wall(mesh, leader, verdict, line)
+      and verdict.half == faces[face].half
+      and locks.slides_over(mesh, leader, face, along_line(verdict.half, direction), line)
+  }
 }
 
 spec fn pull_of(half: Half, direction: Vector, line: Vector) -> Vector {

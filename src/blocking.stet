@@ -13,8 +13,15 @@ type Obstacle = blocker(Size) | ledge(Size)
 pub fn find_blocker(solid: Mesh, face: Size, pull: Vector) -> Size? {
   require face < solid.faces.size
 
-  claim if result is some(other) { blocks(solid, other, face, pull) }
-  claim if result is none { is_clear(solid, face, pull) }
+  claim if result is some(other) {
+    blocks(solid, other, face, pull)
+      or (obstructs(solid, other, face, pull) and is_open(solid, face, -pull))
+  }
+
+  claim if is_open(solid, face, pull) { result is none }
+  claim if result is none {
+    is_clear(solid, face, pull) and avoids_ledges(solid, face, pull)
+  }
 
   match try find_obstacle(solid, face, pull) {
     :blocker(other) => other
@@ -24,6 +31,11 @@ pub fn find_blocker(solid: Mesh, face: Size, pull: Vector) -> Size? {
 
 fn find_obstacle(solid: Mesh, face: Size, pull: Vector) -> Obstacle? {
   require face < solid.faces.size
+
+  claim if result is some(:blocker(other)) { blocks(solid, other, face, pull) }
+  claim if result is some(:ledge(other)) { obstructs(solid, other, face, pull) }
+  claim if result is not some(:blocker(_)) { is_clear(solid, face, pull) }
+  claim if result is none { is_clear_to_its_ends(solid, face, pull) }
 
   path = Sweep(solid.triangles[face], pull, solid.tolerance)
   proof solid.tree.rules_out_what_it_skips(solid.triangles, path.region)
@@ -88,4 +100,49 @@ pub spec fn is_clear(solid: Mesh, face: Int, pull: Vector) -> Bool {
     not blocks(solid, other, face, pull)
       or solid.tree.rules_out(solid.triangles, other, path.region)
   }
+}
+
+// Whether a face either blocks another, or is a ledge in its way.
+pub spec fn obstructs(solid: Mesh, other: Int, face: Int, pull: Vector) -> Bool {
+  0 <= face < solid.triangles.size
+    and 0 <= other < solid.triangles.size
+    and (blocks(solid, other, face, pull)
+      or is_ledge(solid, other, face, Sweep(solid.triangles[face], pull, solid.tolerance)))
+}
+
+// Whether the search finds no blocker, and so what that shows.
+pub spec fn is_free(solid: Mesh, face: Int, pull: Vector) -> Bool {
+  is_clear(solid, face, pull)
+    and avoids_ledges(solid, face, pull)
+    and find_blocker(solid, face, pull) is none
+}
+
+// Whether a face has no ledge in its way, unless it's obstructed the other way too.
+pub spec fn avoids_ledges(solid: Mesh, face: Int, pull: Vector) -> Bool {
+  is_clear_to_its_ends(solid, face, pull) or is_obstructed(solid, face, -pull)
+}
+
+pub spec fn is_obstructed(solid: Mesh, face: Int, pull: Vector) -> Bool {
+  any other in 0..solid.triangles.size { obstructs(solid, other, face, pull) }
+}
+
+// Ledges don't count here.
+pub spec fn is_blocked_both_ways(solid: Mesh, face: Int, axis: Vector) -> Bool {
+  (any other in 0..solid.triangles.size { blocks(solid, other, face, axis) })
+    and any other in 0..solid.triangles.size { blocks(solid, other, face, -axis) }
+}
+
+spec fn is_clear_to_its_ends(solid: Mesh, face: Int, pull: Vector) -> Bool {
+  if not (0 <= face < solid.triangles.size) { return false }
+
+  path = Sweep(solid.triangles[face], pull, solid.tolerance)
+  every other in 0..solid.triangles.size {
+    not obstructs(solid, other, face, pull)
+      or solid.tree.rules_out(solid.triangles, other, path.region)
+  }
+}
+
+// Whether the search finds nothing at all.
+spec fn is_open(solid: Mesh, face: Int, pull: Vector) -> Bool {
+  0 <= face < solid.triangles.size and find_obstacle(solid, face, pull) is none
 }

@@ -30,6 +30,7 @@ data Node { box: TurnedBox, start: Size, end: Size, next: Size }
 
 pub type BoxTree { nodes: List<Node>, order: List<Size> }
   claim is_subtree(@nodes, 0, 0, @order.size)
+  claim @order.all_distinct(face => face)
 
 // A triangle, and where it lies along the axis that its node is being split on. That's kept as a
 // float's `ordered_bits`, since `select_nth` isn't known to keep every item if they hold floats.

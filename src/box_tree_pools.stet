@@ -5,8 +5,13 @@ part of box_tree
 // Some of a tree's triangles, by their positions in its order. A position that's in the pool names
 // itself. Any other names a later one, with nothing of the pool in between.
 pub type Pool { next: List<Size> }
+  claim every slot, target in @next {
+    slot <= target < @next.size and every skipped in slot..target { @next[skipped] != skipped }
+  }
 
 pub fn BoxTree.pool_of(self, is_member: fn(Size) -> Bool) -> Pool {
+  claim @is_pool_of(result, is_member)
+
   next = List.filled_by(@order.size + 1, slot => {
     Size(if slot == @order.size or is_member(@order[slot]) { slot } else { slot + 1 })
   })
@@ -22,8 +27,24 @@ pub fn BoxTree.take_from(
   space: Region,
   matches: fn(Size) -> Bool,
 ) -> List<Size> {
+  require pool.next.size == @order.size + 1
+
+  claim pool.next.size == (old pool).next.size
+  claim @were_taken(result, old pool, pool)
+  claim every face in result { matches(face) }
+  claim every slot, face in @order {
+    if pool.has(slot) { not matches(face) or @skips_slot(slot, space) }
+  }
+
   var taken = List<Size>(), at = 0
   while at < @nodes.size {
+    invariant 0 <= at <= @nodes.size and pool.next.size == @order.size + 1
+    invariant @were_taken(taken, old pool, pool)
+    invariant every face in taken { matches(face) }
+    invariant every slot in 0..start_of(@nodes, at, @order.size) {
+      if pool.has(slot) { not matches(@order[slot]) or @skips_slot(slot, space) }
+    }
+
     node = @nodes[at]
     if pool.first_from(node.start) >= node.end or node.box.is_outside(space) {
       at = node.next
@@ -32,7 +53,14 @@ pub fn BoxTree.take_from(
 
     if node.end - node.start <= leaf_size {
       for slot in node.start..node.end {
-        if pool.next[slot] == slot and matches(@order[slot]) {
+        invariant pool.next.size == @order.size + 1
+        invariant @were_taken(taken, old pool, pool)
+        invariant every face in taken { matches(face) }
+        invariant every done in 0..slot {
+          if pool.has(done) { not matches(@order[done]) or @skips_slot(done, space) }
+        }
+
+        if pool.has(slot) and matches(@order[slot]) {
           pool.next[slot] = slot + 1
           taken.push(@order[slot])
         }
@@ -45,13 +73,45 @@ pub fn BoxTree.take_from(
   taken
 }
 
+fn Pool.has(self, slot: Size) -> Bool { @next[slot] == slot }
+
 // Returns the pool's first position that isn't before a slot, and shortens the way there.
 fn Pool.first_from(edit self, slot: Size) -> Size {
+  require slot < @next.size
+
+  claim @next.size == (old @next).size and result < @next.size
+  claim every any_slot in 0..@next.size { @has(any_slot) == (old self).has(any_slot) }
+  claim every skipped in slot..result { not @has(skipped) }
+
   var at = slot
-  while @next[at] != at {
+  while not @has(at) {
+    invariant @next.size == (old @next).size and at < @next.size
+    invariant every any_slot in 0..@next.size { @has(any_slot) == (old self).has(any_slot) }
+    invariant every skipped in slot..at { not @has(skipped) }
+
     @next[at] = @next[@next[at]]
     at = @next[at]
   }
 
   at
+}
+
+pub spec fn BoxTree.is_pool_of(self, pool: Pool, is_member: fn(Size) -> Bool) -> Bool {
+  pool.next.size == @order.size + 1
+    and every slot, face in @order { pool.has(slot) == is_member(face) }
+}
+
+// Whether the triangles are those that have left a pool, each listed once, and none has joined it.
+spec fn BoxTree.were_taken(self, taken: [Size], before: Pool, after: Pool) -> Bool {
+  before.next.size > @order.size
+    and after.next.size > @order.size
+    and taken.all_distinct(face => face)
+    and (every face in taken { @order.has(face) })
+    and every slot, face in @order {
+      if taken.has(face) {
+        before.has(slot) and not after.has(slot)
+      } else {
+        before.has(slot) == after.has(slot)
+      }
+    }
 }

@@ -34,7 +34,32 @@ pub data Assignment { half: Half, is_known_free: Bool }
 // Returns each face's half. The axis has a length of 1.
 pub fn assign(solid: Mesh, axis: Vector, min_draft: F64) -> List<Assignment> {
   claim result.size == solid.faces.size
-  claim every face, given in result { suits(given.half, solid, solid.host(face), axis, min_draft) }
+  claim every face, given in result {
+    given.is_known_free == is_free_wall(solid, solid.host(face), given.half, axis)
+  }
+
+  // A wall only leaves a half that suits it if it would lock there with one that's free.
+  claim every face, given in result {
+    suits(given.half, solid, solid.host(face), axis, min_draft)
+      or (is_wall(solid, solid.host(face), axis) and any leader, other in result {
+        other.is_known_free
+          and solid.hosts[leader] is none
+          and other.half == given.half
+          and locks.slides_over(solid, leader, solid.host(face), given.half, axis)
+      })
+  }
+
+  claim every face, one in result {
+    every other_face, other in result {
+      if one.is_known_free
+          and other.is_known_free
+          and solid.hosts[face] is none
+          and solid.hosts[other_face] is none {
+        other.half == one.half
+          or not locks.is_seen_to_slide_over(solid, face, other_face, one.half, axis)
+      }
+    }
+  }
 
   choices =
     parallel.filled_by(solid.faces.size, face => choose(solid, solid.host(face), axis, min_draft))
@@ -46,16 +71,37 @@ pub fn assign(solid: Mesh, axis: Vector, min_draft: F64) -> List<Assignment> {
   })
 
   unlocked = locks.undo(solid, settled, reasons, axis)
-  List.filled_by(unlocked.size, face => {
+  prove every face, reason in reasons { reason is none or is_wall(solid, face, axis) }
+  prove every face in 0..unlocked.size { solid.host(solid.host(face)) == solid.host(face) }
+  prove every face in 0..unlocked.size {
+    suits(settled[solid.host(face)], solid, solid.host(face), axis, min_draft)
+  }
+
+  assigned = List.filled_by(unlocked.size, face => {
     half = unlocked[solid.host(face)]
     Assignment { half, is_known_free: choices[face].is_known_free_in(half) }
   })
+
+  prove every face in 0..unlocked.size {
+    assigned[face].half == unlocked[solid.host(face)]
+      and locks.stays_free(face, reasons, settled, unlocked)
+        == (solid.hosts[face] is none and assigned[face].is_known_free)
+  }
+
+  assigned
 }
 
 fn choose(solid: Mesh, face: Size, axis: Vector, min_draft: F64) -> Choice {
   claim every half: Half {
     if result.half is none or result.half == half { suits(half, solid, face, axis, min_draft) }
   }
+
+  claim every half: Half {
+    result.is_known_free_in(half) == is_free_wall(solid, face, half, axis)
+  }
+
+  claim if result.reason is not none { is_wall(solid, face, axis) }
+  claim if result.reason == :way_out { result.half is not none }
 
   shape = solid.triangles[face]
   if not Shadow(shape, axis, solid.tolerance).is_wall {
@@ -64,6 +110,12 @@ fn choose(solid: Mesh, face: Size, axis: Vector, min_draft: F64) -> Choice {
 
   is_free_forward = blocking.find_blocker(solid, face, axis) is none
   is_free_backward = blocking.find_blocker(solid, face, -axis) is none
+  prove is_free_forward == is_free_wall(solid, face, :forward, axis)
+  prove is_free_backward == is_free_wall(solid, face, :backward, axis)
+  prove identical(-(-axis), axis)
+  prove is_free_forward or blocking.is_obstructed(solid, face, axis)
+  prove is_free_backward or blocking.is_obstructed(solid, face, -axis)
+  prove is_free_forward or is_free_backward or blocking.is_blocked_both_ways(solid, face, axis)
   if is_free_forward != is_free_backward {
     return Choice { half: forward_if(is_free_forward), reason: :way_out }
   }
@@ -130,14 +182,25 @@ pub spec fn suits(half: Half, solid: Mesh, face: Int, axis: Vector, min_draft: F
   if not (0 <= face < solid.faces.size) { return false }
 
   shape = solid.triangles[face]
-  if Shadow(shape, axis, solid.tolerance).is_wall {
+  if is_wall(solid, face, axis) {
     (own, other) = (half.pull(axis), half.opposite().pull(axis))
-    blocking.find_blocker(solid, face, other) is not none
+    blocking.is_blocked_both_ways(solid, face, axis)
       or (blocking.find_blocker(solid, face, own) is none
-        and (min_draft < min_deciding_draft
+        and (blocking.is_obstructed(solid, face, other)
+          or min_draft < min_deciding_draft
           or drafts.is_enough(drafts.of(shape.normal, own), min_draft)
           or not drafts.is_enough(drafts.of(shape.normal, other), min_draft)))
   } else {
     (half is :forward) == (shape.normal.dot(axis) > 0.0)
   }
+}
+
+pub spec fn is_free_wall(solid: Mesh, face: Int, half: Half, axis: Vector) -> Bool {
+  is_wall(solid, face, axis) and blocking.is_free(solid, face, half.pull(axis))
+}
+
+pub spec fn is_wall(solid: Mesh, face: Int, axis: Vector) -> Bool {
+  opaque
+
+  0 <= face < solid.faces.size and Shadow(solid.triangles[face], axis, solid.tolerance).is_wall
 }

@@ -4,6 +4,9 @@
 // of those were in the other half, the two would lock. So each wall brings them into its own half,
 // and they bring the faces that are ahead of them.
 
+part locks_rules
+
+import ./box_tree { Pool }
 import ./halves { Half }
 import ./lane { Lane }
 import ./mesh { Mesh }
@@ -14,20 +17,97 @@ pub type Reason = way_out | draft | border
 
 // Returns the halves, with just those walls moved that a lock forces. A face with no reason is left
 // out. A wall that's moved from its only way out is trapped, and then brings no others.
-pub fn undo(
-  solid: Mesh,
-  take halves: List<Half>,
-  take reasons: List<Reason?>,
-  axis: Vector,
-) -> List<Half> {
-  require halves.size == solid.faces.size, reasons.size == solid.faces.size
+pub fn undo(solid: Mesh, chosen: [Half], reasons: [Reason?], axis: Vector) -> List<Half> {
+  require chosen.size == solid.faces.size, reasons.size == solid.faces.size
 
-  for reason in Reason.all {
-    if not Half.all.all(half => has_unsettled(half, halves, reasons)) { break }
-    for half in Half.all { spread(half, reason, edit halves, edit reasons, solid, axis) }
+  claim result.size == solid.faces.size
+  claim every face in 0..result.size {
+    result[face] == chosen[face]
+      or (reasons[face] is not none and any leader in 0..result.size {
+        stays_free(leader, reasons, chosen, result)
+          and result[leader] == result[face]
+          and slides_over(solid, leader, face, result[face], axis)
+      })
+  }
+
+  claim every face in 0..result.size {
+    every other in 0..result.size {
+      if stays_free(face, reasons, chosen, result) and stays_free(other, reasons, chosen, result) {
+        result[other] == result[face]
+          or not is_seen_to_slide_over(solid, face, other, result[face], axis)
+      }
+    }
+  }
+
+  var halves = copy chosen, unsettled = copy reasons
+  while strongest_of(halves, unsettled) is some((reason, half)) {
+    invariant halves.size == chosen.size and unsettled.size == chosen.size
+    invariant every face in 0..halves.size {
+      if unsettled[face] is not none or reasons[face] is none {
+        halves[face] == chosen[face] and unsettled[face] == reasons[face]
+      }
+    }
+
+    invariant every face in 0..halves.size {
+      halves[face] == chosen[face] or any leader in 0..halves.size {
+        unsettled[leader] is none
+          and stays_free(leader, reasons, chosen, halves)
+          and halves[leader] == halves[face]
+          and slides_over(solid, leader, face, halves[face], axis)
+      }
+    }
+
+    // A wall that's settled has brought every other that it slides over.
+    invariant every face in 0..halves.size {
+      every other in 0..halves.size {
+        if unsettled[face] is none
+            and stays_free(face, reasons, chosen, halves)
+            and stays_free(other, reasons, chosen, halves)
+            and is_seen_to_slide_over(solid, face, other, halves[face], axis) {
+          unsettled[other] is none and halves[other] == halves[face]
+        }
+      }
+    }
+
+    spread(half, reason, edit halves, edit unsettled, solid, axis)
   }
 
   halves
+}
+
+// Returns the strongest reason that's left, and a half that a wall is in for it. It returns none
+// once the walls that have a reason are all in one half, since they can't lock then.
+fn strongest_of(halves: [Half], reasons: [Reason?]) -> (Reason, Half)? {
+  require halves.size == reasons.size
+
+  claim if result is none {
+    every face in 0..halves.size {
+      every other in 0..halves.size {
+        reasons[face] is none or reasons[other] is none or halves[face] == halves[other]
+      }
+    }
+  }
+
+  forward = try strongest_in(:forward, halves, reasons)
+  backward = try strongest_in(:backward, halves, reasons)
+  if Int(forward) <= Int(backward) { (forward, :forward) } else { (backward, :backward) }
+}
+
+fn strongest_in(half: Half, halves: [Half], reasons: [Reason?]) -> Reason? {
+  require halves.size == reasons.size
+
+  claim if result is none {
+    every face in 0..halves.size { reasons[face] is none or halves[face] != half }
+  }
+
+  var strongest: Reason? = none
+  for face, reason in reasons {
+    if halves[face] == half and reason is some(own) and Int(own) <= Int(strongest else own) {
+      strongest = own
+    }
+  }
+
+  strongest
 }
 
 // Spreads a half from the walls that are in it for some reason. Each wall that this settles loses
@@ -40,44 +120,120 @@ fn spread(
   solid: Mesh,
   axis: Vector,
 ) {
+  require halves.size == solid.faces.size, reasons.size == solid.faces.size
+
+  claim were_settled_in(half, old halves, old reasons, halves, reasons)
+  claim every face in 0..halves.size {
+    halves[face] == (old halves)[face] or any leader in 0..halves.size {
+      leads(leader, old halves, old reasons, halves, reasons)
+        and slides_over(solid, leader, face, half, axis)
+    }
+  }
+
+  claim every face in 0..halves.size {
+    if leads(face, old halves, old reasons, halves, reasons) {
+      has_brought_all(face, half, reasons, solid, axis)
+    }
+  }
+
   var leaders = List<Size>()
   for face in 0..halves.size {
+    invariant were_settled_in(half, old halves, old reasons, halves, reasons)
+    invariant every leader in leaders { leads(leader, old halves, old reasons, halves, reasons) }
+    invariant every done in 0..halves.size {
+      if leads(done, old halves, old reasons, halves, reasons) { leaders.has(done) }
+    }
+
     if halves[face] == half and reasons[face] == reason {
       leaders.push(face)
       reasons[face] = none
     }
   }
 
-  if leaders.is_empty() { return }
-
-  pull = half.pull(axis)
-  var unsettled = solid.tree.pool_of(face => reasons[face] is not none)
+  var pool = solid.tree.pool_of(face => reasons[face] is not none)
   while leaders.pop() is some(leader) {
-    path = lane_of(solid, leader, pull)
-
-    // Asking both faces gives each half the same answer about a pair, whatever the rounding.
-    followers = solid.tree.take_from(edit unsettled, path.region, other => {
-      path.runs_over(solid.triangles[other])
-        and lane_of(solid, other, -pull).runs_over(solid.triangles[leader])
-    })
-
-    for face in followers {
-      if reasons[face] != :way_out { leaders.push(face) }
-      halves[face] = half
-      reasons[face] = none
+    invariant were_settled_in(half, old halves, old reasons, halves, reasons)
+    invariant solid.tree.is_pool_of(pool, face => reasons[face] is not none)
+    invariant every waiting in leaders { leads(waiting, old halves, old reasons, halves, reasons) }
+    invariant every face in 0..halves.size {
+      halves[face] == (old halves)[face] or any done in 0..halves.size {
+        leads(done, old halves, old reasons, halves, reasons)
+          and slides_over(solid, done, face, half, axis)
+      }
     }
+
+    invariant every face in 0..halves.size {
+      if leads(face, old halves, old reasons, halves, reasons) {
+        leaders.has(face) or has_brought_all(face, half, reasons, solid, axis)
+      }
+    }
+
+    leaders += bring_followers(leader, half, edit pool, edit halves, edit reasons, solid, axis)
   }
 }
 
-// Nothing more can lock unless each half still has such a wall.
-fn has_unsettled(half: Half, halves: [Half], reasons: [Reason?]) -> Bool {
-  for face, reason in reasons {
-    if reason is not none and halves[face] == half { return true }
+// Settles the walls of the pool that a leader's half slides over, and returns those that aren't
+// trapped by that.
+fn bring_followers(
+  leader: Size,
+  half: Half,
+  edit pool: Pool,
+  edit halves: [Half],
+  edit reasons: [Reason?],
+  solid: Mesh,
+  axis: Vector,
+) -> List<Size> {
+  require halves.size == solid.faces.size, reasons.size == solid.faces.size, leader < halves.size
+  proved require solid.tree.is_pool_of(pool, face => reasons[face] is not none)
+
+  claim solid.tree.is_pool_of(pool, face => reasons[face] is not none)
+  claim were_settled_in(half, old halves, old reasons, halves, reasons)
+  claim has_brought_all(leader, half, reasons, solid, axis)
+  claim every face in result { face < halves.size }
+  claim every face in 0..halves.size {
+    (reasons[face] == (old reasons)[face] or slides_over(solid, leader, face, half, axis))
+      and result.has(face) == leads(face, old halves, old reasons, halves, reasons)
   }
 
-  false
+  path = lane_of(solid, leader, half, axis)
+  proof solid.tree.rules_out_what_it_skips(solid.triangles, path.region)
+
+  // Asking both faces gives each half the same answer about a pair, whatever the rounding.
+  followers = solid.tree.take_from(edit pool, path.region, other => {
+    path.runs_over(solid.triangles[other])
+      and lane_of(solid, other, half.opposite(), axis).runs_over(solid.triangles[leader])
+  })
+
+  prove every face in followers {
+    face < reasons.size
+      and reasons[face] is not none
+      and slides_over(solid, leader, face, half, axis)
+  }
+
+  prove solid.tree.is_pool_of(pool, face => reasons[face] is not none and not followers.has(face))
+  prove every face, reason in reasons {
+    reason is none
+      or followers.has(face)
+      or not is_seen_to_slide_over(solid, leader, face, half, axis)
+  }
+
+  free = followers.filter(face => reasons[face] != :way_out or halves[face] == half)
+  for done, face in followers {
+    invariant every other in 0..halves.size {
+      if followers[..done].has(other) {
+        halves[other] == half and reasons[other] is none
+      } else {
+        halves[other] == (old halves)[other] and reasons[other] == (old reasons)[other]
+      }
+    }
+
+    halves[face] = half
+    reasons[face] = none
+  }
+
+  free
 }
 
-fn lane_of(solid: Mesh, wall: Size, pull: Vector) -> Lane {
-  Lane(solid.triangles[wall], pull, solid.tolerance)
+fn lane_of(solid: Mesh, wall: Size, half: Half, axis: Vector) -> Lane {
+  Lane(solid.triangles[wall], half.pull(axis), solid.tolerance)
 }

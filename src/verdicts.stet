@@ -4,6 +4,7 @@ import parallel
 import ./blocking
 import ./drafts
 import ./halves { Assignment, Half }
+import ./locks
 import ./mesh { Mesh }
 import ./triangle { Vector }
 
@@ -32,10 +33,32 @@ pub fn judge_all(solid: Mesh, axis: Vector, min_draft: F64) -> List<Verdict> {
   claim every face, verdict in result { is_justified(solid, face, verdict, axis, min_draft) }
   claim every face, verdict in result {
     halves.suits(verdict.half, solid, solid.host(face), axis, min_draft)
+      or (halves.is_wall(solid, solid.host(face), axis) and any leader, other in result {
+        is_free_wall(solid, leader, other, axis)
+          and other.half == verdict.half
+          and locks.slides_over(solid, leader, solid.host(face), verdict.half, axis)
+      })
+  }
+
+  claim every face, one in result {
+    every other_face, other in result {
+      if is_free_wall(solid, face, one, axis) and is_free_wall(solid, other_face, other, axis) {
+        other.half == one.half
+          or not locks.is_seen_to_slide_over(solid, face, other_face, one.half, axis)
+      }
+    }
   }
 
   assigned = halves.assign(solid, axis, min_draft)
-  parallel.filled_by(assigned.size, face => judge(solid, face, assigned[face], axis, min_draft))
+  judged =
+    parallel.filled_by(assigned.size, face => judge(solid, face, assigned[face], axis, min_draft))
+  prove judged.size == assigned.size and every face, given in assigned {
+    judged[face].half == given.half
+      and is_free_wall(solid, face, judged[face], axis)
+        == (given.is_known_free and solid.hosts[face] is none)
+  }
+
+  judged
 }
 
 pub fn swap_halves(faces: [Verdict]) -> List<Verdict> {
@@ -43,10 +66,16 @@ pub fn swap_halves(faces: [Verdict]) -> List<Verdict> {
 }
 
 fn judge(solid: Mesh, face: Size, given: Assignment, axis: Vector, min_draft: F64) -> Verdict {
+  proved require given.is_known_free
+    == halves.is_free_wall(solid, solid.host(face), given.half, axis)
+
   claim result.half == given.half
   claim is_justified(solid, face, result, axis, min_draft)
+  claim is_free_wall(solid, face, result, axis)
+    == (given.is_known_free and solid.hosts[face] is none)
 
   pull = given.half.pull(axis)
+  prove if given.is_known_free and solid.hosts[face] is none { blocking.is_free(solid, face, pull) }
   draft = drafts.of(solid.triangles[solid.host(face)].normal, pull)
   class: Class = if solid.hosts[face] is not none {
     :sliver
@@ -75,10 +104,14 @@ pub spec fn is_justified(
   pull = verdict.half.pull(axis)
   has_draft = verdict.draft >= min_draft - min(min_draft, 1.0) / 1000.0
   identical(verdict.draft, drafts.of(solid.triangles[face].normal, pull)) and match verdict.class {
-    :releases => blocking.is_clear(solid, face, pull) and has_draft
-    :short_of_draft => blocking.is_clear(solid, face, pull) and not has_draft
-    :trapped(blocker) => blocking.blocks(solid, blocker, face, pull)
+    :releases => blocking.is_free(solid, face, pull) and has_draft
+    :short_of_draft => blocking.is_free(solid, face, pull) and not has_draft
+    :trapped(blocker) => blocking.obstructs(solid, blocker, face, pull)
       and blocking.find_blocker(solid, face, pull) == blocker
     :sliver => false
   }
+}
+
+pub spec fn is_free_wall(solid: Mesh, face: Int, verdict: Verdict, axis: Vector) -> Bool {
+  halves.is_wall(solid, face, axis) and verdict.class is :releases | :short_of_draft
 }

@@ -1,0 +1,81 @@
+// The terms in which the claims on locks are stated.
+
+part of locks
+
+// Whether a half slides over another face of the same wall, as it's pulled off this one.
+pub spec fn slides_over(solid: Mesh, face: Int, other: Int, half: Half, axis: Vector) -> Bool {
+  opaque
+
+  0 <= face < solid.triangles.size
+    and 0 <= other < solid.triangles.size
+    and lane_of(solid, face, half, axis).runs_over(solid.triangles[other])
+    and lane_of(solid, other, half.opposite(), axis).runs_over(solid.triangles[face])
+}
+
+// The same, unless either face is in a box that tests as outside the other's lane.
+pub spec fn is_seen_to_slide_over(
+  solid: Mesh,
+  face: Int,
+  other: Int,
+  half: Half,
+  axis: Vector,
+) -> Bool {
+  opaque
+
+  slides_over(solid, face, other, half, axis)
+    and not solid.tree.rules_out(solid.triangles, other, lane_of(solid, face, half, axis).region)
+    and not solid.tree.rules_out(
+      solid.triangles,
+      face,
+      lane_of(solid, other, half.opposite(), axis).region,
+    )
+}
+
+// Whether a face had a reason, and hasn't been moved from its only way out.
+pub spec fn stays_free(face: Int, reasons: [Reason?], before: [Half], after: [Half]) -> Bool {
+  0 <= face < min(reasons.size, min(before.size, after.size))
+    and reasons[face] is some(reason)
+    and (reason is not :way_out or after[face] == before[face])
+}
+
+// Whether the only change is that some walls have lost their reasons, and are now in one half.
+spec fn were_settled_in(
+  half: Half,
+  old_halves: [Half],
+  old_reasons: [Reason?],
+  halves: [Half],
+  reasons: [Reason?],
+) -> Bool {
+  old_halves.size == halves.size
+    and old_reasons.size == halves.size
+    and reasons.size == halves.size
+    and every face in 0..halves.size {
+      (halves[face] == old_halves[face] and reasons[face] == old_reasons[face])
+        or (old_reasons[face] is not none and reasons[face] is none and halves[face] == half)
+    }
+}
+
+// Whether a wall has been settled without being trapped.
+spec fn leads(
+  face: Int,
+  old_halves: [Half],
+  old_reasons: [Reason?],
+  halves: [Half],
+  reasons: [Reason?],
+) -> Bool {
+  stays_free(face, old_reasons, old_halves, halves)
+    and face < reasons.size
+    and reasons[face] is none
+}
+
+spec fn has_brought_all(
+  leader: Int,
+  half: Half,
+  reasons: [Reason?],
+  solid: Mesh,
+  axis: Vector,
+) -> Bool {
+  every other, reason in reasons {
+    reason is none or not is_seen_to_slide_over(solid, leader, other, half, axis)
+  }
+}
