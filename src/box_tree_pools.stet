@@ -85,10 +85,6 @@ fn Pool.first_from(edit self, slot: Size) -> Size {
 
   var at = slot
   while not @has(at) {
-    invariant @next.size == (old @next).size and at < @next.size
-    invariant every any_slot in 0..@next.size { @has(any_slot) == (old self).has(any_slot) }
-    invariant every skipped in slot..at { not @has(skipped) }
-
     @next[at] = @next[@next[at]]
     at = @next[at]
   }

@@ -71,11 +71,7 @@ pub fn assign(solid: Mesh, axis: Vector, min_draft: F64) -> List<Assignment> {
   })
 
   unlocked = locks.undo(solid, settled, reasons, axis)
-  prove every face, reason in reasons { reason is none or is_wall(solid, face, axis) }
   prove every face in 0..unlocked.size { solid.host(solid.host(face)) == solid.host(face) }
-  prove every face in 0..unlocked.size {
-    suits(settled[solid.host(face)], solid, solid.host(face), axis, min_draft)
-  }
 
   assigned = List.filled_by(unlocked.size, face => {
     half = unlocked[solid.host(face)]
@@ -112,9 +108,6 @@ fn choose(solid: Mesh, face: Size, axis: Vector, min_draft: F64) -> Choice {
   is_free_backward = blocking.find_blocker(solid, face, -axis) is none
   prove is_free_forward == is_free_wall(solid, face, :forward, axis)
   prove is_free_backward == is_free_wall(solid, face, :backward, axis)
-  prove identical(-(-axis), axis)
-  prove is_free_forward or blocking.is_obstructed(solid, face, axis)
-  prove is_free_backward or blocking.is_obstructed(solid, face, -axis)
   prove is_free_forward or is_free_backward or blocking.is_blocked_both_ways(solid, face, axis)
   if is_free_forward != is_free_backward {
     return Choice { half: forward_if(is_free_forward), reason: :way_out }

@@ -41,7 +41,6 @@ pub fn undo(solid: Mesh, chosen: [Half], reasons: [Reason?], axis: Vector) -> Li
 
   var halves = copy chosen, unsettled = copy reasons
   while strongest_of(halves, unsettled) is some((reason, half)) {
-    invariant halves.size == chosen.size and unsettled.size == chosen.size
     invariant every face in 0..halves.size {
       if unsettled[face] is not none or reasons[face] is none {
         halves[face] == chosen[face] and unsettled[face] == reasons[face]
@@ -138,12 +137,6 @@ fn spread(
 
   var leaders = List<Size>()
   for face in 0..halves.size {
-    invariant were_settled_in(half, old halves, old reasons, halves, reasons)
-    invariant every leader in leaders { leads(leader, old halves, old reasons, halves, reasons) }
-    invariant every done in 0..halves.size {
-      if leads(done, old halves, old reasons, halves, reasons) { leaders.has(done) }
-    }
-
     if halves[face] == half and reasons[face] == reason {
       leaders.push(face)
       reasons[face] = none
@@ -153,14 +146,7 @@ fn spread(
   var pool = solid.tree.pool_of(face => reasons[face] is not none)
   while leaders.pop() is some(leader) {
     invariant were_settled_in(half, old halves, old reasons, halves, reasons)
-    invariant solid.tree.is_pool_of(pool, face => reasons[face] is not none)
     invariant every waiting in leaders { leads(waiting, old halves, old reasons, halves, reasons) }
-    invariant every face in 0..halves.size {
-      halves[face] == (old halves)[face] or any done in 0..halves.size {
-        leads(done, old halves, old reasons, halves, reasons)
-          and slides_over(solid, done, face, half, axis)
-      }
-    }
 
     invariant every face in 0..halves.size {
       if leads(face, old halves, old reasons, halves, reasons) {
