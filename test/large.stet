@@ -1,6 +1,6 @@
 // Runs large meshes through the package, and prints how long each takes.
 
-import demold { Mesh }
+import demold { Face, Mesh, Vector }
 import math { tau }
 import vectors { vec3 }
 import ../demo/shapes
@@ -19,6 +19,9 @@ fn main() {
   try_part("a ring of small faces", shapes.turned(circle, 1000), 0.0, 500_000)
   try_part("a tube of small, upright faces", shapes.turned(tube, 1000), 0.0, 500_000)
   try_part("a cup of long, thin faces", shapes.cup(2.0, 2000), 2.0, 6000)
+  try_wall("a slanting grid with one bump", [(10, 250)], should_pass: true)
+  try_wall("the same with bumps that lock", [(10, 250), (490, 250), (250, 10)], should_pass: false)
+  try_hollow(circle)
 }
 
 // Each part has to pass along z. Along x, just the faces that look toward its axis are trapped.
@@ -31,4 +34,46 @@ fn try_part(part: Str, mesh: Mesh, min_draft: F64, inner_faces: Size) {
   if not ranked[0].passes() or ranked[0].direction.z != 1.0 or trapped != inner_faces {
     fail WrongAnswer { part }
   }
+}
+
+// An upright wall that's the base of a pyramid. None of its edges runs along z, so each bump ties a
+// widening wedge of faces to each half.
+fn try_wall(part: Str, bumps: [(Int, Int)], should_pass: Bool) {
+  side = 500
+  var vertices = List<Vector>(), faces = List<Face>()
+  for i in 0..=side {
+    for j in 0..=side {
+      x = if bumps.has((i, j)) { 3.0 } else { 0.0 }
+      vertices.push(vec3(x, F64(i) + 0.37 * F64(j), F64(j) + 0.21 * F64(i)))
+    }
+  }
+
+  (apex, row) = (vertices.size, side + 1)
+  vertices.push(vec3(-350.0, 340.0, 300.0))
+  for i in 0..side {
+    for at in i * row..i * row + side {
+      faces += [[at, at + row, at + row + 1], [at, at + row + 1, at + 1]]
+    }
+
+    faces += [[(i + 1) * row, i * row, apex], [i * row + side, (i + 1) * row + side, apex]]
+    faces += [[i, i + 1, apex], [side * row + i + 1, side * row + i, apex]]
+  }
+
+  mesh = Mesh.new(vertices, faces)
+  start = Clock.monotonic()
+  report = demold.analyze(mesh, vec3(0.0, 0.0, 1.0), 0.0)
+  Console.print("{part}: {faces.size} faces, one direction in {Clock.monotonic() - start}")
+  if report.passes() != should_pass { fail WrongAnswer { part } }
+}
+
+// Every face of a hollow has to be checked, since any of them could stick out.
+fn try_hollow(circle: [(F64, F64)]) {
+  ring = shapes.turned(circle, 500)
+  core = shapes.turned(circle.map(((radius, z)) => (3.0 + 0.9 * radius, 0.9 * z)), 500)
+  first = ring.vertices.size
+  faces = ring.faces + core.faces.map(([a, b, c]) => [first + a, first + c, first + b])
+
+  start = Clock.monotonic()
+  _ = Mesh.new(ring.vertices + core.vertices, faces)
+  Console.print("a hollow ring: {faces.size} faces, prepared in {Clock.monotonic() - start}")
 }
