@@ -1,7 +1,11 @@
 # Notes
 
 ## Open questions about the spec
-None.
+- **Should a ledge trap a wall that isn't clear the other way either?** It doesn't, as the owner
+  allows. So a part with a narrow boss at each end of one face can pass and still stick, against
+  rule 4. Sharp inside corners are now told apart from ledges, so they needn't stand in the way.
+- **Should a ledge be able to fail a direction through a lock?** It can, since it ties a wall to the
+  other half as any blocker does. The alternative passes a part whose ledge would be torn off.
 
 ## Rules that must always hold
 1. Every face gets exactly one class and one half for each direction.
@@ -25,7 +29,7 @@ None.
 - Connected walls that could go in either half stay together, in the half that they share more of
   their border with.
 - Avoiding a lock outranks both of those, so it can leave a low, tapered wall short of draft.
-- A ledge that picks a wall's half outranks its draft, and ties it to that half as any blocker does.
+- A ledge that picks a wall's half outranks its draft, so it can too.
 - Where a lock can't be avoided, the walls at one end of it are trapped, and those between aren't.
   A wall that's blocked both ways takes no part in a lock.
 - The blocker that's named is any face in the way, and needn't be the nearest.

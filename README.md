@@ -89,11 +89,12 @@ it) and its `class`:
   tolerance may count either way. A solid that's wholly buried is taken for a hollow that's wound
   the wrong way, and is refused, unless each of its faces is thinner than the tolerance or has
   another against its middle. The same exception lets in a hollow that's wholly inside another.
-  Shells that share an edge may be checked as one, if their faces are mixed in the list.
+  Shells that share an edge may be checked as one, if their faces are mixed in the list. Hollows
+  that overlap, and whose volumes add up to exactly the solids', are refused as having no volume.
 - **A shell mustn't pass through itself.** That isn't checked.
-- On four cores, a million small faces take under a second to prepare, and about as long for each
-  direction, or up to 8 s along a round wall. Long, thin faces cost more: a cone with 50,000 sides
-  took 8 s.
+- On four cores, a million small faces take under a second to prepare, or about 2 s if they're a
+  hollow's. Each direction takes about a second, or up to 15 s if most of the faces are walls. Long,
+  thin faces cost more: a cone with 50,000 sides took 8 s.
 
 ## What's proved
 These hold for every call that returns. The proofs stop at the floating-point geometry, which the
