@@ -1,6 +1,5 @@
 // A convex region of space, which is what lies on the inner side of six planes.
 
-import arrays
 import vectors { vec3 }
 import ./triangle { Triangle, Vector }
 
@@ -23,7 +22,16 @@ pub fn Plane.depth(self, point: Vector) -> F64 { @normal.dot(point) - @offset }
 // Returns the cube that reaches some distance from a point, along each axis.
 pub fn Region.cube(center: Vector, reach: F64) -> Region {
   [x, y, z] = [vec3(1.0, 0.0, 0.0), vec3(0.0, 1.0, 0.0), vec3(0.0, 0.0, 1.0)]
-  Region { planes: arrays.map([x, -x, y, -y, z, -z], inward => Plane.past(center, inward, -reach)) }
+  Region {
+    planes: [
+      Plane.past(center, x, -reach),
+      Plane.past(center, -x, -reach),
+      Plane.past(center, y, -reach),
+      Plane.past(center, -y, -reach),
+      Plane.past(center, z, -reach),
+      Plane.past(center, -z, -reach),
+    ],
+  }
 }
 
 // Whether any of the triangle is in the region.

@@ -4,10 +4,9 @@
 // but nothing ties one shell to another. So this counts how many layers of solid lie just in front
 // of a shell's surface. Where shells overlap, that changes from one part of a face to the next.
 
-import arrays
 import graph { UnionFind }
 import parallel
-import vectors { vec2, vec3 }
+import vectors { Vec2, vec2, vec3 }
 import ./box_tree { BoxTree }
 import ./crossings
 import ./region { Plane, Region }
@@ -197,13 +196,19 @@ fn Assembly.layers_at(self, start: Vector, shape: Triangle, counts: fn(Size) -> 
 // is square to two axes, in whose plane rounding can't put it on the wrong side of an edge. So it
 // neither slips between two faces, nor hits a speck of one that's off to the side.
 fn crossing(shape: Triangle, start: Vector, across: Vector, upward: Vector) -> Int {
-  [a, b, c] = arrays.map(
-    shape.corners,
-    corner => vec2((corner - start).dot(across), (corner - start).dot(upward)),
-  )
+  [p, q, r] = shape.corners
+  [a, b, c] = [
+    flattened(p - start, across, upward),
+    flattened(q - start, across, upward),
+    flattened(r - start, across, upward),
+  ]
   sides = [a.cross(b), b.cross(c), c.cross(a)]
   ahead = shape.normal.dot(shape.corners[0] - start)
   if sides.all(side => side > 0.0) and ahead > 0.0 { return 1 }
   if sides.all(side => side < 0.0) and ahead < 0.0 { return -1 }
   0
+}
+
+fn flattened(point: Vector, across: Vector, upward: Vector) -> Vec2<F64> {
+  vec2(point.dot(across), point.dot(upward))
 }

@@ -1,7 +1,6 @@
 // Compares the check of shells with a model, on boxes that are sunk into each other. Their corners
 // are whole numbers, so the model can look at the cells on each side of every square of a surface.
 
-import arrays
 import demold { Face, Mesh, Vector }
 import random { Rng }
 import vectors { vec3 }
@@ -59,10 +58,10 @@ fn belongs(block: Block, others: [Block]) -> Bool {
 
 // Touching such a cell at all, even at a corner, is within the tolerance of belonging.
 fn may_belong(block: Block, others: [Block]) -> Bool {
-  grown = Block {
-    ..block,
-    low: arrays.map(block.low, at => at - 1),
-    high: arrays.map(block.high, at => at + 1),
+  var grown = block
+  for axis in 0..3 {
+    grown.low[axis] -= 1
+    grown.high[axis] += 1
   }
 
   (block.squares() + grown.squares()).any(((inside, _)) => block.suits(inside, others))
