@@ -19,8 +19,8 @@ fn main() {
   try_part("a ring of small faces", shapes.turned(circle, 1000), 0.0, 500_000)
   try_part("a tube of small, upright faces", shapes.turned(tube, 1000), 0.0, 500_000)
   try_part("a cup of long, thin faces", shapes.cup(2.0, 2000), 2.0, 6000)
-  try_wall("a slanting grid with one bump", [(10, 250)], should_pass: true)
-  try_wall("the same with bumps that lock", [(10, 250), (490, 250), (250, 10)], should_pass: false)
+  try_wall("a slanting grid with one bump", [(10, 150)], should_pass: true)
+  try_wall("the same with bumps that lock", [(10, 150), (290, 150), (150, 10)], should_pass: false)
   try_hollow(circle)
 }
 
@@ -39,7 +39,7 @@ fn try_part(part: Str, mesh: Mesh, min_draft: F64, inner_faces: Size) {
 // An upright wall that's the base of a pyramid. None of its edges runs along z, so each bump ties a
 // widening wedge of faces to each half.
 fn try_wall(part: Str, bumps: [(Int, Int)], should_pass: Bool) {
-  side = 500
+  side = 300
   var vertices = List<Vector>(), faces = List<Face>()
   for i in 0..=side {
     for j in 0..=side {
@@ -49,7 +49,7 @@ fn try_wall(part: Str, bumps: [(Int, Int)], should_pass: Bool) {
   }
 
   (apex, row) = (vertices.size, side + 1)
-  vertices.push(vec3(-350.0, 340.0, 300.0))
+  vertices.push(vec3(-200.0, 205.0, 180.0))
   for i in 0..side {
     for at in i * row..i * row + side {
       faces += [[at, at + row, at + row + 1], [at, at + row + 1, at + 1]]

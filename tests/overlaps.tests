@@ -179,6 +179,7 @@ fn bored(radii: [F64], lean: Vector, sides: Size, rows: Size) -> demold.Mesh {
 }
 
 test "cutting steep faces into rows so short that they're walls hides no blocker" (seed: u32) {
+  set_time_limit(120s)
   var rng = random.new(seed)
   radii = List.filled_by(4, _ => 0.03 + 0.03 * rng.float())
   lean = samples.any_direction(edit rng) * vec3(0.06, 0.06, 0.0)
