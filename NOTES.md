@@ -1,11 +1,12 @@
 # Notes
 
 ## Open questions about the spec
-- **Should a ledge trap a wall that isn't clear the other way either?** It doesn't, as the owner
-  allows. So a part with a narrow boss at each end of one face can pass and still stick, against
-  rule 4. Sharp inside corners are now told apart from ledges, so they needn't stand in the way.
-- **Should a ledge be able to fail a direction through a lock?** It can, since it ties a wall to the
-  other half as any blocker does. The alternative passes a part whose ledge would be torn off.
+- **Should a side action also take a wall that it only brushes?** One that takes the back of a
+  recess moves along the recess's sides. It doesn't take a side that isn't trapped, unless that's
+  straight ahead of one of its own faces on the same wall, which is how the ticket words sliding.
+- **Which pull of a pair should get a face that both could take?** The one that gives the minimum
+  draft to it and to all that's ahead of it, or else the direction as it was given. Another share
+  might give a shorter outline, or leave a later undercut a way out.
 
 ## Rules that must always hold
 1. Every face gets exactly one class and one half for each direction.
@@ -17,19 +18,26 @@
 6. The parting edges are exactly the edges where the halves meet, and they join into closed loops.
 7. When a direction passes, its two halves can be pulled apart without running into each other.
 8. A part isn't refused just because its shells overlap.
+9. When a plan passes, each side action can be drawn out without running into the part or sliding
+   over a face that isn't its own, and then the halves can be opened.
+10. Each trapped face is in exactly one undercut, and every face ends in exactly one half or side
+    action.
+11. Reversing the main direction swaps the halves, and changes no undercut or side action.
+12. A plan passes exactly when no face is still trapped or short of draft.
 
 ## Other rules
 - A face that isn't a wall goes to the half that it looks toward, even if it's trapped. So a
   direction that fails can have extra parting loops around its undercuts.
-- A wall goes to the half that it can slide out of. It's trapped if it's blocked both ways, even at
-  different ends, where a mold could split it.
+- A wall goes to the half that it can slide out of. It's trapped if it has a blocker or a ledge
+  each way, even at different ends, where a mold could split it.
 - A face that's both trapped and short of draft is trapped.
 - A wall that's as free in one half as in the other goes to the one in which it has the minimum
   draft. That doesn't apply to a minimum under 0.001°, which rounding alone could meet.
 - Connected walls that could go in either half stay together, in the half that they share more of
   their border with.
 - Avoiding a lock outranks both of those, so it can leave a low, tapered wall short of draft.
-- A ledge that picks a wall's half outranks its draft, so it can too.
+- A ledge that picks a wall's half outranks its draft, so it can too. It ties the wall to that half
+  as any blocker does, so it can fail a direction through a lock.
 - Where a lock can't be avoided, the walls at one end of it are trapped, and those between aren't.
   A wall that's blocked both ways takes no part in a lock.
 - The blocker that's named is any face in the way, and needn't be the nearest.
@@ -43,3 +51,14 @@
   across is refused as having no volume, since an area would round to 0.
 - Areas tie only if they're exactly equal, so rounding may order the directions of a symmetric part.
 - One bad direction fails the whole ranking. With no directions, the ranking is empty.
+- A ledge stops a side action, as any blocker does.
+- Trapped faces that share an edge are in one undercut, even if four or more faces share it. Those
+  that only meet at a corner aren't, even if the same sliver touches both.
+- An undercut lists no slivers. A side action lists those that go with its faces, and counts their
+  area.
+- Undercuts tie only if their areas are exactly equal.
+- A way's draft is judged on all the faces that it needs, even those that its pull already has.
+- Other undercuts' side actions may slide over a stuck undercut, and take its faces. It's still
+  listed as stuck, but those faces are no longer trapped.
+- A side direction may be the main one, or repeat another, which adds no side action. One bad side
+  direction fails the whole plan, even if there's no undercut.
