@@ -65,9 +65,8 @@ it) and its `class`:
   tolerance. What's in its way within 100 tolerances of either end of the face, or within a quarter
   of the face's length if that's less, is only a ledge. This keeps the walls of a sharp inside corner
   from trapping each other.
-- A ledge sends a wall to the other half if it's clear there. **If it isn't, the ledge is ignored.**
-  So is one that reaches under 2 tolerances in from the face's end, or is in the tip of a corner
-  where the walls are under 3 tolerances apart.
+- A ledge counts as any blocker does. It's ignored if it reaches under 2 tolerances in from the
+  face's end, or is in the tip of a corner where the walls are under 3 tolerances apart.
 - A wall that has another facing it within 3 tolerances is in a crack, and the walls that face it
   don't block it.
 - A draft may fall short by a thousandth of the minimum, up to 0.001°, so that a wall that was drawn
@@ -107,16 +106,15 @@ next section lists.
   way of its half, or is a ledge there.
 - If a face releases or is only short of draft, every other face either fails that overlap test, or
   is in a box that was built around it and that the box test puts outside the mold's path. So the
-  search loses no face in any other way. The same goes for ledges, unless the test finds a blocker
-  or a ledge in the other half too.
+  search loses no face in any other way. The same goes for ledges.
 - No two walls that release or are only short of draft lock each other, as the package's test for
   one face lying ahead of another has it, unless one is in a box that tests as outside the other's
   path. That holds whether or not the direction passes.
 - A face that's called a sliver isn't wider than the tolerance, as the package measures it.
 - Slivers aside, a face that isn't a wall goes to the half that its normal looks toward.
-- A wall is only trapped if the overlap test finds it blocked both ways, ledges aside, or if in the
-  other half it would lock with a wall that isn't trapped. At a minimum of 0.001° or more, it's only
-  short of draft if the other half has a blocker, a ledge, too little draft or such a lock.
+- A wall is only trapped if the overlap test finds a blocker or a ledge each way, or if in the other
+  half it would lock with a wall that isn't trapped. At a minimum of 0.001° or more, it's only short
+  of draft if the other half has a blocker, a ledge, too little draft or such a lock.
 - A direction passes exactly when no face is marked as trapped or short of draft, and those are the
   faces that `problem_faces()` lists. If it passes, the draft that's reported for each face but a
   sliver meets the minimum, less the allowance above.

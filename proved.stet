@@ -55,21 +55,6 @@ pub proof fn a_part_that_passes_has_nothing_in_its_way(
   }
 }
 
-// The same harm, for a ledge that's too near the end of a wall's face to trap it.
-pub proof fn a_wall_only_meets_a_ledge_if_the_other_half_is_no_better(
-  mesh: Mesh,
-  direction: Vector,
-  min_draft: F64,
-) {
-  claim if demold.analyze(mesh, direction, min_draft) returns report {
-    axis.of(direction) is some(line) and every face, verdict in report.faces {
-      if verdict.class is :releases | :short_of_draft {
-        blocking.avoids_ledges(mesh, face, pull_of(verdict.half, direction, line))
-      }
-    }
-  }
-}
-
 // The harm to rule out is that someone cuts a mold whose halves can't be pulled apart.
 pub proof fn the_halves_never_lock(mesh: Mesh, direction: Vector, min_draft: F64) {
   claim if demold.analyze(mesh, direction, min_draft) returns report {

@@ -30,9 +30,9 @@ test "the same goes for walls, needles and slivers, at any place, size and toler
       faces = List.filled_by(solid.faces.size, other => other)
       blockers = faces.filter(other => is_in_the_way(solid, other, face, path))
       ledges = faces.filter(other => is_ledge(solid, other, face, path))
-      obstacle = find_obstacle(solid, face, pull)
-      expect (obstacle is some(:blocker(_))) == not blockers.is_empty()
-      expect (obstacle is none) == (blockers + ledges).is_empty()
+      found = find_blocker(solid, face, pull)
+      expect (found is some(named) and blockers.has(named)) == not blockers.is_empty()
+      expect (found is none) == (blockers + ledges).is_empty()
 
       // A face often has several blockers, which would hide the loss of one.
       for other in blockers + ledges {

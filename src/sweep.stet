@@ -17,7 +17,7 @@ const ledge_end_clearance = 2.0
 
 pub type Sweep {
   pub readonly region: Region,
-  // The part of the region in which a face can trap this one, which leaves out a wall's ends.
+  // The region without a wall's ends, where a blocker has to be told apart from a sharp corner.
   core: Region,
   pull: Vector,
   tolerance: F64,

@@ -44,6 +44,24 @@ pub fn named(triangles: Str, points: [(u8, F64, F64)]) -> List<[Spot; 3]> {
   triangles.words().map(name => [spots[name[0]], spots[name[1]], spots[name[2]]])
 }
 
+// A block with two bosses that are 0.5 wide. Its first two faces run from the top of one boss to
+// the bottom of the other.
+pub fn with_narrow_bosses(tolerance: F64?) -> Mesh {
+  low: List<(u8, F64, F64)> = [
+    ('P', 10.0, 5.0),
+    ('Q', 10.5, 5.0),
+    ('R', 10.5, 10.0),
+    ('S', 10.0, 10.0),
+  ]
+  high: List<(u8, F64, F64)> = [
+    ('T', 29.5, 20.0),
+    ('U', 30.0, 20.0),
+    ('V', 30.0, 25.0),
+    ('W', 29.5, 25.0),
+  ]
+  block(named("SRU SUT ABQ AQP APS ASD QBR RBU UBC UCV VCW WCD DSW SWT", low + high), tolerance)
+}
+
 pub data Boss { low: Spot, high: Spot }
 
 fn Boss.covers(self, spot: Spot) -> Bool { @low.x < spot.x < @high.x and @low.y < spot.y < @high.y }

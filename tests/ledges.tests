@@ -27,9 +27,17 @@ test "the wall over a narrow boss is forward, and the wall under it is backward"
   upright.expect_no_lock(mesh, report)
 }
 
-test "however narrow a boss is, no wall is left in its way that's clear in the other half" (
-  seed: u32,
-) {
+test "a wall with a ledge each way is trapped, as it is with a blocker each way" {
+  mesh = bossed.with_narrow_bosses(each(0.01, 5e-5))
+  report = demold.analyze(mesh, up, 0.0)
+  expect report.problem_faces() == [0, 1] and report.trapped_area.is_near(5.0, 1e-9)
+  for face, verdict in report.faces[..2] {
+    expect verdict.class is :trapped(blocker)
+      and upright.is_in_the_way(mesh, blocker, face, verdict.half)
+  }
+}
+
+test "however narrow a boss is, no wall is left in its way without being trapped" (seed: u32) {
   var rng = random.new(seed)
 
   // The bosses are from 6 to 200 tolerances wide.
@@ -47,9 +55,8 @@ test "however narrow a boss is, no wall is left in its way that's clear in the o
   for face, verdict in report.faces[..wall.size] {
     if verdict.class is :trapped(blocker) {
       expect upright.is_in_the_way(mesh, blocker, face, verdict.half)
-    } else if verdict.class is not :sliver
-        and upright.is_plainly_blocked(mesh, face, verdict.half, 0.025) {
-      expect upright.is_blocked(mesh, face, verdict.half.opposite())
+    } else if verdict.class is not :sliver {
+      expect not upright.is_plainly_blocked(mesh, face, verdict.half, 0.025)
     }
   }
 }
