@@ -53,7 +53,8 @@
 - One bad direction fails the whole ranking. With no directions, the ranking is empty.
 - A ledge stops a side action, as any blocker does.
 - Trapped faces that share an edge are in one undercut, even if four or more faces share it. Those
-  that only meet at a corner aren't, even if the same sliver touches both.
+  that only meet at a corner aren't, even if the same sliver touches both. But a trapped face's side
+  that's under 2 tolerances long may join it to anything that's as near.
 - An undercut lists no slivers. A side action lists those that go with its faces, and counts their
   area.
 - Undercuts tie only if their areas are exactly equal.

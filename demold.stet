@@ -11,6 +11,7 @@ import ./src/edges
 import ./src/halves
 import ./src/mesh as meshes
 import ./src/parting
+import ./src/plan as plans
 import ./src/report as reports
 import ./src/triangle
 import ./src/verdicts
@@ -25,6 +26,8 @@ pub type Class = verdicts.Class
 pub type Verdict = verdicts.Verdict
 pub type PartingEdge = parting.PartingEdge
 pub type Report = reports.Report
+pub type Undercut = plans.Undercut
+pub type Plan = plans.Plan
 
 pub type PullError = bad_direction(Vector) | bad_draft(F64)
 
@@ -104,6 +107,11 @@ pub fn rank(mesh: Mesh, directions: [Vector], min_draft_degrees: F64) -> List<Re
   ranked.sort_by(report => report.short_of_draft_area)
   ranked.sort_by(report => report.trapped_area)
   ranked
+}
+
+// Finds the undercuts along a main direction.
+pub fn plan(mesh: Mesh, direction: Vector, min_draft_degrees: F64) -> Plan fails PullError {
+  plans.make(mesh, analyze(mesh, direction, min_draft_degrees))
 }
 
 fn check_draft(degrees: F64) fails PullError {

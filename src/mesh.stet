@@ -101,6 +101,18 @@ pub fn Mesh.from_triangles(triangles: [[Vector; 3]], tolerance: F64? = none) -> 
 // Returns the face that decides this one's half, which is itself unless it's a sliver.
 internal fn Mesh.host(self, face: Size) -> Size { @hosts[face] else face }
 
+// Returns the numbers of the faces that pass a test, in order.
+internal fn Mesh.faces_where(self, matches: fn(Size) -> Bool) -> List<Size> {
+  var found = List<Size>()
+  for face in 0..@faces.size {
+    if matches(face) { found.push(face) }
+  }
+
+  found
+}
+
+internal fn Mesh.area_of(self, faces: [Size]) -> F64 { faces.sum(face => @triangles[face].area) }
+
 // The sign of the volume says which way the faces run, and the opposite if it's outweighed.
 fn build(vertices: [Vector], faces: [Face], tolerance: F64?, is_outweighed: Bool) -> Mesh
     fails MeshError {
