@@ -51,3 +51,9 @@ pub fn hinge() -> Mesh {
     [[0, 50, 3, 7, 5, 9]],
   )
 }
+
+// A plate with a hook along its end at x = 0, and perhaps more added to it.
+pub fn hooked_plate(added: [Extent] = []) -> Mesh {
+  plate_and_hook: List<Extent> = [[0, 100, 0, 60, 0, 2], [0, 2, 0, 60, 2, 5], [2, 4, 0, 60, 4, 5]]
+  part(plate_and_hook + added)
+}

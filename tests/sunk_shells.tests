@@ -3,7 +3,6 @@
 
 import demold { Face, Mesh, Vector }
 import random { Rng }
-import vectors { vec3 }
 import ./cube_solids { Cell }
 import ./samples
 
