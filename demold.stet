@@ -12,6 +12,7 @@ import ./src/halves
 import ./src/mesh as meshes
 import ./src/parting
 import ./src/plan as plans
+import ./src/reach { Pull }
 import ./src/report as reports
 import ./src/triangle
 import ./src/verdicts
@@ -27,6 +28,7 @@ pub type Verdict = verdicts.Verdict
 pub type PartingEdge = parting.PartingEdge
 pub type Report = reports.Report
 pub type Undercut = plans.Undercut
+pub type SideAction = plans.SideAction
 pub type Plan = plans.Plan
 
 pub type PullError = bad_direction(Vector) | bad_draft(F64)
@@ -109,9 +111,22 @@ pub fn rank(mesh: Mesh, directions: [Vector], min_draft_degrees: F64) -> List<Re
   ranked
 }
 
-// Finds the undercuts along a main direction.
-pub fn plan(mesh: Mesh, direction: Vector, min_draft_degrees: F64) -> Plan fails PullError {
-  plans.make(mesh, analyze(mesh, direction, min_draft_degrees))
+// Finds the undercuts along a main direction, and frees those that it can with side actions. Each
+// of those is drawn out along one of the side directions or its reverse, before the halves open.
+pub fn plan(
+  mesh: Mesh,
+  direction: Vector,
+  min_draft_degrees: F64,
+  side_directions: [Vector],
+) -> Plan fails PullError {
+  report = analyze(mesh, direction, min_draft_degrees)
+  var pulls = List<Pull>()
+  for side in side_directions {
+    pull = Pull.of(side) else fail :bad_direction(side)
+    pulls += [pull, pull.reversed()]
+  }
+
+  plans.make(mesh, report, pulls, min_draft_degrees)
 }
 
 fn check_draft(degrees: F64) fails PullError {

@@ -5,6 +5,7 @@
 // face only once, however many undercuts need it.
 
 import parallel
+import ./axis
 import ./blocking
 import ./box_tree { Pool }
 import ./halves { Half }
@@ -13,9 +14,21 @@ import ./mesh { Mesh }
 import ./shadow { Shadow }
 import ./triangle { Vector }
 
-// A side action moves as one of the halves would, in a mold that opened along its axis.
-pub data Pull { axis: Vector, half: Half }
+// A side action moves as one of the halves would, in a mold that opened along its direction's axis.
+pub data Pull { direction: Vector, axis: Vector, half: Half }
 
+// Returns none if the direction is zero or isn't finite.
+pub fn Pull.of(direction: Vector) -> Pull? {
+  half: Half = if axis.is_reversed(direction) { :backward } else { :forward }
+  Pull { direction, axis: try axis.of(direction), half }
+}
+
+// Negating the direction would turn its 0s into -0s.
+pub fn Pull.reversed(self) -> Pull {
+  Pull { direction: Vector.zero() - @direction, axis: @axis, half: @half.opposite() }
+}
+
+// It has a length of 1.
 pub fn Pull.vector(self) -> Vector { @half.pull(@axis) }
 
 // A sliver is closed, since it only goes with its host.
@@ -33,7 +46,7 @@ pub fn Reach.new(solid: Mesh, pull: Pull) -> Reach {
     if can_take(solid, face, pull) { Standing.open } else { Standing.closed }
   })
 
-  pool = solid.tree.pool_of(face => standings[face] is :open and is_wall(solid, face, pull.axis))
+  pool = solid.tree.pool_of(face => standings[face] is :open and is_wall(solid, face, pull))
   blocked = solid.faces_where(face => standings[face] is :closed)
   var reach = Reach { pull, standings, pool }
   _ = reach.spread(solid, blocked, :closed)
@@ -61,7 +74,7 @@ fn Reach.settle(edit self, solid: Mesh, faces: [Size], standing: Standing) -> Li
 // Being taken spreads ahead, and being closed spreads back.
 fn Reach.spread(edit self, solid: Mesh, faces: [Size], standing: Standing) -> List<Size> {
   half = if standing is :taken { @pull.half } else { @pull.half.opposite() }
-  var leaders = faces.filter(face => is_wall(solid, face, @pull.axis)), changed = List<Size>()
+  var leaders = faces.filter(face => is_wall(solid, face, @pull)), changed = List<Size>()
   while leaders.pop() is some(leader) {
     for face in locks.take_followers(leader, half, edit @pool, solid, @pull.axis) {
       if @standings[face] is not :open { continue }
@@ -76,11 +89,11 @@ fn Reach.spread(edit self, solid: Mesh, faces: [Size], standing: Standing) -> Li
 
 fn can_take(solid: Mesh, face: Size, pull: Pull) -> Bool {
   solid.hosts[face] is none
-    and (solid.triangles[face].normal.dot(pull.vector()) > 0.0 or is_wall(solid, face, pull.axis))
+    and (solid.triangles[face].normal.dot(pull.vector()) > 0.0 or is_wall(solid, face, pull))
     and blocking.find_blocker(solid, face, pull.vector()) is none
 }
 
 // As with the halves, slivers take no part in sliding.
-fn is_wall(solid: Mesh, face: Size, axis: Vector) -> Bool {
-  solid.hosts[face] is none and Shadow(solid.triangles[face], axis, solid.tolerance).is_wall
+fn is_wall(solid: Mesh, face: Size, pull: Pull) -> Bool {
+  solid.hosts[face] is none and Shadow(solid.triangles[face], pull.axis, solid.tolerance).is_wall
 }

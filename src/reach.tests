@@ -1,7 +1,7 @@
 import vectors { vec3 }
 import ../tests/boxes
 
-const along_x: Pull = Pull { axis: vec3(1.0, 0.0, 0.0), half: :forward }
+const along_x: Pull = Pull.of(vec3(1.0, 0.0, 0.0)) else panic("it's a direction")
 
 // Returns the faces of a plate's top that are between two values of x.
 fn top(solid: Mesh, low: F64, high: F64) -> List<Size> {

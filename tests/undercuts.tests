@@ -10,13 +10,13 @@ import ./samples
 const up: Vector = vec3(0.0, 0.0, 1.0)
 
 fn undercuts_of(mesh: Mesh, direction: Vector = up) -> List<Undercut> {
-  demold.plan(mesh, direction, 0.0).undercuts
+  demold.plan(mesh, direction, 0.0, []).undercuts
 }
 
 fn areas(mesh: Mesh) -> List<F64> { undercuts_of(mesh).map(undercut => undercut.area) }
 
 test "the eight trapped faces of a port are one undercut" {
-  plan = demold.plan(boxes.tray(), up, 0.0)
+  plan = demold.plan(boxes.tray(), up, 0.0, [])
   expect plan.undercuts.map(undercut => undercut.faces) == [plan.report.problem_faces()]
   expect plan.undercuts[0].faces.size == 8 and plan.undercuts[0].area == 56.0
 }

@@ -1,0 +1,151 @@
+// Parts whose plans were worked out by hand.
+
+import demold { Mesh, Plan, Vector }
+import vectors { vec3 }
+import ../demo/shapes
+import ./bossed
+import ./boxes
+
+const up: Vector = vec3(0.0, 0.0, 1.0)
+const x: Vector = vec3(1.0, 0.0, 0.0)
+const y: Vector = vec3(0.0, 1.0, 0.0)
+
+type Freed = List<(F64, List<Vector>)>
+
+fn freed(plan: Plan) -> Freed {
+  plan.undercuts.map(undercut => (undercut.area, undercut.pulls))
+}
+
+fn actions(plan: Plan) -> List<(Vector, F64)> {
+  plan.side_actions.map(action => (action.pull, action.area))
+}
+
+fn faces_where(mesh: Mesh, holds: fn(Vector) -> Bool) -> List<Size> {
+  List
+    .filled_by(mesh.faces.size, face => Size(face))
+    .filter(face => { mesh.faces[face].all(vertex => holds(mesh.vertices[vertex])) })
+}
+
+test "a port in a tray's side is freed by one side action, which takes just its faces" {
+  plan = demold.plan(boxes.tray(), up, 0.0, [y, x])
+  expect freed(plan) == [(56.0, [-x])] and actions(plan) == [(-x, 56.0)]
+  expect plan.side_actions[0].faces == plan.undercuts[0].faces
+  expect "{plan.side_actions[0].pull}" == "Vec3 \{ x: -1, y: 0, z: 0 }"
+  expect not plan.report.passes() and plan.report.trapped_area == 56.0
+}
+
+test "it's stuck if no side direction suits it, or there are none" {
+  plan = demold.plan(boxes.tray(), up, 0.0, [y][..each(0, 1)])
+  expect freed(plan) == [(56.0, [])] and plan.side_actions.is_empty()
+}
+
+test "one bad direction or draft refuses the plan, even if there's no undercut" {
+  mesh = if each(true, false) { boxes.tray() } else { boxes.part([[0, 1, 0, 1, 0, 1]]) }
+  bad = each(Vector.zero(), vec3(1.0, F64.infinity(), 0.0))
+  expect demold.plan(mesh, up, 0.0, [x, bad]) fails :bad_direction(given) and given == bad
+  expect demold.plan(mesh, up, 0.0, [x * F64.nan()]) fails :bad_direction(_)
+  expect demold.plan(mesh, bad, 0.0, [x]) fails :bad_direction(_)
+  expect demold.plan(mesh, up, -1.0, []) fails :bad_draft(_)
+}
+
+test "two ports each get a side action, and a recess inside the wall is stuck" {
+  mesh = boxes.tray_with_recess()
+  plan = demold.plan(mesh, up, 0.0, [x, y])
+  expect freed(plan) == [(136.0, [y]), (56.0, [-x]), (44.0, [])]
+  expect actions(plan) == [(-x, 56.0), (y, 136.0)]
+
+  back = demold.plan(mesh, -up, 0.0, [x, y])
+  expect back.undercuts == plan.undercuts and back.side_actions == plan.side_actions
+}
+
+test "a spool's waist is shared by a direction and its reverse" {
+  mesh = boxes.part([[0, 40, 0, 40, 0, 5], [12, 28, 12, 28, 5, 35], [0, 40, 0, 40, 35, 40]])
+  plan = demold.plan(mesh, up, 0.0, [x, y])
+  expect freed(plan) == [(4608.0, [x, -x])]
+
+  [one, other] = plan.side_actions else panic("there are two side actions")
+  expect one.pull == x and other.pull == -x and one.area + other.area == 4608.0
+  for (action, side) in [(one, 28.0), (other, 12.0)] {
+    core = faces_where(mesh, point => point.x == side)
+    expect core.size == 2 and core.all(face => action.faces.has(face))
+  }
+}
+
+test "a side action takes the rest of a plate that it slides over" {
+  along = demold.plan(boxes.hooked_plate(), up, 0.0, [x])
+  expect freed(along) == [(360.0, [x])] and actions(along) == [(x, 6120.0)]
+
+  across = demold.plan(boxes.hooked_plate(), up, 0.0, [y, x])
+  expect freed(across) == [(360.0, [y])] and actions(across) == [(y, 360.0)]
+}
+
+test "a rib at the far end of that plate closes the way" {
+  mesh = boxes.hooked_plate([[98, 100, 0, 60, 2, 3]])
+  along = demold.plan(mesh, up, 0.0, [x])
+  expect freed(along) == [(360.0, [])] and along.side_actions.is_empty()
+  expect freed(demold.plan(mesh, up, 0.0, [x, y])) == [(360.0, [y])]
+}
+
+test "one side action frees all three holes of a hinge" {
+  plan = demold.plan(boxes.hinge(), up, 0.0, [y, x])
+  expect freed(plan) == [(160.0, [x]), (160.0, [x]), (160.0, [x])]
+  expect actions(plan) == [(x, 480.0)]
+}
+
+test "a side direction that's repeated, reversed or the main one adds no side action" {
+  plan = demold.plan(boxes.hinge(), up, 0.0, [up, x * -2.0, x, -x])
+  expect actions(plan) == [(x * -2.0, 480.0)]
+}
+
+// A cube with a pocket in its side at x = 20, which narrows from 8 across to 6 at a depth of 10.
+fn pocketed_cube() -> Mesh {
+  square = boxes.part([[0, 20, 0, 20, 0, 20]], [[10, 20, 6, 14, 6, 14]])
+  vertices = square.vertices.map(point => {
+    is_on_floor = point.x == 10.0 and 0.0 < point.y < 20.0 and 0.0 < point.z < 20.0
+    if is_on_floor { point.mix(vec3(10.0, 10.0, 10.0), 0.25) } else { point }
+  })
+
+  Mesh.new(vertices, square.faces)
+}
+
+test "a way that gives the minimum draft comes ahead of one that was given first" {
+  slanted = vec3(10.0, 0.0, 1.0)
+  plain = demold.plan(pocketed_cube(), up, 0.0, [slanted, x])
+  expect plain.undercuts.size == 1 and plain.undercuts[0].area.to_fixed(2) == "317.40"
+  expect plain.undercuts[0].pulls == [slanted]
+
+  drafted = demold.plan(pocketed_cube(), up, 1.0, [slanted, x])
+  expect drafted.undercuts[0].pulls == [x]
+}
+
+test "an undercut is still freed if no way gives it the minimum draft" {
+  plan = demold.plan(pocketed_cube(), up, 6.0, [x])
+  expect plan.undercuts[0].pulls == [x]
+}
+
+test "a pair that gives the minimum draft comes ahead of a single pull that doesn't" {
+  // A hole along z narrows toward its middle, by so little that its sides are walls.
+  outline = [(20.0, -0.2), (30.0, 0.0), (20.0, 0.2), (10.007, 0.2), (10.0, 0.0), (10.007, -0.2)]
+  washer = shapes.turned(outline, 5)
+  mesh = Mesh.new(washer.vertices, washer.faces, 0.01)
+  expect demold.plan(mesh, x, 0.0, [up]).undercuts.map(undercut => undercut.pulls) == [[up]]
+  expect demold.plan(mesh, x, 1.0, [up]).undercuts.map(undercut => undercut.pulls) == [[up, -up]]
+}
+
+test "a wall that's trapped between two ledges is freed from in front" {
+  plan = demold.plan(bossed.with_narrow_bosses(0.01), up, 0.0, [x])
+  expect plan.undercuts.map(undercut => (undercut.faces, undercut.pulls)) == [([0, 1], [x])]
+}
+
+test "a ledge stops a side action, once it reaches in by more than 2 tolerances" {
+  // One end of a plate has a roof, which makes a slot along x.
+  plate = boxes.part([[0, 100, 0, 60, 0, 2], [0, 10, 58, 60, 2, 4], [0, 10, 0, 60, 4, 5]])
+  pin = boxes.part([[50, 51, -1, 0, 1, 3]])
+  first = plate.vertices.size
+  faces = plate.faces + pin.faces.map(([a, b, c]) => [first + a, first + b, first + c])
+
+  // The pin is sunk into the plate's side, and stands higher than its top.
+  (depth, pull) = each((0.015, x), (0.025, -x), (0.5, -x))
+  mesh = Mesh.new(plate.vertices + pin.vertices.map(point => point + y * depth), faces, 0.01)
+  expect freed(demold.plan(mesh, up, 0.0, [x]))[0] == (1180.0, [pull])
+}
