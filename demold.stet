@@ -29,6 +29,8 @@ pub type PartingEdge = parting.PartingEdge
 pub type Report = reports.Report
 pub type Undercut = plans.Undercut
 pub type SideAction = plans.SideAction
+pub type Piece = plans.Piece
+pub type Placement = plans.Placement
 pub type Plan = plans.Plan
 
 pub type PullError = bad_direction(Vector) | bad_draft(F64)

@@ -1,10 +1,13 @@
 // How a part comes out of a mold that may have side actions.
 
+import ./drafts
+import ./halves { Half }
 import ./mesh { Mesh }
 import ./reach { Pull }
 import ./report { Report }
 import ./triangle { Vector }
 import ./undercuts
+import ./verdicts { Class, Verdict }
 import ./ways
 
 // A whole patch of faces that are trapped along the main direction, and joined edge to edge. It's
@@ -15,6 +18,12 @@ pub data Undercut { faces: List<Size>, area: F64, pulls: List<Vector> }
 // was given, or the reverse.
 pub data SideAction { pull: Vector, faces: List<Size>, area: F64 }
 
+// A side action is named by its position in the plan's list.
+pub type Piece = half(Half) | side_action(Size)
+
+// The piece of the mold that a face ends in, and its class and draft there.
+pub data Placement { piece: Piece, class: Class, draft: F64 }
+
 pub type Plan {
   // What happens along the main direction with no side actions.
   pub readonly report: Report,
@@ -22,6 +31,11 @@ pub type Plan {
   pub readonly undercuts: List<Undercut>,
   // They're in the order of the side directions, with each just ahead of its reverse.
   pub readonly side_actions: List<SideAction>,
+  // One for each face of the mesh, in the same order.
+  pub readonly faces: List<Placement>,
+  // These are what's left after the side actions.
+  pub readonly trapped_area: F64,
+  pub readonly short_of_draft_area: F64,
 }
 
 // Each side direction's pull is followed by its reverse.
@@ -36,12 +50,45 @@ pub fn make(solid: Mesh, take report: Report, pulls: [Pull], min_draft: F64) -> 
     pulls: settled.ways[at].map(number => pulls[number].direction),
   })
 
-  var side_actions = List<SideAction>()
+  var side_actions = List<SideAction>(), faces = report.faces.map(verdict => in_half(verdict))
   for number, pull in pulls {
-    faces = solid.faces_where(face => settled.owners[solid.host(face)] == number)
-    if faces.is_empty() { continue }
-    side_actions.push(SideAction { pull: pull.direction, area: solid.area_of(faces), faces })
+    own = solid.faces_where(face => settled.owners[solid.host(face)] == number)
+    if own.is_empty() { continue }
+
+    for face in own {
+      faces[face] = in_side_action(side_actions.size, solid, face, pull, min_draft)
+    }
+
+    side_actions.push(SideAction { pull: pull.direction, area: solid.area_of(own), faces: own })
   }
 
-  Plan { report, undercuts: listed, side_actions }
+  trapped_area = solid.area_of(solid.faces_where(face => faces[face].class is :trapped(_)))
+  short_of_draft_area =
+    solid.area_of(solid.faces_where(face => faces[face].class is :short_of_draft))
+  Plan { report, undercuts: listed, side_actions, faces, trapped_area, short_of_draft_area }
+}
+
+pub fn Plan.passes(self) -> Bool { not @faces.any(placement => placement.class.is_problem()) }
+
+fn in_half(verdict: Verdict) -> Placement {
+  Placement { piece: :half(verdict.half), class: verdict.class, draft: verdict.draft }
+}
+
+fn in_side_action(
+  position: Size,
+  solid: Mesh,
+  face: Size,
+  pull: Pull,
+  min_draft: F64,
+) -> Placement {
+  draft = drafts.of(solid.triangles[solid.host(face)].normal, pull.vector())
+  class: Class = if solid.hosts[face] is not none {
+    :sliver
+  } else if drafts.is_enough(draft, min_draft) {
+    :releases
+  } else {
+    :short_of_draft
+  }
+
+  Placement { piece: :side_action(position), class, draft }
 }

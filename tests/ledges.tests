@@ -87,11 +87,17 @@ fn notched(mouth: F64) -> Mesh {
   Mesh.new(outline[..] + outline.map(point => point + up * 30.0), faces)
 }
 
-test "an inside corner of 3 degrees passes" {
+test "an inside corner of 3 degrees passes, and needs no side action" {
   block = notched(2.0)
   lying = block.vertices.map(point => vec3(point.x, point.z, point.y))
   mesh = Mesh.new(lying, block.faces, each(block.tolerance, 0.01))
   expect demold.analyze(mesh, vec3(0.0, 1.0, 0.0), 0.0).passes()
+
+  plan = demold.plan(mesh, vec3(0.0, 1.0, 0.0), 0.0, [vec3(1.0, 0.0, 0.0)])
+  expect plan.passes() and plan.undercuts.is_empty() and plan.side_actions.is_empty()
+  expect plan.faces == plan.report.faces.map(verdict => {
+    demold.Placement { piece: :half(verdict.half), class: verdict.class, draft: verdict.draft }
+  })
 }
 
 test "no inside corner is taken for a ledge, however its ends slant" (seed: u32) {

@@ -1,10 +1,12 @@
 // Parts whose plans were worked out by hand.
 
 import demold { Mesh, Plan, Vector }
+import random
 import vectors { vec3 }
 import ../demo/shapes
 import ./bossed
 import ./boxes
+import ./samples
 
 const up: Vector = vec3(0.0, 0.0, 1.0)
 const x: Vector = vec3(1.0, 0.0, 0.0)
@@ -31,12 +33,14 @@ test "a port in a tray's side is freed by one side action, which takes just its 
   expect freed(plan) == [(56.0, [-x])] and actions(plan) == [(-x, 56.0)]
   expect plan.side_actions[0].faces == plan.undercuts[0].faces
   expect "{plan.side_actions[0].pull}" == "Vec3 \{ x: -1, y: 0, z: 0 }"
+  expect plan.passes() and plan.trapped_area == 0.0
   expect not plan.report.passes() and plan.report.trapped_area == 56.0
 }
 
 test "it's stuck if no side direction suits it, or there are none" {
   plan = demold.plan(boxes.tray(), up, 0.0, [y][..each(0, 1)])
   expect freed(plan) == [(56.0, [])] and plan.side_actions.is_empty()
+  expect not plan.passes() and plan.trapped_area == 56.0
 }
 
 test "one bad direction or draft refuses the plan, even if there's no undercut" {
@@ -53,6 +57,10 @@ test "two ports each get a side action, and a recess inside the wall is stuck" {
   plan = demold.plan(mesh, up, 0.0, [x, y])
   expect freed(plan) == [(136.0, [y]), (56.0, [-x]), (44.0, [])]
   expect actions(plan) == [(-x, 56.0), (y, 136.0)]
+  expect not plan.passes() and plan.trapped_area == 44.0
+  for face in plan.undercuts[2].faces {
+    expect plan.faces[face].class is :trapped(blocker) and plan.undercuts[2].faces.has(blocker)
+  }
 
   back = demold.plan(mesh, -up, 0.0, [x, y])
   expect back.undercuts == plan.undercuts and back.side_actions == plan.side_actions
@@ -61,7 +69,7 @@ test "two ports each get a side action, and a recess inside the wall is stuck" {
 test "a spool's waist is shared by a direction and its reverse" {
   mesh = boxes.part([[0, 40, 0, 40, 0, 5], [12, 28, 12, 28, 5, 35], [0, 40, 0, 40, 35, 40]])
   plan = demold.plan(mesh, up, 0.0, [x, y])
-  expect freed(plan) == [(4608.0, [x, -x])]
+  expect freed(plan) == [(4608.0, [x, -x])] and plan.passes()
 
   [one, other] = plan.side_actions else panic("there are two side actions")
   expect one.pull == x and other.pull == -x and one.area + other.area == 4608.0
@@ -77,6 +85,7 @@ test "a side action takes the rest of a plate that it slides over" {
 
   across = demold.plan(boxes.hooked_plate(), up, 0.0, [y, x])
   expect freed(across) == [(360.0, [y])] and actions(across) == [(y, 360.0)]
+  expect along.passes() and across.passes()
 }
 
 test "a rib at the far end of that plate closes the way" {
@@ -89,7 +98,7 @@ test "a rib at the far end of that plate closes the way" {
 test "one side action frees all three holes of a hinge" {
   plan = demold.plan(boxes.hinge(), up, 0.0, [y, x])
   expect freed(plan) == [(160.0, [x]), (160.0, [x]), (160.0, [x])]
-  expect actions(plan) == [(x, 480.0)]
+  expect actions(plan) == [(x, 480.0)] and plan.passes()
 }
 
 test "a side direction that's repeated, reversed or the main one adds no side action" {
@@ -112,15 +121,20 @@ test "a way that gives the minimum draft comes ahead of one that was given first
   slanted = vec3(10.0, 0.0, 1.0)
   plain = demold.plan(pocketed_cube(), up, 0.0, [slanted, x])
   expect plain.undercuts.size == 1 and plain.undercuts[0].area.to_fixed(2) == "317.40"
-  expect plain.undercuts[0].pulls == [slanted]
+  expect plain.undercuts[0].pulls == [slanted] and plain.passes()
 
   drafted = demold.plan(pocketed_cube(), up, 1.0, [slanted, x])
-  expect drafted.undercuts[0].pulls == [x]
+  expect drafted.undercuts[0].pulls == [x] and not drafted.passes()
+  expect drafted.trapped_area == 0.0 and drafted.short_of_draft_area == 1536.0
+
+  pocket = drafted.side_actions[0].faces.map(face => drafted.faces[face])
+  expect pocket.all(face => face.piece == :side_action(0) and face.class is :releases)
+  expect pocket.map(face => face.draft.to_fixed(2)).count(draft => draft == "5.71") == 8
 }
 
 test "an undercut is still freed if no way gives it the minimum draft" {
   plan = demold.plan(pocketed_cube(), up, 6.0, [x])
-  expect plan.undercuts[0].pulls == [x]
+  expect plan.undercuts[0].pulls == [x] and plan.short_of_draft_area.to_fixed(2) == "1817.40"
 }
 
 test "a pair that gives the minimum draft comes ahead of a single pull that doesn't" {
@@ -135,6 +149,25 @@ test "a pair that gives the minimum draft comes ahead of a single pull that does
 test "a wall that's trapped between two ledges is freed from in front" {
   plan = demold.plan(bossed.with_narrow_bosses(0.01), up, 0.0, [x])
   expect plan.undercuts.map(undercut => (undercut.faces, undercut.pulls)) == [([0, 1], [x])]
+  expect plan.passes()
+}
+
+test "a sliver goes with the face beside it, into a side action or a half" (seed: u32) {
+  var rng = random.new(seed), mesh = boxes.part([[0, 3, 0, 3, 0, 3]], [[2, 3, 1, 2, 1, 2]])
+  for _ in 0..40 { mesh = samples.stitched(edit rng, mesh) }
+  plan = demold.plan(mesh, up, 0.0, [x])
+  expect plan.passes() and actions(plan) == [(x, 5.0)]
+  for face, placement in plan.faces {
+    expect (placement.class is :sliver) == (plan.report.faces[face].class is :sliver)
+    expect plan.side_actions[0].faces.has(face) == (placement.piece == :side_action(0))
+    if mesh.faces[face].any(vertex => is_in_pocket(mesh.vertices[vertex])) {
+      expect placement.piece == :side_action(0)
+    }
+  }
+}
+
+fn is_in_pocket(point: Vector) -> Bool {
+  2.0 <= point.x < 3.0 and 1.0 <= point.y <= 2.0 and 1.0 <= point.z <= 2.0
 }
 
 test "a ledge stops a side action, once it reaches in by more than 2 tolerances" {
