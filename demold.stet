@@ -54,8 +54,9 @@ pub fn analyze(mesh: Mesh, direction: Vector, min_draft_degrees: F64) -> Report 
   claim if succeeds { reports.adds_up(result, mesh) }
 
   claim if succeeds {
-    parting.separate_halves(result.parting_edges, result.faces)
-      and parting.cover_border(result.parting_edges, mesh, result.faces)
+    sides = result.faces.map(verdict => verdict.half)
+    parting.separate_halves(result.parting_edges, sides)
+      and parting.cover_border(result.parting_edges, mesh, sides)
       and parting.lie_between_their_faces(result.parting_edges, mesh)
       and parting.have_no_repeats(result.parting_edges)
   }

@@ -6,22 +6,21 @@ import ./edges as sides { Face }
 import ./halves { Half }
 import ./loops { Step, is_closed, surplus }
 import ./mesh { Mesh }
-import ./verdicts { Verdict }
 
 // An edge between two vertices. Seen from outside, it has its forward face on the left.
 pub data PartingEdge { from: Int, to: Int, forward_face: Size, backward_face: Size }
 
-pub fn find_edges(solid: Mesh, faces: [Verdict]) -> List<PartingEdge> {
-  require faces.size == solid.faces.size
+pub fn find_edges(solid: Mesh, halves: [Half]) -> List<PartingEdge> {
+  require halves.size == solid.faces.size
 
-  claim separate_halves(result, faces)
-  claim cover_border(result, solid, faces)
+  claim separate_halves(result, halves)
+  claim cover_border(result, solid, halves)
   claim lie_between_their_faces(result, solid)
   claim have_no_repeats(result)
   claim is_closed(steps_of(result))
 
   var found = List<PartingEdge>()
-  for face, verdict in faces {
+  for face, half in halves {
     for corner in 0..3 {
       invariant every earlier in found {
         earlier.forward_face <= face
@@ -31,20 +30,18 @@ pub fn find_edges(solid: Mesh, faces: [Verdict]) -> List<PartingEdge> {
       invariant found.all_distinct(earlier => (earlier.forward_face, earlier.from, earlier.to))
       invariant every vertex: Int {
         surplus(steps_of(found), vertex)
-          == range_list(0, face).sum(done => border_flow(solid, faces, done, 3, vertex))
-            + border_flow(solid, faces, face, corner, vertex)
+          == range_list(0, face).sum(done => border_flow(solid, halves, done, 3, vertex))
+            + border_flow(solid, halves, face, corner, vertex)
       }
 
       edge = edge_of(solid, face, corner)
       prove sides.is_paired(solid.neighbors, solid.faces, face, corner)
-      if verdict.half is :forward and faces[edge.backward_face].half is :backward {
-        found.push(edge)
-      }
+      if half is :forward and halves[edge.backward_face] is :backward { found.push(edge) }
     }
   }
 
   prove every vertex: Int { surplus(steps_of(found), vertex) == 0 } by {
-    border_closes(solid, faces, vertex)
+    border_closes(solid, halves, vertex)
   }
 
   found
@@ -60,19 +57,17 @@ fn edge_of(solid: Mesh, face: Size, corner: Size) -> PartingEdge {
 }
 
 // Whether each edge has a face of each half beside it.
-pub spec fn separate_halves(edges: [PartingEdge], faces: [Verdict]) -> Bool {
+pub spec fn separate_halves(edges: [PartingEdge], halves: [Half]) -> Bool {
   every edge in edges {
-    faces.get(edge.forward_face)?.half == :forward
-      and faces.get(edge.backward_face)?.half == :backward
+    halves.get(edge.forward_face) == :forward and halves.get(edge.backward_face) == :backward
   }
 }
 
 // Whether the edges include all that lead from the forward half to the backward one.
-pub spec fn cover_border(edges: [PartingEdge], solid: Mesh, faces: [Verdict]) -> Bool {
-  faces.size == solid.faces.size and every face in 0..faces.size {
+pub spec fn cover_border(edges: [PartingEdge], solid: Mesh, halves: [Half]) -> Bool {
+  halves.size == solid.faces.size and every face in 0..halves.size {
     every corner in 0..3 {
-      if faces[face].half is :forward
-          and faces.get(solid.neighbors[face][corner])?.half == :backward {
+      if halves[face] is :forward and halves.get(solid.neighbors[face][corner]) == :backward {
         edges.has(edge_of(solid, face, corner))
       }
     }

@@ -16,44 +16,44 @@ spec fn is_edge_of(solid: Mesh, edge: PartingEdge, corners: Int) -> Bool {
 // A side's flow is 1 if it leaves the vertex, and -1 if it reaches it. A face's sides cancel, and
 // so do those that two forward faces share. The sides on the border are the rest, so they cancel
 // too.
-proof fn border_closes(solid: Mesh, faces: [Verdict], vertex: Int) {
-  require faces.size == solid.faces.size
+proof fn border_closes(solid: Mesh, halves: [Half], vertex: Int) {
+  require halves.size == solid.faces.size
 
-  spec all = range_list(0, faces.size)
-  claim all.sum(face => border_flow(solid, faces, face, 3, vertex)) == 0
+  spec all = range_list(0, halves.size)
+  claim all.sum(face => border_flow(solid, halves, face, 3, vertex)) == 0
 
   prove every face in all {
-    -border_flow(solid, faces, face, 3, vertex)
-      == all.sum(other => shared_flow(solid, faces, face, other, vertex))
+    -border_flow(solid, halves, face, 3, vertex)
+      == all.sum(other => shared_flow(solid, halves, face, other, vertex))
   } by {
-    face_balances(solid, faces, face, vertex)
+    face_balances(solid, halves, face, vertex)
   }
 
   prove every other in all {
-    border_flow(solid, faces, other, 3, vertex)
-      == all.sum(face => shared_flow(solid, faces, face, other, vertex))
+    border_flow(solid, halves, other, 3, vertex)
+      == all.sum(face => shared_flow(solid, halves, face, other, vertex))
   } by {
     prove every face in all {
-      shared_flow(solid, faces, face, other, vertex)
-        == -1 * shared_flow(solid, faces, other, face, vertex)
+      shared_flow(solid, halves, face, other, vertex)
+        == -1 * shared_flow(solid, halves, other, face, vertex)
     } by {
-      shared_sides_cancel(solid, faces, face, other, vertex)
+      shared_sides_cancel(solid, halves, face, other, vertex)
     }
 
     sum_scaled(
       all,
       -1,
-      face => shared_flow(solid, faces, other, face, vertex),
-      face => shared_flow(solid, faces, face, other, vertex),
+      face => shared_flow(solid, halves, other, face, vertex),
+      face => shared_flow(solid, halves, face, other, vertex),
     )
   }
 
   sum_by_rows_or_columns(
     all,
     all,
-    (face, other) => shared_flow(solid, faces, face, other, vertex),
-    face => -border_flow(solid, faces, face, 3, vertex),
-    face => border_flow(solid, faces, face, 3, vertex),
+    (face, other) => shared_flow(solid, halves, face, other, vertex),
+    face => -border_flow(solid, halves, face, 3, vertex),
+    face => border_flow(solid, halves, face, 3, vertex),
   )
 }
 
@@ -61,25 +61,25 @@ spec fn flow(face: Face, corner: Int, vertex: Int) -> Int {
   Int(sides.start_of(face, corner) == vertex) - Int(sides.end_of(face, corner) == vertex)
 }
 
-spec fn is_in(half: Half, faces: [Verdict], face: Int) -> Bool {
-  0 <= face < faces.size and faces[face].half == half
+spec fn is_in(half: Half, halves: [Half], face: Int) -> Bool {
+  0 <= face < halves.size and halves[face] == half
 }
 
 // The flow along those of a forward face's first few sides that have a backward face across them.
-spec fn border_flow(solid: Mesh, faces: [Verdict], face: Int, corners: Int, vertex: Int) -> Int {
-  if faces.size != solid.faces.size or not is_in(:forward, faces, face) { return 0 }
+spec fn border_flow(solid: Mesh, halves: [Half], face: Int, corners: Int, vertex: Int) -> Int {
+  if halves.size != solid.faces.size or not is_in(:forward, halves, face) { return 0 }
 
   (own, [a, b, c]) = (solid.faces[face], solid.neighbors[face])
-  (if corners > 0 and is_in(:backward, faces, a) { flow(own, 0, vertex) } else { 0 })
-    + (if corners > 1 and is_in(:backward, faces, b) { flow(own, 1, vertex) } else { 0 })
-    + (if corners > 2 and is_in(:backward, faces, c) { flow(own, 2, vertex) } else { 0 })
+  (if corners > 0 and is_in(:backward, halves, a) { flow(own, 0, vertex) } else { 0 })
+    + (if corners > 1 and is_in(:backward, halves, b) { flow(own, 1, vertex) } else { 0 })
+    + (if corners > 2 and is_in(:backward, halves, c) { flow(own, 2, vertex) } else { 0 })
 }
 
 // The flow along those of a face's sides that have the other across them, if both are forward.
-spec fn shared_flow(solid: Mesh, faces: [Verdict], face: Int, other: Int, vertex: Int) -> Int {
-  if faces.size != solid.faces.size
-      or not is_in(:forward, faces, face)
-      or not is_in(:forward, faces, other) {
+spec fn shared_flow(solid: Mesh, halves: [Half], face: Int, other: Int, vertex: Int) -> Int {
+  if halves.size != solid.faces.size
+      or not is_in(:forward, halves, face)
+      or not is_in(:forward, halves, other) {
     return 0
   }
 
@@ -89,11 +89,11 @@ spec fn shared_flow(solid: Mesh, faces: [Verdict], face: Int, other: Int, vertex
     + (if c == other { flow(own, 2, vertex) } else { 0 })
 }
 
-proof fn shared_sides_cancel(solid: Mesh, faces: [Verdict], face: Int, other: Int, vertex: Int) {
-  require faces.size == solid.faces.size, 0 <= face < faces.size, 0 <= other < faces.size
+proof fn shared_sides_cancel(solid: Mesh, halves: [Half], face: Int, other: Int, vertex: Int) {
+  require halves.size == solid.faces.size, 0 <= face < halves.size, 0 <= other < halves.size
 
-  claim shared_flow(solid, faces, face, other, vertex)
-    == -shared_flow(solid, faces, other, face, vertex)
+  claim shared_flow(solid, halves, face, other, vertex)
+    == -shared_flow(solid, halves, other, face, vertex)
 
   prove sides.is_paired(solid.neighbors, solid.faces, face, 0)
   prove sides.is_paired(solid.neighbors, solid.faces, face, 1)
@@ -103,40 +103,40 @@ proof fn shared_sides_cancel(solid: Mesh, faces: [Verdict], face: Int, other: In
   prove sides.is_paired(solid.neighbors, solid.faces, other, 2)
 }
 
-proof fn face_balances(solid: Mesh, faces: [Verdict], face: Int, vertex: Int) {
-  require faces.size == solid.faces.size, 0 <= face < faces.size
+proof fn face_balances(solid: Mesh, halves: [Half], face: Int, vertex: Int) {
+  require halves.size == solid.faces.size, 0 <= face < halves.size
 
-  claim range_list(0, faces.size).sum(other => shared_flow(solid, faces, face, other, vertex))
-    == -border_flow(solid, faces, face, 3, vertex)
+  claim range_list(0, halves.size).sum(other => shared_flow(solid, halves, face, other, vertex))
+    == -border_flow(solid, halves, face, 3, vertex)
 
-  only_neighbors_share(solid, faces, face, faces.size, vertex)
+  only_neighbors_share(solid, halves, face, halves.size, vertex)
 }
 
-proof fn only_neighbors_share(solid: Mesh, faces: [Verdict], face: Int, count: Int, vertex: Int) {
-  require faces.size == solid.faces.size, 0 <= face < faces.size, 0 <= count
+proof fn only_neighbors_share(solid: Mesh, halves: [Half], face: Int, count: Int, vertex: Int) {
+  require halves.size == solid.faces.size, 0 <= face < halves.size, 0 <= count
 
   spec own = solid.faces[face]
   spec across = solid.neighbors[face]
-  claim range_list(0, count).sum(other => shared_flow(solid, faces, face, other, vertex))
-    == if not is_in(:forward, faces, face) {
+  claim range_list(0, count).sum(other => shared_flow(solid, halves, face, other, vertex))
+    == if not is_in(:forward, halves, face) {
       0
     } else {
-      (if across[0] < count and is_in(:forward, faces, across[0]) {
+      (if across[0] < count and is_in(:forward, halves, across[0]) {
         flow(own, 0, vertex)
       } else {
         0
       })
-        + (if across[1] < count and is_in(:forward, faces, across[1]) {
+        + (if across[1] < count and is_in(:forward, halves, across[1]) {
           flow(own, 1, vertex)
         } else {
           0
         })
-        + (if across[2] < count and is_in(:forward, faces, across[2]) {
+        + (if across[2] < count and is_in(:forward, halves, across[2]) {
           flow(own, 2, vertex)
         } else {
           0
         })
     }
 
-  if count > 0 { only_neighbors_share(solid, faces, face, count - 1, vertex) }
+  if count > 0 { only_neighbors_share(solid, halves, face, count - 1, vertex) }
 }

@@ -2,7 +2,9 @@
 
 import ./drafts
 import ./halves { Half }
+import ./loops
 import ./mesh { Mesh }
+import ./parting
 import ./reach { Pull }
 import ./report { Report }
 import ./triangle { Vector }
@@ -16,7 +18,14 @@ pub data Undercut { faces: List<Size>, area: F64, pulls: List<Vector> }
 
 // A piece of the mold that's drawn out before the halves open. Its pull is a side direction as that
 // was given, or the reverse.
-pub data SideAction { pull: Vector, faces: List<Size>, area: F64 }
+pub data SideAction {
+  pull: Vector,
+  faces: List<Size>,
+  area: F64,
+  // Closed loops of vertices, which have the faces on their left as seen from outside. A loop
+  // doesn't repeat its first vertex.
+  outline: List<List<Int>>,
+}
 
 // A side action is named by its position in the plan's list.
 pub type Piece = half(Half) | side_action(Size)
@@ -59,7 +68,7 @@ pub fn make(solid: Mesh, take report: Report, pulls: [Pull], min_draft: F64) -> 
       faces[face] = in_side_action(side_actions.size, solid, face, pull, min_draft)
     }
 
-    side_actions.push(SideAction { pull: pull.direction, area: solid.area_of(own), faces: own })
+    side_actions.push(side_action(solid, pull, own))
   }
 
   trapped_area = solid.area_of(solid.faces_where(face => faces[face].class is :trapped(_)))
@@ -69,6 +78,22 @@ pub fn make(solid: Mesh, take report: Report, pulls: [Pull], min_draft: F64) -> 
 }
 
 pub fn Plan.passes(self) -> Bool { not @faces.any(placement => placement.class.is_problem()) }
+
+fn side_action(solid: Mesh, pull: Pull, faces: [Size]) -> SideAction {
+  SideAction {
+    pull: pull.direction,
+    faces,
+    area: solid.area_of(faces),
+    outline: outline_of(solid, faces),
+  }
+}
+
+// This is the parting line of a mold whose forward half is just those faces.
+fn outline_of(solid: Mesh, faces: [Size]) -> List<List<Int>> {
+  var sides = List.filled(solid.faces.size, Half.backward)
+  for face in faces { sides[face] = :forward }
+  loops.trace(parting.find_edges(solid, sides).map(edge => (edge.from, edge.to)))
+}
 
 fn in_half(verdict: Verdict) -> Placement {
   Placement { piece: :half(verdict.half), class: verdict.class, draft: verdict.draft }

@@ -32,7 +32,7 @@ pub fn summarize(solid: Mesh, direction: Vector, take faces: List<Verdict>) -> R
 
   (trapped_area, short_of_draft_area) = problem_areas(solid, faces)
   proof areas_show_problems(solid, faces, faces.size)
-  parting_edges = parting.find_edges(solid, faces)
+  parting_edges = parting.find_edges(solid, faces.map(verdict => verdict.half))
   Report { direction, faces, trapped_area, short_of_draft_area, parting_edges }
 }
 

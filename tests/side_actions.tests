@@ -37,6 +37,13 @@ test "a port in a tray's side is freed by one side action, which takes just its 
   expect not plan.report.passes() and plan.report.trapped_area == 56.0
 }
 
+test "its outline is a loop around each end of the port" {
+  mesh = boxes.tray()
+  outline = demold.plan(mesh, up, 0.0, [y, x]).side_actions[0].outline
+  depths = outline.map(vertices => vertices.map(vertex => mesh.vertices[vertex].x))
+  expect depths.sorted() == [[0.0, 0.0, 0.0, 0.0], [2.0, 2.0, 2.0, 2.0]]
+}
+
 test "it's stuck if no side direction suits it, or there are none" {
   plan = demold.plan(boxes.tray(), up, 0.0, [y][..each(0, 1)])
   expect freed(plan) == [(56.0, [])] and plan.side_actions.is_empty()
