@@ -1,5 +1,9 @@
+import graph
+import random
 import vectors { vec3 }
+import ../tests/bossed
 import ../tests/boxes
+import ../tests/upright
 
 const along_x: Pull = Pull.of(vec3(1.0, 0.0, 0.0)) else panic("it's a direction")
 
@@ -40,4 +44,25 @@ test "closing a wall leaves what's ahead of it open" {
 test "a wall is closed if something is in its way" {
   solid = boxes.hooked_plate([[98, 100, 0, 60, 2, 3]])
   expect Reach(solid, along_x).standings_of(top(solid, 2.0, 98.0)) == [:closed]
+}
+
+test "however a wall is cut, a face is closed just if it leads to one that's blocked" (seed: u32) {
+  var rng = random.new(seed)
+  wall = bossed.any_wall(edit rng, bossed.any_bosses(edit rng))
+  solid = bossed.block(wall)
+  pull = Pull.of(vec3(0.0, 0.0, if rng.chance(0.5) { 1.0 } else { -1.0 })) else panic("it isn't 0")
+  faces = solid.faces_where(face => face < wall.size)
+  ahead =
+    faces.map(face => faces.filter(other => upright.is_in_line(solid, other, face, pull.half)))
+  blocked = faces.filter(face => upright.is_blocked(solid, face, pull.half))
+
+  reach = Reach(solid, pull)
+  for face in faces {
+    needed = graph.reachable([face], other => ahead[other])
+    expect (reach.standings[face] is :closed) == blocked.any(other => needed.has(other))
+    if reach.standings[face] is :open {
+      var taker = copy reach
+      expect taker.take_all(solid, [face]).sorted() == needed.keys().sorted()
+    }
+  }
 }

@@ -165,6 +165,37 @@ test "cutting the slopes into needles and slivers hides no blocker, and adds non
   }
 }
 
+test "a side action at any angle takes an undercut just if nothing lies over its faces" (
+  seed: u32,
+) {
+  var rng = random.new(seed)
+  mesh = samples.lump(edit rng, 4)
+  turn = samples.any_turn(edit rng)
+  side = turn.inverse().rotate(vec3(0.0, 0.0, 1.0))
+  plan = demold.plan(mesh, samples.any_direction(edit rng), 0.0, [side])
+
+  faces = mesh.faces.map(face => face.map(vertex => turn.rotate(mesh.vertices[vertex])))
+  for undercut in plan.undercuts {
+    own = undercut.faces.map(face => copy faces[face])
+    if own.any(
+      face => samples.width(face.map(point => point * vec3(1.0, 1.0, 0.0))) <= mesh.tolerance
+    ) {
+      continue  // This model doesn't cover walls.
+    }
+
+    if undercut.pulls.is_empty() {
+      expect own.any(face => faces.any(other => blocks(other, face, rise_of(face), 1e-9)))
+      continue
+    }
+
+    for at, face in own {
+      expect not faces.any(other => blocks(other, face, rise_of(face), plain_depth))
+      expect plan.faces[undercut.faces[at]].piece is :side_action(action)
+        and plan.side_actions[action].pull == side * rise_of(face)
+    }
+  }
+}
+
 // A block with a hole through it, whose width varies and which leans by a few degrees. The hole's
 // sides are flat, so the solid is the same however many rows they're cut into.
 fn bored(radii: [F64], lean: Vector, sides: Size, rows: Size) -> demold.Mesh {
