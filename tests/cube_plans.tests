@@ -125,12 +125,14 @@ fn share_an_edge(mesh: Mesh, one: Size, other: Size) -> Bool {
   ) >= 2
 }
 
-// Returns some loose cubes, or a block with some cubes taken out.
+// Returns some loose cubes, or a block with some cubes taken out. They often stand on a plate,
+// where side actions slide over each other's faces.
 fn any_solid(edit rng: Rng) -> Set<Cell> {
   var cubes = Set.of([[0, 0, 0]])
-  share = rng.choice([0.15, 0.3, 0.85]) else 0.0
+  (share, has_plate) = (rng.choice([0.15, 0.3, 0.85]) else 0.0, rng.chance(0.7))
   for at in 0..side * side * 3 {
-    if rng.chance(share) { cubes.add([at % side, at / side % side, at / side / side]) }
+    cube = [at % side, at / side % side, at / side / side]
+    if rng.chance(share) or (has_plate and cube[2] == 0) { cubes.add(cube) }
   }
 
   cubes

@@ -102,6 +102,30 @@ test "a rib at the far end of that plate closes the way" {
   expect freed(demold.plan(mesh, up, 0.0, [x, y])) == [(360.0, [y])]
 }
 
+test "a way is closed if it needs a face that a larger undercut gave to another pull" {
+  // One pocket opens along x and one along y, and their paths cross on a plate.
+  walls: List<boxes.Extent> = [[0, 9, 0, 9, 0, 1], [0, 3, 4, 8, 1, 3], [5, 8, 0, 2, 1, 3]]
+  mesh = boxes.part(walls, [[1, 3, 5, 7, 1, 2], [6, 7, 1, 2, 1, 2]])
+  expect freed(demold.plan(mesh, up, 0.0, [y])) == [(14.0, []), (5.0, [y])]
+
+  plan = demold.plan(mesh, up, 0.0, [y, x])
+  expect freed(plan) == [(14.0, [x]), (5.0, [])] and actions(plan) == [(x, 26.0)]
+  expect plan.trapped_area == 5.0
+}
+
+test "a side action takes the faces of a stuck undercut that it slides over" {
+  // The smaller pocket has a porch, whose floor and roof are in line with those of the larger one.
+  walls: List<boxes.Extent> = [
+    [0, 20, 0, 9, 0, 1],
+    [0, 9, 4, 7, 1, 3],
+    [14, 17, 3, 5, 1, 3],
+    [15, 16, 5, 6, 2, 3],
+  ]
+  mesh = boxes.part(walls, [[1, 9, 5, 6, 1, 2], [15, 16, 4, 5, 1, 2]])
+  plan = demold.plan(mesh, up, 0.0, [x, y])
+  expect freed(plan) == [(33.0, [x]), (7.0, [])] and plan.trapped_area == 5.0
+}
+
 test "one side action frees all three holes of a hinge" {
   plan = demold.plan(boxes.hinge(), up, 0.0, [y, x])
   expect freed(plan) == [(160.0, [x]), (160.0, [x]), (160.0, [x])]
