@@ -22,6 +22,7 @@ pub fn Lane.new(wall: Triangle, pull: Vector, tolerance: F64) -> Lane {
 // A wall that only cuts across the lane, as one of another shell may, isn't part of this one.
 pub fn Lane.runs_over(self, other: Triangle) -> Bool {
   if other.normal.dot(@normal) <= 0.0 { return false }
+  if @region.plainly_misses(other) { return false }
 
   [back, front, ..] = @region.planes
   var ahead = @region

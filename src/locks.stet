@@ -181,7 +181,7 @@ fn bring_followers(
       and result.has(face) == leads(face, old halves, old reasons, halves, reasons)
   }
 
-  followers = take_followers(leader, half, edit pool, solid, axis)
+  followers = take_followers(leader, half, edit pool, solid, axis, _ => false)
   prove every face in followers {
     face < reasons.size
       and reasons[face] is not none
@@ -212,21 +212,24 @@ fn bring_followers(
   free
 }
 
-// Takes the walls that a leader's half slides over out of a pool, and returns them.
+// Takes the walls that a leader's half slides over out of a pool, and returns them. Any stale ones
+// that the search meets go with them, which saves it from testing those again.
 pub fn take_followers(
   leader: Size,
   half: Half,
   edit pool: Pool,
   solid: Mesh,
   axis: Vector,
+  is_stale: fn(Size) -> Bool,
 ) -> List<Size> {
   path = lane_of(solid, leader, half, axis)
   proof solid.tree.rules_out_what_it_skips(solid.triangles, path.region)
 
   // Asking both faces gives each half the same answer about a pair, whatever the rounding.
   solid.tree.take_from(edit pool, path.region, other => {
-    path.runs_over(solid.triangles[other])
-      and lane_of(solid, other, half.opposite(), axis).runs_over(solid.triangles[leader])
+    is_stale(other)
+      or (path.runs_over(solid.triangles[other])
+        and lane_of(solid, other, half.opposite(), axis).runs_over(solid.triangles[leader]))
   })
 }
 

@@ -21,14 +21,14 @@ fn Reach.standings_of(self, faces: [Size]) -> List<Standing> {
 
 test "taking a wall takes all that's ahead of it, once" {
   solid = boxes.hooked_plate()
-  var reach = Reach(solid, along_x)
+  var reach = Reach(solid, along_x, top(solid, 2.0, 4.0))
   expect reach.take_all(solid, top(solid, 2.0, 4.0)).sorted() == top(solid, 2.0, 100.0)
   expect reach.take_all(solid, top(solid, 2.0, 100.0)).is_empty()
 }
 
 test "closing a wall closes all that's behind it" {
   solid = boxes.hooked_plate()
-  var reach = Reach(solid, along_x)
+  var reach = Reach(solid, along_x, top(solid, 2.0, 4.0))
   expect reach.standings_of(top(solid, 2.0, 100.0)) == [:open]
   reach.close(solid, top(solid, 4.0, 100.0))
   expect reach.standings_of(top(solid, 2.0, 100.0)) == [:closed]
@@ -36,14 +36,15 @@ test "closing a wall closes all that's behind it" {
 
 test "closing a wall leaves what's ahead of it open" {
   solid = boxes.hooked_plate()
-  var reach = Reach(solid, along_x)
+  var reach = Reach(solid, along_x, top(solid, 2.0, 4.0))
   reach.close(solid, top(solid, 2.0, 4.0))
   expect reach.standings_of(top(solid, 4.0, 100.0)) == [:open]
 }
 
 test "a wall is closed if something is in its way" {
   solid = boxes.hooked_plate([[98, 100, 0, 60, 2, 3]])
-  expect Reach(solid, along_x).standings_of(top(solid, 2.0, 98.0)) == [:closed]
+  expect Reach(solid, along_x, top(solid, 2.0, 4.0)).standings_of(top(solid, 2.0, 98.0))
+    == [:closed]
 }
 
 test "however a wall is cut, a face is closed just if it leads to one that's blocked" (seed: u32) {
@@ -56,8 +57,9 @@ test "however a wall is cut, a face is closed just if it leads to one that's blo
     faces.map(face => faces.filter(other => upright.is_in_line(solid, other, face, pull.half)))
   blocked = faces.filter(face => upright.is_blocked(solid, face, pull.half))
 
-  reach = Reach(solid, pull)
-  for face in faces {
+  wanted = rng.sample(faces, rng.between(1, faces.size))
+  reach = Reach(solid, pull, wanted)
+  for face in wanted {
     needed = graph.reachable([face], other => ahead[other])
     expect (reach.standings[face] is :closed) == blocked.any(other => needed.has(other))
     if reach.standings[face] is :open {

@@ -37,10 +37,14 @@ pub fn Region.cube(center: Vector, reach: F64) -> Region {
 // Whether any of the triangle is in the region.
 pub fn Region.touches(self, shape: Triangle) -> Bool { not @piece_of(shape).is_empty() }
 
+// Whether one plane excludes the triangle, which settles most without the cost of clipping them.
+pub fn Region.plainly_misses(self, shape: Triangle) -> Bool {
+  @planes.any(plane => shape.corners.all(corner => plane.depth(corner) < 0.0))
+}
+
 // Returns the corners of the part of a triangle that's in the region.
 pub fn Region.piece_of(self, shape: Triangle) -> List<Vector> {
-  // This settles most triangles without the cost of clipping them.
-  if @planes.any(plane => shape.corners.all(corner => plane.depth(corner) < 0.0)) { return [] }
+  if @plainly_misses(shape) { return [] }
 
   var polygon: List<Vector> = copy shape.corners[..]
   for plane in @planes { polygon = plane.clip(polygon) }

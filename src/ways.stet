@@ -1,5 +1,6 @@
 // Settles the undercuts in order, giving each to the best way that's still open.
 
+import parallel
 import ./drafts
 import ./mesh { Mesh }
 import ./reach { Pull, Reach }
@@ -22,17 +23,20 @@ data Candidate { reach: Reach, has_draft: List<Bool> }
 
 // The pulls are in the order of preference, and each side direction is followed by its reverse.
 pub fn settle(solid: Mesh, undercuts: [List<Size>], pulls: [Pull], min_draft: F64) -> Settlement {
-  var candidates = pulls.map(pull => Candidate(solid, pull, min_draft)), ways = List<Way>()
+  trapped = undercuts.flat_map(faces => copy faces)
+  var candidates = parallel.map(pulls, pull => Candidate(solid, pull, trapped, min_draft))
+  var ways = List<Way>()
   for faces in undercuts { ways.push(free(faces, edit candidates, solid)) }
 
   owners = List.filled_by(solid.faces.size, face => owner_of(face, candidates))
   Settlement { ways, owners }
 }
 
-fn Candidate.new(solid: Mesh, pull: Pull, min_draft: F64) -> Candidate {
-  reach = Reach(solid, pull)
+fn Candidate.new(solid: Mesh, pull: Pull, trapped: [Size], min_draft: F64) -> Candidate {
+  reach = Reach(solid, pull, trapped)
   short = solid.faces_where(face => {
-    not drafts.is_enough(drafts.of(solid.triangles[face].normal, pull.vector()), min_draft)
+    reach.standings[face] is :open
+      and not drafts.is_enough(drafts.of(solid.triangles[face].normal, pull.vector()), min_draft)
   })
 
   var strict = copy reach
