@@ -122,14 +122,42 @@ pub fn plan(
   min_draft_degrees: F64,
   side_directions: [Vector],
 ) -> Plan fails PullError {
+  claim succeeds
+    == (0.0 <= min_draft_degrees <= 90.0
+      and axis.of(direction) is not none
+      and every side in side_directions { axis.of(side) is not none })
+  claim if succeeds {
+    identical(result.report, analyze(mesh, direction, min_draft_degrees))
+  }
+
+  claim if succeeds {
+    plans.groups_trapped_faces(result) and plans.lists_each_face_once(result)
+  }
+
+  claim if succeeds {
+    plans.frees_what_it_says(result) and plans.adds_up(result, mesh)
+  }
+
+  claim if succeeds {
+    result.faces.size == mesh.faces.size and every face in 0..mesh.faces.size {
+      plans.is_justified(result, mesh, face, min_draft_degrees)
+    }
+  }
+
   report = analyze(mesh, direction, min_draft_degrees)
+  plans.make(mesh, report, pulls_along(side_directions), min_draft_degrees)
+}
+
+internal fn pulls_along(directions: [Vector]) -> List<Pull> fails PullError {
+  claim succeeds == every direction in directions { axis.of(direction) is not none }
+
   var pulls = List<Pull>()
-  for side in side_directions {
-    pull = Pull.of(side) else fail :bad_direction(side)
+  for direction in directions {
+    pull = Pull.of(direction) else fail :bad_direction(direction)
     pulls += [pull, pull.reversed()]
   }
 
-  plans.make(mesh, report, pulls, min_draft_degrees)
+  pulls
 }
 
 fn check_draft(degrees: F64) fails PullError {

@@ -11,6 +11,9 @@ pub type Pool { next: List<Size> }
 
 pub fn BoxTree.pool_of(self, is_member: fn(Size) -> Bool) -> Pool {
   claim @is_pool_of(result, is_member)
+  claim every face in @order {
+    if is_member(face) { @has_in(result, face) }
+  }
 
   next = List.filled_by(@order.size + 1, slot => {
     Size(if slot == @order.size or is_member(@order[slot]) { slot } else { slot + 1 })
@@ -97,8 +100,12 @@ pub spec fn BoxTree.is_pool_of(self, pool: Pool, is_member: fn(Size) -> Bool) ->
     and every slot, face in @order { pool.has(slot) == is_member(face) }
 }
 
+pub spec fn BoxTree.has_in(self, pool: Pool, face: Int) -> Bool {
+  pool.next.size > @order.size and any slot, listed in @order { listed == face and pool.has(slot) }
+}
+
 // Whether the triangles are those that have left a pool, each listed once, and none has joined it.
-spec fn BoxTree.were_taken(self, taken: [Size], before: Pool, after: Pool) -> Bool {
+pub spec fn BoxTree.were_taken(self, taken: [Size], before: Pool, after: Pool) -> Bool {
   before.next.size > @order.size
     and after.next.size > @order.size
     and taken.all_distinct(face => face)

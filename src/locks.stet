@@ -222,6 +222,16 @@ pub fn take_followers(
   axis: Vector,
   is_stale: fn(Size) -> Bool,
 ) -> List<Size> {
+  claim solid.tree.were_taken(result, old pool, pool)
+  claim every face in result { face < solid.faces.size }
+  claim every face in 0..solid.faces.size {
+    if solid.tree.has_in(old pool, face) {
+      result.has(face)
+        or (solid.tree.has_in(pool, face)
+          and not is_seen_to_slide_over(solid, leader, face, half, axis))
+    }
+  }
+
   path = lane_of(solid, leader, half, axis)
   proof solid.tree.rules_out_what_it_skips(solid.triangles, path.region)
 

@@ -31,6 +31,15 @@ pub spec fn is_seen_to_slide_over(
     )
 }
 
+pub proof fn sliding_is_mutual(solid: Mesh, half: Half, axis: Vector) {
+  claim every face in 0..solid.faces.size {
+    every other in 0..solid.faces.size {
+      is_seen_to_slide_over(solid, face, other, half, axis)
+        == is_seen_to_slide_over(solid, other, face, half.opposite(), axis)
+    }
+  }
+}
+
 // Whether a face had a reason, and hasn't been moved from its only way out.
 pub spec fn stays_free(face: Int, reasons: [Reason?], before: [Half], after: [Half]) -> Bool {
   0 <= face < min(reasons.size, min(before.size, after.size))

@@ -103,6 +103,13 @@ internal fn Mesh.host(self, face: Size) -> Size { @hosts[face] else face }
 
 // Returns the numbers of the faces that pass a test, in order.
 internal fn Mesh.faces_where(self, matches: fn(Size) -> Bool) -> List<Size> {
+  claim result == range_list(0, @faces.size).filter(face => matches(face))
+  claim every face in result { face < @faces.size }
+  claim every face in 0..@faces.size { result.has(face) == matches(face) }
+  claim every later, face in result {
+    every earlier in 0..later { result[earlier] < face }
+  }
+
   var found = List<Size>()
   for face in 0..@faces.size {
     if matches(face) { found.push(face) }
@@ -111,7 +118,11 @@ internal fn Mesh.faces_where(self, matches: fn(Size) -> Bool) -> List<Size> {
   found
 }
 
-internal fn Mesh.area_of(self, faces: [Size]) -> F64 { faces.sum(face => @triangles[face].area) }
+internal fn Mesh.area_of(self, faces: [Size]) -> F64 {
+  claim is_area_of(result, faces, self)
+
+  faces.sum(face => @triangles[face].area)
+}
 
 // The sign of the volume says which way the faces run, and the opposite if it's outweighed.
 fn build(vertices: [Vector], faces: [Face], tolerance: F64?, is_outweighed: Bool) -> Mesh
@@ -197,6 +208,13 @@ spec fn Mesh.is_made_of(self, vertices: [Vector], faces: [Face]) -> Bool {
           vertices[face[2]] - center,
         ]))
     }
+}
+
+pub spec fn is_area_of(area: F64, faces: [Int], solid: Mesh) -> Bool {
+  opaque
+
+  (every face in faces { 0 <= face < solid.faces.size })
+    and identical(area, faces.sum(face => solid.triangles[face].area))
 }
 
 // For claims that are made outside this folder.

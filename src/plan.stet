@@ -1,9 +1,11 @@
 // How a part comes out of a mold that may have side actions.
 
+part plan_rules
+
 import ./drafts
 import ./halves { Half }
 import ./loops
-import ./mesh { Mesh }
+import ./mesh { Mesh, is_area_of }
 import ./parting
 import ./reach { Pull }
 import ./report { Report }
@@ -47,11 +49,83 @@ pub type Plan {
   pub readonly short_of_draft_area: F64,
 }
 
+// The side actions, each one's pull, and for each face the position of the one that takes it.
+data Sides {
+  undercuts: List<Undercut>,
+  actions: List<SideAction>,
+  pulls: List<Pull>,
+  positions: List<Size?>,
+}
+
 // Each side direction's pull is followed by its reverse.
 pub fn make(solid: Mesh, take report: Report, pulls: [Pull], min_draft: F64) -> Plan {
   require report.faces.size == solid.faces.size
 
-  patches = undercuts.find(solid, report.faces)
+  claim identical(result.report, old report) and result.faces.size == solid.faces.size
+  claim groups_trapped_faces(result) and lists_each_face_once(result)
+  claim every face in 0..solid.faces.size { is_justified(result, solid, face, min_draft) }
+  claim frees_what_it_says(result) and adds_up(result, solid)
+
+  sides = free_undercuts(
+    solid,
+    trapped_faces(solid, report.faces.map(verdict => verdict.class)),
+    pulls,
+    min_draft,
+  )
+  prove every at, action in sides.actions { identical(Pull.of(action.pull), sides.pulls.get(at)) }
+  prove every face, position in sides.positions {
+    if position is some(at) and solid.hosts[face] is none {
+      at < sides.pulls.size
+        and reach.suits(solid, face, sides.pulls[at])
+        and every other, ahead in sides.positions {
+          ahead == position
+            or not reach.slides_over(solid, face, other, sides.pulls[at].half, sides.pulls[at])
+        }
+    }
+  }
+
+  faces = List.filled_by(solid.faces.size, face => {
+    at = sides.positions[face] else return in_half(report.faces[face])
+    in_side_action(at, solid, face, sides.pulls[at], min_draft)
+  })
+
+  trapped_area = solid.area_of(solid.faces_where(face => faces[face].class is :trapped(_)))
+  short_of_draft_area =
+    solid.area_of(solid.faces_where(face => faces[face].class is :short_of_draft))
+  spec all = range_list(0, solid.faces.size)
+  prove every undercut in sides.undercuts { is_area_of(undercut.area, undercut.faces, solid) }
+  prove every action in sides.actions { is_area_of(action.area, action.faces, solid) }
+  prove is_area_of(trapped_area, all.filter(face => faces[face].class is :trapped(_)), solid)
+  prove is_area_of(
+    short_of_draft_area,
+    all.filter(face => faces[face].class is :short_of_draft),
+    solid,
+  )
+  Plan {
+    report,
+    undercuts: sides.undercuts,
+    side_actions: sides.actions,
+    faces,
+    trapped_area,
+    short_of_draft_area,
+  }
+}
+
+pub fn Plan.passes(self) -> Bool {
+  claim result == every placement in @faces {
+    placement.class is not :trapped(_) and placement.class is not :short_of_draft
+  }
+
+  not @faces.any(placement => placement.class.is_problem())
+}
+
+fn trapped_faces(solid: Mesh, classes: [Class]) -> List<Size> {
+  solid.faces_where(face => classes[face] is :trapped(_))
+}
+
+// This isn't told the halves, so reversing the main direction can't change its answer.
+fn free_undercuts(solid: Mesh, trapped: [Size], pulls: [Pull], min_draft: F64) -> Sides {
+  patches = undercuts.find(solid, trapped)
   settled = ways.settle(solid, patches, pulls, min_draft)
   listed = List.filled_by(patches.size, at => Undercut {
     faces: patches[at],
@@ -59,27 +133,32 @@ pub fn make(solid: Mesh, take report: Report, pulls: [Pull], min_draft: F64) -> 
     pulls: settled.ways[at].map(number => pulls[number].direction),
   })
 
-  var side_actions = List<SideAction>(), faces = report.faces.map(verdict => in_half(verdict))
-  for number, pull in pulls {
-    own = solid.faces_where(face => settled.owners[solid.host(face)] == number)
-    if own.is_empty() { continue }
+  // Each pull that takes a face becomes a side action.
+  used =
+    List.filled_by(pulls.size, number => Size(number)).filter(number => settled.owners.has(number))
+  positions =
+    List.filled_by(solid.faces.size, face => position_of(settled.owners[solid.host(face)], used))
+  side_actions = List.filled_by(used.size, at => {
+    side_action(solid, pulls[used[at]], solid.faces_where(face => positions[face] == at))
+  })
 
-    for face in own {
-      faces[face] = in_side_action(side_actions.size, solid, face, pull, min_draft)
-    }
-
-    side_actions.push(side_action(solid, pull, own))
+  Sides {
+    undercuts: listed,
+    actions: side_actions,
+    pulls: used.map(number => pulls[number]),
+    positions,
   }
-
-  trapped_area = solid.area_of(solid.faces_where(face => faces[face].class is :trapped(_)))
-  short_of_draft_area =
-    solid.area_of(solid.faces_where(face => faces[face].class is :short_of_draft))
-  Plan { report, undercuts: listed, side_actions, faces, trapped_area, short_of_draft_area }
 }
 
-pub fn Plan.passes(self) -> Bool { not @faces.any(placement => placement.class.is_problem()) }
+fn position_of(owner: Size?, used: [Size]) -> Size? {
+  number = try owner
+  used.find(number) else panic("a pull that has a face is used")
+}
 
 fn side_action(solid: Mesh, pull: Pull, faces: [Size]) -> SideAction {
+  claim identical(result.pull, pull.direction) and result.faces == faces
+  claim is_area_of(result.area, faces, solid)
+
   SideAction {
     pull: pull.direction,
     faces,

@@ -4,6 +4,8 @@
 // wall ahead is. That's worked out by spreading back from each face as it's closed, which visits a
 // face only once, however many undercuts need it.
 
+part reach_rules
+
 import parallel
 import ./axis
 import ./blocking
@@ -18,16 +20,24 @@ import ./triangle { Vector }
 const search_count = 4
 
 // A side action moves as one of the halves would, in a mold that opened along its direction's axis.
-pub data Pull { direction: Vector, axis: Vector, half: Half }
+pub type Pull { pub readonly direction: Vector, pub readonly axis: Vector, pub readonly half: Half }
+  claim identical(axis.of(@direction), some(@axis))
+  claim (@half is :backward) == axis.is_reversed(@direction)
 
 // Returns none if the direction is zero or isn't finite.
 pub fn Pull.of(direction: Vector) -> Pull? {
+  claim (result is none) == (axis.of(direction) is none)
+  claim if result is some(pull) { identical(pull.direction, direction) }
+
   half: Half = if axis.is_reversed(direction) { :backward } else { :forward }
   Pull { direction, axis: try axis.of(direction), half }
 }
 
 // Negating the direction would turn its 0s into -0s.
 pub fn Pull.reversed(self) -> Pull {
+  claim result.direction == -@direction
+
+  proof axis.is_shared_with_reverse(@direction, Vector.zero() - @direction)
   Pull { direction: Vector.zero() - @direction, axis: @axis, half: @half.opposite() }
 }
 
@@ -49,23 +59,13 @@ data Search { free: List<Size>, brought: List<Size> }
 
 // Only the wanted faces and what they'd bring are looked at, and the rest are closed.
 pub fn Reach.new(solid: Mesh, pull: Pull, wanted: [Size]) -> Reach {
-  var is_unmet = parallel.filled_by(solid.faces.size, face => is_wall(solid, face, pull))
-  for face in wanted { is_unmet[face] = false }
+  claim result.is_sound(solid) and identical(result.pull, pull)
+  claim every standing in result.standings { standing is not :taken }
 
-  unmet = solid.tree.pool_of(face => is_unmet[face])
-  searches = parallel.filled_by(search_count, at => {
-    (start, end) = (wanted.size * at / search_count, wanted.size * (at + 1) / search_count)
-    look_ahead(solid, pull, wanted[start..end], unmet)
-  })
-
-  var standings = List.filled(solid.faces.size, Standing.closed), met = copy wanted
-  for search in searches {
-    for face in search.free { standings[face] = :open }
-    met += search.brought
-  }
-
+  var (standings, met) = explore(solid, pull, wanted)
   blocked = met.filter(face => standings[face] is :closed)
   var pool = solid.tree.pool_of(face => standings[face] is :open and is_wall(solid, face, pull))
+  proof locks.sliding_is_mutual(solid, pull.half, pull.axis)
   _ = spread(:closed, blocked, edit standings, edit pool, solid, pull)
   Reach { pull, standings, pool }
 }
@@ -73,33 +73,130 @@ pub fn Reach.new(solid: Mesh, pull: Pull, wanted: [Size]) -> Reach {
 // Takes some faces, and all that they bring. It returns those that it didn't have yet.
 pub fn Reach.take_all(edit self, solid: Mesh, faces: [Size]) -> List<Size> {
   require every face in faces { @standings[face] is not :closed }
+  proved require @is_sound(solid)
+
+  claim @is_sound(solid) and identical(@pull, old @pull)
+  claim were_settled(result, :taken, old @standings, @standings)
+  claim every face in faces { @standings[face] is :taken }
 
   @settle(solid, faces, :taken)
 }
 
 // Gives up some faces, and all that would bring them.
-pub fn Reach.close(edit self, solid: Mesh, faces: [Size]) { _ = @settle(solid, faces, :closed) }
+pub fn Reach.close(edit self, solid: Mesh, faces: [Size]) {
+  proved require @is_sound(solid)
+
+  claim @is_sound(solid) and identical(@pull, old @pull)
+  claim every face, standing in @standings {
+    standing == (old @standings)[face] or (standing is :closed and (old @standings)[face] is :open)
+  }
+
+  claim every face in faces { @standings.get(face) != :open }
+
+  _ = @settle(solid, faces, :closed)
+}
 
 // Gives a standing to those of the faces that are open, and returns all that this changes.
 fn Reach.settle(edit self, solid: Mesh, faces: [Size], standing: Standing) -> List<Size> {
+  proved require @is_sound(solid), standing is not :open
+
+  claim @is_sound(solid) and identical(@pull, old @pull)
+  claim were_settled(result, standing, old @standings, @standings)
+  claim every face in faces { @standings.get(face) != :open }
+
+  proof locks.sliding_is_mutual(solid, @pull.half, @pull.axis)
   changed = faces.filter(face => @standings[face] is :open)
-  for face in changed { @standings[face] = standing }
+  mark(changed, standing, edit @standings)
   spread(standing, changed, edit @standings, edit @pool, solid, @pull)
+}
+
+// Returns standings in which a face is open if it's wanted or brought, and the pull can take it. It
+// also returns all the faces that it looked at.
+fn explore(solid: Mesh, pull: Pull, wanted: [Size]) -> (List<Standing>, List<Size>) {
+  claim are_explored(result.0, result.1, solid, pull)
+
+  var is_unmet = parallel.filled_by(solid.faces.size, face => is_wall(solid, face, pull))
+  for face in wanted {
+    invariant every other, flag in is_unmet {
+      flag or wanted.has(other) or not is_judged_wall(solid, other, pull.axis)
+    }
+
+    is_unmet[face] = false
+  }
+
+  unmet = solid.tree.pool_of(face => is_unmet[face])
+  searches = parallel.filled_by(search_count, at => {
+    (start, end) = (wanted.size * at / search_count, wanted.size * (at + 1) / search_count)
+    look_ahead(solid, pull, wanted[start..end], unmet)
+  })
+
+  prove every face in 0..solid.faces.size {
+    not is_judged_wall(solid, face, pull.axis) or wanted.has(face) or solid.tree.has_in(unmet, face)
+  }
+
+  prove every search in searches {
+    every face in search.free {
+      suits(solid, face, pull) and has_met_all(face, search.brought, unmet, solid, pull)
+    }
+  }
+
+  var standings = List.filled(solid.faces.size, Standing.closed), met = copy wanted
+  for search in searches {
+    invariant are_explored(standings, met, solid, pull) and every face in wanted { met.has(face) }
+
+    mark(search.free, :open, edit standings)
+    met += search.brought
+  }
+
+  (standings, met)
 }
 
 // Follows some faces to the walls of a pool that they'd bring, and stops where the pull is blocked.
 fn look_ahead(solid: Mesh, pull: Pull, faces: [Size], take unmet: Pool) -> Search {
+  claim every face in result.free {
+    suits(solid, face, pull) and has_met_all(face, result.brought, old unmet, solid, pull)
+  }
+
   var search = Search { free: [], brought: [] }, wave = copy faces
   while not wave.is_empty() {
-    free = parallel.filter(wave, face => can_take(solid, face, pull))
-    wave = []
-    for face in free {
-      if not is_wall(solid, face, pull) { continue }
-      wave += locks.take_followers(face, pull.half, edit unmet, solid, pull.axis, _ => false)
+    invariant every face in search.free {
+      suits(solid, face, pull) and has_met_all(face, search.brought, old unmet, solid, pull)
     }
 
-    search.free += free
-    search.brought.extend(wave)
+    invariant every face in 0..solid.faces.size {
+      if solid.tree.has_in(old unmet, face) {
+        solid.tree.has_in(unmet, face) or search.brought.has(face)
+      }
+    }
+
+    free = parallel.filter(wave, face => can_take(solid, face, pull))
+    start = search.brought.size
+    for face in free {
+      invariant every leader in search.free {
+        suits(solid, leader, pull) and has_met_all(leader, search.brought, old unmet, solid, pull)
+      }
+
+      invariant every other in 0..solid.faces.size {
+        if solid.tree.has_in(old unmet, other) {
+          solid.tree.has_in(unmet, other) or search.brought.has(other)
+        }
+      }
+
+      if is_wall(solid, face, pull) {
+        search.brought += locks.take_followers(
+          face,
+          pull.half,
+          edit unmet,
+          solid,
+          pull.axis,
+          _ => false,
+        )
+      }
+
+      search.free.push(face)
+    }
+
+    wave = copy search.brought[start..]
   }
 
   search
@@ -115,11 +212,23 @@ fn spread(
   solid: Mesh,
   pull: Pull,
 ) -> List<Size> {
+  proved require standing is not :open, has_open_walls(pool, standings, solid, pull)
+  proved require every face in faces { standings.get(face) == standing }
+
+  spec way = if standing is :taken { pull.half } else { pull.half.opposite() }
+  claim has_open_walls(pool, standings, solid, pull)
+  claim has_spread(standing, old faces, result, old standings, standings)
+  claim every leader in result { has_settled_all(leader, way, standings, solid, pull) }
+
   half = if standing is :taken { pull.half } else { pull.half.opposite() }
 
   // Going in order empties a wide wall's pool soonest, which spares the later searches.
   var done = 0
   while faces.get(done) is some(leader) {
+    invariant 0 <= done <= faces.size and has_open_walls(pool, standings, solid, pull)
+    invariant has_spread(standing, old faces, faces, old standings, standings)
+    invariant every at in 0..done { has_settled_all(faces[at], half, standings, solid, pull) }
+
     if is_wall(solid, leader, pull) {
       found = locks.take_followers(
         leader,
@@ -130,7 +239,7 @@ fn spread(
         face => standings[face] is not :open,
       )
       followers = found.filter(face => standings[face] is :open)
-      for face in followers { standings[face] = standing }
+      mark(followers, standing, edit standings)
       faces += followers
     }
 
@@ -140,7 +249,17 @@ fn spread(
   faces
 }
 
+fn mark(faces: [Size], standing: Standing, edit standings: [Standing]) {
+  claim every face, now in standings {
+    now == if faces.has(face) { standing } else { (old standings)[face] }
+  }
+
+  for face in faces { standings[face] = standing }
+}
+
 fn can_take(solid: Mesh, face: Size, pull: Pull) -> Bool {
+  claim if result { suits(solid, face, pull) }
+
   solid.hosts[face] is none
     and (solid.triangles[face].normal.dot(pull.vector()) > 0.0 or is_wall(solid, face, pull))
     and blocking.find_blocker(solid, face, pull.vector()) is none
@@ -148,5 +267,7 @@ fn can_take(solid: Mesh, face: Size, pull: Pull) -> Bool {
 
 // As with the halves, slivers take no part in sliding.
 fn is_wall(solid: Mesh, face: Size, pull: Pull) -> Bool {
+  claim result == is_judged_wall(solid, face, pull.axis)
+
   solid.hosts[face] is none and Shadow(solid.triangles[face], pull.axis, solid.tolerance).is_wall
 }

@@ -3,7 +3,6 @@
 import graph { UnionFind }
 import ./mesh { Mesh }
 import ./triangle { Corner, Vector }
-import ./verdicts { Verdict }
 
 // An edge's lower vertex, and then its higher one.
 type Edge = (Int, Int)
@@ -15,12 +14,27 @@ data Segment { start: Vector, along: Vector, length: F64 }
 // four faces share an edge it pairs them by their order.
 type Meetings = Map<Edge, List<Size>>
 
-// Returns each undercut's faces, in order. The largest comes first, and a tie goes to the one with
-// the lowest face.
-pub fn find(solid: Mesh, faces: [Verdict]) -> List<List<Size>> {
-  require faces.size == solid.faces.size
+// Returns each undercut's faces. They're in order, as the trapped faces have to be. The largest
+// comes first, and a tie goes to the one with the lowest face.
+pub fn find(solid: Mesh, trapped: [Size]) -> List<List<Size>> {
+  claim every face in trapped {
+    any patch in result { patch.has(face) }
+  }
 
-  trapped = solid.faces_where(face => faces[face].class is :trapped(_))
+  claim every patch in result {
+    not patch.is_empty() and every face in patch { trapped.has(face) }
+  }
+
+  claim every later, patch in result {
+    every earlier in 0..later {
+      every face in patch { not result[earlier].has(face) }
+    }
+  }
+
+  claim every later, patch in result {
+    every earlier in 0..later { not (solid.area_of(result[earlier]) < solid.area_of(patch)) }
+  }
+
   labels = label_patches(solid, trapped)
   trapped.group_by(face => labels[face]).values().sorted_by(patch => -solid.area_of(patch))
 }
