@@ -336,10 +336,6 @@ proof fn suiting_is_clear(mesh: Mesh, face: Int, direction: Vector) {
     axis.of(direction) is some(line)
       and is_drawn_clear(mesh, face, pull_of(:forward, direction, line), line)
   }
-
-  if Pull.of(direction) is some(pull) {
-    prove identical(pull.vector(), pull_of(:forward, direction, pull.axis))
-  }
 }
 
 // Whether a half moves along the direction's axis, and not against it.

@@ -108,7 +108,6 @@ fn choose(solid: Mesh, face: Size, axis: Vector, min_draft: F64) -> Choice {
   is_free_backward = blocking.find_blocker(solid, face, -axis) is none
   prove is_free_forward == is_free_wall(solid, face, :forward, axis)
   prove is_free_backward == is_free_wall(solid, face, :backward, axis)
-  prove is_free_forward or is_free_backward or blocking.is_blocked_both_ways(solid, face, axis)
   if is_free_forward != is_free_backward {
     return Choice { half: forward_if(is_free_forward), reason: :way_out }
   }

@@ -188,13 +188,6 @@ fn bring_followers(
       and slides_over(solid, leader, face, half, axis)
   }
 
-  prove solid.tree.is_pool_of(pool, face => reasons[face] is not none and not followers.has(face))
-  prove every face, reason in reasons {
-    reason is none
-      or followers.has(face)
-      or not is_seen_to_slide_over(solid, leader, face, half, axis)
-  }
-
   free = followers.filter(face => reasons[face] != :way_out or halves[face] == half)
   for done, face in followers {
     invariant every other in 0..halves.size {

@@ -163,12 +163,6 @@ fn look_ahead(solid: Mesh, pull: Pull, faces: [Size], take unmet: Pool) -> Searc
       suits(solid, face, pull) and has_met_all(face, search.brought, old unmet, solid, pull)
     }
 
-    invariant every face in 0..solid.faces.size {
-      if solid.tree.has_in(old unmet, face) {
-        solid.tree.has_in(unmet, face) or search.brought.has(face)
-      }
-    }
-
     free = parallel.filter(wave, face => can_take(solid, face, pull))
     start = search.brought.size
     for face in free {
@@ -226,6 +220,8 @@ fn spread(
   var done = 0
   while faces.get(done) is some(leader) {
     invariant 0 <= done <= faces.size and has_open_walls(pool, standings, solid, pull)
+
+    // The list is both the answer so far and the queue of leaders.
     invariant has_spread(standing, old faces, faces, old standings, standings)
     invariant every at in 0..done { has_settled_all(faces[at], half, standings, solid, pull) }
 

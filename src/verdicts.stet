@@ -75,7 +75,6 @@ fn judge(solid: Mesh, face: Size, given: Assignment, axis: Vector, min_draft: F6
     == (given.is_known_free and solid.hosts[face] is none)
 
   pull = given.half.pull(axis)
-  prove if given.is_known_free and solid.hosts[face] is none { blocking.is_free(solid, face, pull) }
   draft = drafts.of(solid.triangles[solid.host(face)].normal, pull)
   class: Class = if solid.hosts[face] is not none {
     :sliver

@@ -54,6 +54,8 @@ pub fn settle(solid: Mesh, undercuts: [List<Size>], pulls: [Pull], min_draft: F6
   for done, faces in undercuts {
     invariant agree(candidates, solid) and ways.size == done and candidates.size == pulls.size
     invariant every number, pull in pulls { identical(candidates[number].reach.pull, pull) }
+
+    // A later undercut never takes a face away from an earlier one.
     invariant every at in 0..done { is_freed(undercuts[at], ways[at], candidates) }
 
     ways.push(free(faces, edit candidates, solid))
@@ -92,7 +94,6 @@ fn free(faces: [Size], edit candidates: [Candidate], solid: Mesh) -> Way {
   way = best_way(faces, candidates) else return []
   choices = faces.map(face => best_pull(way, face, candidates))
   for done, number in way {
-    invariant agree(candidates, solid) and keep_their_faces(old candidates, candidates)
     invariant every at, face in faces {
       if way[..done].has(choices[at]) { has_taken(candidates, choices[at], face) }
     }
