@@ -201,6 +201,28 @@ fn is_in_pocket(point: Vector) -> Bool {
   2.0 <= point.x < 3.0 and 1.0 <= point.y <= 2.0 and 1.0 <= point.z <= 2.0
 }
 
+test "cutting a part into needles and slivers, and turning it, changes no undercut's way" (
+  seed: u32,
+) {
+  var rng = random.new(seed)
+  spool: List<boxes.Extent> = [
+    [0, 40, 0, 40, 0, 5],
+    [12, 28, 12, 28, 5, 35],
+    [0, 40, 0, 40, 35, 40],
+  ]
+  (whole, pulls) = match rng.below(3) {
+    0 => (boxes.tray(), copy [-x][..])
+    1 => (boxes.hooked_plate(), copy [x][..])
+    else => (boxes.part(spool), copy [x, -x][..])
+  }
+
+  (cut, turn) = (samples.splintered(edit rng, whole, 40).mesh, samples.any_turn(edit rng))
+  mesh = Mesh.new(cut.vertices.map(point => turn.rotate(point)), cut.faces)
+  plan = demold.plan(mesh, turn.rotate(up), 0.0, [turn.rotate(x)])
+  expect plan.passes()
+  expect plan.undercuts.map(undercut => undercut.pulls) == [pulls.map(pull => turn.rotate(pull))]
+}
+
 test "a ledge stops a side action, once it reaches in by more than 2 tolerances" {
   // One end of a plate has a roof, which makes a slot along x.
   plate = boxes.part([[0, 100, 0, 60, 0, 2], [0, 10, 58, 60, 2, 4], [0, 10, 0, 60, 4, 5]])
