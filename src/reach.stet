@@ -96,6 +96,19 @@ pub fn Reach.close(edit self, solid: Mesh, faces: [Size]) {
   _ = @settle(solid, faces, :closed)
 }
 
+// Returns, for each face, whether it's open and would stay so if the pull gave up some open ones.
+pub fn Reach.open_without(self, solid: Mesh, faces: [Size]) -> List<Bool> {
+  require @standings.size == solid.faces.size
+
+  var standings = copy @standings
+  mark(faces, :closed, edit standings)
+
+  // A new pool has no stale walls, and is often empty, which makes the searches quick.
+  var pool = solid.tree.pool_of(face => standings[face] is :open and is_wall(solid, face, @pull))
+  _ = spread(:closed, faces, edit standings, edit pool, solid, @pull)
+  standings.map(standing => standing is :open)
+}
+
 // Gives a standing to those of the faces that are open, and returns all that this changes.
 fn Reach.settle(edit self, solid: Mesh, faces: [Size], standing: Standing) -> List<Size> {
   proved require @is_sound(solid), standing is not :open

@@ -74,9 +74,7 @@ fn Candidate.new(solid: Mesh, pull: Pull, trapped: [Size], min_draft: F64) -> Ca
       and not drafts.is_enough(drafts.of(solid.triangles[face].normal, pull.vector()), min_draft)
   })
 
-  var strict = copy reach
-  strict.close(solid, short)
-  Candidate { reach, has_draft: strict.standings.map(standing => standing is :open) }
+  Candidate { has_draft: reach.open_without(solid, short), reach }
 }
 
 fn Candidate.fit(self, face: Size) -> Fit {
