@@ -1,7 +1,8 @@
 # demold
 A Stet package that tests whether a solid can be pulled from a two-part mold. Give it a closed
 triangle mesh, some directions and a minimum draft. It ranks the directions by trapped area, and
-returns each one's problem faces and parting line.
+returns each one's problem faces and parting line. It can also say which undercuts a side action
+would free.
 
 Add it to a program with `stet add PATH/TO/THIS/FOLDER shop/demold`.
 
@@ -41,6 +42,7 @@ Vec3 { x: 0, y: 0, z: 1 } passes: false
 | `Mesh.from_triangles(triangles)` | The same for separate triangles, as an STL file has. It joins corners that are equal. |
 | `analyze(mesh, direction, min_draft_degrees)` | Returns a `Report`. It fails with a `PullError` if the direction is zero or not finite, or the draft is outside 0 to 90. |
 | `rank(mesh, directions, min_draft_degrees)` | Returns a `Report` for each direction, with the least trapped area first. Ties go to less area that's short of draft, and then to the order given. |
+| `plan(mesh, direction, min_draft_degrees, side_directions)` | Returns a `Plan` for a mold with side actions. The list may be empty, and one bad direction in it fails the call. |
 
 A `Report` has `direction`, `passes()`, `trapped_area`, `short_of_draft_area`, `problem_faces()`,
 `parting_edges`, `parting_loops()`, and a `Verdict` for each face in `faces`. That holds the face's
@@ -53,6 +55,66 @@ it) and its `class`:
 | `:short_of_draft` | Nothing is in its way, but it has too little taper. |
 | `:trapped(blocker)` | The face with that number is in the way of some or all of it. |
 | `:sliver` | It's thinner than the tolerance, and goes with the face beside it. It fails nothing. |
+
+## Side actions
+A side action is a piece of the mold that's drawn out before the halves open. Its pull is one of the
+side directions, or the reverse of one.
+
+```stet
+import shop/demold { Mesh }
+import vectors { vec3 }
+
+fn main() {
+  // A three-sided ring, whose hole runs along x.
+  var points = List<demold.Vector>(), faces = List<demold.Face>()
+  for (y, z) in [(0.0, 2.0), (-2.0, -1.0), (2.0, -1.0)] {
+    points += [vec3(-1.0, y, z), vec3(1.0, y, z), vec3(0.0, 2.0 * y, 2.0 * z)]
+  }
+
+  for at in 0..9 {
+    (next, beside) = ((at + 3) % 9, at / 3 * 3 + (at + 1) % 3)
+    faces += [[at, next, beside], [beside, next, (beside + 3) % 9]]
+  }
+
+  sides = [vec3(0.0, 1.0, 0.0), vec3(1.0, 0.0, 0.0)]
+  plan = demold.plan(Mesh.new(points, faces), vec3(0.0, 0.0, 1.0), 0.0, sides)
+  Console.print("passes alone: {plan.report.passes()}, with side actions: {plan.passes()}")
+  for undercut in plan.undercuts {
+    Console.print("undercut {undercut.faces} of area {undercut.area.to_fixed(2)}: {undercut.pulls}")
+  }
+
+  for action in plan.side_actions {
+    Console.print("side action {action.pull} takes {action.faces}, inside {action.outline}")
+  }
+}
+```
+```text
+passes alone: false, with side actions: true
+undercut [0, 1, 6, 7, 12, 13] of area 22.42: [Vec3 { x: 1, y: 0, z: 0 }]
+side action Vec3 { x: 1, y: 0, z: 0 } takes [0, 1, 6, 7, 12, 13], inside [[3, 0, 6], [1, 4, 7]]
+```
+
+| A `Plan` has | Which is |
+|-|-|
+| `report` | The main direction's usual `Report`. |
+| `undercuts` | Each whole patch of trapped faces that are joined edge to edge, with its `faces`, its `area` and the `pulls` that free it. It's stuck if it has none. The largest comes first, and a tie goes to the lowest face. |
+| `side_actions` | Each one's `pull`, `faces`, `area` and `outline`, which is closed loops of vertices. They're in the order of the side directions, with each just ahead of its reverse. |
+| `faces` | A `Placement` for each face. Its `piece` is `:half(half)` or `:side_action(position)`, and it has its `class` and `draft` there. A face in a half keeps its verdict. |
+| `trapped_area`, `short_of_draft_area` | What's left after the side actions. |
+| `passes()` | Whether no face is still trapped or short of draft. |
+
+A side action can take a face that looks toward its pull, or is a wall along it, if nothing is in
+the way. It also has to take every face that's straight ahead of one of its own on the same wall,
+trapped or not. Undercuts with the same pull share a side action.
+
+The undercuts are settled in their order. A way to free one is a single pull, or a side direction
+and its reverse that share its faces. It's closed if it needs a face that it can't take, or that
+already has another pull. Among the open ways, one that gives the minimum draft to all that it takes
+comes first, then a single pull ahead of a pair, and then the order given.
+
+- **Side actions whose paths cross in the open aren't checked against each other.**
+- **Settling in order may miss a plan that exists.** An undercut keeps its way even if that leaves a
+  later one stuck, so it can help to reorder the side directions.
 
 ## Precision and limits
 - **Rounding is forgiven.** Gaps and overlaps that are narrower than the mesh's tolerance don't
@@ -94,6 +156,9 @@ it) and its `class`:
 - On four cores, a million small faces take under a second to prepare, or about 2 s if they're a
   hollow's. Each direction takes about a second, or up to 15 s if most of the faces are walls. Long,
   thin faces cost more: a cone with 50,000 sides took 8 s.
+- A plan takes a little longer than its main direction. Each side direction adds about as much as
+  ranking it and its reverse would. That's far less if few faces are trapped, and was up to about
+  three times as much with thousands of ports, or long strips of wall to slide over.
 
 ## What's proved
 These hold for every call that returns. The proofs stop at the floating-point geometry, which the
@@ -137,6 +202,23 @@ next section lists.
   different halves gives a parting edge.
 - `parting_loops()` always ends and never panics, and its closed loops use each parting edge once.
 
+**Plans**
+- A plan fails only if the draft or a direction is refused, and its report is `analyze`'s.
+- Each trapped face is in exactly one undercut, and no other face is in any. A larger undercut is
+  never behind a smaller one.
+- Each face ends in one half or side action, and a side action lists just the faces that end in it.
+  A face in a half keeps its verdict. A sliver is only in a side action along with its host.
+- Slivers aside, each face of a side action looks toward its pull or is a wall along it, and has
+  nothing in its way, in the same sense as a face that releases. Its class is the one that its draft
+  along that pull gives it.
+- A side action has each wall that lies ahead of one of its own walls, by the same test as for
+  locks, and with the same exception for boxes. Slivers take no part.
+- An undercut that has pulls has all of its faces in side actions with those pulls.
+- Each area is the sum over its faces. A plan passes exactly when no face is marked as trapped or
+  short of draft. Then the halves only have slivers and faces that release, so the rules above on
+  blockers and locks cover them.
+- Reversing the main direction swaps the halves, and changes no undercut or side action.
+
 ## What's only tested
 So "a part that would stick never passes" and "the halves can be pulled apart" are proved only in
 part. These are only tested:
@@ -150,6 +232,12 @@ part. These are only tested:
   joins corners.
 - That thin faces which add up to more than the tolerance are judged for themselves, that a sliver is
   in its host's half, and which half gets a wall that could go in either.
+- Which trapped faces are joined into one undercut, and the order of undercuts that tie.
+- That an undercut gets the best open way and is only stuck if there's none, and that a side action
+  takes no more than it has to. That the two pulls of a pair don't need the same face is checked on
+  every call.
+- A side action's outline, though it's traced by the same code as the parting line, the order of the
+  side actions, and that a sliver follows its host into one.
 - That no other call panics. Indexes and sums are checked as the code runs.
 
 Two independent models check the classes, one on random solids made of cubes and one on random
@@ -159,3 +247,6 @@ moved far from the origin and rounded, at tolerances from about 1e-11 to 1e-2 of
 plain model, on such parts too. Slanted holes and tapered rings are checked with their faces cut so
 low that they're walls. A third model checks locks and ledges, on walls with bosses that are cut into
 random triangles, and a fourth checks shells, on boxes that are sunk into each other.
+
+Plans are compared with a slow model on solids made of cubes, with the model of overlaps on lumps at
+any angle, and with the model of walls for what a side action slides over.
