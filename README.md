@@ -232,7 +232,8 @@ part. These are only tested:
   joins corners.
 - That thin faces which add up to more than the tolerance are judged for themselves, that a sliver is
   in its host's half, and which half gets a wall that could go in either.
-- Which trapped faces are joined into one undercut, and the order of undercuts that tie.
+- Which trapped faces are joined into one undercut, the order of undercuts that tie, and that
+  neither an undercut nor a side action lists a face twice.
 - That an undercut gets the best open way and is only stuck if there's none, and that a side action
   takes no more than it has to. That the two pulls of a pair don't need the same face is checked on
   every call.
