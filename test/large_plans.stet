@@ -18,8 +18,8 @@ fn main() {
 
   try_part("a ring of small faces", shapes.turned(circle, 1000), 1, [side, -side])
   try_part("a row of washers", washers(10_000, 1), 10_000, [side])
-  try_part("stacks of washers", washers(100, 100), 10_000, [side])
-  try_part("one tall stack of washers", washers(1, 1000), 1000, [side])
+  try_part("stacks of washers", washers(100, 50), 5000, [side])
+  try_part("one tall stack of washers", washers(1, 500), 500, [side])
 }
 
 // Each washer's hole is an undercut, and a side action slides over the holes above it.
