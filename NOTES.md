@@ -1,12 +1,10 @@
 # Notes
 
 ## Open questions about the spec
-- **Should a side action also take a wall that it only brushes?** One that takes the back of a
-  recess moves along the recess's sides. It doesn't take a side that isn't trapped, unless that's
-  straight ahead of one of its own faces on the same wall, which is how the ticket words sliding.
-- **Which pull of a pair should get a face that both could take?** The one that gives the minimum
-  draft to it and to all that's ahead of it, or else the direction as it was given. Another share
-  might give a shorter outline, or leave a later undercut a way out.
+- **Which wall should give way, where following the parting plane would lock the halves?** A long,
+  slanting face that crosses the plane can lie straight ahead of a wall that's ahead of the plane,
+  and straight behind one that's behind it. Rule 7 outranks the plane, so all three go in one half.
+  That's the half that moves toward +x, or toward +y or else +z if the direction is square to that.
 
 ## Rules that must always hold
 1. Every face gets exactly one class and one half for each direction.
@@ -24,6 +22,8 @@
     action.
 11. Reversing the main direction swaps the halves, and changes no undercut or side action.
 12. A plan passes exactly when no face is still trapped or short of draft.
+13. A parting point never changes which faces are trapped, nor any undercut or side action.
+14. With no parting point, no plane has a say in any face's half.
 
 ## Other rules
 - A face that isn't a wall goes to the half that it looks toward, even if it's trapped. So a
@@ -33,9 +33,14 @@
 - A face that's both trapped and short of draft is trapped.
 - A wall that's as free in one half as in the other goes to the one in which it has the minimum
   draft. That doesn't apply to a minimum under 0.001°, which rounding alone could meet.
-- Connected walls that could go in either half stay together, in the half that they share more of
-  their border with.
-- Avoiding a lock outranks both of those, so it can leave a low, tapered wall short of draft.
+- If that doesn't pick its half, a wall that's free in both goes by the parting plane, if there is
+  one: forward if it's ahead of it, and backward if it's behind. So under a minimum of 0.001°, the
+  plane can put a tapered wall in the half where it's short of draft.
+- The other connected walls that could go in either half stay together, in the half that they share
+  more of their border with. That includes those that are blocked both ways, so a parting point can
+  change such a wall's half, and the blocker that it names.
+- Avoiding a lock outranks all three of those, so it can leave a low, tapered wall short of draft.
+  Where two walls would lock, the one whose reason comes later in that list gives way.
 - A ledge that picks a wall's half outranks its draft, so it can too. It ties the wall to that half
   as any blocker does, so it can fail a direction through a lock.
 - Where a lock can't be avoided, the walls at one end of it are trapped, and those between aren't.
@@ -51,6 +56,7 @@
   across is refused as having no volume, since an area would round to 0.
 - Areas tie only if they're exactly equal, so rounding may order the directions of a symmetric part.
 - One bad direction fails the whole ranking. With no directions, the ranking is empty.
+- A parting point may be any distance from the part, so long as it's finite.
 - A ledge stops a side action, as any blocker does.
 - Trapped faces that share an edge are in one undercut, even if four or more faces share it. Those
   that only meet at a corner aren't, even if the same sliver touches both. But a trapped face's side
@@ -58,6 +64,8 @@
 - An undercut lists no slivers. A side action lists those that go with its faces, and counts their
   area.
 - Undercuts tie only if their areas are exactly equal.
+- A face that both pulls of a pair could take goes to the one that gives the minimum draft to it and
+  to all that's ahead of it, or else to the direction as it was given.
 - A way's draft is judged on all the faces that it needs, even those that its pull already has.
 - Other undercuts' side actions may slide over a stuck undercut, and take its faces. It's still
   listed as stuck, but those faces are no longer trapped.
