@@ -113,6 +113,8 @@ already has another pull. Among the open ways, one that gives the minimum draft 
 comes first, then a single pull ahead of a pair, and then the order given.
 
 - **Side actions whose paths cross in the open aren't checked against each other.**
+- **A side action doesn't take a wall that it only brushes,** such as the side of a recess whose back
+  it takes, and that wall's draft along its pull isn't checked.
 - **Settling in order may miss a plan that exists.** An undercut keeps its way even if that leaves a
   later one stuck, so it can help to reorder the side directions.
 
