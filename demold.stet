@@ -33,20 +33,32 @@ pub type Piece = plans.Piece
 pub type Placement = plans.Placement
 pub type Plan = plans.Plan
 
-pub type PullError = bad_direction(Vector) | bad_draft(F64)
+pub type PullError = bad_direction(Vector) | bad_draft(F64) | bad_point(Vector)
 
 pub PullError is Shown {
   fn text(self) -> Text {
     match self {
       :bad_direction(given) => "({given.x}, {given.y}, {given.z}) isn't a direction"
       :bad_draft(given) => "the minimum draft has to be from 0 to 90 degrees, and not {given}"
+      :bad_point(given) =>
+        "the parting point has to be finite, and not ({given.x}, {given.y}, {given.z})"
     }
   }
 }
 
 // Judges every face for a mold that opens along a direction, which may have any length but 0.
-pub fn analyze(mesh: Mesh, direction: Vector, min_draft_degrees: F64) -> Report fails PullError {
-  claim succeeds == (0.0 <= min_draft_degrees <= 90.0 and axis.of(direction) is not none)
+// Walls that could go in either half part at the plane through the parting point, if there is one,
+// that's square to the direction.
+pub fn analyze(
+  mesh: Mesh,
+  direction: Vector,
+  min_draft_degrees: F64,
+  parting_point: Vector? = none,
+) -> Report fails PullError {
+  claim succeeds
+    == (0.0 <= min_draft_degrees <= 90.0
+      and is_finite_or_none(parting_point)
+      and axis.of(direction) is not none)
   claim if succeeds {
     result.faces.size == mesh.faces.size and identical(result.direction, direction)
   }
@@ -62,9 +74,10 @@ pub fn analyze(mesh: Mesh, direction: Vector, min_draft_degrees: F64) -> Report 
   }
 
   check_draft(min_draft_degrees)
+  check_point(parting_point)
   line = axis.of(direction) else fail :bad_direction(direction)
 
-  along_axis = verdicts.judge_all(mesh, line, min_draft_degrees)
+  along_axis = verdicts.judge_all(mesh, line, min_draft_degrees, parting_point)
   faces = if axis.is_reversed(direction) { verdicts.swap_halves(along_axis) } else { along_axis }
   reports.summarize(mesh, direction, faces)
 }
@@ -162,6 +175,15 @@ internal fn pulls_along(directions: [Vector]) -> List<Pull> fails PullError {
 
 fn check_draft(degrees: F64) fails PullError {
   if not (0.0 <= degrees <= 90.0) { fail :bad_draft(degrees) }
+}
+
+fn check_point(point: Vector?) fails PullError {
+  if point is some(given) and not given.is_finite() { fail :bad_point(given) }
+}
+
+spec fn is_finite_or_none(point: Vector?) -> Bool {
+  given = point else return true
+  given.x.is_finite() and given.y.is_finite() and given.z.is_finite()
 }
 
 spec fn is_ahead_on_a_tie(ahead: Report, behind: Report, directions: [Vector]) -> Bool {

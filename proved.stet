@@ -113,7 +113,7 @@ pub proof fn a_slope_goes_to_the_half_that_it_looks_toward(
 
   if demold.analyze(mesh, direction, min_draft) returns report
       and axis.of(direction) is some(line)
-      and verdicts.judge_all(mesh, line, min_draft) returns judged {
+      and verdicts.judge_all(mesh, line, min_draft, none) returns judged {
     prove every face, verdict in judged {
       report.faces[face].class == verdict.class
         and follows_line(report.faces[face].half, direction) == (verdict.half is :forward)
@@ -323,7 +323,7 @@ proof fn a_face_suits_its_half_or_is_brought(mesh: Mesh, direction: Vector, min_
 
   if demold.analyze(mesh, direction, min_draft) returns report
       and axis.of(direction) is some(line)
-      and verdicts.judge_all(mesh, line, min_draft) returns judged {
+      and verdicts.judge_all(mesh, line, min_draft, none) returns judged {
     prove every face, verdict in judged {
       report.faces[face].class == verdict.class
         and along_line(report.faces[face].half, direction) == verdict.half

@@ -6,6 +6,7 @@ import ./blocking
 import ./drafts
 import ./locks { Reason }
 import ./mesh { Mesh }
+import ./seam
 import ./shadow { Shadow }
 import ./triangle { Vector }
 
@@ -31,8 +32,8 @@ data Choice { half: Half?, reason: Reason? }
 // Choosing a wall's half takes a search for blockers, which needn't be made again if it found none.
 pub data Assignment { half: Half, is_known_free: Bool }
 
-// Returns each face's half. The axis has a length of 1.
-pub fn assign(solid: Mesh, axis: Vector, min_draft: F64) -> List<Assignment> {
+// Returns each face's half. The axis has a length of 1, and the point is on the parting plane.
+pub fn assign(solid: Mesh, axis: Vector, min_draft: F64, point: Vector?) -> List<Assignment> {
   claim result.size == solid.faces.size
   claim every face, given in result {
     given.is_known_free == is_free_wall(solid, solid.host(face), given.half, axis)
@@ -61,8 +62,10 @@ pub fn assign(solid: Mesh, axis: Vector, min_draft: F64) -> List<Assignment> {
     }
   }
 
-  choices =
-    parallel.filled_by(solid.faces.size, face => choose(solid, solid.host(face), axis, min_draft))
+  choices = parallel.filled_by(
+    solid.faces.size,
+    face => choose(solid, solid.host(face), axis, min_draft, point),
+  )
   settled = settle_walls(solid, choices.map(choice => choice.half))
   reasons = List.filled_by(choices.size, face => if solid.hosts[face] is none {
     choices[face].reason
@@ -87,7 +90,7 @@ pub fn assign(solid: Mesh, axis: Vector, min_draft: F64) -> List<Assignment> {
   assigned
 }
 
-fn choose(solid: Mesh, face: Size, axis: Vector, min_draft: F64) -> Choice {
+fn choose(solid: Mesh, face: Size, axis: Vector, min_draft: F64, point: Vector?) -> Choice {
   claim every half: Half {
     if result.half is none or result.half == half { suits(half, solid, face, axis, min_draft) }
   }
@@ -116,7 +119,10 @@ fn choose(solid: Mesh, face: Size, axis: Vector, min_draft: F64) -> Choice {
 
   // A wall that's trapped either way mustn't drag others with it.
   if not is_free_forward { return Choice { half, reason: none } }
-  Choice { half, reason: if half is none { :border } else { :draft } }
+  if half is not none { return Choice { half, reason: :draft } }
+
+  side = if point is some(given) { seam.side_of(solid, face, axis, given) } else { none }
+  Choice { half: side, reason: if side is none { :border } else { :plane } }
 }
 
 fn Choice.is_known_free_in(self, half: Half) -> Bool {

@@ -13,7 +13,7 @@ import ./mesh { Mesh }
 import ./triangle { Vector }
 
 // Why a wall is in its half, from the strongest reason to the weakest.
-pub type Reason = way_out | draft | border
+pub type Reason = way_out | draft | plane | border
 
 // Returns the halves, with just those walls moved that a lock forces. A face with no reason is left
 // out. A wall that's moved from its only way out is trapped, and then brings no others.

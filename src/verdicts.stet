@@ -27,8 +27,8 @@ pub fn Class.is_problem(self) -> Bool {
 // The draft is in degrees, from 0 for a wall to 90 for a face that's square to the pull.
 pub data Verdict { half: Half, class: Class, draft: F64 }
 
-// Returns each face's verdict. The axis has a length of 1.
-pub fn judge_all(solid: Mesh, axis: Vector, min_draft: F64) -> List<Verdict> {
+// Returns each face's verdict. The axis has a length of 1, and the point is on the parting plane.
+pub fn judge_all(solid: Mesh, axis: Vector, min_draft: F64, point: Vector?) -> List<Verdict> {
   claim result.size == solid.faces.size
   claim every face, verdict in result { is_justified(solid, face, verdict, axis, min_draft) }
   claim every face, verdict in result {
@@ -49,7 +49,7 @@ pub fn judge_all(solid: Mesh, axis: Vector, min_draft: F64) -> List<Verdict> {
     }
   }
 
-  assigned = halves.assign(solid, axis, min_draft)
+  assigned = halves.assign(solid, axis, min_draft, point)
   judged =
     parallel.filled_by(assigned.size, face => judge(solid, face, assigned[face], axis, min_draft))
   prove judged.size == assigned.size and every face, given in assigned {
