@@ -83,15 +83,21 @@ pub fn analyze(
 }
 
 // Returns a report for each direction, with the least trapped area first. A tie goes to the one
-// with less area that's short of draft, and then to the one that was given first.
-pub fn rank(mesh: Mesh, directions: [Vector], min_draft_degrees: F64) -> List<Report>
-    fails PullError {
+// with less area that's short of draft, and then to the one that was given first. Each
+// direction has its own plane through the parting point.
+pub fn rank(
+  mesh: Mesh,
+  directions: [Vector],
+  min_draft_degrees: F64,
+  parting_point: Vector? = none,
+) -> List<Report> fails PullError {
   claim succeeds
     == (0.0 <= min_draft_degrees <= 90.0
+      and is_finite_or_none(parting_point)
       and every direction in directions { axis.of(direction) is not none })
   claim if succeeds {
     every report in result {
-      identical(report, analyze(mesh, report.direction, min_draft_degrees))
+      identical(report, analyze(mesh, report.direction, min_draft_degrees, parting_point))
     }
   }
 
@@ -116,8 +122,12 @@ pub fn rank(mesh: Mesh, directions: [Vector], min_draft_degrees: F64) -> List<Re
   }
 
   check_draft(min_draft_degrees)
+  check_point(parting_point)
   var ranked = List<Report>()
-  for direction in directions { ranked.push(analyze(mesh, direction, min_draft_degrees)) }
+  for direction in directions {
+    ranked.push(analyze(mesh, direction, min_draft_degrees, parting_point))
+  }
+
   prove ranked.size == directions.size
     and every at, report in ranked { identical(report.direction, directions[at]) }
 
@@ -129,18 +139,21 @@ pub fn rank(mesh: Mesh, directions: [Vector], min_draft_degrees: F64) -> List<Re
 
 // Finds the undercuts along a main direction, and frees those that it can with side actions. Each
 // of those is drawn out along one of the side directions or its reverse, before the halves open.
+// The plane through the parting point is square to the main direction.
 pub fn plan(
   mesh: Mesh,
   direction: Vector,
   min_draft_degrees: F64,
   side_directions: [Vector],
+  parting_point: Vector? = none,
 ) -> Plan fails PullError {
   claim succeeds
     == (0.0 <= min_draft_degrees <= 90.0
+      and is_finite_or_none(parting_point)
       and axis.of(direction) is not none
       and every side in side_directions { axis.of(side) is not none })
   claim if succeeds {
-    identical(result.report, analyze(mesh, direction, min_draft_degrees))
+    identical(result.report, analyze(mesh, direction, min_draft_degrees, parting_point))
   }
 
   claim if succeeds {
@@ -157,7 +170,7 @@ pub fn plan(
     }
   }
 
-  report = analyze(mesh, direction, min_draft_degrees)
+  report = analyze(mesh, direction, min_draft_degrees, parting_point)
   plans.make(mesh, report, pulls_along(side_directions), min_draft_degrees)
 }
 

@@ -5,6 +5,8 @@ import vectors { vec3 }
 import ./boxes
 
 const up: Vector = vec3(0.0, 0.0, 1.0)
+const x: Vector = vec3(1.0, 0.0, 0.0)
+const y: Vector = vec3(0.0, 1.0, 0.0)
 
 // Each side is cut into four squares.
 fn cube() -> Mesh { boxes.part([[0, 20, 0, 20, 0, 20], [0, 10, 0, 10, 0, 10]]) }
@@ -89,6 +91,16 @@ test "a corner has to be more than the tolerance from the plane to count" {
   expect loops_along(up, mesh, demold.analyze(mesh, up, 0.0, up * height)) == ring_at(seam)
 }
 
+test "each direction of a ranking has its own plane through the point" {
+  (min_draft, short) = each((0.0, 0.0), (1.0, 1600.0))
+  ranked = demold.rank(cube(), [x, y, up], min_draft, vec3(10.0, 10.0, 10.0))
+  expect ranked.map(report => report.direction) == [x, y, up]
+  for report in ranked {
+    expect loops_along(report.direction, cube(), report) == ring_at(10.0)
+    expect report.passes() == (short == 0.0) and report.short_of_draft_area == short
+  }
+}
+
 test "a tray's inner walls stay forward below the plane, since the floor is in their way" {
   mesh = tray()
   report = demold.analyze(mesh, up, 0.0, up * 20.0)
@@ -100,6 +112,20 @@ test "a tray's inner walls stay forward below the plane, since the floor is in t
   expect report.parting_edges.sum(
     edge => (mesh.vertices[edge.to] - mesh.vertices[edge.from]).length()
   ) == 320.0
+}
+
+test "a plan parts the tray's outer walls at the plane, and frees its port as before" {
+  mesh = tray([[0, 2, 25, 35, 10, 14]])
+  (plan, plain) = (demold.plan(mesh, up, 0.0, [x], up * 20.0), demold.plan(mesh, up, 0.0, [x]))
+  expect plan.undercuts.map(undercut => (undercut.area, undercut.pulls)) == [(56.0, [-x])]
+  expect plan.undercuts == plain.undercuts and plan.side_actions == plain.side_actions
+  expect plan.passes() and plain.passes()
+  for face, placement in plan.faces {
+    at = middle_of(mesh, face)
+    if at.x == 0.0 or at.x == 100.0 or at.y == 0.0 or at.y == 60.0 {
+      expect placement.piece == :half(if at.z > 20.0 { :forward } else { :backward })
+    }
+  }
 }
 
 // Its sides lean in by 2 degrees, and are so low that they're walls.
@@ -124,8 +150,10 @@ test "a wall that has the minimum draft in only one half goes there, whatever th
   expect report.passes()
 }
 
-test "a point that isn't finite is refused" {
+test "a point that isn't finite is refused, even with no directions to rank" {
   bad = each(F64.infinity(), -F64.infinity(), F64.nan())
   point = each(vec3(bad, 0.0, 0.0), vec3(0.0, bad, 0.0), vec3(0.0, 0.0, bad))
   expect demold.analyze(cube(), up, 0.0, point) fails :bad_point(_)
+  expect demold.rank(cube(), [up][..each(0, 1)], 0.0, point) fails :bad_point(_)
+  expect demold.plan(cube(), up, 0.0, [x][..each(0, 1)], point) fails :bad_point(_)
 }
