@@ -7,6 +7,7 @@ import random
 import vectors { vec3 }
 import ./cube_solids { Cell, Place, any_cubes, surface }
 import ./samples
+import ./upright
 
 const up: Vector = vec3(0.0, 0.0, 1.0)
 
@@ -57,6 +58,22 @@ test "the same goes for any place, size and tolerance" (seed: u32) {
   (mesh, places) = surface(cubes)
   part = samples.placed_anywhere(edit rng, mesh, 0.03)
   expect_classes_of_columns(demold.analyze(part.mesh, part.turn.rotate(up), 1.0), cubes, places)
+}
+
+test "a wall whose column is empty goes to its side of the parting plane" (seed: u32) {
+  var rng = random.new(seed)
+  cubes = any_cubes(edit rng)
+  (mesh, places) = surface(cubes)
+  part = samples.placed_anywhere(edit rng, mesh, 0.03)
+  point = vec3(rng.normal(), rng.normal(), F64(rng.between(-1, 9)) / 2.0)
+  report = demold.analyze(part.mesh, part.turn.rotate(up), 1.0, part.moved(point, mesh.vertices[0]))
+  expect_classes_of_columns(report, cubes, places)
+  for face, verdict in report.faces {
+    if ways_out(cubes, places[face]).size == 2
+        and upright.side_of(mesh, face, point.z) is some(half) {
+      expect verdict.half == half
+    }
+  }
 }
 
 test "cutting the faces into needles and slivers changes no wider face's class" (seed: u32) {

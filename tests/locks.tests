@@ -115,6 +115,47 @@ test "however a wall is cut, nothing locks, and only a lock that can't be avoide
   }
 }
 
+test "a wall leaves its side of the parting plane if the halves would lock" {
+  // ARC crosses the plane. It's above PQR, which is ahead of that, and below AST, which is behind.
+  spots: List<(u8, F64, F64)> = [
+    ('P', 30.0, 15.0),
+    ('Q', 40.0, 15.0),
+    ('R', 30.0, 20.0),
+    ('S', 0.0, 15.0),
+    ('T', 10.0, 15.0),
+  ]
+  mesh = bossed.block(bossed.named("PQR AST ARC APR ABP BQP QCR ATC STD TCD", spots))
+  report = demold.analyze(mesh, up, 0.0, up * 15.0)
+  expect report.passes()
+  upright.expect_no_lock(mesh, report)
+  expect halves_of(report)[..3] == [:forward, :forward, :forward]
+  expect halves_of(demold.analyze(mesh, -up, 0.0, up * 15.0))
+    == halves_of(report).map(half => half.opposite())
+}
+
+test "a parting point traps no other face, and only a lock keeps a wall from its side" (seed: u32) {
+  var rng = random.new(seed)
+  wall = bossed.any_wall(edit rng, bossed.any_bosses(edit rng))
+  (mesh, height) = (bossed.block(wall), F64(rng.between(-1, 31)))
+  report = demold.analyze(mesh, up, F64(rng.below(2)), up * height)
+  upright.expect_no_lock(mesh, report)
+  expect trapped_faces(report) == trapped_faces(demold.analyze(mesh, up, 0.0))
+
+  // The model doesn't say which walls are left free by a lock that can't be avoided.
+  tied = Half.all.flat_map(half => upright.tied_to(half, mesh, wall.size))
+  if Set.of(tied).size < tied.size { return }
+
+  var loose = List
+    .filled_by(wall.size, face => Size(face))
+    .filter(face => not tied.has(face) and not trapped_faces(report).has(face))
+  for half in [Half.forward, Half.backward] {
+    leaders = loose.filter(face => upright.side_of(mesh, face, height) == half)
+    taken = upright.with_followers(leaders, loose, half, mesh)
+    for face in taken { expect report.faces[face].half == half }
+    loose.retain(face => not taken.has(face))
+  }
+}
+
 test "cutting it further, into needles and slivers, makes no lock and traps nothing" (seed: u32) {
   var rng = random.new(seed)
   whole = bossed.block(bossed.any_wall(edit rng, bossed.any_bosses(edit rng)))

@@ -37,6 +37,12 @@ test "the same goes for needles, slivers and edges that four faces share" (seed:
   expect_sound_parting(Mesh.new(mesh.vertices, faces, mesh.tolerance), direction)
 }
 
+test "the same goes with a parting point" (seed: u32) {
+  var rng = random.new(seed)
+  (mesh, direction) = samples.any_awkward_job(edit rng)
+  expect_sound_parting(mesh, direction, rng.choice(mesh.vertices))
+}
+
 test "the same goes for a mesh whose vertices have been merged" (seed: u32) {
   var rng = random.new(seed)
   lump = samples.lump(edit rng, 5)
@@ -78,8 +84,8 @@ fn owners_of_edges(mesh: Mesh) -> Map<(Int, Int), List<Size>> {
   owners
 }
 
-fn expect_sound_parting(mesh: Mesh, direction: Vector) {
-  report = demold.analyze(mesh, direction, 0.0)
+fn expect_sound_parting(mesh: Mesh, direction: Vector, point: Vector? = none) {
+  report = demold.analyze(mesh, direction, 0.0, point)
   owners = owners_of_edges(mesh)
   var expected = List<demold.PartingEdge>()
   for forward_face, face in mesh.faces {

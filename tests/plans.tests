@@ -6,7 +6,13 @@ import vectors { vec3 }
 import ./cube_solids
 import ./samples
 
-data Job { mesh: Mesh, direction: Vector, min_draft: F64, sides: List<Vector> }
+data Job {
+  mesh: Mesh,
+  direction: Vector,
+  min_draft: F64,
+  sides: List<Vector>,
+  point: Vector? = none,
+}
 
 fn any_job(seed: u32) -> Job {
   var rng = random.new(seed)
@@ -32,7 +38,17 @@ fn any_side(edit rng: Rng) -> Vector {
   samples.any_direction(edit rng) * masks[rng.below(4)]
 }
 
-fn Job.plan(self) -> Plan { demold.plan(@mesh, @direction, @min_draft, @sides) }
+fn Job.plan(self) -> Plan { demold.plan(@mesh, @direction, @min_draft, @sides, @point) }
+
+// A plane through a vertex often runs along a ring of edges, and one between two crosses faces.
+fn Job.with_any_point(self, seed: u32) -> Job {
+  var rng = random.new(seed)
+  (from, to) = (rng.below(@mesh.vertices.size), rng.below(@mesh.vertices.size))
+  Job {
+    ..self,
+    point: @mesh.vertices[from].mix(@mesh.vertices[to], F64(rng.below(2)) * rng.float()),
+  }
+}
 
 fn faces_where(mesh: Mesh, holds: fn(Size) -> Bool) -> List<Size> {
   List.filled_by(mesh.faces.size, face => Size(face)).filter(holds)
@@ -103,7 +119,24 @@ test "an outline is the sides of a side action's faces that don't cancel out" (s
 }
 
 test "reversing the main direction only swaps the halves" (seed: u32) {
+  expect_reverse_to_swap_halves(any_job(seed))
+}
+
+test "the same goes with a parting point" (seed: u32) {
+  expect_reverse_to_swap_halves(any_job(seed).with_any_point(seed))
+}
+
+test "a parting point changes no face's kind of class, and no undercut or side action" (seed: u32) {
   job = any_job(seed)
+  (plain, plan) = (job.plan(), job.with_any_point(seed).plan())
+  expect plan.undercuts == plain.undercuts and plan.side_actions == plain.side_actions
+  for face, verdict in plan.report.faces {
+    was = plain.report.faces[face].class
+    expect if was is :trapped(_) { verdict.class is :trapped(_) } else { verdict.class == was }
+  }
+}
+
+fn expect_reverse_to_swap_halves(job: Job) {
   (plan, back) = (job.plan(), Job { ..job, direction: -job.direction }.plan())
   expect back.undercuts == plan.undercuts and back.side_actions == plan.side_actions
   for face, placement in plan.faces {

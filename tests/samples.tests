@@ -68,6 +68,11 @@ pub fn Placed.restored_vertices(self) -> List<Vector> {
   @mesh.vertices.map(point => @turn.inverse().rotate((point - @mesh.vertices[0]) / @scale))
 }
 
+// Returns where a point went, given where the part's first vertex was.
+pub fn Placed.moved(self, point: Vector, first_vertex: Vector) -> Vector {
+  @mesh.vertices[0] + @turn.rotate(point - first_vertex) * @scale
+}
+
 // Cuts a face in two at a new last vertex, and closes the seam with a last face that has no width.
 pub fn stitched(edit rng: Rng, mesh: Mesh) -> Mesh {
   split = rng.below(mesh.faces.size)

@@ -116,7 +116,17 @@ pub fn tied_to(half: Half, mesh: Mesh, walls: Size) -> List<Size> {
   movable = List
     .filled_by(walls, face => Size(face))
     .filter(face => not Half.all.all(way => is_blocked(mesh, face, way)))
-  var tied = movable.filter(face => is_blocked(mesh, face, half.opposite())), done = 0
+  with_followers(
+    movable.filter(face => is_blocked(mesh, face, half.opposite())),
+    movable,
+    half,
+    mesh,
+  )
+}
+
+// Returns some walls, and those of the movable ones that a half would have to take with them.
+pub fn with_followers(leaders: [Size], movable: [Size], half: Half, mesh: Mesh) -> List<Size> {
+  var tied = copy leaders, done = 0
   while done < tied.size {
     for other in movable {
       if is_in_line(mesh, other, tied[done], half) { _ = tied.push_unique(other) }
@@ -126,4 +136,12 @@ pub fn tied_to(half: Half, mesh: Mesh, walls: Size) -> List<Size> {
   }
 
   tied
+}
+
+// Returns the half on whose side of a level plane a face lies, if it's only on one.
+pub fn side_of(mesh: Mesh, face: Size, height: F64) -> Half? {
+  (low, high) = range_along(up, corners_of(mesh, face))
+  if low >= height and high > height { return :forward }
+  if high <= height and low < height { return :backward }
+  none
 }
