@@ -133,6 +133,29 @@ test "a wall leaves its side of the parting plane if the halves would lock" {
     == halves_of(report).map(half => half.opposite())
 }
 
+test "a wall that the plane crosses gives way first, though its border is mostly forward" {
+  // FTC and FEC cross the plane, and are below FST, which is behind it.
+  spots: List<(u8, F64, F64)> = [
+    ('F', 0.0, 14.0),
+    ('S', 0.0, 15.0),
+    ('T', 2.0, 15.0),
+    ('E', 40.0, 15.0),
+  ]
+  mesh = bossed.block(bossed.named("FST FTC FEC STD TCD ABE AEF", spots))
+  report = demold.analyze(mesh, up, 0.0, up * 15.0)
+  expect halves_of(report)[..5] == [:backward, :backward, :backward, :forward, :forward]
+}
+
+test "the plane gives way where a lock would cost a tapered wall its draft" {
+  // The foot leans in by 2 degrees, and is so low that it's a wall. It's faces 16 to 47.
+  outline = [(0.0, 0.0), (30.0, 0.0), (29.9965, 0.1), (29.9965, 5.0), (0.0, 5.0)]
+  puck = shapes.turned(outline, 16)
+  mesh = Mesh.new(puck.vertices, puck.faces, 0.01)
+  report = demold.analyze(mesh, up, 1.0, up * 9.0)
+  expect report.faces[16..48].all(verdict => verdict.class is :releases)
+  expect halves_of(report)[16..].all(half => half is :forward)
+}
+
 test "a parting point traps no other face, and only a lock keeps a wall from its side" (seed: u32) {
   var rng = random.new(seed)
   wall = bossed.any_wall(edit rng, bossed.any_bosses(edit rng))
