@@ -11,15 +11,22 @@ import ./src/mesh as meshes
 import ./src/parting
 import ./src/plan as plans
 import ./src/reach { Pull }
+import ./src/seam
 import ./src/shadow { Shadow }
 import ./src/verdicts { is_free_wall }
 
 // Comparing with == covers a reverse that was typed by hand, which has 0 where negating gives -0.
-pub proof fn reversing_swaps_the_halves(mesh: Mesh, there: Vector, back: Vector, min_draft: F64) {
+pub proof fn reversing_swaps_the_halves(
+  mesh: Mesh,
+  there: Vector,
+  back: Vector,
+  min_draft: F64,
+  point: Vector?,
+) {
   require back.x == -there.x, back.y == -there.y, back.z == -there.z
 
-  claim if demold.analyze(mesh, there, min_draft) returns one {
-    if demold.analyze(mesh, back, min_draft) returns other {
+  claim if demold.analyze(mesh, there, min_draft, point) returns one {
+    if demold.analyze(mesh, back, min_draft, point) returns other {
       one.faces.size == other.faces.size and every face, verdict in one.faces {
         other.faces[face].half != verdict.half
           and other.faces[face].class == verdict.class
@@ -31,8 +38,13 @@ pub proof fn reversing_swaps_the_halves(mesh: Mesh, there: Vector, back: Vector,
   axis.is_shared_with_reverse(there, back)
 }
 
-pub proof fn a_trapped_face_names_its_blocker(mesh: Mesh, direction: Vector, min_draft: F64) {
-  claim if demold.analyze(mesh, direction, min_draft) returns report {
+pub proof fn a_trapped_face_names_its_blocker(
+  mesh: Mesh,
+  direction: Vector,
+  min_draft: F64,
+  point: Vector?,
+) {
+  claim if demold.analyze(mesh, direction, min_draft, point) returns report {
     axis.of(direction) is some(line) and every face, verdict in report.faces {
       if verdict.class is :trapped(blocker) {
         blocking.obstructs(mesh, blocker, face, pull_of(verdict.half, direction, line))
@@ -46,8 +58,9 @@ pub proof fn a_part_that_passes_has_nothing_in_its_way(
   mesh: Mesh,
   direction: Vector,
   min_draft: F64,
+  point: Vector?,
 ) {
-  claim if demold.analyze(mesh, direction, min_draft) returns report {
+  claim if demold.analyze(mesh, direction, min_draft, point) returns report {
     axis.of(direction) is some(line) and every face, verdict in report.faces {
       is_called_free = report.passes() or verdict.class is not :trapped(_)
       if is_called_free and verdict.class is not :sliver {
@@ -58,8 +71,8 @@ pub proof fn a_part_that_passes_has_nothing_in_its_way(
 }
 
 // The harm to rule out is that someone cuts a mold whose halves can't be pulled apart.
-pub proof fn the_halves_never_lock(mesh: Mesh, direction: Vector, min_draft: F64) {
-  claim if demold.analyze(mesh, direction, min_draft) returns report {
+pub proof fn the_halves_never_lock(mesh: Mesh, direction: Vector, min_draft: F64, point: Vector?) {
+  claim if demold.analyze(mesh, direction, min_draft, point) returns report {
     axis.of(direction) is some(line) and every face, one in report.faces {
       every other_face, other in report.faces {
         if is_free_wall(mesh, face, one, line) and is_free_wall(mesh, other_face, other, line) {
@@ -78,8 +91,13 @@ pub proof fn the_halves_never_lock(mesh: Mesh, direction: Vector, min_draft: F64
 }
 
 // The harm to rule out is that someone cuts a mold for a wall that will drag on it.
-pub proof fn a_part_that_passes_has_its_draft(mesh: Mesh, direction: Vector, min_draft: F64) {
-  claim if demold.analyze(mesh, direction, min_draft) returns report {
+pub proof fn a_part_that_passes_has_its_draft(
+  mesh: Mesh,
+  direction: Vector,
+  min_draft: F64,
+  point: Vector?,
+) {
+  claim if demold.analyze(mesh, direction, min_draft, point) returns report {
     if report.passes() {
       every verdict in report.faces {
         verdict.class is :sliver or verdict.draft >= min_draft - 0.001_001
@@ -89,8 +107,8 @@ pub proof fn a_part_that_passes_has_its_draft(mesh: Mesh, direction: Vector, min
 }
 
 // A sliver fails nothing, so a face that could hold a mold mustn't be called one.
-pub proof fn a_sliver_is_thin(mesh: Mesh, direction: Vector, min_draft: F64) {
-  claim if demold.analyze(mesh, direction, min_draft) returns report {
+pub proof fn a_sliver_is_thin(mesh: Mesh, direction: Vector, min_draft: F64, point: Vector?) {
+  claim if demold.analyze(mesh, direction, min_draft, point) returns report {
     every face, verdict in report.faces {
       if verdict.class is :sliver { not (meshes.shape_of(mesh, face).width() > mesh.tolerance) }
     }
@@ -101,8 +119,9 @@ pub proof fn a_slope_goes_to_the_half_that_it_looks_toward(
   mesh: Mesh,
   direction: Vector,
   min_draft: F64,
+  point: Vector?,
 ) {
-  claim if demold.analyze(mesh, direction, min_draft) returns report {
+  claim if demold.analyze(mesh, direction, min_draft, point) returns report {
     axis.of(direction) is some(line) and every face, verdict in report.faces {
       shape = meshes.shape_of(mesh, face)
       if verdict.class is not :sliver and not Shadow(shape, line, mesh.tolerance).is_wall {
@@ -111,9 +130,9 @@ pub proof fn a_slope_goes_to_the_half_that_it_looks_toward(
     }
   }
 
-  if demold.analyze(mesh, direction, min_draft) returns report
+  if demold.analyze(mesh, direction, min_draft, point) returns report
       and axis.of(direction) is some(line)
-      and verdicts.judge_all(mesh, line, min_draft, none) returns judged {
+      and verdicts.judge_all(mesh, line, min_draft, point) returns judged {
     prove every face, verdict in judged {
       report.faces[face].class == verdict.class
         and follows_line(report.faces[face].half, direction) == (verdict.half is :forward)
@@ -132,8 +151,9 @@ pub proof fn a_trapped_wall_is_blocked_both_ways_or_would_lock(
   mesh: Mesh,
   direction: Vector,
   min_draft: F64,
+  point: Vector?,
 ) {
-  claim if demold.analyze(mesh, direction, min_draft) returns report {
+  claim if demold.analyze(mesh, direction, min_draft, point) returns report {
     axis.of(direction) is some(line) and every face, verdict in report.faces {
       if verdict.class is :trapped(_)
           and Shadow(meshes.shape_of(mesh, face), line, mesh.tolerance).is_wall {
@@ -143,7 +163,7 @@ pub proof fn a_trapped_wall_is_blocked_both_ways_or_would_lock(
     }
   }
 
-  a_face_suits_its_half_or_is_brought(mesh, direction, min_draft)
+  a_face_suits_its_half_or_is_brought(mesh, direction, min_draft, point)
 }
 
 // The same harm, for a wall that has its taper in one half and was put in the other.
@@ -151,10 +171,11 @@ pub proof fn a_wall_is_only_short_of_draft_if_the_other_half_is_no_better(
   mesh: Mesh,
   direction: Vector,
   min_draft: F64,
+  point: Vector?,
 ) {
   require min_draft >= 0.001
 
-  claim if demold.analyze(mesh, direction, min_draft) returns report {
+  claim if demold.analyze(mesh, direction, min_draft, point) returns report {
     axis.of(direction) is some(line) and every face, verdict in report.faces {
       shape = meshes.shape_of(mesh, face)
       other_way = pull_of(verdict.half.opposite(), direction, line)
@@ -166,7 +187,49 @@ pub proof fn a_wall_is_only_short_of_draft_if_the_other_half_is_no_better(
     }
   }
 
-  a_face_suits_its_half_or_is_brought(mesh, direction, min_draft)
+  a_face_suits_its_half_or_is_brought(mesh, direction, min_draft, point)
+}
+
+pub proof fn a_free_wall_goes_to_its_side_of_the_plane_or_would_lock(
+  mesh: Mesh,
+  direction: Vector,
+  min_draft: F64,
+  point: Vector,
+) {
+  claim if demold.analyze(mesh, direction, min_draft, point) returns report {
+    axis.of(direction) is some(line) and every face, verdict in report.faces {
+      other_half = along_line(verdict.half.opposite(), direction)
+      if verdict.class is not :sliver and halves.could_go_in_either(mesh, face, line, min_draft) {
+        not seam.is_on_side(other_half, mesh, face, line, point)
+          or is_brought(mesh, report.faces, face, direction, line)
+      }
+    }
+  }
+
+  a_face_suits_its_half_or_is_brought(mesh, direction, min_draft, point)
+}
+
+// The harm to rule out is that moving the seam spoils a good part, or hides an undercut. Either
+// point may be none.
+pub proof fn a_point_could_only_trap_a_face_by_a_lock(
+  mesh: Mesh,
+  direction: Vector,
+  min_draft: F64,
+  point: Vector?,
+  other_point: Vector?,
+) {
+  claim if demold.analyze(mesh, direction, min_draft, point) returns one {
+    if demold.analyze(mesh, direction, min_draft, other_point) returns other {
+      axis.of(direction) is some(line) and every face, verdict in one.faces {
+        if verdict.class is :trapped(_) and other.faces[face].class is not :trapped(_) {
+          halves.is_wall(mesh, face, line) and is_brought(mesh, one.faces, face, direction, line)
+        }
+      }
+    }
+  }
+
+  a_face_suits_its_half_or_is_brought(mesh, direction, min_draft, point)
+  a_face_suits_its_half_or_is_brought(mesh, direction, min_draft, other_point)
 }
 
 // This one reads only the mesh's faces, so it doesn't trust the package's list of neighbors.
@@ -174,13 +237,14 @@ pub proof fn the_parting_line_has_no_gap(
   mesh: Mesh,
   direction: Vector,
   min_draft: F64,
+  point: Vector?,
   face: Size,
   from: Int,
   to: Int,
 ) {
   require from != to, parting.runs_along(mesh, face, from, to)
 
-  claim if demold.analyze(mesh, direction, min_draft) returns report {
+  claim if demold.analyze(mesh, direction, min_draft, point) returns report {
     is_only_backward_across = every other, verdict in report.faces {
       if parting.runs_along(mesh, other, to, from) { verdict.half is :backward }
     }
@@ -194,8 +258,13 @@ pub proof fn the_parting_line_has_no_gap(
 }
 
 // The harm to rule out is that someone looks only at the first report, and gives up on a good part.
-pub proof fn directions_that_pass_come_first(mesh: Mesh, directions: [Vector], min_draft: F64) {
-  claim if demold.rank(mesh, directions, min_draft) returns ranked {
+pub proof fn directions_that_pass_come_first(
+  mesh: Mesh,
+  directions: [Vector],
+  min_draft: F64,
+  point: Vector?,
+) {
+  claim if demold.rank(mesh, directions, min_draft, point) returns ranked {
     every later, report in ranked {
       every earlier in 0..later { ranked[earlier].passes() or not report.passes() }
     }
@@ -208,8 +277,9 @@ pub proof fn a_side_action_has_nothing_in_its_way(
   direction: Vector,
   min_draft: F64,
   sides: [Vector],
+  point: Vector?,
 ) {
-  claim if demold.plan(mesh, direction, min_draft, sides) returns plan {
+  claim if demold.plan(mesh, direction, min_draft, sides, point) returns plan {
     every face, placement in plan.faces {
       if placement.piece is :side_action(at) and placement.class is not :sliver {
         at < plan.side_actions.size
@@ -219,7 +289,7 @@ pub proof fn a_side_action_has_nothing_in_its_way(
     }
   }
 
-  if demold.plan(mesh, direction, min_draft, sides) returns plan {
+  if demold.plan(mesh, direction, min_draft, sides, point) returns plan {
     prove every face, placement in plan.faces {
       if placement.piece is :side_action(at) and placement.class is not :sliver {
         at < plan.side_actions.size
@@ -240,8 +310,9 @@ pub proof fn a_side_action_only_slides_over_its_own_faces(
   direction: Vector,
   min_draft: F64,
   sides: [Vector],
+  point: Vector?,
 ) {
-  claim if demold.plan(mesh, direction, min_draft, sides) returns plan {
+  claim if demold.plan(mesh, direction, min_draft, sides, point) returns plan {
     every face, placement in plan.faces {
       if placement.piece is :side_action(at) and placement.class is not :sliver {
         at < plan.side_actions.size
@@ -269,8 +340,9 @@ pub proof fn a_plan_that_passes_leaves_the_halves_only_free_faces(
   direction: Vector,
   min_draft: F64,
   sides: [Vector],
+  point: Vector?,
 ) {
-  claim if demold.plan(mesh, direction, min_draft, sides) returns plan {
+  claim if demold.plan(mesh, direction, min_draft, sides, point) returns plan {
     if plan.passes() {
       every face, placement in plan.faces {
         if placement.piece is :half(half) {
@@ -288,11 +360,12 @@ pub proof fn reversing_changes_no_undercut_or_side_action(
   back: Vector,
   min_draft: F64,
   sides: [Vector],
+  point: Vector?,
 ) {
   require back.x == -there.x, back.y == -there.y, back.z == -there.z
 
-  claim if demold.plan(mesh, there, min_draft, sides) returns one {
-    if demold.plan(mesh, back, min_draft, sides) returns other {
+  claim if demold.plan(mesh, there, min_draft, sides, point) returns one {
+    if demold.plan(mesh, back, min_draft, sides, point) returns other {
       identical(one.undercuts, other.undercuts)
         and identical(one.side_actions, other.side_actions)
         and every face, placement in one.faces {
@@ -304,29 +377,76 @@ pub proof fn reversing_changes_no_undercut_or_side_action(
     }
   }
 
-  reversing_swaps_the_halves(mesh, there, back, min_draft)
-  if demold.analyze(mesh, there, min_draft) returns one
-      and demold.analyze(mesh, back, min_draft) returns other
+  reversing_swaps_the_halves(mesh, there, back, min_draft, point)
+  if demold.analyze(mesh, there, min_draft, point) returns one
+      and demold.analyze(mesh, back, min_draft, point) returns other
       and demold.pulls_along(sides) returns pulls {
     plans.ignores_the_halves(mesh, one, other, pulls, min_draft)
   }
 }
 
-proof fn a_face_suits_its_half_or_is_brought(mesh: Mesh, direction: Vector, min_draft: F64) {
-  claim if demold.analyze(mesh, direction, min_draft) returns report {
-    axis.of(direction) is some(line) and every face, verdict in report.faces {
-      verdict.class is :sliver
-        or halves.suits(along_line(verdict.half, direction), mesh, face, line, min_draft)
-        or is_brought(mesh, report.faces, face, direction, line)
+pub proof fn a_point_that_traps_the_same_faces_changes_no_undercut_or_side_action(
+  mesh: Mesh,
+  direction: Vector,
+  min_draft: F64,
+  sides: [Vector],
+  point: Vector,
+) {
+  claim if demold.plan(mesh, direction, min_draft, sides, point) returns one {
+    if demold.plan(mesh, direction, min_draft, sides) returns other {
+      traps_the_same = every face, verdict in one.report.faces {
+        (other.report.faces[face].class is :trapped(_)) == (verdict.class is :trapped(_))
+      }
+
+      if traps_the_same {
+        identical(one.undercuts, other.undercuts)
+          and identical(one.side_actions, other.side_actions)
+      }
     }
   }
 
-  if demold.analyze(mesh, direction, min_draft) returns report
+  if demold.analyze(mesh, direction, min_draft, point) returns one
+      and demold.analyze(mesh, direction, min_draft) returns other
+      and demold.pulls_along(sides) returns pulls
+      and every face, verdict in one.faces {
+        (other.faces[face].class is :trapped(_)) == (verdict.class is :trapped(_))
+      } {
+    plans.ignores_the_halves(mesh, one, other, pulls, min_draft)
+  }
+}
+
+proof fn a_face_suits_its_half_or_is_brought(
+  mesh: Mesh,
+  direction: Vector,
+  min_draft: F64,
+  point: Vector?,
+) {
+  claim if demold.analyze(mesh, direction, min_draft, point) returns report {
+    axis.of(direction) is some(line) and every face, verdict in report.faces {
+      verdict.class is :sliver
+        or halves.suits(along_line(verdict.half, direction), mesh, face, line, min_draft, point)
+        or (halves.is_wall(mesh, face, line)
+          and is_brought(mesh, report.faces, face, direction, line))
+    }
+  }
+
+  if demold.analyze(mesh, direction, min_draft, point) returns report
       and axis.of(direction) is some(line)
-      and verdicts.judge_all(mesh, line, min_draft, none) returns judged {
+      and verdicts.judge_all(mesh, line, min_draft, point) returns judged {
     prove every face, verdict in judged {
       report.faces[face].class == verdict.class
         and along_line(report.faces[face].half, direction) == verdict.half
+    }
+
+    prove every face, verdict in judged {
+      is_free_wall(mesh, face, report.faces[face], line) == is_free_wall(mesh, face, verdict, line)
+    }
+
+    prove every face, verdict in judged {
+      verdict.class is :sliver
+        or halves.suits(verdict.half, mesh, face, line, min_draft, point)
+        or (halves.is_wall(mesh, face, line)
+          and is_brought(mesh, report.faces, face, direction, line))
     }
   }
 }

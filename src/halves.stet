@@ -41,7 +41,7 @@ pub fn assign(solid: Mesh, axis: Vector, min_draft: F64, point: Vector?) -> List
 
   // A wall only leaves a half that suits it if it would lock there with one that's free.
   claim every face, given in result {
-    suits(given.half, solid, solid.host(face), axis, min_draft)
+    suits(given.half, solid, solid.host(face), axis, min_draft, point)
       or (is_wall(solid, solid.host(face), axis) and any leader, other in result {
         other.is_known_free
           and solid.hosts[leader] is none
@@ -92,7 +92,9 @@ pub fn assign(solid: Mesh, axis: Vector, min_draft: F64, point: Vector?) -> List
 
 fn choose(solid: Mesh, face: Size, axis: Vector, min_draft: F64, point: Vector?) -> Choice {
   claim every half: Half {
-    if result.half is none or result.half == half { suits(half, solid, face, axis, min_draft) }
+    if result.half is none or result.half == half {
+      suits(half, solid, face, axis, min_draft, point)
+    }
   }
 
   claim every half: Half {
@@ -175,14 +177,28 @@ fn forward_if(is_forward: Bool) -> Half {
 
 // A slope has to go to the half that it looks toward. A wall may only go to a half in which the
 // search finds a blocker if there's one in the other half too. It may only go to one in which it's
-// short of draft if the other half is no better.
-pub spec fn suits(half: Half, solid: Mesh, face: Int, axis: Vector, min_draft: F64) -> Bool {
+// short of draft if the other half is no better. Nor may it go against the parting plane.
+pub spec fn suits(
+  half: Half,
+  solid: Mesh,
+  face: Int,
+  axis: Vector,
+  min_draft: F64,
+  point: Vector?,
+) -> Bool {
   if not (0 <= face < solid.faces.size) { return false }
+  if point is some(given)
+      and could_go_in_either(solid, face, axis, min_draft)
+      and seam.is_on_side(half.opposite(), solid, face, axis, given) {
+    return false
+  }
 
   shape = solid.triangles[face]
   if is_wall(solid, face, axis) {
     (own, other) = (half.pull(axis), half.opposite().pull(axis))
-    blocking.is_blocked_both_ways(solid, face, axis)
+    (blocking.is_blocked_both_ways(solid, face, axis)
+        and blocking.find_blocker(solid, face, axis) is not none
+        and blocking.find_blocker(solid, face, -axis) is not none)
       or (blocking.find_blocker(solid, face, own) is none
         and (blocking.is_obstructed(solid, face, other)
           or min_draft < min_deciding_draft
@@ -191,6 +207,18 @@ pub spec fn suits(half: Half, solid: Mesh, face: Int, axis: Vector, min_draft: F
   } else {
     (half is :forward) == (shape.normal.dot(axis) > 0.0)
   }
+}
+
+// Whether a wall is free in both halves, and doesn't have the minimum draft in only one.
+pub spec fn could_go_in_either(solid: Mesh, face: Int, axis: Vector, min_draft: F64) -> Bool {
+  if not (0 <= face < solid.faces.size) { return false }
+
+  normal = solid.triangles[face].normal
+  is_free_wall(solid, face, :forward, axis)
+    and is_free_wall(solid, face, :backward, axis)
+    and (min_draft < 0.001
+      or drafts.is_enough(drafts.of(normal, axis), min_draft)
+        == drafts.is_enough(drafts.of(normal, -axis), min_draft))
 }
 
 pub spec fn is_free_wall(solid: Mesh, face: Int, half: Half, axis: Vector) -> Bool {

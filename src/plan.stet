@@ -68,7 +68,7 @@ pub fn make(solid: Mesh, take report: Report, pulls: [Pull], min_draft: F64) -> 
 
   sides = free_undercuts(
     solid,
-    trapped_faces(solid, report.faces.map(verdict => verdict.class)),
+    trapped_faces(solid, report.faces.map(verdict => verdict.class is :trapped(_))),
     pulls,
     min_draft,
   )
@@ -119,11 +119,12 @@ pub fn Plan.passes(self) -> Bool {
   not @faces.any(placement => placement.class.is_problem())
 }
 
-fn trapped_faces(solid: Mesh, classes: [Class]) -> List<Size> {
-  solid.faces_where(face => classes[face] is :trapped(_))
+fn trapped_faces(solid: Mesh, is_trapped: [Bool]) -> List<Size> {
+  solid.faces_where(face => is_trapped[face])
 }
 
-// This isn't told the halves, so reversing the main direction can't change its answer.
+// This isn't told the halves, so neither reversing the main direction nor moving the seam can
+// change its answer.
 fn free_undercuts(solid: Mesh, trapped: [Size], pulls: [Pull], min_draft: F64) -> Sides {
   patches = undercuts.find(solid, trapped)
   settled = ways.settle(solid, patches, pulls, min_draft)

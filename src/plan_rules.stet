@@ -106,7 +106,9 @@ pub proof fn ignores_the_halves(
   min_draft: F64,
 ) {
   require one.faces.size == solid.faces.size, other.faces.size == solid.faces.size
-  require every face, verdict in one.faces { other.faces[face].class == verdict.class }
+  require every face, verdict in one.faces {
+    (other.faces[face].class is :trapped(_)) == (verdict.class is :trapped(_))
+  }
 
   claim if make(solid, one, pulls, min_draft) returns first {
     if make(solid, other, pulls, min_draft) returns second {
@@ -116,7 +118,7 @@ pub proof fn ignores_the_halves(
   }
 
   prove identical(
-    one.faces.map(verdict => verdict.class),
-    other.faces.map(verdict => verdict.class),
+    one.faces.map(verdict => verdict.class is :trapped(_)),
+    other.faces.map(verdict => verdict.class is :trapped(_)),
   )
 }

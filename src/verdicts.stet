@@ -32,7 +32,7 @@ pub fn judge_all(solid: Mesh, axis: Vector, min_draft: F64, point: Vector?) -> L
   claim result.size == solid.faces.size
   claim every face, verdict in result { is_justified(solid, face, verdict, axis, min_draft) }
   claim every face, verdict in result {
-    halves.suits(verdict.half, solid, solid.host(face), axis, min_draft)
+    halves.suits(verdict.half, solid, solid.host(face), axis, min_draft, point)
       or (halves.is_wall(solid, solid.host(face), axis) and any leader, other in result {
         is_free_wall(solid, leader, other, axis)
           and other.half == verdict.half
