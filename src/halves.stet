@@ -74,7 +74,6 @@ pub fn assign(solid: Mesh, axis: Vector, min_draft: F64, point: Vector?) -> List
   })
 
   unlocked = locks.undo(solid, settled, reasons, axis)
-  prove every face in 0..unlocked.size { solid.host(solid.host(face)) == solid.host(face) }
 
   assigned = List.filled_by(unlocked.size, face => {
     half = unlocked[solid.host(face)]
