@@ -18,6 +18,7 @@ fn main() {
 
   try_part("a ring of small faces", shapes.turned(circle, 1000), 0.0, 500_000)
   try_part("a tube of small, upright faces", shapes.turned(tube, 1000), 0.0, 500_000)
+  try_seam("the same tube, parted at its middle", shapes.turned(tube, 1000), 50.0, 2000)
   try_part("a cup of long, thin faces", shapes.cup(2.0, 2000), 2.0, 6000)
   try_wall("a slanting grid with one bump", [(10, 150)], should_pass: true)
   try_wall("the same with bumps that lock", [(10, 150), (290, 150), (150, 10)], should_pass: false)
@@ -34,6 +35,16 @@ fn try_part(part: Str, mesh: Mesh, min_draft: F64, inner_faces: Size) {
   if not ranked[0].passes() or ranked[0].direction.z != 1.0 or trapped != inner_faces {
     fail WrongAnswer { part }
   }
+}
+
+// The part has to pass along z, with all of its parting line in the plane.
+fn try_seam(part: Str, mesh: Mesh, height: F64, edges: Size) {
+  start = Clock.monotonic()
+  report = demold.analyze(mesh, vec3(0.0, 0.0, 1.0), 0.0, vec3(0.0, 0.0, height))
+  Console.print("{part}: {mesh.faces.size} faces, one direction in {Clock.monotonic() - start}")
+
+  heights = report.parting_edges.map(edge => mesh.vertices[edge.from].z)
+  if not report.passes() or heights != List.filled(edges, height) { fail WrongAnswer { part } }
 }
 
 // An upright wall that's the base of a pyramid. None of its edges runs along z, so each bump ties a
