@@ -44,6 +44,9 @@ Vec3 { x: 0, y: 0, z: 1 } passes: false
 | `rank(mesh, directions, min_draft_degrees)` | Returns a `Report` for each direction, with the least trapped area first. Ties go to less area that's short of draft, and then to the order given. |
 | `plan(mesh, direction, min_draft_degrees, side_directions)` | Returns a `Plan` for a mold with side actions. The list may be empty, and one bad direction in it fails the call. |
 
+The last three also take an optional `parting_point`, which [places the seam](#placing-the-seam). One
+that isn't finite fails the call, even if there are no directions to rank.
+
 A `Report` has `direction`, `passes()`, `trapped_area`, `short_of_draft_area`, `problem_faces()`,
 `parting_edges`, `parting_loops()`, and a `Verdict` for each face in `faces`. That holds the face's
 `draft` in degrees, its `half` (`:forward` is pulled along the direction, and `:backward` against
@@ -55,6 +58,47 @@ it) and its `class`:
 | `:short_of_draft` | Nothing is in its way, but it has too little taper. |
 | `:trapped(blocker)` | The face with that number is in the way of some or all of it. |
 | `:sliver` | It's thinner than the tolerance, and goes with the face beside it. It fails nothing. |
+
+## Placing the seam
+An upright wall can leave in either half. To say where it parts, give `analyze`, `rank` or `plan` a
+`parting_point`. The parting plane runs through that point, square to the direction, or to a plan's
+main direction.
+
+```stet
+import shop/demold { Mesh }
+import vectors { vec3 }
+
+fn main() {
+  // A three-sided bar, with a ring of edges at each end and one at its middle.
+  var points = List<demold.Vector>(), faces: List<demold.Face> = [[0, 2, 1], [6, 7, 8]]
+  for z in [0.0, 10.0, 20.0] { points += [vec3(0.0, 0.0, z), vec3(9.0, 0.0, z), vec3(0.0, 9.0, z)] }
+  for at in 0..6 {
+    next = at / 3 * 3 + (at + 1) % 3
+    faces += [[at, next, next + 3], [at, next + 3, at + 3]]
+  }
+
+  (mesh, up) = (Mesh.new(points, faces), vec3(0.0, 0.0, 1.0))
+  Console.print("with no point: {demold.analyze(mesh, up, 0.0).parting_loops()}")
+
+  report = demold.analyze(mesh, up, 0.0, parting_point: vec3(0.0, 0.0, 10.0))
+  Console.print("at its middle: {report.parting_loops()}")
+}
+```
+```text
+with no point: [[0, 1, 2]]
+at its middle: [[3, 4, 5]]
+```
+
+A face is ahead of the plane if one of its corners is more than the tolerance beyond it along the
+direction, and none is more than the tolerance short of it. Behind is the reverse. A wall that has
+nothing in its way in either half goes forward if it's ahead, and backward if it's behind, unless it
+has the minimum draft in only one half. A point never changes which faces are trapped, nor any
+undercut or side action.
+
+- **The seam only lies in the plane where the mesh has edges there.** Walls that are neither ahead
+  nor behind go to the half that they share more of their border with.
+- **A wall leaves its side of the plane if the halves would lock.** Slanting faces that cross the
+  plane can take the seam a long way from it, and a ring of edges in the plane avoids that.
 
 ## Side actions
 A side action is a piece of the mold that's drawn out before the halves open. Its pull is one of the
@@ -157,17 +201,17 @@ comes first, then a single pull ahead of a pair, and then the order given.
 - **A shell mustn't pass through itself.** That isn't checked.
 - On four cores, a million small faces take under a second to prepare, or about 2 s if they're a
   hollow's. Each direction takes about a second, or up to 15 s if most of the faces are walls. Long,
-  thin faces cost more: a cone with 50,000 sides took 8 s.
+  thin faces cost more: a cone with 50,000 sides took 8 s. A parting point adds little.
 - A plan takes a little longer than its main direction. Each side direction adds about as much as
   ranking it and its reverse would. That's far less if few faces are trapped, and was up to about
   three times as much with thousands of ports, or long strips of wall to slide over.
 
 ## What's proved
-These hold for every call that returns. The proofs stop at the floating-point geometry, which the
-next section lists.
+These hold for every call that returns, with any parting point or none. The proofs stop at the
+floating-point geometry, which the next section lists.
 
 **Classes and halves**
-- Each face gets one verdict, for every direction and draft that's accepted.
+- Each face gets one verdict, for every direction, draft and point that's accepted.
 - Reversing a direction swaps each face's half, and leaves its class, blocker and draft as they were.
 - A trapped face names a different face of the mesh, which the package's overlap test says is in the
   way of its half, or is a ledge there.
@@ -192,7 +236,7 @@ next section lists.
 - A report's two areas are the sums of the areas of its faces in those classes. Each is 0 only if
   there's no such face.
 - The ranking has each direction once, with the report that `analyze` gives it. It fails only if
-  the draft or a direction is refused.
+  the draft, the point or a direction is refused.
 - It never puts more trapped area ahead of less. Ties go to less area that's short of draft, and then
   to the order given. A direction that passes is never behind one that fails.
 
@@ -204,8 +248,17 @@ next section lists.
   different halves gives a parting edge.
 - `parting_loops()` always ends and never panics, and its closed loops use each parting edge once.
 
+**The parting point**
+- A point is refused if it isn't finite, and only then.
+- Slivers aside, take a wall in whose way the search finds nothing in either half, and whose draft
+  doesn't pick one. It's forward if it's ahead of the plane and backward if it's behind, unless it
+  would lock there with a wall that isn't trapped.
+- If a face is trapped with one point, and not with another or with none, it's a wall that would
+  lock in the other half. A point can't trap or free a face in any other way.
+- If the same faces are trapped with a point as without, the undercuts and side actions are the same.
+
 **Plans**
-- A plan fails only if the draft or a direction is refused, and its report is `analyze`'s.
+- A plan fails only if the draft, the point or a direction is refused, and its report is `analyze`'s.
 - Each trapped face is in exactly one undercut, and no other face is in any. A larger undercut is
   never behind a smaller one.
 - Each face ends in one half or side action, and a side action lists just the faces that end in it.
@@ -227,13 +280,15 @@ part. These are only tested:
 - That the overlap test is right, with its rules for cracks, ledges and sharp corners. The same goes
   for the test of whether one face lies ahead of another on a wall, and for whether a face in a box
   that tests as outside really is outside.
-- That a lock only traps a wall when no choice of halves avoids it.
+- That a lock only traps a wall when no choice of halves avoids it, and that it traps the same walls
+  whatever the parting point. So "a point never changes which faces are trapped" is proved only in
+  part. Which wall gives way in a lock is only tested too.
 - The formulas for a face's normal, area, width and draft, and for whether it's a wall.
 - That a good mesh is accepted and turned right side out, even if its shells overlap, and that a
   shell that's wound against the others is refused. Also the other errors, the default tolerance, and how `Mesh.from_triangles`
   joins corners.
 - That thin faces which add up to more than the tolerance are judged for themselves, that a sliver is
-  in its host's half, and which half gets a wall that could go in either.
+  in its host's half, and which half gets a wall that goes by its border.
 - Which trapped faces are joined into one undercut, the order of undercuts that tie, and that
   neither an undercut nor a side action lists a face twice.
 - That an undercut gets the best open way and is only stuck if there's none, and that a side action
@@ -251,5 +306,6 @@ plain model, on such parts too. Slanted holes and tapered rings are checked with
 low that they're walls. A third model checks locks and ledges, on walls with bosses that are cut into
 random triangles, and a fourth checks shells, on boxes that are sunk into each other.
 
-Plans are compared with a slow model on solids made of cubes, with the model of overlaps on lumps at
-any angle, and with the model of walls for what a side action slides over.
+Parting points are checked with the models of cubes and of walls with bosses. Plans are compared
+with a slow model on solids made of cubes, with the model of overlaps on lumps at any angle, and with
+the model of walls for what a side action slides over.
