@@ -40,7 +40,7 @@
   more of their border with. That includes those that are blocked both ways, so a parting point can
   change such a wall's half, and the blocker that it names.
 - Avoiding a lock outranks all three of those, so it can leave a low, tapered wall short of draft.
-  Where two walls would lock, the one whose reason comes later in that list gives way.
+  Where two walls would lock, the one whose reason comes later (draft, plane, border) gives way.
 - A ledge that picks a wall's half outranks its draft, so it can too. It ties the wall to that half
   as any blocker does, so it can fail a direction through a lock.
 - Where a lock can't be avoided, the walls at one end of it are trapped, and those between aren't.
@@ -56,7 +56,8 @@
   across is refused as having no volume, since an area would round to 0.
 - Areas tie only if they're exactly equal, so rounding may order the directions of a symmetric part.
 - One bad direction fails the whole ranking. With no directions, the ranking is empty.
-- A parting point may be any distance from the part, so long as it's finite.
+- A parting point may be any distance from the part, so long as it's finite. Along a slanted
+  direction, rounding can move the plane by about 1e-16 of that distance.
 - A ledge stops a side action, as any blocker does.
 - Trapped faces that share an edge are in one undercut, even if four or more faces share it. Those
   that only meet at a corner aren't, even if the same sliver touches both. But a trapped face's side

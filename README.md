@@ -92,8 +92,8 @@ at its middle: [[3, 4, 5]]
 A face is ahead of the plane if one of its corners is more than the tolerance beyond it along the
 direction, and none is more than the tolerance short of it. Behind is the reverse. A wall that has
 nothing in its way in either half goes forward if it's ahead, and backward if it's behind, unless it
-has the minimum draft in only one half. A point never changes which faces are trapped, nor any
-undercut or side action.
+has the minimum draft in only one half, and that's 0.001° or more. A point never changes which faces
+are trapped, nor any undercut or side action.
 
 - **The seam only lies in the plane where the mesh has edges there.** Walls that are neither ahead
   nor behind go to the half that they share more of their border with.
