@@ -207,25 +207,25 @@ comes first, then a single pull ahead of a pair, and then the order given.
   three times as much with thousands of ports, or long strips of wall to slide over.
 
 ## What's proved
-These hold for every call that returns, with any parting point or none. The proofs stop at the
-floating-point geometry, which the next section lists.
+These hold for every call that returns, with any parting point or none.
+
+The proofs stop at the floating-point geometry. Below, "in the way", "locks" and "lies ahead of" mean
+that the package's own test of two faces says so, and a ledge counts as in the way. The search for
+such faces skips any group whose box tests as outside the mold's path, and is proved to skip no
+others. That those tests are right is [only tested](#whats-only-tested).
 
 **Classes and halves**
 - Each face gets one verdict, for every direction, draft and point that's accepted.
 - Reversing a direction swaps each face's half, and leaves its class, blocker and draft as they were.
-- A trapped face names a different face of the mesh, which the package's overlap test says is in the
-  way of its half, or is a ledge there.
-- If a face releases or is only short of draft, every other face either fails that overlap test, or
-  is in a box that was built around it and that the box test puts outside the mold's path. So the
-  search loses no face in any other way. The same goes for ledges.
-- No two walls that release or are only short of draft lock each other, as the package's test for
-  one face lying ahead of another has it, unless one is in a box that tests as outside the other's
-  path. That holds whether or not the direction passes.
+- A trapped face names a different face of the mesh, which is in the way of its half.
+- A face that releases, or is only short of draft, has nothing in the way of its half.
+- No two walls that release, or are only short of draft, lock each other, even if the direction fails.
 - A face that's called a sliver isn't wider than the tolerance, as the package measures it.
 - Slivers aside, a face that isn't a wall goes to the half that its normal looks toward.
-- A wall is only trapped if the overlap test finds a blocker or a ledge each way, or if in the other
-  half it would lock with a wall that isn't trapped. At a minimum of 0.001° or more, it's only short
-  of draft if the other half has a blocker, a ledge, too little draft or such a lock.
+- A wall is only trapped if something is in its way in both halves, or if in the other half it would
+  lock with a wall that isn't trapped.
+- At a minimum of 0.001° or more, a wall is only short of draft if the other half is no better. There
+  it would be blocked, be short of draft too, or lock.
 - A direction passes exactly when no face is marked as trapped or short of draft, and those are the
   faces that `problem_faces()` lists. If it passes, the draft that's reported for each face but a
   sliver meets the minimum, less the allowance above.
@@ -250,11 +250,11 @@ floating-point geometry, which the next section lists.
 
 **The parting point**
 - A point is refused if it isn't finite, and only then.
-- Slivers aside, take a wall in whose way the search finds nothing in either half, and whose draft
-  doesn't pick one. It's forward if it's ahead of the plane and backward if it's behind, unless it
-  would lock there with a wall that isn't trapped.
-- If a face is trapped with one point, and not with another or with none, it's a wall that would
-  lock in the other half. A point can't trap or free a face in any other way.
+- Slivers aside, a wall with nothing in its way in either half is forward if it's ahead of the plane,
+  and backward if it's behind. The only exceptions are a wall whose draft picks its half, and one
+  that would lock on its side of the plane with a wall that isn't trapped.
+- Adding, moving or removing a point can't trap or free a face, except through a lock between walls.
+  That it doesn't do so through a lock either is only tested.
 - If the same faces are trapped with a point as without, the undercuts and side actions are the same.
 
 **Plans**
@@ -262,12 +262,11 @@ floating-point geometry, which the next section lists.
 - Each trapped face is in exactly one undercut, and no other face is in any. A larger undercut is
   never behind a smaller one.
 - Each face ends in one half or side action, and a side action lists just the faces that end in it.
-  A face in a half keeps its verdict. A sliver is only in a side action along with its host.
+  A face in a half keeps its verdict. A sliver is only in a side action if the face that it goes
+  with is.
 - Slivers aside, each face of a side action looks toward its pull or is a wall along it, and has
-  nothing in its way, in the same sense as a face that releases. Its class is the one that its draft
-  along that pull gives it.
-- A side action has each wall that lies ahead of one of its own walls, by the same test as for
-  locks, and with the same exception for boxes. Slivers take no part.
+  nothing in its way. Its class is the one that its draft along that pull gives it.
+- Slivers aside, a side action has each wall that lies ahead of one of its own, on the same wall.
 - An undercut that has pulls has all of its faces in side actions with those pulls.
 - Each area is the sum over its faces. A plan passes exactly when no face is marked as trapped or
   short of draft. Then the halves only have slivers and faces that release, so the rules above on
@@ -275,27 +274,31 @@ floating-point geometry, which the next section lists.
 - Reversing the main direction swaps the halves, and changes no undercut or side action.
 
 ## What's only tested
-So "a part that would stick never passes" and "the halves can be pulled apart" are proved only in
-part. These are only tested:
-- That the overlap test is right, with its rules for cracks, ledges and sharp corners. The same goes
-  for the test of whether one face lies ahead of another on a wall, and for whether a face in a box
-  that tests as outside really is outside.
-- That a lock only traps a wall when no choice of halves avoids it, and that it traps the same walls
-  whatever the parting point. So "a point never changes which faces are trapped" is proved only in
-  part. Which wall gives way in a lock is only tested too.
+"A part that would stick never passes", "a trapped face is really blocked", "the halves can be pulled
+apart" and "a point never changes which faces are trapped" are proved only in part, since these are
+only tested:
+- That the test of whether one face is in another's way is right, with its rules for cracks, ledges
+  and sharp corners. It's barely tested on shells that touch or overlap, where it can
+  [trap a face that's free](REVIEWS.md).
+- That the test of whether one face lies ahead of another on a wall is right, and that a face in a
+  box that tests as outside the mold's path really is outside.
+- That a lock only traps a wall when no choice of halves avoids it, that it traps the same walls
+  whatever the parting point, and which wall gives way.
 - The formulas for a face's normal, area, width and draft, and for whether it's a wall.
+- That the mold is pulled along the very direction that was given, and that a direction is refused
+  just if it's zero or isn't finite.
 - That a good mesh is accepted and turned right side out, even if its shells overlap, and that a
-  shell that's wound against the others is refused. Also the other errors, the default tolerance, and how `Mesh.from_triangles`
-  joins corners.
+  shell that's wound against the others is refused. Also the other errors, the default tolerance, and
+  how `Mesh.from_triangles` joins corners.
 - That thin faces which add up to more than the tolerance are judged for themselves, that a sliver is
-  in its host's half, and which half gets a wall that goes by its border.
+  in the same half as the face beside it, and which half gets a wall that goes by its border.
 - Which trapped faces are joined into one undercut, the order of undercuts that tie, and that
   neither an undercut nor a side action lists a face twice.
 - That an undercut gets the best open way and is only stuck if there's none, and that a side action
   takes no more than it has to. That the two pulls of a pair don't need the same face is checked on
   every call.
-- A side action's outline, though it's traced by the same code as the parting line, the order of the
-  side actions, and that a sliver follows its host into one.
+- That each side action's pull is a side direction or its reverse, the order of the side actions,
+  their outlines, and that a sliver follows the face beside it into one.
 - That no other call panics. Indexes and sums are checked as the code runs.
 
 Two independent models check the classes, one on random solids made of cubes and one on random
@@ -304,7 +307,8 @@ moved far from the origin and rounded, at tolerances from about 1e-11 to 1e-2 of
 (less for the cut parts). The search is compared with trying every face, and the parting line with a
 plain model, on such parts too. Slanted holes and tapered rings are checked with their faces cut so
 low that they're walls. A third model checks locks and ledges, on walls with bosses that are cut into
-random triangles, and a fourth checks shells, on boxes that are sunk into each other.
+random triangles, and a fourth checks which shells are accepted, on boxes that are sunk into each
+other.
 
 Parting points are checked with the models of cubes and of walls with bosses. Plans are compared
 with a slow model on solids made of cubes, with the model of overlaps on lumps at any angle, and with
