@@ -82,3 +82,84 @@ All of it went through a built caller that isn't committed.
 - Directions and points from 5e-324 to 1.7e308, numbers that aren't finite, and a minimum of 90°.
 - The other limits of side actions. A brushed wall stays in its half, as README.md says. The order of
   the side directions never changed whether a plan passed, on 600 solids made of cubes.
+
+## 2027-01-09, a second review, at 0360996
+Two more bugs. The code hasn't changed, so the two above are still open. No face that's really
+blocked was seen to release, and nothing panicked.
+
+### 3. A part passes with halves that lock, on a side that leans by a hair
+The part is a cube with one extra vertex on a bottom edge. The direction is (0, -0.000003, 1), the
+minimum draft is 0, the parting point is (0, 0, 20), and the tolerance is the default.
+
+```text
+vertices 0-8  (0,0,0) (20,0,0) (20,20,0) (0,20,0) (0,0,20) (20,0,20) (20,20,20) (0,20,20) (10,0,0)
+faces 0-13    [0,2,8] [0,3,2] [4,5,6] [4,6,7] [0,8,5] [0,5,4] [1,2,6]
+              [1,6,5] [2,3,7] [2,7,6] [3,0,4] [3,4,7] [8,1,5] [8,2,1]
+```
+
+**Right answer:** it passes, with faces 4, 5 and 12 in one half and one parting loop, as it does
+along (0, 0, 1) and along (0, -0.00001, 1). Those faces are the flat side at y = 0. When a direction
+passes, its halves can be pulled apart (NOTES.md, rule 7), and that outranks the plane.
+
+**What it did:** it passes, with face 4 backward and faces 5 and 12 forward, in two loops. Face 4
+lies straight ahead of face 12 from x = 10 to 20, which is half of the side. So the backward half
+has a wedge that's caught under the forward half, and a mold that's cut to this line wouldn't open.
+A plan passes with it too. README.md says that faces that aren't walls take no part in locks, but
+rule 7 has no such exception, and nothing in the report warns of it.
+
+- The same happens along exactly (0, 0, 1) at a tolerance of 0.01, if vertices 4 and 5 are at
+  y = 0.015.
+- It's rare, and a direction that's right to only five or six digits is enough. Cubes whose faces
+  were cut at random, and pulled 2e-6 to 2e-5 off the z axis, passed with a lock 11 times in 900 with
+  the point (0, 0, 10), and once in 900 with no point. None did along the axis itself.
+
+### 4. Two round hollows that meet at an elbow make `Mesh.new` take minutes
+The solid is the box from -30 to 30 on each axis. It has two hollows, as separate shells, which are
+cylinders of radius 5. One runs from the origin to (0, 0, 20), and the other from the origin to
+(20, 0, 0). Each side is two triangles, and each end is a fan around its center.
+
+**Right answer:** it's accepted in about a second or less. Hollows may overlap (NOTES.md), and
+README.md gives about 2 s for a million small faces of a hollow, and 8 s for a cone of 50,000 sides.
+
+**What it did,** on four cores. It's accepted each time, and `analyze` then takes 0.3 s on the largest.
+
+| Sides | Faces | At the elbow | With the second hollow moved 8 along x, so that they're apart |
+|-|-|-|-|
+| 512 | 4,108 | 1.6 s | 0.01 s |
+| 1,024 | 8,204 | 9 s | 0.03 s |
+| 2,048 | 16,396 | 51 s | 0.09 s |
+| 3,000 | 24,012 | 166 s | 0.2 s |
+
+Hollows that cross in a plus, each from -20 to 20, took 38 s at 4,000 sides.
+
+### For the owner to decide
+These are more gaps that README.md names, and that could hurt a user.
+- **Three shells in a stack fail, though nothing overhangs.** The boxes 0–30, 0–30, 0–10 and 5–25,
+  5–25, 10–20 and 10–20, 10–20, 20–30 make a stepped pyramid. Along (0, 0, 1) it fails with 1000
+  trapped, since the top box's buried bottom blocks the lowest box's top. The lower two pass. A plan
+  calls for two side actions, and one of them takes faces that are wholly buried. Unlike bug 1, this
+  follows from judging shells as given. Should a buried face block anything?
+- **A solid that's wholly inside another is refused,** as `inside_out`. The cube 5–15 in the cube
+  0–20 is. That's an exception to rule 8, and one hidden body is enough to refuse an assembly.
+- **The default tolerance fails good parts that are away from the origin.** A 64-sided cup with
+  upright walls, 6 across and 8 high, was turned at random, moved by (d, d, 0) and rounded to 32
+  bits. Along its axis, it failed 0 times in 40 at d = 100, 3 times at 200, and 38 times at 500. It
+  always passed at a tolerance of 0.001. Should the default grow with the coordinates?
+- **At a coarse tolerance, slivers can hide much of the trapped area.** The demo's spool, with 256
+  sides, has 3619 trapped along its axis at a tolerance of 0.1 or 0.5, but 3016 at 0.2 or 0.3. It
+  still fails, but the ranking goes by that area.
+
+### What was tried
+All of it went through a built caller that isn't committed. About 7,500 parts were generated.
+- Plans for 1,800 housings with round bosses and pockets, and turned parts, with fans of faces as a
+  CAD program makes. Some were turned and rounded to 32 bits. All passed, and neither a point nor a
+  repeated side direction changed a side action.
+- The same parts against 61ecce7, from before parting points. With no point, every answer was the
+  same. Two large parts took about as long as they did then.
+- Plans for 600 meshes made by marching tetrahedra, as from a scan, with slivers and flat faces. A ray
+  from the middle of each face that releases, but for the smallest, met nothing along its pull.
+- 3,600 randomly cut cubes, pulled on or just off an axis, against a new test for locks.
+- 1,500 sets of round shells and cubes that are flush, nested or overlapping, also shuffled, wound
+  clockwise and joined by `from_triangles`. All were accepted.
+- Times for a ring, spools and cups at tolerances up to 0.3, and a plan with 50 side directions, with
+  up to 240,000 faces. No call took over 8 s.
