@@ -1,7 +1,12 @@
 // Sides that lean by a hair, so that some of their faces are walls and some aren't.
 
 import demold { Face, Half, Mesh, Report, Vector }
+import random { Rng }
 import vectors { vec3 }
+import ./bossed
+import ./cube_solids
+import ./samples
+import ./upright
 
 const up: Vector = vec3(0.0, 0.0, 1.0)
 
@@ -36,4 +41,80 @@ test "a side that leans by a hair stays in one half, though the plane would spli
 
   plan = demold.plan(mesh, direction, 0.0, [vec3(1.0, 0.0, 0.0)], up * 20.0)
   expect plan.passes() and plan.report == report
+}
+
+// Judges a block whose corners have been moved, at any angle, and often with a parting point.
+fn analyze_moved(edit rng: Rng, block: Mesh, vertices: [Vector], tolerance: F64) -> Report {
+  turn = samples.any_turn(edit rng)
+  mesh = Mesh.new(vertices.map(point => turn.rotate(point)), block.faces, tolerance)
+  point = if rng.chance(0.75) { some(turn.rotate(up * F64(rng.between(-1, 31)))) } else { none }
+  demold.analyze(mesh, turn.rotate(up), 0.0, point)
+}
+
+// Leans the block's wall in or out, by up to 100 tolerances from its bottom to its top.
+fn leaned(edit rng: Rng, block: Mesh, tolerance: F64) -> List<Vector> {
+  lean = tolerance * samples.any_magnitude(edit rng, 0.5, if rng.chance(0.7) { 4.0 } else { 100.0 })
+  shift = vec3(if rng.chance(0.5) { lean } else { -lean }, 0.0, 0.0)
+  block.vertices.map(point => point + shift * (point.z / 30.0))
+}
+
+test "however a flat side leans and is cut, it passes, and nothing locks" (seed: u32) {
+  var rng = random.new(seed)
+  block = bossed.block(bossed.any_wall(edit rng, []))
+  for _ in 0..10 {
+    tolerance = samples.any_magnitude(edit rng, 1e-6, 0.01)
+    report = analyze_moved(edit rng, block, leaned(edit rng, block, tolerance), tolerance)
+    expect report.passes()
+    upright.expect_no_lock(block, report, 2.0 * tolerance)
+  }
+}
+
+test "nor does a leaning side with bosses lock, and what traps it is in its way" (seed: u32) {
+  var rng = random.new(seed)
+  wall = bossed.any_wall(edit rng, bossed.any_bosses(edit rng))
+  block = bossed.block(wall)
+  tolerance = samples.any_magnitude(edit rng, 1e-6, 0.001)
+  report = analyze_moved(edit rng, block, leaned(edit rng, block, tolerance), tolerance)
+  upright.expect_no_lock(block, report, 2.0 * tolerance)
+  expect_blockers_in_line(block, report, wall.size)
+}
+
+test "nor does a side whose corners stray in and out by about the tolerance" (seed: u32) {
+  var rng = random.new(seed)
+  wall = bossed.any_wall(edit rng, [])
+  block = bossed.block(wall)
+  for _ in 0..10 {
+    tolerance = samples.any_magnitude(edit rng, 1e-6, 0.001)
+    stray = vec3(tolerance * (0.5 + 2.0 * rng.float()), 0.0, 0.0)
+    vertices = block.vertices.map(point => point + stray * rng.float())
+    report = analyze_moved(edit rng, block, vertices, tolerance)
+    upright.expect_no_lock(block, report, 2.0 * tolerance)
+    expect_blockers_in_line(block, report, wall.size)
+  }
+}
+
+// A face of the wall can only be blocked by a boss, or by another such face that leans out over it.
+fn expect_blockers_in_line(block: Mesh, report: Report, wall_size: Size) {
+  for face, verdict in report.faces[..wall_size] {
+    :trapped(blocker) = verdict.class else continue
+    expect upright.is_in_line(block, blocker, face, verdict.half)
+      or upright.is_in_the_way(block, blocker, face, verdict.half)
+  }
+}
+
+test "a side action that's pulled a hair off a wall only slides over its own faces" (seed: u32) {
+  var rng = random.new(seed)
+  (mesh, _) = cube_solids.surface(cube_solids.any_cubes(edit rng))
+  for _ in 0..5 {
+    hair = samples.any_direction(edit rng) * samples.any_magnitude(edit rng, 2e-6, 2e-5)
+    plan = demold.plan(mesh, vec3(1.0, 0.0, 0.0), 0.0, [up + hair])
+    for at, action in plan.side_actions {
+      half = if action.pull.z > 0.0 { Half.forward } else { Half.backward }
+      for face in action.faces {
+        for other, ahead in plan.faces {
+          expect ahead.piece == :side_action(at) or not upright.is_in_line(mesh, other, face, half)
+        }
+      }
+    }
+  }
 }
