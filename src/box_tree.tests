@@ -25,7 +25,9 @@ test "a box's axes have a length of 1, even along an edge whose square nearly ro
   expect axes_of(needle, 0).all(axis => axis.length() == 1.0)
 }
 
-test "searches of a pool take each member that they match, once" (seed: u32) {
+test "searches of a pool find only its members, and take each one that they match, once" (
+  seed: u32,
+) {
   var rng = random.new(seed)
   solid = samples.lump(edit rng, 8)
   var is_left = solid.faces.map(_ => rng.chance(0.7))
@@ -35,6 +37,9 @@ test "searches of a pool take each member that they match, once" (seed: u32) {
     expected = List
       .filled_by(solid.faces.size, face => Size(face))
       .filter(face => is_left[face] and space.touches(solid.triangles[face]))
+    found = solid.tree.find_in(pool, space, face => space.touches(solid.triangles[face]))
+    expect if found is some(face) { expected.has(face) } else { expected.is_empty() }
+
     taken = solid.tree.take_from(edit pool, space, face => space.touches(solid.triangles[face]))
     expect taken.sorted() == expected
     for face in taken { is_left[face] = false }

@@ -1,4 +1,5 @@
-// A search that takes out what it finds, so that no later search finds it again.
+// Searches among only some of the triangles. One kind takes out what it finds, so that no later
+// search finds it again.
 
 part of box_tree
 
@@ -15,11 +16,49 @@ pub fn BoxTree.pool_of(self, is_member: fn(Size) -> Bool) -> Pool {
     if is_member(face) { @has_in(result, face) }
   }
 
-  next = List.filled_by(@order.size + 1, slot => {
-    Size(if slot == @order.size or is_member(@order[slot]) { slot } else { slot + 1 })
-  })
+  var next = List.filled_by(@order.size + 1, slot => Size(slot))
+  for slot in reverse 0..@order.size {
+    if not is_member(@order[slot]) { next[slot] = next[slot + 1] }
+  }
 
   Pool { next }
+}
+
+// Returns a triangle of a pool of this tree's that passes the test. Only those that may touch the
+// region are tried.
+pub fn BoxTree.find_in(self, pool: Pool, space: Region, matches: fn(Size) -> Bool) -> Size? {
+  require pool.next.size == @order.size + 1
+
+  claim if result is some(face) { matches(face) and @has_in(pool, face) }
+  claim if result is none {
+    every slot, face in @order {
+      if pool.has(slot) { not matches(face) or @skips_slot(slot, space) }
+    }
+  }
+
+  var at = 0
+  while at < @nodes.size {
+    invariant 0 <= at <= @nodes.size
+    invariant every slot in 0..start_of(@nodes, at, @order.size) {
+      if pool.has(slot) { not matches(@order[slot]) or @skips_slot(slot, space) }
+    }
+
+    node = @nodes[at]
+    if pool.next[node.start] >= node.end or node.box.is_outside(space) {
+      at = node.next
+      continue
+    }
+
+    if node.end - node.start <= leaf_size {
+      for slot in node.start..node.end {
+        if pool.has(slot) and matches(@order[slot]) { return @order[slot] }
+      }
+    }
+
+    at += 1
+  }
+
+  none
 }
 
 // Removes the triangles that pass the test from a pool of this tree's, and returns them. Only those
