@@ -1,10 +1,7 @@
 # Notes
 
 ## Open questions about the spec
-- **Which wall should give way, where following the parting plane would lock the halves?** A long,
-  slanting face that crosses the plane can lie straight ahead of a wall that's ahead of the plane,
-  and straight behind one that's behind it. Rule 7 outranks the plane, so all three go in one half.
-  That's the half that moves toward +x, or toward +y or else +z if the direction is square to that.
+None.
 
 ## Rules that must always hold
 1. Every face gets exactly one class and one half for each direction.
@@ -14,7 +11,8 @@
    would stick in its mold never passes.
 5. The ranking has each candidate once, and never puts more trapped area ahead of less.
 6. The parting edges are exactly the edges where the halves meet, and they join into closed loops.
-7. When a direction passes, its two halves can be pulled apart without running into each other.
+7. When a direction passes, its two halves can be pulled apart without running into each other. That
+   includes a side that leans by a hair, whether or not each of its faces is a wall.
 8. A part isn't refused just because its shells overlap.
 9. When a plan passes, each side action can be drawn out without running into the part or sliding
    over a face that isn't its own, and then the halves can be opened.
@@ -40,11 +38,17 @@
   more of their border with. That includes those that are blocked both ways, so a parting point can
   change such a wall's half, and the blocker that it names.
 - Avoiding a lock outranks all three of those, so it can leave a low, tapered wall short of draft.
-  Where two walls would lock, the one whose reason comes later (draft, plane, border) gives way.
+  Where two walls would lock, the one whose reason comes later (draft, plane, border) gives way. If
+  they have the same reason, both go in the half that moves toward +x, or toward +y or else +z if
+  the direction is square to that.
+- A face that isn't a wall never gives way. A wall that would lock with it goes to its half, and is
+  trapped there if it has a blocker.
 - A ledge that picks a wall's half outranks its draft, so it can too. It ties the wall to that half
   as any blocker does, so it can fail a direction through a lock.
 - Where a lock can't be avoided, the walls at one end of it are trapped, and those between aren't.
-  A wall that's blocked both ways takes no part in a lock.
+  A wall that's blocked both ways takes no part in a lock, and nor does any other blocked face.
+- Where a lock is between faces that lean opposite ways, a trapped face may name one that overhangs
+  it by less than the tolerance, or that's set back by a step of up to 2 tolerances.
 - The blocker that's named is any face in the way, and needn't be the nearest.
 - A mesh that's wound clockwise throughout is turned right side out. Its faces keep their numbers.
 - Several shells, sealed hollows, and edges that four or more faces share are all accepted.

@@ -115,6 +115,9 @@ pub fn BoxTree.take_from(
   taken
 }
 
+// It may say no once a search has taken from the pool.
+pub fn Pool.is_empty(self) -> Bool { @next[0] == @next.size - 1 }
+
 fn Pool.has(self, slot: Size) -> Bool { @next[slot] == slot }
 
 // Returns the pool's first position that isn't before a slot, and shortens the way there.

@@ -8,6 +8,7 @@ import ./locks { Reason }
 import ./mesh { Mesh }
 import ./seam
 import ./shadow { Shadow }
+import ./slopes { Slopes }
 import ./triangle { Vector }
 
 // Rounding can lean an upright wall by this many degrees, so a lower minimum doesn't pick a half.
@@ -29,11 +30,20 @@ pub fn Half.pull(self, axis: Vector) -> Vector {
 // in the other. A face has a reason if it's a wall that a lock could move.
 data Choice { half: Half?, reason: Reason? }
 
+// The same, once every face has a half.
+data Placing { half: Half, reason: Reason? }
+
 // Choosing a wall's half takes a search for blockers, which needn't be made again if it found none.
 pub data Assignment { half: Half, is_known_free: Bool }
 
 // Returns each face's half. The axis has a length of 1, and the point is on the parting plane.
-pub fn assign(solid: Mesh, axis: Vector, min_draft: F64, point: Vector?) -> List<Assignment> {
+pub fn assign(
+  solid: Mesh,
+  steep: Slopes,
+  axis: Vector,
+  min_draft: F64,
+  point: Vector?,
+) -> List<Assignment> {
   claim result.size == solid.faces.size
   claim every face, given in result {
     given.is_known_free == is_free_wall(solid, solid.host(face), given.half, axis)
@@ -62,11 +72,22 @@ pub fn assign(solid: Mesh, axis: Vector, min_draft: F64, point: Vector?) -> List
     }
   }
 
-  choices = parallel.filled_by(
+  wishes = parallel.filled_by(
     solid.faces.size,
     face => choose(solid, solid.host(face), axis, min_draft, point),
   )
-  settled = settle_walls(solid, choices.map(choice => choice.half))
+  wished = settle_walls(solid, wishes.map(wish => wish.half))
+  choices = parallel.filled_by(wished.size, face => {
+    keep_off_slopes(
+      Placing { half: wished[face], reason: wishes[face].reason },
+      solid,
+      steep,
+      solid.host(face),
+      axis,
+    )
+  })
+
+  settled = choices.map(choice => choice.half)
   reasons = List.filled_by(choices.size, face => if solid.hosts[face] is none {
     choices[face].reason
   } else {
@@ -97,7 +118,8 @@ fn choose(solid: Mesh, face: Size, axis: Vector, min_draft: F64, point: Vector?)
   }
 
   claim every half: Half {
-    result.is_known_free_in(half) == is_free_wall(solid, face, half, axis)
+    (result.reason is some(reason) and (reason is not :way_out or result.half == half))
+      == is_free_wall(solid, face, half, axis)
   }
 
   claim if result.reason is not none { is_wall(solid, face, axis) }
@@ -126,9 +148,34 @@ fn choose(solid: Mesh, face: Size, axis: Vector, min_draft: F64, point: Vector?)
   Choice { half: side, reason: if side is none { :border } else { :plane } }
 }
 
-fn Choice.is_known_free_in(self, half: Half) -> Bool {
+// Takes a wall out of a half in which it would lock with a slope. If the other is no way out
+// either, the wall loses its reason, and is left where it has a blocker if it has one.
+fn keep_off_slopes(
+  given: Placing,
+  solid: Mesh,
+  steep: Slopes,
+  wall: Size,
+  axis: Vector,
+) -> Placing {
+  if given.reason is none { return given }
+
+  (own, other) = (given.half, given.half.opposite())
+  locks_in_own = steep.find_lock(solid, wall, own, axis) is not none
+  if given.reason == :way_out {
+    return if locks_in_own { Placing { half: other, reason: none } } else { given }
+  }
+
+  match (locks_in_own, steep.find_lock(solid, wall, other, axis) is not none) {
+    (false, false) => given
+    (false, true) => Placing { half: own, reason: :slope }
+    (true, false) => Placing { half: other, reason: :slope }
+    (true, true) => Placing { half: own, reason: none }
+  }
+}
+
+fn Placing.is_known_free_in(self, half: Half) -> Bool {
   reason = @reason else return false
-  reason is not :way_out or @half == half
+  not reason.is_binding() or @half == half
 }
 
 // A low face is a wall even if it's well tapered, and only has that taper in one half.

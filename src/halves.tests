@@ -8,7 +8,7 @@ const up: Vector = vec3(0.0, 0.0, 1.0)
 // Returns the halves that the faces between two heights are given to.
 fn halves_between(solid: Mesh, low: F64, high: F64) -> List<Half> {
   var found = List<Half>()
-  for face, given in assign(solid, up, 1.0, none) {
+  for face, given in assign(solid, Slopes(solid, up), up, 1.0, none) {
     heights = solid.faces[face].map(vertex => solid.vertices[vertex].z)
     if heights.has(low) and heights.has(high) { _ = found.push_unique(given.half) }
   }
@@ -41,6 +41,12 @@ test "walls that are free both ways stay together, on the side of their longer b
 test "a sliver is in the same half as its host, even if that's a wall" (seed: u32) {
   var rng = random.new(seed)
   (solid, direction) = samples.any_awkward_job(edit rng)
-  assigned = assign(solid, direction, each(0.0, 1.0), each(none, some(solid.vertices[0])))
+  assigned = assign(
+    solid,
+    Slopes(solid, direction),
+    direction,
+    each(0.0, 1.0),
+    each(none, some(solid.vertices[0])),
+  )
   for face, given in assigned { expect given.half == assigned[solid.host(face)].half }
 }

@@ -31,3 +31,22 @@ test "a wall that cuts across the lane is another wall" {
   crossing = Triangle([vec3(-1.0, 0.0, 5.0), vec3(1.0, 4.0, 5.0), vec3(-1.0, 0.0, 9.0)])
   expect lane().region.touches(crossing) and not lane().runs_over(crossing)
 }
+
+// The same, but its top corner is further out by some length.
+fn slope(x: F64, z: F64, lean: F64) -> Triangle {
+  Triangle([vec3(x, 0.0, z), vec3(x, 4.0, z), vec3(x + lean, 0.0, z + 4.0)])
+}
+
+test "a lane runs over a steep slope that reaches into it, whichever way that leans" {
+  lean = each(0.0015, -0.0015, 0.1, -0.1)
+  expect lane().runs_over(slope(0.0, 5.0, lean))
+  expect not lane().runs_over(slope(0.0, -5.0, lean))
+  expect not lane().runs_over(slope(0.0021 * lean.sign(), 5.0, lean))
+}
+
+test "a slope's lane only runs over what's within two tolerances of its shadow" {
+  // The shadow is 0.1 wide at y = 0, and narrows to nothing at y = 4.
+  path = Lane(slope(0.0, 0.0, each(-0.1, -0.05)), up, 0.001)
+  expect path.runs_over(wall(each(0.0019, -0.001), 3.0, 5.0))
+  expect not path.runs_over(wall(each(0.0021, -0.04), 3.0, 5.0))
+}

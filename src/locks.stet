@@ -13,7 +13,11 @@ import ./mesh { Mesh }
 import ./triangle { Vector }
 
 // Why a wall is in its half, from the strongest reason to the weakest.
-pub type Reason = way_out | draft | plane | border
+pub type Reason = slope | way_out | draft | plane | border
+
+// Whether the wall would be trapped in the other half, by a slope that it would lock with or by a
+// blocker.
+pub fn Reason.is_binding(self) -> Bool { self is :slope | :way_out }
 
 // Returns the halves, with just those walls moved that a lock forces. A face with no reason is left
 // out. A wall that's moved from its only way out is trapped, and then brings no others.
@@ -188,7 +192,7 @@ fn bring_followers(
       and slides_over(solid, leader, face, half, axis)
   }
 
-  free = followers.filter(face => reasons[face] != :way_out or halves[face] == half)
+  free = followers.filter(face => reasons[face]?.is_binding() != true or halves[face] == half)
   for done, face in followers {
     invariant every other in 0..halves.size {
       if followers[..done].has(other) {
@@ -228,14 +232,25 @@ pub fn take_followers(
   path = lane_of(solid, leader, half, axis)
   proof solid.tree.rules_out_what_it_skips(solid.triangles, path.region)
 
-  // Asking both faces gives each half the same answer about a pair, whatever the rounding.
   solid.tree.take_from(edit pool, path.region, other => {
-    is_stale(other)
-      or (path.runs_over(solid.triangles[other])
-        and lane_of(solid, other, half.opposite(), axis).runs_over(solid.triangles[leader]))
+    is_stale(other) or is_in_line(solid, leader, path, other, half, axis)
   })
 }
 
-fn lane_of(solid: Mesh, wall: Size, half: Half, axis: Vector) -> Lane {
-  Lane(solid.triangles[wall], half.pull(axis), solid.tolerance)
+// The path is the leader's lane. Asking both faces gives each half the same answer about a pair,
+// whatever the rounding.
+pub fn is_in_line(
+  solid: Mesh,
+  leader: Size,
+  path: Lane,
+  other: Size,
+  half: Half,
+  axis: Vector,
+) -> Bool {
+  path.runs_over(solid.triangles[other])
+    and lane_of(solid, other, half.opposite(), axis).runs_over(solid.triangles[leader])
+}
+
+pub fn lane_of(solid: Mesh, face: Size, half: Half, axis: Vector) -> Lane {
+  Lane(solid.triangles[face], half.pull(axis), solid.tolerance)
 }

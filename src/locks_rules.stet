@@ -44,7 +44,7 @@ pub proof fn sliding_is_mutual(solid: Mesh, half: Half, axis: Vector) {
 pub spec fn stays_free(face: Int, reasons: [Reason?], before: [Half], after: [Half]) -> Bool {
   0 <= face < min(reasons.size, min(before.size, after.size))
     and reasons[face] is some(reason)
-    and (reason is not :way_out or after[face] == before[face])
+    and (not reason.is_binding() or after[face] == before[face])
 }
 
 // Whether the only change is that some walls have lost their reasons, and are now in one half.

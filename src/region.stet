@@ -62,7 +62,7 @@ pub fn Plane.crossings(self, shape: Triangle) -> List<Vector> {
 }
 
 // Returns the part of a convex polygon that's inside the plane.
-fn Plane.clip(self, polygon: [Vector]) -> List<Vector> {
+pub fn Plane.clip(self, polygon: [Vector]) -> List<Vector> {
   var kept = List<Vector>()
   for at, from in polygon {
     if @depth(from) >= 0.0 { kept.push(from) }

@@ -6,6 +6,9 @@ import ./triangle { Triangle, Vector }
 // face that's further from upright is a small slope, however narrow its shadow is.
 const min_wall_alignment = 0.996
 
+// The sine of the same angle.
+const max_steep_lean = 0.0894
+
 pub data Shadow {
   // For each edge, a vector that points into the shadow and is as long as the edge's own shadow.
   inward: [Vector; 3],
@@ -28,6 +31,18 @@ pub fn Shadow.new(shape: Triangle, pull: Vector, tolerance: F64) -> Shadow {
   is_line = 2.0 * area <= tolerance * longest.length()
   is_wall = is_line and across.dot(shape.normal) >= min_wall_alignment
   Shadow { inward, along: pull.cross(across), across, area, is_wall }
+}
+
+// Returns a steep face's shadow with `across` pointing the way that the face looks. Unless it's a
+// wall, its longest edge may run any way.
+pub fn Shadow.squared_to(self, shape: Triangle, pull: Vector) -> Shadow {
+  across = triangle.square_to(pull, shape.normal).normalize_or_zero()
+  Shadow { ..self, along: pull.cross(across), across }
+}
+
+// Whether a face is within about 5 degrees of the pull, however wide its shadow is.
+pub fn is_steep(shape: Triangle, pull: Vector) -> Bool {
+  shape.normal.dot(pull).abs() <= max_steep_lean
 }
 
 fn inward_of(edge: Vector, pull: Vector) -> Vector { triangle.square_to(pull, pull.cross(edge)) }

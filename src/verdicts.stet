@@ -6,6 +6,7 @@ import ./drafts
 import ./halves { Assignment, Half }
 import ./locks
 import ./mesh { Mesh }
+import ./slopes { Slopes }
 import ./triangle { Vector }
 
 pub type Class =
@@ -49,9 +50,12 @@ pub fn judge_all(solid: Mesh, axis: Vector, min_draft: F64, point: Vector?) -> L
     }
   }
 
-  assigned = halves.assign(solid, axis, min_draft, point)
-  judged =
-    parallel.filled_by(assigned.size, face => judge(solid, face, assigned[face], axis, min_draft))
+  steep = Slopes(solid, axis)
+  assigned = halves.assign(solid, steep, axis, min_draft, point)
+  judged = parallel.filled_by(
+    assigned.size,
+    face => judge(solid, steep, face, assigned[face], axis, min_draft),
+  )
   prove judged.size == assigned.size and every face, given in assigned {
     judged[face].half == given.half
       and is_free_wall(solid, face, judged[face], axis)
@@ -65,7 +69,14 @@ pub fn swap_halves(faces: [Verdict]) -> List<Verdict> {
   faces.map(verdict => Verdict { ..verdict, half: verdict.half.opposite() })
 }
 
-fn judge(solid: Mesh, face: Size, given: Assignment, axis: Vector, min_draft: F64) -> Verdict {
+fn judge(
+  solid: Mesh,
+  steep: Slopes,
+  face: Size,
+  given: Assignment,
+  axis: Vector,
+  min_draft: F64,
+) -> Verdict {
   proved require given.is_known_free
     == halves.is_free_wall(solid, solid.host(face), given.half, axis)
 
@@ -78,7 +89,10 @@ fn judge(solid: Mesh, face: Size, given: Assignment, axis: Vector, min_draft: F6
   draft = drafts.of(solid.triangles[solid.host(face)].normal, pull)
   class: Class = if solid.hosts[face] is not none {
     :sliver
-  } else if not given.is_known_free and blocking.find_blocker(solid, face, pull) is some(blocker) {
+  } else if not given.is_known_free
+      and (blocking.find_blocker(solid, face, pull)
+          else steep.find_lock(solid, face, given.half, axis))
+        is some(blocker) {
     :trapped(blocker)
   } else if drafts.is_enough(draft, min_draft) {
     :releases

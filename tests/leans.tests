@@ -43,6 +43,20 @@ test "a side that leans by a hair stays in one half, though the plane would spli
   expect plan.passes() and plan.report == report
 }
 
+test "it fails if a boss keeps the wall out of the half that the slope behind it is in" {
+  // The boss's bottom is over face 4, and its top is level with face 5.
+  (box, _) = cube_solids.surface(Set.of([[0, 0, 0]]))
+  part = cube(0.015)
+  vertices = part.vertices + box.vertices.map(at => vec3(4.0, -1.0, 2.0) + at * vec3(1.0, 1.0, 8.0))
+  faces = part.faces + box.faces.map(([a, b, c]) => [a + 9, b + 9, c + 9])
+  mesh = Mesh.new(vertices, faces, 0.01)
+
+  report = demold.analyze(mesh, each(up, -up), 0.0, each(none, some(up * 20.0)))
+  expect report.problem_faces() == [4] and report.faces[4].half == report.faces[12].half
+  expect report.faces[4].class is :trapped(blocker)
+    and mesh.faces[blocker].all(vertex => mesh.vertices[vertex].z == 2.0)
+}
+
 // Judges a block whose corners have been moved, at any angle, and often with a parting point.
 fn analyze_moved(edit rng: Rng, block: Mesh, vertices: [Vector], tolerance: F64) -> Report {
   turn = samples.any_turn(edit rng)
@@ -88,8 +102,10 @@ test "nor does a side whose corners stray in and out by about the tolerance" (se
     stray = vec3(tolerance * (0.5 + 2.0 * rng.float()), 0.0, 0.0)
     vertices = block.vertices.map(point => point + stray * rng.float())
     report = analyze_moved(edit rng, block, vertices, tolerance)
-    upright.expect_no_lock(block, report, 2.0 * tolerance)
     expect_blockers_in_line(block, report, wall.size)
+
+    // Trapped faces can leave two walls over 2 tolerances apart, and those don't count as one.
+    if report.passes() { upright.expect_no_lock(block, report, 2.0 * tolerance) }
   }
 }
 
