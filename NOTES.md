@@ -62,7 +62,8 @@ None.
 - One bad direction fails the whole ranking. With no directions, the ranking is empty.
 - A parting point may be any distance from the part, so long as it's finite. Along a slanted
   direction, rounding can move the plane by about 1e-16 of that distance.
-- A ledge stops a side action, as any blocker does.
+- A ledge stops a side action, as any blocker does. So does a face that it would slide over, and
+  that leans out by a hair too much to be a wall.
 - Trapped faces that share an edge are in one undercut, even if four or more faces share it. Those
   that only meet at a corner aren't, even if the same sliver touches both. But a trapped face's side
   that's under 2 tolerances long may join it to anything that's as near.

@@ -320,7 +320,8 @@ pub proof fn a_side_action_only_slides_over_its_own_faces(
           and every other, ahead in plan.faces {
             ahead.piece == placement.piece
               or ahead.class is :sliver
-              or not (halves.is_wall(mesh, face, line) and halves.is_wall(mesh, other, line))
+              or not (reach.is_upright_face(mesh, face, line)
+                and reach.is_upright_face(mesh, other, line))
               or not locks.is_seen_to_slide_over(
                 mesh,
                 face,

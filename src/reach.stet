@@ -3,6 +3,9 @@
 // To take a wall, it has to take all that it would slide over. So a wall is closed to it if any
 // wall ahead is. That's worked out by spreading back from each face as it's closed, which visits a
 // face only once, however many undercuts need it.
+//
+// A face that leans by a hair slides, and is slid over, as a wall is. But it can only be taken if
+// it looks toward the pull.
 
 part reach_rules
 
@@ -64,7 +67,7 @@ pub fn Reach.new(solid: Mesh, pull: Pull, wanted: [Size]) -> Reach {
 
   var (standings, met) = explore(solid, pull, wanted)
   blocked = met.filter(face => standings[face] is :closed)
-  var pool = solid.tree.pool_of(face => standings[face] is :open and is_wall(solid, face, pull))
+  var pool = solid.tree.pool_of(face => standings[face] is :open and is_upright(solid, face, pull))
   proof locks.sliding_is_mutual(solid, pull.half, pull.axis)
   _ = spread(:closed, blocked, edit standings, edit pool, solid, pull)
   Reach { pull, standings, pool }
@@ -104,7 +107,7 @@ pub fn Reach.open_without(self, solid: Mesh, faces: [Size]) -> List<Bool> {
   mark(faces, :closed, edit standings)
 
   // A new pool has no stale walls, and is often empty, which makes the searches quick.
-  var pool = solid.tree.pool_of(face => standings[face] is :open and is_wall(solid, face, @pull))
+  var pool = solid.tree.pool_of(face => standings[face] is :open and is_upright(solid, face, @pull))
   _ = spread(:closed, faces, edit standings, edit pool, solid, @pull)
   standings.map(standing => standing is :open)
 }
@@ -128,10 +131,10 @@ fn Reach.settle(edit self, solid: Mesh, faces: [Size], standing: Standing) -> Li
 fn explore(solid: Mesh, pull: Pull, wanted: [Size]) -> (List<Standing>, List<Size>) {
   claim are_explored(result.0, result.1, solid, pull)
 
-  var is_unmet = parallel.filled_by(solid.faces.size, face => is_wall(solid, face, pull))
+  var is_unmet = parallel.filled_by(solid.faces.size, face => is_upright(solid, face, pull))
   for face in wanted {
     invariant every other, flag in is_unmet {
-      flag or wanted.has(other) or not is_judged_wall(solid, other, pull.axis)
+      flag or wanted.has(other) or not is_judged_upright(solid, other, pull.axis)
     }
 
     is_unmet[face] = false
@@ -144,7 +147,9 @@ fn explore(solid: Mesh, pull: Pull, wanted: [Size]) -> (List<Standing>, List<Siz
   })
 
   prove every face in 0..solid.faces.size {
-    not is_judged_wall(solid, face, pull.axis) or wanted.has(face) or solid.tree.has_in(unmet, face)
+    not is_judged_upright(solid, face, pull.axis)
+      or wanted.has(face)
+      or solid.tree.has_in(unmet, face)
   }
 
   prove every search in searches {
@@ -189,7 +194,7 @@ fn look_ahead(solid: Mesh, pull: Pull, faces: [Size], take unmet: Pool) -> Searc
         }
       }
 
-      if is_wall(solid, face, pull) {
+      if is_upright(solid, face, pull) {
         search.brought += locks.take_followers(
           face,
           pull.half,
@@ -238,7 +243,7 @@ fn spread(
     invariant has_spread(standing, old faces, faces, old standings, standings)
     invariant every at in 0..done { has_settled_all(faces[at], half, standings, solid, pull) }
 
-    if is_wall(solid, leader, pull) {
+    if is_upright(solid, leader, pull) {
       found = locks.take_followers(
         leader,
         half,
@@ -270,13 +275,14 @@ fn can_take(solid: Mesh, face: Size, pull: Pull) -> Bool {
   claim if result { suits(solid, face, pull) }
 
   solid.hosts[face] is none
-    and (solid.triangles[face].normal.dot(pull.vector()) > 0.0 or is_wall(solid, face, pull))
+    and (solid.triangles[face].normal.dot(pull.vector()) > 0.0
+      or Shadow(solid.triangles[face], pull.axis, solid.tolerance).is_wall)
     and blocking.find_blocker(solid, face, pull.vector()) is none
 }
 
 // As with the halves, slivers take no part in sliding.
-fn is_wall(solid: Mesh, face: Size, pull: Pull) -> Bool {
-  claim result == is_judged_wall(solid, face, pull.axis)
+fn is_upright(solid: Mesh, face: Size, pull: Pull) -> Bool {
+  claim result == is_judged_upright(solid, face, pull.axis)
 
-  solid.hosts[face] is none and Shadow(solid.triangles[face], pull.axis, solid.tolerance).is_wall
+  solid.hosts[face] is none and shadow.is_upright(solid.triangles[face], pull.axis, solid.tolerance)
 }

@@ -13,13 +13,19 @@ pub spec fn suits(solid: Mesh, face: Int, pull: Pull) -> Bool {
 
 // Whether something that moves one way along a pull's axis slides from one wall over another.
 pub spec fn slides_over(solid: Mesh, face: Int, other: Int, half: Half, pull: Pull) -> Bool {
-  is_judged_wall(solid, face, pull.axis)
-    and is_judged_wall(solid, other, pull.axis)
+  is_judged_upright(solid, face, pull.axis)
+    and is_judged_upright(solid, other, pull.axis)
     and locks.is_seen_to_slide_over(solid, face, other, half, pull.axis)
 }
 
-pub spec fn is_judged_wall(solid: Mesh, face: Int, line: Vector) -> Bool {
-  0 <= face < solid.faces.size and solid.hosts[face] is none and halves.is_wall(solid, face, line)
+pub spec fn is_judged_upright(solid: Mesh, face: Int, line: Vector) -> Bool {
+  0 <= face < solid.faces.size and solid.hosts[face] is none and is_upright_face(solid, face, line)
+}
+
+pub spec fn is_upright_face(solid: Mesh, face: Int, line: Vector) -> Bool {
+  opaque
+
+  0 <= face < solid.faces.size and shadow.is_upright(solid.triangles[face], line, solid.tolerance)
 }
 
 // Whether each face that isn't closed suits the pull. Also, no wall that's ahead of an open one is
@@ -37,7 +43,7 @@ pub spec fn Reach.is_sound(self, solid: Mesh) -> Bool {
 
 spec fn has_open_walls(pool: Pool, standings: [Standing], solid: Mesh, pull: Pull) -> Bool {
   standings.size == solid.faces.size and every face, standing in standings {
-    if standing is :open and is_judged_wall(solid, face, pull.axis) {
+    if standing is :open and is_judged_upright(solid, face, pull.axis) {
       solid.tree.has_in(pool, face)
     }
   }

@@ -9,6 +9,9 @@ const min_wall_alignment = 0.996
 // The sine of the same angle.
 const max_steep_lean = 0.0894
 
+// The sine of 0.01 degrees, which is far less than any draft that's drawn on purpose.
+const max_hair_lean = 1.745e-4
+
 pub data Shadow {
   // For each edge, a vector that points into the shadow and is as long as the edge's own shadow.
   inward: [Vector; 3],
@@ -43,6 +46,12 @@ pub fn Shadow.squared_to(self, shape: Triangle, pull: Vector) -> Shadow {
 // Whether a face is within about 5 degrees of the pull, however wide its shadow is.
 pub fn is_steep(shape: Triangle, pull: Vector) -> Bool {
   shape.normal.dot(pull).abs() <= max_steep_lean
+}
+
+// Whether a face is a wall, or only leans by a hair. That's a tiny angle, or one that gives it a
+// shadow of up to two tolerances.
+pub fn is_upright(shape: Triangle, pull: Vector, tolerance: F64) -> Bool {
+  shape.normal.dot(pull).abs() <= max_hair_lean or Shadow(shape, pull, 2.0 * tolerance).is_wall
 }
 
 fn inward_of(edge: Vector, pull: Vector) -> Vector { triangle.square_to(pull, pull.cross(edge)) }

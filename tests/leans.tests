@@ -4,6 +4,7 @@ import demold { Face, Half, Mesh, Report, Vector }
 import random { Rng }
 import vectors { vec3 }
 import ./bossed
+import ./boxes
 import ./cube_solids
 import ./samples
 import ./upright
@@ -118,6 +119,13 @@ fn expect_blockers_in_line(block: Mesh, report: Report, wall_size: Size) {
   }
 }
 
+test "a side action takes the rest of a plate, though it's pulled a hair away from it" {
+  exact = demold.plan(boxes.hooked_plate(), up, 0.0, [vec3(1.0, 0.0, 0.0)])
+  plan = demold.plan(boxes.hooked_plate(), up, 0.0, [vec3(1.0, 0.0, each(3e-6, 2e-5))])
+  expect plan.passes()
+  expect plan.side_actions.map(action => action.faces) == [exact.side_actions[0].faces]
+}
+
 test "a side action that's pulled a hair off a wall only slides over its own faces" (seed: u32) {
   var rng = random.new(seed)
   (mesh, _) = cube_solids.surface(cube_solids.any_cubes(edit rng))
@@ -128,9 +136,20 @@ test "a side action that's pulled a hair off a wall only slides over its own fac
       half = if action.pull.z > 0.0 { Half.forward } else { Half.backward }
       for face in action.faces {
         for other, ahead in plan.faces {
-          expect ahead.piece == :side_action(at) or not upright.is_in_line(mesh, other, face, half)
+          if ahead.piece != :side_action(at) and upright.is_in_line(mesh, other, face, half) {
+            expect may_be_a_step_apart(mesh, face, other, hair.length())
+          }
         }
       }
     }
   }
+}
+
+// Across a gap between cubes, the lean can add up to a step of over 2 tolerances, which ends a
+// wall.
+fn may_be_a_step_apart(mesh: Mesh, face: Size, other: Size, lean: F64) -> Bool {
+  heights =
+    (mesh.faces[face][..] + mesh.faces[other]).map(vertex => mesh.vertices[vertex].z).sorted()
+  span = heights[5] - heights[0]
+  span > 2.0 and span * lean > 2.0 * mesh.tolerance
 }
