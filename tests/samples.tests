@@ -31,6 +31,12 @@ pub fn any_turn(edit rng: Rng) -> Quat<F64> {
   Quat.from_rotation_vector(any_direction(edit rng) * (pi * rng.float()))
 }
 
+// By 30 degrees about the x axis, and then by 20 about the y axis.
+pub fn fixed_turn() -> Quat<F64> {
+  about_x = Quat.from_rotation_vector(vec3(pi / 6.0, 0.0, 0.0))
+  Quat.from_rotation_vector(vec3(0.0, pi / 9.0, 0.0)).times(about_x)
+}
+
 // Turns a part and rounds it to 32-bit floats, as saving it to an STL file would.
 pub fn exported(mesh: Mesh, turn: Quat<F64>) -> Mesh {
   Mesh.new(mesh.vertices.map(point => turn.rotate(point).to_f32().to_f64()), mesh.faces)
