@@ -1,7 +1,7 @@
 // Shells that touch or overlap, whose upright walls stand in each other's way without blocking.
 
-import demold { Face, Mesh, Vector }
-import random
+import demold { Face, Mesh, Report, Vector }
+import random { Rng }
 import vectors { vec3 }
 import extra/space { Quat }
 import ../demo/shapes
@@ -87,4 +87,77 @@ test "bars that cross or touch pass, however they're turned" (seed: u32) {
   turn = each(Quat<F64>.identity(), samples.fixed_turn(), samples.any_turn(edit rng))
   mesh = turned(bars(each(true, false)), turn, each(true, false))
   expect demold.analyze(mesh, turn.rotate(up), 0.0).passes()
+}
+
+// A post of any section, near the plate's middle. Its side is cut into rows, and may flare out by
+// some length from its foot to its top.
+fn any_post(edit rng: Rng, foot: F64, rows: Size, flare: F64 = 0.0) -> Mesh {
+  radius = F64(rng.between(2, 8))
+  side = List.filled_by(rows + 1, row => {
+    share = F64(row) / F64(rows)
+    (radius + flare * share, foot + (14.0 - foot) * share)
+  })
+
+  round = shapes.turned([(0.0, foot)][..] + side + [(0.0, 14.0)], rng.between(3, 16))
+  moved(round, vec3(F64(rng.between(18, 22)), F64(rng.between(18, 22)), 0.0))
+}
+
+// Up to three posts that pass through each other, and often have needles and slivers.
+fn any_posts(edit rng: Rng) -> List<Mesh> {
+  List.filled_by(rng.between(1, 3), _ => {
+    whole = any_post(edit rng, F64(2 * rng.below(3)), rng.between(1, 3))
+    samples.splintered(edit rng, whole, rng.below(2) * 10).mesh
+  })
+}
+
+// Judges a part at any angle, often rounded, and often pulled off its axis by less than counts.
+fn analyze_turned(edit rng: Rng, shells: [Mesh], tolerance: F64) -> (Mesh, Report) {
+  mesh = assembled(shells)
+  turn = if rng.chance(0.2) { Quat<F64>.identity() } else { samples.any_turn(edit rng) }
+  placed = Mesh.new(turned(mesh, turn, rng.chance(0.5)).vertices, mesh.faces, tolerance)
+  hair = samples.any_direction(edit rng) * (F64(rng.below(2)) * tolerance / 50.0)
+  (mesh, demold.analyze(placed, turn.rotate(up + hair), 0.0))
+}
+
+test "upright shells pass however they overlap, if nothing overhangs" (seed: u32) {
+  var rng = random.new(seed)
+  shells = [plate()][..rng.below(2)] + any_posts(edit rng)
+  (_, report) = analyze_turned(edit rng, shells, samples.any_magnitude(edit rng, 1e-4, 0.01))
+  expect report.passes()
+}
+
+test "so do boxes on a grid, whose walls meet at the middles of each other's faces" (seed: u32) {
+  var rng = random.new(seed), shells: List<Mesh> = [plate()]
+  for _ in 0..rng.between(2, 5) {
+    (x, y) = (F64(2 * rng.between(1, 4)), F64(2 * rng.between(1, 4)))
+    (width, depth) = (F64(6 * rng.between(1, 2)), F64(6 * rng.between(1, 2)))
+    shells.push(box((x, x + width), (y, y + depth), (F64(2 * rng.below(3)), 14.0)))
+  }
+
+  (_, report) = analyze_turned(edit rng, shells, samples.any_magnitude(edit rng, 1e-4, 0.01))
+  expect report.passes()
+}
+
+test "under a lid, the plate is trapped, and only a level face is ever blamed" (seed: u32) {
+  var rng = random.new(seed)
+  lid = box((5.0, 35.0), (5.0, 35.0), (F64(rng.between(14, 15)), 18.0))
+  shells = [plate(), lid][..] + any_posts(edit rng)
+  (mesh, report) = analyze_turned(edit rng, shells, samples.any_magnitude(edit rng, 1e-4, 0.01))
+  expect report.faces[2..4].all(verdict => verdict.class is :trapped(_))
+  for verdict in report.faces {
+    :trapped(blocker) = verdict.class else continue
+    heights = mesh.faces[blocker].map(vertex => mesh.vertices[vertex].z)
+    expect heights.all(z => z.is_near(heights[0], 1e-12))
+  }
+}
+
+test "a post that flares traps the plate, though it's cut so low that its faces are walls" (
+  seed: u32,
+) {
+  var rng = random.new(seed)
+  tolerance = samples.any_magnitude(edit rng, 1e-4, 0.01)
+  flare = tolerance * samples.any_magnitude(edit rng, 5.0, 20.0)
+  shells = [plate(), any_post(edit rng, 4.0, rng.between(20, 40), flare)]
+  (_, report) = analyze_turned(edit rng, shells, tolerance)
+  expect report.faces[2..4].any(verdict => verdict.class is :trapped(_))
 }
