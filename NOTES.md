@@ -6,7 +6,8 @@ None.
 ## Rules that must always hold
 1. Every face gets exactly one class and one half for each direction.
 2. Reversing the direction swaps the two halves, and changes no face's class.
-3. A face that's marked as trapped names another face, which really is in its way.
+3. A face that's marked as trapped names another face, which really is in its way. A wall that's
+   parallel to the pull traps no face that nothing overhangs, even where shells touch or overlap.
 4. A direction passes only when no face is trapped or short of the required draft. A part that
    would stick in its mold never passes.
 5. The ranking has each candidate once, and never puts more trapped area ahead of less.
@@ -50,6 +51,8 @@ None.
 - Where a lock is between faces that lean opposite ways, a trapped face may name one that overhangs
   it by less than the tolerance, or that's set back by a step of up to 2 tolerances.
 - The blocker that's named is any face in the way, and needn't be the nearest.
+- A wall or a sliver only blocks a face of another shell if it's part of an overhang that goes on for
+  another tolerance beside it.
 - A mesh that's wound clockwise throughout is turned right side out. Its faces keep their numbers.
 - Several shells, sealed hollows, and edges that four or more faces share are all accepted.
 - At such an edge, the faces that run along it one way are paired with those that run the other way,

@@ -1,6 +1,7 @@
 // Finds what's in the way of a face.
 
 import ./mesh { Mesh }
+import ./overhangs
 import ./sweep { Sweep }
 import ./triangle { Vector }
 
@@ -29,6 +30,7 @@ fn is_in_the_way(solid: Mesh, other: Size, face: Size, path: Sweep) -> Bool {
   other != face
     and path.is_blocked_by(shape)
     and not (path.is_opposite_wall(shape) and is_in_crack(solid, face, path))
+    and overhangs.is_overhang(solid, other, face, path)
 }
 
 fn is_ledge(solid: Mesh, other: Size, face: Size, path: Sweep) -> Bool {
@@ -36,6 +38,7 @@ fn is_ledge(solid: Mesh, other: Size, face: Size, path: Sweep) -> Bool {
   other != face
     and path.contacts_with(shape).any(contact => not is_in_sharp_corner(solid, face, path, contact))
     and not (path.is_opposite_wall(shape) and is_in_crack(solid, face, path))
+    and overhangs.is_overhang(solid, other, face, path)
 }
 
 // In the tip of a corner, the prism is inside the next wall, where there's no mold to be blocked.

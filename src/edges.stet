@@ -13,12 +13,18 @@ pub data Unpaired { from: Int, to: Int, face_count: Int }
 // One face's side of an edge. The key is the same for each face along that edge.
 data Side { key: Int, face: Size, corner: Corner }
 
-// Returns, for each face, the face across the edge that starts at each of its corners. Where four
-// or more faces share an edge, they're paired in the order that they were given.
-pub fn neighbors(faces: [Face], vertex_count: Size) -> List<[Size; 3]> fails Unpaired {
+// Each list has an entry for the edge that starts at each corner of each face.
+pub data Joints {
+  // Where four or more faces share an edge, they're paired in the order that they were given.
+  neighbors: List<[Size; 3]>,
+  // Whether it's such an edge.
+  is_crowded: List<[Bool; 3]>,
+}
+
+pub fn join(faces: [Face], vertex_count: Size) -> Joints fails Unpaired {
   proved require name_vertices(faces, vertex_count)
 
-  claim if succeeds { pair_up(result, faces) }
+  claim if succeeds { pair_up(result.neighbors, faces) }
 
   rising = sorted_sides(faces, vertex_count, is_rising: true)
   falling = sorted_sides(faces, vertex_count, is_rising: false)
@@ -42,7 +48,20 @@ pub fn neighbors(faces: [Face], vertex_count: Size) -> List<[Size; 3]> fails Unp
   }
 
   proof partners_pair_up(across, faces, vertex_count, rising, falling)
-  across
+  Joints { neighbors: across, is_crowded: find_crowded(rising, falling, faces.size) }
+}
+
+// The two lists have the same keys, in order.
+fn find_crowded(rising: [Side], falling: [Side], face_count: Size) -> List<[Bool; 3]> {
+  var is_crowded = List.filled(face_count, [false; 3])
+  for at in 1..rising.size {
+    if rising[at].key != rising[at - 1].key { continue }
+    for side in [rising[at - 1], rising[at], falling[at - 1], falling[at]] {
+      is_crowded[side.face][side.corner] = true
+    }
+  }
+
+  is_crowded
 }
 
 // Returns the sides that run toward a higher vertex, or those that run toward a lower one.

@@ -55,6 +55,8 @@ pub type Mesh {
   // The faces' shapes, centered on the origin so that a faraway part loses no precision.
   internal readonly triangles: List<Triangle>,
   internal readonly neighbors: List<[Size; 3]>,
+  // Faces with the same number here are in one shell, however the faces were ordered.
+  internal readonly bodies: List<Size>,
   // For each sliver, the face that it goes with.
   internal readonly hosts: List<Size?>,
   internal readonly tree: BoxTree,
@@ -141,7 +143,7 @@ fn build(vertices: [Vector], faces: [Face], tolerance: F64?, is_outweighed: Bool
   volume = signed_volume(centered, faces)
   is_clockwise = (volume < 0.0) != is_outweighed
   outward = faces.map(face => if is_clockwise { [face[0], face[2], face[1]] } else { face })
-  neighbors = edges.neighbors(outward, vertices.size) catch edge {
+  joints = edges.join(outward, vertices.size) catch edge {
     if edge.face_count % 2 == 1 { fail :open_edge(edge.from, edge.to) }
     fail :mixed_winding(edge.from, edge.to)
   }
@@ -156,11 +158,13 @@ fn build(vertices: [Vector], faces: [Face], tolerance: F64?, is_outweighed: Bool
 
   // The shells are checked first, since a part and its mirrored copy add up to no volume.
   tree = BoxTree(triangles, rounding)
-  if shells.find_inside_out(triangles, neighbors, tree, margin) is some(at) { fail :inside_out(at) }
+  (bodies, labels) = shells.find_labels(joints)
+  if shells.find_inside_out(triangles, labels, tree, margin) is some(at) { fail :inside_out(at) }
   if volume.abs() <= total_area(triangles) * rounding { fail :no_volume }
 
+  neighbors = take joints.neighbors
   hosts = slivers.find_hosts(triangles, neighbors, margin)
-  Mesh { vertices, faces: outward, tolerance: margin, triangles, neighbors, hosts, tree }
+  Mesh { vertices, faces: outward, tolerance: margin, triangles, neighbors, bodies, hosts, tree }
 }
 
 fn corners_of(face: Face, vertices: [Vector]) -> [Vector; 3] {

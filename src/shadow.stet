@@ -19,7 +19,9 @@ pub data Shadow {
   along: Vector,
   across: Vector,
   area: F64,
-  // Whether the triangle is parallel to the pull, so that its shadow is only a line.
+  // Whether the shadow is no wider than the tolerance.
+  is_line: Bool,
+  // Whether that's because the triangle is parallel to the pull.
   is_wall: Bool,
 }
 
@@ -33,7 +35,7 @@ pub fn Shadow.new(shape: Triangle, pull: Vector, tolerance: F64) -> Shadow {
   area = shape.area * shape.normal.dot(pull).abs()
   is_line = 2.0 * area <= tolerance * longest.length()
   is_wall = is_line and across.dot(shape.normal) >= min_wall_alignment
-  Shadow { inward, along: pull.cross(across), across, area, is_wall }
+  Shadow { inward, along: pull.cross(across), across, area, is_line, is_wall }
 }
 
 // Returns a steep face's shadow with `across` pointing the way that the face looks. Unless it's a

@@ -9,6 +9,7 @@ import parallel
 import vectors { Vec2, vec2, vec3 }
 import ./box_tree { BoxTree }
 import ./crossings
+import ./edges { Joints }
 import ./region { Plane, Region }
 import ./triangle { Triangle, Vector }
 
@@ -27,15 +28,34 @@ data Assembly {
   owners: List<Size>,
 }
 
+// Returns a number for each face's body, and one for its shell. A body is only joined by edges that
+// have two faces. It's less than a shell where the order of the faces has paired two solids.
+pub fn find_labels(joints: Joints) -> (List<Size>, List<Size>) {
+  var joined = UnionFind(), crowded = List<(Size, Size)>()
+  for face, across in joints.neighbors {
+    for corner, neighbor in across {
+      if joints.is_crowded[face][corner] {
+        crowded.push((face, neighbor))
+      } else {
+        _ = joined.union(face, neighbor)
+      }
+    }
+  }
+
+  bodies = joined.labels(joints.neighbors.size)
+  for (face, neighbor) in crowded { _ = joined.union(face, neighbor) }
+  (bodies, joined.labels(joints.neighbors.size))
+}
+
 // Returns a face of a shell that's wound the wrong way for where it lies. That's a solid that's
 // wholly buried, or a hollow that's nowhere in a solid or that sticks out into the open.
 pub fn find_inside_out(
   triangles: [Triangle],
-  neighbors: [[Size; 3]],
+  labels: [Size],
   tree: BoxTree,
   tolerance: F64,
 ) -> Size? {
-  (shells, owners) = find_shells(triangles, neighbors)
+  (shells, owners) = find_shells(triangles, labels)
   parts = Assembly { triangles, tree, tolerance, shells, owners }
   for shell in parts.shells {
     suspect = parts.find_suspect(shell) else continue
@@ -51,13 +71,7 @@ pub fn find_inside_out(
   none
 }
 
-fn find_shells(triangles: [Triangle], neighbors: [[Size; 3]]) -> (List<Shell>, List<Size>) {
-  var joined = UnionFind()
-  for face, across in neighbors {
-    for neighbor in across { _ = joined.union(face, neighbor) }
-  }
-
-  labels = joined.labels(triangles.size)
+fn find_shells(triangles: [Triangle], labels: [Size]) -> (List<Shell>, List<Size>) {
   var members = Map<Size, List<Size>>()
   for face, label in labels { members.get_or_insert(label, []).push(face) }
 

@@ -15,11 +15,14 @@ const wall_end_clearance = 100.0
 // What's nearer to an end than that is only a ledge. This clears a corner as sharp as 45 degrees.
 const ledge_end_clearance = 2.0
 
+// How far a column reaches from its middle, in tolerances.
+const column_reach = 0.03
+
 pub type Sweep {
   pub readonly region: Region,
   // The region without a wall's ends, where a blocker has to be told apart from a sharp corner.
   core: Region,
-  pull: Vector,
+  pub readonly pull: Vector,
   tolerance: F64,
   // The way that the swept face looks, if it's a wall.
   wall_normal: Vector?,
@@ -52,15 +55,35 @@ pub fn Sweep.contacts_with(self, other: Triangle) -> List<Vector> {
   if @wall_normal is none or not @is_faced_by(other) { return [] }
 
   piece = @region.piece_of(other)
-  if piece.is_empty() { return [] }
+  if piece.is_empty() { [] } else { piece + [middle_of(piece)] }
+}
 
-  var total = Vector.zero()
-  for point in piece { total += point }
-  piece + [total / F64(piece.size)]
+// Returns the middle of the part of a face that's in the prism, if any is.
+pub fn Sweep.contact_with(self, other: Triangle) -> Vector? {
+  piece = @region.piece_of(other)
+  if piece.is_empty() { none } else { middle_of(piece) }
+}
+
+// Returns a thin column along the pull, which passes through a point and starts where the swept
+// face's prism does. `across` has a length of 1, and is square to the pull.
+pub fn Sweep.column_at(self, face: Triangle, point: Vector, across: Vector) -> Region {
+  [surface, _, _, _, one_edge, other_edge] = @region.planes
+  lowest = Plane { normal: @pull, offset: face.extent(@pull).0 + @tolerance }
+  (along, reach) = (@pull.cross(across), column_reach * @tolerance)
+  Region {
+    planes: [
+      Plane.past(point, across, -reach),
+      Plane.past(point, -across, -reach),
+      Plane.past(point, along, -reach),
+      Plane.past(point, -along, -reach),
+      if @wall_normal is none { surface } else { one_edge },
+      if @wall_normal is none { lowest } else { other_edge },
+    ],
+  }
 }
 
 // The mold can only run into the solid through a face that looks back at it.
-fn Sweep.is_faced_by(self, other: Triangle) -> Bool { other.normal.dot(@pull) < 0.0 }
+pub fn Sweep.is_faced_by(self, other: Triangle) -> Bool { other.normal.dot(@pull) < 0.0 }
 
 // Whether another face is steep, and turned toward the swept wall as in a corner under 60 degrees.
 pub fn Sweep.is_folded_toward(self, other: Triangle) -> Bool {
@@ -146,7 +169,7 @@ pub fn beside_wall(
     }
   }
 
-  // `gap_beside` and `Lane.new` rely on the order of the planes.
+  // `column_at`, `gap_beside` and `Lane` rely on the order of the planes.
   Region {
     planes: [
       Plane { normal: outline.across, offset: surface + tolerance },
@@ -157,6 +180,12 @@ pub fn beside_wall(
       trailing[1],
     ],
   }
+}
+
+fn middle_of(points: [Vector]) -> Vector {
+  var total = Vector.zero()
+  for point in points { total += point }
+  total / F64(points.size)
 }
 
 // Returns how far to move a triangle's edges in, which leaves it at least half of its width.

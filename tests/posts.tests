@@ -89,6 +89,19 @@ test "bars that cross or touch pass, however they're turned" (seed: u32) {
   expect demold.analyze(mesh, turn.rotate(up), 0.0).passes()
 }
 
+test "so do two that share an edge, though their faces are mixed in the list" (seed: u32) {
+  var rng = random.new(seed)
+  bent = assembled([
+    box((0.0, 20.0), (0.0, 4.0), (0.0, 10.0)),
+    box((0.0, 4.0), (0.0, 20.0), (0.0, 10.0)),
+  ])
+  var faces = bent.faces.map(([a, b, c]) => [bent.vertices[a], bent.vertices[b], bent.vertices[c]])
+  rng.shuffle(edit faces)
+  turn = samples.any_turn(edit rng)
+  mesh = samples.exported(Mesh.from_triangles(faces), turn)
+  expect demold.analyze(mesh, turn.rotate(up), 0.0).passes()
+}
+
 // A post of any section, near the plate's middle. Its side is cut into rows, and may flare out by
 // some length from its foot to its top.
 fn any_post(edit rng: Rng, foot: F64, rows: Size, flare: F64 = 0.0) -> Mesh {
@@ -102,20 +115,28 @@ fn any_post(edit rng: Rng, foot: F64, rows: Size, flare: F64 = 0.0) -> Mesh {
   moved(round, vec3(F64(rng.between(18, 22)), F64(rng.between(18, 22)), 0.0))
 }
 
-// Up to three posts that pass through each other, and often have needles and slivers.
+// Up to three posts that pass through each other, and often have needles and slivers. Their feet
+// are level, since a higher one would be a buried face that blocks the others' walls.
 fn any_posts(edit rng: Rng) -> List<Mesh> {
+  foot = F64(2 * rng.below(3))
   List.filled_by(rng.between(1, 3), _ => {
-    whole = any_post(edit rng, F64(2 * rng.below(3)), rng.between(1, 3))
+    whole = any_post(edit rng, foot, rng.between(1, 3))
     samples.splintered(edit rng, whole, rng.below(2) * 10).mesh
   })
 }
 
-// Judges a part at any angle, often rounded, and often pulled off its axis by less than counts.
-fn analyze_turned(edit rng: Rng, shells: [Mesh], tolerance: F64) -> (Mesh, Report) {
+// Judges a part at any angle, and often rounded. It's often pulled off its axis too, so that a post
+// leans by some share of the tolerance. Over a thirtieth, a needle could be tipped into a slope.
+fn analyze_turned(
+  edit rng: Rng,
+  shells: [Mesh],
+  tolerance: F64,
+  lean: F64 = 0.03,
+) -> (Mesh, Report) {
   mesh = assembled(shells)
   turn = if rng.chance(0.2) { Quat<F64>.identity() } else { samples.any_turn(edit rng) }
   placed = Mesh.new(turned(mesh, turn, rng.chance(0.5)).vertices, mesh.faces, tolerance)
-  hair = samples.any_direction(edit rng) * (F64(rng.below(2)) * tolerance / 50.0)
+  hair = samples.any_direction(edit rng) * (F64(rng.below(2)) * lean * tolerance / 14.0)
   (mesh, demold.analyze(placed, turn.rotate(up + hair), 0.0))
 }
 
@@ -128,20 +149,24 @@ test "upright shells pass however they overlap, if nothing overhangs" (seed: u32
 
 test "so do boxes on a grid, whose walls meet at the middles of each other's faces" (seed: u32) {
   var rng = random.new(seed), shells: List<Mesh> = [plate()]
+  foot = F64(2 * rng.below(3))
   for _ in 0..rng.between(2, 5) {
     (x, y) = (F64(2 * rng.between(1, 4)), F64(2 * rng.between(1, 4)))
     (width, depth) = (F64(6 * rng.between(1, 2)), F64(6 * rng.between(1, 2)))
-    shells.push(box((x, x + width), (y, y + depth), (F64(2 * rng.below(3)), 14.0)))
+    shells.push(box((x, x + width), (y, y + depth), (foot, 14.0)))
   }
 
-  (_, report) = analyze_turned(edit rng, shells, samples.any_magnitude(edit rng, 1e-4, 0.01))
+  (_, report) = analyze_turned(edit rng, shells, samples.any_magnitude(edit rng, 1e-4, 0.01), 0.8)
   expect report.passes()
 }
 
 test "under a lid, the plate is trapped, and only a level face is ever blamed" (seed: u32) {
   var rng = random.new(seed)
-  lid = box((5.0, 35.0), (5.0, 35.0), (F64(rng.between(14, 15)), 18.0))
-  shells = [plate(), lid][..] + any_posts(edit rng)
+  posts = any_posts(edit rng)
+
+  // A lid that touched several posts could wholly bury one, and such a mesh is refused.
+  lid = box((5.0, 35.0), (5.0, 35.0), (if posts.size == 1 { 14.0 } else { 15.0 }, 18.0))
+  shells = [plate(), lid][..] + posts
   (mesh, report) = analyze_turned(edit rng, shells, samples.any_magnitude(edit rng, 1e-4, 0.01))
   expect report.faces[2..4].all(verdict => verdict.class is :trapped(_))
   for verdict in report.faces {
