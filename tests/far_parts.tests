@@ -1,0 +1,28 @@
+// Parts in 32-bit numbers that have kept an assembly's coordinates, at the default tolerance.
+
+import demold { Mesh, Report, Vector }
+import vectors { vec3 }
+import extra/space { Quat }
+import ../demo/shapes
+import ./samples
+
+fn cup() -> Mesh {
+  shapes.turned([(0.0, 0.0), (3.0, 0.0), (3.0, 8.0), (2.5, 8.0), (2.5, 1.0), (0.0, 1.0)], 64)
+}
+
+// Its groove is 0.02 deep.
+fn pin() -> Mesh {
+  lower = [(0.0, 0.0), (3.0, 0.0), (3.0, 3.0), (2.98, 3.0)]
+  shapes.turned(lower[..] + [(2.98, 5.0), (3.0, 5.0), (3.0, 8.0), (0.0, 8.0)], 64)
+}
+
+fn analyze_saved(part: Mesh, turn: Quat<F64>, shift: Vector) -> Report {
+  vertices = part.vertices.map(point => (turn.rotate(point) + shift).to_f32().to_f64())
+  demold.analyze(Mesh.new(vertices, part.faces), turn.rotate(vec3(0.0, 0.0, 1.0)), 0.0)
+}
+
+test "a small cup passes far from the origin, and a pin with a shallow groove still fails" {
+  shift = vec3(500.0, 500.0, 0.0)
+  expect analyze_saved(cup(), samples.fixed_turn(), shift).passes()
+  expect analyze_saved(pin(), samples.fixed_turn(), shift).trapped_area.is_near(38.2, 0.05)
+}
