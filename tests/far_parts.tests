@@ -1,6 +1,7 @@
 // Parts in 32-bit numbers that have kept an assembly's coordinates, at the default tolerance.
 
 import demold { Mesh, Report, Vector }
+import random
 import vectors { vec3 }
 import extra/space { Quat }
 import ../demo/shapes
@@ -25,4 +26,19 @@ test "a small cup passes far from the origin, and a pin with a shallow groove st
   shift = vec3(500.0, 500.0, 0.0)
   expect analyze_saved(cup(), samples.fixed_turn(), shift).passes()
   expect analyze_saved(pin(), samples.fixed_turn(), shift).trapped_area.is_near(38.2, 0.05)
+}
+
+test "so they do at any angle and place, up to 100 times their size from the origin" (seed: u32) {
+  var rng = random.new(seed)
+  turn = samples.any_turn(edit rng)
+  shift = samples.any_direction(edit rng) * samples.any_magnitude(edit rng, 1.0, 1100.0)
+  expect analyze_saved(cup(), turn, shift).passes()
+  expect analyze_saved(pin(), turn, shift).trapped_area.is_near(38.2, 0.05)
+}
+
+test "however far away a part is, the tolerance doesn't grow to hide its groove" (seed: u32) {
+  var rng = random.new(seed)
+  shift = samples.any_direction(edit rng) * samples.any_magnitude(edit rng, 1.0, 1e10)
+  mesh = Mesh.new(pin().vertices.map(point => point + shift), pin().faces)
+  expect demold.analyze(mesh, vec3(0.0, 0.0, 1.0), 0.0).trapped_area.is_near(38.2, 0.05)
 }
