@@ -59,6 +59,7 @@ None.
   in the order given. So reordering the faces can change whether the parting line runs along it.
 - A shell that's wound against the others is refused as `inside_out`. A hollow's faces have to look
   into it. Hollows may overlap each other, and may be flush with the outside.
+- A vertex that no face uses has no say in the default tolerance.
 - A coordinate beyond 1e75 is refused, since an area would overflow. A part that's under 1e-64
   across is refused as having no volume, since an area would round to 0.
 - Areas tie only if they're exactly equal, so rounding may order the directions of a symmetric part.

@@ -164,11 +164,13 @@ comes first, then a single pull ahead of a pair, and then the order given.
 
 ## Precision and limits
 - **Rounding is forgiven.** Gaps and overlaps that are narrower than the mesh's tolerance don't
-  count, nor does one that stays that close to a face's edges, as at the tip of a needle. The
-  tolerance is a millionth of the bounding box's diagonal, which suits 32-bit coordinates near the
-  origin. For coarser or finer data, pass a length as `tolerance` when you make the mesh.
-  Make it some 30 times the coordinates' rounding, or a very narrow face may be tipped far enough to
-  fail a good part.
+  count, nor does one that stays that close to a face's edges, as at the tip of a needle.
+- **The default tolerance** is a millionth of the bounding box's diagonal, or of the largest
+  coordinate without its sign if that's greater, but never more than a ten-thousandth of the
+  diagonal. That suits 32-bit coordinates up to about 100 diagonals from the origin. Farther out, a
+  good part may fail. For such a part, or for coarser or finer data, pass a length as `tolerance`
+  when you make the mesh. Make it some 30 times the coordinates' rounding, or a very narrow face may
+  be tipped far enough to fail a good part.
 - A wall is a face that's within about 5° of the pull, and whose shadow is no wider than the
   tolerance. What's in its way within 100 tolerances of either end of the face, or within a quarter
   of the face's length if that's less, is only a ledge. This keeps the walls of a sharp inside corner

@@ -14,8 +14,11 @@ const max_coordinate = 1e75
 // would be taken for a sliver, and would fail nothing.
 const min_size = 1e-64
 
-// As a share of the part's size. It covers coordinates that were stored as 32-bit floats.
-const default_tolerance = 1e-6
+// As a share of the part's size, or of its largest coordinate. It covers 32-bit floats.
+const default_share = 1e-6
+
+// As a share of the part's size. It keeps the default from hiding a faraway part's undercuts.
+const max_default_share = 1e-4
 
 // A generous bound on this package's own rounding errors, as a share of the part's size.
 const relative_rounding = 1e-12
@@ -66,7 +69,8 @@ pub type Mesh {
   claim @tree.holds(@triangles)
 
 // Checks that the faces close around a solid. They may all run counterclockwise, or all clockwise.
-// The tolerance is a length, and is a millionth of the bounding box's diagonal if it's left out.
+// The tolerance is a length. If it's left out, it's a millionth of the bounding box's diagonal, or
+// of the largest coordinate if that's greater, but no more than a ten-thousandth of the diagonal.
 pub fn Mesh.new(vertices: [Vector], faces: [Face], tolerance: F64? = none) -> Mesh fails MeshError {
   claim if succeeds { result.faces.size == faces.size }
   claim if succeeds { result.is_made_of(vertices, faces) }
@@ -153,7 +157,7 @@ fn build(vertices: [Vector], faces: [Face], tolerance: F64?, is_outweighed: Bool
   rounding = size * relative_rounding
   if faces.is_empty() or size < min_size { fail :no_volume }
 
-  margin = tolerance else (size * default_tolerance)
+  margin = tolerance else default_tolerance(bounds)
   if not (rounding <= margin <= size) { fail :bad_tolerance(rounding, size) }
 
   // The shells are checked first, since a part and its mirrored copy add up to no volume.
@@ -165,6 +169,12 @@ fn build(vertices: [Vector], faces: [Face], tolerance: F64?, is_outweighed: Bool
   neighbors = take joints.neighbors
   hosts = slivers.find_hosts(triangles, neighbors, margin)
   Mesh { vertices, faces: outward, tolerance: margin, triangles, neighbors, bodies, hosts, tree }
+}
+
+fn default_tolerance(bounds: space.Bounds<F64>) -> F64 {
+  size = bounds.size().length()
+  farthest = max(bounds.low.max_abs_component(), bounds.high.max_abs_component())
+  min(max(size, farthest) * default_share, size * max_default_share)
 }
 
 fn corners_of(face: Face, vertices: [Vector]) -> [Vector; 3] {

@@ -5,6 +5,7 @@ import random
 import vectors { vec3 }
 import extra/space { Quat }
 import ../demo/shapes
+import ./boxes
 import ./samples
 
 fn cup() -> Mesh {
@@ -41,4 +42,11 @@ test "however far away a part is, the tolerance doesn't grow to hide its groove"
   shift = samples.any_direction(edit rng) * samples.any_magnitude(edit rng, 1.0, 1e10)
   mesh = Mesh.new(pin().vertices.map(point => point + shift), pin().faces)
   expect demold.analyze(mesh, vec3(0.0, 0.0, 1.0), 0.0).trapped_area.is_near(38.2, 0.05)
+}
+
+test "only the default tolerance follows the largest coordinate, and only up to a limit" {
+  (low, expected) = each((0, 3.4641e-5), (500, 5.2e-4), (-520, 5.2e-4), (1_000_000, 3.4641e-3))
+  cube = boxes.part([[low, low + 20, low, low + 20, low, low + 20]])
+  expect cube.tolerance.is_near(expected, expected * 1e-5)
+  expect Mesh.new(cube.vertices, cube.faces, 1e-9).tolerance == 1e-9
 }
