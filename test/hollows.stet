@@ -2,6 +2,7 @@
 
 import demold { Face, Mesh, Vector }
 import vectors { vec3 }
+import extra/space { Quat }
 import ../demo/shapes
 
 data WrongAnswer { part: Text }
@@ -24,6 +25,23 @@ fn main() {
     upright(2000, -20.0, 20.0).hollow(),
     lying(2000, -20.0, 20.0).hollow(),
   ])
+
+  // The time mustn't grow much faster than the number of faces, however the shells meet.
+  for sides in [500, 4000, 32_000] { try_layouts(sides) }
+}
+
+fn try_layouts(sides: Size) {
+  (up, along) = (upright(sides, 0.0, 20.0).hollow(), lying(sides, 0.0, 20.0).hollow())
+  (through, across) = (upright(sides, -20.0, 20.0).hollow(), lying(sides, -20.0, 20.0).hollow())
+  _ = try_part("an elbow", [block(), up, along])
+  _ = try_part("an elbow that's turned", [block().turned(), up.turned(), along.turned()])
+  _ = try_part("an elbow that's flush", [block(), upright(sides, 0.0, 30.0).hollow(), along])
+  _ = try_part("an elbow in a drum", [upright(sides, -30.0, 30.0, 30.0), up, along])
+  _ = try_part("a plus", [block(), through, across])
+  _ = try_part("a tee", [block(), up, across])
+  _ = try_part("a step", [block(), up, upright(sides, -20.0, 0.0, 3.0).hollow()])
+  _ = try_part("a sleeve", [block(), up, upright(sides, -9.0, 9.0, 3.0).hollow()])
+  _ = try_part("a solid elbow", [upright(sides, 0.0, 20.0), lying(sides, 0.0, 20.0)])
 }
 
 // The limit is some ten times what it takes, which leaves room for a slow or busy machine.
@@ -69,4 +87,10 @@ fn lying(sides: Size, from: F64, to: F64, radius: F64 = 5.0) -> Shell {
 
 fn Shell.hollow(self) -> Shell {
   Shell { vertices: @vertices, faces: @faces.map(([a, b, c]) => [a, c, b]) }
+}
+
+// Turns a shell off the axes, and rounds it to 32 bits.
+fn Shell.turned(self) -> Shell {
+  turn = Quat.from_rotation_vector(vec3(0.5, 0.3, 0.1))
+  Shell { vertices: @vertices.map(at => turn.rotate(at).to_f32().to_f64()), faces: @faces }
 }
