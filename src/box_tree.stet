@@ -77,17 +77,6 @@ pub fn BoxTree.find(self, space: Region, matches: fn(Size) -> Bool) -> Size? {
   none
 }
 
-// Returns all of the triangles that pass the test, among those that may touch the region.
-pub fn BoxTree.filter(self, space: Region, matches: fn(Size) -> Bool) -> List<Size> {
-  var found = List<Size>()
-  _ = @find(space, face => {
-    if matches(face) { found.push(face) }
-    false
-  })
-
-  found
-}
-
 fn add_nodes(
   edit nodes: List<Node>,
   edit items: [Item],

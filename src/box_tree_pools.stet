@@ -61,6 +61,17 @@ pub fn BoxTree.find_in(self, pool: Pool, space: Region, matches: fn(Size) -> Boo
   none
 }
 
+// Returns all of a pool's triangles that pass the test, among those that may touch the region.
+pub fn BoxTree.filter_in(self, pool: Pool, space: Region, matches: fn(Size) -> Bool) -> List<Size> {
+  var found = List<Size>()
+  _ = @find_in(pool, space, face => {
+    if matches(face) { found.push(face) }
+    false
+  })
+
+  found
+}
+
 // Removes the triangles that pass the test from a pool of this tree's, and returns them. Only those
 // that may touch the region are tried.
 pub fn BoxTree.take_from(

@@ -3,32 +3,36 @@
 // Those faces divide it into patches, each of which is buried in other shells or isn't. A patch may
 // be any small part of the face, but it always runs along one of them.
 
-import ./box_tree { BoxTree }
 import ./region { Plane, Region }
 import ./triangle { Triangle, Vector }
 
+// Points in the same cell are too close together for their difference to matter.
+type Cell = [u64; 3]
+
 // Returns a point in each patch that's wider than the tolerance, or none if nothing meets the face.
-// Only the faces that pass the test are counted.
+// `faces_near` returns those of the faces that count which may touch a region.
 pub fn spots_beside(
   shape: Triangle,
   triangles: [Triangle],
-  tree: BoxTree,
   tolerance: F64,
-  counts: fn(Size) -> Bool,
+  faces_near: fn(Region) -> List<Size>,
 ) -> List<Vector> {
   if shape.area == 0.0 { return [] }
 
   near = around_face(shape, tolerance)
-  var spots = List<Vector>()
-  for other in tree.filter(near, counts) {
+  var spots = List<Vector>(), lines = Set<(Cell, Cell)>()
+  for other in faces_near(near) {
     for distance in [-tolerance / 2.0, tolerance / 2.0] {
       (from, to) = line_beside(triangles[other], distance, shape, near) else continue
+
+      // The faces of a fan all give the same line beside its hub.
+      if not lines.add((cell_of(from, tolerance), cell_of(to, tolerance))) { continue }
 
       // Other faces cut the line into stretches, and each of those is in one patch.
       along = (to - from).normalize() else continue
       tube = around_line(from, to, along, shape.normal, tolerance / 4.0)
       var cuts: List<F64> = [0.0, (to - from).length()]
-      for cutter in tree.filter(tube, counts) {
+      for cutter in faces_near(tube) {
         cuts += tube.piece_of(triangles[cutter]).map(point => (point - from).dot(along))
       }
 
@@ -39,6 +43,11 @@ pub fn spots_beside(
   }
 
   spots
+}
+
+fn cell_of(point: Vector, tolerance: F64) -> Cell {
+  scaled = point * (16.0 / tolerance)
+  [scaled.x.floor().bits(), scaled.y.floor().bits(), scaled.z.floor().bits()]
 }
 
 // Returns the ends of the line on a face that's some distance in front of another, as far as that
@@ -54,6 +63,10 @@ fn line_beside(other: Triangle, distance: F64, shape: Triangle, near: Region) ->
 fn around_face(shape: Triangle, reach: F64) -> Region {
   [a, b, c] = shape.corners
   [ab, bc, ca] = shape.edges()
+
+  // A needle's sides are so nearly parallel that they'd rule out few of the boxes past its tip.
+  center = shape.center()
+  tip = shape.corners.max_by(corner => (corner - center).length()) else panic("there are three")
   Region {
     planes: [
       Plane.past(a, shape.normal, -reach),
@@ -61,7 +74,7 @@ fn around_face(shape: Triangle, reach: F64) -> Region {
       Plane.past(a, shape.normal.cross(ab), -reach),
       Plane.past(b, shape.normal.cross(bc), -reach),
       Plane.past(c, shape.normal.cross(ca), -reach),
-      Plane.excluding_nothing(),
+      Plane.past(tip, center - tip, -reach),
     ],
   }
 }

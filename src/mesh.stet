@@ -162,13 +162,22 @@ fn build(vertices: [Vector], faces: [Face], tolerance: F64?, is_outweighed: Bool
 
   // The shells are checked first, since a part and its mirrored copy add up to no volume.
   tree = BoxTree(triangles, rounding)
-  (bodies, labels) = shells.find_labels(joints)
+  labels = shells.find_labels(joints)
   if shells.find_inside_out(triangles, labels, tree, margin) is some(at) { fail :inside_out(at) }
   if volume.abs() <= total_area(triangles) * rounding { fail :no_volume }
 
   neighbors = take joints.neighbors
   hosts = slivers.find_hosts(triangles, neighbors, margin)
-  Mesh { vertices, faces: outward, tolerance: margin, triangles, neighbors, bodies, hosts, tree }
+  Mesh {
+    vertices,
+    faces: outward,
+    tolerance: margin,
+    triangles,
+    neighbors,
+    bodies: labels.bodies,
+    hosts,
+    tree,
+  }
 }
 
 fn default_tolerance(bounds: space.Bounds<F64>) -> F64 {

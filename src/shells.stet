@@ -7,7 +7,7 @@
 import graph { UnionFind }
 import parallel
 import vectors { Vec2, vec2, vec3 }
-import ./box_tree { BoxTree }
+import ./box_tree { BoxTree, Pool }
 import ./crossings
 import ./edges { Joints }
 import ./region { Plane, Region }
@@ -17,7 +17,12 @@ import ./triangle { Triangle, Vector }
 const tilt: Vector = vec3(0.141_421_356, 0.271_828_183, 0.314_159_265)
 
 // A hollow is wound so that its faces look into it.
-data Shell { faces: List<Size>, is_hollow: Bool }
+// One that has several bodies may have solid parts even so.
+data Shell { faces: List<Size>, is_hollow: Bool, is_one_body: Bool }
+
+// A number for each face's shell, and one for its body. A body is only joined by edges that have
+// two faces, so it's less than a shell where the order of the faces has paired two solids.
+pub data Labels { shells: List<Size>, bodies: List<Size> }
 
 data Assembly {
   triangles: [Triangle],
@@ -26,11 +31,10 @@ data Assembly {
   shells: List<Shell>,
   // For each face, the position of its shell.
   owners: List<Size>,
+  all_faces: Pool,
 }
 
-// Returns a number for each face's body, and one for its shell. A body is only joined by edges that
-// have two faces. It's less than a shell where the order of the faces has paired two solids.
-pub fn find_labels(joints: Joints) -> (List<Size>, List<Size>) {
+pub fn find_labels(joints: Joints) -> Labels {
   var joined = UnionFind(), crowded = List<(Size, Size)>()
   for face, across in joints.neighbors {
     for corner, neighbor in across {
@@ -44,19 +48,27 @@ pub fn find_labels(joints: Joints) -> (List<Size>, List<Size>) {
 
   bodies = joined.labels(joints.neighbors.size)
   for (face, neighbor) in crowded { _ = joined.union(face, neighbor) }
-  (bodies, joined.labels(joints.neighbors.size))
+  Labels { shells: joined.labels(joints.neighbors.size), bodies }
 }
 
 // Returns a face of a shell that's wound the wrong way for where it lies. That's a solid that's
 // wholly buried, or a hollow that's nowhere in a solid or that sticks out into the open.
 pub fn find_inside_out(
   triangles: [Triangle],
-  labels: [Size],
+  labels: Labels,
   tree: BoxTree,
   tolerance: F64,
 ) -> Size? {
   (shells, owners) = find_shells(triangles, labels)
-  parts = Assembly { triangles, tree, tolerance, shells, owners }
+  parts = Assembly {
+    triangles,
+    tree,
+    tolerance,
+    shells,
+    owners,
+    all_faces: tree.pool_of(_ => true),
+  }
+
   for shell in parts.shells {
     suspect = parts.find_suspect(shell) else continue
     if parallel.find_where(shell.faces, face => parts.shows_that_it_belongs(face)) is none {
@@ -64,16 +76,23 @@ pub fn find_inside_out(
     }
   }
 
+  if not parts.shells.any(shell => shell.is_hollow) { return none }
+
+  solids = tree.pool_of(face => {
+    shell = parts.shells[parts.owners[face]]
+    not shell.is_hollow or not shell.is_one_body
+  })
+
   for shell in parts.shells {
-    if shell.is_hollow and parts.find_in_the_open(shell) is some(face) { return face }
+    if shell.is_hollow and parts.find_in_the_open(shell, solids) is some(face) { return face }
   }
 
   none
 }
 
-fn find_shells(triangles: [Triangle], labels: [Size]) -> (List<Shell>, List<Size>) {
+fn find_shells(triangles: [Triangle], labels: Labels) -> (List<Shell>, List<Size>) {
   var members = Map<Size, List<Size>>()
-  for face, label in labels { members.get_or_insert(label, []).push(face) }
+  for face, label in labels.shells { members.get_or_insert(label, []).push(face) }
 
   var owners: List<Size> = List.filled(triangles.size, 0), shells = List<Shell>()
   for _, faces in members {
@@ -86,21 +105,28 @@ fn find_shells(triangles: [Triangle], labels: [Size]) -> (List<Shell>, List<Size
       owners[face] = shells.size
     }
 
-    shells.push(Shell { faces, is_hollow: volume < 0.0 })
+    is_one_body = faces.all(face => labels.bodies[face] == labels.bodies[faces[0]])
+    shells.push(Shell { faces, is_hollow: volume < 0.0, is_one_body })
   }
 
   (shells, owners)
 }
 
 // Returns a face whose middle has something other than air in front of it, unless another's has
-// air. That settles most shells at their first face.
+// air. That settles most shells at their first face. The rest are tried in a scattered order, since
+// the faces that follow a buried one are often buried too.
 fn Assembly.find_suspect(self, shell: Shell) -> Size? {
+  count = shell.faces.size
+  var stride = count * 618 / 1000
+  while stride.gcd(count) != 1 { stride += 1 }
+
   var suspect: Size? = none
-  for face in shell.faces {
+  for step in 0..count {
+    face = shell.faces[step * stride % count]
     shape = @triangles[face]
     if shape.width() <= @tolerance or @is_covered(face) { continue }
-    if @layers_at(shape.center(), shape, other => other != face) == 0 { return none }
-    suspect = suspect else face
+    if @layers_at(shape.center(), shape, @all_faces, other => other != face) == 0 { return none }
+    suspect = min(suspect else face, face)
   }
 
   suspect
@@ -110,21 +136,23 @@ fn Assembly.find_suspect(self, shell: Shell) -> Size? {
 // A point in the crack that rounding leaves between two others shows nothing.
 fn Assembly.shows_that_it_belongs(self, face: Size) -> Bool {
   shape = @triangles[face]
-  shape.area > 0.0 and (@spots_on(face) + [shape.center()]).any(spot => {
+  shape.area > 0.0 and (@spots_on(face, @all_faces) + [shape.center()]).any(spot => {
     start = @in_front(spot, shape)
-    not @has_face_near(start, @tolerance / 16.0, other => @differ_in_shell(face, other))
-      and (@layers_at(start, shape, other => @differ_in_shell(face, other)) > 0) == @is_hollow(face)
+    not @has_face_near(start, @tolerance / 16.0, @all_faces, other => @differ_in_shell(face, other))
+      and (@layers_at(start, shape, @all_faces, other => @differ_in_shell(face, other)) > 0)
+        == @is_hollow(face)
   })
 }
 
-// Returns a face of a hollow that's at least partly outside all of the solids.
-fn Assembly.find_in_the_open(self, hollow: Shell) -> Size? {
-  // If no other shell meets it, any one point speaks for all of it.
+// Returns a face of a hollow that's at least partly outside all of the solids. It can only leave
+// them through one of their faces, so it doesn't matter where other hollows pass through it.
+fn Assembly.find_in_the_open(self, hollow: Shell, solids: Pool) -> Size? {
+  // If no solid meets it, any one point speaks for all of it.
   largest = try hollow.faces.max_by(face => @triangles[face].area)
-  if @is_in_the_open(@triangles[largest].center(), @triangles[largest]) { return largest }
+  if @is_in_the_open(@triangles[largest].center(), @triangles[largest], solids) { return largest }
 
   found = parallel.find_where(hollow.faces, face => {
-    @spots_on(face).any(spot => @is_in_the_open(spot, @triangles[face]))
+    @spots_on(face, solids).any(spot => @is_in_the_open(spot, @triangles[face], solids))
   })
 
   hollow.faces[try found]
@@ -132,26 +160,28 @@ fn Assembly.find_in_the_open(self, hollow: Shell) -> Size? {
 
 // A point that's against a solid isn't in the open. All of the layers are counted last, since
 // shells that share an edge may be taken for one hollow, which then has solid parts.
-fn Assembly.is_in_the_open(self, spot: Vector, shape: Triangle) -> Bool {
+fn Assembly.is_in_the_open(self, spot: Vector, shape: Triangle, solids: Pool) -> Bool {
   start = @in_front(spot, shape)
-  not @has_face_near(spot, @tolerance / 4.0, other => not @is_hollow(other))
-    and @layers_at(start, shape, other => not @is_hollow(other)) == 0
-    and @layers_at(start, shape, _ => true) < 0
+  not @has_face_near(spot, @tolerance / 4.0, solids, other => not @is_hollow(other))
+    and @layers_at(start, shape, solids, other => not @is_hollow(other)) == 0
+    and @layers_at(start, shape, @all_faces, _ => true) < 0
 }
 
-fn Assembly.has_face_near(self, point: Vector, reach: F64, counts: fn(Size) -> Bool) -> Bool {
+fn Assembly.has_face_near(
+  self,
+  point: Vector,
+  reach: F64,
+  pool: Pool,
+  counts: fn(Size) -> Bool,
+) -> Bool {
   near = Region.cube(point, reach)
-  @tree.find(near, other => counts(other) and near.touches(@triangles[other])) is not none
+  @tree.find_in(pool, near, other => counts(other) and near.touches(@triangles[other])) is not none
 }
 
-fn Assembly.spots_on(self, face: Size) -> List<Vector> {
-  crossings.spots_beside(
-    @triangles[face],
-    @triangles,
-    @tree,
-    @tolerance,
-    other => @differ_in_shell(face, other),
-  )
+fn Assembly.spots_on(self, face: Size, pool: Pool) -> List<Vector> {
+  crossings.spots_beside(@triangles[face], @triangles, @tolerance, space => {
+    @tree.filter_in(pool, space, other => @differ_in_shell(face, other))
+  })
 }
 
 // This is clear of a face that's flush with the given one, however they were rounded.
@@ -188,7 +218,13 @@ fn Assembly.is_covered(self, face: Size) -> Bool {
 
 // Returns how many more times a ray leaves the solid than enters it, through the faces that count.
 // The ray runs away from the front of a face.
-fn Assembly.layers_at(self, start: Vector, shape: Triangle, counts: fn(Size) -> Bool) -> Int {
+fn Assembly.layers_at(
+  self,
+  start: Vector,
+  shape: Triangle,
+  pool: Pool,
+  counts: fn(Size) -> Bool,
+) -> Int {
   heading = shape.normal + tilt
   across = heading.cross(triangle.longest(shape.edges())).normalize_or_zero()
   upward = heading.cross(across)
@@ -203,7 +239,8 @@ fn Assembly.layers_at(self, start: Vector, shape: Triangle, counts: fn(Size) -> 
     ],
   }
 
-  @tree.filter(ray, counts).sum(other => crossing(@triangles[other], start, across, upward))
+  @tree.filter_in(pool, ray, counts)
+    .sum(other => crossing(@triangles[other], start, across, upward))
 }
 
 // Returns 1 if a ray leaves the solid through a face, -1 if it enters, and 0 if it misses. The ray

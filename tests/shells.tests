@@ -5,6 +5,7 @@ import demold { Face, Mesh, Vector }
 import random { Rng }
 import vectors { vec3 }
 import extra/space { Quat }
+import ../demo/shapes
 import ./cube_solids
 import ./samples
 
@@ -152,4 +153,29 @@ test "a solid is accepted with any number of hollows that overlap, of any size" 
   }
 
   expect Mesh.new(shells.vertices, shells.faces).faces == shells.outward
+}
+
+test "round hollows that meet are refused just if one's tip breaks out of a round solid" (
+  seed: u32,
+) {
+  var rng = random.new(seed), shells = Assembly {}
+  drum = shapes.turned([(0.0, -9.0), (30.0, -9.0), (30.0, 20.0), (0.0, 20.0)], rng.between(6, 40))
+  shells.add(drum.vertices, drum.faces, false, false)
+
+  // The upright one ends in a cone, whose tip is at the hub of the drum's top.
+  reach = 0.001 * samples.any_magnitude(edit rng, 5.0, 500.0) * each(1.0, -1.0)
+  spike =
+    shapes.turned([(0.0, 0.0), (5.0, 0.0), (5.0, 15.0), (0.0, 20.0 + reach)], rng.between(3, 40))
+  rod = shapes.turned([(0.0, 0.0), (5.0, 0.0), (5.0, 20.0), (0.0, 20.0)], rng.between(3, 40))
+  shells.add(rod.vertices.map(at => vec3(at.z, at.x, at.y)), rod.faces, true, false)
+  shells.add(spike.vertices, spike.faces, true, false)
+
+  turn = samples.any_turn(edit rng)
+  vertices = shells.vertices.map(point => turn.rotate(point).to_f32().to_f64())
+  if reach > 0.0 {
+    expect Mesh.new(vertices, shells.faces, 0.001) fails :inside_out(face)
+      and face >= drum.faces.size + rod.faces.size
+  } else {
+    expect Mesh.new(vertices, shells.faces, 0.001).faces == shells.outward
+  }
 }
