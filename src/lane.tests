@@ -1,4 +1,8 @@
+import math { tau }
+import random
 import vectors { vec3 }
+import ./box_tree { BoxTree }
+import ../tests/samples
 
 const up: Vector = vec3(0.0, 0.0, 1.0)
 
@@ -49,4 +53,30 @@ test "a slope's lane only runs over what's within two tolerances of its shadow" 
   path = Lane(slope(0.0, 0.0, each(-0.1, -0.05)), up, 0.001)
   expect path.runs_over(wall(each(0.0019, -0.001), 3.0, 5.0))
   expect not path.runs_over(wall(each(0.0021, -0.04), 3.0, 5.0))
+}
+
+test "the search along a lane tries few of a fan's faces that are outside it" (seed: u32) {
+  var rng = random.new(seed)
+  turn = samples.any_turn(edit rng)
+  pull = turn.rotate(vec3(rng.normal(), rng.normal(), 0.0).normalize_or_zero())
+
+  // The fan is a disc, whose hub is anywhere from its center to its rim.
+  hub = turn.rotate(vec3(rng.choice([0.0, 1.0, rng.float()]) else 0.0, 0.0, 0.0))
+  rim = List.filled_by(2001, step => {
+    angle = tau * (F64(step) + 0.5) / 2002.0
+    turn.rotate(vec3(angle.cos(), angle.sin(), 0.0))
+  })
+
+  fan = List.filled_by(2000, at => Triangle([hub, rim[at], rim[at + 1]]))
+  tree = BoxTree(fan, 1e-12)
+  var misses = 0
+  for face in 0..2000 by 100 {
+    space = Lane(fan[face], pull, 1e-6).region
+    _ = tree.find(space, other => {
+      if space.plainly_misses(fan[other]) { misses += 1 }
+      false
+    })
+  }
+
+  expect misses / 20 < 100
 }
