@@ -3,6 +3,9 @@
 // extra/space/bvh can only search by a box that's square to the axes, and can't stop at the first
 // find. Machined parts are full of long, thin, slanting triangles, whose square boxes nearly all
 // overlap. So the boxes here turn to fit, and are tested against the region's own planes.
+//
+// Even those would all overlap at the hub of a fan. So a fan's box only holds its rim, and the
+// triangles lie between that and the hub.
 
 part box_tree_pools, box_tree_rules
 
@@ -19,8 +22,11 @@ const sample_size = 32
 // Triangles whose normals differ by less than this count as flat, and are split by their spread.
 const least_bend = 1e-5
 
-// Each arm reaches from the center to the middle of a side.
-data TurnedBox { center: Vector, arms: [Vector; 3] }
+// Each arm reaches from the center to the middle of a side. A box with a hub also stands for all
+// that lies between the two.
+data TurnedBox { center: Vector, arms: [Vector; 3], hub: Hub? }
+
+data Hub { point: Vector, padding: F64 }
 
 // The lowest and the highest position along each of three axes.
 type Spans = [(F64, F64); 3]
@@ -100,7 +106,7 @@ fn add_nodes(
   sample = sample_of(items)
   model = triangles[items[largest].face]
   axes = axes_of(model, tightest_edge(model, sample, triangles))
-  box = box_around(items, triangles, axes, padding)
+  box = box_around(items, triangles, axes, shared_corner(model, sample, triangles), padding)
   spec faces = faces_of(items)
   prove if padding >= 0.0 {
     every face in faces { encloses(box, triangles, face) }
@@ -152,24 +158,52 @@ fn axes_of(shape: Triangle, edge: Corner) -> [Vector; 3] {
   [along, across, across.cross(along)]
 }
 
-fn box_around(items: [Item], triangles: [Triangle], axes: [Vector; 3], padding: F64) -> TurnedBox {
+fn box_around(
+  items: [Item],
+  triangles: [Triangle],
+  axes: [Vector; 3],
+  hub: Vector?,
+  padding: F64,
+) -> TurnedBox {
   claim if padding >= 0.0 and follow_a_triangle(axes, triangles) {
     every item in items { encloses(result, triangles, item.face) }
   }
 
-  spans = spans_along(axes, items, (face, axis) => triangles[face].extent(axis))
-  box = box_of(axes, spans, padding)
+  spans = spans_along(axes, items, (face, axis) => rim_extent(triangles[face], hub, axis))
+  box = box_of(axes, spans, hub, padding)
   prove if padding >= 0.0 and follow_a_triangle(axes, triangles) {
     every item in items {
-      Frame { axes, spans, padding }.shows_enclosed(box, triangles, item.face)
+      Frame { axes, spans, hub, padding }.shows_enclosed(box, triangles, item.face)
     }
   }
 
   box
 }
 
-fn box_of(axes: [Vector; 3], spans: Spans, padding: F64) -> TurnedBox {
-  var box = TurnedBox { center: Vector.zero(), arms: axes }
+// Returns a corner of a triangle that all of the items have, if they're a fan.
+fn shared_corner(model: Triangle, items: [Item], triangles: [Triangle]) -> Vector? {
+  for corner in model.corners {
+    if items.all(item => triangles[item.face].corners.has(corner)) { return corner }
+  }
+
+  none
+}
+
+// Returns a triangle's extent along an axis, leaving out a corner that's at the hub.
+fn rim_extent(shape: Triangle, hub: Vector?, axis: Vector) -> (F64, F64) {
+  point = hub else return shape.extent(axis)
+  at = shape.corners.find(point) else return shape.extent(axis)
+  (one, other) = (shape.corners[(at + 1) % 3].dot(axis), shape.corners[(at + 2) % 3].dot(axis))
+  (min(one, other), max(one, other))
+}
+
+fn box_of(axes: [Vector; 3], spans: Spans, hub: Vector?, padding: F64) -> TurnedBox {
+  var box = TurnedBox {
+    center: Vector.zero(),
+    arms: axes,
+    hub: hub.map(point => Hub { point, padding }),
+  }
+
   for at, (low, high) in spans {
     box.center += axes[at] * ((low + high) / 2.0)
     box.arms[at] = axes[at] * ((high - low) / 2.0 + padding)
@@ -257,5 +291,6 @@ fn TurnedBox.is_outside(self, space: Region) -> Bool {
   space.planes.any(plane => {
     reach = plane.normal.dot(a).abs() + plane.normal.dot(b).abs() + plane.normal.dot(c).abs()
     plane.depth(@center) + reach < 0.0
+      and not (@hub is some(hub) and plane.depth(hub.point) + hub.padding >= 0.0)
   })
 }

@@ -20,6 +20,30 @@ test "a triangle is found in a region that only its farthest corner touches" (se
   }
 }
 
+test "so is one of a fan, whether that corner is on its rim or is its hub" (seed: u32) {
+  var rng = random.new(seed)
+  hub = samples.any_direction(edit rng)
+  heading = samples.any_direction(edit rng)
+  triangles = List.filled_by(rng.between(1, 80), _ => {
+    rim = hub
+      + heading
+      + samples.any_direction(edit rng) * samples.any_magnitude(edit rng, 1e-9, 1.0)
+    width = samples.any_direction(edit rng) * samples.any_magnitude(edit rng, 1e-18, 1.0)
+
+    // A few don't reach the hub, which a sample of the faces may not show.
+    var corners = [if rng.chance(0.02) { -hub } else { hub }, rim, rim + width]
+    rng.shuffle(edit corners)
+    Triangle(corners)
+  })
+
+  tree = BoxTree(triangles, 1e-12)
+  for face, shape in triangles {
+    normal = samples.any_direction(edit rng)
+    space = Region { planes: [Plane { normal, offset: shape.extent(normal).1 }; 6] }
+    expect tree.find(space, other => other == face) == face
+  }
+}
+
 test "a box's axes have a length of 1, even along an edge whose square nearly rounds to 0" {
   needle = Triangle([Vector.zero(), vec3(each(3e-162, 0.0), 0.0, 0.0), vec3(0.0, 9.0, 0.0)])
   expect axes_of(needle, 0).all(axis => axis.length() == 1.0)

@@ -75,14 +75,16 @@ spec fn encloses(box: TurnedBox, triangles: [Triangle], face: Int) -> Bool {
   any frame: Frame { frame.shows_enclosed(box, triangles, face) }
 }
 
-data Frame { axes: [Vector; 3], spans: Spans, padding: F64 }
+data Frame { axes: [Vector; 3], spans: Spans, hub: Vector?, padding: F64 }
 
 spec fn Frame.shows_enclosed(self, box: TurnedBox, triangles: [Triangle], face: Int) -> Bool {
   0 <= face < triangles.size
     and @padding >= 0.0
-    and identical(box, box_of(@axes, @spans, @padding))
+    and identical(box, box_of(@axes, @spans, @hub, @padding))
     and follow_a_triangle(@axes, triangles)
-    and every at in 0..3 { is_within(triangles[face].extent(@axes[at]), @spans[at]) }
+    and every at in 0..3 {
+      is_within(rim_extent(triangles[face], @hub, @axes[at]), @spans[at])
+    }
 }
 
 spec fn is_within(inner: (F64, F64), outer: (F64, F64)) -> Bool {
