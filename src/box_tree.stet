@@ -11,7 +11,7 @@ part box_tree_pools, box_tree_rules
 
 import sorted
 import vectors { vec3 }
-import ./region { Region }
+import ./region { Plane, Region }
 import ./triangle { Corner, Triangle, Vector }
 
 const leaf_size = 8
@@ -169,7 +169,13 @@ fn box_around(
     every item in items { encloses(result, triangles, item.face) }
   }
 
-  spans = spans_along(axes, items, (face, axis) => rim_extent(triangles[face], hub, axis))
+  // Most nodes have no hub, and asking again for each face would slow the build by a tenth.
+  spans = if hub is none {
+    spans_along(axes, items, (face, axis) => triangles[face].extent(axis))
+  } else {
+    spans_along(axes, items, (face, axis) => rim_extent(triangles[face], hub, axis))
+  }
+
   box = box_of(axes, spans, hub, padding)
   prove if padding >= 0.0 and follow_a_triangle(axes, triangles) {
     every item in items {
@@ -287,10 +293,17 @@ fn TurnedBox.is_outside(self, space: Region) -> Bool {
     any plane in space.planes { plane.depth(@center) < 0.0 }
   }
 
+  hub = @hub else return space.planes.any(plane => @is_beyond(plane))
+  space.planes.any(plane => @is_beyond(plane) and plane.depth(hub.point) + hub.padding < 0.0)
+}
+
+fn TurnedBox.is_beyond(self, plane: Plane) -> Bool {
+  claim if result { plane.depth(@center) < 0.0 }
+
+  depth = plane.depth(@center)
+  if depth >= 0.0 { return false }
+
   [a, b, c] = @arms
-  space.planes.any(plane => {
-    reach = plane.normal.dot(a).abs() + plane.normal.dot(b).abs() + plane.normal.dot(c).abs()
-    plane.depth(@center) + reach < 0.0
-      and not (@hub is some(hub) and plane.depth(hub.point) + hub.padding >= 0.0)
-  })
+  reach = plane.normal.dot(a).abs() + plane.normal.dot(b).abs() + plane.normal.dot(c).abs()
+  depth + reach < 0.0
 }

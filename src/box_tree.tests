@@ -1,5 +1,4 @@
 import random
-import ./region { Plane }
 import ../tests/samples
 
 // The boxes' geometry is the step that the proof of the search leaves out.
