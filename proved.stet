@@ -13,6 +13,7 @@ import ./src/plan as plans
 import ./src/reach { Pull }
 import ./src/seam
 import ./src/shadow { Shadow }
+import ./src/slopes
 import ./src/verdicts { is_free_wall }
 
 // Comparing with == covers a reverse that was typed by hand, which has 0 where negating gives -0.
@@ -48,6 +49,7 @@ pub proof fn a_trapped_face_names_its_blocker(
     axis.of(direction) is some(line) and every face, verdict in report.faces {
       if verdict.class is :trapped(blocker) {
         blocking.obstructs(mesh, blocker, face, pull_of(verdict.half, direction, line))
+          or slopes.locks_with(mesh, blocker, face, along_line(verdict.half, direction), line)
       }
     }
   }
@@ -84,6 +86,62 @@ pub proof fn the_halves_never_lock(mesh: Mesh, direction: Vector, min_draft: F64
               along_line(one.half, direction),
               line,
             )
+        }
+      }
+    }
+  }
+}
+
+// The same harm, on a side that leans by a hair, where one of the faces or both aren't walls.
+pub proof fn the_halves_never_lock_on_a_slope(
+  mesh: Mesh,
+  direction: Vector,
+  min_draft: F64,
+  point: Vector?,
+) {
+  claim if demold.analyze(mesh, direction, min_draft, point) returns report {
+    axis.of(direction) is some(line) and every face, one in report.faces {
+      every other_face, other in report.faces {
+        if is_free_and_steep(mesh, face, one, line)
+            and is_free_and_steep(mesh, other_face, other, line)
+            and not halves.is_wall(mesh, other_face, line) {
+          other.half == one.half
+            or not locks.is_seen_to_slide_over(
+              mesh,
+              face,
+              other_face,
+              along_line(one.half, direction),
+              line,
+            )
+        }
+      }
+    }
+  }
+
+  a_slope_goes_to_the_half_that_it_looks_toward(mesh, direction, min_draft, point)
+  if demold.analyze(mesh, direction, min_draft, point) returns report
+      and axis.of(direction) is some(line)
+      and verdicts.judge_all(mesh, line, min_draft, point) returns judged {
+    prove every face, verdict in judged {
+      report.faces[face].class == verdict.class
+        and along_line(report.faces[face].half, direction) == verdict.half
+    }
+
+    prove every face, verdict in judged {
+      if is_free_and_steep(mesh, face, verdict, line) {
+        slopes.slides_over_none(mesh, face, verdict.half, line)
+          and (halves.is_wall(mesh, face, line)
+            or slopes.is_free_slope(mesh, face, verdict.half, line))
+      }
+    }
+
+    prove every face, one in judged {
+      every other_face, other in judged {
+        if slopes.slides_over_none(mesh, face, one.half, line)
+            and is_free_and_steep(mesh, face, one, line)
+            and slopes.is_free_slope(mesh, other_face, other.half, line)
+            and other.half != one.half {
+          not locks.is_seen_to_slide_over(mesh, face, other_face, one.half, line)
         }
       }
     }
@@ -425,7 +483,9 @@ proof fn a_face_suits_its_half_or_is_brought(
   claim if demold.analyze(mesh, direction, min_draft, point) returns report {
     axis.of(direction) is some(line) and every face, verdict in report.faces {
       verdict.class is :sliver
-        or halves.suits(along_line(verdict.half, direction), mesh, face, line, min_draft, point)
+        or (halves.suits(along_line(verdict.half, direction), mesh, face, line, min_draft, point)
+          and not (verdict.class is :trapped(_)
+            and halves.is_free_wall(mesh, face, along_line(verdict.half, direction), line)))
         or (halves.is_wall(mesh, face, line)
           and is_brought(mesh, report.faces, face, direction, line))
     }
@@ -444,8 +504,33 @@ proof fn a_face_suits_its_half_or_is_brought(
     }
 
     prove every face, verdict in judged {
+      if slopes.would_lock(mesh, face, verdict.half.opposite(), line) {
+        is_brought(mesh, report.faces, face, direction, line)
+      }
+    }
+
+    prove every face, verdict in judged {
+      every leader, other in judged {
+        if is_free_wall(mesh, leader, other, line)
+            and other.half == verdict.half
+            and locks.slides_over(mesh, leader, face, verdict.half, line) {
+          is_brought(mesh, report.faces, face, direction, line)
+        }
+      }
+    }
+
+    prove every face, verdict in judged {
       verdict.class is :sliver
-        or halves.suits(verdict.half, mesh, face, line, min_draft, point)
+        or verdicts.has_reason_for_half(mesh, judged, face, verdict, line, min_draft, point)
+    } by {
+      if verdict.class is not :sliver {
+        verdicts.a_judged_face_is_its_own_host(mesh, judged, face, verdict, line, min_draft, point)
+      }
+    }
+
+    prove every face, verdict in judged {
+      verdict.class is :sliver
+        or verdicts.is_placed_for_itself(mesh, face, verdict, line, min_draft, point)
         or (halves.is_wall(mesh, face, line)
           and is_brought(mesh, report.faces, face, direction, line))
     }
@@ -469,7 +554,7 @@ spec fn along_line(half: Half, direction: Vector) -> Half {
   if follows_line(half, direction) { :forward } else { :backward }
 }
 
-// Whether a face would lock with a free wall if it were in the other half.
+// Whether a face would lock with a free wall or a free slope if it were in the other half.
 spec fn is_brought(
   mesh: Mesh,
   faces: [Verdict],
@@ -477,11 +562,19 @@ spec fn is_brought(
   direction: Vector,
   line: Vector,
 ) -> Bool {
-  0 <= face < faces.size and any leader, verdict in faces {
-    is_free_wall(mesh, leader, verdict, line)
-      and verdict.half == faces[face].half
-      and locks.slides_over(mesh, leader, face, along_line(verdict.half, direction), line)
-  }
+  0 <= face < faces.size
+    and (slopes.would_lock(mesh, face, along_line(faces[face].half, direction).opposite(), line)
+      or any leader, verdict in faces {
+        is_free_wall(mesh, leader, verdict, line)
+          and verdict.half == faces[face].half
+          and locks.slides_over(mesh, leader, face, along_line(verdict.half, direction), line)
+      })
+}
+
+spec fn is_free_and_steep(mesh: Mesh, face: Int, verdict: Verdict, line: Vector) -> Bool {
+  0 <= face < mesh.faces.size
+    and shadow.is_steep(meshes.shape_of(mesh, face), line)
+    and verdict.class is :releases | :short_of_draft
 }
 
 spec fn pull_of(half: Half, direction: Vector, line: Vector) -> Vector {

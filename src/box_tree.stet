@@ -165,6 +165,8 @@ fn box_around(
   hub: Vector?,
   padding: F64,
 ) -> TurnedBox {
+  proved require every item in items { item.face < triangles.size }
+
   claim if padding >= 0.0 and follow_a_triangle(axes, triangles) {
     every item in items { encloses(result, triangles, item.face) }
   }

@@ -44,19 +44,31 @@ pub fn assign(
   min_draft: F64,
   point: Vector?,
 ) -> List<Assignment> {
+  proved require steep.are_those_of(solid, axis)
+
   claim result.size == solid.faces.size
   claim every face, given in result {
-    given.is_known_free == is_free_wall(solid, solid.host(face), given.half, axis)
+    given.is_known_free == is_way_out(given.half, solid, steep, solid.host(face), axis)
   }
 
-  // A wall only leaves a half that suits it if it would lock there with one that's free.
   claim every face, given in result {
-    suits(given.half, solid, solid.host(face), axis, min_draft, point)
-      or (is_wall(solid, solid.host(face), axis) and any leader, other in result {
+    if given.is_known_free {
+      slopes.slides_over_none(solid, solid.host(face), given.half, axis)
+    }
+  }
+
+  // A wall only leaves a half that suits it if it would lock there with a face that's free.
+  claim every face, given in result {
+    wall = solid.host(face)
+    (suits(given.half, solid, wall, axis, min_draft, point)
+        and given.is_known_free == is_free_wall(solid, wall, given.half, axis))
+      or (is_wall(solid, wall, axis)
+        and slopes.would_lock(solid, wall, given.half.opposite(), axis))
+      or (is_wall(solid, wall, axis) and any leader, other in result {
         other.is_known_free
           and solid.hosts[leader] is none
           and other.half == given.half
-          and locks.slides_over(solid, leader, solid.host(face), given.half, axis)
+          and locks.slides_over(solid, leader, wall, given.half, axis)
       })
   }
 
@@ -77,6 +89,7 @@ pub fn assign(
     face => choose(solid, solid.host(face), axis, min_draft, point),
   )
   wished = settle_walls(solid, wishes.map(wish => wish.half))
+  prove every face, wish in wishes { wish.half is none or wish.half == wished[face] }
   choices = parallel.filled_by(wished.size, face => {
     keep_off_slopes(
       Placing { half: wished[face], reason: wishes[face].reason },
@@ -86,6 +99,14 @@ pub fn assign(
       axis,
     )
   })
+
+  prove every face, choice in choices {
+    wall = solid.host(face)
+    (suits(choice.half, solid, wall, axis, min_draft, point)
+        and choice.is_known_free_in(choice.half) == is_free_wall(solid, wall, choice.half, axis))
+      or (is_wall(solid, wall, axis)
+        and slopes.would_lock(solid, wall, choice.half.opposite(), axis))
+  }
 
   settled = choices.map(choice => choice.half)
   reasons = List.filled_by(choices.size, face => if solid.hosts[face] is none {
@@ -107,6 +128,23 @@ pub fn assign(
         == (solid.hosts[face] is none and assigned[face].is_known_free)
   }
 
+  prove every face in 0..unlocked.size {
+    wall = solid.host(face)
+    wall < unlocked.size
+      and solid.host(wall) == wall
+      and assigned[face].is_known_free == choices[wall].is_known_free_in(unlocked[wall])
+  }
+
+  prove every face in 0..unlocked.size {
+    unlocked[face] == choices[face].half
+      or (is_wall(solid, face, axis) and any leader, other in assigned {
+        other.is_known_free
+          and solid.hosts[leader] is none
+          and other.half == unlocked[face]
+          and locks.slides_over(solid, leader, face, unlocked[face], axis)
+      })
+  }
+
   assigned
 }
 
@@ -123,6 +161,7 @@ fn choose(solid: Mesh, face: Size, axis: Vector, min_draft: F64, point: Vector?)
   }
 
   claim if result.reason is not none { is_wall(solid, face, axis) }
+  claim result.reason != :slope
   claim if result.reason == :way_out { result.half is not none }
 
   shape = solid.triangles[face]
@@ -157,6 +196,21 @@ fn keep_off_slopes(
   wall: Size,
   axis: Vector,
 ) -> Placing {
+  proved require steep.are_those_of(solid, axis)
+  proved require every half: Half {
+    given.is_known_free_in(half) == is_free_wall(solid, wall, half, axis)
+  }
+
+  proved require given.reason != :slope
+
+  claim every half: Half {
+    result.is_known_free_in(half) == is_way_out(half, solid, steep, wall, axis)
+      and if result.is_known_free_in(half) { slopes.slides_over_none(solid, wall, half, axis) }
+  }
+
+  claim (result.half == given.half and (result.reason is none) == (given.reason is none))
+    or (given.reason is not none and slopes.would_lock(solid, wall, result.half.opposite(), axis))
+
   if given.reason is none { return given }
 
   (own, other) = (given.half, given.half.opposite())
@@ -253,6 +307,11 @@ pub spec fn suits(
   } else {
     (half is :forward) == (shape.normal.dot(axis) > 0.0)
   }
+}
+
+// Whether a wall is free in a half, and the search finds no slope that it locks with there.
+pub spec fn is_way_out(half: Half, solid: Mesh, steep: Slopes, face: Int, axis: Vector) -> Bool {
+  is_free_wall(solid, face, half, axis) and steep.find_lock(solid, face, half, axis) is none
 }
 
 // Whether a wall is free in both halves, and doesn't have the minimum draft in only one.

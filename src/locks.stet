@@ -237,9 +237,37 @@ pub fn take_followers(
   })
 }
 
+// Returns a face of a pool that passes a test, and that a leader's half slides over.
+pub fn find_follower(
+  leader: Size,
+  half: Half,
+  pool: Pool,
+  solid: Mesh,
+  axis: Vector,
+  counts: fn(Size) -> Bool,
+) -> Size? {
+  claim if result is some(face) {
+    solid.tree.has_in(pool, face) and slides_over(solid, leader, face, half, axis) and counts(face)
+  }
+
+  claim if result is none {
+    every face in 0..solid.faces.size {
+      if solid.tree.has_in(pool, face) and is_seen_to_slide_over(solid, leader, face, half, axis) {
+        not counts(face)
+      }
+    }
+  }
+
+  path = lane_of(solid, leader, half, axis)
+  proof solid.tree.rules_out_what_it_skips(solid.triangles, path.region)
+  solid.tree.find_in(pool, path.region, other => {
+    is_in_line(solid, leader, path, other, half, axis) and counts(other)
+  })
+}
+
 // The path is the leader's lane. Asking both faces gives each half the same answer about a pair,
 // whatever the rounding.
-pub fn is_in_line(
+fn is_in_line(
   solid: Mesh,
   leader: Size,
   path: Lane,
@@ -251,6 +279,6 @@ pub fn is_in_line(
     and lane_of(solid, other, half.opposite(), axis).runs_over(solid.triangles[leader])
 }
 
-pub fn lane_of(solid: Mesh, face: Size, half: Half, axis: Vector) -> Lane {
+fn lane_of(solid: Mesh, face: Size, half: Half, axis: Vector) -> Lane {
   Lane(solid.triangles[face], half.pull(axis), solid.tolerance)
 }

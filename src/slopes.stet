@@ -17,6 +17,8 @@ pub type Slopes { forward: Pool, backward: Pool }
 
 // The axis has a length of 1.
 pub fn Slopes.new(solid: Mesh, axis: Vector) -> Slopes {
+  claim result.are_those_of(solid, axis)
+
   sides = parallel.filled_by(solid.faces.size, face => half_of(solid, face, axis))
   Slopes {
     forward: solid.tree.pool_of(face => sides[face] == :forward),
@@ -27,14 +29,21 @@ pub fn Slopes.new(solid: Mesh, axis: Vector) -> Slopes {
 // Returns a slope of the other half that a face would lock with, in this one. A slope that's
 // blocked takes no part, since its half can't have it anyway.
 pub fn Slopes.find_lock(self, solid: Mesh, face: Size, half: Half, axis: Vector) -> Size? {
+  require face < solid.faces.size
+
+  claim if @are_those_of(solid, axis) and result is some(other) {
+    locks_with(solid, other, face, half, axis) and would_lock(solid, face, half, axis)
+  }
+
+  claim if @are_those_of(solid, axis) and result is none {
+    slides_over_none(solid, face, half, axis)
+  }
+
   others = if half is :forward { @backward } else { @forward }
   if others.is_empty() or not shadow.is_steep(solid.triangles[face], axis) { return none }
 
-  path = locks.lane_of(solid, face, half, axis)
-  solid.tree.find_in(others, path.region, other => {
-    other != face
-      and locks.is_in_line(solid, face, path, other, half, axis)
-      and blocking.find_blocker(solid, other, half.opposite().pull(axis)) is none
+  locks.find_follower(face, half, others, solid, axis, other => {
+    other != face and blocking.find_blocker(solid, other, half.opposite().pull(axis)) is none
   })
 }
 
@@ -44,4 +53,45 @@ fn half_of(solid: Mesh, face: Size, axis: Vector) -> Half? {
   if solid.hosts[face] is not none or not shadow.is_steep(shape, axis) { return none }
   if Shadow(shape, axis, solid.tolerance).is_wall { return none }
   if shape.normal.dot(axis) > 0.0 { :forward } else { :backward }
+}
+
+pub spec fn Slopes.are_those_of(self, solid: Mesh, axis: Vector) -> Bool {
+  opaque
+
+  solid.tree.is_pool_of(@forward, face => half_of(solid, face, axis) == :forward)
+    and solid.tree.is_pool_of(@backward, face => half_of(solid, face, axis) == :backward)
+}
+
+// Whether a face is a steep slope that looks toward a half, and has no blocker there.
+pub spec fn is_free_slope(solid: Mesh, face: Int, half: Half, axis: Vector) -> Bool {
+  0 <= face < solid.faces.size
+    and half_of(solid, face, axis) == half
+    and blocking.find_blocker(solid, face, half.pull(axis)) is none
+}
+
+// Whether a half would slide over a free slope of the other half, as it's pulled off a face.
+pub spec fn locks_with(solid: Mesh, slope: Int, face: Int, half: Half, axis: Vector) -> Bool {
+  slope != face
+    and is_free_slope(solid, slope, half.opposite(), axis)
+    and locks.slides_over(solid, face, slope, half, axis)
+}
+
+pub spec fn would_lock(solid: Mesh, face: Int, half: Half, axis: Vector) -> Bool {
+  opaque
+
+  any slope in 0..solid.faces.size { locks_with(solid, slope, face, half, axis) }
+}
+
+// Whether it's seen to slide over no such slope, if the face is steep.
+pub spec fn slides_over_none(solid: Mesh, face: Int, half: Half, axis: Vector) -> Bool {
+  opaque
+
+  0 <= face < solid.faces.size
+    and if shadow.is_steep(solid.triangles[face], axis) {
+      every slope in 0..solid.faces.size {
+        slope == face
+          or not is_free_slope(solid, slope, half.opposite(), axis)
+          or not locks.is_seen_to_slide_over(solid, face, slope, half, axis)
+      }
+    }
 }

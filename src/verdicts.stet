@@ -31,14 +31,12 @@ pub data Verdict { half: Half, class: Class, draft: F64 }
 // Returns each face's verdict. The axis has a length of 1, and the point is on the parting plane.
 pub fn judge_all(solid: Mesh, axis: Vector, min_draft: F64, point: Vector?) -> List<Verdict> {
   claim result.size == solid.faces.size
-  claim every face, verdict in result { is_justified(solid, face, verdict, axis, min_draft) }
   claim every face, verdict in result {
-    halves.suits(verdict.half, solid, solid.host(face), axis, min_draft, point)
-      or (halves.is_wall(solid, solid.host(face), axis) and any leader, other in result {
-        is_free_wall(solid, leader, other, axis)
-          and other.half == verdict.half
-          and locks.slides_over(solid, leader, solid.host(face), verdict.half, axis)
-      })
+    is_justified(solid, Slopes(solid, axis), face, verdict, axis, min_draft)
+  }
+
+  claim every face, verdict in result {
+    has_reason_for_half(solid, result, solid.host(face), verdict, axis, min_draft, point)
   }
 
   claim every face, one in result {
@@ -62,6 +60,14 @@ pub fn judge_all(solid: Mesh, axis: Vector, min_draft: F64, point: Vector?) -> L
         == (given.is_known_free and solid.hosts[face] is none)
   }
 
+  prove every face, given in assigned {
+    wall = solid.host(face)
+    if halves.suits(given.half, solid, wall, axis, min_draft, point)
+        and given.is_known_free == halves.is_free_wall(solid, wall, given.half, axis) {
+      is_placed_for_itself(solid, wall, judged[face], axis, min_draft, point)
+    }
+  }
+
   judged
 }
 
@@ -77,11 +83,16 @@ fn judge(
   axis: Vector,
   min_draft: F64,
 ) -> Verdict {
+  proved require steep.are_those_of(solid, axis)
   proved require given.is_known_free
-    == halves.is_free_wall(solid, solid.host(face), given.half, axis)
+    == halves.is_way_out(given.half, solid, steep, solid.host(face), axis)
+  proved require if given.is_known_free {
+    slopes.slides_over_none(solid, solid.host(face), given.half, axis)
+  }
 
   claim result.half == given.half
-  claim is_justified(solid, face, result, axis, min_draft)
+  claim is_justified(solid, steep, face, result, axis, min_draft)
+  claim not (given.is_known_free and result.class is :trapped(_))
   claim is_free_wall(solid, face, result, axis)
     == (given.is_known_free and solid.hosts[face] is none)
 
@@ -90,9 +101,7 @@ fn judge(
   class: Class = if solid.hosts[face] is not none {
     :sliver
   } else if not given.is_known_free
-      and (blocking.find_blocker(solid, face, pull)
-          else steep.find_lock(solid, face, given.half, axis))
-        is some(blocker) {
+      and find_obstacle(solid, steep, face, given.half, axis) is some(blocker) {
     :trapped(blocker)
   } else if drafts.is_enough(draft, min_draft) {
     :releases
@@ -103,9 +112,14 @@ fn judge(
   Verdict { half: given.half, class, draft }
 }
 
+fn find_obstacle(solid: Mesh, steep: Slopes, face: Size, half: Half, axis: Vector) -> Size? {
+  blocking.find_blocker(solid, face, half.pull(axis)) else steep.find_lock(solid, face, half, axis)
+}
+
 // What a verdict says about a face.
 pub spec fn is_justified(
   solid: Mesh,
+  steep: Slopes,
   face: Int,
   verdict: Verdict,
   axis: Vector,
@@ -116,13 +130,67 @@ pub spec fn is_justified(
 
   pull = verdict.half.pull(axis)
   has_draft = verdict.draft >= min_draft - min(min_draft, 1.0) / 1000.0
+  is_free = blocking.is_free(solid, face, pull)
+    and steep.find_lock(solid, face, verdict.half, axis) is none
+    and slopes.slides_over_none(solid, face, verdict.half, axis)
   identical(verdict.draft, drafts.of(solid.triangles[face].normal, pull)) and match verdict.class {
-    :releases => blocking.is_free(solid, face, pull) and has_draft
-    :short_of_draft => blocking.is_free(solid, face, pull) and not has_draft
-    :trapped(blocker) => blocking.obstructs(solid, blocker, face, pull)
-      and blocking.find_blocker(solid, face, pull) == blocker
+    :releases => is_free and has_draft
+    :short_of_draft => is_free and not has_draft
+    :trapped(blocker) => (blocking.obstructs(solid, blocker, face, pull)
+        and blocking.find_blocker(solid, face, pull) == blocker)
+      or (blocking.is_free(solid, face, pull)
+        and slopes.locks_with(solid, blocker, face, verdict.half, axis)
+        and steep.find_lock(solid, face, verdict.half, axis) == blocker)
     :sliver => false
   }
+}
+
+// Whether a face is in a half that suits it, and isn't a wall that only a slope traps there.
+pub spec fn is_placed_for_itself(
+  solid: Mesh,
+  face: Int,
+  verdict: Verdict,
+  axis: Vector,
+  min_draft: F64,
+  point: Vector?,
+) -> Bool {
+  halves.suits(verdict.half, solid, face, axis, min_draft, point)
+    and not (verdict.class is :trapped(_) and halves.is_free_wall(solid, face, verdict.half, axis))
+}
+
+// The same, or else it's a wall that would lock in the other half, with a slope or a free wall.
+pub spec fn has_reason_for_half(
+  solid: Mesh,
+  all: [Verdict],
+  face: Int,
+  verdict: Verdict,
+  axis: Vector,
+  min_draft: F64,
+  point: Vector?,
+) -> Bool {
+  is_placed_for_itself(solid, face, verdict, axis, min_draft, point)
+    or (halves.is_wall(solid, face, axis)
+      and slopes.would_lock(solid, face, verdict.half.opposite(), axis))
+    or (halves.is_wall(solid, face, axis) and any leader, other in all {
+      is_free_wall(solid, leader, other, axis)
+        and other.half == verdict.half
+        and locks.slides_over(solid, leader, face, verdict.half, axis)
+    })
+}
+
+pub proof fn a_judged_face_is_its_own_host(
+  solid: Mesh,
+  all: [Verdict],
+  face: Size,
+  verdict: Verdict,
+  axis: Vector,
+  min_draft: F64,
+  point: Vector?,
+) {
+  require face < solid.faces.size, solid.hosts[face] is none
+  require has_reason_for_half(solid, all, solid.host(face), verdict, axis, min_draft, point)
+
+  claim has_reason_for_half(solid, all, face, verdict, axis, min_draft, point)
 }
 
 pub spec fn is_free_wall(solid: Mesh, face: Int, verdict: Verdict, axis: Vector) -> Bool {
