@@ -127,7 +127,7 @@ pub fn BoxTree.take_from(
 }
 
 // It may say no once a search has taken from the pool.
-pub fn Pool.is_empty(self) -> Bool { @next[0] == @next.size - 1 }
+pub fn Pool.is_empty(self) -> Bool { @next.first() == @next.size - 1 }
 
 fn Pool.has(self, slot: Size) -> Bool { @next[slot] == slot }
 

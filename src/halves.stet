@@ -196,26 +196,29 @@ fn keep_off_slopes(
   wall: Size,
   axis: Vector,
 ) -> Placing {
-  proved require steep.are_those_of(solid, axis)
-  proved require every half: Half {
-    given.is_known_free_in(half) == is_free_wall(solid, wall, half, axis)
-  }
-
-  proved require given.reason != :slope
+  require wall < solid.faces.size
 
   claim every half: Half {
-    result.is_known_free_in(half) == is_way_out(half, solid, steep, wall, axis)
-      and if result.is_known_free_in(half) { slopes.slides_over_none(solid, wall, half, axis) }
+    result.is_known_free_in(half)
+      == (given.is_known_free_in(half) and steep.find_lock(solid, wall, half, axis) is none)
   }
 
-  claim (result.half == given.half and (result.reason is none) == (given.reason is none))
-    or (given.reason is not none and slopes.would_lock(solid, wall, result.half.opposite(), axis))
+  claim every half: Half {
+    if steep.are_those_of(solid, axis) and result.is_known_free_in(half) {
+      slopes.slides_over_none(solid, wall, half, axis)
+    }
+  }
 
-  if given.reason is none { return given }
+  claim if steep.are_those_of(solid, axis) {
+    (result.half == given.half and (result.reason is none) == (given.reason is none))
+      or (given.reason is not none and slopes.would_lock(solid, wall, result.half.opposite(), axis))
+  }
+
+  reason = given.reason else return given
 
   (own, other) = (given.half, given.half.opposite())
   locks_in_own = steep.find_lock(solid, wall, own, axis) is not none
-  if given.reason == :way_out {
+  if reason.is_binding() {
     return if locks_in_own { Placing { half: other, reason: none } } else { given }
   }
 

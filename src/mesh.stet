@@ -63,7 +63,11 @@ pub type Mesh {
   // For each sliver, the face that it goes with.
   internal readonly hosts: List<Size?>,
   internal readonly tree: BoxTree,
-} where triangles.size == faces.size and neighbors.size == faces.size and hosts.size == faces.size
+}
+  where triangles.size == faces.size
+    and neighbors.size == faces.size
+    and bodies.size == faces.size
+    and hosts.size == faces.size
   claim edges.pair_up(@neighbors, @faces)
   claim slivers.are_hosts(@hosts, @triangles, @tolerance)
   claim @tree.holds(@triangles)

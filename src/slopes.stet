@@ -49,6 +49,8 @@ pub fn Slopes.find_lock(self, solid: Mesh, face: Size, half: Half, axis: Vector)
 
 // Returns none unless the face is a steep slope.
 fn half_of(solid: Mesh, face: Size, axis: Vector) -> Half? {
+  require face < solid.faces.size
+
   shape = solid.triangles[face]
   if solid.hosts[face] is not none or not shadow.is_steep(shape, axis) { return none }
   if Shadow(shape, axis, solid.tolerance).is_wall { return none }
@@ -56,8 +58,6 @@ fn half_of(solid: Mesh, face: Size, axis: Vector) -> Half? {
 }
 
 pub spec fn Slopes.are_those_of(self, solid: Mesh, axis: Vector) -> Bool {
-  opaque
-
   solid.tree.is_pool_of(@forward, face => half_of(solid, face, axis) == :forward)
     and solid.tree.is_pool_of(@backward, face => half_of(solid, face, axis) == :backward)
 }
