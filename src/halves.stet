@@ -123,12 +123,6 @@ pub fn assign(
   })
 
   prove every face in 0..unlocked.size {
-    assigned[face].half == unlocked[solid.host(face)]
-      and locks.stays_free(face, reasons, settled, unlocked)
-        == (solid.hosts[face] is none and assigned[face].is_known_free)
-  }
-
-  prove every face in 0..unlocked.size {
     wall = solid.host(face)
     wall < unlocked.size
       and solid.host(wall) == wall

@@ -177,6 +177,7 @@ fn look_ahead(solid: Mesh, pull: Pull, faces: [Size], take unmet: Pool) -> Searc
 
   var search = Search { free: [], brought: [] }, wave = copy faces
   while not wave.is_empty() {
+    // Each wave keeps what the search claims of the faces that it has found so far.
     invariant every face in search.free {
       suits(solid, face, pull) and has_met_all(face, search.brought, old unmet, solid, pull)
     }

@@ -16,8 +16,7 @@ import ./triangle { Triangle, Vector }
 // A ray that's tilted by this doesn't run along the edges, or down the rows, of a regular part.
 const tilt: Vector = vec3(0.141_421_356, 0.271_828_183, 0.314_159_265)
 
-// A hollow is wound so that its faces look into it.
-// One that has several bodies may have solid parts even so.
+// A hollow is wound so that its faces look into it. If it has several bodies, some may be solid.
 data Shell { faces: List<Size>, is_hollow: Bool, is_one_body: Bool }
 
 // A number for each face's shell, and one for its body. A body is only joined by edges that have
