@@ -98,7 +98,10 @@ are trapped, nor any undercut or side action.
 - **The seam only lies in the plane where the mesh has edges there.** Walls that are neither ahead
   nor behind go to the half that they share more of their border with.
 - **A wall leaves its side of the plane if the halves would lock.** Slanting faces that cross the
-  plane can take the seam a long way from it, and a ring of edges in the plane avoids that.
+  plane can take the seam a long way from it, and a ring of edges in the plane avoids that. A report
+  doesn't say when the seam has left the plane.
+- **A minimum under 0.001° can fail a part that a larger one passes,** since a low, tapered wall may
+  then be put in the half where it has no draft.
 
 ## Side actions
 A side action is a piece of the mold that's drawn out before the halves open. Its pull is one of the
@@ -149,14 +152,16 @@ side action Vec3 { x: 1, y: 0, z: 0 } takes [0, 1, 6, 7, 12, 13], inside [[3, 0,
 
 A side action can take a face that looks toward its pull, or is a wall along it, if nothing is in
 the way. It also has to take every face that's straight ahead of one of its own on the same wall,
-trapped or not. Undercuts with the same pull share a side action.
+trapped or not. That includes faces that lean by a hair, which is up to 0.01°, or a shadow of up to
+2 tolerances. Undercuts with the same pull share a side action.
 
 The undercuts are settled in their order. A way to free one is a single pull, or a side direction
 and its reverse that share its faces. It's closed if it needs a face that it can't take, or that
 already has another pull. Among the open ways, one that gives the minimum draft to all that it takes
 comes first, then a single pull ahead of a pair, and then the order given.
 
-- **Side actions whose paths cross in the open aren't checked against each other.**
+- **Side actions whose paths cross in the open aren't checked against each other,** so a plan can
+  pass though they would collide.
 - **A side action doesn't take a wall that it only brushes,** such as the side of a recess whose back
   it takes, and that wall's draft along its pull isn't checked.
 - **Settling in order may miss a plan that exists.** An undercut keeps its way even if that leaves a
@@ -190,9 +195,18 @@ comes first, then a single pull ahead of a pair, and then the order given.
   that. If there are none, a wall is put in the half that it's blocked in, and is trapped. **Such a
   part may pass with other triangles,** such as ones whose edges run along the pull from each side
   of a boss. Flush walls count as one, even in different shells, and so do those with a step of up
-  to 2 tolerances between them. Slivers and faces that aren't walls take no part.
+  to 2 tolerances between them. Slivers take no part.
+- **Nor do they lock on a side that leans by a hair,** where only some faces are walls. Any other
+  face that's within about 5° of the pull stays in the half that it looks toward, and the walls that
+  would lock with it go there too. If that can't be done, the direction fails.
 - **Shells that overlap or touch are judged as given,** and aren't joined. Their buried faces get
-  classes, count in the areas and add parting loops.
+  classes, count in the areas and add parting loops. An upright wall of one doesn't block another's
+  faces, but **any other buried face can.** So a stack of three boxes fails though nothing
+  overhangs, as the top one's bottom is over the lowest one's top, and its plan calls for side
+  actions. Join such shells first.
+- **A hollow that's flush with the outside counts as sealed,** so a cup that's drawn that way fails.
+- **At a coarse tolerance, slivers can hide some of the trapped area,** as much as a sixth in one
+  trial. The part still failed, but the ranking goes by that area.
 - A solid shell is accepted if any of its surface is in the open, or is flush with what is. A hollow
   has to be partly in a solid, and nowhere out in the open. A gap or a tip that's within the
   tolerance may count either way. A solid that's wholly buried is taken for a hollow that's wound
@@ -203,7 +217,11 @@ comes first, then a single pull ahead of a pair, and then the order given.
 - **A shell mustn't pass through itself.** That isn't checked.
 - On four cores, a million small faces take under a second to prepare, or about 2 s if they're a
   hollow's. Each direction takes about a second, or up to 15 s if most of the faces are walls. Long,
-  thin faces cost more: a cone with 50,000 sides took 8 s. A parting point adds little.
+  thin faces cost more: a spool with 20,000 sides took 4 s. A parting point adds little.
+- Round hollows that overlap take about 2 s for a million faces too. But the time grows as the square
+  of their sides where they pass through a round solid's side or meet it at the hub of a fan, or
+  where one is wholly inside another. A pipe elbow of two solid rods and two hollow ones took about
+  1 s with 2,000 sides, and 20 s with 8,000.
 - A plan takes a little longer than its main direction. Each side direction adds about as much as
   ranking it and its reverse would. That's far less if few faces are trapped, and was up to about
   three times as much with thousands of ports, or long strips of wall to slide over.
@@ -214,18 +232,21 @@ These hold for every call that returns, with any parting point or none.
 The proofs stop at the floating-point geometry. Below, "in the way", "locks" and "lies ahead of" mean
 that the package's own test of two faces says so, and a ledge counts as in the way. The search for
 such faces skips any group whose box tests as outside the mold's path, and is proved to skip no
-others. That those tests are right is [only tested](#whats-only-tested).
+others. A slope is a face that's neither a wall nor a sliver, and it's free if nothing is in its way.
+That those tests are right is [only tested](#whats-only-tested).
 
 **Classes and halves**
 - Each face gets one verdict, for every direction, draft and point that's accepted.
 - Reversing a direction swaps each face's half, and leaves its class, blocker and draft as they were.
-- A trapped face names a different face of the mesh, which is in the way of its half.
+- A trapped face names a different face of the mesh, which is in the way of its half, or is a free
+  slope that it would lock with there.
 - A face that releases, or is only short of draft, has nothing in the way of its half.
 - No two walls that release, or are only short of draft, lock each other, even if the direction fails.
+  Nor does such a slope lock with any such face, if both are within about 5° of the pull.
 - A face that's called a sliver isn't wider than the tolerance, as the package measures it.
 - Slivers aside, a face that isn't a wall goes to the half that its normal looks toward.
 - A wall is only trapped if something is in its way in both halves, or if in the other half it would
-  lock with a wall that isn't trapped.
+  lock with a wall that isn't trapped or with a free slope.
 - At a minimum of 0.001° or more, a wall is only short of draft if the other half is no better. There
   it would be blocked, be short of draft too, or lock.
 - A direction passes exactly when no face is marked as trapped or short of draft, and those are the
@@ -254,8 +275,8 @@ others. That those tests are right is [only tested](#whats-only-tested).
 - A point is refused if it isn't finite, and only then.
 - Slivers aside, a wall with nothing in its way in either half is forward if it's ahead of the plane,
   and backward if it's behind. The only exceptions are a wall whose draft picks its half, and one
-  that would lock on its side of the plane with a wall that isn't trapped.
-- Adding, moving or removing a point can't trap or free a face, except through a lock between walls.
+  that would lock on its side of the plane with a wall that isn't trapped or with a free slope.
+- Adding, moving or removing a point can't trap or free a face, except a wall through a lock.
   That it doesn't do so through a lock either is only tested.
 - If the same faces are trapped with a point as without, the undercuts and side actions are the same.
 
@@ -269,6 +290,7 @@ others. That those tests are right is [only tested](#whats-only-tested).
 - Slivers aside, each face of a side action looks toward its pull or is a wall along it, and has
   nothing in its way. Its class is the one that its draft along that pull gives it.
 - Slivers aside, a side action has each wall that lies ahead of one of its own, on the same wall.
+  Here a face that leans by a hair counts as a wall.
 - An undercut that has pulls has all of its faces in side actions with those pulls.
 - Each area is the sum over its faces. A plan passes exactly when no face is marked as trapped or
   short of draft. Then the halves only have slivers and faces that release, so the rules above on
@@ -280,13 +302,13 @@ others. That those tests are right is [only tested](#whats-only-tested).
 apart" and "a point never changes which faces are trapped" are proved only in part, since these are
 only tested:
 - That the test of whether one face is in another's way is right, with its rules for cracks, ledges
-  and sharp corners. It's barely tested on shells that touch or overlap, where it can
-  [trap a face that's free](REVIEWS.md).
+  and sharp corners, and for telling another shell's upright wall from an overhang.
 - That the test of whether one face lies ahead of another on a wall is right, and that a face in a
   box that tests as outside the mold's path really is outside.
 - That a lock only traps a wall when no choice of halves avoids it, that it traps the same walls
   whatever the parting point, and which wall gives way.
-- The formulas for a face's normal, area, width and draft, and for whether it's a wall.
+- The formulas for a face's normal, area, width and draft, and for whether it's a wall, leans by a
+  hair or is within about 5° of the pull.
 - That the mold is pulled along the very direction that was given, and that a direction is refused
   just if it's zero or isn't finite.
 - That a good mesh is accepted and turned right side out, even if its shells overlap, and that a
@@ -310,7 +332,8 @@ moved far from the origin and rounded, at tolerances from about 1e-11 to 1e-2 of
 plain model, on such parts too. Slanted holes and tapered rings are checked with their faces cut so
 low that they're walls. A third model checks locks and ledges, on walls with bosses that are cut into
 random triangles, and a fourth checks which shells are accepted, on boxes that are sunk into each
-other.
+other. The third also runs on sides that lean or stray by about the tolerance. Upright posts and
+boxes that overlap at random have to pass, and have to trap a plate if they flare or have a lid.
 
 Parting points are checked with the models of cubes and of walls with bosses. Plans are compared
 with a slow model on solids made of cubes, with the model of overlaps on lumps at any angle, and with
