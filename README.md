@@ -242,7 +242,8 @@ That those tests are right is [only tested](#whats-only-tested).
   slope that it would lock with there.
 - A face that releases, or is only short of draft, has nothing in the way of its half.
 - No two walls that release, or are only short of draft, lock each other, even if the direction fails.
-  Nor does such a slope lock with any such face, if both are within about 5° of the pull.
+  The same goes for two such faces of which one or both are slopes, if both are within about 5° of
+  the pull.
 - A face that's called a sliver isn't wider than the tolerance, as the package measures it.
 - Slivers aside, a face that isn't a wall goes to the half that its normal looks toward.
 - A wall is only trapped if something is in its way in both halves, or if in the other half it would
