@@ -2,7 +2,7 @@ import random
 import vectors { vec3 }
 import ./shadow { Shadow }
 import ../demo/shapes
-import ../tests/samples
+import ../tests/helpers/samples
 
 test "the tree finds a blocker exactly when trying every face does" (seed: u32) {
   var rng = random.new(seed)

@@ -1,5 +1,5 @@
 import random
-import ../tests/samples
+import ../tests/helpers/samples
 
 // The boxes' geometry is the step that the proof of the search leaves out.
 test "a triangle is found in a region that only its farthest corner touches" (seed: u32) {

@@ -1,7 +1,7 @@
 import random
 import vectors { vec3 }
 import ../demo/shapes
-import ../tests/samples
+import ../tests/helpers/samples
 
 const up: Vector = vec3(0.0, 0.0, 1.0)
 

@@ -2,7 +2,7 @@ import math { tau }
 import random
 import vectors { vec3 }
 import ./box_tree { BoxTree }
-import ../tests/samples
+import ../tests/helpers/samples
 
 const up: Vector = vec3(0.0, 0.0, 1.0)
 

@@ -1,9 +1,9 @@
 import graph
 import random
 import vectors { vec3 }
-import ../tests/bossed
-import ../tests/boxes
-import ../tests/upright
+import ../tests/helpers/bossed
+import ../tests/helpers/boxes
+import ../tests/models/upright
 
 const along_x: Pull = Pull.of(vec3(1.0, 0.0, 0.0)) else panic("it's a direction")
 

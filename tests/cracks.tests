@@ -4,7 +4,7 @@ import demold { Mesh }
 import random
 import vectors { vec3 }
 import ../demo/shapes
-import ./samples
+import ./helpers/samples
 
 // An upright tube that's squashed until its hole is a crack, with a sharp corner at each end.
 fn cracked(width: F64, sides: Size, rows: Size) -> Mesh {

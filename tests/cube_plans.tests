@@ -4,8 +4,8 @@
 import demold { Mesh, Vector }
 import random { Rng }
 import extra/space
-import ./cube_solids { Cell }
-import ./samples
+import ./helpers/cube_solids { Cell }
+import ./helpers/samples
 
 const side = 5
 

@@ -5,9 +5,9 @@
 import demold { Half, Report, Vector }
 import random
 import vectors { vec3 }
-import ./cube_solids { Cell, Place, any_cubes, surface }
-import ./samples
-import ./upright
+import ./helpers/cube_solids { Cell, Place, any_cubes, surface }
+import ./helpers/samples
+import ./models/upright
 
 const up: Vector = vec3(0.0, 0.0, 1.0)
 

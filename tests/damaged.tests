@@ -2,7 +2,7 @@
 
 import demold { Mesh, MeshError }
 import random
-import ./samples
+import ./helpers/samples
 
 test "a mesh with merged vertices and flat faces gets a whole report" (seed: u32) {
   expect_whole_report(seed)

@@ -5,8 +5,8 @@ import random
 import vectors { vec3 }
 import extra/space { Quat }
 import ../demo/shapes
-import ./boxes
-import ./samples
+import ./helpers/boxes
+import ./helpers/samples
 
 fn cup() -> Mesh {
   shapes.turned([(0.0, 0.0), (3.0, 0.0), (3.0, 8.0), (2.5, 8.0), (2.5, 1.0), (0.0, 1.0)], 64)

@@ -3,11 +3,11 @@
 import demold { Face, Half, Mesh, Report, Vector }
 import random { Rng }
 import vectors { vec3 }
-import ./bossed
-import ./boxes
-import ./cube_solids
-import ./samples
-import ./upright
+import ./helpers/bossed
+import ./helpers/boxes
+import ./helpers/cube_solids
+import ./helpers/samples
+import ./models/upright
 
 const up: Vector = vec3(0.0, 0.0, 1.0)
 

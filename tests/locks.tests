@@ -4,10 +4,10 @@ import demold { Half, Mesh, Report, Vector }
 import random { Rng }
 import vectors { vec2, vec3 }
 import ../demo/shapes
-import ./bossed { Boss }
-import ./cube_solids
-import ./samples
-import ./upright
+import ./helpers/bossed { Boss }
+import ./helpers/cube_solids
+import ./helpers/samples
+import ./models/upright
 
 const up: Vector = vec3(0.0, 0.0, 1.0)
 

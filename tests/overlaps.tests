@@ -5,7 +5,7 @@ import demold { Vector }
 import random
 import vectors { vec3 }
 import ../demo/shapes
-import ./samples
+import ./helpers/samples
 
 // Overlaps this deep have to be found. It's a few times the tolerance of a lump.
 const plain_depth = 1e-5

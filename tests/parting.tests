@@ -2,8 +2,8 @@ import demold { Mesh, Vector }
 import random
 import vectors { vec3 }
 import ../demo/shapes
-import ./cube_solids
-import ./samples
+import ./helpers/cube_solids
+import ./helpers/samples
 
 const up: Vector = vec3(0.0, 0.0, 1.0)
 

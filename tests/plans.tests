@@ -3,8 +3,8 @@
 import demold { Mesh, Piece, Plan, Vector }
 import random { Rng }
 import vectors { vec3 }
-import ./cube_solids
-import ./samples
+import ./helpers/cube_solids
+import ./helpers/samples
 
 data Job {
   mesh: Mesh,

@@ -5,7 +5,7 @@ import random { Rng }
 import vectors { vec3 }
 import extra/space { Quat }
 import ../demo/shapes
-import ./samples
+import ./helpers/samples
 
 const up: Vector = vec3(0.0, 0.0, 1.0)
 

@@ -2,7 +2,7 @@
 
 import demold { Half, Mesh, Report, Vector }
 import vectors { vec3 }
-import ./boxes
+import ./helpers/boxes
 
 const up: Vector = vec3(0.0, 0.0, 1.0)
 const x: Vector = vec3(1.0, 0.0, 0.0)

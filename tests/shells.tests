@@ -6,8 +6,8 @@ import random { Rng }
 import vectors { vec3 }
 import extra/space { Quat }
 import ../demo/shapes
-import ./cube_solids
-import ./samples
+import ./helpers/cube_solids
+import ./helpers/samples
 
 // Shells that share no vertex. Each face is also listed as it should be, with the solid behind it.
 data Assembly { vertices: List<Vector> = [], faces: List<Face> = [], outward: List<Face> = [] }

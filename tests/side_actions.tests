@@ -4,9 +4,9 @@ import demold { Mesh, Plan, Vector }
 import random
 import vectors { vec3 }
 import ../demo/shapes
-import ./bossed
-import ./boxes
-import ./samples
+import ./helpers/bossed
+import ./helpers/boxes
+import ./helpers/samples
 
 const up: Vector = vec3(0.0, 0.0, 1.0)
 const x: Vector = vec3(1.0, 0.0, 0.0)

@@ -3,8 +3,8 @@
 
 import demold { Face, Mesh, Vector }
 import random { Rng }
-import ./cube_solids { Cell }
-import ./samples
+import ./helpers/cube_solids { Cell }
+import ./helpers/samples
 
 // The sign is 1 for a box that's wound like a solid, and -1 for one that's wound like a hollow.
 data Block { low: Cell, high: Cell, sign: Int }

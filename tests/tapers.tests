@@ -5,7 +5,7 @@ import math { pi }
 import random { Rng }
 import vectors { vec3 }
 import ../demo/shapes
-import ./samples
+import ./helpers/samples
 
 // Returns heights that rise from 0 to 1 in uneven steps, which are often lowest near 0.
 fn any_levels(edit rng: Rng) -> List<F64> {

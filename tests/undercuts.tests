@@ -3,9 +3,9 @@
 import demold { Mesh, Undercut, Vector }
 import random
 import vectors { vec3 }
-import ./boxes
-import ./cube_solids
-import ./samples
+import ./helpers/boxes
+import ./helpers/cube_solids
+import ./helpers/samples
 
 const up: Vector = vec3(0.0, 0.0, 1.0)
 

@@ -5,7 +5,7 @@ import math { pi }
 import random { Rng }
 import vectors { vec3 }
 import extra/space { Quat }
-import ../demo/shapes
+import ../../demo/shapes
 import ./cube_solids
 
 pub fn any_direction(edit rng: Rng) -> Vector {
