@@ -28,7 +28,7 @@ test "a cup passes with exactly the draft that it was drawn with, and no more" (
 test "a rim that tapers both ways passes, though it's so low that its faces are walls" {
   // The rim has 2 degrees of draft on each side of its middle.
   outline = [(0.0, -0.2), (29.993, -0.2), (30.0, 0.0), (29.993, 0.2), (0.0, 0.2)]
-  coin = shapes.turned(outline, 16)
+  coin = shapes.lathed(outline, 16)
   expect analyze(Mesh.new(coin.vertices, coin.faces, 0.01), up, 1.0).passes()
 }
 
@@ -58,21 +58,21 @@ test "a spool's flanges trap each other and its waist, unless it's pulled sidewa
 test "a sealed hollow is trapped in every direction" (seed: u32) {
   var rng = random.new(seed)
   outside = [(0.0, -2.0), (2.0, 0.0), (0.0, 2.0)]
-  hollow = shapes.turned(outside[..] + [(0.0, 1.0), (1.0, 0.0), (0.0, -1.0)], 4)
+  hollow = shapes.lathed(outside[..] + [(0.0, 1.0), (1.0, 0.0), (0.0, -1.0)], 4)
   report = analyze(hollow, samples.any_direction(edit rng), 0.0)
   expect report.problem_faces() == [8, 9, 10, 11, 12, 13, 14, 15]
 }
 
 test "a slight undercut is found, though each of its faces leans by less than the tolerance" {
   inside = List.filled_by(101, row => (27.0 + F64(row) * 0.005, 80.0 - F64(row) * 0.75))
-  jar = shapes.turned([(0.0, 0.0), (30.0, 0.0), (30.0, 80.0)] + inside + [(0.0, 5.0)], 6)
+  jar = shapes.lathed([(0.0, 0.0), (30.0, 0.0), (30.0, 80.0)] + inside + [(0.0, 5.0)], 6)
   expect not analyze(Mesh.new(jar.vertices, jar.faces, 0.01), up, 0.0).passes()
 }
 
 test "a slanted hole is trapped, though each of its faces leans by less than the tolerance" {
   // The hole is under 1 across, and its top is 2.5 to the side of its bottom.
   hole = List.filled_by(301, row => (0.5, 50.0 - F64(row) / 6.0))
-  block = shapes.turned([(20.0, 0.0), (10.0, 50.0)][..] + hole, 3)
+  block = shapes.lathed([(20.0, 0.0), (10.0, 50.0)][..] + hole, 3)
   slanted = block.vertices.map(point => point + sideways * (0.05 * point.z))
   expect not analyze(Mesh.new(slanted, block.faces, 0.01), up, 0.0).passes()
 }
@@ -136,7 +136,7 @@ test "directions are ranked by trapped area, and a tie keeps its order" {
 }
 
 test "where nothing is trapped, less area that's short of draft comes first" {
-  rod = shapes.turned([(0.0, 0.0), (1.0, 0.0), (1.0, 9.0), (0.0, 9.0)], 8)
+  rod = shapes.lathed([(0.0, 0.0), (1.0, 0.0), (1.0, 9.0), (0.0, 9.0)], 8)
   tilted = vec3(1.0, 0.0, 1.0)
   ranked = rank(rod, [up, sideways, tilted], 1.0)
   expect ranked.map(report => report.direction) == [tilted, sideways, up]

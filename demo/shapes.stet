@@ -10,18 +10,18 @@ pub fn cup(draft_degrees: F64, segments: Size) -> Mesh {
   lean = draft_degrees.to_radians().tan() / (pi / F64(segments)).cos()
   outside = [(0.0, 0.0), (30.0, 0.0), (30.0 + 80.0 * lean, 80.0)]
   inside = [(27.0 + 80.0 * lean, 80.0), (27.0 + 4.0 * lean, 4.0), (0.0, 4.0)]
-  turned(outside[..] + inside, segments)
+  lathed(outside[..] + inside, segments)
 }
 
 // Two flanges that are joined by a waist along z.
 pub fn spool(segments: Size) -> Mesh {
   lower = [(0.0, 0.0), (20.0, 0.0), (20.0, 5.0), (8.0, 5.0)]
   upper = [(8.0, 35.0), (20.0, 35.0), (20.0, 40.0), (0.0, 40.0)]
-  turned(lower[..] + upper, segments)
+  lathed(lower[..] + upper, segments)
 }
 
 // Turns a closed outline about the z axis, as on a lathe. Each point is a radius and a height.
-pub fn turned(outline: [(F64, F64)], segments: Size) -> Mesh {
+pub fn lathed(outline: [(F64, F64)], segments: Size) -> Mesh {
   require segments >= 3
 
   var vertices = List<Vector>(), rings = List<List<Int>>()

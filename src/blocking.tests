@@ -67,7 +67,7 @@ fn gridded_rod(rows: Size, sides: Size, draft_degrees: F64) -> Mesh {
     (30.0 - z * draft_degrees.to_radians().tan(), z)
   })
 
-  shapes.turned([(0.0, 0.0)][..] + side + [(0.0, 100.0)], sides)
+  shapes.lathed([(0.0, 0.0)][..] + side + [(0.0, 100.0)], sides)
 }
 
 // Returns how many faces the tree offers, on average, in the search from a face of the rod's side.

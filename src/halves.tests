@@ -17,13 +17,13 @@ fn halves_between(solid: Mesh, low: F64, high: F64) -> List<Half> {
 }
 
 test "a slope goes to the half that it looks toward" {
-  spindle = shapes.turned([(0.0, 0.0), (1.0, 1.0), (0.0, 2.0)], 7)
+  spindle = shapes.lathed([(0.0, 0.0), (1.0, 1.0), (0.0, 2.0)], 7)
   expect halves_between(spindle, 0.0, 1.0) == [:backward]
   expect halves_between(spindle, 1.0, 2.0) == [:forward]
 }
 
 test "a wall goes to the half that it can slide out of" {
-  wheel = shapes.turned(
+  wheel = shapes.lathed(
     [(0.0, 0.0), (1.0, 0.0), (1.0, 1.0), (3.0, 2.0), (1.0, 3.0), (1.0, 4.0), (0.0, 4.0)],
     7,
   )
@@ -32,7 +32,7 @@ test "a wall goes to the half that it can slide out of" {
 }
 
 test "walls that are free both ways stay together, on the side of their longer border" {
-  rod = shapes.turned([(0.0, 0.0), (1.0, 0.0), (1.0, 4.0), (1.0, 5.0), (1.0, 9.0), (0.0, 9.0)], 7)
+  rod = shapes.lathed([(0.0, 0.0), (1.0, 0.0), (1.0, 4.0), (1.0, 5.0), (1.0, 9.0), (0.0, 9.0)], 7)
   (slanted_end, half) = each((0.0, Half.backward), (9.0, Half.forward))
   cut = rod.vertices.map(point => if point.z == slanted_end { point + up * point.x } else { point })
   expect halves_between(Mesh(cut, rod.faces), 4.0, 5.0) == [half]

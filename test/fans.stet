@@ -28,7 +28,7 @@ fn try_part(part: Str, mesh: Mesh, point: Vector) {
 }
 
 fn rod(sides: Size) -> Mesh {
-  shapes.turned([(0.0, 0.0), (10.0, 0.0), (10.0, 20.0), (0.0, 20.0)], sides)
+  shapes.lathed([(0.0, 0.0), (10.0, 0.0), (10.0, 20.0), (0.0, 20.0)], sides)
 }
 
 // Its vertices are the bottom's center, the two rims and the top's center.

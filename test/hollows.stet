@@ -34,7 +34,7 @@ fn try_layouts(sides: Size) {
   (up, along) = (upright(sides, 0.0, 20.0).hollow(), lying(sides, 0.0, 20.0).hollow())
   (through, across) = (upright(sides, -20.0, 20.0).hollow(), lying(sides, -20.0, 20.0).hollow())
   _ = try_part("an elbow", [block(), up, along])
-  _ = try_part("an elbow that's turned", [block().turned(), up.turned(), along.turned()])
+  _ = try_part("an elbow that's turned", [block().rotated(), up.rotated(), along.rotated()])
   _ = try_part("an elbow that's flush", [block(), upright(sides, 0.0, 30.0).hollow(), along])
   _ = try_part("an elbow in a drum", [upright(sides, -30.0, 30.0, 30.0), up, along])
   _ = try_part("a plus", [block(), through, across])
@@ -64,7 +64,7 @@ fn try_part(part: Str, shells: [Shell]) -> Mesh {
 // It runs from -30 to 30 on each axis.
 fn block() -> Shell {
   corner = 30.0 * F64(2).sqrt()
-  square = shapes.turned([(0.0, -30.0), (corner, -30.0), (corner, 30.0), (0.0, 30.0)], 4)
+  square = shapes.lathed([(0.0, -30.0), (corner, -30.0), (corner, 30.0), (0.0, 30.0)], 4)
   Shell {
     vertices: square.vertices.map(
       at => vec3((at.x - at.y) * 30.0 / corner, (at.x + at.y) * 30.0 / corner, at.z)
@@ -75,7 +75,7 @@ fn block() -> Shell {
 
 // A rod along z.
 fn upright(sides: Size, from: F64, to: F64, radius: F64 = 5.0) -> Shell {
-  rod = shapes.turned([(0.0, from), (radius, from), (radius, to), (0.0, to)], sides)
+  rod = shapes.lathed([(0.0, from), (radius, from), (radius, to), (0.0, to)], sides)
   Shell { vertices: rod.vertices, faces: rod.faces }
 }
 
@@ -90,7 +90,7 @@ fn Shell.hollow(self) -> Shell {
 }
 
 // Turns a shell off the axes, and rounds it to 32 bits.
-fn Shell.turned(self) -> Shell {
+fn Shell.rotated(self) -> Shell {
   turn = Quat.from_rotation_vector(vec3(0.5, 0.3, 0.1))
   Shell { vertices: @vertices.map(at => turn.rotate(at).to_f32().to_f64()), faces: @faces }
 }

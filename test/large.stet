@@ -16,9 +16,9 @@ fn main() {
   outside = List.filled_by(251, row => (30.0, F64(row) * 0.4))
   tube = outside + outside.reversed().map(((_, z)) => (25.0, z))
 
-  try_part("a ring of small faces", shapes.turned(circle, 1000), 0.0, 500_000)
-  try_part("a tube of small, upright faces", shapes.turned(tube, 1000), 0.0, 500_000)
-  try_seam("the same tube, parted at its middle", shapes.turned(tube, 1000), 50.0, 2000)
+  try_part("a ring of small faces", shapes.lathed(circle, 1000), 0.0, 500_000)
+  try_part("a tube of small, upright faces", shapes.lathed(tube, 1000), 0.0, 500_000)
+  try_seam("the same tube, parted at its middle", shapes.lathed(tube, 1000), 50.0, 2000)
   try_part("a cup of long, thin faces", shapes.cup(2.0, 2000), 2.0, 6000)
   try_wall("a slanting grid with one bump", [(10, 150)], should_pass: true)
   try_wall("the same with bumps that lock", [(10, 150), (290, 150), (150, 10)], should_pass: false)
@@ -79,8 +79,8 @@ fn try_wall(part: Str, bumps: [(Int, Int)], should_pass: Bool) {
 
 // Every face of a hollow has to be checked, since any of them could stick out.
 fn try_hollow(circle: [(F64, F64)]) {
-  ring = shapes.turned(circle, 500)
-  core = shapes.turned(circle.map(((radius, z)) => (3.0 + 0.9 * radius, 0.9 * z)), 500)
+  ring = shapes.lathed(circle, 500)
+  core = shapes.lathed(circle.map(((radius, z)) => (3.0 + 0.9 * radius, 0.9 * z)), 500)
   first = ring.vertices.size
   faces = ring.faces + core.faces.map(([a, b, c]) => [first + a, first + c, first + b])
 

@@ -16,7 +16,7 @@ fn main() {
     (30.0 + 10.0 * angle.cos(), 10.0 * angle.sin())
   })
 
-  try_part("a ring of small faces", shapes.turned(circle, 1000), 1, [side, -side])
+  try_part("a ring of small faces", shapes.lathed(circle, 1000), 1, [side, -side])
   try_part("a row of washers", washers(10_000, 1), 10_000, [side])
   try_part("stacks of washers", washers(100, 50), 5000, [side])
   try_part("one tall stack of washers", washers(1, 500), 500, [side])
@@ -24,7 +24,7 @@ fn main() {
 
 // Each washer's hole is an undercut, and a side action slides over the holes above it.
 fn washers(stacks: Size, height: Size) -> Mesh {
-  washer = shapes.turned([(2.0, 0.0), (2.0, 1.0), (1.0, 1.0), (1.0, 0.0)], 4)
+  washer = shapes.lathed([(2.0, 0.0), (2.0, 1.0), (1.0, 1.0), (1.0, 0.0)], 4)
   var vertices = List<Vector>(), faces = List<Face>()
   for at in 0..stacks * height {
     (first, shift) = (vertices.size, vec3(0.0, 5.0 * F64(at / height), 2.0 * F64(at % height)))

@@ -9,7 +9,7 @@ import ./helpers/samples
 // An upright tube that's squashed until its hole is a crack, with a sharp corner at each end.
 fn cracked(width: F64, sides: Size, rows: Size) -> Mesh {
   hole = List.filled_by(rows + 1, row => (1.0, 1.0 - F64(row) / F64(rows)))
-  tube = shapes.turned([(2.0, 0.0), (2.0, 1.0)][..] + hole, sides)
+  tube = shapes.lathed([(2.0, 0.0), (2.0, 1.0)][..] + hole, sides)
   squash = vec3(1.0, width / 2.0, 1.0)
   vertices =
     tube.vertices.map(point => if point.xy().length() < 1.5 { point * squash } else { point })

@@ -9,13 +9,13 @@ import ./helpers/boxes
 import ./helpers/samples
 
 fn cup() -> Mesh {
-  shapes.turned([(0.0, 0.0), (3.0, 0.0), (3.0, 8.0), (2.5, 8.0), (2.5, 1.0), (0.0, 1.0)], 64)
+  shapes.lathed([(0.0, 0.0), (3.0, 0.0), (3.0, 8.0), (2.5, 8.0), (2.5, 1.0), (0.0, 1.0)], 64)
 }
 
 // Its groove is 0.02 deep.
 fn pin() -> Mesh {
   lower = [(0.0, 0.0), (3.0, 0.0), (3.0, 3.0), (2.98, 3.0)]
-  shapes.turned(lower[..] + [(2.98, 5.0), (3.0, 5.0), (3.0, 8.0), (0.0, 8.0)], 64)
+  shapes.lathed(lower[..] + [(2.98, 5.0), (3.0, 5.0), (3.0, 8.0), (0.0, 8.0)], 64)
 }
 
 fn analyze_saved(part: Mesh, turn: Quat<F64>, shift: Vector) -> Report {

@@ -48,8 +48,8 @@ test "however narrow a boss is, no wall is left in its way without being trapped
   wall = bossed.any_wall(edit rng, bosses)
   mesh = bossed.block(wall, 0.01)
   turn = samples.any_turn(edit rng)
-  turned = Mesh.new(samples.exported(mesh, turn).vertices, mesh.faces, 0.01)
-  report = demold.analyze(turned, turn.rotate(up), F64(rng.below(2)))
+  rotated = Mesh.new(samples.exported(mesh, turn).vertices, mesh.faces, 0.01)
+  report = demold.analyze(rotated, turn.rotate(up), F64(rng.below(2)))
 
   upright.expect_no_lock(mesh, report, 0.011)
   for face, verdict in report.faces[..wall.size] {

@@ -149,7 +149,7 @@ test "a wall that the plane crosses gives way first, though its border is mostly
 test "the plane gives way where a lock would cost a tapered wall its draft" {
   // The foot leans in by 2 degrees, and is so low that it's a wall. It's faces 16 to 47.
   outline = [(0.0, 0.0), (30.0, 0.0), (29.9965, 0.1), (29.9965, 5.0), (0.0, 5.0)]
-  puck = shapes.turned(outline, 16)
+  puck = shapes.lathed(outline, 16)
   mesh = Mesh.new(puck.vertices, puck.faces, 0.01)
   report = demold.analyze(mesh, up, 1.0, up * 9.0)
   expect report.faces[16..48].all(verdict => verdict.class is :releases)
@@ -205,7 +205,7 @@ test "nor do two shells lock, where one stands on the other and their walls are 
 test "a shallow groove doesn't pass, though each of its sides has its draft in one half" {
   // Each side leans by 2 degrees, and is so low that it's a wall.
   outline = [(0.0, -0.2), (30.0, -0.2), (29.993, 0.0), (30.0, 0.2), (0.0, 0.2)]
-  pulley = shapes.turned(outline, 16)
+  pulley = shapes.lathed(outline, 16)
   mesh = Mesh.new(pulley.vertices, pulley.faces, 0.01)
   expect demold.analyze(mesh, up, 0.0).passes()
 
@@ -217,7 +217,7 @@ test "faces that are each narrower than the tolerance add up to a lock, and it's
   seed: u32,
 ) {
   var rng = random.new(seed)
-  rod = shapes.turned([(0.0, 0.0), (1.0, 0.0), (1.0, 1.0), (0.0, 1.0)], 40)
+  rod = shapes.lathed([(0.0, 0.0), (1.0, 0.0), (1.0, 1.0), (0.0, 1.0)], 40)
   size = rod.vertices.size
   faces = rod.faces + rod.faces.map(([a, b, c]) => [a + size, b + size, c + size])
   turn = samples.any_turn(edit rng)

@@ -205,7 +205,7 @@ fn bored(radii: [F64], lean: Vector, sides: Size, rows: Size) -> demold.Mesh {
     (radius, F64(radii.size - 1) - F64(row) / F64(rows))
   })
 
-  block = shapes.turned([(2.0, 0.0), (1.0, F64(radii.size - 1))][..] + hole, sides)
+  block = shapes.lathed([(2.0, 0.0), (1.0, F64(radii.size - 1))][..] + hole, sides)
   demold.Mesh.new(block.vertices.map(point => point + lean * point.z), block.faces)
 }
 

@@ -14,7 +14,7 @@ test "a cup parts around the outside of its rim, counterclockwise about the dire
 }
 
 test "a ring parts in two loops, one of them inside its hole" {
-  ring = shapes.turned([(2.0, -1.0), (3.0, 0.0), (2.0, 1.0), (1.0, 0.0)], 4)
+  ring = shapes.lathed([(2.0, -1.0), (3.0, 0.0), (2.0, 1.0), (1.0, 0.0)], 4)
   loops = demold.analyze(ring, up, 1.0).parting_loops()
   expect loops.map(vertices => vertices.sorted()) == [[4, 5, 6, 7], [12, 13, 14, 15]]
 }

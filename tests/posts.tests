@@ -51,7 +51,7 @@ fn post(sides: Size, foot: F64) -> Mesh {
   }
 
   outline = [(0.0, foot), (5.0, foot), (5.0, 14.0), (0.0, 14.0)]
-  moved(shapes.turned(outline, sides), vec3(20.0, 20.0, 0.0))
+  moved(shapes.lathed(outline, sides), vec3(20.0, 20.0, 0.0))
 }
 
 test "a post doesn't trap the plate that it stands on, or is sunk into" {
@@ -77,7 +77,7 @@ fn bars(is_plus: Bool) -> Mesh {
   assembled([across, along])
 }
 
-fn turned(mesh: Mesh, turn: Quat<F64>, is_rounded: Bool) -> Mesh {
+fn rotated(mesh: Mesh, turn: Quat<F64>, is_rounded: Bool) -> Mesh {
   if is_rounded { return samples.exported(mesh, turn) }
   Mesh.new(mesh.vertices.map(point => turn.rotate(point)), mesh.faces)
 }
@@ -85,7 +85,7 @@ fn turned(mesh: Mesh, turn: Quat<F64>, is_rounded: Bool) -> Mesh {
 test "bars that cross or touch pass, however they're turned" (seed: u32) {
   var rng = random.new(seed)
   turn = each(Quat<F64>.identity(), samples.fixed_turn(), samples.any_turn(edit rng))
-  mesh = turned(bars(each(true, false)), turn, each(true, false))
+  mesh = rotated(bars(each(true, false)), turn, each(true, false))
   expect demold.analyze(mesh, turn.rotate(up), 0.0).passes()
 }
 
@@ -111,7 +111,7 @@ fn any_post(edit rng: Rng, foot: F64, rows: Size, flare: F64 = 0.0) -> Mesh {
     (radius + flare * share, foot + (14.0 - foot) * share)
   })
 
-  round = shapes.turned([(0.0, foot)][..] + side + [(0.0, 14.0)], rng.between(3, 16))
+  round = shapes.lathed([(0.0, foot)][..] + side + [(0.0, 14.0)], rng.between(3, 16))
   moved(round, vec3(F64(rng.between(18, 22)), F64(rng.between(18, 22)), 0.0))
 }
 
@@ -127,7 +127,7 @@ fn any_posts(edit rng: Rng) -> List<Mesh> {
 
 // Judges a part at any angle, and often rounded. It's often pulled off its axis too, so that a post
 // leans by some share of the tolerance. Over a thirtieth, a needle could be tipped into a slope.
-fn analyze_turned(
+fn analyze_rotated(
   edit rng: Rng,
   shells: [Mesh],
   tolerance: F64,
@@ -135,7 +135,7 @@ fn analyze_turned(
 ) -> (Mesh, Report) {
   mesh = assembled(shells)
   turn = if rng.chance(0.2) { Quat<F64>.identity() } else { samples.any_turn(edit rng) }
-  placed = Mesh.new(turned(mesh, turn, rng.chance(0.5)).vertices, mesh.faces, tolerance)
+  placed = Mesh.new(rotated(mesh, turn, rng.chance(0.5)).vertices, mesh.faces, tolerance)
   hair = samples.any_direction(edit rng) * (F64(rng.below(2)) * lean * tolerance / 14.0)
   (mesh, demold.analyze(placed, turn.rotate(up + hair), 0.0))
 }
@@ -143,7 +143,7 @@ fn analyze_turned(
 test "upright shells pass however they overlap, if nothing overhangs" (seed: u32) {
   var rng = random.new(seed)
   shells = [plate()][..rng.below(2)] + any_posts(edit rng)
-  (_, report) = analyze_turned(edit rng, shells, samples.any_magnitude(edit rng, 1e-4, 0.01))
+  (_, report) = analyze_rotated(edit rng, shells, samples.any_magnitude(edit rng, 1e-4, 0.01))
   expect report.passes()
 }
 
@@ -156,7 +156,7 @@ test "so do boxes on a grid, whose walls meet at the middles of each other's fac
     shells.push(box((x, x + width), (y, y + depth), (foot, 14.0)))
   }
 
-  (_, report) = analyze_turned(edit rng, shells, samples.any_magnitude(edit rng, 1e-4, 0.01), 0.8)
+  (_, report) = analyze_rotated(edit rng, shells, samples.any_magnitude(edit rng, 1e-4, 0.01), 0.8)
   expect report.passes()
 }
 
@@ -167,7 +167,7 @@ test "under a lid, the plate is trapped, and only a level face is ever blamed" (
   // A lid that touched several posts could wholly bury one, and such a mesh is refused.
   lid = box((5.0, 35.0), (5.0, 35.0), (if posts.size == 1 { 14.0 } else { 15.0 }, 18.0))
   shells = [plate(), lid][..] + posts
-  (mesh, report) = analyze_turned(edit rng, shells, samples.any_magnitude(edit rng, 1e-4, 0.01))
+  (mesh, report) = analyze_rotated(edit rng, shells, samples.any_magnitude(edit rng, 1e-4, 0.01))
   expect report.faces[2..4].all(verdict => verdict.class is :trapped(_))
   for verdict in report.faces {
     :trapped(blocker) = verdict.class else continue
@@ -183,6 +183,6 @@ test "a post that flares traps the plate, though it's cut so low that its faces 
   tolerance = samples.any_magnitude(edit rng, 1e-4, 0.01)
   flare = tolerance * samples.any_magnitude(edit rng, 5.0, 20.0)
   shells = [plate(), any_post(edit rng, 4.0, rng.between(20, 40), flare)]
-  (_, report) = analyze_turned(edit rng, shells, tolerance)
+  (_, report) = analyze_rotated(edit rng, shells, tolerance)
   expect report.faces[2..4].any(verdict => verdict.class is :trapped(_))
 }

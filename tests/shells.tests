@@ -159,14 +159,14 @@ test "round hollows that meet are refused just if one's tip breaks out of a roun
   seed: u32,
 ) {
   var rng = random.new(seed), shells = Assembly {}
-  drum = shapes.turned([(0.0, -9.0), (30.0, -9.0), (30.0, 20.0), (0.0, 20.0)], rng.between(6, 40))
+  drum = shapes.lathed([(0.0, -9.0), (30.0, -9.0), (30.0, 20.0), (0.0, 20.0)], rng.between(6, 40))
   shells.add(drum.vertices, drum.faces, false, false)
 
   // The upright one ends in a cone, whose tip is at the hub of the drum's top.
   reach = 0.001 * samples.any_magnitude(edit rng, 5.0, 500.0) * each(1.0, -1.0)
   spike =
-    shapes.turned([(0.0, 0.0), (5.0, 0.0), (5.0, 15.0), (0.0, 20.0 + reach)], rng.between(3, 40))
-  rod = shapes.turned([(0.0, 0.0), (5.0, 0.0), (5.0, 20.0), (0.0, 20.0)], rng.between(3, 40))
+    shapes.lathed([(0.0, 0.0), (5.0, 0.0), (5.0, 15.0), (0.0, 20.0 + reach)], rng.between(3, 40))
+  rod = shapes.lathed([(0.0, 0.0), (5.0, 0.0), (5.0, 20.0), (0.0, 20.0)], rng.between(3, 40))
   shells.add(rod.vertices.map(at => vec3(at.z, at.x, at.y)), rod.faces, true, false)
   shells.add(spike.vertices, spike.faces, true, false)
 

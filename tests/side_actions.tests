@@ -171,7 +171,7 @@ test "an undercut is still freed if no way gives it the minimum draft" {
 test "a pair that gives the minimum draft comes ahead of a single pull that doesn't" {
   // A hole along z narrows toward its middle, by so little that its sides are walls.
   outline = [(20.0, -0.2), (30.0, 0.0), (20.0, 0.2), (10.007, 0.2), (10.0, 0.0), (10.007, -0.2)]
-  washer = shapes.turned(outline, 5)
+  washer = shapes.lathed(outline, 5)
   mesh = Mesh.new(washer.vertices, washer.faces, 0.01)
   expect demold.plan(mesh, x, 0.0, [up]).undercuts.map(undercut => undercut.pulls) == [[up]]
   expect demold.plan(mesh, x, 1.0, [up]).undercuts.map(undercut => undercut.pulls) == [[up, -up]]

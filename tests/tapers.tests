@@ -24,7 +24,7 @@ fn tapered_ring(edit rng: Rng, draft_degrees: F64) -> Mesh {
   levels = any_levels(edit rng)[1..].reversed().map(z => -z) + any_levels(edit rng)
   outside = levels.map(z => (2.0 - lean * z.abs(), z))
   hole = levels.reversed().map(z => (1.0 + lean * z.abs(), z))
-  shapes.turned(outside + hole, sides)
+  shapes.lathed(outside + hole, sides)
 }
 
 test "a part passes with the draft that it has, however low its faces are" (seed: u32) {

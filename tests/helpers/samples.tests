@@ -18,7 +18,7 @@ pub fn ball(rows: Size) -> Mesh {
     (if row == rows { 0.0 } else { angle.sin() }, -angle.cos())
   })
 
-  shapes.turned(outline, rows + 2)
+  shapes.lathed(outline, rows + 2)
 }
 
 // A ball with each vertex at a random distance from the center, which gives it deep hollows.
