@@ -1,4 +1,5 @@
 import vectors { vec3 }
+import ../tests/helpers/assembly { Shell, assembled }
 
 const points: List<Vector> = [
   vec3(0.0, 0.0, 0.0),
@@ -26,20 +27,20 @@ test "a hole or a flipped face is refused, and one of its edges is named" {
 }
 
 test "a hollow that's wound like a solid is refused, and so is a mirrored copy" {
-  second = tetrahedron.map(face => [face[0] + 4, face[1] + 4, face[2] + 4])
+  first = Shell { vertices: points, faces: tetrahedron }
   added = each(
-    points.map(point => point * 0.5 + vec3(0.1, 0.1, 0.1)),
-    points.map(point => vec3(-1.0 - point.x * 0.5, point.y, point.z)),
-    points.map(point => vec3(-1.0 - point.x, point.y, point.z)),
+    first.map(point => point * 0.5 + vec3(0.1, 0.1, 0.1)),
+    first.map(point => vec3(-1.0 - point.x * 0.5, point.y, point.z)),
+    first.map(point => vec3(-1.0 - point.x, point.y, point.z)),
   )
 
-  expect Mesh(points + added, tetrahedron + second) fails :inside_out(4)
+  expect assembled([first, added]) fails :inside_out(4)
 }
 
 test "a shell that's partly inside another, or is given twice, isn't taken for a hollow" {
-  second = tetrahedron.map(face => [face[0] + 4, face[1] + 4, face[2] + 4])
+  first = Shell { vertices: points, faces: tetrahedron }
   shift = vec3(1.0, 1.0, 1.0) * each(0.0, 0.1, -0.1)
-  expect Mesh(points + points.map(point => point + shift), tetrahedron + second).faces.size == 8
+  expect assembled([first, first.moved(shift)]).faces.size == 8
 }
 
 test "a face can only name vertices that exist" {

@@ -3,6 +3,7 @@
 import demold { Face, Half, Mesh, Report, Vector }
 import random { Rng }
 import vectors { vec3 }
+import ./helpers/assembly { Shell, assembled, box }
 import ./helpers/bossed
 import ./helpers/boxes
 import ./helpers/cube_solids
@@ -46,11 +47,8 @@ test "a side that leans by a hair stays in one half, though the plane would spli
 
 test "it fails if a boss keeps the wall out of the half that the slope behind it is in" {
   // The boss's bottom is over face 4, and its top is level with face 5.
-  (box, _) = cube_solids.surface(Set.of([[0, 0, 0]]))
-  part = cube(0.015)
-  vertices = part.vertices + box.vertices.map(at => vec3(4.0, -1.0, 2.0) + at * vec3(1.0, 1.0, 8.0))
-  faces = part.faces + box.faces.map(([a, b, c]) => [a + 9, b + 9, c + 9])
-  mesh = Mesh.new(vertices, faces, 0.01)
+  boss = box(vec3(4.0, -1.0, 2.0), vec3(5.0, 0.0, 10.0))
+  mesh = assembled([Shell.of(cube(0.015)), boss], 0.01)
 
   report = demold.analyze(mesh, each(up, -up), 0.0, each(none, some(up * 20.0)))
   expect report.problem_faces() == [4] and report.faces[4].half == report.faces[12].half

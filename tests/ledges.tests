@@ -4,8 +4,8 @@
 import demold { Mesh, Vector }
 import random
 import vectors { vec2, vec3 }
+import ./helpers/assembly { Shell, assembled, unit_cube }
 import ./helpers/bossed { Boss }
-import ./helpers/cube_solids
 import ./helpers/samples
 import ./models/upright
 
@@ -127,12 +127,10 @@ fn expect_no_ledge_in_corner(seed: u32) {
 
 test "a ledge that's really in the tip of a corner counts" {
   block = notched(each(4.0, 19.0))
-  (cube, _) = cube_solids.surface(Set.of([[0, 0, 0]]))
 
   // A cube hangs over one end of the corner, and covers its last 50 tolerances.
   (z, half) = each((31.0, demold.Half.backward), (-2.0, demold.Half.forward))
-  vertices = block.vertices + cube.vertices.map(point => point + vec3(4.5, 9.5, z))
-  faces = block.faces + cube.faces.map(([a, b, c]) => [a + 14, b + 14, c + 14])
-  report = demold.analyze(Mesh.new(vertices, faces, 0.01), up, 0.0)
+  mesh = assembled([Shell.of(block), unit_cube().moved(vec3(4.5, 9.5, z))], 0.01)
+  report = demold.analyze(mesh, up, 0.0)
   expect report.faces[..4].all(verdict => verdict.half == half and verdict.class is :releases)
 }

@@ -4,8 +4,8 @@ import demold { Half, Mesh, Report, Vector }
 import random { Rng }
 import vectors { vec2, vec3 }
 import ../demo/shapes
+import ./helpers/assembly { Shell, assembled, joined, unit_cube }
 import ./helpers/bossed { Boss }
-import ./helpers/cube_solids
 import ./helpers/samples
 import ./models/upright
 
@@ -192,11 +192,9 @@ test "cutting it further, into needles and slivers, makes no lock and traps noth
 
 test "nor do two shells lock, where one stands on the other and their walls are flush" (seed: u32) {
   var rng = random.new(seed)
-  (cube, _) = cube_solids.surface(Set.of([[0, 0, 0]]))
-  faces = cube.faces + cube.faces.map(([a, b, c]) => [a + 8, b + 8, c + 8])
 
   // Nothing but rounding decides which half each cube's walls share more of their border with.
-  mesh = Mesh.new(cube.vertices + cube.vertices.map(point => point + up), faces)
+  mesh = assembled([unit_cube(), unit_cube().moved(up)])
   report = analyze_anywhere(edit rng, mesh, 0.0)
   expect report.passes()
   upright.expect_no_lock(mesh, report)
@@ -217,14 +215,12 @@ test "faces that are each narrower than the tolerance add up to a lock, and it's
   seed: u32,
 ) {
   var rng = random.new(seed)
-  rod = shapes.lathed([(0.0, 0.0), (1.0, 0.0), (1.0, 1.0), (0.0, 1.0)], 40)
-  size = rod.vertices.size
-  faces = rod.faces + rod.faces.map(([a, b, c]) => [a + size, b + size, c + size])
+  rod = Shell.of(shapes.lathed([(0.0, 0.0), (1.0, 0.0), (1.0, 1.0), (0.0, 1.0)], 40))
   turn = samples.any_turn(edit rng)
-  vertices = (rod.vertices + rod.vertices.map(point => point + up)).map(point => turn.rotate(point))
+  mesh = joined([rod, rod.moved(up)]).rotated(turn).mesh(0.16)
 
   // Each rod's side is faces 40 to 119, which are 0.157 wide.
-  halves = halves_of(demold.analyze(Mesh.new(vertices, faces, 0.16), turn.rotate(up), 0.0))
+  halves = halves_of(demold.analyze(mesh, turn.rotate(up), 0.0))
   for face in 40..120 {
     expect halves[face] is :backward or halves[face + rod.faces.size] is :forward
   }

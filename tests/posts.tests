@@ -5,12 +5,13 @@ import random { Rng }
 import vectors { vec3 }
 import extra/space { Quat }
 import ../demo/shapes
+import ./helpers/assembly { Shell, assembled, box }
 import ./helpers/samples
 
 const up: Vector = vec3(0.0, 0.0, 1.0)
 
 // Each corner of the outline is at two heights, and the ends are fans from the first corner.
-fn prism(outline: [(F64, F64)], low: F64, high: F64) -> Mesh {
+fn prism(outline: [(F64, F64)], low: F64, high: F64) -> Shell {
   count = outline.size
   var faces = List<Face>()
   for at in 2..count { faces.push([0, at, at - 1]) }
@@ -20,38 +21,19 @@ fn prism(outline: [(F64, F64)], low: F64, high: F64) -> Mesh {
     faces += [[at, next, count + next], [at, count + next, count + at]]
   }
 
-  Mesh.new([low, high].flat_map(z => outline.map(((x, y)) => vec3(x, y, z))), faces)
+  Shell { vertices: [low, high].flat_map(z => outline.map(((x, y)) => vec3(x, y, z))), faces }
 }
 
-fn box(x: (F64, F64), y: (F64, F64), z: (F64, F64)) -> Mesh {
-  prism([(x.0, y.0), (x.1, y.0), (x.1, y.1), (x.0, y.1)], z.0, z.1)
-}
+// Its top is faces 10 and 11.
+fn plate() -> Shell { box(vec3(0.0, 0.0, 0.0), vec3(40.0, 40.0, 4.0)) }
 
-fn assembled(shells: [Mesh], tolerance: F64? = none) -> Mesh {
-  var vertices = List<Vector>(), faces = List<Face>()
-  for shell in shells {
-    first = vertices.size
-    vertices += shell.vertices
-    faces += shell.faces.map(([a, b, c]) => [first + a, first + b, first + c])
-  }
-
-  Mesh.new(vertices, faces, tolerance)
-}
-
-fn moved(mesh: Mesh, shift: Vector) -> Mesh {
-  Mesh.new(mesh.vertices.map(point => point + shift), mesh.faces)
-}
-
-// Its top is faces 2 and 3.
-fn plate() -> Mesh { box((0.0, 40.0), (0.0, 40.0), (0.0, 4.0)) }
-
-fn post(sides: Size, foot: F64) -> Mesh {
+fn post(sides: Size, foot: F64) -> Shell {
   if sides == 3 {
     return prism([(10.0, 10.0), (30.0, 10.0), (20.0, 31.0)], foot, 14.0)
   }
 
   outline = [(0.0, foot), (5.0, foot), (5.0, 14.0), (0.0, 14.0)]
-  moved(shapes.lathed(outline, sides), vec3(20.0, 20.0, 0.0))
+  Shell.of(shapes.lathed(outline, sides)).moved(vec3(20.0, 20.0, 0.0))
 }
 
 test "a post doesn't trap the plate that it stands on, or is sunk into" {
@@ -61,17 +43,23 @@ test "a post doesn't trap the plate that it stands on, or is sunk into" {
 }
 
 test "a lid on the post does, and the post isn't blamed" {
-  mesh = assembled([plate(), post(3, 4.0), box((0.0, 40.0), (0.0, 40.0), (14.0, 18.0))])
+  mesh = assembled([plate(), post(3, 4.0), box(vec3(0.0, 0.0, 14.0), vec3(40.0, 40.0, 18.0))])
   report = demold.analyze(mesh, up, 0.0)
-  expect report.faces[each(2, 3)].class is :trapped(20 | 21)
+  expect report.faces[each(10, 11)].class is :trapped(28 | 29)
 }
 
 // Two bars that cross in a plus, or touch in a T.
 fn bars(is_plus: Bool) -> Mesh {
   (across, along) = if is_plus {
-    (box((0.0, 20.0), (8.0, 12.0), (0.0, 10.0)), box((8.0, 12.0), (0.0, 20.0), (0.0, 10.0)))
+    (
+      box(vec3(0.0, 8.0, 0.0), vec3(20.0, 12.0, 10.0)),
+      box(vec3(8.0, 0.0, 0.0), vec3(12.0, 20.0, 10.0)),
+    )
   } else {
-    (box((0.0, 20.0), (0.0, 4.0), (0.0, 10.0)), box((6.0, 10.0), (4.0, 20.0), (0.0, 10.0)))
+    (
+      box(vec3(0.0, 0.0, 0.0), vec3(20.0, 4.0, 10.0)),
+      box(vec3(6.0, 4.0, 0.0), vec3(10.0, 20.0, 10.0)),
+    )
   }
 
   assembled([across, along])
@@ -92,8 +80,8 @@ test "bars that cross or touch pass, however they're turned" (seed: u32) {
 test "so do two that share an edge, though their faces are mixed in the list" (seed: u32) {
   var rng = random.new(seed)
   bent = assembled([
-    box((0.0, 20.0), (0.0, 4.0), (0.0, 10.0)),
-    box((0.0, 4.0), (0.0, 20.0), (0.0, 10.0)),
+    box(vec3(0.0, 0.0, 0.0), vec3(20.0, 4.0, 10.0)),
+    box(vec3(0.0, 0.0, 0.0), vec3(4.0, 20.0, 10.0)),
   ])
   var faces = bent.faces.map(([a, b, c]) => [bent.vertices[a], bent.vertices[b], bent.vertices[c]])
   rng.shuffle(edit faces)
@@ -104,7 +92,7 @@ test "so do two that share an edge, though their faces are mixed in the list" (s
 
 // A post of any section, near the plate's middle. Its side is cut into rows, and may flare out by
 // some length from its foot to its top.
-fn any_post(edit rng: Rng, foot: F64, rows: Size, flare: F64 = 0.0) -> Mesh {
+fn any_post(edit rng: Rng, foot: F64, rows: Size, flare: F64 = 0.0) -> Shell {
   radius = F64(rng.between(2, 8))
   side = List.filled_by(rows + 1, row => {
     share = F64(row) / F64(rows)
@@ -112,16 +100,16 @@ fn any_post(edit rng: Rng, foot: F64, rows: Size, flare: F64 = 0.0) -> Mesh {
   })
 
   round = shapes.lathed([(0.0, foot)][..] + side + [(0.0, 14.0)], rng.between(3, 16))
-  moved(round, vec3(F64(rng.between(18, 22)), F64(rng.between(18, 22)), 0.0))
+  Shell.of(round).moved(vec3(F64(rng.between(18, 22)), F64(rng.between(18, 22)), 0.0))
 }
 
 // Up to three posts that pass through each other, and often have needles and slivers. Their feet
 // are level, since a higher one would be a buried face that blocks the others' walls.
-fn any_posts(edit rng: Rng) -> List<Mesh> {
+fn any_posts(edit rng: Rng) -> List<Shell> {
   foot = F64(2 * rng.below(3))
   List.filled_by(rng.between(1, 3), _ => {
-    whole = any_post(edit rng, foot, rng.between(1, 3))
-    samples.splintered(edit rng, whole, rng.below(2) * 10).mesh
+    whole = any_post(edit rng, foot, rng.between(1, 3)).mesh()
+    Shell.of(samples.splintered(edit rng, whole, rng.below(2) * 10).mesh)
   })
 }
 
@@ -129,7 +117,7 @@ fn any_posts(edit rng: Rng) -> List<Mesh> {
 // leans by some share of the tolerance. Over a thirtieth, a needle could be tipped into a slope.
 fn analyze_rotated(
   edit rng: Rng,
-  shells: [Mesh],
+  shells: [Shell],
   tolerance: F64,
   lean: F64 = 0.03,
 ) -> (Mesh, Report) {
@@ -148,12 +136,12 @@ test "upright shells pass however they overlap, if nothing overhangs" (seed: u32
 }
 
 test "so do boxes on a grid, whose walls meet at the middles of each other's faces" (seed: u32) {
-  var rng = random.new(seed), shells: List<Mesh> = [plate()]
+  var rng = random.new(seed), shells: List<Shell> = [plate()]
   foot = F64(2 * rng.below(3))
   for _ in 0..rng.between(2, 5) {
     (x, y) = (F64(2 * rng.between(1, 4)), F64(2 * rng.between(1, 4)))
     (width, depth) = (F64(6 * rng.between(1, 2)), F64(6 * rng.between(1, 2)))
-    shells.push(box((x, x + width), (y, y + depth), (foot, 14.0)))
+    shells.push(box(vec3(x, y, foot), vec3(x + width, y + depth, 14.0)))
   }
 
   (_, report) = analyze_rotated(edit rng, shells, samples.any_magnitude(edit rng, 1e-4, 0.01), 0.8)
@@ -165,10 +153,11 @@ test "under a lid, the plate is trapped, and only a level face is ever blamed" (
   posts = any_posts(edit rng)
 
   // A lid that touched several posts could wholly bury one, and such a mesh is refused.
-  lid = box((5.0, 35.0), (5.0, 35.0), (if posts.size == 1 { 14.0 } else { 15.0 }, 18.0))
+  underside = if posts.size == 1 { 14.0 } else { 15.0 }
+  lid = box(vec3(5.0, 5.0, underside), vec3(35.0, 35.0, 18.0))
   shells = [plate(), lid][..] + posts
   (mesh, report) = analyze_rotated(edit rng, shells, samples.any_magnitude(edit rng, 1e-4, 0.01))
-  expect report.faces[2..4].all(verdict => verdict.class is :trapped(_))
+  expect report.faces[10..12].all(verdict => verdict.class is :trapped(_))
   for verdict in report.faces {
     :trapped(blocker) = verdict.class else continue
     heights = mesh.faces[blocker].map(vertex => mesh.vertices[vertex].z)
@@ -184,5 +173,5 @@ test "a post that flares traps the plate, though it's cut so low that its faces 
   flare = tolerance * samples.any_magnitude(edit rng, 5.0, 20.0)
   shells = [plate(), any_post(edit rng, 4.0, rng.between(20, 40), flare)]
   (_, report) = analyze_rotated(edit rng, shells, tolerance)
-  expect report.faces[2..4].any(verdict => verdict.class is :trapped(_))
+  expect report.faces[10..12].any(verdict => verdict.class is :trapped(_))
 }

@@ -4,6 +4,7 @@ import demold { Mesh, Plan, Vector }
 import random
 import vectors { vec3 }
 import ../demo/shapes
+import ./helpers/assembly { Shell, assembled, box }
 import ./helpers/bossed
 import ./helpers/boxes
 import ./helpers/samples
@@ -226,12 +227,10 @@ test "cutting a part into needles and slivers, and turning it, changes no underc
 test "a ledge stops a side action, once it reaches in by more than 2 tolerances" {
   // One end of a plate has a roof, which makes a slot along x.
   plate = boxes.part([[0, 100, 0, 60, 0, 2], [0, 10, 58, 60, 2, 4], [0, 10, 0, 60, 4, 5]])
-  pin = boxes.part([[50, 51, -1, 0, 1, 3]])
-  first = plate.vertices.size
-  faces = plate.faces + pin.faces.map(([a, b, c]) => [first + a, first + b, first + c])
+  pin = box(vec3(50.0, -1.0, 1.0), vec3(51.0, 0.0, 3.0))
 
   // The pin is sunk into the plate's side, and stands higher than its top.
   (depth, pull) = each((0.015, x), (0.025, -x), (0.5, -x))
-  mesh = Mesh.new(plate.vertices + pin.vertices.map(point => point + y * depth), faces, 0.01)
+  mesh = assembled([Shell.of(plate), pin.moved(y * depth)], 0.01)
   expect freed(demold.plan(mesh, up, 0.0, [x]))[0] == (1180.0, [pull])
 }

@@ -1,8 +1,8 @@
 // Compares the check of shells with a model, on boxes that are sunk into each other. Their corners
 // are whole numbers, so the model can look at the cells on each side of every square of a surface.
 
-import demold { Face, Mesh, Vector }
 import random { Rng }
+import ./helpers/assembly { Shell, unit_cube }
 import ./helpers/cube_solids { Cell }
 import ./helpers/samples
 
@@ -127,34 +127,21 @@ fn expect_same_as_model(seed: u32) {
   blocks = any_blocks(edit rng)
   if blocks.sum(block => block.volume()) <= 0 { return }
 
-  (cube, _) = cube_solids.surface(Set.of([[0, 0, 0]]))
+  cube = unit_cube().mesh()
   turn = samples.any_turn(edit rng)
   is_clockwise = rng.chance(0.5)
-  var vertices = List<Vector>(), faces = List<Face>(), owners = List<Size>()
+  var shells = Shell {}, owners = List<Size>()
   for at, block in blocks {
-    cut = samples.splintered(edit rng, cube, rng.below(2) * 10).mesh
-    (low, high, first) =
-      (cube_solids.point(block.low), cube_solids.point(block.high), vertices.size)
-    vertices += cut.vertices.map(point => low + point * (high - low))
-    for [a, b, c] in cut.faces {
-      is_turned = is_clockwise != (block.sign < 0)
-      faces.push(
-        if is_turned {
-          [first + a, first + c, first + b]
-        } else {
-          [first + a, first + b, first + c]
-        }
-      )
-      owners.push(at)
-    }
+    cut = Shell.of(samples.splintered(edit rng, cube, rng.below(2) * 10).mesh)
+    box = cut.stretched(cube_solids.point(block.low), cube_solids.point(block.high))
+    shells.add(box.flipped_if(is_clockwise != (block.sign < 0)))
+    owners.grow_by(box.faces.size, at)
   }
 
-  if rng.chance(0.75) {
-    vertices = vertices.map(point => turn.rotate(point).to_f32().to_f64())
-  }
+  if rng.chance(0.75) { shells = shells.rotated(turn).rounded() }
 
   tolerance = samples.any_magnitude(edit rng, 2e-5, 0.3)
-  _ = Mesh.new(vertices, faces, tolerance) catch error {
+  _ = shells.mesh(tolerance) catch error {
     :inside_out(face) = error else panic("{error}")
     (block, others) = (blocks[owners[face]], all_but(blocks, owners[face]))
     expect sticks_out(block, others) or not belongs(block, others)
