@@ -3,15 +3,13 @@
 import demold { Face, Mesh, Vector }
 import vectors { vec3 }
 import ../demo/shapes
+import ./helpers/failures { TooSlow, WrongAnswer }
 
 const sideways: Vector = vec3(1.0, 0.0, 0.0)
 
-data WrongAnswer { part: Text }
-data TooSlow { part: Text }
-
 fn main() {
   try_part("fans from the center", rod(50_000), vec3(0.0, 0.0, 10.0))
-  try_part("fans from the rim", rod_with_fans_from(0, 50_000), vec3(0.0, 0.0, 10.0))
+  try_part("fans from the rim", rod_with_fans_from_rim(50_000), vec3(0.0, 0.0, 10.0))
 }
 
 // The limit is over ten times what it takes, which leaves room for a slow or busy machine.
@@ -31,13 +29,13 @@ fn rod(sides: Size) -> Mesh {
   shapes.lathed([(0.0, 0.0), (10.0, 0.0), (10.0, 20.0), (0.0, 20.0)], sides)
 }
 
-// Its vertices are the bottom's center, the two rims and the top's center.
-fn rod_with_fans_from(corner: Size, sides: Size) -> Mesh {
+// Each end is a fan from its rim's first corner. The vertices are the bottom's center, the two rims
+// and the top's center.
+fn rod_with_fans_from_rim(sides: Size) -> Mesh {
   plain = rod(sides)
   var faces = plain.faces.filter(face => not face.has(0) and not face.has(2 * sides + 1))
   for step in 2..sides {
-    [hub, from, to] = [1 + corner, 1 + (corner + step - 1) % sides, 1 + (corner + step) % sides]
-    faces += [[hub, to, from], [hub + sides, from + sides, to + sides]]
+    faces += [[1, step + 1, step], [sides + 1, sides + step, sides + step + 1]]
   }
 
   Mesh.new(plain.vertices, faces)

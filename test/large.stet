@@ -4,8 +4,8 @@ import demold { Face, Mesh, Vector }
 import math { tau }
 import vectors { vec3 }
 import ../demo/shapes
-
-data WrongAnswer { part: Text }
+import ../tests/helpers/assembly { Shell, joined }
+import ./helpers/failures { WrongAnswer }
 
 fn main() {
   circle = List.filled_by(500, step => {
@@ -81,10 +81,9 @@ fn try_wall(part: Str, bumps: [(Int, Int)], should_pass: Bool) {
 fn try_hollow(circle: [(F64, F64)]) {
   ring = shapes.lathed(circle, 500)
   core = shapes.lathed(circle.map(((radius, z)) => (3.0 + 0.9 * radius, 0.9 * z)), 500)
-  first = ring.vertices.size
-  faces = ring.faces + core.faces.map(([a, b, c]) => [first + a, first + c, first + b])
+  hollow = joined([Shell.of(ring), Shell.of(core).flipped()])
 
   start = Clock.monotonic()
-  _ = Mesh.new(ring.vertices + core.vertices, faces)
-  Console.print("a hollow ring: {faces.size} faces, prepared in {Clock.monotonic() - start}")
+  _ = hollow.mesh()
+  Console.print("a hollow ring: {hollow.faces.size} faces, prepared in {Clock.monotonic() - start}")
 }

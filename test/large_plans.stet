@@ -1,14 +1,14 @@
 // Plans side actions for large meshes, and prints how long that takes beside two directions.
 
-import demold { Face, Mesh, Vector }
+import demold { Mesh, Vector }
 import math { tau }
 import vectors { vec3 }
 import ../demo/shapes
+import ../tests/helpers/assembly { Shell, assembled }
+import ./helpers/failures { WrongAnswer }
 
 const main_direction: Vector = vec3(1.0, 0.0, 0.0)
 const side: Vector = vec3(0.0, 0.0, 1.0)
-
-data WrongAnswer { part: Text }
 
 fn main() {
   circle = List.filled_by(500, step => {
@@ -24,15 +24,12 @@ fn main() {
 
 // Each washer's hole is an undercut, and a side action slides over the holes above it.
 fn washers(stacks: Size, height: Size) -> Mesh {
-  washer = shapes.lathed([(2.0, 0.0), (2.0, 1.0), (1.0, 1.0), (1.0, 0.0)], 4)
-  var vertices = List<Vector>(), faces = List<Face>()
-  for at in 0..stacks * height {
-    (first, shift) = (vertices.size, vec3(0.0, 5.0 * F64(at / height), 2.0 * F64(at % height)))
-    vertices += washer.vertices.map(point => point + shift)
-    faces += washer.faces.map(([a, b, c]) => [first + a, first + b, first + c])
-  }
+  washer = Shell.of(shapes.lathed([(2.0, 0.0), (2.0, 1.0), (1.0, 1.0), (1.0, 0.0)], 4))
+  shells = List.filled_by(stacks * height, at => {
+    washer.moved(vec3(0.0, 5.0 * F64(at / height), 2.0 * F64(at % height)))
+  })
 
-  Mesh.new(vertices, faces, 1e-3)
+  assembled(shells, 1e-3)
 }
 
 fn try_part(part: Str, mesh: Mesh, undercuts: Size, pulls: [Vector]) {
