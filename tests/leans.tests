@@ -7,6 +7,7 @@ import ./helpers/assembly { Shell, assembled, box }
 import ./helpers/bossed
 import ./helpers/boxes
 import ./helpers/cube_solids
+import ./helpers/reading { halves_of }
 import ./helpers/samples
 import ./models/upright
 
@@ -29,8 +30,6 @@ fn cube(lean: F64, tolerance: F64? = none) -> Mesh {
   faces += [[1, 2, 6], [1, 6, 5], [2, 3, 7], [2, 7, 6], [3, 0, 4], [3, 4, 7], [8, 1, 5], [8, 2, 1]]
   Mesh.new(vertices, faces, tolerance)
 }
-
-fn halves_of(report: Report) -> List<Half> { report.faces.map(verdict => verdict.half) }
 
 test "a side that leans by a hair stays in one half, though the plane would split it" {
   (mesh, direction) = each((cube(0.0), vec3(0.0, -0.000003, 1.0)), (cube(0.015, 0.01), up))

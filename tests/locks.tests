@@ -6,12 +6,11 @@ import vectors { vec2, vec3 }
 import ../demo/shapes
 import ./helpers/assembly { Shell, assembled, joined, unit_cube }
 import ./helpers/bossed { Boss }
+import ./helpers/reading { halves_of }
 import ./helpers/samples
 import ./models/upright
 
 const up: Vector = vec3(0.0, 0.0, 1.0)
-
-fn halves_of(report: Report) -> List<Half> { report.faces.map(verdict => verdict.half) }
 
 fn trapped_faces(report: Report) -> List<Size> {
   report.problem_faces().filter(face => report.faces[face].class is :trapped(_))

@@ -3,6 +3,7 @@ import random
 import vectors { vec3 }
 import ../demo/shapes
 import ./helpers/cube_solids
+import ./helpers/reading { steps }
 import ./helpers/samples
 
 const up: Vector = vec3(0.0, 0.0, 1.0)
@@ -68,10 +69,6 @@ test "a sliver adds no loop to a cup's parting line, whichever way it faces" (se
   expect loops.size == 1
   expect loops[0].filter(vertex => vertex != stitched.vertices.size - 1).sorted()
     == [6, 7, 8, 9, 10]
-}
-
-fn steps(vertices: [Int]) -> List<(Int, Int)> {
-  List.filled_by(vertices.size, at => (vertices[at], vertices[(at + 1) % vertices.size]))
 }
 
 // Returns the faces that run along each edge, in the order that they were given.

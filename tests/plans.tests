@@ -4,6 +4,7 @@ import demold { Mesh, Piece, Plan, Vector }
 import random { Rng }
 import vectors { vec3 }
 import ./helpers/cube_solids
+import ./helpers/reading { faces_where, steps }
 import ./helpers/samples
 
 data Job {
@@ -50,10 +51,6 @@ fn Job.with_any_point(self, seed: u32) -> Job {
   }
 }
 
-fn faces_where(mesh: Mesh, holds: fn(Size) -> Bool) -> List<Size> {
-  List.filled_by(mesh.faces.size, face => Size(face)).filter(holds)
-}
-
 fn expect_area(area: F64, mesh: Mesh, faces: [Size]) {
   expected = faces.sum(face => {
     [a, b, c] = mesh.faces[face]
@@ -61,10 +58,6 @@ fn expect_area(area: F64, mesh: Mesh, faces: [Size]) {
   })
 
   expect area.is_near(expected, 1e-6 * expected + mesh.tolerance * mesh.tolerance)
-}
-
-fn steps(vertices: [Int]) -> List<(Int, Int)> {
-  List.filled_by(vertices.size, at => (vertices[at], vertices[(at + 1) % vertices.size]))
 }
 
 test "each trapped face is in one undercut, and is taken by its pulls if it has any" (seed: u32) {

@@ -3,6 +3,7 @@
 import demold { Half, Mesh, Report, Vector }
 import vectors { vec3 }
 import ./helpers/boxes
+import ./helpers/reading { faces_where }
 
 const up: Vector = vec3(0.0, 0.0, 1.0)
 const x: Vector = vec3(1.0, 0.0, 0.0)
@@ -24,10 +25,7 @@ fn middle_of(mesh: Mesh, face: Size) -> Vector {
 
 // Returns the halves of the faces whose middles pass a test.
 fn halves_where(mesh: Mesh, report: Report, holds: fn(Vector) -> Bool) -> List<Half> {
-  List
-    .filled_by(mesh.faces.size, face => Size(face))
-    .filter(face => holds(middle_of(mesh, face)))
-    .map(face => report.faces[face].half)
+  faces_where(mesh, face => holds(middle_of(mesh, face))).map(face => report.faces[face].half)
 }
 
 // Returns each parting loop as the positions of its vertices along an axis.

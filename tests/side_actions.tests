@@ -7,6 +7,7 @@ import ../demo/shapes
 import ./helpers/assembly { Shell, assembled, box }
 import ./helpers/bossed
 import ./helpers/boxes
+import ./helpers/reading { faces_where }
 import ./helpers/samples
 
 const up: Vector = vec3(0.0, 0.0, 1.0)
@@ -21,12 +22,6 @@ fn freed(plan: Plan) -> Freed {
 
 fn actions(plan: Plan) -> List<(Vector, F64)> {
   plan.side_actions.map(action => (action.pull, action.area))
-}
-
-fn faces_where(mesh: Mesh, holds: fn(Vector) -> Bool) -> List<Size> {
-  List
-    .filled_by(mesh.faces.size, face => Size(face))
-    .filter(face => { mesh.faces[face].all(vertex => holds(mesh.vertices[vertex])) })
 }
 
 test "a port in a tray's side is freed by one side action, which takes just its faces" {
@@ -82,7 +77,7 @@ test "a spool's waist is shared by a direction and its reverse" {
   [one, other] = plan.side_actions else panic("there are two side actions")
   expect one.pull == x and other.pull == -x and one.area + other.area == 4608.0
   for (action, side) in [(one, 28.0), (other, 12.0)] {
-    core = faces_where(mesh, point => point.x == side)
+    core = faces_where(mesh, face => mesh.faces[face].all(at => mesh.vertices[at].x == side))
     expect core.size == 2 and core.all(face => action.faces.has(face))
   }
 }
