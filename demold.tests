@@ -128,6 +128,16 @@ test "a direction or a draft that means nothing is refused" {
   expect analyze(cup, up, each(-0.1, 90.1, F64.nan())) fails :bad_draft(_)
 }
 
+fn refusal(direction: Vector, min_draft: F64) -> Text {
+  _ = analyze(shapes.cup(2.0, 4), direction, min_draft) catch error { return "{error}" }
+  "it's accepted"
+}
+
+test "the refusal says which, in words" {
+  expect refusal(Vector.zero(), 0.0) == "(0, 0, 0) isn't a direction"
+  expect refusal(up, 91.0) == "the minimum draft has to be from 0 to 90 degrees, and not 91"
+}
+
 test "directions are ranked by trapped area, and a tie keeps its order" {
   tilted = vec3(1.0, 0.0, 0.5)
   ranked = rank(shapes.cup(2.0, 8), [sideways, -up, tilted, up], 1.0)

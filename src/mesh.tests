@@ -59,6 +59,20 @@ test "an empty mesh or a sheet isn't a solid" {
   expect Mesh(points, [[1, 1, 1]]) fails :no_volume
 }
 
+fn refusal(vertices: [Vector], faces: [Face]) -> Text {
+  _ = Mesh(vertices, faces) catch error { return "{error}" }
+  "it's accepted"
+}
+
+test "a refusal says in words what's wrong, and where" {
+  expect refusal(points, tetrahedron[..3]) == "the mesh is open between vertices 0 and 2"
+  expect refusal(points, [[0, 2, 1], [0, 1, 3], [1, 3, 2], [2, 0, 3]])
+    == "the faces between vertices 1 and 2 disagree about which side is outside"
+  expect refusal(points, tetrahedron[..3] + [[2, 0, 4]])
+    == "face 3 names a vertex that doesn't exist"
+  expect refusal([], []) == "the mesh encloses no volume"
+}
+
 test "separate triangles are joined at equal corners" {
   var loose = tetrahedron.map(face => corners_of(face, points))
   loose[1][0].x = -0.0

@@ -3,7 +3,8 @@
 import demold { Face, Half, Mesh, Report, Vector }
 import random { Rng }
 import vectors { vec3 }
-import ./helpers/assembly { Shell, assembled, box }
+import ../demo/shapes
+import ./helpers/assembly { Shell, assembled, box, lying_prism }
 import ./helpers/bossed
 import ./helpers/boxes
 import ./helpers/cube_solids
@@ -53,6 +54,40 @@ test "it fails if a boss keeps the wall out of the half that the slope behind it
   expect report.problem_faces() == [4] and report.faces[4].half == report.faces[12].half
   expect report.faces[4].class is :trapped(blocker)
     and mesh.faces[blocker].all(vertex => mesh.vertices[vertex].z == 2.0)
+}
+
+// The groove's lower side is faces 8 and 9, and its upper side is faces 10 and 11.
+fn grooved_block(depth: F64) -> Mesh {
+  outline = [(0.0, 0.0), (20.0, 0.0), (20.0 - depth, 10.0), (20.0, 20.0), (0.0, 20.0)]
+  lying_prism(outline, 20.0).mesh(0.01)
+}
+
+test "a groove that's shallower than the tolerance passes, and stays in one half" {
+  report = demold.analyze(grooved_block(0.005), up, 0.0)
+  expect report.passes() and report.parting_loops().size == 1
+  expect halves_of(report)[8..12].all(half => half == report.faces[8].half)
+}
+
+test "in one that's a little deeper, each side traps the other" {
+  report = demold.analyze(grooved_block(0.015), up, 0.0)
+  expect report.problem_faces() == [8, 9, 10, 11] and report.trapped_area.is_near(400.0, 0.001)
+  expect report.faces[8..10].all(verdict => verdict.class is :trapped(10 | 11))
+  expect report.faces[10..12].all(verdict => verdict.class is :trapped(8 | 9))
+}
+
+test "a lock fails a straight bore that's pulled a hair off its axis, but not a solid rod" {
+  (nearer, farther) = (vec3(0.000001, 0.0, 1.0), vec3(0.000003, 0.0, 1.0))
+  tube = shapes.lathed([(10.0, 0.0), (10.0, 20.0), (5.0, 20.0), (5.0, 0.0)], 32)
+  passing = demold.analyze(tube, nearer, 0.0)
+  expect passing.passes() and passing.parting_loops().size == 2
+
+  // The bore is faces 128 to 191.
+  report = demold.analyze(tube, farther, 0.0)
+  expect report.problem_faces().size == 2 and report.trapped_area.is_near(19.6, 0.05)
+  expect report.problem_faces().all(face => 128 <= face < 192)
+
+  rod = shapes.lathed([(0.0, 0.0), (10.0, 0.0), (10.0, 20.0), (0.0, 20.0)], 32)
+  expect demold.analyze(rod, nearer, 0.0).passes() and demold.analyze(rod, farther, 0.0).passes()
 }
 
 // Judges a block whose corners have been moved, at any angle, and often with a parting point.
@@ -121,6 +156,16 @@ test "a side action takes the rest of a plate, though it's pulled a hair away fr
   plan = demold.plan(boxes.hooked_plate(), up, 0.0, [vec3(1.0, 0.0, each(3e-6, 2e-5))])
   expect plan.passes()
   expect plan.side_actions.map(action => action.faces) == [exact.side_actions[0].faces]
+}
+
+test "that only goes for a pull that's within 0.01 degrees of the plate" {
+  plate = [(0.0, 0.0), (100.0, 0.0), (100.0, 2.0), (4.0, 2.0)]
+  hook = [(2.0, 2.0), (2.0, 4.0), (4.0, 4.5), (4.0, 5.0), (0.0, 5.0)]
+  (rise, taken) = each((0.0001, 6123.69), (0.001, 363.69))
+  plan = demold.plan(lying_prism(plate[..] + hook, 60.0).mesh(), up, 0.0, [vec3(1.0, 0.0, rise)])
+  expect plan.passes()
+  expect plan.undercuts.size == 1 and plan.undercuts[0].area.is_near(363.69, 0.005)
+  expect plan.side_actions.size == 1 and plan.side_actions[0].area.is_near(taken, 0.005)
 }
 
 test "a side action that's pulled a hair off a wall only slides over its own faces" (seed: u32) {

@@ -5,24 +5,10 @@ import random { Rng }
 import vectors { vec3 }
 import extra/space { Quat }
 import ../demo/shapes
-import ./helpers/assembly { Shell, assembled, box }
+import ./helpers/assembly { Shell, assembled, box, prism }
 import ./helpers/samples
 
 const up: Vector = vec3(0.0, 0.0, 1.0)
-
-// Each corner of the outline is at two heights, and the ends are fans from the first corner.
-fn prism(outline: [(F64, F64)], low: F64, high: F64) -> Shell {
-  count = outline.size
-  var faces = List<Face>()
-  for at in 2..count { faces.push([0, at, at - 1]) }
-  for at in 2..count { faces.push([count, count + at - 1, count + at]) }
-  for at in 0..count {
-    next = (at + 1) % count
-    faces += [[at, next, count + next], [at, count + next, count + at]]
-  }
-
-  Shell { vertices: [low, high].flat_map(z => outline.map(((x, y)) => vec3(x, y, z))), faces }
-}
 
 // Its top is faces 10 and 11.
 fn plate() -> Shell { box(vec3(0.0, 0.0, 0.0), vec3(40.0, 40.0, 4.0)) }
@@ -46,6 +32,23 @@ test "a lid on the post does, and the post isn't blamed" {
   mesh = assembled([plate(), post(3, 4.0), box(vec3(0.0, 0.0, 14.0), vec3(40.0, 40.0, 18.0))])
   report = demold.analyze(mesh, up, 0.0)
   expect report.faces[each(10, 11)].class is :trapped(28 | 29)
+}
+
+test "a stack of two boxes passes, but a third one's buried bottom traps the first one's top" {
+  stack = [
+    box(vec3(0.0, 0.0, 0.0), vec3(30.0, 30.0, 10.0)),
+    box(vec3(5.0, 5.0, 10.0), vec3(25.0, 25.0, 20.0)),
+    box(vec3(10.0, 10.0, 20.0), vec3(20.0, 20.0, 30.0)),
+  ]
+  expect demold.analyze(assembled(stack[..2]), up, 0.0).passes()
+
+  (x, y) = (vec3(1.0, 0.0, 0.0), vec3(0.0, 1.0, 0.0))
+  plan = demold.plan(assembled(stack), up, 0.0, [x, y])
+  expect not plan.report.passes() and plan.report.trapped_area == 1000.0
+  expect plan.report.problem_faces() == [10, 11, 32, 33]
+  expect plan.passes()
+  expect plan.undercuts.map(undercut => (undercut.area, undercut.pulls))
+    == [(900.0, [x, -x]), (100.0, [x])]
 }
 
 // Two bars that cross in a plus, or touch in a T.

@@ -148,6 +148,14 @@ test "a wall that has the minimum draft in only one half goes there, whatever th
   expect report.passes()
 }
 
+test "under a minimum of 0.001 degrees, the plane can put that wall where it has no draft" {
+  (min_draft, half, short) = each((0.001, Half.forward, 0.0), (0.0005, Half.backward, 8.0))
+  report = demold.analyze(plate(), up, min_draft, up * 5.0)
+  expect halves_where(plate(), report, at => 0.01 < at.z < 0.09) == List.filled(8, half)
+  expect report.passes() == (short == 0.0) and report.trapped_area == 0.0
+  expect report.short_of_draft_area.is_near(short, 0.005)
+}
+
 test "a point that isn't finite is refused, even with no directions to rank" {
   bad = each(F64.infinity(), -F64.infinity(), F64.nan())
   point = each(vec3(bad, 0.0, 0.0), vec3(0.0, bad, 0.0), vec3(0.0, 0.0, bad))

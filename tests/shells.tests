@@ -6,7 +6,7 @@ import random { Rng }
 import vectors { vec3 }
 import extra/space { Quat }
 import ../demo/shapes
-import ./helpers/assembly { Shell, box, unit_cube }
+import ./helpers/assembly { Shell, assembled, box, unit_cube }
 import ./helpers/cube_solids
 import ./helpers/samples
 
@@ -89,6 +89,20 @@ test "a box that's sealed in another has to be wound as a hollow" {
 
   hollow = shells.outward.mesh()
   expect demold.analyze(hollow, vec3(0.0, 0.0, 1.0), 0.0).trapped_area == 600.0
+}
+
+fn cube(low: F64, high: F64) -> Shell { box(vec3(low, low, low), vec3(high, high, high)) }
+
+test "a hollow that's flush with the outside counts as sealed" {
+  cup = assembled([cube(0.0, 20.0), box(vec3(5.0, 5.0, 5.0), vec3(15.0, 15.0, 20.0)).flipped()])
+  plan = demold.plan(cup, vec3(0.0, 0.0, 1.0), 0.0, [vec3(1.0, 0.0, 0.0), vec3(0.0, 1.0, 0.0)])
+  expect not plan.report.passes() and plan.report.trapped_area == 800.0
+  expect plan.undercuts.map(undercut => (undercut.area, undercut.pulls)) == [(800.0, [])]
+}
+
+test "a hollow that's wholly inside another is refused" {
+  shells = [cube(0.0, 20.0), cube(2.0, 18.0).flipped(), cube(5.0, 15.0).flipped()]
+  expect assembled(shells) fails :inside_out(24..=35)
 }
 
 test "a bar is judged by a gap that's any wider than the tolerance, even if it's flush" (

@@ -2,7 +2,7 @@
 // .tests file.
 
 import demold { Face, Mesh, Vector }
-import vectors { vec3 }
+import vectors { Vec2, vec2, vec3 }
 import extra/space { Quat }
 
 // A surface that hasn't been checked, so it may be wound either way.
@@ -26,6 +26,48 @@ pub fn box(low: Vector, high: Vector) -> Shell { unit_cube().stretched(low, high
 // Stretches a unit cube, however it's been cut, into a box.
 pub fn Shell.stretched(self, low: Vector, high: Vector) -> Shell {
   @map(point => low + point * (high - low))
+}
+
+// Raises an outline in x and y, which runs counterclockwise, from one height to another. The ends'
+// faces come first, and then two for each side.
+pub fn prism(outline: [(F64, F64)], low: F64, high: F64) -> Shell {
+  count = outline.size
+  end = triangulated(outline.map(((x, y)) => vec2(x, y)))
+  var faces =
+    end.map(([a, b, c]) => [a, c, b]) + end.map(([a, b, c]) => [count + a, count + b, count + c])
+  for at in 0..count {
+    next = (at + 1) % count
+    faces += [[at, next, count + next], [at, count + next, count + at]]
+  }
+
+  Shell { vertices: [low, high].flat_map(z => outline.map(((x, y)) => vec3(x, y, z))), faces }
+}
+
+// The same for an outline in x and z, which runs from y = 0 to some length.
+pub fn lying_prism(outline: [(F64, F64)], length: F64) -> Shell {
+  prism(outline, 0.0, length).map(point => vec3(point.x, point.z, point.y)).flipped()
+}
+
+// Cuts off one corner at a time. A convex outline becomes a fan from its first corner.
+fn triangulated(outline: [Vec2<F64>]) -> List<Face> {
+  var left = List.filled_by(outline.size, corner => Int(corner)), faces = List<Face>()
+  while left.size >= 3 {
+    ears = List.filled_by(left.size - 2, at => [left[at], left[at + 1], left[at + 2]])
+    at = ears.find_where(ear => is_ear(ear, outline)) else panic("an outline has an ear")
+    faces.push(ears[at])
+    _ = left.remove(at + 1)
+  }
+
+  faces
+}
+
+// Whether three corners turn left, and no other is in their triangle or on its edge.
+fn is_ear(ear: Face, outline: [Vec2<F64>]) -> Bool {
+  [a, b, c] = [outline[ear[0]], outline[ear[1]], outline[ear[2]]]
+  (b - a).cross(c - a) > 0.0 and outline.all(point => {
+    [a, b, c].has(point)
+      or [(a, b), (b, c), (c, a)].any(((from, to)) => (to - from).cross(point - from) < 0.0)
+  })
 }
 
 pub fn Shell.map(self, place: fn(Vector) -> Vector) -> Shell {
