@@ -6,6 +6,7 @@ import ./src/axis
 import ./src/blocking
 import ./src/drafts
 import ./src/halves
+import ./src/kinds
 import ./src/locks
 import ./src/mesh as meshes
 import ./src/parting
@@ -104,7 +105,7 @@ pub proof fn the_halves_never_lock_on_a_slope(
       every other_face, other in report.faces {
         if is_free_and_steep(mesh, face, one, line)
             and is_free_and_steep(mesh, other_face, other, line)
-            and not halves.is_wall(mesh, other_face, line) {
+            and not kinds.is_wall_face(mesh, other_face, line) {
           other.half == one.half
             or not locks.is_seen_to_slide_over(
               mesh,
@@ -130,7 +131,7 @@ pub proof fn the_halves_never_lock_on_a_slope(
     prove every face, verdict in judged {
       if is_free_and_steep(mesh, face, verdict, line) {
         slopes.slides_over_none(mesh, face, verdict.half, line)
-          and (halves.is_wall(mesh, face, line)
+          and (kinds.is_wall_face(mesh, face, line)
             or slopes.is_free_slope(mesh, face, verdict.half, line))
       }
     }
@@ -182,7 +183,7 @@ pub proof fn a_slope_goes_to_the_half_that_it_looks_toward(
   claim if demold.analyze(mesh, direction, min_draft, point) returns report {
     axis.of(direction) is some(line) and every face, verdict in report.faces {
       shape = meshes.shape_of(mesh, face)
-      if verdict.class is not :sliver and not Shadow(shape, line, mesh.tolerance).is_wall {
+      if verdict.class is not :sliver and not kinds.is_wall(shape, line, mesh.tolerance) {
         follows_line(verdict.half, direction) == (shape.normal.dot(line) > 0.0)
       }
     }
@@ -198,7 +199,7 @@ pub proof fn a_slope_goes_to_the_half_that_it_looks_toward(
 
     prove every face, verdict in judged {
       verdict.class is :sliver
-        or halves.is_wall(mesh, face, line)
+        or kinds.is_wall_face(mesh, face, line)
         or (verdict.half is :forward) == (meshes.shape_of(mesh, face).normal.dot(line) > 0.0)
     }
   }
@@ -214,7 +215,7 @@ pub proof fn a_trapped_wall_is_blocked_both_ways_or_would_lock(
   claim if demold.analyze(mesh, direction, min_draft, point) returns report {
     axis.of(direction) is some(line) and every face, verdict in report.faces {
       if verdict.class is :trapped(_)
-          and Shadow(meshes.shape_of(mesh, face), line, mesh.tolerance).is_wall {
+          and kinds.is_wall(meshes.shape_of(mesh, face), line, mesh.tolerance) {
         is_brought(mesh, report.faces, face, direction, line)
           or blocking.is_blocked_both_ways(mesh, face, line)
       }
@@ -237,7 +238,7 @@ pub proof fn a_wall_is_only_short_of_draft_if_the_other_half_is_no_better(
     axis.of(direction) is some(line) and every face, verdict in report.faces {
       shape = meshes.shape_of(mesh, face)
       other_way = pull_of(verdict.half.opposite(), direction, line)
-      if verdict.class is :short_of_draft and Shadow(shape, line, mesh.tolerance).is_wall {
+      if verdict.class is :short_of_draft and kinds.is_wall(shape, line, mesh.tolerance) {
         not drafts.is_enough(drafts.of(shape.normal, other_way), min_draft)
           or is_brought(mesh, report.faces, face, direction, line)
           or blocking.is_obstructed(mesh, face, other_way)
@@ -280,7 +281,8 @@ pub proof fn a_point_could_only_trap_a_face_by_a_lock(
     if demold.analyze(mesh, direction, min_draft, other_point) returns other {
       axis.of(direction) is some(line) and every face, verdict in one.faces {
         if verdict.class is :trapped(_) and other.faces[face].class is not :trapped(_) {
-          halves.is_wall(mesh, face, line) and is_brought(mesh, one.faces, face, direction, line)
+          kinds.is_wall_face(mesh, face, line)
+            and is_brought(mesh, one.faces, face, direction, line)
         }
       }
     }
@@ -378,8 +380,8 @@ pub proof fn a_side_action_only_slides_over_its_own_faces(
           and every other, ahead in plan.faces {
             ahead.piece == placement.piece
               or ahead.class is :sliver
-              or not (reach.is_upright_face(mesh, face, line)
-                and reach.is_upright_face(mesh, other, line))
+              or not (kinds.is_sheer_face(mesh, face, line)
+                and kinds.is_sheer_face(mesh, other, line))
               or not locks.is_seen_to_slide_over(
                 mesh,
                 face,
@@ -486,7 +488,7 @@ proof fn a_face_suits_its_half_or_is_brought(
         or (halves.suits(along_line(verdict.half, direction), mesh, face, line, min_draft, point)
           and not (verdict.class is :trapped(_)
             and halves.is_free_wall(mesh, face, along_line(verdict.half, direction), line)))
-        or (halves.is_wall(mesh, face, line)
+        or (kinds.is_wall_face(mesh, face, line)
           and is_brought(mesh, report.faces, face, direction, line))
     }
   }
@@ -531,7 +533,7 @@ proof fn a_face_suits_its_half_or_is_brought(
     prove every face, verdict in judged {
       verdict.class is :sliver
         or verdicts.is_placed_for_itself(mesh, face, verdict, line, min_draft, point)
-        or (halves.is_wall(mesh, face, line)
+        or (kinds.is_wall_face(mesh, face, line)
           and is_brought(mesh, report.faces, face, direction, line))
     }
   }
@@ -573,7 +575,7 @@ spec fn is_brought(
 
 spec fn is_free_and_steep(mesh: Mesh, face: Int, verdict: Verdict, line: Vector) -> Bool {
   0 <= face < mesh.faces.size
-    and shadow.is_steep(meshes.shape_of(mesh, face), line)
+    and kinds.is_steep(meshes.shape_of(mesh, face), line)
     and verdict.class is :releases | :short_of_draft
 }
 
@@ -584,6 +586,6 @@ spec fn pull_of(half: Half, direction: Vector, line: Vector) -> Vector {
 // Whether a face looks toward a pull or is a wall along it, and has nothing in its way.
 spec fn is_drawn_clear(mesh: Mesh, face: Int, pull: Vector, line: Vector) -> Bool {
   blocking.is_clear(mesh, face, pull)
-    and (halves.is_wall(mesh, face, line)
+    and (kinds.is_wall_face(mesh, face, line)
       or (0 <= face < mesh.faces.size and meshes.shape_of(mesh, face).normal.dot(pull) > 0.0))
 }

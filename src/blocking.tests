@@ -1,6 +1,6 @@
 import random
 import vectors { vec3 }
-import ./shadow { Shadow }
+import ./kinds
 import ../demo/shapes
 import ../tests/helpers/samples
 
@@ -22,7 +22,7 @@ test "the same goes for walls, needles and slivers, at any place, size and toler
   for face, shape in solid.triangles {
     if solid.hosts[face] is not none { continue }
     for pull in [direction, -direction] {
-      if shape.normal.dot(pull) <= 0.0 and not Shadow(shape, pull, solid.tolerance).is_wall {
+      if shape.normal.dot(pull) <= 0.0 and not kinds.is_wall(shape, pull, solid.tolerance) {
         continue
       }
 

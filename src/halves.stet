@@ -4,10 +4,10 @@ import graph { UnionFind }
 import parallel
 import ./blocking
 import ./drafts
+import ./kinds
 import ./locks { Reason }
 import ./mesh { Mesh }
 import ./seam
-import ./shadow { Shadow }
 import ./slopes { Slopes }
 import ./triangle { Vector }
 
@@ -62,9 +62,9 @@ pub fn assign(
     wall = solid.host(face)
     (suits(given.half, solid, wall, axis, min_draft, point)
         and given.is_known_free == is_free_wall(solid, wall, given.half, axis))
-      or (is_wall(solid, wall, axis)
+      or (kinds.is_wall_face(solid, wall, axis)
         and slopes.would_lock(solid, wall, given.half.opposite(), axis))
-      or (is_wall(solid, wall, axis) and any leader, other in result {
+      or (kinds.is_wall_face(solid, wall, axis) and any leader, other in result {
         other.is_known_free
           and solid.hosts[leader] is none
           and other.half == given.half
@@ -104,7 +104,7 @@ pub fn assign(
     wall = solid.host(face)
     (suits(choice.half, solid, wall, axis, min_draft, point)
         and choice.is_known_free_in(choice.half) == is_free_wall(solid, wall, choice.half, axis))
-      or (is_wall(solid, wall, axis)
+      or (kinds.is_wall_face(solid, wall, axis)
         and slopes.would_lock(solid, wall, choice.half.opposite(), axis))
   }
 
@@ -131,7 +131,7 @@ pub fn assign(
 
   prove every face in 0..unlocked.size {
     unlocked[face] == choices[face].half
-      or (is_wall(solid, face, axis) and any leader, other in assigned {
+      or (kinds.is_wall_face(solid, face, axis) and any leader, other in assigned {
         other.is_known_free
           and solid.hosts[leader] is none
           and other.half == unlocked[face]
@@ -154,12 +154,12 @@ fn choose(solid: Mesh, face: Size, axis: Vector, min_draft: F64, point: Vector?)
       == is_free_wall(solid, face, half, axis)
   }
 
-  claim if result.reason is not none { is_wall(solid, face, axis) }
+  claim if result.reason is not none { kinds.is_wall_face(solid, face, axis) }
   claim result.reason != :slope
   claim if result.reason == :way_out { result.half is not none }
 
   shape = solid.triangles[face]
-  if not Shadow(shape, axis, solid.tolerance).is_wall {
+  if not kinds.is_wall(shape, axis, solid.tolerance) {
     return Choice { half: forward_if(shape.normal.dot(axis) > 0.0), reason: none }
   }
 
@@ -291,7 +291,7 @@ pub spec fn suits(
   }
 
   shape = solid.triangles[face]
-  if is_wall(solid, face, axis) {
+  if kinds.is_wall_face(solid, face, axis) {
     (own, other) = (half.pull(axis), half.opposite().pull(axis))
     (blocking.is_blocked_both_ways(solid, face, axis)
         and blocking.find_blocker(solid, face, axis) is not none
@@ -324,11 +324,5 @@ pub spec fn could_go_in_either(solid: Mesh, face: Int, axis: Vector, min_draft: 
 }
 
 pub spec fn is_free_wall(solid: Mesh, face: Int, half: Half, axis: Vector) -> Bool {
-  is_wall(solid, face, axis) and blocking.is_free(solid, face, half.pull(axis))
-}
-
-pub spec fn is_wall(solid: Mesh, face: Int, axis: Vector) -> Bool {
-  opaque
-
-  0 <= face < solid.faces.size and Shadow(solid.triangles[face], axis, solid.tolerance).is_wall
+  kinds.is_wall_face(solid, face, axis) and blocking.is_free(solid, face, half.pull(axis))
 }

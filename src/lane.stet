@@ -1,14 +1,16 @@
-// Decides whether one face lies straight ahead of another on the same wall.
+// Decides whether one steep face lies straight ahead of another, on the same side of the part. Each
+// of them may be a wall or a slope.
 
 import ./region { Plane, Region }
 import ./shadow { Shadow }
 import ./sweep
 import ./triangle { Triangle, Vector }
+import ./kinds
 
 // The cosine of 11 degrees, which allows for two steep faces that lean opposite ways.
 const min_slope_alignment = 0.98
 
-// The strip of a wall that the mold slides over as it's pulled off one of that wall's faces.
+// The strip of a side that the mold slides over as it's pulled off one of that side's faces.
 pub type Lane {
   pub readonly region: Region,
   normal: Vector,
@@ -21,7 +23,7 @@ pub type Lane {
 // The pull has a length of 1, and the face is steep.
 pub fn Lane.new(face: Triangle, pull: Vector, tolerance: F64) -> Lane {
   outline = Shadow(face, pull, tolerance)
-  if not outline.is_wall { return Lane.of_slope(face, outline, pull, tolerance) }
+  if not kinds.is_wall_with(face, outline) { return Lane.of_slope(face, outline, pull, tolerance) }
 
   var planes = sweep.beside_wall(face, outline, pull, tolerance, end_clearance: 1.0).planes
 
@@ -51,7 +53,7 @@ fn Lane.of_slope(face: Triangle, outline: Shadow, pull: Vector, tolerance: F64) 
 pub fn Lane.runs_over(self, other: Triangle) -> Bool {
   if other.normal.dot(@normal) <= 0.0 { return false }
   if @region.plainly_misses(other) { return false }
-  if @sides is none and Shadow(other, @pull, @tolerance).is_wall { return @holds_wall(other) }
+  if @sides is none and kinds.is_wall(other, @pull, @tolerance) { return @holds_wall(other) }
 
   other.normal.dot(@normal) >= min_slope_alignment and @meets(other)
 }

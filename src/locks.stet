@@ -1,8 +1,11 @@
 // Keeps the halves from running into each other.
 //
-// As a half is pulled off a wall's face, it slides over the faces that lie straight ahead. If one
-// of those were in the other half, the two would lock. So each wall brings them into its own half,
-// and they bring the faces that are ahead of them.
+// As a half is pulled off a steep face, it slides over the faces that lie straight ahead. If one of
+// those were in the other half, the two would lock. `undo` settles that between walls: each brings
+// them into its own half, and they bring the walls that are ahead of them.
+//
+// The searches for what a face slides over take any steep face. slopes.stet uses them for locks
+// with slopes, and reach.stet for the sheer faces that a side action passes.
 
 part locks_rules
 
@@ -209,7 +212,7 @@ fn bring_followers(
   free
 }
 
-// Takes the walls that a leader's half slides over out of a pool, and returns them. Any stale ones
+// Takes the faces that a leader's half slides over out of a pool, and returns them. Any stale ones
 // that the search meets go with them, which saves it from testing those again.
 pub fn take_followers(
   leader: Size,

@@ -2,7 +2,7 @@
 
 part of locks
 
-// Whether a half slides over another face of the same wall, as it's pulled off this one.
+// Whether a half slides over another face of the same side, as it's pulled off this one.
 pub spec fn slides_over(solid: Mesh, face: Int, other: Int, half: Half, axis: Vector) -> Bool {
   opaque
 

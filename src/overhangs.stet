@@ -8,6 +8,7 @@ import ./mesh { Mesh }
 import ./shadow { Shadow }
 import ./sweep { Sweep }
 import ./triangle { Vector }
+import ./kinds
 
 // Whether a face that's in another's path, and looks back along it, is part of an overhang. The
 // path is that of `face`.
@@ -46,6 +47,6 @@ fn across_if_in_doubt(solid: Mesh, face: Size, path: Sweep) -> Vector? {
   shape = solid.triangles[face]
   outline = Shadow(shape, path.pull, solid.tolerance)
   if solid.hosts[face] is not none { return outline.across }
-  if not outline.is_line or not shadow.is_steep(shape, path.pull) { return none }
+  if not outline.is_line or not kinds.is_steep(shape, path.pull) { return none }
   outline.squared_to(shape, path.pull).across
 }

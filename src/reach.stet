@@ -1,11 +1,11 @@
 // What a side action with one pull can take, and has taken.
 //
-// To take a wall, it has to take all that it would slide over. So a wall is closed to it if any
-// wall ahead is. That's worked out by spreading back from each face as it's closed, which visits a
-// face only once, however many undercuts need it.
+// To take a sheer face, it has to take all that it would slide over. So such a face is closed to it
+// if any that's ahead is. That's worked out by spreading back from each face as it's closed, which
+// visits a face only once, however many undercuts need it.
 //
-// A face that leans by a hair slides, and is slid over, as a wall is. But it can only be taken if
-// it looks toward the pull.
+// A sheer slope slides, and is slid over, as a wall is. But it can only be taken if it looks toward
+// the pull.
 
 part reach_rules
 
@@ -14,9 +14,9 @@ import ./axis
 import ./blocking
 import ./box_tree { Pool }
 import ./halves { Half }
+import ./kinds
 import ./locks
 import ./mesh { Mesh }
-import ./shadow { Shadow }
 import ./triangle { Vector }
 
 // A search of a pool uses one core, so the wanted faces are shared out among this many.
@@ -53,11 +53,11 @@ pub type Standing = closed | open | taken
 pub type Reach {
   pub readonly pull: Pull,
   pub readonly standings: List<Standing>,
-  // The walls that are open, and some that no longer are.
+  // The sheer faces that are open, and some that no longer are.
   pool: Pool,
 }
 
-// The faces that a search found the pull could take, and the walls that those would bring.
+// The faces that a search found the pull could take, and the sheer faces that those would bring.
 data Search { free: List<Size>, brought: List<Size> }
 
 // Only the wanted faces and what they'd bring are looked at, and the rest are closed.
@@ -67,7 +67,7 @@ pub fn Reach.new(solid: Mesh, pull: Pull, wanted: [Size]) -> Reach {
 
   var (standings, met) = explore(solid, pull, wanted)
   blocked = met.filter(face => standings[face] is :closed)
-  var pool = solid.tree.pool_of(face => standings[face] is :open and is_upright(solid, face, pull))
+  var pool = solid.tree.pool_of(face => standings[face] is :open and is_sheer(solid, face, pull))
   proof locks.sliding_is_mutual(solid, pull.half, pull.axis)
   _ = spread(:closed, blocked, edit standings, edit pool, solid, pull)
   Reach { pull, standings, pool }
@@ -106,8 +106,8 @@ pub fn Reach.open_without(self, solid: Mesh, faces: [Size]) -> List<Bool> {
   var standings = copy @standings
   mark(faces, :closed, edit standings)
 
-  // A new pool has no stale walls, and is often empty, which makes the searches quick.
-  var pool = solid.tree.pool_of(face => standings[face] is :open and is_upright(solid, face, @pull))
+  // A new pool has no stale faces, and is often empty, which makes the searches quick.
+  var pool = solid.tree.pool_of(face => standings[face] is :open and is_sheer(solid, face, @pull))
   _ = spread(:closed, faces, edit standings, edit pool, solid, @pull)
   standings.map(standing => standing is :open)
 }
@@ -131,10 +131,10 @@ fn Reach.settle(edit self, solid: Mesh, faces: [Size], standing: Standing) -> Li
 fn explore(solid: Mesh, pull: Pull, wanted: [Size]) -> (List<Standing>, List<Size>) {
   claim are_explored(result.0, result.1, solid, pull)
 
-  var is_unmet = parallel.filled_by(solid.faces.size, face => is_upright(solid, face, pull))
+  var is_unmet = parallel.filled_by(solid.faces.size, face => is_sheer(solid, face, pull))
   for face in wanted {
     invariant every other, flag in is_unmet {
-      flag or wanted.has(other) or not is_judged_upright(solid, other, pull.axis)
+      flag or wanted.has(other) or not is_judged_sheer(solid, other, pull.axis)
     }
 
     is_unmet[face] = false
@@ -147,7 +147,7 @@ fn explore(solid: Mesh, pull: Pull, wanted: [Size]) -> (List<Standing>, List<Siz
   })
 
   prove every face in 0..solid.faces.size {
-    not is_judged_upright(solid, face, pull.axis)
+    not is_judged_sheer(solid, face, pull.axis)
       or wanted.has(face)
       or solid.tree.has_in(unmet, face)
   }
@@ -169,7 +169,7 @@ fn explore(solid: Mesh, pull: Pull, wanted: [Size]) -> (List<Standing>, List<Siz
   (standings, met)
 }
 
-// Follows some faces to the walls of a pool that they'd bring, and stops where the pull is blocked.
+// Follows some faces to those of a pool that they'd bring, and stops where the pull is blocked.
 fn look_ahead(solid: Mesh, pull: Pull, faces: [Size], take unmet: Pool) -> Search {
   claim every face in result.free {
     suits(solid, face, pull) and has_met_all(face, result.brought, old unmet, solid, pull)
@@ -195,7 +195,7 @@ fn look_ahead(solid: Mesh, pull: Pull, faces: [Size], take unmet: Pool) -> Searc
         }
       }
 
-      if is_upright(solid, face, pull) {
+      if is_sheer(solid, face, pull) {
         search.brought += locks.take_followers(
           face,
           pull.half,
@@ -215,8 +215,8 @@ fn look_ahead(solid: Mesh, pull: Pull, faces: [Size], take unmet: Pool) -> Searc
   search
 }
 
-// Passes some faces' standing on to the open walls in line with them, and returns all of those
-// faces. Being taken spreads ahead, and being closed spreads back.
+// Passes some faces' standing on to the open, sheer faces in line with them, and returns all of
+// those faces. Being taken spreads ahead, and being closed spreads back.
 fn spread(
   standing: Standing,
   take faces: List<Size>,
@@ -225,26 +225,26 @@ fn spread(
   solid: Mesh,
   pull: Pull,
 ) -> List<Size> {
-  proved require standing is not :open, has_open_walls(pool, standings, solid, pull)
+  proved require standing is not :open, has_open_sheer_faces(pool, standings, solid, pull)
   proved require every face in faces { standings.get(face) == standing }
 
   spec way = if standing is :taken { pull.half } else { pull.half.opposite() }
-  claim has_open_walls(pool, standings, solid, pull)
+  claim has_open_sheer_faces(pool, standings, solid, pull)
   claim has_spread(standing, old faces, result, old standings, standings)
   claim every leader in result { has_settled_all(leader, way, standings, solid, pull) }
 
   half = if standing is :taken { pull.half } else { pull.half.opposite() }
 
-  // Going in order empties a wide wall's pool soonest, which spares the later searches.
+  // Going in order empties a wide side's pool soonest, which spares the later searches.
   var done = 0
   while faces.get(done) is some(leader) {
-    invariant 0 <= done <= faces.size and has_open_walls(pool, standings, solid, pull)
+    invariant 0 <= done <= faces.size and has_open_sheer_faces(pool, standings, solid, pull)
 
     // The list is both the answer so far and the queue of leaders.
     invariant has_spread(standing, old faces, faces, old standings, standings)
     invariant every at in 0..done { has_settled_all(faces[at], half, standings, solid, pull) }
 
-    if is_upright(solid, leader, pull) {
+    if is_sheer(solid, leader, pull) {
       found = locks.take_followers(
         leader,
         half,
@@ -277,13 +277,13 @@ fn can_take(solid: Mesh, face: Size, pull: Pull) -> Bool {
 
   solid.hosts[face] is none
     and (solid.triangles[face].normal.dot(pull.vector()) > 0.0
-      or Shadow(solid.triangles[face], pull.axis, solid.tolerance).is_wall)
+      or kinds.is_wall(solid.triangles[face], pull.axis, solid.tolerance))
     and blocking.find_blocker(solid, face, pull.vector()) is none
 }
 
 // As with the halves, slivers take no part in sliding.
-fn is_upright(solid: Mesh, face: Size, pull: Pull) -> Bool {
-  claim result == is_judged_upright(solid, face, pull.axis)
+fn is_sheer(solid: Mesh, face: Size, pull: Pull) -> Bool {
+  claim result == is_judged_sheer(solid, face, pull.axis)
 
-  solid.hosts[face] is none and shadow.is_upright(solid.triangles[face], pull.axis, solid.tolerance)
+  solid.hosts[face] is none and kinds.is_sheer(solid.triangles[face], pull.axis, solid.tolerance)
 }

@@ -7,31 +7,29 @@ pub spec fn suits(solid: Mesh, face: Int, pull: Pull) -> Bool {
   0 <= face < solid.faces.size
     and solid.hosts[face] is none
     and (solid.triangles[face].normal.dot(pull.vector()) > 0.0
-      or halves.is_wall(solid, face, pull.axis))
+      or kinds.is_wall_face(solid, face, pull.axis))
     and blocking.is_free(solid, face, pull.vector())
 }
 
-// Whether something that moves one way along a pull's axis slides from one wall over another.
+// Whether something that moves one way along a pull's axis slides from one sheer face over
+// another.
 pub spec fn slides_over(solid: Mesh, face: Int, other: Int, half: Half, pull: Pull) -> Bool {
-  is_judged_upright(solid, face, pull.axis)
-    and is_judged_upright(solid, other, pull.axis)
+  is_judged_sheer(solid, face, pull.axis)
+    and is_judged_sheer(solid, other, pull.axis)
     and locks.is_seen_to_slide_over(solid, face, other, half, pull.axis)
 }
 
-pub spec fn is_judged_upright(solid: Mesh, face: Int, line: Vector) -> Bool {
-  0 <= face < solid.faces.size and solid.hosts[face] is none and is_upright_face(solid, face, line)
+// Whether a face is sheer, and isn't a sliver.
+pub spec fn is_judged_sheer(solid: Mesh, face: Int, line: Vector) -> Bool {
+  0 <= face < solid.faces.size
+    and solid.hosts[face] is none
+    and kinds.is_sheer_face(solid, face, line)
 }
 
-pub spec fn is_upright_face(solid: Mesh, face: Int, line: Vector) -> Bool {
-  opaque
-
-  0 <= face < solid.faces.size and shadow.is_upright(solid.triangles[face], line, solid.tolerance)
-}
-
-// Whether each face that isn't closed suits the pull. Also, no wall that's ahead of an open one is
-// closed, and all that are ahead of a taken one are taken.
+// Whether each face that isn't closed suits the pull. Also, no sheer face that's ahead of an open
+// one is closed, and all that are ahead of a taken one are taken.
 pub spec fn Reach.is_sound(self, solid: Mesh) -> Bool {
-  has_open_walls(@pool, @standings, solid, @pull) and every face, standing in @standings {
+  has_open_sheer_faces(@pool, @standings, solid, @pull) and every face, standing in @standings {
     standing is :closed
       or (suits(solid, face, @pull) and every other, ahead in @standings {
         if slides_over(solid, face, other, @pull.half, @pull) {
@@ -41,9 +39,9 @@ pub spec fn Reach.is_sound(self, solid: Mesh) -> Bool {
   }
 }
 
-spec fn has_open_walls(pool: Pool, standings: [Standing], solid: Mesh, pull: Pull) -> Bool {
+spec fn has_open_sheer_faces(pool: Pool, standings: [Standing], solid: Mesh, pull: Pull) -> Bool {
   standings.size == solid.faces.size and every face, standing in standings {
-    if standing is :open and is_judged_upright(solid, face, pull.axis) {
+    if standing is :open and is_judged_sheer(solid, face, pull.axis) {
       solid.tree.has_in(pool, face)
     }
   }

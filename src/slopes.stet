@@ -7,9 +7,9 @@ import parallel
 import ./blocking
 import ./box_tree { Pool }
 import ./halves { Half }
+import ./kinds
 import ./locks
 import ./mesh { Mesh }
-import ./shadow { Shadow }
 import ./triangle { Vector }
 
 // The steep slopes of each half.
@@ -40,7 +40,7 @@ pub fn Slopes.find_lock(self, solid: Mesh, face: Size, half: Half, axis: Vector)
   }
 
   others = if half is :forward { @backward } else { @forward }
-  if others.is_empty() or not shadow.is_steep(solid.triangles[face], axis) { return none }
+  if others.is_empty() or not kinds.is_steep(solid.triangles[face], axis) { return none }
 
   locks.find_follower(face, half, others, solid, axis, other => {
     other != face and blocking.find_blocker(solid, other, half.opposite().pull(axis)) is none
@@ -52,8 +52,8 @@ fn half_of(solid: Mesh, face: Size, axis: Vector) -> Half? {
   require face < solid.faces.size
 
   shape = solid.triangles[face]
-  if solid.hosts[face] is not none or not shadow.is_steep(shape, axis) { return none }
-  if Shadow(shape, axis, solid.tolerance).is_wall { return none }
+  if solid.hosts[face] is not none or not kinds.is_steep(shape, axis) { return none }
+  if kinds.is_wall(shape, axis, solid.tolerance) { return none }
   if shape.normal.dot(axis) > 0.0 { :forward } else { :backward }
 }
 
@@ -87,7 +87,7 @@ pub spec fn slides_over_none(solid: Mesh, face: Int, half: Half, axis: Vector) -
   opaque
 
   0 <= face < solid.faces.size
-    and if shadow.is_steep(solid.triangles[face], axis) {
+    and if kinds.is_steep(solid.triangles[face], axis) {
       every slope in 0..solid.faces.size {
         slope == face
           or not is_free_slope(solid, slope, half.opposite(), axis)

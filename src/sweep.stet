@@ -7,6 +7,7 @@
 import ./region { Plane, Region }
 import ./shadow { Shadow }
 import ./triangle { Triangle, Vector }
+import ./kinds
 
 // A wall's prism stands off from the wall, so in a sharp inside corner it would cut into the next
 // wall. Stopping this many tolerances short of each end clears a corner as sharp as 1.2 degrees.
@@ -31,7 +32,7 @@ pub type Sweep {
 // The pull has a length of 1, and the face either looks toward it or is a wall.
 pub fn Sweep.new(face: Triangle, pull: Vector, tolerance: F64) -> Sweep {
   outline = Shadow(face, pull, tolerance)
-  if outline.is_wall {
+  if kinds.is_wall_with(face, outline) {
     Sweep {
       region: beside_wall(face, outline, pull, tolerance, ledge_end_clearance),
       core: beside_wall(face, outline, pull, tolerance, wall_end_clearance),
@@ -94,7 +95,7 @@ pub fn Sweep.is_folded_toward(self, other: Triangle) -> Bool {
 // Whether the swept face and another are both walls, and look opposite ways.
 pub fn Sweep.is_opposite_wall(self, other: Triangle) -> Bool {
   normal = @wall_normal else return false
-  normal.dot(other.normal) <= 0.0 and Shadow(other, @pull, @tolerance).is_wall
+  normal.dot(other.normal) <= 0.0 and kinds.is_wall(other, @pull, @tolerance)
 }
 
 // Returns the space that's level with a wall, and just in front of it. It's thicker than the wall's

@@ -1,4 +1,5 @@
 import vectors { vec3 }
+import ./kinds
 
 const up: Vector = vec3(0.0, 0.0, 1.0)
 
@@ -70,7 +71,7 @@ test "the gap beside a wall is 3 tolerances wide, and no higher than the wall" {
 
 test "a wall is blocked by one that looks the same way, and leans out past the tolerance" {
   leaning = shape([0.0012, 0.0, 5.0], [0.0012, 4.0, 5.0], [0.0018, 0.0, 9.0])
-  expect Shadow(leaning, up, 0.001).is_wall and lifted(wall()).is_blocked_by(leaning)
+  expect kinds.is_wall(leaning, up, 0.001) and lifted(wall()).is_blocked_by(leaning)
 }
 
 test "a blocker counts once it's more than the tolerance ahead, or out from a wall" {
@@ -88,10 +89,4 @@ test "a ledge blocks once it's more than 100 tolerances in from the end of a wal
 test "the mold still meets one that's nearer the end, down to 2 tolerances" {
   (overlap, is_met) = each((0.0019, false), (0.0021, true))
   expect lifted(wall()).contacts_with(ceiling(0.0, overlap - 0.999, 5.0, 1.0)).is_empty() != is_met
-}
-
-test "a face with a narrow shadow is only a wall if it's within about 5 degrees of upright" {
-  (degrees, is_wall) = each((5.0, true), (5.3, false))
-  low = shape([0.0, 0.0, 0.0], [0.0, 4.0, 0.0], [-0.002 * degrees.to_radians().tan(), 0.0, 0.002])
-  expect Shadow(low, up, 0.001).is_wall == is_wall
 }

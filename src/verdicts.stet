@@ -4,6 +4,7 @@ import parallel
 import ./blocking
 import ./drafts
 import ./halves { Assignment, Half }
+import ./kinds
 import ./locks
 import ./mesh { Mesh }
 import ./slopes { Slopes }
@@ -169,9 +170,9 @@ pub spec fn has_reason_for_half(
   point: Vector?,
 ) -> Bool {
   is_placed_for_itself(solid, face, verdict, axis, min_draft, point)
-    or (halves.is_wall(solid, face, axis)
+    or (kinds.is_wall_face(solid, face, axis)
       and slopes.would_lock(solid, face, verdict.half.opposite(), axis))
-    or (halves.is_wall(solid, face, axis) and any leader, other in all {
+    or (kinds.is_wall_face(solid, face, axis) and any leader, other in all {
       is_free_wall(solid, leader, other, axis)
         and other.half == verdict.half
         and locks.slides_over(solid, leader, face, verdict.half, axis)
@@ -194,5 +195,5 @@ pub proof fn a_judged_face_is_its_own_host(
 }
 
 pub spec fn is_free_wall(solid: Mesh, face: Int, verdict: Verdict, axis: Vector) -> Bool {
-  halves.is_wall(solid, face, axis) and verdict.class is :releases | :short_of_draft
+  kinds.is_wall_face(solid, face, axis) and verdict.class is :releases | :short_of_draft
 }

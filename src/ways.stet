@@ -126,7 +126,7 @@ fn best_way(faces: [Size], candidates: [Candidate]) -> Way? {
   none
 }
 
-// The two pulls of a pair can't need the same face. Further along a wall, the one that's moving
+// The two pulls of a pair can't need the same face. Further along a side, the one that's moving
 // that way can only fit better, and its reverse only worse. So each gets all that's ahead of its
 // own.
 fn best_pull(way: Way, face: Size, candidates: [Candidate]) -> Size {
