@@ -36,7 +36,8 @@ fn is_in_the_way(solid: Mesh, other: Size, face: Size, path: Sweep) -> Bool {
 fn is_ledge(solid: Mesh, other: Size, face: Size, path: Sweep) -> Bool {
   shape = solid.triangles[other]
   other != face
-    and path.contacts_with(shape).any(contact => not is_in_sharp_corner(solid, face, path, contact))
+    and path.ledge_contacts(shape)
+      .any(contact => not is_in_sharp_corner(solid, face, path, contact))
     and not (path.is_opposite_wall(shape) and is_in_crack(solid, face, path))
     and overhangs.is_overhang(solid, other, face, path)
 }

@@ -3,7 +3,7 @@
 
 import ./region { Plane, Region }
 import ./shadow { Shadow }
-import ./sweep
+import ./slab { Slab }
 import ./triangle { Triangle, Vector }
 import ./kinds
 
@@ -16,28 +16,36 @@ pub type Lane {
   normal: Vector,
   pull: Vector,
   tolerance: F64,
-  // If the face is a slope, these keep the lane near its shadow, which the region is wider than.
-  sides: [Plane; 3]?,
+  base: Base,
 }
+
+// The kind of face that the lane starts from. A wall's slab is the lane's region. A slope's planes
+// keep the lane near its shadow, which the region is wider than.
+type Base = wall(Slab) | slope([Plane; 3])
 
 // The pull has a length of 1, and the face is steep.
 pub fn Lane.new(face: Triangle, pull: Vector, tolerance: F64) -> Lane {
   outline = Shadow(face, pull, tolerance)
-  if not kinds.is_wall_with(face, outline) { return Lane.of_slope(face, outline, pull, tolerance) }
+  if kinds.is_wall_with(face, outline) {
+    Lane.of_wall(face, outline, pull, tolerance)
+  } else {
+    Lane.of_slope(face, outline, pull, tolerance)
+  }
+}
 
-  var planes = sweep.beside_wall(face, outline, pull, tolerance, end_clearance: 1.0).planes
-
-  // A step of up to one tolerance blocks nothing, and the wall past it may lean by another. So the
-  // lane reaches two tolerances behind the surface, as the prism does in front of it.
-  planes[0].offset -= 3.0 * tolerance
-  Lane { region: Region { planes }, normal: face.normal, pull, tolerance, sides: none }
+// A step of up to one tolerance blocks nothing, and the wall past it may lean by another. So the
+// lane reaches two tolerances behind the surface, as the prism does in front of it.
+fn Lane.of_wall(face: Triangle, outline: Shadow, pull: Vector, tolerance: F64) -> Lane {
+  var strip = Slab.beside(face, outline, pull, tolerance, end_clearance: 1.0)
+  strip.back = strip.back.widened(3.0 * tolerance)
+  Lane { region: strip.region(), normal: face.normal, pull, tolerance, base: :wall(strip) }
 }
 
 // The lane reaches two tolerances past the slope's shadow, on each side.
 fn Lane.of_slope(face: Triangle, outline: Shadow, pull: Vector, tolerance: F64) -> Lane {
   squared = outline.squared_to(face, pull)
-  var planes = sweep.beside_wall(face, squared, pull, tolerance, end_clearance: 1.0).planes
-  planes[0].offset = face.extent(squared.across).0 - 2.0 * tolerance
+  var strip = Slab.beside(face, squared, pull, tolerance, end_clearance: 1.0)
+  strip.back.offset = face.extent(squared.across).0 - 2.0 * tolerance
 
   sign = if face.normal.dot(pull) < 0.0 { -1.0 } else { 1.0 }
   sides = [
@@ -45,34 +53,32 @@ fn Lane.of_slope(face: Triangle, outline: Shadow, pull: Vector, tolerance: F64) 
     Plane.past(face.corners[1], outline.inward[1] * sign, -2.0 * tolerance),
     Plane.past(face.corners[2], outline.inward[2] * sign, -2.0 * tolerance),
   ]
-  Lane { region: Region { planes }, normal: face.normal, pull, tolerance, sides }
+  Lane { region: strip.region(), normal: face.normal, pull, tolerance, base: :slope(sides) }
 }
 
-// A wall that only cuts across the lane, as one of another shell may, isn't part of this one. A
-// slope has to lean out of a wall's lane, so it goes by the way that it looks.
 pub fn Lane.runs_over(self, other: Triangle) -> Bool {
   if other.normal.dot(@normal) <= 0.0 { return false }
   if @region.plainly_misses(other) { return false }
-  if @sides is none and kinds.is_wall(other, @pull, @tolerance) { return @holds_wall(other) }
 
-  other.normal.dot(@normal) >= min_slope_alignment and @meets(other)
-}
-
-fn Lane.holds_wall(self, other: Triangle) -> Bool {
-  [back, front, ..] = @region.planes
-  var ahead = @region
-  ahead.planes[0] = Plane.excluding_nothing()
-  ahead.planes[1] = Plane.excluding_nothing()
-  piece = ahead.piece_of(other)
-  not piece.is_empty()
-    and piece.all(point => back.depth(point) >= 0.0 and front.depth(point) >= 0.0)
-}
-
-fn Lane.meets(self, other: Triangle) -> Bool {
-  var piece = @region.piece_of(other)
-  if @sides is some(planes) {
-    for plane in planes { piece = plane.clip(piece) }
+  // A slope has to lean out of a wall's lane, so it goes by the way that it looks.
+  is_aligned = other.normal.dot(@normal) >= min_slope_alignment
+  match @base {
+    :wall(strip) if kinds.is_wall(other, @pull, @tolerance) => runs_along(other, strip)
+    :wall(_) => is_aligned and @region.touches(other)
+    :slope(sides) => is_aligned and reaches_inside(@region.piece_of(other), sides)
   }
+}
 
+// Whether a wall is ahead, and stays in the strip all the while. One that only cuts across it, as a
+// wall of another shell may, isn't on the same side of the part.
+fn runs_along(wall: Triangle, strip: Slab) -> Bool {
+  ahead = Slab { ..strip, back: Plane.excluding_nothing(), front: Plane.excluding_nothing() }
+  piece = ahead.region().piece_of(wall)
   not piece.is_empty()
+    and piece.all(point => strip.back.depth(point) >= 0.0 and strip.front.depth(point) >= 0.0)
+}
+
+fn reaches_inside(take polygon: List<Vector>, planes: [Plane; 3]) -> Bool {
+  for plane in planes { polygon = plane.clip(polygon) }
+  not polygon.is_empty()
 }

@@ -17,7 +17,7 @@ pub fn is_overhang(solid: Mesh, other: Size, face: Size, path: Sweep) -> Bool {
   if solid.bodies[other] == solid.bodies[face] { return true }
 
   across = across_if_in_doubt(solid, other, path) else return true
-  contact = path.contact_with(solid.triangles[other]) else return false
+  contact = path.middle_of_overlap(solid.triangles[other]) else return false
 
   // Another upright wall could be at one of these distances by chance, but not at both.
   [-1.0, 1.0].any(side => [0.5, 1.0].all(share => {

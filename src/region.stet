@@ -16,6 +16,11 @@ pub fn Plane.past(point: Vector, inward: Vector, distance: F64) -> Plane {
   Plane { normal, offset: normal.dot(point) + distance }
 }
 
+// Returns the plane moved outward, so that more is inside it.
+pub fn Plane.widened(self, distance: F64) -> Plane {
+  Plane { normal: @normal, offset: @offset - distance }
+}
+
 // Returns how far a point is inside the plane, which is negative if it's outside.
 pub fn Plane.depth(self, point: Vector) -> F64 { @normal.dot(point) - @offset }
 

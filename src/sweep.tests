@@ -88,5 +88,5 @@ test "a ledge blocks once it's more than 100 tolerances in from the end of a wal
 
 test "the mold still meets one that's nearer the end, down to 2 tolerances" {
   (overlap, is_met) = each((0.0019, false), (0.0021, true))
-  expect lifted(wall()).contacts_with(ceiling(0.0, overlap - 0.999, 5.0, 1.0)).is_empty() != is_met
+  expect lifted(wall()).ledge_contacts(ceiling(0.0, overlap - 0.999, 5.0, 1.0)).is_empty() != is_met
 }

@@ -53,6 +53,11 @@ pub fn Triangle.width(self) -> F64 {
 // length of a needle, by more than a fine tolerance.
 pub fn square_to(unit: Vector, tipped: Vector) -> Vector { tipped - unit * tipped.dot(unit) }
 
+// Returns how far to move a triangle's edges in, which leaves it at least half of its width.
+pub fn inset(area: F64, edges: [Vector; 3], tolerance: F64) -> F64 {
+  min(tolerance, area / (edges[0].length() + edges[1].length() + edges[2].length()))
+}
+
 pub fn longest(edges: [Vector; 3]) -> Vector { longer(edges[0], longer(edges[1], edges[2])) }
 
 fn longer(a: Vector, b: Vector) -> Vector {
