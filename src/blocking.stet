@@ -24,22 +24,25 @@ pub fn find_blocker(solid: Mesh, face: Size, pull: Vector) -> Size? {
   solid.tree.find(path.region, other => is_in_the_way(solid, other, face, path)) else first
 }
 
-// The path is the face's own.
+// In each of these, the path is the face's own.
 fn is_in_the_way(solid: Mesh, other: Size, face: Size, path: Sweep) -> Bool {
-  shape = solid.triangles[other]
   other != face
-    and path.is_blocked_by(shape)
-    and not (path.is_opposite_wall(shape) and is_in_crack(solid, face, path))
-    and overhangs.is_overhang(solid, other, face, path)
+    and path.is_blocked_by(solid.triangles[other])
+    and not is_excused(solid, other, face, path)
 }
 
 fn is_ledge(solid: Mesh, other: Size, face: Size, path: Sweep) -> Bool {
-  shape = solid.triangles[other]
   other != face
-    and path.ledge_contacts(shape)
+    and path.ledge_contacts(solid.triangles[other])
       .any(contact => not is_in_sharp_corner(solid, face, path, contact))
-    and not (path.is_opposite_wall(shape) and is_in_crack(solid, face, path))
-    and overhangs.is_overhang(solid, other, face, path)
+    and not is_excused(solid, other, face, path)
+}
+
+// Whether a face that's in the path is just the other side of a crack, or is a face of another
+// shell that doesn't overhang.
+fn is_excused(solid: Mesh, other: Size, face: Size, path: Sweep) -> Bool {
+  (path.is_opposite_wall(solid.triangles[other]) and is_in_crack(solid, face, path))
+    or not overhangs.is_overhang(solid, other, face, path)
 }
 
 // In the tip of a corner, the prism is inside the next wall, where there's no mold to be blocked.
