@@ -39,7 +39,7 @@ fn is_ledge(solid: Mesh, other: Size, face: Size, path: Sweep) -> Bool {
 }
 
 // Whether a face that's in the path is just the other side of a crack, or is a face of another
-// shell that doesn't overhang.
+// body that doesn't overhang.
 fn is_excused(solid: Mesh, other: Size, face: Size, path: Sweep) -> Bool {
   (path.is_opposite_wall(solid.triangles[other]) and is_in_crack(solid, face, path))
     or not overhangs.is_overhang(solid, other, face, path)

@@ -6,6 +6,7 @@ import ./edges { Face }
 import ./shells
 import ./slivers
 import ./triangle { Triangle, Vector }
+import ./winding
 
 // An area is worked out from fourth powers of lengths, which have to fit in an F64.
 const max_coordinate = 1e75
@@ -58,7 +59,7 @@ pub type Mesh {
   // The faces' shapes, centered on the origin so that a faraway part loses no precision.
   internal readonly triangles: List<Triangle>,
   internal readonly neighbors: List<[Size; 3]>,
-  // Faces with the same number here are in one shell, however the faces were ordered.
+  // A number for each face's body. Unlike its shell, that doesn't depend on the order of the faces.
   internal readonly bodies: List<Size>,
   // For each sliver, the face that it goes with.
   internal readonly hosts: List<Size?>,
@@ -167,7 +168,7 @@ fn build(vertices: [Vector], faces: [Face], tolerance: F64?, is_outweighed: Bool
   // The shells are checked first, since a part and its mirrored copy add up to no volume.
   tree = BoxTree(triangles, rounding)
   labels = shells.find_labels(joints)
-  if shells.find_inside_out(triangles, labels, tree, margin) is some(at) { fail :inside_out(at) }
+  if winding.find_inside_out(triangles, labels, tree, margin) is some(at) { fail :inside_out(at) }
   if volume.abs() <= total_area(triangles) * rounding { fail :no_volume }
 
   neighbors = take joints.neighbors

@@ -1,6 +1,6 @@
 // Tells a face that overhangs from one that rounding has tipped.
 //
-// Where shells touch or overlap, an upright wall of one can stand in the path of another's face. It
+// Where bodies touch or overlap, an upright wall of one can stand in the path of another's face. It
 // may then look back at the mold by a hair, and so may a sliver. But so do the low faces that an
 // overhang can be cut into. What tells them apart is that an overhang goes on beside the face.
 
@@ -13,7 +13,7 @@ import ./kinds
 // Whether a face that's in another's path, and looks back along it, is part of an overhang. The
 // path is that of `face`.
 pub fn is_overhang(solid: Mesh, other: Size, face: Size, path: Sweep) -> Bool {
-  // A shell doesn't pass through itself, so it can only reach into that path by overhanging.
+  // A body doesn't pass through itself, so it can only reach into that path by overhanging.
   if solid.bodies[other] == solid.bodies[face] { return true }
 
   across = across_if_in_doubt(solid, other, path) else return true

@@ -56,11 +56,11 @@ pub fn Region.piece_of(self, shape: Triangle) -> List<Vector> {
   polygon
 }
 
-// Returns the points at which a triangle's edges pass through the plane, which are two or none.
-pub fn Plane.crossings(self, shape: Triangle) -> List<Vector> {
+// Returns the two ends of the line along which the plane cuts a triangle, or nothing if it doesn't.
+pub fn Plane.cut_across(self, shape: Triangle) -> List<Vector> {
   var found = List<Vector>()
   for at, from in shape.corners {
-    if @crossing(from, shape.corners[(at + 1) % 3]) is some(point) { found.push(point) }
+    if @point_between(from, shape.corners[(at + 1) % 3]) is some(point) { found.push(point) }
   }
 
   found
@@ -71,13 +71,14 @@ pub fn Plane.clip(self, polygon: [Vector]) -> List<Vector> {
   var kept = List<Vector>()
   for at, from in polygon {
     if @depth(from) >= 0.0 { kept.push(from) }
-    if @crossing(from, polygon[(at + 1) % polygon.size]) is some(point) { kept.push(point) }
+    if @point_between(from, polygon[(at + 1) % polygon.size]) is some(point) { kept.push(point) }
   }
 
   kept
 }
 
-fn Plane.crossing(self, from: Vector, to: Vector) -> Vector? {
+// Returns where an edge passes through the plane, if its ends are on different sides.
+fn Plane.point_between(self, from: Vector, to: Vector) -> Vector? {
   (start, end) = (@depth(from), @depth(to))
   if (start >= 0.0) == (end >= 0.0) { none } else { from.mix(to, start / (start - end)) }
 }

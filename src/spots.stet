@@ -1,4 +1,4 @@
-// Finds the places on a face that are beside the faces that pass through it.
+// Finds the spots on a face that are beside the faces that cut through it.
 //
 // Those faces divide it into patches, each of which is buried in other shells or isn't. A patch may
 // be any small part of the face, but it always runs along one of them.
@@ -11,7 +11,7 @@ type Cell = [u64; 3]
 
 // Returns a point in each patch that's wider than the tolerance, or none if nothing meets the face.
 // `faces_near` returns those of the faces that count which may touch a region.
-pub fn spots_beside(
+pub fn beside_cuts(
   shape: Triangle,
   triangles: [Triangle],
   tolerance: F64,
@@ -53,7 +53,7 @@ fn cell_of(point: Vector, tolerance: F64) -> Cell {
 // Returns the ends of the line on a face that's some distance in front of another, as far as that
 // one's near it.
 fn line_beside(other: Triangle, distance: F64, shape: Triangle, near: Region) -> (Vector, Vector)? {
-  [a, b] = Plane.past(other.corners[0], other.normal, distance).crossings(shape) else return none
+  [a, b] = Plane.past(other.corners[0], other.normal, distance).cut_across(shape) else return none
   length = (b - a).length_squared()
   shares = near.piece_of(other).map(point => (point - a).dot(b - a) / length)
   (start, end) = (max(try shares.min(), 0.0), min(try shares.max(), 1.0))
