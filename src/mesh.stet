@@ -2,8 +2,8 @@
 
 import extra/space
 import ./box_tree { BoxTree }
-import ./edges { Face }
-import ./shells
+import ./edges { Face, Joints }
+import ./shells { Labels }
 import ./slivers
 import ./triangle { Triangle, Vector }
 import ./winding
@@ -73,6 +73,15 @@ pub type Mesh {
   claim slivers.are_hosts(@hosts, @triangles, @tolerance)
   claim @tree.holds(@triangles)
 
+// The faces, wound one way or the other, and all that's needed to tell if that's right side out.
+data Surface {
+  faces: List<Face>,
+  triangles: List<Triangle>,
+  neighbors: List<[Size; 3]>,
+  labels: Labels,
+  tree: BoxTree,
+}
+
 // Checks that the faces close around a solid. They may all run counterclockwise, or all clockwise.
 // The tolerance is a length. If it's left out, it's a millionth of the bounding box's diagonal, or
 // of the largest coordinate if that's greater, but no more than a ten-thousandth of the diagonal.
@@ -81,10 +90,37 @@ pub fn Mesh.new(vertices: [Vector], faces: [Face], tolerance: F64? = none) -> Me
   claim if succeeds { result.is_made_of(vertices, faces) }
   claim if succeeds and tolerance is some(length) { identical(result.tolerance, length) }
 
-  // Where hollows overlap, their volume is subtracted twice, and may outweigh the solid's.
-  build(vertices, faces, tolerance, is_outweighed: false) catch :inside_out(face) {
-    build(vertices, faces, tolerance, is_outweighed: true) catch _ { fail :inside_out(face) }
+  check_numbers(vertices, faces)
+  bounds = bounds_of(vertices, faces)
+  centered = vertices.map(point => point - bounds.center())
+  size = bounds.size().length()
+  rounding = size * relative_rounding
+
+  // The sign of the volume says which way the faces run, with one exception below.
+  volume = signed_volume(centered, faces)
+  outward = wound(faces, should_flip: volume < 0.0)
+  joints = join(outward, vertices.size)
+  if faces.is_empty() or size < min_size { fail :no_volume }
+
+  margin = tolerance else default_tolerance(bounds)
+  if not (rounding <= margin <= size) { fail :bad_tolerance(rounding, size) }
+
+  // The shells are checked before the volume, since a part and its mirrored copy add up to none.
+  surface = Surface(outward, joints, centered, rounding)
+  face = surface.find_inside_out(margin) else {
+    if surface.is_flat(volume, rounding) { fail :no_volume }
+    return surface.into_mesh(vertices, margin)
   }
+
+  // Where hollows overlap, their volume is subtracted twice, and may outweigh the solid's. The sign
+  // is wrong then, so the other way is tried before the mesh is refused.
+  inward = wound(faces, should_flip: not (volume < 0.0))
+  flipped = Surface(inward, join(inward, vertices.size), centered, rounding)
+  if flipped.is_flat(volume, rounding) or flipped.find_inside_out(margin) is not none {
+    fail :inside_out(face)
+  }
+
+  flipped.into_mesh(vertices, margin)
 }
 
 // Makes a mesh from separate triangles, as an STL file has, by joining corners that are equal.
@@ -135,54 +171,55 @@ internal fn Mesh.area_of(self, faces: [Size]) -> F64 {
   faces.sum(face => @triangles[face].area)
 }
 
-// The sign of the volume says which way the faces run, and the opposite if it's outweighed.
-fn build(vertices: [Vector], faces: [Face], tolerance: F64?, is_outweighed: Bool) -> Mesh
-    fails MeshError {
-  claim if succeeds { result.faces.size == faces.size }
-  claim if succeeds { result.is_made_of(vertices, faces) }
-  claim if succeeds and tolerance is some(length) { identical(result.tolerance, length) }
+fn check_numbers(vertices: [Vector], faces: [Face]) fails MeshError {
+  claim if succeeds { edges.name_vertices(faces, vertices.size) }
 
   if vertices.find_where(point => not is_in_range(point)) is some(at) { fail :bad_vertex(at) }
   for at, face in faces {
     if not face.all(vertex => 0 <= vertex < vertices.size) { fail :missing_vertex(at) }
   }
+}
 
-  bounds = bounds_of(vertices, faces)
-  centered = vertices.map(point => point - bounds.center())
-  volume = signed_volume(centered, faces)
-  is_clockwise = (volume < 0.0) != is_outweighed
-  outward = faces.map(face => if is_clockwise { [face[0], face[2], face[1]] } else { face })
-  joints = edges.join(outward, vertices.size) catch edge {
+fn wound(faces: [Face], should_flip: Bool) -> List<Face> {
+  faces.map(face => if should_flip { [face[0], face[2], face[1]] } else { face })
+}
+
+fn join(faces: [Face], vertex_count: Size) -> Joints fails MeshError {
+  proved require edges.name_vertices(faces, vertex_count)
+
+  claim if succeeds { edges.pair_up(result.neighbors, faces) }
+
+  edges.join(faces, vertex_count) catch edge {
     if edge.face_count % 2 == 1 { fail :open_edge(edge.from, edge.to) }
     fail :mixed_winding(edge.from, edge.to)
   }
+}
 
-  triangles = outward.map(face => Triangle(corners_of(face, centered)))
-  size = bounds.size().length()
-  rounding = size * relative_rounding
-  if faces.is_empty() or size < min_size { fail :no_volume }
-
-  margin = tolerance else default_tolerance(bounds)
-  if not (rounding <= margin <= size) { fail :bad_tolerance(rounding, size) }
-
-  // The shells are checked first, since a part and its mirrored copy add up to no volume.
+fn Surface.new(
+  take faces: List<Face>,
+  take joints: Joints,
+  centered: [Vector],
+  rounding: F64,
+) -> Surface {
+  triangles = faces.map(face => Triangle(corners_of(face, centered)))
   tree = BoxTree(triangles, rounding)
   labels = shells.find_labels(joints)
-  if winding.find_inside_out(triangles, labels, tree, margin) is some(at) { fail :inside_out(at) }
-  if volume.abs() <= total_area(triangles) * rounding { fail :no_volume }
+  Surface { faces, triangles, neighbors: take joints.neighbors, labels, tree }
+}
 
-  neighbors = take joints.neighbors
-  hosts = slivers.find_hosts(triangles, neighbors, margin)
-  Mesh {
-    vertices,
-    faces: outward,
-    tolerance: margin,
-    triangles,
-    neighbors,
-    bodies: labels.bodies,
-    hosts,
-    tree,
-  }
+fn Surface.find_inside_out(self, tolerance: F64) -> Size? {
+  winding.find_inside_out(@triangles, @labels, @tree, tolerance)
+}
+
+// Whether rounding alone could have given it that volume.
+fn Surface.is_flat(self, volume: F64, rounding: F64) -> Bool {
+  volume.abs() <= total_area(@triangles) * rounding
+}
+
+fn Surface.into_mesh(take self, vertices: [Vector], tolerance: F64) -> Mesh {
+  Surface { faces, triangles, neighbors, labels, tree } = take self
+  hosts = slivers.find_hosts(triangles, neighbors, tolerance)
+  Mesh { vertices, faces, tolerance, triangles, neighbors, bodies: labels.bodies, hosts, tree }
 }
 
 fn default_tolerance(bounds: space.Bounds<F64>) -> F64 {
