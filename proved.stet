@@ -15,7 +15,7 @@ import ./src/reach { Pull }
 import ./src/seam
 import ./src/shadow { Shadow }
 import ./src/slopes
-import ./src/verdicts { is_free_wall }
+import ./src/verdicts { is_untrapped_wall }
 
 // Comparing with == covers a reverse that was typed by hand, which has 0 where negating gives -0.
 pub proof fn reversing_swaps_the_halves(
@@ -78,7 +78,8 @@ pub proof fn the_halves_never_lock(mesh: Mesh, direction: Vector, min_draft: F64
   claim if demold.analyze(mesh, direction, min_draft, point) returns report {
     axis.of(direction) is some(line) and every face, one in report.faces {
       every other_face, other in report.faces {
-        if is_free_wall(mesh, face, one, line) and is_free_wall(mesh, other_face, other, line) {
+        if is_untrapped_wall(mesh, face, one, line)
+            and is_untrapped_wall(mesh, other_face, other, line) {
           other.half == one.half
             or not locks.is_seen_to_slide_over(
               mesh,
@@ -502,7 +503,8 @@ proof fn a_face_suits_its_half_or_is_brought(
     }
 
     prove every face, verdict in judged {
-      is_free_wall(mesh, face, report.faces[face], line) == is_free_wall(mesh, face, verdict, line)
+      is_untrapped_wall(mesh, face, report.faces[face], line)
+        == is_untrapped_wall(mesh, face, verdict, line)
     }
 
     prove every face, verdict in judged {
@@ -513,7 +515,7 @@ proof fn a_face_suits_its_half_or_is_brought(
 
     prove every face, verdict in judged {
       every leader, other in judged {
-        if is_free_wall(mesh, leader, other, line)
+        if is_untrapped_wall(mesh, leader, other, line)
             and other.half == verdict.half
             and locks.slides_over(mesh, leader, face, verdict.half, line) {
           is_brought(mesh, report.faces, face, direction, line)
@@ -567,7 +569,7 @@ spec fn is_brought(
   0 <= face < faces.size
     and (slopes.would_lock(mesh, face, along_line(faces[face].half, direction).opposite(), line)
       or any leader, verdict in faces {
-        is_free_wall(mesh, leader, verdict, line)
+        is_untrapped_wall(mesh, leader, verdict, line)
           and verdict.half == faces[face].half
           and locks.slides_over(mesh, leader, face, along_line(verdict.half, direction), line)
       })

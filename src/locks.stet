@@ -15,12 +15,13 @@ import ./lane { Lane }
 import ./mesh { Mesh }
 import ./triangle { Vector }
 
-// Why a wall is in its half, from the strongest reason to the weakest.
-pub type Reason = slope | way_out | draft | plane | border
+// Why a wall is in its half, from the strongest reason to the weakest. The first two name what
+// keeps it out of the other half.
+pub type Reason = slope_lock | blocker | draft | plane | border
 
 // Whether the wall would be trapped in the other half, by a slope that it would lock with or by a
 // blocker.
-pub fn Reason.is_binding(self) -> Bool { self is :slope | :way_out }
+pub fn Reason.is_binding(self) -> Bool { self is :slope_lock | :blocker }
 
 // Returns the halves, with just those walls moved that a lock forces. A face with no reason is left
 // out. A wall that's moved from its only way out is trapped, and then brings no others.
@@ -31,7 +32,7 @@ pub fn undo(solid: Mesh, chosen: [Half], reasons: [Reason?], axis: Vector) -> Li
   claim every face in 0..result.size {
     result[face] == chosen[face]
       or (reasons[face] is not none and any leader in 0..result.size {
-        stays_free(leader, reasons, chosen, result)
+        stays_untrapped(leader, reasons, chosen, result)
           and result[leader] == result[face]
           and slides_over(solid, leader, face, result[face], axis)
       })
@@ -39,7 +40,8 @@ pub fn undo(solid: Mesh, chosen: [Half], reasons: [Reason?], axis: Vector) -> Li
 
   claim every face in 0..result.size {
     every other in 0..result.size {
-      if stays_free(face, reasons, chosen, result) and stays_free(other, reasons, chosen, result) {
+      if stays_untrapped(face, reasons, chosen, result)
+          and stays_untrapped(other, reasons, chosen, result) {
         result[other] == result[face]
           or not is_seen_to_slide_over(solid, face, other, result[face], axis)
       }
@@ -57,7 +59,7 @@ pub fn undo(solid: Mesh, chosen: [Half], reasons: [Reason?], axis: Vector) -> Li
     invariant every face in 0..halves.size {
       halves[face] == chosen[face] or any leader in 0..halves.size {
         unsettled[leader] is none
-          and stays_free(leader, reasons, chosen, halves)
+          and stays_untrapped(leader, reasons, chosen, halves)
           and halves[leader] == halves[face]
           and slides_over(solid, leader, face, halves[face], axis)
       }
@@ -67,8 +69,8 @@ pub fn undo(solid: Mesh, chosen: [Half], reasons: [Reason?], axis: Vector) -> Li
     invariant every face in 0..halves.size {
       every other in 0..halves.size {
         if unsettled[face] is none
-            and stays_free(face, reasons, chosen, halves)
-            and stays_free(other, reasons, chosen, halves)
+            and stays_untrapped(face, reasons, chosen, halves)
+            and stays_untrapped(other, reasons, chosen, halves)
             and is_seen_to_slide_over(solid, face, other, halves[face], axis) {
           unsettled[other] is none and halves[other] == halves[face]
         }

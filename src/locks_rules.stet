@@ -41,7 +41,7 @@ pub proof fn sliding_is_mutual(solid: Mesh, half: Half, axis: Vector) {
 }
 
 // Whether a face had a reason, and hasn't been moved from its only way out.
-pub spec fn stays_free(face: Int, reasons: [Reason?], before: [Half], after: [Half]) -> Bool {
+pub spec fn stays_untrapped(face: Int, reasons: [Reason?], before: [Half], after: [Half]) -> Bool {
   0 <= face < min(reasons.size, min(before.size, after.size))
     and reasons[face] is some(reason)
     and (not reason.is_binding() or after[face] == before[face])
@@ -72,7 +72,7 @@ spec fn leads(
   halves: [Half],
   reasons: [Reason?],
 ) -> Bool {
-  stays_free(face, old_reasons, old_halves, halves)
+  stays_untrapped(face, old_reasons, old_halves, halves)
     and face < reasons.size
     and reasons[face] is none
 }

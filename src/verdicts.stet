@@ -3,7 +3,7 @@
 import parallel
 import ./blocking
 import ./drafts
-import ./halves { Assignment, Half }
+import ./halves { Placing, Half }
 import ./kinds
 import ./locks
 import ./mesh { Mesh }
@@ -42,7 +42,8 @@ pub fn judge_all(solid: Mesh, axis: Vector, min_draft: F64, point: Vector?) -> L
 
   claim every face, one in result {
     every other_face, other in result {
-      if is_free_wall(solid, face, one, axis) and is_free_wall(solid, other_face, other, axis) {
+      if is_untrapped_wall(solid, face, one, axis)
+          and is_untrapped_wall(solid, other_face, other, axis) {
         other.half == one.half
           or not locks.is_seen_to_slide_over(solid, face, other_face, one.half, axis)
       }
@@ -57,14 +58,13 @@ pub fn judge_all(solid: Mesh, axis: Vector, min_draft: F64, point: Vector?) -> L
   )
   prove judged.size == assigned.size and every face, given in assigned {
     judged[face].half == given.half
-      and is_free_wall(solid, face, judged[face], axis)
-        == (given.is_known_free and solid.hosts[face] is none)
+      and is_untrapped_wall(solid, face, judged[face], axis)
+        == (given.is_untrapped_wall() and solid.hosts[face] is none)
   }
 
   prove every face, given in assigned {
     wall = solid.host(face)
-    if halves.suits(given.half, solid, wall, axis, min_draft, point)
-        and given.is_known_free == halves.is_free_wall(solid, wall, given.half, axis) {
+    if given.is_own_choice(solid, wall, axis, min_draft, point) {
       is_placed_for_itself(solid, wall, judged[face], axis, min_draft, point)
     }
   }
@@ -80,28 +80,30 @@ fn judge(
   solid: Mesh,
   steep: Slopes,
   face: Size,
-  given: Assignment,
+  given: Placing,
   axis: Vector,
   min_draft: F64,
 ) -> Verdict {
   proved require steep.are_those_of(solid, axis)
-  proved require given.is_known_free
+  proved require given.is_untrapped_wall()
     == halves.is_way_out(given.half, solid, steep, solid.host(face), axis)
-  proved require if given.is_known_free {
+  proved require if given.is_untrapped_wall() {
     slopes.slides_over_none(solid, solid.host(face), given.half, axis)
   }
 
   claim result.half == given.half
   claim is_justified(solid, steep, face, result, axis, min_draft)
-  claim not (given.is_known_free and result.class is :trapped(_))
-  claim is_free_wall(solid, face, result, axis)
-    == (given.is_known_free and solid.hosts[face] is none)
+  claim not (given.is_untrapped_wall() and result.class is :trapped(_))
+  claim is_untrapped_wall(solid, face, result, axis)
+    == (given.is_untrapped_wall() and solid.hosts[face] is none)
 
   pull = given.half.pull(axis)
   draft = drafts.of(solid.triangles[solid.host(face)].normal, pull)
+
+  // Placing an untrapped wall has already shown that nothing is in its way.
   class: Class = if solid.hosts[face] is not none {
     :sliver
-  } else if not given.is_known_free
+  } else if not given.is_untrapped_wall()
       and find_obstacle(solid, steep, face, given.half, axis) is some(blocker) {
     :trapped(blocker)
   } else if drafts.is_enough(draft, min_draft) {
@@ -159,7 +161,7 @@ pub spec fn is_placed_for_itself(
     and not (verdict.class is :trapped(_) and halves.is_free_wall(solid, face, verdict.half, axis))
 }
 
-// The same, or else it's a wall that would lock in the other half, with a slope or a free wall.
+// The same, or else a lock holds it in its half.
 pub spec fn has_reason_for_half(
   solid: Mesh,
   all: [Verdict],
@@ -170,13 +172,22 @@ pub spec fn has_reason_for_half(
   point: Vector?,
 ) -> Bool {
   is_placed_for_itself(solid, face, verdict, axis, min_draft, point)
-    or (kinds.is_wall_face(solid, face, axis)
-      and slopes.would_lock(solid, face, verdict.half.opposite(), axis))
-    or (kinds.is_wall_face(solid, face, axis) and any leader, other in all {
-      is_free_wall(solid, leader, other, axis)
-        and other.half == verdict.half
-        and locks.slides_over(solid, leader, face, verdict.half, axis)
-    })
+    or is_held_by_lock(solid, all, face, verdict.half, axis)
+}
+
+// Whether a wall would lock in the other half, going by which walls the verdicts leave untrapped.
+pub spec fn is_held_by_lock(
+  solid: Mesh,
+  all: [Verdict],
+  face: Int,
+  half: Half,
+  axis: Vector,
+) -> Bool {
+  halves.would_lock_in_other_half(solid, face, half, axis, leader => {
+    0 <= leader < all.size
+      and is_untrapped_wall(solid, leader, all[leader], axis)
+      and all[leader].half == half
+  })
 }
 
 pub proof fn a_judged_face_is_its_own_host(
@@ -194,6 +205,6 @@ pub proof fn a_judged_face_is_its_own_host(
   claim has_reason_for_half(solid, all, face, verdict, axis, min_draft, point)
 }
 
-pub spec fn is_free_wall(solid: Mesh, face: Int, verdict: Verdict, axis: Vector) -> Bool {
+pub spec fn is_untrapped_wall(solid: Mesh, face: Int, verdict: Verdict, axis: Vector) -> Bool {
   kinds.is_wall_face(solid, face, axis) and verdict.class is :releases | :short_of_draft
 }
