@@ -59,14 +59,12 @@ fn Lane.of_slope(face: Triangle, outline: Shadow, pull: Vector, tolerance: F64) 
 pub fn Lane.runs_over(self, other: Triangle) -> Bool {
   if other.normal.dot(@normal) <= 0.0 { return false }
   if @region.plainly_misses(other) { return false }
+  if @base is :wall(strip) and kinds.is_wall(other, @pull, @tolerance) {
+    return runs_along(other, strip)
+  }
 
   // A slope has to lean out of a wall's lane, so it goes by the way that it looks.
-  is_aligned = other.normal.dot(@normal) >= min_slope_alignment
-  match @base {
-    :wall(strip) if kinds.is_wall(other, @pull, @tolerance) => runs_along(other, strip)
-    :wall(_) => is_aligned and @region.touches(other)
-    :slope(sides) => is_aligned and reaches_inside(@region.piece_of(other), sides)
-  }
+  other.normal.dot(@normal) >= min_slope_alignment and @meets(other)
 }
 
 // Whether a wall is ahead, and stays in the strip all the while. One that only cuts across it, as a
@@ -78,7 +76,11 @@ fn runs_along(wall: Triangle, strip: Slab) -> Bool {
     and piece.all(point => strip.back.depth(point) >= 0.0 and strip.front.depth(point) >= 0.0)
 }
 
-fn reaches_inside(take polygon: List<Vector>, planes: [Plane; 3]) -> Bool {
-  for plane in planes { polygon = plane.clip(polygon) }
-  not polygon.is_empty()
+fn Lane.meets(self, other: Triangle) -> Bool {
+  var piece = @region.piece_of(other)
+  if @base is :slope(sides) {
+    for plane in sides { piece = plane.clip(piece) }
+  }
+
+  not piece.is_empty()
 }

@@ -236,6 +236,7 @@ pub fn take_followers(
 
   path = lane_of(solid, leader, half, axis)
   proof solid.tree.rules_out_what_it_skips(solid.triangles, path.region)
+  proof seen_faces_are_in_line(solid, leader, half, axis)
 
   solid.tree.take_from(edit pool, path.region, other => {
     is_stale(other) or is_in_line(solid, leader, path, other, half, axis)

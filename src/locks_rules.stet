@@ -31,6 +31,19 @@ pub spec fn is_seen_to_slide_over(
     )
 }
 
+// This spares the proof of `take_followers` from looking inside a lane.
+proof fn seen_faces_are_in_line(solid: Mesh, leader: Size, half: Half, axis: Vector) {
+  require leader < solid.faces.size
+
+  spec path = lane_of(solid, leader, half, axis)
+  claim every other in 0..solid.faces.size {
+    if is_seen_to_slide_over(solid, leader, other, half, axis) {
+      is_in_line(solid, leader, path, other, half, axis)
+        and not solid.tree.rules_out(solid.triangles, other, path.region)
+    }
+  }
+}
+
 pub proof fn sliding_is_mutual(solid: Mesh, half: Half, axis: Vector) {
   claim every face in 0..solid.faces.size {
     every other in 0..solid.faces.size {

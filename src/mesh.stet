@@ -74,13 +74,15 @@ pub type Mesh {
   claim @tree.holds(@triangles)
 
 // The faces, wound one way or the other, and all that's needed to tell if that's right side out.
-data Surface {
+type Surface {
   faces: List<Face>,
   triangles: List<Triangle>,
   neighbors: List<[Size; 3]>,
   labels: Labels,
   tree: BoxTree,
 }
+  claim edges.pair_up(@neighbors, @faces)
+  claim @tree.holds(@triangles)
 
 // Checks that the faces close around a solid. They may all run counterclockwise, or all clockwise.
 // The tolerance is a length. If it's left out, it's a millionth of the bounding box's diagonal, or
@@ -201,6 +203,8 @@ fn Surface.new(
   centered: [Vector],
   rounding: F64,
 ) -> Surface {
+  proved require edges.pair_up(joints.neighbors, faces), rounding >= 0.0
+
   triangles = faces.map(face => Triangle(corners_of(face, centered)))
   tree = BoxTree(triangles, rounding)
   labels = shells.find_labels(joints)
