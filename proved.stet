@@ -121,14 +121,9 @@ pub proof fn the_halves_never_lock_on_a_slope(
   }
 
   a_slope_goes_to_the_half_that_it_looks_toward(mesh, direction, min_draft, point)
-  if demold.analyze(mesh, direction, min_draft, point) returns report
-      and axis.of(direction) is some(line)
+  a_report_has_the_verdicts_of_its_axis(mesh, direction, min_draft, point)
+  if axis.of(direction) is some(line)
       and verdicts.judge_all(mesh, line, min_draft, point) returns judged {
-    prove every face, verdict in judged {
-      report.faces[face].class == verdict.class
-        and along_line(report.faces[face].half, direction) == verdict.half
-    }
-
     prove every face, verdict in judged {
       if is_free_and_steep(mesh, face, verdict, line) {
         slopes.slides_over_none(mesh, face, verdict.half, line)
@@ -190,14 +185,9 @@ pub proof fn a_slope_goes_to_the_half_that_it_looks_toward(
     }
   }
 
-  if demold.analyze(mesh, direction, min_draft, point) returns report
-      and axis.of(direction) is some(line)
+  a_report_has_the_verdicts_of_its_axis(mesh, direction, min_draft, point)
+  if axis.of(direction) is some(line)
       and verdicts.judge_all(mesh, line, min_draft, point) returns judged {
-    prove every face, verdict in judged {
-      report.faces[face].class == verdict.class
-        and follows_line(report.faces[face].half, direction) == (verdict.half is :forward)
-    }
-
     prove every face, verdict in judged {
       verdict.class is :sliver
         or kinds.is_wall_face(mesh, face, line)
@@ -477,6 +467,21 @@ pub proof fn a_point_that_traps_the_same_faces_changes_no_undercut_or_side_actio
   }
 }
 
+// This lets a proof carry what `judge_all` claims over to a report.
+proof fn a_report_has_the_verdicts_of_its_axis(
+  mesh: Mesh,
+  direction: Vector,
+  min_draft: F64,
+  point: Vector?,
+) {
+  claim if demold.analyze(mesh, direction, min_draft, point) returns report {
+    if axis.of(direction) is some(line)
+        and verdicts.judge_all(mesh, line, min_draft, point) returns judged {
+      identical(verdicts_along_line(report.faces, direction), judged)
+    }
+  }
+}
+
 proof fn a_face_suits_its_half_or_is_brought(
   mesh: Mesh,
   direction: Vector,
@@ -489,40 +494,13 @@ proof fn a_face_suits_its_half_or_is_brought(
         or (halves.suits(along_line(verdict.half, direction), mesh, face, line, min_draft, point)
           and not (verdict.class is :trapped(_)
             and halves.is_free_wall(mesh, face, along_line(verdict.half, direction), line)))
-        or (kinds.is_wall_face(mesh, face, line)
-          and is_brought(mesh, report.faces, face, direction, line))
+        or is_brought(mesh, report.faces, face, direction, line)
     }
   }
 
-  if demold.analyze(mesh, direction, min_draft, point) returns report
-      and axis.of(direction) is some(line)
+  a_report_has_the_verdicts_of_its_axis(mesh, direction, min_draft, point)
+  if axis.of(direction) is some(line)
       and verdicts.judge_all(mesh, line, min_draft, point) returns judged {
-    prove every face, verdict in judged {
-      report.faces[face].class == verdict.class
-        and along_line(report.faces[face].half, direction) == verdict.half
-    }
-
-    prove every face, verdict in judged {
-      is_untrapped_wall(mesh, face, report.faces[face], line)
-        == is_untrapped_wall(mesh, face, verdict, line)
-    }
-
-    prove every face, verdict in judged {
-      if slopes.would_lock(mesh, face, verdict.half.opposite(), line) {
-        is_brought(mesh, report.faces, face, direction, line)
-      }
-    }
-
-    prove every face, verdict in judged {
-      every leader, other in judged {
-        if is_untrapped_wall(mesh, leader, other, line)
-            and other.half == verdict.half
-            and locks.slides_over(mesh, leader, face, verdict.half, line) {
-          is_brought(mesh, report.faces, face, direction, line)
-        }
-      }
-    }
-
     prove every face, verdict in judged {
       verdict.class is :sliver
         or verdicts.has_reason_for_half(mesh, judged, face, verdict, line, min_draft, point)
@@ -530,13 +508,6 @@ proof fn a_face_suits_its_half_or_is_brought(
       if verdict.class is not :sliver {
         verdicts.a_judged_face_is_its_own_host(mesh, judged, face, verdict, line, min_draft, point)
       }
-    }
-
-    prove every face, verdict in judged {
-      verdict.class is :sliver
-        or verdicts.is_placed_for_itself(mesh, face, verdict, line, min_draft, point)
-        or (kinds.is_wall_face(mesh, face, line)
-          and is_brought(mesh, report.faces, face, direction, line))
     }
   }
 }
@@ -558,7 +529,12 @@ spec fn along_line(half: Half, direction: Vector) -> Half {
   if follows_line(half, direction) { :forward } else { :backward }
 }
 
-// Whether a face would lock with a free wall or a free slope if it were in the other half.
+// Returns a report's verdicts as they'd be if its direction were its axis.
+spec fn verdicts_along_line(faces: [Verdict], direction: Vector) -> [Verdict] {
+  faces.map(verdict => Verdict { ..verdict, half: along_line(verdict.half, direction) })
+}
+
+// Whether a face is a wall that would lock if it were in the other half.
 spec fn is_brought(
   mesh: Mesh,
   faces: [Verdict],
@@ -566,13 +542,8 @@ spec fn is_brought(
   direction: Vector,
   line: Vector,
 ) -> Bool {
-  0 <= face < faces.size
-    and (slopes.would_lock(mesh, face, along_line(faces[face].half, direction).opposite(), line)
-      or any leader, verdict in faces {
-        is_untrapped_wall(mesh, leader, verdict, line)
-          and verdict.half == faces[face].half
-          and locks.slides_over(mesh, leader, face, along_line(verdict.half, direction), line)
-      })
+  judged = verdicts_along_line(faces, direction)
+  0 <= face < judged.size and verdicts.is_held_by_lock(mesh, judged, face, judged[face].half, line)
 }
 
 spec fn is_free_and_steep(mesh: Mesh, face: Int, verdict: Verdict, line: Vector) -> Bool {
