@@ -11,7 +11,7 @@ part box_tree_pools, box_tree_rules
 
 import sorted
 import vectors { vec3 }
-import ./region { Plane, Region }
+import ./region { Plane, PlaneRows, Region }
 import ./triangle { Corner, Triangle, Vector }
 
 const leaf_size = 8
@@ -52,12 +52,13 @@ pub fn BoxTree.new(triangles: [Triangle], padding: F64) -> BoxTree {
 }
 
 // Returns a triangle that passes the test. Only those that may touch the region are tried.
-pub fn BoxTree.find(self, space: Region, matches: fn(Size) -> Bool) -> Size? {
+pub simd fn BoxTree.find(self, space: Region, matches: fn(Size) -> Bool) -> Size? {
   claim if result is some(face) { matches(face) and @order.has(face) }
   claim if result is none {
     every slot, face in @order { not matches(face) or @skips_slot(slot, space) }
   }
 
+  planes = space.rows()
   var at = 0
   while at < @nodes.size {
     invariant 0 <= at <= @nodes.size
@@ -66,7 +67,7 @@ pub fn BoxTree.find(self, space: Region, matches: fn(Size) -> Bool) -> Size? {
     }
 
     node = @nodes[at]
-    if node.box.is_outside(space) {
+    if node.box.is_outside(planes) {
       at = node.next
       continue
     }
@@ -290,22 +291,31 @@ fn spans_along(axes: [Vector; 3], items: [Item], span_of: fn(Size, Vector) -> (F
   spans
 }
 
-fn TurnedBox.is_outside(self, space: Region) -> Bool {
+// Searches spend most of their time here. So it tries every plane, and doesn't stop at the first,
+// which lets a `simd fn` try several at once.
+inline fn TurnedBox.is_outside(self, planes: PlaneRows) -> Bool {
   claim if result {
-    any plane in space.planes { plane.depth(@center) < 0.0 }
+    any at in 0..8 { planes.plane(at).depth(@center) < 0.0 }
   }
 
-  hub = @hub else return space.planes.any(plane => @is_beyond(plane))
-  space.planes.any(plane => @is_beyond(plane) and plane.depth(hub.point) + hub.padding < 0.0)
+  var count = 0
+  if @hub is some(hub) {
+    for at in 0..8 {
+      count += Int(@is_beyond(planes.plane(at)) and hub.is_beyond(planes.plane(at)))
+    }
+  } else {
+    for at in 0..8 { count += Int(@is_beyond(planes.plane(at))) }
+  }
+
+  count > 0
 }
 
-fn TurnedBox.is_beyond(self, plane: Plane) -> Bool {
+inline fn TurnedBox.is_beyond(self, plane: Plane) -> Bool {
   claim if result { plane.depth(@center) < 0.0 }
-
-  depth = plane.depth(@center)
-  if depth >= 0.0 { return false }
 
   [a, b, c] = @arms
   reach = plane.normal.dot(a).abs() + plane.normal.dot(b).abs() + plane.normal.dot(c).abs()
-  depth + reach < 0.0
+  plane.depth(@center) + reach < 0.0
 }
+
+inline fn Hub.is_beyond(self, plane: Plane) -> Bool { plane.depth(@point) + @padding < 0.0 }

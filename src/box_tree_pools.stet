@@ -26,7 +26,7 @@ pub fn BoxTree.pool_of(self, is_member: fn(Size) -> Bool) -> Pool {
 
 // Returns a triangle of a pool of this tree's that passes the test. Only those that may touch the
 // region are tried.
-pub fn BoxTree.find_in(self, pool: Pool, space: Region, matches: fn(Size) -> Bool) -> Size? {
+pub simd fn BoxTree.find_in(self, pool: Pool, space: Region, matches: fn(Size) -> Bool) -> Size? {
   require pool.next.size == @order.size + 1
 
   claim if result is some(face) { matches(face) and @has_in(pool, face) }
@@ -36,6 +36,7 @@ pub fn BoxTree.find_in(self, pool: Pool, space: Region, matches: fn(Size) -> Boo
     }
   }
 
+  planes = space.rows()
   var at = 0
   while at < @nodes.size {
     invariant 0 <= at <= @nodes.size
@@ -44,7 +45,7 @@ pub fn BoxTree.find_in(self, pool: Pool, space: Region, matches: fn(Size) -> Boo
     }
 
     node = @nodes[at]
-    if pool.next[node.start] >= node.end or node.box.is_outside(space) {
+    if pool.next[node.start] >= node.end or node.box.is_outside(planes) {
       at = node.next
       continue
     }
@@ -74,7 +75,7 @@ pub fn BoxTree.filter_in(self, pool: Pool, space: Region, matches: fn(Size) -> B
 
 // Removes the triangles that pass the test from a pool of this tree's, and returns them. Only those
 // that may touch the region are tried.
-pub fn BoxTree.take_from(
+pub simd fn BoxTree.take_from(
   self,
   edit pool: Pool,
   space: Region,
@@ -89,6 +90,7 @@ pub fn BoxTree.take_from(
     if pool.has(slot) { not matches(face) or @skips_slot(slot, space) }
   }
 
+  planes = space.rows()
   var taken = List<Size>(), at = 0
   while at < @nodes.size {
     invariant 0 <= at <= @nodes.size and pool.next.size == @order.size + 1
@@ -99,7 +101,7 @@ pub fn BoxTree.take_from(
     }
 
     node = @nodes[at]
-    if pool.first_from(node.start) >= node.end or node.box.is_outside(space) {
+    if pool.first_from(node.start) >= node.end or node.box.is_outside(planes) {
       at = node.next
       continue
     }

@@ -15,13 +15,15 @@ pub spec fn BoxTree.holds(self, triangles: [Triangle]) -> Bool {
 // a face can't touch the region depends on rounding, and is only tested.
 pub spec fn BoxTree.rules_out(self, triangles: [Triangle], face: Int, space: Region) -> Bool {
   any node in @nodes {
-    encloses(node.box, triangles, face) and node.box.is_outside(space)
+    encloses(node.box, triangles, face) and node.box.is_outside(space.rows())
   }
 }
 
 // Whether a position in the order is under a node whose box is outside the region.
 spec fn BoxTree.skips_slot(self, slot: Int, space: Region) -> Bool {
-  any node in @nodes { node.start <= slot < node.end and node.box.is_outside(space) }
+  any node in @nodes {
+    node.start <= slot < node.end and node.box.is_outside(space.rows())
+  }
 }
 
 pub proof fn BoxTree.rules_out_what_it_skips(self, triangles: [Triangle], space: Region) {

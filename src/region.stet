@@ -1,5 +1,6 @@
 // A convex region of space, which is what lies on the inner side of six planes.
 
+import arrays
 import vectors { vec3 }
 import ./triangle { Triangle, Vector }
 
@@ -7,6 +8,10 @@ import ./triangle { Triangle, Vector }
 pub data Plane { normal: Vector, offset: F64 }
 
 pub data Region { planes: [Plane; 6] }
+
+// The same planes with a row for each of their numbers, so that a loop over them can use vector
+// instructions. The first two are repeated, to fill the vectors.
+pub type PlaneRows { x: [F64; 8], y: [F64; 8], z: [F64; 8], offset: [F64; 8] }
 
 pub fn Plane.excluding_nothing() -> Plane { Plane { normal: Vector.zero(), offset: 0.0 } }
 
@@ -37,6 +42,25 @@ pub fn Region.cube(center: Vector, reach: F64) -> Region {
       Plane.past(center, -z, -reach),
     ],
   }
+}
+
+pub inline fn Region.rows(self) -> PlaneRows {
+  claim every at in 0..8 { identical(result.plane(at), @planes[at % 6]) }
+
+  [a, b, c, d, e, f] = @planes
+  planes = [a, b, c, d, e, f, a, b]
+  PlaneRows {
+    x: arrays.map(planes, plane => plane.normal.x),
+    y: arrays.map(planes, plane => plane.normal.y),
+    z: arrays.map(planes, plane => plane.normal.z),
+    offset: arrays.map(planes, plane => plane.offset),
+  }
+}
+
+pub inline fn PlaneRows.plane(self, at: Size) -> Plane {
+  require at < 8
+
+  Plane { normal: vec3(@x[at], @y[at], @z[at]), offset: @offset[at] }
 }
 
 // Whether any of the triangle is in the region.
