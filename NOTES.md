@@ -44,12 +44,9 @@ README.md explains the words that are used here.
   wall short of draft. Where two walls would lock, the one whose reason comes later in that list
   gives way. If they have the same reason, both go in the half that moves toward +x, or toward +y or
   else +z if the direction is square to that.
-- A slope never gives way. A wall that would lock with it goes to its half, and is trapped there if
-  it has a blocker.
+- A wall that goes to a slope's half to avoid a lock is trapped there if it has a blocker.
 - Where a lock can't be avoided, the walls at one end of it are trapped, and those between aren't.
   A wall that's blocked both ways takes no part in a lock, and nor does any other blocked face.
-- Where a lock is between faces that lean opposite ways, a trapped face may name one that overhangs
-  it by less than the tolerance, or that's set back by a step of up to 2 tolerances.
 
 **Meshes**
 - A mesh that's wound clockwise throughout is turned right side out. Its faces keep their numbers.

@@ -1,10 +1,12 @@
 # demold
-A Stet package that tests whether a solid can be pulled from a two-part mold. Give it a closed
-triangle mesh, some directions and a minimum draft. It ranks the directions by trapped area, and
-returns each one's problem faces and parting line. It can also say which undercuts a side action
-would free.
+demold is a Stet package that tests whether a solid part can be pulled out of a two-part mold, as a
+casting, a pressing or a snug case has to be. It finds the best direction for the mold to open in,
+the faces that would stick, and the line where the mold's halves meet.
 
-Add it to a program with `stet add PATH/TO/THIS/FOLDER shop/demold`.
+## Ranking directions
+Add the package to a program with `stet add PATH/TO/THIS/FOLDER shop/demold`. Make a `Mesh` from the
+part's triangles, and give `rank` the directions to try. It also needs a minimum draft, which is the
+slight taper that lets a face slide out.
 
 ```stet
 import shop/demold { Mesh }
@@ -32,20 +34,64 @@ Vec3 { x: 0, y: 0, z: 1 } passes: false
   face 3: short_of_draft
 ```
 
+The best direction comes first. A direction passes when no face is trapped behind another, and none
+is short of draft. The parting line is given as loops of vertex numbers. Here, two faces are parallel
+to (0, 0, 1), so they have no draft along it.
+
 [demo/main.stet](demo/main.stet) does the same for a cup and a spool. Build it with
 `stet build demo/main.stet -o tmp/demo`, and run `tmp/demo`.
+
+## Limits to know first
+- **Faces aren't split.** The parting line follows the mesh's edges, and a face that's partly blocked
+  counts whole.
+- **Join solids that touch or overlap before you make the mesh.** Each connected surface, or *shell*,
+  is judged as it's given, and so are its buried faces. A stack of three boxes fails though nothing
+  overhangs, since the top one's bottom is over the lowest one's top. A hollow that's flush with the
+  outside counts as sealed, so a cup that's drawn that way fails too.
+- **A shell mustn't pass through itself.** That isn't checked, and the answers may be wrong.
+- **A part can fail because the halves would lock,** though nothing plainly overhangs. They *lock*
+  where one would have to slide over a face that belongs to the other. Such a part may pass with
+  other triangles, such as ones whose edges run along the pull from each side of a boss.
+- **A lock can fail a straight bore that's pulled a hair off its axis,** so give the axis exactly. A
+  tube that's 20 long, with 32 sides about the z axis, passes along (0.000001, 0, 1). Along
+  (0.000003, 0, 1), two faces of its bore are trapped.
+- **Through a lock, a trapped face may name one that barely overhangs it.** The overhang can be less
+  than the mesh's *tolerance*, which is the length below which a gap or an overlap is otherwise put
+  down to rounding.
+- **The default tolerance suits 32-bit coordinates** that are up to about 100 times the part's size
+  from the origin. For other data, [choose your own](#the-tolerance), or a good part may fail.
+- **Pulling a hair off a fan's plane can be slow.** A fan is many long, thin faces that share a
+  corner, as on the flat end of a rod. Most other parts take [about a second](#speed) for a million
+  faces.
+- **The geometry is tested, and not proved.** [The proofs](#whats-proved) cover how its answers are
+  turned into classes, halves, rankings and plans.
+
+## Words used below
+The *pull* is the way that a piece of the mold moves. A face's *shadow* is its outline as it's seen
+along the pull, and a *blocker* is another face that's in the way as the mold leaves it.
+
+| Word | Meaning |
+|-|-|
+| Steep | The face is within about 5° of being parallel to the pull. |
+| Wall | The face is steep, and its shadow is no wider than the tolerance. It may go in either half. |
+| Sliver | The face is thinner than the tolerance, and goes with the face beside it. |
+| Slope | The face is neither a wall nor a sliver. It goes in the half that it looks toward. |
+| Sheer | The face is a wall, or a slope that only leans by a hair. That's up to 0.01°, or a shadow of up to 2 tolerances. |
+| Upright | The face was drawn exactly parallel to the pull. |
+| Free | The face has no blocker. |
 
 ## Calls
 | Call | What it does |
 |-|-|
-| `Mesh.new(vertices, faces)` | Checks that the faces close around a solid, or fails with a `MeshError` that says where they don't. |
-| `Mesh.from_triangles(triangles)` | The same for separate triangles, as an STL file has. It joins corners that are equal. |
-| `analyze(mesh, direction, min_draft_degrees)` | Returns a `Report`. It fails with a `PullError` if the direction is zero or not finite, or the draft is outside 0 to 90. |
-| `rank(mesh, directions, min_draft_degrees)` | Returns a `Report` for each direction, with the least trapped area first. Ties go to less area that's short of draft, and then to the order given. |
-| `plan(mesh, direction, min_draft_degrees, side_directions)` | Returns a `Plan` for a mold with side actions. The list may be empty, and one bad direction in it fails the call. |
+| `Mesh.new(vertices, faces)` | It checks that the faces close around a solid, or fails with a `MeshError` that says where they don't. |
+| `Mesh.from_triangles(triangles)` | It does the same for separate triangles, as an STL file has, and joins corners that are equal. |
+| `analyze(mesh, direction, min_draft_degrees)` | It returns a `Report`. It fails with a `PullError` if the direction is zero or not finite, or the draft is outside 0 to 90. |
+| `rank(mesh, directions, min_draft_degrees)` | It returns a `Report` for each direction, with the least trapped area first. Ties go to less area that's short of draft, and then to the order given. |
+| `plan(mesh, direction, min_draft_degrees, side_directions)` | It returns a `Plan` for a mold with [side actions](#side-actions). The list may be empty. |
 
-The last three also take an optional `parting_point`, which [places the seam](#placing-the-seam). One
-that isn't finite fails the call, even if there are no directions to rank.
+The first two also take an optional `tolerance`. The last three take an optional `parting_point`,
+which [places the seam](#placing-the-seam). A point that isn't finite fails the call, even if there
+are no directions to rank.
 
 A `Report` has `direction`, `passes()`, `trapped_area`, `short_of_draft_area`, `problem_faces()`,
 `parting_edges`, `parting_loops()`, and a `Verdict` for each face in `faces`. That holds the face's
@@ -56,13 +102,13 @@ it) and its `class`:
 |-|-|
 | `:releases` | Nothing is in its way, and it has the draft. |
 | `:short_of_draft` | Nothing is in its way, but it has too little taper. |
-| `:trapped(blocker)` | The face with that number is in the way of some or all of it. |
-| `:sliver` | It's thinner than the tolerance, and goes with the face beside it. It fails nothing. |
+| `:trapped(blocker)` | The face with that number is in the way of some or all of it, or would lock with it. |
+| `:sliver` | It's too thin to judge, and fails nothing. |
 
 ## Placing the seam
-An upright wall can leave in either half. To say where it parts, give `analyze`, `rank` or `plan` a
-`parting_point`. The parting plane runs through that point, square to the direction, or to a plan's
-main direction.
+A free wall can leave in either half. To say where such walls part, give `analyze`, `rank` or `plan`
+a `parting_point`. The parting plane runs through that point, square to the direction, or to a
+plan's main direction.
 
 ```stet
 import shop/demold { Mesh }
@@ -104,8 +150,9 @@ are trapped, nor any undercut or side action.
   then be put in the half where it has no draft.
 
 ## Side actions
-A side action is a piece of the mold that's drawn out before the halves open. Its pull is one of the
-side directions, or the reverse of one.
+A patch of trapped faces is an *undercut*. It may be freed by a *side action*, which is a piece of
+the mold that's drawn out before the halves open. Give `plan` some side directions, and each side
+action's pull is one of them, or the reverse of one.
 
 ```stet
 import shop/demold { Mesh }
@@ -151,9 +198,8 @@ side action Vec3 { x: 1, y: 0, z: 0 } takes [0, 1, 6, 7, 12, 13], inside [[3, 0,
 | `passes()` | Whether no face is still trapped or short of draft. |
 
 A side action can take a face that looks toward its pull, or is a wall along it, if nothing is in
-the way. It also has to take every face that's straight ahead of one of its own on the same wall,
-trapped or not. That includes faces that lean by a hair, which is up to 0.01°, or a shadow of up to
-2 tolerances. Undercuts with the same pull share a side action.
+the way. It also has to take every sheer face that's straight ahead of one of its own on the same
+side of the part, trapped or not. Undercuts with the same pull share a side action.
 
 The undercuts are settled in their order. A way to free one is a single pull, or a side direction
 and its reverse that share its faces. It's closed if it needs a face that it can't take, or that
@@ -167,73 +213,82 @@ comes first, then a single pull ahead of a pair, and then the order given.
 - **Settling in order may miss a plan that exists.** An undercut keeps its way even if that leaves a
   later one stuck, so it can help to reorder the side directions.
 
-## Precision and limits
-- **Rounding is forgiven.** Gaps and overlaps that are narrower than the mesh's tolerance don't
-  count, nor does one that stays that close to a face's edges, as at the tip of a needle.
-- **The default tolerance** is a millionth of the bounding box's diagonal, or of the largest
-  coordinate without its sign if that's greater, but never more than a ten-thousandth of the
-  diagonal. That suits 32-bit coordinates up to about 100 diagonals from the origin. Farther out, a
-  good part may fail. For such a part, or for coarser or finer data, pass a length as `tolerance`
-  when you make the mesh. Make it some 30 times the coordinates' rounding, or a very narrow face may
-  be tipped far enough to fail a good part.
-- A wall is a face that's within about 5° of the pull, and whose shadow is no wider than the
-  tolerance. What's in its way within 100 tolerances of either end of the face, or within a quarter
-  of the face's length if that's less, is only a ledge. This keeps the walls of a sharp inside corner
-  from trapping each other.
-- A ledge counts as any blocker does. It's ignored if it reaches under 2 tolerances in from the
-  face's end, or is in the tip of a corner where the walls are under 3 tolerances apart.
-- A wall that has another facing it within 3 tolerances is in a crack, and the walls that face it
-  don't block it.
-- A draft may fall short by a thousandth of the minimum, up to 0.001°, so that a wall that was drawn
+## The finer points
+### The tolerance
+- Gaps and overlaps that are narrower than the tolerance don't count. Nor does one that stays that
+  close to a face's edges, as at the tip of a needle.
+- The default is a millionth of the bounding box's diagonal, or of the largest coordinate without its
+  sign if that's greater, but never more than a ten-thousandth of the diagonal.
+- For a part that's over about 100 diagonals from the origin, or for coarser or finer data, pass a
+  length as `tolerance` when you make the mesh. Make it some 30 times the coordinates' rounding, or a
+  very narrow face may be tipped far enough to fail a good part.
+- At a coarse tolerance, slivers can hide some of the trapped area, as much as a sixth in one trial.
+  The part still failed, but the ranking goes by that area.
+- A draft may fall short by a thousandth of the minimum, up to 0.001°, so that a face that was drawn
   at exactly the minimum passes. Rounding to 32 bits tips a needle or a very small face by more than
   that, and it gets no larger allowance, so draw such a part with draft to spare. An upright wall
   passes only a minimum of 0.
-- **Faces aren't split.** The parting line follows the mesh's edges, and a face that's partly
-  blocked counts whole.
-- **The halves never lock on a wall.** They would where a backward face lay straight ahead of a
-  forward one on the same wall, over more than the tolerance. Walls are given halves that avoid
-  that. If there are none, a wall is put in the half that it's blocked in, and is trapped. **Such a
-  part may pass with other triangles,** such as ones whose edges run along the pull from each side
-  of a boss. Flush walls count as one, even in different shells, and so do those with a step of up
-  to 2 tolerances between them. Slivers take no part.
-- **Nor do they lock on a side that leans by a hair,** where only some faces are walls. Any other
-  face that's within about 5° of the pull stays in the half that it looks toward, and the walls that
-  would lock with it go there too. If that can't be done, the direction fails.
-- **Shells that overlap or touch are judged as given,** and aren't joined. Their buried faces get
-  classes, count in the areas and add parting loops. An upright wall of one doesn't block another's
-  faces, but **any other buried face can.** So a stack of three boxes fails though nothing
-  overhangs, as the top one's bottom is over the lowest one's top, and its plan calls for side
-  actions. Join such shells first.
-- **A hollow that's flush with the outside counts as sealed,** so a cup that's drawn that way fails.
-- **At a coarse tolerance, slivers can hide some of the trapped area,** as much as a sixth in one
-  trial. The part still failed, but the ranking goes by that area.
+
+### Ledges and cracks
+- What's in a wall's way within 100 tolerances of either of its ends, or within a quarter of its
+  length if that's less, is only a *ledge*. This keeps the walls of a sharp inside corner from
+  trapping each other.
+- A ledge counts as any blocker does. It's ignored if it reaches under 2 tolerances in from the
+  wall's end, or is in the tip of a corner where the walls are under 3 tolerances apart.
+- A wall that has another facing it within 3 tolerances is in a *crack*, and the walls that face it
+  don't block it.
+
+### Locks
+- The halves would lock where a backward face lay straight ahead of a forward one on the same side of
+  the part, over more than the tolerance. Flush faces count as one side, even in different shells,
+  and so do those with a step of up to 2 tolerances between them. Slivers take no part.
+- Walls are given halves that avoid a lock. If there are none, a wall is put in the half that it's
+  blocked in, and is trapped.
+- A side that leans by a hair can have both walls and steep slopes. Each slope stays in the half that
+  it looks toward, and the walls that would lock with it go there too. If that can't be done, the
+  direction fails.
+- Where a lock is between faces that lean opposite ways, the face that's named may overhang by less
+  than the tolerance, or be set back by a step of up to 2 tolerances.
+
+### Shells and hollows
+- A mesh may have several shells, sealed hollows, and edges that four or more faces share. Hollows
+  may overlap each other, and may be flush with the outside.
+- Buried faces get classes, count in the areas and add parting loops. An upright wall of one shell
+  doesn't block another's faces, but any other buried face can, and a plan then calls for side
+  actions.
 - A solid shell is accepted if any of its surface is in the open, or is flush with what is. A hollow
   has to be partly in a solid, and nowhere out in the open. A gap or a tip that's within the
-  tolerance may count either way. A solid that's wholly buried is taken for a hollow that's wound
-  the wrong way, and is refused, unless each of its faces is thinner than the tolerance or has
-  another against its middle. The same exception lets in a hollow that's wholly inside another.
-  Shells that share an edge may be checked as one, if their faces are mixed in the list. Hollows
-  that overlap, and whose volumes add up to exactly the solids', are refused as having no volume.
-- **A shell mustn't pass through itself.** That isn't checked.
-- On four cores, a million small faces take under a second to prepare, or about 2 s if they're a
-  hollow's. Each direction takes about a second, or up to 15 s if most of the faces are walls. Long,
-  thin faces cost more: a spool with 20,000 sides took 4 s. A parting point adds little.
-- Round hollows that overlap take about 2 s for a million faces too. But the time grows as the square
-  of their sides where they pass through a round solid's side or meet it at the hub of a fan, or
-  where one is wholly inside another. A pipe elbow of two solid rods and two hollow ones took about
-  1 s with 2,000 sides, and 20 s with 8,000.
+  tolerance may count either way.
+- A solid that's wholly buried is taken for a hollow that's wound the wrong way, and is refused,
+  unless each of its faces is thinner than the tolerance or has another against its middle. A hollow
+  that's wholly inside another is refused too, with the same exception.
+- Shells that share an edge may be checked as one, if their faces are mixed in the list.
+- Hollows that overlap, and whose volumes add up to exactly the solids', are refused as having no
+  volume.
+
+### Speed
+These times are for four cores.
+- A million small faces take about a second to prepare, or 2 s if they're a hollow's. Each direction
+  takes about a second, or up to 15 s if most of the faces are walls. A parting point adds little.
+- Long, thin faces cost more. A spool with 20,000 sides took 4 s.
+- Pulling a hair off a fan's plane can cost the square of its faces. A rod of 12,500 sides, whose
+  ends were fans from a corner of the rim, took 0.06 s when it was pulled straight sideways. A few
+  millionths off that, it took up to 5 s, and a rod of 25,000 sides took up to 15 s.
+- Round hollows that overlap take about 2 s for a million faces. But the time grows as the square of
+  their sides where they pass through a round solid's side or meet it at the hub of a fan, or where
+  one is wholly inside another. A pipe elbow of two solid rods and two hollow ones took about 1 s
+  with 2,000 sides, and 20 s with 8,000.
 - A plan takes a little longer than its main direction. Each side direction adds about as much as
   ranking it and its reverse would. That's far less if few faces are trapped, and was up to about
   three times as much with thousands of ports, or long strips of wall to slide over.
 
 ## What's proved
-These hold for every call that returns, with any parting point or none.
+The compiler proves that these hold for every call that returns, with any parting point or none.
 
 The proofs stop at the floating-point geometry. Below, "in the way", "locks" and "lies ahead of" mean
 that the package's own test of two faces says so, and a ledge counts as in the way. The search for
 such faces skips any group whose box tests as outside the mold's path, and is proved to skip no
-others. A slope is a face that's neither a wall nor a sliver, and it's free if nothing is in its way.
-That those tests are right is [only tested](#whats-only-tested).
+others. That those tests are right is [only tested](#whats-only-tested).
 
 **Classes and halves**
 - Each face gets one verdict, for every direction, draft and point that's accepted.
@@ -241,11 +296,10 @@ That those tests are right is [only tested](#whats-only-tested).
 - A trapped face names a different face of the mesh, which is in the way of its half, or is a free
   slope that it would lock with there.
 - A face that releases, or is only short of draft, has nothing in the way of its half.
-- No two walls that release, or are only short of draft, lock each other, even if the direction fails.
-  The same goes for two such faces of which one or both are slopes, if both are within about 5° of
-  the pull.
+- No two walls that release, or are only short of draft, lock each other, even if the direction
+  fails. The same goes for two such faces of which one or both are slopes, if both are steep.
 - A face that's called a sliver isn't wider than the tolerance, as the package measures it.
-- Slivers aside, a face that isn't a wall goes to the half that its normal looks toward.
+- A slope goes to the half that its normal looks toward.
 - A wall is only trapped if something is in its way in both halves, or if in the other half it would
   lock with a wall that isn't trapped or with a free slope.
 - At a minimum of 0.001° or more, a wall is only short of draft if the other half is no better. There
@@ -290,8 +344,7 @@ That those tests are right is [only tested](#whats-only-tested).
   with is.
 - Slivers aside, each face of a side action looks toward its pull or is a wall along it, and has
   nothing in its way. Its class is the one that its draft along that pull gives it.
-- Slivers aside, a side action has each wall that lies ahead of one of its own, on the same wall.
-  Here a face that leans by a hair counts as a wall.
+- Slivers aside, a side action has each sheer face that lies ahead of a sheer face of its own.
 - An undercut that has pulls has all of its faces in side actions with those pulls.
 - Each area is the sum over its faces. A plan passes exactly when no face is marked as trapped or
   short of draft. Then the halves only have slivers and faces that release, so the rules above on
@@ -304,12 +357,12 @@ apart" and "a point never changes which faces are trapped" are proved only in pa
 only tested:
 - That the test of whether one face is in another's way is right, with its rules for cracks, ledges
   and sharp corners, and for telling another shell's upright wall from an overhang.
-- That the test of whether one face lies ahead of another on a wall is right, and that a face in a
+- That the test of whether one face lies ahead of another on a side is right, and that a face in a
   box that tests as outside the mold's path really is outside.
 - That a lock only traps a wall when no choice of halves avoids it, that it traps the same walls
   whatever the parting point, and which wall gives way.
-- The formulas for a face's normal, area, width and draft, and for whether it's a wall, leans by a
-  hair or is within about 5° of the pull.
+- The formulas for a face's normal, area, width and draft, and for whether it's steep, sheer or a
+  wall.
 - That the mold is pulled along the very direction that was given, and that a direction is refused
   just if it's zero or isn't finite.
 - That a good mesh is accepted and turned right side out, even if its shells overlap, and that a
