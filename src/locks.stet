@@ -236,8 +236,9 @@ pub fn take_followers(
 
   path = lane_of(solid, leader, half, axis)
   proof solid.tree.rules_out_what_it_skips(solid.triangles, path.region)
-  proof seen_faces_are_in_line(solid, leader, half, axis)
 
+  // Without this, the proof only just finishes.
+  proof seen_faces_are_in_line(solid, leader, half, axis)
   solid.tree.take_from(edit pool, path.region, other => {
     is_stale(other) or is_in_line(solid, leader, path, other, half, axis)
   })
@@ -266,6 +267,9 @@ pub fn find_follower(
 
   path = lane_of(solid, leader, half, axis)
   proof solid.tree.rules_out_what_it_skips(solid.triangles, path.region)
+
+  // Without this, the proof only just finishes.
+  proof seen_faces_are_in_line(solid, leader, half, axis)
   solid.tree.find_in(pool, path.region, other => {
     is_in_line(solid, leader, path, other, half, axis) and counts(other)
   })

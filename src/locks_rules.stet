@@ -31,7 +31,7 @@ pub spec fn is_seen_to_slide_over(
     )
 }
 
-// This spares the proof of `take_followers` from looking inside a lane.
+// This spares the searches' proofs from looking inside a lane.
 proof fn seen_faces_are_in_line(solid: Mesh, leader: Size, half: Half, axis: Vector) {
   require leader < solid.faces.size
 
