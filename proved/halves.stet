@@ -17,6 +17,7 @@ pub proof fn a_slope_goes_to_the_half_that_it_looks_toward(
     }
   }
 
+  // So it's enough to show it of the verdicts along the axis.
   a_report_has_the_verdicts_of_its_axis(mesh, direction, min_draft, point)
   if axis.of(direction) is some(line)
       and verdicts.judge_all(mesh, line, min_draft, point) returns judged {

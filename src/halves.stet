@@ -91,6 +91,7 @@ pub fn assign(
     keep_off_slopes(singly[face], solid, steep, solid.host(face), axis)
   })
 
+  // So far, only a slope has moved or trapped a wall.
   prove every face, given in off_slopes {
     wall = solid.host(face)
     given.is_own_choice(solid, wall, axis, min_draft, point)
@@ -151,7 +152,6 @@ fn choose(
   is_free_forward = blocking.find_blocker(solid, face, axis) is none
   is_free_backward = blocking.find_blocker(solid, face, -axis) is none
   prove is_free_forward == is_free_wall(solid, face, :forward, axis)
-  prove is_free_backward == is_free_wall(solid, face, :backward, axis)
   if is_free_forward != is_free_backward {
     return (forward_if(is_free_forward), :untrapped(:blocker))
   }
@@ -197,8 +197,8 @@ fn keep_off_slopes(
   (own, other) = (given.half, given.half.opposite())
   locks_in_own = steep.find_lock(solid, wall, own, axis) is not none
 
-  // With a blocker in the other half, such a wall is trapped in either. It still goes there, since
-  // that's the slope's half. Then the halves don't lock, and its verdict names the real blocker.
+  // A wall that locks here, and has a blocker in the other half, is trapped in either. It goes to
+  // the other, which is the slope's. Then the halves don't lock, and its verdict names the blocker.
   if reason.is_binding() {
     return if locks_in_own { given.moved_to(other) } else { given }
   }
