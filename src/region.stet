@@ -1,6 +1,5 @@
 // A convex region of space, which is what lies on the inner side of six planes.
 
-import arrays
 import vectors { vec3 }
 import ./triangle { Triangle, Vector }
 
@@ -48,12 +47,12 @@ pub inline fn Region.rows(self) -> PlaneRows {
   claim every at in 0..8 { identical(result.plane(at), @planes[at % 6]) }
 
   [a, b, c, d, e, f] = @planes
-  planes = [a, b, c, d, e, f, a, b]
+  [p, q, r, s, t, u] = [a.normal, b.normal, c.normal, d.normal, e.normal, f.normal]
   PlaneRows {
-    x: arrays.map(planes, plane => plane.normal.x),
-    y: arrays.map(planes, plane => plane.normal.y),
-    z: arrays.map(planes, plane => plane.normal.z),
-    offset: arrays.map(planes, plane => plane.offset),
+    x: [p.x, q.x, r.x, s.x, t.x, u.x, p.x, q.x],
+    y: [p.y, q.y, r.y, s.y, t.y, u.y, p.y, q.y],
+    z: [p.z, q.z, r.z, s.z, t.z, u.z, p.z, q.z],
+    offset: [a.offset, b.offset, c.offset, d.offset, e.offset, f.offset, a.offset, b.offset],
   }
 }
 
