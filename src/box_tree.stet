@@ -291,20 +291,27 @@ fn spans_along(axes: [Vector; 3], items: [Item], span_of: fn(Size, Vector) -> (F
   spans
 }
 
-// Searches spend most of their time here. So it tries every plane, and doesn't stop at the first,
-// which lets a `simd fn` try several at once.
+// Searches spend most of their time here. A vector holds four numbers, so this tries the first four
+// planes together, and then the last four.
 inline fn TurnedBox.is_outside(self, planes: PlaneRows) -> Bool {
   claim if result {
-    any at in 0..8 { planes.plane(at).depth(@center) < 0.0 }
+    any at in 0..6 { planes.plane(at).depth(@center) < 0.0 }
   }
+
+  @is_outside_four(planes, 0) or @is_outside_four(planes, 2)
+}
+
+// Stopping at the first plane that rules it out would keep a `simd fn` from using vectors.
+inline fn TurnedBox.is_outside_four(self, planes: PlaneRows, first: Size) -> Bool {
+  require first <= 2
 
   var count = 0
   if @hub is some(hub) {
-    for at in 0..8 {
-      count += Int(@is_beyond(planes.plane(at)) and hub.is_beyond(planes.plane(at)))
+    for at in 0..4 {
+      count += Int(@is_beyond(planes.plane(first + at)) and hub.is_beyond(planes.plane(first + at)))
     }
   } else {
-    for at in 0..8 { count += Int(@is_beyond(planes.plane(at))) }
+    for at in 0..4 { count += Int(@is_beyond(planes.plane(first + at))) }
   }
 
   count > 0
@@ -313,9 +320,12 @@ inline fn TurnedBox.is_outside(self, planes: PlaneRows) -> Bool {
 inline fn TurnedBox.is_beyond(self, plane: Plane) -> Bool {
   claim if result { plane.depth(@center) < 0.0 }
 
+  depth = plane.depth(@center)
+  if depth >= 0.0 { return false }
+
   [a, b, c] = @arms
   reach = plane.normal.dot(a).abs() + plane.normal.dot(b).abs() + plane.normal.dot(c).abs()
-  plane.depth(@center) + reach < 0.0
+  depth + reach < 0.0
 }
 
 inline fn Hub.is_beyond(self, plane: Plane) -> Bool { plane.depth(@point) + @padding < 0.0 }

@@ -9,8 +9,8 @@ pub data Plane { normal: Vector, offset: F64 }
 pub data Region { planes: [Plane; 6] }
 
 // The same planes with a row for each of their numbers, so that a loop over them can use vector
-// instructions. The first two are repeated, to fill the vectors.
-pub type PlaneRows { x: [F64; 8], y: [F64; 8], z: [F64; 8], offset: [F64; 8] }
+// instructions.
+pub type PlaneRows { x: [F64; 6], y: [F64; 6], z: [F64; 6], offset: [F64; 6] }
 
 pub fn Plane.excluding_nothing() -> Plane { Plane { normal: Vector.zero(), offset: 0.0 } }
 
@@ -44,20 +44,20 @@ pub fn Region.cube(center: Vector, reach: F64) -> Region {
 }
 
 pub inline fn Region.rows(self) -> PlaneRows {
-  claim every at in 0..8 { identical(result.plane(at), @planes[at % 6]) }
+  claim every at in 0..6 { identical(result.plane(at), @planes[at]) }
 
   [a, b, c, d, e, f] = @planes
   [p, q, r, s, t, u] = [a.normal, b.normal, c.normal, d.normal, e.normal, f.normal]
   PlaneRows {
-    x: [p.x, q.x, r.x, s.x, t.x, u.x, p.x, q.x],
-    y: [p.y, q.y, r.y, s.y, t.y, u.y, p.y, q.y],
-    z: [p.z, q.z, r.z, s.z, t.z, u.z, p.z, q.z],
-    offset: [a.offset, b.offset, c.offset, d.offset, e.offset, f.offset, a.offset, b.offset],
+    x: [p.x, q.x, r.x, s.x, t.x, u.x],
+    y: [p.y, q.y, r.y, s.y, t.y, u.y],
+    z: [p.z, q.z, r.z, s.z, t.z, u.z],
+    offset: [a.offset, b.offset, c.offset, d.offset, e.offset, f.offset],
   }
 }
 
 pub inline fn PlaneRows.plane(self, at: Size) -> Plane {
-  require at < 8
+  require at < 6
 
   Plane { normal: vec3(@x[at], @y[at], @z[at]), offset: @offset[at] }
 }
